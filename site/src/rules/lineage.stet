@@ -1,0 +1,118 @@
+// The family tree of the runs, and what it means for one result to be built on another.
+import ./hours { Hour }
+import ./notebook { Run, Source }
+
+// A moment in one run, which is given by its position in the lineage.
+pub data Point { run: Size, hour: Hour }
+
+// `origins` has the point that each run resumed from.
+pub type Lineage { pub readonly runs: List<Run>, pub readonly origins: List<Point?> }
+  claim @origins.size == @runs.size
+  // A run comes after the one that it resumed from, so no run is its own ancestor.
+  claim every run in 0..@runs.size {
+    if @origins[run] is some(origin) { origin.run < run }
+  }
+  // Each origin is the state that the run's record names.
+  claim every run in 0..@runs.size {
+    match @runs[run].resumed_from {
+      some(source) => @origins[run] is some(origin) and names(@runs, source, origin)
+      none => @origins[run] is none
+    }
+  }
+
+spec fn names(runs: [Run], source: Source, point: Point) -> Bool {
+  run = runs.get(point.run) else return false
+  if run.name != source.run { return false }
+  name = source.state else return point.hour == run.hours
+  any state in run.states { state.name == name and state.hour == point.hour }
+}
+
+// This run resumed from a state that isn't recorded, or that descends from the run itself.
+pub data Orphan { run: Text }
+
+// Keeps the runs in their order, except that each one waits for its parent.
+pub fn Lineage.new(runs: [Run]) -> Lineage {
+  var lineage = Lineage { runs: [], origins: [] }
+  var waiting: List<Run> = copy runs
+  while waiting.first() is some(first) {
+    var still_waiting = List<Run>()
+    for run in waiting {
+      if not lineage.add(run) { still_waiting.push(run) }
+    }
+
+    if still_waiting.size == waiting.size { fail Orphan { run: first.name } }
+    waiting = still_waiting
+  }
+
+  lineage
+}
+
+// Returns false if the run's parent hasn't been added yet.
+fn Lineage.add(edit self, run: Run) -> Bool {
+  var origin: Point? = none
+  if run.resumed_from is some(source) { origin = some(@locate(source) else return false) }
+  @runs.push(run)
+  @origins.push(origin)
+  true
+}
+
+pub fn Lineage.position_of(self, name: Str) -> Size? { @runs.find_where(run => run.name == name) }
+
+pub fn Lineage.end_of(self, run: Size) -> Point { Point { run, hour: @runs[run].hours } }
+
+pub fn Lineage.locate(self, source: Source) -> Point? {
+  claim if result is some(point) { names(@runs, source, point) }
+
+  run = try @position_of(source.run)
+  name = source.state else return @end_of(run)
+  state = try @runs[run].states.first_where(it => it.name == name)
+  Point { run, hour: state.hour }
+}
+
+pub fn Lineage.locate_all(self, sources: [Source]) -> List<Point> {
+  sources.map(
+    source => @locate(source) else panic("a notebook's sources are checked as it's saved")
+  )
+}
+
+// This is the definition of ancestry that the claims use. A point builds on itself, on every
+// earlier moment of its run, and on all that the state which that run resumed from builds on.
+pub spec fn builds_on(lineage: Lineage, point: Point, run: Int, hour: Hour) -> Bool {
+  claim if result { 0 <= run <= point.run < lineage.runs.size }
+  decreases point.run
+
+  if point.run >= lineage.runs.size { return false }
+  if point.run == run { return hour <= point.hour }
+  origin = lineage.origins[point.run] else return false
+  builds_on(lineage, origin, run, hour)
+}
+
+pub spec fn covers(reach: Hour?, hour: Hour) -> Bool { reach is some(last) and hour <= last }
+
+// For each run, gives the last hour that any of the points builds on, or none if none of them does.
+pub fn Lineage.reach(self, points: [Point]) -> List<Hour?> {
+  claim result.size == @runs.size
+  claim every run in 0..@runs.size {
+    every hour: Hour {
+      covers(result[run], hour) == any point in points { builds_on(self, point, run, hour) }
+    }
+  }
+
+  var reach = List<Hour?>.filled(@runs.size, none)
+  for point in points { @extend_reach(edit reach, point) }
+  reach
+}
+
+fn Lineage.extend_reach(self, edit reach: List<Hour?>, point: Point) {
+  require reach.size == @runs.size
+  claim reach.size == @runs.size
+  claim every run in 0..@runs.size {
+    every hour: Hour {
+      covers(reach[run], hour)
+        == (covers((old reach)[run], hour) or builds_on(self, point, run, hour))
+    }
+  }
+
+  reach[point.run] = max(point.hour, reach[point.run] else 0)
+  if @origins[point.run] is some(origin) { @extend_reach(edit reach, origin) }
+}

@@ -1,0 +1,42 @@
+// What a researcher writes down. Records refer to each other by name, so that the saved file is
+// easy to read, and a job script can write one.
+import json { Json }
+import ./hours { Hour }
+import ./settings { Correction, Setting }
+
+pub data Notebook {
+  runs: List<Run>,
+  figures: List<Figure> = [],
+  corrections: List<Correction> = [],
+}
+
+pub Notebook is Json
+
+pub data Run {
+  name: Text,
+  hours: Hour,
+  resumed_from: Source? = none,
+  readings: List<Reading> = [],
+  states: List<SavedState> = [],
+}
+
+// `hour` is when the run first read the setting. Nothing that it saved earlier depends on it.
+pub data Reading { name: Text, value: Text, hour: Hour = 0 }
+
+pub data SavedState { name: Text, hour: Hour }
+
+pub data Figure {
+  name: Text,
+  sources: List<Source>,
+  settings: List<Setting> = [],  // These are read by the plotting script itself.
+  varies: List<Text> = [],       // The figure mixes values of these settings on purpose.
+}
+
+// One saved state of a run, or the whole run if `state` is none.
+pub data Source { run: Text, state: Text? = none }
+
+pub fn Reading.setting(self) -> Setting { Setting { name: @name, value: @value } }
+
+pub fn Source.label(self) -> Text {
+  if @state is some(state) { "{@run} › {state}" } else { @run }
+}
