@@ -20,7 +20,7 @@ pub type Lineage { pub readonly runs: List<Run>, pub readonly origins: List<Poin
     }
   }
 
-spec fn names(runs: [Run], source: Source, point: Point) -> Bool {
+pub spec fn names(runs: [Run], source: Source, point: Point) -> Bool {
   run = runs.get(point.run) else return false
   if run.name != source.run { return false }
   name = source.state else return point.hour == run.hours
