@@ -40,3 +40,10 @@ pub fn Reading.setting(self) -> Setting { Setting { name: @name, value: @value }
 pub fn Source.label(self) -> Text {
   if @state is some(state) { "{@run} › {state}" } else { @run }
 }
+
+// All that a figure or another run can take from this one.
+pub fn Run.outputs(self) -> List<Source> {
+  var outputs: List<Source> = [Source { run: @name }]
+  for state in @states { outputs.push(Source { run: @name, state: state.name }) }
+  outputs
+}

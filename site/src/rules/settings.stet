@@ -31,7 +31,7 @@ pub fn is_same_value(a: Str, b: Str) -> Bool { value_key(a) == value_key(b) }
 
 // Gives every spelling of a number the same key, so that 1e-4 matches 0.00010. It works on the
 // digits, since floats would confuse two long random seeds.
-pub fn value_key(value: Str) -> Text { number_key(value) else value }
+pub fn value_key(value: Str) -> Text { number_key(value.trim()) else value.trim() }
 
 fn number_key(value: Str) -> Text? {
   // Fortran writes its exponents with a d.

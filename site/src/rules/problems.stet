@@ -1,0 +1,102 @@
+// What makes a notebook unusable. Every edit and every opened file is checked here.
+import ./hours { Hour }
+import ./lineage { Lineage }
+import ./notebook { Figure, Notebook, Run, Source }
+import ./settings { Correction, Setting, is_same_value }
+
+pub type Problem =
+  | unnamed(kind: Text)
+  | padded(name: Text)
+  | repeated(kind: Text, name: Text)
+  | no_hours(run: Text)
+  | no_value(setting: Text)
+  | past_the_end(name: Text, run: Text, length: Hour)
+  | no_sources(figure: Text)
+  | missing_source(user: Text, source: Source)
+  | circular(run: Text)
+  | no_change(setting: Text)
+  | already_wrong(setting: Text, value: Text)
+
+pub fn Problem.message(self) -> Text {
+  match self {
+    :unnamed(kind) => "Every {kind} needs a name."
+    :padded(name) => "The name “{name}” begins or ends with a space."
+    :repeated(kind, name) => "There is already a {kind} called “{name}”."
+    :no_hours(run) => "“{run}” has to take more than 0 hours."
+    :no_value(setting) => "“{setting}” needs a value."
+    :past_the_end(name, run, length) =>
+      "“{name}” comes after the end of “{run}”, which took {hours.long(length)}."
+    :no_sources(figure) => "Choose at least one run or saved state that “{figure}” was made from."
+    :missing_source(user, source) =>
+      "“{user}” depends on “{source.label()}”, so that has to be in the notebook."
+    :circular(run) => "Walking back from “{run}” would go round in a circle."
+    :no_change(setting) => "That is the same value of “{setting}”."
+    :already_wrong(setting, value) =>
+      "{setting} = {value} is already marked as wrong. Withdraw that correction first."
+  }
+}
+
+pub fn validate(notebook: Notebook) {
+  check_names("run", notebook.runs.map(run => run.name))
+  check_names("figure", notebook.figures.map(figure => figure.name))
+  for run in notebook.runs { check_run(run, notebook.runs) }
+  for figure in notebook.figures { check_figure(figure, notebook.runs) }
+  check_corrections(notebook.corrections)
+  _ = Lineage(notebook.runs) catch orphan { fail Problem.circular(orphan.run) }
+}
+
+fn check_names(kind: Str, names: [Text]) {
+  var seen = Set<Text>()
+  for name in names {
+    if name.is_blank() { fail Problem.unnamed(kind) }
+    if name.trim() != name { fail Problem.padded(name) }
+    if seen.has(name) { fail Problem.repeated(kind, name) }
+    seen.add(name)
+  }
+}
+
+fn check_settings(read: [Setting]) {
+  check_names("setting", read.map(setting => setting.name))
+  for setting in read {
+    if setting.value.is_blank() { fail Problem.no_value(setting.name) }
+  }
+}
+
+fn check_run(run: Run, runs: [Run]) {
+  if run.hours == 0 { fail Problem.no_hours(run.name) }
+  check_settings(run.readings.map(reading => reading.setting()))
+  check_names("saved state", run.states.map(state => state.name))
+  moments = run.readings.map(it => (it.name, it.hour)) + run.states.map(it => (it.name, it.hour))
+  for (name, hour) in moments {
+    if hour > run.hours { fail Problem.past_the_end(name, run.name, run.hours) }
+  }
+
+  if run.resumed_from is some(source) { check_source(run.name, source, runs) }
+}
+
+fn check_figure(figure: Figure, runs: [Run]) {
+  if figure.sources.is_empty() { fail Problem.no_sources(figure.name) }
+  for source in figure.sources { check_source(figure.name, source, runs) }
+  check_settings(figure.settings)
+}
+
+fn check_source(user: Str, source: Source, runs: [Run]) {
+  is_recorded = runs.any(run => run.name == source.run and run.outputs().has(source))
+  if not is_recorded { fail Problem.missing_source(user, source) }
+}
+
+// No value is corrected twice, and none is corrected to a value that's wrong itself.
+fn check_corrections(corrections: [Correction]) {
+  for position, correction in corrections {
+    wrong = Setting { name: correction.setting, value: correction.wrong }
+    right = Setting { name: correction.setting, value: correction.right }
+    check_settings([wrong])
+    check_settings([right])
+    if is_same_value(wrong.value, right.value) { fail Problem.no_change(wrong.name) }
+    if wrong.is_wrong(corrections[..position]) {
+      fail Problem.already_wrong(wrong.name, wrong.value)
+    }
+
+    if right.is_wrong(corrections) { fail Problem.already_wrong(right.name, right.value) }
+  }
+}

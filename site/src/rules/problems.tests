@@ -1,0 +1,45 @@
+import ./example
+import ./samples { reading, whole }
+
+fn problem_after(change: fn(edit Notebook)) -> Text {
+  var changed = example.thesis()
+  change(edit changed)
+  validate(changed) catch problem { return problem.message() }
+  ""
+}
+
+expect problem_after(_ => {}) == ""
+
+test "a run's mistakes are named" {
+  expect problem_after(it => it.runs[5].name = " ") == "Every run needs a name."
+  expect problem_after(it => it.runs[5].name = "Fiducial")
+    == "There is already a run called “Fiducial”."
+  expect problem_after(it => it.runs[5].hours = 0) == "“Tracer test” has to take more than 0 hours."
+  expect problem_after(it => it.runs[3].hours = 59)
+    == "“z1” comes after the end of “Fiducial”, which took 59 hours."
+  expect problem_after(it => it.runs[3].readings.push(reading("dt", "1", hour: 85)))
+    == "“dt” comes after the end of “Fiducial”, which took 84 hours."
+  expect problem_after(it => it.runs[0].readings[0].value = "") == "“box_size” needs a value."
+  expect problem_after(it => it.runs[0].readings[0].name = "dt ")
+    == "The name “dt ” begins or ends with a space."
+}
+
+test "nothing may dangle or loop" {
+  expect problem_after(it => it.runs[0].states.truncate(2))
+    == "“Gas and first stars” depends on “Dark matter collapse › z9”, so that has to be in the notebook."
+  expect problem_after(it => it.figures[0].sources = [whole("Lost")])
+    == "“Fig. 1 Halo growth” depends on “Lost”, so that has to be in the notebook."
+  expect problem_after(it => it.runs[0].resumed_from = whole("Fiducial"))
+    == "Walking back from “Dark matter collapse” would go round in a circle."
+}
+
+test "corrections can't contradict each other" {
+  expect problem_after(it => it.corrections[0].right = "10e49")
+    == "That is the same value of “supernova_energy”."
+  again = Correction { setting: "supernova_energy", wrong: "1E50", right: "7" }
+  back = Correction { setting: "supernova_energy", wrong: "0", right: "1E50" }
+  for other in [again, back] {
+    expect problem_after(it => it.corrections.push(other))
+      == "supernova_energy = 1E50 is already marked as wrong. Withdraw that correction first."
+  }
+}
