@@ -27,7 +27,7 @@ pub fn Setting.corrected(self, corrections: [Correction]) -> Setting {
   Setting { name: @name, value: correction.right }
 }
 
-pub fn is_same_value(a: Str, b: Str) -> Bool { value_key(a) == value_key(b) }
+pub fn is_same_value(a: Str, b: Str) -> Bool { a == b or value_key(a) == value_key(b) }
 
 // Gives every spelling of a number the same key, so that 1e-4 matches 0.00010. It works on the
 // digits, since floats would confuse two long random seeds.
