@@ -30,6 +30,7 @@ pub data Figure {
   sources: List<Source>,
   settings: List<Setting> = [],  // These are read by the plotting script itself.
   varies: List<Text> = [],       // The figure mixes values of these settings on purpose.
+  is_skipped: Bool = false,      // The plan leaves it out, even if it's stale.
 }
 
 // One saved state of a run, or the whole run if `state` is none.
