@@ -5,6 +5,10 @@ pub data Setting { name: Text, value: Text }
 // A correction names the wrong value, so a run that gave the setting another value is left alone.
 pub data Correction { setting: Text, wrong: Text, right: Text }
 
+pub fn Setting.label(self) -> Text { "{@name} = {@value}" }
+
+pub fn Correction.label(self) -> Text { "{@setting} {@wrong} → {@right}" }
+
 pub fn Correction.applies_to(self, setting: Setting) -> Bool {
   @setting == setting.name and is_same_value(@wrong, setting.value)
 }

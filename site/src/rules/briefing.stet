@@ -1,0 +1,104 @@
+// A plan, put into the words and numbers that someone needs to carry it out.
+import ./hours { Hours }
+import ./lineage { Point }
+import ./notebook { Source }
+import ./plan { Plan, Step }
+import ./study { Study }
+
+pub data Job {
+  key run: Text,
+  hours: Hours,
+  instruction: Text,
+  changes: List<Text>,
+  figures: List<Text>,
+}
+
+pub fn jobs(study: Study) -> List<Job> {
+  family = study.audit.lineage
+  var found = study.plan.steps.map(step => job_for(study, step))
+  for verdict in study.verdicts {
+    if not verdict.is_planned() { continue }
+    reach = family.reach(family.locate_all(verdict.figure.sources))
+    for position, step in study.plan.steps {
+      hour = reach[step.run] else continue
+      if study.audit.is_stale(Point { run: step.run, hour }) {
+        found[position].figures.push(verdict.figure.name)
+      }
+    }
+  }
+
+  found
+}
+
+fn job_for(study: Study, step: Step) -> Job {
+  run = study.audit.lineage.runs[step.run]
+  corrections = study.audit.corrections
+  wrong = run.readings.filter(it => it.hour <= step.until and it.setting().is_wrong(corrections))
+  changes = wrong.map(it => it.setting().corrected(corrections).label())
+  beginning = match step.start {
+    :scratch => "Start from scratch"
+    :saved(source, _) => "Restart from {describe(source)}"
+    :remade(source, point) => "Wait for step {step_number(study.plan, point.run)} to remake {describe(source)}, then resume from the new copy"
+  }
+
+  ending = if step.until == run.hours {
+    "run to the end"
+  } else {
+    "stop after {hours.long(step.hours())}"
+  }
+
+  Job {
+    run: run.name,
+    hours: step.hours(),
+    instruction: "{beginning} and {ending}.",
+    changes,
+    figures: [],
+  }
+}
+
+fn describe(source: Source) -> Text { "{source.state else "the end"} of {source.run}" }
+
+fn step_number(plan: Plan, run: Size) -> Int {
+  1 + (plan.steps.find_where(step => step.run == run) else panic("a stale origin is redone first"))
+}
+
+// The sound states that work can restart from today.
+pub fn restarts(plan: Plan) -> List<Source> {
+  var found = List<Source>()
+  for step in plan.steps {
+    if step.start is :saved(source, _) and not found.has(source) { found.push(source) }
+  }
+
+  found
+}
+
+// How long the plan takes if each step begins the moment that its starting state exists.
+pub fn hours_side_by_side(plan: Plan) -> Hours {
+  // For each run, this is what to add to one of its own hours to get the time on the wall clock.
+  var offsets = Map<Size, Hours>()
+  var finish: Hours = 0
+  for step in plan.steps {
+    begins: Hours = if step.start is :remade(_, point) {
+      offsets[point.run] + point.hour
+    } else {
+      0
+    }
+
+    offsets[step.run] = begins - step.from
+    finish = max(finish, begins + step.hours())
+  }
+
+  finish
+}
+
+// The runs that are stale, but that no planned figure needs.
+pub fn left_stale(study: Study) -> List<Text> {
+  var found = List<Text>()
+  for position, run in study.audit.lineage.runs {
+    if study.audit.stale_from[position] is not none and study.plan.step_of(position) is none {
+      found.push(run.name)
+    }
+  }
+
+  found
+}

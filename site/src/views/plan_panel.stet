@@ -1,0 +1,61 @@
+// The steps of the redo, in an order in which they can be run.
+import ../desk
+import ../rules/briefing { Job }
+import ../rules/hours
+
+pub view PlanPanel() {
+  live jobs = briefing.jobs(desk.findings)
+  live left_stale = briefing.left_stale(desk.findings)
+
+  <header><h2>"Redo plan"</h2></header>
+  if desk.findings.stale_count() == 0 {
+    <p class="muted">
+      "There is nothing to redo. Choose a figure to walk back through its ancestry."
+    </p>
+  } else if @jobs.is_empty() {
+    <p class="muted">"No run has to be repeated for the figures that are ticked."</p>
+  } else {
+    <ol class="jobs">
+      for job in @jobs { <JobRow job={job}/> }
+    </ol>
+    <Total/>
+  }
+  if not @left_stale.is_empty() {
+    <p class="aside" id="left-stale">
+      "Also stale, but not needed for this plan: {@left_stale.join(", ")}."
+    </p>
+  }
+}
+
+view JobRow(job: Job) {
+  <li>
+    <div class="line">
+      <strong>{job.run}</strong><span class="hours">{hours.short(job.hours)}</span>
+    </div>
+    <p class="instruction">{job.instruction}</p>
+    for change in job.changes { <p class="change">"Use " <code>{change}</code></p> }
+    <p class="aside needed-by">
+      if job.figures is [only] {
+        "For {only}"
+      } else {
+        "For {job.figures.size} figures, counted once"
+      }
+    </p>
+  </li>
+}
+
+view Total() {
+  live total = desk.findings.plan.total
+  live side_by_side = briefing.hours_side_by_side(desk.findings.plan)
+
+  <div class="total">
+    <div class="line">
+      <strong>"Total"</strong><strong id="total">{hours.short(@total)}</strong>
+    </div>
+    if @side_by_side < @total {
+      <p class="aside" id="side-by-side">
+        "Run side by side, they can finish in {hours.short(@side_by_side)} ({hours.in_days(@side_by_side)})."
+      </p>
+    }
+  </div>
+}
