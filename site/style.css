@@ -1,4 +1,5 @@
 @import "stet/look";
+@import "./map.css";
 
 @palette { color: #12877f; gray: warm; buttons: ink }
 
@@ -13,7 +14,7 @@
   --stale-soft: light-dark(#fdece6, #3a1f18);
 }
 
-body { background: var(--paper); }
+html, body { background: var(--paper); }
 p, h1, h2, h3 { margin: 0; }
 
 .page { max-width: 100rem; margin-inline: auto; padding: 0 clamp(0.75rem, 2vw, 2rem) 2rem; }
@@ -44,7 +45,7 @@ p, h1, h2, h3 { margin: 0; }
 /* The inspector shows the plan, a figure or a run, and these rules are for all three. */
 .inspector, .inspector section { display: grid; grid-template-columns: minmax(0, 1fr); gap: 1rem; }
 .inspector section { gap: 0.5rem; }
-.inspector h2 { font-size: 1.4rem; }
+.inspector h2, dialog h2 { font: 600 1.45rem / 1.2 var(--font-heading); }
 
 .inspector h3 {
   color: var(--muted-foreground);

@@ -1,6 +1,8 @@
 // A provenance browser, which finds the figures that a corrected setting invalidates.
 import icons { Icon }
+import widgets/tooltips
 import ./views/headline { Headline }
+import ./views/map { RunMap }
 import ./views/plan_panel { PlanPanel }
 
 view Page() {
@@ -11,8 +13,10 @@ view Page() {
     <main>
       <Headline/>
       <div class="workspace">
+        <section aria-label="Records"><RunMap/></section>
         <aside class="inspector" aria-label="Details"><PlanPanel/></aside>
       </div>
     </main>
+    <tooltips.Tooltips/>
   </div>
 }

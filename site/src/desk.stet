@@ -10,6 +10,7 @@ live store = storage.slot("notebook", example.thesis(), from_text: read_saved)
 
 pub live book = @store.value
 pub live findings = Study(@book)
+pub live family = @findings.audit.lineage
 
 fn read_saved(text: Str) -> Notebook? {
   saved = try json.try_decode<Notebook>(text)
