@@ -44,6 +44,7 @@ p, h1, h2, h3 { margin: 0; }
 
 /* The inspector shows the plan, a figure or a run, and these rules are for all three. */
 .inspector, .inspector section { display: grid; grid-template-columns: minmax(0, 1fr); gap: 1rem; }
+.inspector { outline: none; }
 .inspector section { gap: 0.5rem; }
 .inspector h2, dialog h2 { font: 600 1.45rem / 1.2 var(--font-heading); }
 
@@ -55,6 +56,8 @@ p, h1, h2, h3 { margin: 0; }
 }
 
 .line { display: flex; gap: 0.75rem; align-items: baseline; justify-content: space-between; }
+.tags { display: flex; flex-wrap: wrap; gap: 0.25rem; align-items: center; }
+.tags > .link { margin-inline-end: 0.75rem; }
 .aside { color: var(--muted-foreground); font-size: 0.8rem; }
 
 @media (width < 62rem) {

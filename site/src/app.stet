@@ -2,8 +2,8 @@
 import icons { Icon }
 import widgets/tooltips
 import ./views/headline { Headline }
+import ./views/inspector { Inspector }
 import ./views/map { RunMap }
-import ./views/plan_panel { PlanPanel }
 
 view Page() {
   <div class="page">
@@ -14,7 +14,7 @@ view Page() {
       <Headline/>
       <div class="workspace">
         <section aria-label="Records"><RunMap/></section>
-        <aside class="inspector" aria-label="Details"><PlanPanel/></aside>
+        <Inspector/>
       </div>
     </main>
     <tooltips.Tooltips/>

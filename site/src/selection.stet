@@ -25,7 +25,12 @@ pub live reach: List<Hour?>? = match (@figure, @run) {
   else => none
 }
 
-pub fn choose(chosen: Choice) { @choice = chosen }
+pub fn choose(chosen: Choice) {
+  @choice = chosen
+
+  // On a narrow screen, the details are below the map and out of sight.
+  if Window.matches_media("(max-width: 62rem)") { Window.scroll_to("inspector") }
+}
 
 pub fn clear() { @choice = none }
 

@@ -37,8 +37,8 @@ fn job_for(study: Study, step: Step) -> Job {
   changes = wrong.map(it => it.setting().corrected(corrections).label())
   beginning = match step.start {
     :scratch => "Start from scratch"
-    :saved(source, _) => "Restart from {describe(source)}"
-    :remade(source, point) => "Wait for step {step_number(study.plan, point.run)} to remake {describe(source)}, then resume from the new copy"
+    :saved(source, _) => "Restart from {source.phrase()}"
+    :remade(source, point) => "Wait for step {step_number(study.plan, point.run)} to remake {source.phrase()}, then resume from the new copy"
   }
 
   ending = if step.until == run.hours {
@@ -55,8 +55,6 @@ fn job_for(study: Study, step: Step) -> Job {
     figures: [],
   }
 }
-
-fn describe(source: Source) -> Text { "{source.state else "the end"} of {source.run}" }
 
 fn step_number(plan: Plan, run: Size) -> Int {
   1 + (plan.steps.find_where(step => step.run == run) else panic("a stale origin is redone first"))

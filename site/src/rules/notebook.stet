@@ -42,6 +42,9 @@ pub fn Source.label(self) -> Text {
   if @state is some(state) { "{@run} › {state}" } else { @run }
 }
 
+// The same, for the middle of a sentence.
+pub fn Source.phrase(self) -> Text { "{@state else "the end"} of {@run}" }
+
 // All that a figure or another run can take from this one.
 pub fn Run.outputs(self) -> List<Source> {
   var outputs: List<Source> = [Source { run: @name }]

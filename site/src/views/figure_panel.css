@@ -1,0 +1,11 @@
+section.mixture {
+  gap: 0.25rem;
+  padding: 0.65rem 0.8rem;
+  border-radius: 0.5rem;
+  background: var(--warning-soft);
+  font-size: 0.85rem;
+}
+
+section.intended { background: var(--muted); }
+.mixture:not(.intended) strong { color: var(--warning); }
+.mixture code { background: var(--card); }

@@ -1,0 +1,52 @@
+// One figure: why it's stale or sound, the settings that it mixes, and its whole ancestry.
+import ../desk
+import ../rules/ancestry { Mixture }
+import ../rules/hours
+import ../rules/study { Verdict }
+import ./parts { PanelHeader, SettingTag, SourceLink }
+import ./walk { WalkBack }
+
+pub view FigurePanel(verdict: Verdict) {
+  figure = verdict.figure
+
+  <PanelHeader title={figure.name} is_stale={verdict.is_stale}/>
+  <Reasons verdict={verdict}/>
+  for mixture in verdict.mixtures { <MixtureNote mixture={mixture}/> }
+  <section id="made-from">
+    <h3>"Made from"</h3>
+    <div class="tags">
+      for i, source in figure.sources key i { <SourceLink source={source}/> }
+      for setting in figure.settings key setting.name { <SettingTag setting={setting}/> }
+    </div>
+  </section>
+  <WalkBack mixed={verdict.mixtures.map(mixture => mixture.name)}/>
+}
+
+view Reasons(verdict: Verdict) {
+  used = ancestry.uses_in(desk.family, verdict.figure)
+  wrong = ancestry.by_value(used.filter(use => use.setting.is_wrong(desk.book.corrections)))
+
+  <section id="reasons">
+    for usage in wrong key usage.setting.label() {
+      <p><SettingTag setting={usage.setting}/>" was read by {usage.readers.join(", ")}."</p>
+    }
+    if not verdict.is_stale {
+      <p>"Nothing in its ancestry read a value that has been corrected."</p>
+    } else if verdict.hours == 0 {
+      <p>"It only has to be plotted again."</p>
+    } else {
+      <p>"Redoing this figure alone takes " <strong>{hours.long(verdict.hours)}</strong> "."</p>
+    }
+  </section>
+}
+
+view MixtureNote(mixture: Mixture) {
+  <section class="mixture" class.intended={mixture.is_intended}>
+    <strong>
+      "{if mixture.is_intended { "Compares" } else { "Mixes" }} {mixture.values.size} values of {mixture.name}"
+    </strong>
+    for usage in mixture.values key usage.setting.value {
+      <p><code>{usage.setting.value}</code>" in {usage.readers.join(", ")}"</p>
+    }
+  </section>
+}

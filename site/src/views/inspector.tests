@@ -1,0 +1,49 @@
+import test_tabs { css, open_tab }
+
+with test_tabs
+
+test "walking back from a stale figure shows its whole ancestry" {
+  tab = open_tab("/")
+  tab.click("Trace Fig. 5 Feedback on/off")
+  expect tab.texts(css("#reasons p")) == [
+    "supernova_energy = 1e50 (wrong) was read by Gas and first stars, Fiducial.",
+    "Redoing this figure alone takes 120 hours.",
+  ]
+  expect tab.texts(css("#made-from button")) == ["Fiducial › z1", "No feedback"]
+  expect tab.texts(css(".walk button"))
+    == ["No feedback", "Fiducial", "Gas and first stars", "Dark matter collapse"]
+  expect tab.texts(css(".walk .badge")) == ["Sound", "Stale", "Stale", "Sound"]
+  expect tab.texts(css(".mixture strong")) == ["Compares 2 values of supernova_energy"]
+}
+
+test "a figure from the early part of a stale run is sound, and leaves out the later reading" {
+  tab = open_tab("/")
+  tab.click("Trace Fig. 2 Gas before stars")
+  expect tab.texts(css(".inspector .badge")) == ["Sound", "Sound", "Sound"]
+  expect tab.texts(css(".walk p")) == [
+    "The first 60 of 120 hours, resumed from z9 of Dark matter collapse",
+    "96 hours, from scratch",
+  ]
+  expect tab.texts(css(".walk code"))
+    == ["softening = 0.5", "cooling_table = CLOUDY-17", "box_size = 25", "softening = 0.5"]
+}
+
+test "a mixture names each value and who read it" {
+  tab = open_tab("/")
+  tab.click("Trace Fig. 6 Core density")
+  expect tab.texts(css(".mixture strong")) == ["Mixes 2 values of softening"]
+  expect tab.texts(css(".mixture p")) == ["0.5 in Dark matter collapse", "0.1 in Core zoom"]
+}
+
+test "a run says where it goes stale, and leads on to what used it" {
+  tab = open_tab("/")
+  tab.click("Inspect Gas and first stars")
+  expect tab.is_visible("It's sound until hour 72, when it first read a wrong value.")
+  expect tab.texts(css("#states .badge")) == ["Sound", "Sound", "Stale", "Stale"]
+  expect tab.texts(css("#used-by button"))
+    == ["Fiducial", "Strong UV", "Tracer test", "No feedback", "Fig. 2 Gas before stars"]
+  tab.click(css("#used-by button", text: "Strong UV"))
+  expect tab.is_visible("It resumed from a stale state.")
+  tab.click("Back to the plan")
+  expect tab.is_visible("Redo plan")
+}

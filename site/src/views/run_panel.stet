@@ -1,0 +1,53 @@
+// One run: where it goes stale, the states that it saved, and what was made from it.
+import ../desk
+import ../rules/hours
+import ../rules/lineage { Point }
+import ../rules/notebook { Source }
+import ./parts { FigureLink, PanelHeader, SourceLink, Status }
+import ./walk { WalkBack }
+
+pub view RunPanel(run: Size) {
+  record = desk.family.runs[run]
+  audit = desk.findings.audit
+
+  <PanelHeader title={record.name} is_stale={audit.stale_from[run] is not none}/>
+  <p id="reasons">{explain(run)}</p>
+  <section id="states">
+    <h3>"Saved states"</h3>
+    if record.states.is_empty() { <p class="aside">"None are recorded."</p> }
+    for state in record.states.sorted_by(it => it.hour) key state.name {
+      <div class="line">
+        <span>{state.name} <span class="aside">" at hour {hours.plain(state.hour)}"</span></span>
+        <Status is_stale={audit.is_stale(Point { run, hour: state.hour })}/>
+      </div>
+    }
+  </section>
+  <Dependents name={record.name}/>
+  <WalkBack/>
+}
+
+fn explain(run: Size) -> Text {
+  audit = desk.findings.audit
+  first = audit.stale_from[run]
+    else return "Nothing in its ancestry read a value that has been corrected."
+  if desk.family.origins[run] is some(origin) and audit.is_stale(origin) {
+    return "It resumed from a stale state."
+  }
+
+  if first == 0 { return "It read a wrong value from the start." }
+  "It's sound until hour {hours.plain(first)}, when it first read a wrong value."
+}
+
+view Dependents(name: Str) {
+  runs = desk.book.runs.filter(run => run.resumed_from?.run == name)
+  figures = desk.book.figures.filter(figure => figure.sources.any(source => source.run == name))
+
+  <section id="used-by">
+    <h3>"Used by"</h3>
+    if runs.is_empty() and figures.is_empty() { <p class="aside">"Nothing uses it yet."</p> }
+    <div class="tags">
+      for run in runs key run.name { <SourceLink source={Source { run: run.name }}/> }
+      for figure in figures key figure.name { <FigureLink name={figure.name}/> }
+    </div>
+  </section>
+}
