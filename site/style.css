@@ -1,4 +1,5 @@
 @import "stet/look";
+@import "./forms.css";
 @import "./map.css";
 
 @palette { color: #12877f; gray: warm; buttons: ink }

@@ -1,14 +1,20 @@
 // A provenance browser, which finds the figures that a corrected setting invalidates.
 import icons { Icon }
+import widgets/dialog
+import widgets/toasts
 import widgets/tooltips
+import ./editor
+import ./forms/correction_form { CorrectionForm }
 import ./views/headline { Headline }
 import ./views/inspector { Inspector }
 import ./views/map { RunMap }
+import ./views/toolbar { Toolbar }
 
 view Page() {
   <div class="page">
     <header class="masthead">
       <h1><Icon name={icons.git_branch}/>"Which Figures Are Stale"</h1>
+      <Toolbar/>
     </header>
     <main>
       <Headline/>
@@ -17,6 +23,17 @@ view Page() {
         <Inspector/>
       </div>
     </main>
+    <OpenForm/>
+    <dialog.ConfirmDialog/>
+    <toasts.ToastList/>
     <tooltips.Tooltips/>
   </div>
+}
+
+view OpenForm() {
+  form = editor.current else return
+
+  match form {
+    :correction(wrong) => <CorrectionForm initial={wrong}/>
+  }
 }

@@ -1,19 +1,63 @@
 // The notebook that's open, which is saved in the browser, and what has been worked out from it.
 import json
 import storage
+import extra/undo
+import widgets/toasts
 import ./rules/example
 import ./rules/notebook { Notebook }
 import ./rules/problems
 import ./rules/study { Study }
 
-live store = storage.slot("notebook", example.thesis(), from_text: read_saved)
+var history = undo.History<Notebook>.new(max_steps: 100)
+
+// Another tab's change ends the history, or Undo would erase that tab's work.
+live store = storage.slot(
+  "notebook",
+  example.thesis(),
+  from_text: read_saved,
+  on.outside_change: @history.clear(),
+)
 
 pub live book = @store.value
 pub live findings = Study(@book)
 pub live family = @findings.audit.lineage
+pub live can_undo = @history.can_undo()
+pub live can_redo = @history.can_redo()
 
 fn read_saved(text: Str) -> Notebook? {
   saved = try json.try_decode<Notebook>(text)
   problems.validate(saved) catch _ { return none }
   saved
+}
+
+// Fails with a Problem, and saves nothing, if the change would leave the notebook unusable.
+pub fn try_change(make_change: pure fn(edit Notebook)) {
+  before = @store.change(saved => {
+    var changed = copy saved
+    make_change(edit changed)
+    problems.validate(changed)
+    replace(edit saved, changed)
+  })
+
+  if before != @book { @history.record(before) }
+}
+
+// The same for a change that has no form in which to show its problem.
+pub fn change(make_change: pure fn(edit Notebook)) -> ignorable Bool {
+  try_change(make_change) catch problem {
+    toasts.show(problem.message(), kind: :error)
+    return false
+  }
+
+  true
+}
+
+pub fn step_back() {
+  var restored = copy @book
+  if @history.undo(edit restored) { @store.set(restored) }
+}
+
+pub fn step_forward() {
+  var restored = copy @book
+  if @history.redo(edit restored) { @store.set(restored) }
 }

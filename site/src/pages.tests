@@ -1,6 +1,6 @@
 // Helpers for the page tests.
 import json
-import test_tabs { BrowserTab, open_tab }
+import test_tabs { BrowserTab, css, open_tab, role }
 import ./rules/example
 import ./rules/notebook { Notebook }
 import ./rules/settings { Correction }
@@ -17,3 +17,14 @@ pub fn open_correcting(wrong_values: [(Str, Str)]) -> BrowserTab {
   corrections = wrong_values.map(((setting, wrong)) => Correction { setting, wrong, right: "99" })
   open_with(Notebook { ..example.thesis(), corrections })
 }
+
+pub fn correct(tab: BrowserTab, setting: Str, wrong: Str, right: Str) {
+  tab.click(role(:button, "Correct a setting"))
+  tab.type(role(:field, "Setting"), setting)
+  tab.type("Wrong value", wrong)
+  tab.type("Right value", right)
+  tab.click("Apply correction")
+}
+
+// The headline, and the plan's total if it has one.
+pub fn summary(tab: BrowserTab) -> List<Text> { tab.texts(css(".headline h2, #total")) }

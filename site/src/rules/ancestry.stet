@@ -1,6 +1,6 @@
 // The settings that went into a figure, and where they disagree.
 import ./lineage { Lineage, Point, builds_on }
-import ./notebook { Figure }
+import ./notebook { Figure, Notebook }
 import ./settings { Setting, is_same_value, value_key }
 
 // `reader` is the name of the run or the figure that read the setting.
@@ -86,4 +86,20 @@ pub fn by_value(used: [Use]) -> List<Usage> {
   }
 
   groups.values()
+}
+
+// Every value that the notebook records, in order of its setting's name.
+pub fn all_values(notebook: Notebook) -> List<Usage> {
+  var used = List<Use>()
+  for run in notebook.runs {
+    for reading in run.readings {
+      used.push(Use { setting: reading.setting(), reader: run.name })
+    }
+  }
+
+  for figure in notebook.figures {
+    for setting in figure.settings { used.push(Use { setting, reader: figure.name }) }
+  }
+
+  by_value(used).sorted_by(usage => usage.setting.name)
 }

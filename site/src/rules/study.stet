@@ -4,6 +4,7 @@ import ./hours { Hours }
 import ./lineage { Lineage, Point }
 import ./notebook { Figure, Notebook }
 import ./plan { Plan }
+import ./settings { Correction, Setting }
 import ./staleness { Audit }
 
 // `hours` is what it would take to redo this figure alone.
@@ -17,6 +18,12 @@ pub fn Study.new(notebook: Notebook) -> Study {
   audit = Audit(family, notebook.corrections)
   verdicts = notebook.figures.map(figure => judge(audit, figure))
   Study { plan: Plan(audit, targets(audit, verdicts)), audit, verdicts }
+}
+
+// What's stale doesn't depend on the right value, so that can be left blank.
+pub fn supposing_wrong(notebook: Notebook, wrong: Setting) -> Study {
+  suspicion = Correction { setting: wrong.name, wrong: wrong.value, right: "" }
+  Study(Notebook { ..notebook, corrections: notebook.corrections + [suspicion] })
 }
 
 fn judge(audit: Audit, figure: Figure) -> Verdict {

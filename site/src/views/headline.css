@@ -26,6 +26,7 @@ h2 em { color: var(--stale-ink); font-style: normal; }
   background: var(--card);
 }
 
+.corrections button { border-radius: 50%; }
 code { padding: 0; background: none; }
 del { color: var(--stale-ink); }
 ins { color: var(--sound-ink); font-weight: 700; text-decoration: none; }

@@ -1,6 +1,8 @@
 // The answer, at the top of the page: what's stale, where to restart, and what it will cost.
+import icons { Icon }
 import ../desk
 import ../rules/briefing
+import ../rules/edits
 import ../rules/hours
 import ../rules/settings { Correction }
 
@@ -41,8 +43,18 @@ view Chip(correction: Correction) {
     <code>
       "{correction.setting} " <del>{correction.wrong}</del> " → " <ins>{correction.right}</ins>
     </code>
+    <button
+      class="ghost icon small"
+      aria-label="Withdraw {correction.label()}"
+      data-tip="Withdraw this correction"
+      on.click={withdraw(correction)}
+    >
+      <Icon name={icons.x}/>
+    </button>
   </li>
 }
+
+fn withdraw(correction: Correction) { desk.change(book => edits.withdraw(edit book, correction)) }
 
 view Costs() {
   live total = desk.findings.plan.total

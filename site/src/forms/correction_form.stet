@@ -1,0 +1,75 @@
+// Marks a value as wrong, and shows what that will cost before it's applied.
+import ../desk
+import ../editor
+import ../rules/ancestry
+import ../rules/edits
+import ../rules/hours
+import ../rules/settings { Correction, Setting }
+import ../rules/study
+import ../selection
+import ./frame { FormDialog }
+
+// The values that have been read, and aren't yet known to be wrong.
+pub live candidates = ancestry.all_values(desk.book)
+  .map(it => it.setting)
+  .filter(it => not it.is_wrong(desk.book.corrections))
+
+fn values_of(name: Str) -> List<Text> {
+  @candidates.filter(it => it.name == name).map(it => it.value)
+}
+
+pub view CorrectionForm(initial: Setting?) {
+  var name: Text = initial?.name else @candidates.first()?.name else ""
+  var wrong: Text = initial?.value else @candidates.first()?.value else ""
+  var right = ""
+  var problem: Text? = none
+
+  fn apply() {
+    correction = Correction { setting: @name, wrong: @wrong, right: @right.trim() }
+    desk.try_change(book => edits.correct(edit book, correction)) catch refusal {
+      @problem = refusal.message()
+      return
+    }
+
+    editor.close()
+    selection.clear()
+  }
+
+  <FormDialog
+    title="Correct a setting"
+    submit="Apply correction"
+    problem={@problem}
+    on.submit={apply()}
+  >
+    <label>
+      "Setting"
+      <select value={edit @name} on.change={@wrong = values_of(@name).first() else ""}>
+        for option in Set.of(@candidates.map(it => it.name)) {
+          <option value={option}>{option}</option>
+        }
+      </select>
+    </label>
+    <div class="pair">
+      <label>
+        "Wrong value"
+        <select value={edit @wrong}>
+          for option in values_of(@name) { <option value={option}>{option}</option> }
+        </select>
+      </label>
+      <label>"Right value" <input autofocus={initial is not none} value={edit @right}/></label>
+    </div>
+    <Preview wrong={Setting { name: @name, value: @wrong }}/>
+  </FormDialog>
+}
+
+view Preview(wrong: Setting) {
+  live supposed = study.supposing_wrong(desk.book, wrong)
+  live stale = @supposed.verdicts.filter(it => it.is_stale).map(it => it.figure.name)
+
+  <div class="preview" role="status">
+    <strong>
+      "{@stale.size.with_noun("figure", "figures")} would be stale in all, with {hours.long(@supposed.plan.total)} to redo."
+    </strong>
+    <p class="aside">{@stale.join(" · ")}</p>
+  </div>
+}

@@ -1,0 +1,61 @@
+import test_tabs { css, open_tab, role }
+import ../pages { correct, summary }
+
+with test_tabs
+
+const withdraw = "Withdraw supernova_energy 1e50 → 1e51"
+
+test "the preview says what applying a correction then does" {
+  tab = open_tab("/")
+  tab.click(withdraw)
+  expect summary(tab) == ["No figure is stale"]
+  tab.click(role(:button, "Correct a setting"))
+  tab.type("Setting", "uv_background")
+  expect tab.is_visible("3 figures would be stale in all, with 194 hours to redo.")
+  tab.type("Wrong value", "FG20")
+  expect tab.texts(css(".preview > *"))
+    == ["1 figure would be stale in all, with 72 hours to redo.", "Fig. 4 UV heating"]
+  tab.type("Right value", "P19")
+  tab.press("enter")
+  tab.reload()
+  expect summary(tab) == ["1 of 6 figures is stale", "72 h"]
+}
+
+test "a correction that's blank or changes nothing is refused, and leaves nothing behind" {
+  tab = open_tab("/")
+  correct(tab, "softening", "0.5", "")
+  expect tab.is_visible("“softening” needs a value.")
+  tab.type("Right value", "5e-1")
+  tab.click("Apply correction")
+  expect tab.is_visible("That is the same value of “softening”.")
+  tab.click("Cancel")
+  expect summary(tab) == ["3 of 6 figures are stale", "216 h"] and tab.is_disabled("Undo")
+}
+
+test "corrections add up, and can be undone and redone" {
+  tab = open_tab("/")
+  correct(tab, "softening", "0.1", "0.5")
+  expect summary(tab) == ["4 of 6 figures are stale", "294 h"]
+  tab.click("Undo")
+  expect summary(tab) == ["3 of 6 figures are stale", "216 h"]
+  tab.click("Redo")
+  expect summary(tab) == ["4 of 6 figures are stale", "294 h"]
+}
+
+test "when a right value proves wrong too, the earlier correction follows" {
+  tab = open_tab("/")
+  tab.click(withdraw)
+  correct(tab, "softening", "0.1", "0.5")
+  correct(tab, "softening", "0.5", "0.3")
+  expect tab.texts(css(".corrections code")) == ["softening 0.1 → 0.3", "softening 0.5 → 0.3"]
+}
+
+test "two tabs keep each other's changes, and Undo can't erase the other's" {
+  (first, second) = (open_tab("/"), open_tab("/"))
+  second.click(role(:button, "Correct a setting"))
+  second.type("Right value", "10")
+  correct(first, "softening", "0.1", "0.5")
+  second.click("Apply correction")
+  for tab in [first, second] { expect tab.count(css(".corrections li")) == 3 }
+  expect first.is_disabled("Undo") and second.is_enabled("Undo")
+}
