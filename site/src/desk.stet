@@ -3,6 +3,7 @@ import json
 import storage
 import extra/undo
 import widgets/toasts
+import ./rules/ancestry
 import ./rules/example
 import ./rules/notebook { Notebook }
 import ./rules/problems
@@ -21,6 +22,7 @@ live store = storage.slot(
 pub live book = @store.value
 pub live findings = Study(@book)
 pub live family = @findings.audit.lineage
+pub live values = ancestry.all_values(@book)
 pub live can_undo = @history.can_undo()
 pub live can_redo = @history.can_redo()
 

@@ -1,7 +1,8 @@
 // Which form is open.
+import ./rules/notebook { Run }
 import ./rules/settings { Setting }
 
-pub type Form = correction(Setting?)
+pub type Form = correction(Setting?) | run(Run?)
 
 pub var current: Form? = none
 

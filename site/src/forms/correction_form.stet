@@ -1,7 +1,6 @@
 // Marks a value as wrong, and shows what that will cost before it's applied.
 import ../desk
 import ../editor
-import ../rules/ancestry
 import ../rules/edits
 import ../rules/hours
 import ../rules/settings { Correction, Setting }
@@ -10,9 +9,8 @@ import ../selection
 import ./frame { FormDialog }
 
 // The values that have been read, and aren't yet known to be wrong.
-pub live candidates = ancestry.all_values(desk.book)
-  .map(it => it.setting)
-  .filter(it => not it.is_wrong(desk.book.corrections))
+pub live candidates =
+  desk.values.map(it => it.setting).filter(it => not it.is_wrong(desk.book.corrections))
 
 fn values_of(name: Str) -> List<Text> {
   @candidates.filter(it => it.name == name).map(it => it.value)

@@ -35,6 +35,7 @@ pub data Figure {
 
 // One saved state of a run, or the whole run if `state` is none.
 pub data Source { run: Text, state: Text? = none }
+Source is Json
 
 pub fn Reading.setting(self) -> Setting { Setting { name: @name, value: @value } }
 
@@ -44,6 +45,11 @@ pub fn Source.label(self) -> Text {
 
 // The same, for the middle of a sentence.
 pub fn Source.phrase(self) -> Text { "{@state else "the end"} of {@run}" }
+
+// Stands for a source in a list of options. A label wouldn't do, since a name can contain anything.
+pub fn Source.id(self) -> Text { json.encode(self) }
+
+pub fn Source.from_id(id: Str) -> Source? { json.try_decode<Source>(id) }
 
 // All that a figure or another run can take from this one.
 pub fn Run.outputs(self) -> List<Source> {

@@ -9,6 +9,7 @@ pub type Problem =
   | padded(name: Text)
   | repeated(kind: Text, name: Text)
   | no_hours(run: Text)
+  | unreadable_hours(typed: Text)
   | no_value(setting: Text)
   | past_the_end(name: Text, run: Text, length: Hour)
   | no_sources(figure: Text)
@@ -23,6 +24,9 @@ pub fn Problem.message(self) -> Text {
     :padded(name) => "The name “{name}” begins or ends with a space."
     :repeated(kind, name) => "There is already a {kind} called “{name}”."
     :no_hours(run) => "“{run}” has to take more than 0 hours."
+    :unreadable_hours(typed) if typed.is_blank() => "Say how many hours the run took."
+    :unreadable_hours(typed) =>
+      "“{typed}” isn't a number of hours. Write one such as 72 or 1.25, up to a million."
     :no_value(setting) => "“{setting}” needs a value."
     :past_the_end(name, run, length) =>
       "“{name}” comes after the end of “{run}”, which took {hours.long(length)}."

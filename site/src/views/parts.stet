@@ -28,13 +28,19 @@ pub view FigureLink(name: Str) {
   <button class="link" on.click={selection.choose(:figure(name))}>{name}</button>
 }
 
-pub view PanelHeader(title: Str, is_stale: Bool) {
+pub view PanelHeader(title: Str, is_stale: Bool, children: view()) {
   <header class="panel-header">
     <div class="row">
       <button class="ghost small" on.click={selection.clear()}>
         <Icon name={icons.arrow_left}/>"Back to the plan"
       </button>
+      children()
     </div>
     <div class="line"><h2>{title}</h2><Status is_stale={is_stale}/></div>
   </header>
+}
+
+pub view RecordButtons(on.revise, on.delete) {
+  <button class="ghost small end" on.click={on.revise()}><Icon name={icons.pencil}/>"Edit"</button>
+  <button class="ghost small" on.click={on.delete()}><Icon name={icons.trash_2}/>"Delete"</button>
 }

@@ -1,16 +1,21 @@
 // One run: where it goes stale, the states that it saved, and what was made from it.
+import widgets/toasts
 import ../desk
+import ../editor
+import ../rules/edits
 import ../rules/hours
 import ../rules/lineage { Point }
 import ../rules/notebook { Source }
-import ./parts { FigureLink, PanelHeader, SourceLink, Status }
+import ./parts { FigureLink, PanelHeader, RecordButtons, SourceLink, Status }
 import ./walk { WalkBack }
 
 pub view RunPanel(run: Size) {
   record = desk.family.runs[run]
   audit = desk.findings.audit
 
-  <PanelHeader title={record.name} is_stale={audit.stale_from[run] is not none}/>
+  <PanelHeader title={record.name} is_stale={audit.stale_from[run] is not none}>
+    <RecordButtons on.revise={editor.open(:run(record))} on.delete={delete(record.name)}/>
+  </PanelHeader>
   <p id="reasons">{explain(run)}</p>
   <section id="states">
     <h3>"Saved states"</h3>
@@ -24,6 +29,12 @@ pub view RunPanel(run: Size) {
   </section>
   <Dependents name={record.name}/>
   <WalkBack/>
+}
+
+fn delete(name: Str) {
+  if desk.change(book => edits.delete_run(edit book, name)) {
+    toasts.show("Deleted “{name}”. Undo brings it back.")
+  }
 }
 
 fn explain(run: Size) -> Text {

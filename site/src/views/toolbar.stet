@@ -24,6 +24,9 @@ pub view Toolbar() {
     >
       <Icon name={icons.redo_2}/>
     </button>
+    <button aria-label="Record a run" on.click={editor.open(:run(none))}>
+      <Icon name={icons.plus}/>"Run"
+    </button>
     <button
       class="primary"
       disabled={correction_form.candidates.is_empty()}

@@ -1,0 +1,59 @@
+// Records a new run, or edits one.
+import ../desk
+import ../editor
+import ../rules/drafts { RunDraft }
+import ../rules/edits
+import ../rules/notebook { Run, Source }
+import ../selection
+import ./frame { FormDialog }
+import ./rows { SettingRows, StateRows }
+
+pub view RunForm(original: Run?) {
+  live untouched = original.map(run => RunDraft.of(run)) else RunDraft.blank()
+  var draft = @untouched
+  var problem: Text? = none
+
+  fn save() {
+    (run, state_names) = (@draft.to_run(), @draft.state_names())
+    old_name = copy original?.name
+    desk.try_change(book => edits.save_run(edit book, old_name, run, state_names))
+    editor.close()
+    selection.choose(:run(run.name))
+  }
+
+  <FormDialog
+    title={if original is none { "Record a run" } else { "Edit this run" }}
+    submit="Save run"
+    problem={@problem}
+    has_changes={@draft != @untouched}
+    on.submit={save() catch refusal { @problem = refusal.message() }}
+  >
+    <div class="pair">
+      <label>"Run name" <input value={edit @draft.name}/></label>
+      <label>"Hours it took" <input inputmode="decimal" value={edit @draft.hours}/></label>
+    </div>
+    <label>
+      "Resumed from"
+      <select
+        value={@draft.resumed_from?.id() else ""}
+        on.change={@draft.resumed_from = Source.from_id(value)}
+      >
+        <option value="">"Nothing: it started from scratch"</option>
+        for run in desk.book.runs key run.name {
+          if run.name == original?.name { continue }
+          for source in run.outputs() key source.id() {
+            <option value={source.id()}>{source.phrase()}</option>
+          }
+        }
+      </select>
+    </label>
+    <fieldset>
+      <legend>"Settings it read"</legend>
+      <SettingRows rows={edit @draft.readings} has_hours={true}/>
+    </fieldset>
+    <fieldset>
+      <legend>"States it saved"</legend>
+      <StateRows rows={edit @draft.states}/>
+    </fieldset>
+  </FormDialog>
+}

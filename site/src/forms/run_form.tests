@@ -1,0 +1,82 @@
+import test_tabs { css, open_tab, role }
+import ../pages { summary }
+
+with test_tabs
+
+test "a new run is judged by where it resumed and when it read the wrong value" {
+  tab = open_tab("/")
+  tab.click("Record a run")
+  tab.type("Run name", " Dust ")
+  tab.type("Hours it took", "30.5")
+  tab.type("Resumed from", "z7 of Gas and first stars")
+  tab.type("Name of setting 1", "nova")
+  tab.click(role(:option, "supernova_energy"))
+  tab.type("Value of setting 1", "1.0E+50")
+  tab.type("Hour of setting 1", "12")
+  tab.type("Name of state 1", "final")
+  tab.click("Add a saved state")
+  expect tab.is_focused("Name of state 2")
+  tab.type("Name of state 2", "early")
+  tab.type("Hour of state 2", "11.5")
+  tab.click("Save run")
+  expect tab.texts(css("#states .line > span"))
+    == ["early at hour 11.5", "Sound", "final at hour 30.5", "Stale"]
+  expect tab.texts(css(".walk button")) == ["Dust", "Gas and first stars", "Dark matter collapse"]
+}
+
+test "moving the wrong reading moves the restart, and renamed records keep their links" {
+  tab = open_tab("/")
+  tab.click("Inspect Gas and first stars")
+  tab.click("Edit")
+  tab.type("Run name", "Gas")
+  tab.type("Hour of setting 3", "91")
+  tab.type("Name of state 2", "z5")
+  tab.type("Name of state 3", "z6")
+  tab.click("Save run")
+  tab.click("Back to the plan")
+  expect summary(tab) == ["3 of 6 figures are stale", "186 h"]
+  expect tab.texts(css("#restart dd")) == ["z6", "of Gas"]
+}
+
+test "a mistake is explained, and the form keeps what was typed" {
+  tab = open_tab("/")
+  tab.click("Inspect Gas and first stars")
+  tab.click("Edit")
+  tab.type("Hours it took", "5 days")
+  tab.click("Save run")
+  expect tab.has_text(css("form .alert"), "“5 days” isn't a number of hours")
+  tab.type("Hours it took", "120")
+  tab.type("Resumed from", "z1 of Fiducial")
+  tab.click("Save run")
+  expect tab.has_text(css("form .alert"), "would go round in a circle")
+  tab.click("Remove state 4")
+  tab.click("Save run")
+  expect tab.has_text(css("form .alert"), "“Fiducial” depends on “Gas and first stars › z4”")
+  tab.click("Cancel")
+  expect tab.is_disabled("Undo")
+}
+
+test "Escape asks before it throws a half-filled form away" {
+  tab = open_tab("/")
+  tab.click("Record a run")
+  tab.type("Run name", "Dust")
+  tab.press("escape")
+  tab.click("Keep editing")
+  expect tab.value("Run name") == "Dust"
+  tab.press("escape")
+  tab.click("Discard")
+  tab.click("Record a run")
+  expect tab.value("Run name") == ""
+}
+
+test "a run can be deleted only if nothing depends on it" {
+  tab = open_tab("/")
+  tab.click("Inspect Strong UV")
+  tab.click("Delete")
+  expect tab.has_text(css(".toast"), "“Fig. 4 UV heating” depends on “Strong UV”")
+  tab.click("Inspect Tracer test")
+  tab.click("Delete")
+  expect tab.count(css(".track")) == 6 and tab.is_visible("Redo plan")
+  tab.click("Undo")
+  expect tab.count(css(".track")) == 7
+}

@@ -1,0 +1,83 @@
+// Records as they're being typed, when any field may be blank or unreadable.
+import ./hours { Hour }
+import ./notebook { Reading, Run, SavedState, Source }
+import ./problems { Problem }
+
+// One line of a form, for a setting or a saved state. `original` is its name before this edit.
+pub data Row {
+  key id: Int = 0,
+  original: Text? = none,
+  name: Text = "",
+  value: Text = "",
+  hour: Text = "",
+}
+
+pub data RunDraft {
+  name: Text = "",
+  hours: Text = "",
+  resumed_from: Source? = none,
+  readings: List<Row> = [],
+  states: List<Row> = [],
+}
+
+pub fn add_row(edit rows: List<Row>, row: Row) {
+  rows.push(Row { ..row, id: 1 + (rows.last()?.id else 0) })
+}
+
+fn filled(rows: [Row]) -> List<Row> {
+  rows.filter(row => not "{row.name}{row.value}{row.hour}".is_blank())
+}
+
+pub fn RunDraft.blank() -> RunDraft { RunDraft { readings: [Row {}], states: [Row {}] } }
+
+pub fn RunDraft.of(run: Run) -> RunDraft {
+  var draft = RunDraft {
+    name: run.name,
+    hours: hours.plain(run.hours),
+    resumed_from: run.resumed_from,
+  }
+
+  for reading in run.readings {
+    add_row(edit draft.readings, Row {
+      name: reading.name,
+      value: reading.value,
+      hour: hours.plain(reading.hour),
+    })
+  }
+
+  for state in run.states {
+    add_row(edit draft.states, Row {
+      original: state.name,
+      name: state.name,
+      hour: hours.plain(state.hour),
+    })
+  }
+
+  draft
+}
+
+// A blank hour gets the cautious meaning: a setting was read at the start, and a state was saved
+// at the end.
+pub fn RunDraft.to_run(self) -> Run {
+  length = hours.parse(@hours) else fail Problem.unreadable_hours(@hours)
+  readings = filled(@readings)
+    .map(row => Reading { name: row.name.trim(), value: row.value.trim(), hour: row.hour_or(0) })
+  states =
+    filled(@states).map(row => SavedState { name: row.name.trim(), hour: row.hour_or(length) })
+  Run { name: @name.trim(), hours: length, resumed_from: @resumed_from, readings, states }
+}
+
+fn Row.hour_or(self, default: Hour) -> Hour {
+  if @hour.is_blank() { return default }
+  hours.parse(@hour) else fail Problem.unreadable_hours(@hour)
+}
+
+// Maps each saved state's old name to its new one.
+pub fn RunDraft.state_names(self) -> Map<Text, Text> {
+  var renamed = Map<Text, Text>()
+  for row in filled(@states) {
+    if row.original is some(original) { renamed[original] = row.name.trim() }
+  }
+
+  renamed
+}
