@@ -5,6 +5,7 @@ import widgets/toasts
 import widgets/tooltips
 import ./editor
 import ./forms/correction_form { CorrectionForm }
+import ./forms/figure_form { FigureForm }
 import ./forms/run_form { RunForm }
 import ./views/headline { Headline }
 import ./views/inspector { Inspector }
@@ -37,5 +38,6 @@ view OpenForm() {
   match form {
     :correction(wrong) => <CorrectionForm initial={wrong}/>
     :run(run) => <RunForm original={run}/>
+    :figure(figure) => <FigureForm original={figure}/>
   }
 }

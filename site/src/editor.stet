@@ -1,8 +1,8 @@
 // Which form is open.
-import ./rules/notebook { Run }
+import ./rules/notebook { Figure, Run }
 import ./rules/settings { Setting }
 
-pub type Form = correction(Setting?) | run(Run?)
+pub type Form = correction(Setting?) | run(Run?) | figure(Figure?)
 
 pub var current: Form? = none
 

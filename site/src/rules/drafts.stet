@@ -1,7 +1,8 @@
 // Records as they're being typed, when any field may be blank or unreadable.
 import ./hours { Hour }
-import ./notebook { Reading, Run, SavedState, Source }
+import ./notebook { Figure, Reading, Run, SavedState, Source }
 import ./problems { Problem }
+import ./settings { Setting }
 
 // One line of a form, for a setting or a saved state. `original` is its name before this edit.
 pub data Row {
@@ -19,6 +20,8 @@ pub data RunDraft {
   readings: List<Row> = [],
   states: List<Row> = [],
 }
+
+pub data FigureDraft { name: Text = "", sources: List<Source> = [], settings: List<Row> = [] }
 
 pub fn add_row(edit rows: List<Row>, row: Row) {
   rows.push(Row { ..row, id: 1 + (rows.last()?.id else 0) })
@@ -80,4 +83,18 @@ pub fn RunDraft.state_names(self) -> Map<Text, Text> {
   }
 
   renamed
+}
+
+pub fn FigureDraft.of(figure: Figure) -> FigureDraft {
+  var draft = FigureDraft { name: figure.name, sources: figure.sources }
+  for setting in figure.settings {
+    add_row(edit draft.settings, Row { name: setting.name, value: setting.value })
+  }
+
+  draft
+}
+
+pub fn FigureDraft.to_figure(self) -> Figure {
+  read = filled(@settings).map(row => Setting { name: row.name.trim(), value: row.value.trim() })
+  Figure { name: @name.trim(), sources: @sources, settings: read }
 }

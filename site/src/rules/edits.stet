@@ -1,5 +1,5 @@
 // Changes to a notebook. The caller validates the result before keeping it.
-import ./notebook { Notebook, Run, Source }
+import ./notebook { Figure, Notebook, Run, Source }
 import ./settings { Correction, Setting }
 
 // If an earlier correction's right value turns out to be wrong too, it takes the new one.
@@ -42,4 +42,30 @@ fn rename(edit source: Source, run_name: Str, state_names: Map<Text, Text>) {
 
 pub fn delete_run(edit notebook: Notebook, name: Str) {
   notebook.runs.retain(run => run.name != name)
+}
+
+// A figure that's replaced keeps the choices that aren't on its form.
+pub fn save_figure(edit notebook: Notebook, old_name: Str?, figure: Figure) {
+  position =
+    notebook.figures.find_where(it => it.name == old_name) else return notebook.figures.push(figure)
+  edit kept = notebook.figures[position]
+  (kept.name, kept.sources, kept.settings) = (figure.name, figure.sources, figure.settings)
+}
+
+pub fn delete_figure(edit notebook: Notebook, name: Str) {
+  notebook.figures.retain(figure => figure.name != name)
+}
+
+pub fn set_skipped(edit notebook: Notebook, name: Str, is_skipped: Bool) {
+  for edit figure in notebook.figures {
+    if figure.name == name { figure.is_skipped = is_skipped }
+  }
+}
+
+pub fn set_intended(edit notebook: Notebook, name: Str, setting: Str, is_intended: Bool) {
+  for edit figure in notebook.figures {
+    if figure.name != name { continue }
+    figure.varies.retain(other => other != setting)
+    if is_intended { figure.varies.push(setting) }
+  }
 }

@@ -9,3 +9,4 @@ section.mixture {
 section.intended { background: var(--muted); }
 .mixture:not(.intended) strong { color: var(--warning); }
 .mixture code { background: var(--card); }
+.mixture label { margin-top: 0.3rem; font-size: inherit; }

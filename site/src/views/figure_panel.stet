@@ -1,17 +1,22 @@
 // One figure: why it's stale or sound, the settings that it mixes, and its whole ancestry.
+import widgets/toasts
 import ../desk
+import ../editor
 import ../rules/ancestry { Mixture }
+import ../rules/edits
 import ../rules/hours
 import ../rules/study { Verdict }
-import ./parts { PanelHeader, SettingTag, SourceLink }
+import ./parts { PanelHeader, RecordButtons, SettingTag, SourceLink }
 import ./walk { WalkBack }
 
 pub view FigurePanel(verdict: Verdict) {
   figure = verdict.figure
 
-  <PanelHeader title={figure.name} is_stale={verdict.is_stale}/>
+  <PanelHeader title={figure.name} is_stale={verdict.is_stale}>
+    <RecordButtons on.revise={editor.open(:figure(figure))} on.delete={delete(figure.name)}/>
+  </PanelHeader>
   <Reasons verdict={verdict}/>
-  for mixture in verdict.mixtures { <MixtureNote mixture={mixture}/> }
+  for mixture in verdict.mixtures { <MixtureNote figure={figure.name} mixture={mixture}/> }
   <section id="made-from">
     <h3>"Made from"</h3>
     <div class="tags">
@@ -20,6 +25,12 @@ pub view FigurePanel(verdict: Verdict) {
     </div>
   </section>
   <WalkBack mixed={verdict.mixtures.map(mixture => mixture.name)}/>
+}
+
+fn delete(name: Str) {
+  if desk.change(book => edits.delete_figure(edit book, name)) {
+    toasts.show("Deleted “{name}”. Undo brings it back.")
+  }
 }
 
 view Reasons(verdict: Verdict) {
@@ -40,7 +51,7 @@ view Reasons(verdict: Verdict) {
   </section>
 }
 
-view MixtureNote(mixture: Mixture) {
+view MixtureNote(figure: Str, mixture: Mixture) {
   <section class="mixture" class.intended={mixture.is_intended}>
     <strong>
       "{if mixture.is_intended { "Compares" } else { "Mixes" }} {mixture.values.size} values of {mixture.name}"
@@ -48,5 +59,17 @@ view MixtureNote(mixture: Mixture) {
     for usage in mixture.values key usage.setting.value {
       <p><code>{usage.setting.value}</code>" in {usage.readers.join(", ")}"</p>
     }
+    <label>
+      <input
+        type="checkbox"
+        checked={mixture.is_intended}
+        on.change={set_intended(figure, mixture.name, checked)}
+      />
+      "{mixture.name} differs on purpose"
+    </label>
   </section>
+}
+
+fn set_intended(figure: Str, setting: Str, is_intended: Bool) {
+  desk.change(book => edits.set_intended(edit book, figure, setting, is_intended))
 }

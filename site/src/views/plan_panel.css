@@ -20,3 +20,10 @@
 .instruction, .change { font-size: 0.85rem; }
 .change code { background: var(--sound-soft); color: var(--sound-ink); }
 .total { padding-top: 0.6rem; border-top: 3px double var(--input); }
+
+.wanted {
+  display: grid;
+  grid-template-columns: auto 1fr auto;
+  gap: 0.6rem;
+  place-items: center start;
+}

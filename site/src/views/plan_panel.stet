@@ -1,7 +1,9 @@
 // The steps of the redo, in an order in which they can be run.
 import ../desk
 import ../rules/briefing { Job }
+import ../rules/edits
 import ../rules/hours
+import ./parts { FigureLink }
 
 pub view PlanPanel() {
   live jobs = briefing.jobs(desk.findings)
@@ -20,6 +22,7 @@ pub view PlanPanel() {
     </ol>
     <Total/>
   }
+  if desk.findings.stale_count() > 0 { <StaleFigures/> }
   if not @left_stale.is_empty() {
     <p class="aside" id="left-stale">
       "Also stale, but not needed for this plan: {@left_stale.join(", ")}."
@@ -58,4 +61,36 @@ view Total() {
       </p>
     }
   </div>
+}
+
+view StaleFigures() {
+  live one_by_one = desk.findings.hours_one_by_one()
+  live shared = @one_by_one - desk.findings.plan.total
+
+  <section id="stale-figures">
+    <h3>"Figures to make again"</h3>
+    for verdict in desk.findings.verdicts key verdict.figure.name {
+      if not verdict.is_stale { continue }
+      name = verdict.figure.name
+      <div class="wanted">
+        <input
+          type="checkbox"
+          aria-label="Plan for {name}"
+          checked={verdict.is_planned()}
+          on.change={set_planned(name, checked)}
+        />
+        <FigureLink name={name}/>
+        <span class="aside hours">"{hours.short(verdict.hours)} alone"</span>
+      </div>
+    }
+    if @shared > 0 {
+      <p class="aside">
+        "These add up to {hours.short(@one_by_one)}, but sharing runs saves {hours.short(@shared)}."
+      </p>
+    }
+  </section>
+}
+
+fn set_planned(figure: Str, is_planned: Bool) {
+  desk.change(book => edits.set_skipped(edit book, figure, not is_planned))
 }

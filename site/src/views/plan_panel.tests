@@ -23,3 +23,17 @@ test "a wrong plotting setting costs no runs" {
   expect tab.texts(css(".headline h2")) == ["1 of 6 figures is stale"]
   expect tab.is_visible("No run has to be repeated for the figures that are ticked.")
 }
+
+test "leaving figures out drops only the hours that no other figure needs" {
+  tab = open_tab("/")
+  expect tab.texts(css(".wanted .hours")) == ["144 h alone", "216 h alone", "120 h alone"]
+  expect tab.is_visible("These add up to 480 h, but sharing runs saves 264 h.")
+  tab.click("Plan for Fig. 3 Star formation")
+  expect tab.texts(css("#total")) == ["216 h"]
+  tab.click("Plan for Fig. 4 UV heating")
+  expect tab.texts(css("#to-redo dd")) == ["120 h", "leaving out 2 figures"]
+  expect tab.texts(css(".instruction"))[1].ends_with("and stop after 60 hours.")
+  tab.click("Plan for Fig. 5 Feedback on/off")
+  expect tab.is_visible("No run has to be repeated for the figures that are ticked.")
+  expect tab.texts(css(".headline h2")) == ["3 of 6 figures are stale"]
+}

@@ -28,6 +28,13 @@ pub view Toolbar() {
       <Icon name={icons.plus}/>"Run"
     </button>
     <button
+      aria-label="Record a figure"
+      disabled={desk.book.runs.is_empty()}
+      on.click={editor.open(:figure(none))}
+    >
+      <Icon name={icons.plus}/>"Figure"
+    </button>
+    <button
       class="primary"
       disabled={correction_form.candidates.is_empty()}
       on.click={editor.open(:correction(none))}

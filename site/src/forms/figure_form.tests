@@ -1,0 +1,58 @@
+import test_tabs { BrowserTab, css, open_tab, role }
+import ../pages { summary }
+
+with test_tabs
+
+fn add_source(tab: BrowserTab, label: Str) {
+  tab.type(css("input[aria-label='Runs and saved states']"), label)
+  tab.click(role(:option, label))
+}
+
+test "a new figure adds only the runs that the plan didn't have" {
+  tab = open_tab("/")
+  tab.click("Record a figure")
+  add_source(tab, "Fiducial")
+  add_source(tab, "Tracer test")
+  tab.type("Figure name", "Outflows")
+  tab.click("Save figure")
+  expect tab.is_visible("Redoing this figure alone takes 184 hours.")
+  tab.click("Back to the plan")
+  expect summary(tab) == ["4 of 7 figures are stale", "256 h"]
+}
+
+test "a figure needs a source and a name of its own" {
+  tab = open_tab("/")
+  tab.click("Record a figure")
+  tab.type("Figure name", "Fig. 1 Halo growth")
+  tab.click("Save figure")
+  expect tab.is_visible("There is already a figure called “Fig. 1 Halo growth”.")
+  tab.type("Figure name", "New")
+  tab.click("Save figure")
+  expect tab.is_visible("Choose at least one run or saved state that “New” was made from.")
+}
+
+test "dropping a stale source makes a figure sound, and deleting one shrinks the plan" {
+  tab = open_tab("/")
+  tab.click("Trace Fig. 5 Feedback on/off")
+  tab.click("Edit")
+  tab.click(css(".chip:first-child .chip-remove"))
+  tab.click("Save figure")
+  expect tab.texts(css(".panel-header .badge")) == ["Sound"]
+  tab.click("Trace Fig. 4 UV heating")
+  tab.click("Delete")
+  expect summary(tab) == ["1 of 5 figures is stale", "144 h"]
+}
+
+test "a mixture can be marked as intended, which outlasts an edit" {
+  tab = open_tab("/")
+  tab.click("Trace Fig. 6 Core density")
+  tab.click("softening differs on purpose")
+  tab.click("Edit")
+  tab.type("Figure name", "Cores")
+  tab.click("Add a setting")
+  tab.type("Name of setting 1", "box_size")
+  tab.type("Value of setting 1", "50")
+  tab.click("Save figure")
+  expect tab.texts(css(".mixture strong"))
+    == ["Mixes 2 values of box_size", "Compares 2 values of softening"]
+}
