@@ -8,7 +8,7 @@ dialog.editor { width: min(38rem, 100vw - 1.5rem); max-width: none; overflow-wra
 .editor fieldset { display: grid; gap: 0.35rem; min-width: 0; margin: 0; padding: 0; border: 0; }
 .editor .add { justify-self: start; }
 .entry { display: flex; gap: 0.4rem; align-items: end; }
-.entry > :is(input, span) { flex: 1; width: 0; }
+.entry > input, .entry:where(.aside) > span { flex: 1; width: 0; }
 .entry > .hour { flex: 0 0 min(7.5rem, 20vw); }
 .entry > button { flex: 0 0 2rem; width: 2rem; min-width: 0; }
 .entry.aside { padding-inline-end: 2.4rem; }

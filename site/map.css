@@ -40,7 +40,7 @@
   flex-wrap: wrap;
   gap: 0.3rem 1.2rem;
   min-height: 2rem;
-  margin: -2.5rem 8rem 0 0;
+  margin: -3.1rem 8rem 0 0;
   padding: 0;
   color: var(--muted-foreground);
   font-size: 0.78rem;

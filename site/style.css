@@ -43,6 +43,11 @@ p, h1, h2, h3 { margin: 0; }
   background: var(--card);
 }
 
+.records { position: relative; }
+.records .hint { position: absolute; inset: 1.45rem 1.1rem auto auto; }
+.records [role="tabpanel"] { display: grid; grid-template-columns: minmax(0, 1fr); gap: 0.6rem; margin: 0; padding-top: 0.75rem; }
+.records table { overflow-wrap: normal; }
+
 /* The inspector shows the plan, a figure or a run, and these rules are for all three. */
 .inspector, .inspector section { display: grid; grid-template-columns: minmax(0, 1fr); gap: 1rem; }
 .inspector { outline: none; }
@@ -61,6 +66,12 @@ p, h1, h2, h3 { margin: 0; }
 .tags > .link { margin-inline-end: 0.75rem; }
 .aside { color: var(--muted-foreground); font-size: 0.8rem; }
 
-@media (width < 62rem) {
+/* Whichever panel is shorter stays in sight while the other scrolls. */
+@media screen and (width > 62rem) {
+  .workspace > * { position: sticky; top: 0.75rem; }
+  .inspector { max-height: calc(100dvh - 1.5rem); overflow-y: auto; }
+}
+
+@media (width <= 62rem) {
   .workspace { grid-template-columns: minmax(0, 1fr); }
 }

@@ -9,7 +9,7 @@ import ./forms/figure_form { FigureForm }
 import ./forms/run_form { RunForm }
 import ./views/headline { Headline }
 import ./views/inspector { Inspector }
-import ./views/map { RunMap }
+import ./views/records { Records }
 import ./views/toolbar { Toolbar }
 
 view Page() {
@@ -21,7 +21,7 @@ view Page() {
     <main>
       <Headline/>
       <div class="workspace">
-        <section aria-label="Records"><RunMap/></section>
+        <Records/>
         <Inspector/>
       </div>
     </main>

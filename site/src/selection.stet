@@ -27,6 +27,7 @@ pub live reach: List<Hour?>? = match (@figure, @run) {
 
 pub fn choose(chosen: Choice) {
   @choice = chosen
+  Window.scroll("inspector", 0, 0)
 
   // On a narrow screen, the details are below the map and out of sight.
   if Window.matches_media("(max-width: 62rem)") { Window.scroll_to("inspector") }

@@ -31,6 +31,11 @@ pub fn Setting.corrected(self, corrections: [Correction]) -> Setting {
   Setting { name: @name, value: correction.right }
 }
 
+// A correction for asking "what if?". What's stale doesn't depend on the right value.
+pub fn Setting.suspicion(self) -> Correction {
+  Correction { setting: @name, wrong: @value, right: "" }
+}
+
 pub fn is_same_value(a: Str, b: Str) -> Bool { a == b or value_key(a) == value_key(b) }
 
 // Gives every spelling of a number the same key, so that 1e-4 matches 0.00010. It works on the

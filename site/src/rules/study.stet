@@ -20,10 +20,8 @@ pub fn Study.new(notebook: Notebook) -> Study {
   Study { plan: Plan(audit, targets(audit, verdicts)), audit, verdicts }
 }
 
-// What's stale doesn't depend on the right value, so that can be left blank.
 pub fn supposing_wrong(notebook: Notebook, wrong: Setting) -> Study {
-  suspicion = Correction { setting: wrong.name, wrong: wrong.value, right: "" }
-  Study(Notebook { ..notebook, corrections: notebook.corrections + [suspicion] })
+  Study(Notebook { ..notebook, corrections: notebook.corrections + [wrong.suspicion()] })
 }
 
 fn judge(audit: Audit, figure: Figure) -> Verdict {
