@@ -34,6 +34,9 @@ p, h1, h2, h3 { margin: 0; }
 .masthead h1 { display: flex; gap: 0.5rem; align-items: center; font-size: 1.25rem; }
 .masthead h1 svg { color: var(--sound); }
 
+.notebook-menu { --popover-width: 15rem; padding: 0.35rem; }
+.notebook-menu button { display: flex; justify-content: start; width: 100%; }
+
 .workspace { display: grid; grid-template-columns: minmax(0, 1fr) 23rem; gap: 1rem; align-items: start; }
 
 .workspace > * {

@@ -3,12 +3,14 @@ import icons { Icon }
 import widgets/dialog
 import widgets/toasts
 import widgets/tooltips
+import ./desk
 import ./editor
 import ./forms/correction_form { CorrectionForm }
 import ./forms/figure_form { FigureForm }
 import ./forms/run_form { RunForm }
 import ./views/headline { Headline }
 import ./views/inspector { Inspector }
+import ./views/notices { Notice, Welcome }
 import ./views/records { Records }
 import ./views/toolbar { Toolbar }
 
@@ -19,9 +21,10 @@ view Page() {
       <Toolbar/>
     </header>
     <main>
+      <Notice/>
       <Headline/>
       <div class="workspace">
-        <Records/>
+        if desk.book.runs.is_empty() { <Welcome/> } else { <Records/> }
         <Inspector/>
       </div>
     </main>

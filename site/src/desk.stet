@@ -23,6 +23,8 @@ pub live book = @store.value
 pub live findings = Study(@book)
 pub live family = @findings.audit.lineage
 pub live values = ancestry.all_values(@book)
+pub live is_example = example.is_thesis(@book)
+pub live is_unreadable = @store.is_unreadable
 pub live can_undo = @history.can_undo()
 pub live can_redo = @history.can_redo()
 

@@ -25,6 +25,12 @@ pub view SettingRows(edit rows: List<Row>, has_hours: Bool) {
     @added = @rows.last()?.id
   }
 
+  fn set_name(id: Int, name: Str) {
+    for edit row in @rows {
+      if row.id == id { row.name = name }
+    }
+  }
+
   if not @rows.is_empty() {
     <div class="entry aside" aria-hidden="true">
       <span>"Name"</span>
@@ -40,8 +46,8 @@ pub view SettingRows(edit rows: List<Row>, has_hours: Bool) {
         text={row.name}
         options={suggestions(row.name)}
         no_options=""
-        on.input={@rows[i].name = value}
-        on.pick={@rows[i].name = value}
+        on.input={set_name(row.id, value)}
+        on.pick={set_name(row.id, value)}
       >
         view row(name) { {name} }
       </combobox.Combobox>

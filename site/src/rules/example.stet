@@ -12,6 +12,11 @@ pub fn thesis() -> Notebook {
   }
 }
 
+// It's still the example after someone has tried some corrections on it.
+pub fn is_thesis(notebook: Notebook) -> Bool {
+  notebook.runs == runs() and notebook.figures.map(it => it.name) == figures().map(it => it.name)
+}
+
 fn runs() -> List<Run> {
   [
     Run {

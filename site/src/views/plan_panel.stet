@@ -12,7 +12,7 @@ pub view PlanPanel() {
   <header><h2>"Redo plan"</h2></header>
   if desk.findings.stale_count() == 0 {
     <p class="muted">
-      "There is nothing to redo. Choose a figure to walk back through its ancestry."
+      "There is nothing to redo. When a correction makes a figure stale, the runs to repeat are listed here."
     </p>
   } else if @jobs.is_empty() {
     <p class="muted">"No run has to be repeated for the figures that are ticked."</p>

@@ -3,6 +3,7 @@ import icons { Icon }
 import ../desk
 import ../editor
 import ../forms/correction_form
+import ./notebook_menu { NotebookMenu }
 
 pub view Toolbar() {
   <div class="row toolbar">
@@ -24,6 +25,7 @@ pub view Toolbar() {
     >
       <Icon name={icons.redo_2}/>
     </button>
+    <NotebookMenu/>
     <button aria-label="Record a run" on.click={editor.open(:run(none))}>
       <Icon name={icons.plus}/>"Run"
     </button>

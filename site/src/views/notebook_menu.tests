@@ -1,0 +1,73 @@
+import test_tabs { BrowserTab, css, open_tab, role }
+import ../pages { correct, summary }
+
+with test_tabs
+
+fn open_text(tab: BrowserTab, text: Str) {
+  tab.add_file("notebook.json", "application/json", text.bytes)
+  tab.click(role(:button, "Notebook"))
+  tab.type(css("input[type=file]"), "notebook.json")
+}
+
+// README.md shows this file.
+const handwritten = `
+  {
+    "runs": [
+      { "name": "spin-up", "hours": 72,
+        "readings": [{ "name": "albedo", "value": "0.85", "hour": 50 }],
+        "states": [{ "name": "year 20", "hour": 48 }, { "name": "year 30", "hour": 72 }] },
+      { "name": "control", "hours": 100,
+        "resumed_from": { "run": "spin-up", "state": "year 30" } }
+    ],
+    "figures": [{ "name": "Sea ice", "sources": [{ "run": "control" }] }]
+  }
+  `
+
+test "a notebook that's saved to a file comes back as it was" {
+  tab = open_tab("/")
+  correct(tab, "softening", "0.1", "0.5")
+  stored = tab.stored(:local, "notebook")
+  tab.click(role(:button, "Notebook"))
+  tab.click("Save to a file")
+  tab.click("Start your own notebook")
+  expect summary(tab) == ["No figures yet"]
+  open_text(tab, tab.downloads()[0].text())
+  expect summary(tab) == ["4 of 6 figures are stale", "294 h"]
+  expect tab.stored(:local, "notebook") == stored
+}
+
+test "a handwritten file opens, and isn't then replaced without asking" {
+  tab = open_tab("/")
+  open_text(tab, handwritten)
+  correct(tab, "albedo", "0.85", "0.58")
+  for (answer, total) in [("Cancel", "124 h"), ("Replace", "216 h")] {
+    tab.click(role(:button, "Notebook"))
+    tab.click("Open the example")
+    tab.click(answer)
+    expect tab.texts(css("#total")) == [total]
+  }
+
+  tab.click("Undo")
+  expect summary(tab) == ["1 of 1 figure is stale", "124 h"]
+}
+
+test "a file with a mistake is refused, with the reason" {
+  (right, wrong) = each(("resumed_from", "resumed_form"), (`"run": "control"`, `"run": "contrl"`))
+  tab = open_tab("/")
+  open_text(tab, handwritten.replace(right, wrong))
+  expect tab.has_text(
+    css(".toast"),
+    if wrong == "resumed_form" { wrong } else { "“Sea ice” depends on “contrl”" },
+  )
+  expect summary(tab) == ["3 of 6 figures are stale", "216 h"]
+}
+
+test "a damaged save is reported, and kept" {
+  tab = open_tab("/")
+  damaged = handwritten.replace(`"run": "control"`, `"run": "gone"`)
+  tab.store(:local, "notebook", damaged)
+  tab.reload()
+  expect tab.has_text(css(".notice"), "couldn't be read")
+  correct(tab, "softening", "0.1", "0.5")
+  expect tab.stored(:local, "notebook.unread") == damaged
+}
