@@ -39,6 +39,7 @@
   display: flex;
   flex-wrap: wrap;
   gap: 0.3rem 1.2rem;
+  align-self: start;
   min-height: 2rem;
   margin: -3.1rem 8rem 0 0;
   padding: 0;

@@ -46,7 +46,7 @@ p, h1, h2, h3 { margin: 0; }
   background: var(--card);
 }
 
-.records { position: relative; }
+.records { --background: var(--card); position: relative; }
 .records .hint { position: absolute; inset: 1.45rem 1.1rem auto auto; }
 .records [role="tabpanel"] { display: grid; grid-template-columns: minmax(0, 1fr); gap: 0.6rem; margin: 0; padding-top: 0.75rem; }
 .records table { overflow-wrap: normal; }

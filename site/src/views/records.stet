@@ -14,7 +14,9 @@ pub view Records() {
   var shown = Tab.map
 
   <section class="records" aria-label="Records">
-    <p class="aside hint wide-only">"Choose a figure to walk back through its ancestry."</p>
+    if @shown is :map | :figures {
+      <p class="aside hint wide-only">"Choose a figure to walk back through its ancestry."</p>
+    }
     <tabs.Tabs
       id="records"
       aria-label="Views"

@@ -107,7 +107,7 @@ pub view SettingTable() {
     column("readers", "Read by"),
     column("figures", "Figures", numeric: true),
     column("hours", "Hours", numeric: true),
-    data_table.actions_column("Correction", width: 96),
+    data_table.actions_column("Correction", width: 124),
   ]
   live rows = desk.values.map(usage => value_row(usage))
   live table =
@@ -133,10 +133,10 @@ view CorrectButton(setting: Setting) {
   } else {
     <button
       class="small"
-      aria-label="Correct {setting.label()}"
+      aria-label="Mark wrong: {setting.label()}"
       on.click={editor.open(:correction(setting))}
     >
-      "Correct"
+      "Mark wrong…"
     </button>
   }
 }

@@ -31,6 +31,6 @@ test "the settings' table ranks the values by what rests on each" {
   expect cells(tab, 2) == ["25", "0.5", "CLOUDY-17", "1e50", "HM12", "0", "0.1", "FG20", "50", "8"]
   expect cells(tab, 4) == ["6", "6", "4", "3", "3", "1", "1", "1", "1", "0"]
   expect cells(tab, 5) == ["560", "560", "386", "216", "194", "110", "78", "72", "0", "0"]
-  tab.click("Correct softening = 0.1")
+  tab.click("Mark wrong: softening = 0.1")
   expect tab.value("Wrong value") == "0.1" and tab.is_focused("Right value")
 }
