@@ -100,3 +100,25 @@ pub fn left_stale(study: Study) -> List<Text> {
 
   found
 }
+
+// The plan in Markdown, for a lab book or a message to a supervisor.
+pub fn checklist(study: Study) -> Text {
+  var lines: List<Text> = ["# Redo plan: {hours.long(study.plan.total)}"]
+  for correction in study.audit.corrections { lines.push("Corrected: {correction.label()}") }
+  lines.push("")
+  for position, job in jobs(study) {
+    changes = job.changes.map(change => " Use {change}.").join("")
+    lines.push(
+      "- [ ] Step {position + 1}: {job.run}, {hours.short(job.hours)}. {job.instruction}{changes}"
+    )
+  }
+
+  for verdict in study.verdicts.filter(it => it.is_stale) {
+    name = verdict.figure.name
+    lines.push(
+      if verdict.is_planned() { "- [ ] Plot {name} again." } else { "- {name} is left stale." }
+    )
+  }
+
+  lines.join("\n")
+}

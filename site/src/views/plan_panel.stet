@@ -4,6 +4,7 @@ import ../rules/briefing { Job }
 import ../rules/edits
 import ../rules/hours
 import ./parts { FigureLink }
+import ./plan_buttons { PlanButtons }
 
 pub view PlanPanel() {
   live jobs = briefing.jobs(desk.findings)
@@ -22,10 +23,13 @@ pub view PlanPanel() {
     </ol>
     <Total/>
   }
-  if desk.findings.stale_count() > 0 { <StaleFigures/> }
+  if desk.findings.stale_count() > 0 {
+    <StaleFigures/>
+    <PlanButtons/>
+  }
   if not @left_stale.is_empty() {
     <p class="aside" id="left-stale">
-      "Also stale, but not needed for this plan: {@left_stale.join(", ")}."
+      "Stale runs that needn't be redone: {@left_stale.join(", ")}."
     </p>
   }
 }

@@ -1,0 +1,50 @@
+// Taking the plan away, and coming back when it's done.
+import icons { Icon }
+import widgets/dialog
+import widgets/toasts
+import ../desk
+import ../rules/briefing
+import ../rules/rerun
+
+pub view PlanButtons() {
+  live can_record = rerun.can_record(desk.findings)
+
+  <section>
+    <div class="row">
+      <button on.click={copy_plan()}><Icon name={icons.copy_icon}/>"Copy as a checklist"</button>
+      <button disabled={not @can_record} on.click={record_as_done()}>
+        <Icon name={icons.check_check}/>"Mark as done"
+      </button>
+    </div>
+    if not @can_record {
+      <p class="aside">"To mark the plan as done, tick or delete each stale figure."</p>
+    }
+  </section>
+}
+
+action copy_plan() {
+  skip if running
+
+  if await Clipboard.write(briefing.checklist(desk.findings)) {
+    toasts.show("Copied the plan.", kind: :success)
+  } else {
+    toasts.show("This browser wouldn't copy it.", kind: :error)
+  }
+}
+
+action record_as_done() {
+  skip if running
+
+  seen = copy desk.book
+  new_runs = desk.findings.plan.steps.size.with_noun("new run", "new runs")
+  detail = "This records {new_runs}, and that each stale figure was made again with the right values. The old runs stay in the notebook."
+  if not await dialog.confirm("Have you redone all of this?", detail: detail, accept: "Record it") {
+    return
+  }
+
+  if desk.book == seen {
+    desk.change(book => rerun.record(edit book))
+  } else {
+    toasts.show("Another tab changed the notebook, so check the plan again.", kind: :warning)
+  }
+}
