@@ -6,6 +6,7 @@ dialog.editor { width: min(38rem, 100vw - 1.5rem); max-width: none; overflow-wra
 .editor .preview strong { color: var(--stale-ink); }
 
 .editor fieldset { display: grid; gap: 0.35rem; min-width: 0; margin: 0; padding: 0; border: 0; }
+.editor textarea { width: 100%; max-height: 12rem; margin-bottom: 0.35rem; font-family: monospace; }
 .editor .add { justify-self: start; }
 .entry { display: flex; gap: 0.4rem; align-items: end; }
 .entry > input, .entry:where(.aside) > span { flex: 1; width: 0; }

@@ -13,7 +13,13 @@ pub view RunForm(original: Run?) {
   var draft = @untouched
   var problem: Text? = none
 
+  fn take_pasted() {
+    @problem = none
+    @draft.take_pasted() catch refusal { @problem = refusal.message() }
+  }
+
   fn save() {
+    @draft.take_pasted()
     (run, state_names) = (@draft.to_run(), @draft.state_names())
     old_name = copy original?.name
     desk.try_change(book => edits.save_run(edit book, old_name, run, state_names))
@@ -50,6 +56,16 @@ pub view RunForm(original: Run?) {
     <fieldset>
       <legend>"Settings it read"</legend>
       <SettingRows rows={edit @draft.readings} has_hours={true}/>
+      <details>
+        <summary>"Paste a parameter file"</summary>
+        <textarea
+          aria-label="Parameter file"
+          placeholder="dt = 0.01"
+          spellcheck="false"
+          value={edit @draft.pasted}
+        ></textarea>
+        <button type="button" class="small" on.click={take_pasted()}>"Add these settings"</button>
+      </details>
     </fieldset>
     <fieldset>
       <legend>"States it saved"</legend>

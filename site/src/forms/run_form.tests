@@ -80,3 +80,19 @@ test "a run can be deleted only if nothing depends on it" {
   tab.click("Undo")
   expect tab.count(css(".track")) == 7
 }
+
+test "pasted settings become rows, and none is lost by saving too soon" {
+  tab = open_tab("/")
+  tab.click("Inspect Dark matter collapse")
+  tab.click("Edit")
+  tab.click("Paste a parameter file")
+  tab.type("Parameter file", "box_size = 50\nseed 42\nperiodic")
+  tab.click("Add these settings")
+  expect tab.value("Value of setting 3") == "42" and tab.value("Parameter file") == "periodic"
+  tab.click("Save run")
+  expect tab.has_text(css("form .alert"), "“periodic” isn't one name and one value")
+  tab.type("Parameter file", "periodic: yes")
+  tab.click("Save run")
+  expect tab.texts(css(".walk code"))
+    == ["box_size = 50", "softening = 0.5", "seed = 42", "periodic = yes"]
+}

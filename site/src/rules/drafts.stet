@@ -1,6 +1,7 @@
 // Records as they're being typed, when any field may be blank or unreadable.
 import ./hours { Hour }
 import ./notebook { Figure, Reading, Run, SavedState, Source }
+import ./parameters
 import ./problems { Problem }
 import ./settings { Setting }
 
@@ -19,6 +20,7 @@ pub data RunDraft {
   resumed_from: Source? = none,
   readings: List<Row> = [],
   states: List<Row> = [],
+  pasted: Text = "",
 }
 
 pub data FigureDraft { name: Text = "", sources: List<Source> = [], settings: List<Row> = [] }
@@ -57,6 +59,25 @@ pub fn RunDraft.of(run: Run) -> RunDraft {
   }
 
   draft
+}
+
+// Turns the pasted text into rows, and fails if any of it is left over. A setting that had a row
+// already takes the new value, and keeps its hour.
+pub fn RunDraft.take_pasted(edit self) {
+  parsed = parameters.parse(@pasted)
+  if not parsed.found.is_empty() { @readings = filled(@readings) }
+  typed = @readings.map(row => Text(row.name.trim()))
+  for setting in parsed.found {
+    is_pasted_once = parsed.found.count(other => other.name == setting.name) == 1
+    if is_pasted_once and typed.find(setting.name) is some(position) {
+      @readings[position].value = setting.value
+    } else {
+      add_row(edit @readings, Row { name: setting.name, value: setting.value })
+    }
+  }
+
+  @pasted = parsed.unread.join("\n")
+  if parsed.unread.first() is some(line) { fail Problem.unreadable_line(line) }
 }
 
 // A blank hour gets the cautious meaning: a setting was read at the start, and a state was saved
