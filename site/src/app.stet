@@ -1,8 +1,10 @@
 // A provenance browser, which finds the figures that a corrected setting invalidates.
 import icons { Icon }
 import widgets/dialog
+import widgets/shortcuts
 import widgets/toasts
 import widgets/tooltips
+import ./commands
 import ./desk
 import ./editor
 import ./forms/correction_form { CorrectionForm }
@@ -15,7 +17,12 @@ import ./views/records { Records }
 import ./views/toolbar { Toolbar }
 
 view Page() {
-  <div class="page">
+  var keys = shortcuts.Listener()
+
+  <div
+    class="page"
+    on.keydown={if @keys.press(event, commands.available) is some(wanted) { commands.run(wanted) }}
+  >
     <header class="masthead">
       <h1><Icon name={icons.git_branch}/>"Which Figures Are Stale"</h1>
       <Toolbar/>
@@ -29,6 +36,13 @@ view Page() {
       </div>
     </main>
     <OpenForm/>
+    if commands.is_searching {
+      <shortcuts.Palette
+        commands={commands.available}
+        on.run={commands.run(value)}
+        on.close={commands.stop_searching()}
+      />
+    }
     <dialog.ConfirmDialog/>
     <toasts.ToastList/>
     <tooltips.Tooltips/>

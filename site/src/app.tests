@@ -27,3 +27,21 @@ test "someone goes from an empty notebook to a plan" {
   expect summary(tab) == ["1 of 1 figure is stale", "22.5 h"]
   expect tab.is_visible("Restart from year 20 of Spin-up and run to the end.")
 }
+
+test "the palette finds a figure, and the keys go back and undo" {
+  tab = open_tab("/")
+  tab.press("ctrl+k")
+  tab.type(css(".palette input"), "uv heat")
+  tab.press("enter")
+  expect tab.texts(css(".inspector h2")) == ["Fig. 4 UV heating"]
+  tab.press("escape")
+  tab.click("Plan for Fig. 4 UV heating")
+  expect tab.texts(css("#total")) == ["144 h"]
+  tab.press("ctrl+z")
+  expect tab.texts(css("#total")) == ["216 h"]
+}
+
+test "random use breaks nothing" {
+  set_time_limit(3m)
+  open_tab("/").run_random_steps(150)
+}

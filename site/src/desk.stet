@@ -23,6 +23,10 @@ pub live book = @store.value
 pub live findings = Study(@book)
 pub live family = @findings.audit.lineage
 pub live values = ancestry.all_values(@book)
+
+pub live uncorrected =
+  @values.map(it => it.setting).filter(it => not it.is_wrong(@book.corrections))
+
 pub live is_example = example.is_thesis(@book)
 pub live is_unreadable = @store.is_unreadable
 pub live can_undo = @history.can_undo()

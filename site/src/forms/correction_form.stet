@@ -8,17 +8,13 @@ import ../rules/study
 import ../selection
 import ./frame { FormDialog }
 
-// The values that have been read, and aren't yet known to be wrong.
-pub live candidates =
-  desk.values.map(it => it.setting).filter(it => not it.is_wrong(desk.book.corrections))
-
 fn values_of(name: Str) -> List<Text> {
-  @candidates.filter(it => it.name == name).map(it => it.value)
+  desk.uncorrected.filter(it => it.name == name).map(it => it.value)
 }
 
 pub view CorrectionForm(initial: Setting?) {
-  var name: Text = initial?.name else @candidates.first()?.name else ""
-  var wrong: Text = initial?.value else @candidates.first()?.value else ""
+  var name: Text = initial?.name else desk.uncorrected.first()?.name else ""
+  var wrong: Text = initial?.value else desk.uncorrected.first()?.value else ""
   var right = ""
   var problem: Text? = none
 
@@ -42,7 +38,7 @@ pub view CorrectionForm(initial: Setting?) {
     <label>
       "Setting"
       <select value={edit @name} on.change={@wrong = values_of(@name).first() else ""}>
-        for option in Set.of(@candidates.map(it => it.name)) {
+        for option in Set.of(desk.uncorrected.map(it => it.name)) {
           <option value={option}>{option}</option>
         }
       </select>
