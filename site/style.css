@@ -32,6 +32,7 @@ p, h1, h2, h3 { margin: 0; }
 }
 
 .masthead h1 { display: flex; gap: 0.5rem; align-items: center; font-size: 1.25rem; }
+.toolbar { justify-content: space-between; }
 .masthead h1 svg { color: var(--sound); }
 
 .notebook-menu { --popover-width: 15rem; padding: 0.35rem; }
@@ -77,4 +78,9 @@ p, h1, h2, h3 { margin: 0; }
 
 @media (width <= 62rem) {
   .workspace { grid-template-columns: minmax(0, 1fr); }
+}
+
+@media (width < 40rem) {
+  .toolbar .row, .toolbar .primary { flex: 1 0 auto; }
+  .toolbar [aria-haspopup] { margin-inline-start: auto; }
 }

@@ -41,6 +41,16 @@ test "the palette finds a figure, and the keys go back and undo" {
   expect tab.texts(css("#total")) == ["216 h"]
 }
 
+test "the page fits a phone, and a long form's problem is in sight" {
+  tab = open_tab("/")
+  tab.resize(390, 600)
+  expect not tab.overflows_horizontally(css("html"))
+  tab.click("Record a run")
+  tab.press_in("Run name", "enter")
+  problem = tab.bounding_box(css("form .alert"))
+  expect problem.y + problem.height < 600.0 and not tab.overflows_horizontally(css("dialog"))
+}
+
 test "random use breaks nothing" {
   set_time_limit(3m)
   open_tab("/").run_random_steps(150)

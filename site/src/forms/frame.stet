@@ -30,8 +30,8 @@ pub view FormDialog(
     <form autocomplete="off" on.submit={on.submit()}>
       <h2>{title}</h2>
       children()
-      if problem is some(message) { <p class="alert danger" role="alert">{message}</p> }
       <footer>
+        if problem is some(message) { <p class="alert danger" role="alert">{message}</p> }
         <button type="button" on.click={editor.close()}>"Cancel"</button>
         <button class="primary">{submit}</button>
       </footer>
