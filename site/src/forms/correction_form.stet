@@ -65,5 +65,10 @@ view Preview(wrong: Setting) {
       "{@stale.size.with_noun("figure", "figures")} would be stale in all, with {hours.long(@supposed.plan.total)} to redo."
     </strong>
     <p class="aside">{@stale.join(" · ")}</p>
+    if desk.findings.stale_count() > 0 {
+      <p class="aside">
+        "Without this correction: {desk.findings.stale_count()} stale, and {hours.long(desk.findings.plan.total)}."
+      </p>
+    }
   </div>
 }

@@ -25,6 +25,7 @@ test "a correction that's blank or changes nothing is refused, and leaves nothin
   tab = open_tab("/")
   correct(tab, "softening", "0.5", "")
   expect tab.is_visible("“softening” needs a value.")
+  expect tab.is_visible("Without this correction: 3 stale, and 216 hours.")
   tab.type("Right value", "5e-1")
   tab.click("Apply correction")
   expect tab.is_visible("That is the same value of “softening”.")

@@ -19,6 +19,7 @@ pub fn long(hours: Hours) -> Text {
 
 // Rounds to the nearest tenth of a day.
 pub fn in_days(hours: Hours) -> Text {
+  if hours < 24 { return "under a day" }
   tenths = (hours.units + 120) / 240
   if tenths % 10 == 0 {
     (tenths / 10).with_noun("day", "days")
@@ -32,5 +33,6 @@ pub fn parse(text: Str) -> Hour? { Hour.of(try Hours.read(text.trim())) }
 expect plain(0) == "0" and plain(120) == "120" and plain(2.5) == "2.5" and plain(0.25) == "0.25"
 expect long(1) == "1 hour" and long(10) == "10 hours"
 expect in_days(24) == "1 day" and in_days(216) == "9 days" and in_days(35) == "1.5 days"
+expect in_days(0.5) == "under a day"
 expect parse(" 7.5 ") == 7.5
 expect parse("-1") is none and parse("") is none and parse("two") is none

@@ -29,9 +29,22 @@ pub view PlanPanel() {
   }
   if not @left_stale.is_empty() {
     <p class="aside" id="left-stale">
-      "Stale runs that needn't be redone: {@left_stale.join(", ")}."
+      "Stale runs that no planned figure needs: {@left_stale.join(", ")}."
     </p>
   }
+  <MixedFigures/>
+}
+
+view MixedFigures() {
+  mixed = desk.findings.verdicts.filter(it => it.is_mixed()).map(it => it.figure.name)
+
+  if mixed.is_empty() { return }
+  <section id="mixed-figures">
+    <h3>"Figures that mix settings"</h3>
+    <div class="tags">
+      for name in mixed { <FigureLink name={name}/> }
+    </div>
+  </section>
 }
 
 view JobRow(job: Job) {

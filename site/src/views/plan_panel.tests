@@ -15,7 +15,8 @@ test "the plan lists each run once, with its restart and its hours" {
     == ["For 3 figures, counted once", "For 3 figures, counted once", "For Fig. 4 UV heating"]
   expect tab.texts(css("#total")) == ["216 h"]
   expect tab.is_visible("Run side by side, they can finish in 144 h (6 days).")
-  expect tab.is_visible("Stale runs that needn't be redone: Tracer test.")
+  expect tab.is_visible("Stale runs that no planned figure needs: Tracer test.")
+  expect tab.texts(css("#mixed-figures button")) == ["Fig. 6 Core density"]
 }
 
 test "a wrong plotting setting costs no runs" {
