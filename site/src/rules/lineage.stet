@@ -32,11 +32,17 @@ pub data Orphan { run: Text }
 
 // Keeps the runs in their order, except that each one waits for its parent.
 pub fn Lineage.new(runs: [Run]) -> Lineage {
+  claim if succeeds { is_permutation(result.runs, runs) }
+
   var lineage = Lineage { runs: [], origins: [] }
   var waiting: List<Run> = copy runs
   while waiting.first() is some(first) {
+    invariant is_permutation(lineage.runs + waiting, runs)
+
     var still_waiting = List<Run>()
-    for run in waiting {
+    for at, run in waiting {
+      invariant is_permutation(lineage.runs + still_waiting + waiting[at..], runs)
+
       if not lineage.add(run) { still_waiting.push(run) }
     }
 
@@ -70,6 +76,9 @@ pub fn Lineage.locate(self, source: Source) -> Point? {
 }
 
 pub fn Lineage.locate_all(self, sources: [Source]) -> List<Point> {
+  claim result.size == sources.size
+  claim every i in 0..sources.size { names(@runs, sources[i], result[i]) }
+
   sources.map(
     source => @locate(source) else panic("a notebook's sources are checked as it's saved")
   )
@@ -87,7 +96,20 @@ pub spec fn builds_on(lineage: Lineage, point: Point, run: Int, hour: Hour) -> B
   builds_on(lineage, origin, run, hour)
 }
 
-pub spec fn covers(reach: Hour?, hour: Hour) -> Bool { reach is some(last) and hour <= last }
+pub proof fn builds_on_origin(lineage: Lineage, point: Point, run: Size, hour: Hour) {
+  about builds_on(lineage, point, run, hour), lineage.origins[run]
+  claim if builds_on(lineage, point, run, hour) and lineage.origins[run] is some(origin) {
+    builds_on(lineage, point, origin.run, origin.hour)
+  }
+
+  decreases point.run
+
+  if point.run < lineage.runs.size and lineage.origins[point.run] is some(parent) {
+    builds_on_origin(lineage, parent, run, hour)
+  }
+}
+
+spec fn covers(reach: Hour?, hour: Hour) -> Bool { reach is some(last) and hour <= last }
 
 // For each run, gives the last hour that any of the points builds on, or none if none of them does.
 pub fn Lineage.reach(self, points: [Point]) -> List<Hour?> {

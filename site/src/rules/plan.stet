@@ -29,6 +29,10 @@ spec fn is_needed(audit: Audit, targets: [Point], run: Size, hour: Hour) -> Bool
   any target in targets { builds_on(audit.lineage, target, run, hour) }
 }
 
+spec fn is_redone(steps: [Step], run: Size, hour: Hour) -> Bool {
+  any step in steps { step.run == run and step.from <= hour <= step.until }
+}
+
 // A step restarts from a recorded state that's sound, or from scratch if its run began that way, or
 // else waits for the stale state that its run resumed from to be made again.
 spec fn starts_soundly(audit: Audit, step: Step) -> Bool {
@@ -62,7 +66,7 @@ pub fn Plan.new(audit: Audit, targets: [Point]) -> Plan {
   claim every run in 0..audit.lineage.runs.size {
     every hour: Hour {
       if is_needed(audit, targets, run, hour) and is_stale(audit, run, hour) {
-        any step in result.steps { step.run == run and step.from <= hour <= step.until }
+        is_redone(result.steps, run, hour)
       }
     }
   }
@@ -74,10 +78,25 @@ pub fn Plan.new(audit: Audit, targets: [Point]) -> Plan {
       and step.from <= step.until
   }
 
+  // No step waits in vain. Its origin is stale and needed, so by the claims above, an earlier step
+  // redoes that.
+  claim every step in result.steps {
+    if step.start is :remade(_, origin) {
+      origin.run < step.run and is_needed(audit, targets, origin.run, origin.hour)
+    }
+  }
+
   var steps = List<Step>()
   for run, last_needed in audit.lineage.reach(targets) {
     until = last_needed else continue
     if audit.is_stale(Point { run, hour: until }) { steps.push(step_for(audit, run, until)) }
+  }
+
+  // Whatever needs a run needs the state that it resumed from too.
+  prove every step in steps {
+    if audit.lineage.origins[step.run] is some(origin) {
+      is_needed(audit, targets, origin.run, origin.hour)
+    }
   }
 
   Plan { steps, total: Hours.units(steps.sum(step => step.hours().units)) }
