@@ -36,6 +36,10 @@ test "moving the wrong reading moves the restart, and renamed records keep their
   tab.click("Back to the plan")
   expect summary(tab) == ["3 of 6 figures are stale", "186 h"]
   expect tab.texts(css("#restart dd")) == ["z6", "of Gas"]
+  tab.click("Trace Fig. 2 Gas before stars")
+  expect tab.texts(css("#made-from button")) == ["Gas › z5"]
+  tab.click("Inspect Tracer test")
+  expect tab.is_visible("40 hours, resumed from z6 of Gas")
 }
 
 test "a mistake is explained, and the form keeps what was typed" {

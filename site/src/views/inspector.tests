@@ -33,6 +33,7 @@ test "a mixture names each value and who read it" {
   tab.click("Trace Fig. 6 Core density")
   expect tab.texts(css(".mixture strong")) == ["Mixes 2 values of softening"]
   expect tab.texts(css(".mixture p")) == ["0.5 in Dark matter collapse", "0.1 in Core zoom"]
+  expect tab.texts(css(".walk .mixed")) == ["softening = 0.1", "softening = 0.5"]
 }
 
 test "a run says where it goes stale, and leads on to what used it" {

@@ -1,5 +1,5 @@
 import test_tabs { css, open_tab }
-import ../pages { correct, summary }
+import ../pages { correct, open_correcting, summary }
 
 with test_tabs
 
@@ -41,4 +41,12 @@ test "work that another tab adds during the question isn't marked as done" {
   correct(second, "softening", "0.1", "0.5")
   first.click("Record it")
   expect summary(first) == ["4 of 6 figures are stale", "294 h"]
+}
+
+test "a figure that was only plotted again gets the right value" {
+  tab = open_correcting([("bin_width", "50")])
+  tab.click("Mark as done")
+  tab.click("Record it")
+  tab.click("Trace Fig. 3 Star formation")
+  expect tab.texts(css("#made-from code")) == ["bin_width = 99"]
 }
