@@ -1,4 +1,4 @@
-import ./samples { Few, RunSketch, run, saved, sketched }
+import ./samples { Sketch, run, saved, sketched }
 
 test "tracks share one scale, and the longest line of runs fills the width" {
   family = Lineage([run("trunk", 100, saves: [82]), run("branch", 500, from: saved("trunk", 82))])
@@ -8,8 +8,8 @@ test "tracks share one scale, and the longest line of runs fills the width" {
   expect chart.spot(family.end_of(1)).x == tracks_right
 }
 
-test "nothing overlaps or leaves the map" (runs: List<RunSketch>, figures: List<List<(u8, Few)>>) {
-  book = sketched(runs, figures)
+test "nothing overlaps or leaves the map" (sketch: Sketch) {
+  book = sketched(sketch)
   family = Lineage(book.runs)
   chart = Chart(family, book.figures)
   ends = List.filled_by(family.runs.size, position => chart.spot(family.end_of(position)))

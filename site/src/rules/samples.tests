@@ -1,7 +1,7 @@
 // Short ways to write records, for the other tests.
 import ./hours { Hour }
 import ./notebook { Figure, Notebook, Reading, Run, SavedState, Source }
-import ./settings { Correction }
+import ./settings { Correction, Setting }
 
 // Each saved state is named for its hour, as in "h10".
 pub fn run(
@@ -21,39 +21,133 @@ pub fn whole(name: Str) -> Source { Source { run: name } }
 
 pub fn saved(name: Str, hour: Int) -> Source { Source { run: name, state: "h{hour}" } }
 
-// The numbers are few, so that ties and shared runs are common.
+// The choices are few, so that ties, shared runs and shared values are common.
 pub type Few = Int where 0 <= it <= 5
-pub data RunSketch { parent: (u8, Few)?, saves: Set<Few>, dt: (Few, Few)?, dx: (Few, Few)? }
+pub type Name = dt | dx
+pub type Spelling = usual | padded | scientific
 
-// Builds a valid notebook from generated values. Its runs are listed children first.
-pub fn sketched(run_sketches: [RunSketch], figure_sketches: [List<(u8, Few)>]) -> Notebook {
-  var runs: List<Run> = [run("root", 5, saves: [2, 4], reads: [reading("dt", "0", hour: 3)])]
-  for sketch in run_sketches {
-    var reads = List<Reading>()
-    if sketch.dt is some((value, at)) { reads.push(reading("dt", "{value}", hour: hour_of(at))) }
-    if sketch.dx is some((value, at)) { reads.push(reading("dx", "{value}", hour: hour_of(at))) }
-    var saves = List<Hour>()
-    for at in sketch.saves { saves.push(hour_of(at)) }
-    from = sketch.parent.map(choice => pick(runs, choice))
-    runs.push(run("run {runs.size}", 5, from: from, saves: saves, reads: reads))
-  }
-
-  var figures = List<Figure>()
-  for number, choices in figure_sketches {
-    if choices.is_empty() { continue }
-    figures.push(Figure { name: "figure {number}", sources: choices.map(it => pick(runs, it)) })
-  }
-
-  corrections: List<Correction> = [
-    Correction { setting: "dt", wrong: "0", right: "1" },
-    Correction { setting: "dx", wrong: "5", right: "9" },
-  ]
-  Notebook { runs: runs.reversed(), figures, corrections }
+pub table Value | usual: Str | padded: Str | scientific: Str {
+  half          | "0.5"      | "0.50"      | "5e-1"
+  five          | "5"        | "05.0"      | "0.5D1"
+  fifty         | "50"       | "+50."      | "5E+1"
 }
 
-fn hour_of(count: Few) -> Hour { hours.Hours.units(count * 100) }
+// A run's hours are multiples of its tick.
+pub table Tick | hundredths: Int {
+  quarter      | 25
+  odd          | 7
+  least        | 1
+}
 
-fn pick(runs: [Run], choice: (u8, Few)) -> Source {
-  outputs = runs[choice.0 % runs.size].outputs()
-  outputs[choice.1 % outputs.size]
+pub data Written { value: Value, spelling: Spelling }
+pub data Pick { run: u8, output: Few }
+
+pub data RunSketch {
+  parent: Pick?,
+  tick: Tick,
+  length: Few,
+  saves: List<Few>,
+  dt: (Written, Few)?,
+  dx: (Written, Few)?,
+  rank: Few,
+}
+
+pub data FigureSketch { first: Pick, others: List<Pick>, own: (Name, Written)?, is_skipped: Bool }
+pub data Mistake { name: Name, wrong: Written, right: Written }
+pub data Sketch { runs: List<RunSketch>, figures: List<FigureSketch>, mistakes: List<Mistake> }
+
+// Builds a valid notebook from generated values. A run may be listed before its parent.
+pub fn sketched(sketch: Sketch) -> Notebook {
+  var runs: List<Run> = [
+    run("root", 1.5, saves: [0.4, 1], reads: [reading("dt", "0.5", hour: 0.75)]),
+  ]
+  for run_sketch in sketch.runs { runs.push(sketched_run(run_sketch, runs)) }
+
+  var figures = List<Figure>()
+  for number, figure in sketch.figures {
+    var own = List<Setting>()
+    if figure.own is some((name, value)) {
+      own.push(Setting { name: name.name, value: spelled(value) })
+    }
+
+    figures.push(Figure {
+      name: "figure {number}",
+      sources: [pick(runs, figure.first)] + figure.others.map(it => pick(runs, it)),
+      settings: own,
+      is_skipped: figure.is_skipped,
+    })
+  }
+
+  var listed: List<Run> = [runs[0]]
+  for at, run_sketch in sketch.runs {
+    listed.insert(min(run_sketch.rank, listed.size), runs[at + 1])
+  }
+
+  Notebook { runs: listed, figures, corrections: sketched_corrections(sketch.mistakes) }
+}
+
+fn sketched_run(sketch: RunSketch, earlier: [Run]) -> Run {
+  var readings = List<Reading>()
+  for (name, read) in [("dt", sketch.dt), ("dx", sketch.dx)] {
+    (value, at) = read else continue
+    readings.push(reading(name, spelled(value), hour: sketch.hour(at)))
+  }
+
+  // Two states may have the same hour, and two runs may use one name for different hours.
+  var states = List<SavedState>()
+  for number, at in sketch.saves {
+    states.push(SavedState { name: "s{number}", hour: sketch.hour(at) })
+  }
+
+  Run {
+    name: "run {earlier.size}",
+    hours: sketch.hour(sketch.length + 1),
+    resumed_from: sketch.parent.map(choice => pick(earlier, choice)),
+    readings,
+    states,
+  }
+}
+
+// Counts ticks from the run's start, and goes round again if that passes its end.
+fn RunSketch.hour(self, ticks: Int) -> Hour {
+  hours.Hours.units(ticks % (@length + 2) * @tick.hundredths)
+}
+
+// The root's value is always wrong. A mistake that would contradict an earlier one is left out.
+fn sketched_corrections(mistakes: [Mistake]) -> List<Correction> {
+  var kept: List<Correction> = [Correction { setting: "dt", wrong: "5e-1", right: "5" }]
+  for mistake in mistakes {
+    (wrong, right) = (mistake.wrong.value, mistake.right.value)
+    contradicts = kept.any(
+      it => it.setting == mistake.name.name
+        and (meaning(it.wrong) == wrong or meaning(it.wrong) == right or meaning(it.right) == wrong)
+    )
+    if wrong == right or contradicts { continue }
+    kept.push(Correction {
+      setting: mistake.name.name,
+      wrong: spelled(mistake.wrong),
+      right: spelled(mistake.right),
+    })
+  }
+
+  kept
+}
+
+fn spelled(written: Written) -> Text {
+  match written.spelling {
+    :usual => written.value.usual
+    :padded => written.value.padded
+    :scientific => written.value.scientific
+  }
+}
+
+// Looks a spelling up, so that a model needn't rely on the code that matches them.
+pub fn meaning(text: Str) -> Value {
+  Value.all.first_where(it => [it.usual, it.padded, it.scientific].has(text))
+    else panic("no sketch has this value")
+}
+
+fn pick(runs: [Run], choice: Pick) -> Source {
+  outputs = runs[choice.run % runs.size].outputs()
+  outputs[choice.output % outputs.size]
 }

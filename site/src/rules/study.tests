@@ -1,7 +1,7 @@
 import ./example
-import ./notebook { Run, Source }
 import ./problems
-import ./samples { Few, RunSketch, sketched }
+import ./replay
+import ./samples { Name, Sketch, Value, sketched }
 
 test "the example, worked out by hand" {
   study = Study(example.thesis())
@@ -13,41 +13,37 @@ test "the example, worked out by hand" {
   expect study.hours_from_scratch() == 96 + 120 + 84 + 72 + 110
 }
 
-// The model replays a source's history hour by hour, from the first run to the last. It returns
-// whether the source is stale, and each hour of each run since the last place it could restart.
-fn replay(book: Notebook, source: Source) -> (Bool, List<(Text, Int)>) {
-  run = book.runs.first_where(it => it.name == source.run) else panic("no such run")
-  last = run.states.first_where(it => it.name == source.state)?.hour else run.hours
-  var is_stale = false, lost = List<(Text, Int)>()
-  if run.resumed_from is some(parent) { (is_stale, lost) = replay(book, parent) }
-  for hour in 0..=last.units / 100 {
-    if hour > 0 { lost.push((run.name, hour)) }
-    if reads_wrong_value(run, hour) { is_stale = true }
-    if not is_stale and run.states.any(it => it.hour.units == hour * 100) { lost.clear() }
-  }
-
-  (is_stale, if is_stale { lost } else { [] })
-}
-
-fn reads_wrong_value(run: Run, hour: Int) -> Bool {
-  run.readings.any(it => it.hour.units == hour * 100 and "{it.name}={it.value}" is "dt=0" | "dx=5")
-}
-
-test "a study agrees with an hour-by-hour replay" (
-  runs: List<RunSketch>,
-  figures: List<List<(u8, Few)>>,
-) {
-  book = sketched(runs, figures)
-  problems.validate(book)
-  study = Study(book)
-  var all_lost = Set<(Text, Int)>()
+fn expect_replayed(study: Study, book: Notebook) {
+  expect study.verdicts.map(it => it.figure) == book.figures
   for verdict in study.verdicts {
-    replays = verdict.figure.sources.map(source => replay(book, source))
-    lost = Set.of(replays.flat_map(it => it.1))
-    expect verdict.is_stale == replays.any(it => it.0)
-    expect verdict.hours.units == lost.size * 100
-    for hour in lost { all_lost.add(hour) }
+    alone = replay.figures(book, [verdict.figure])
+    expect verdict.is_stale == alone.is_stale
+    expect verdict.hours.units == alone.lost.size
+    expect Set.of(verdict.mixtures.map(it => it.name)) == alone.mixed()
   }
 
-  expect study.plan.total.units == all_lost.size * 100
+  stale = book.figures.filter(it => replay.figures(book, [it]).is_stale)
+  ticked = stale.filter(it => not it.is_skipped)
+  together = replay.figures(book, ticked)
+  expect study.stale_count() == stale.size and study.planned_count() == ticked.size
+  expect study.plan.total.units == together.lost.size
+  expect study.hours_from_scratch().units == together.worked.size
+  expect study.hours_one_by_one().units == ticked.sum(it => replay.figures(book, [it]).lost.size)
+}
+
+test "a study agrees with a replay" (sketch: Sketch) {
+  book = sketched(sketch)
+  problems.validate(book)
+  expect_replayed(Study(book), book)
+}
+
+test "a preview adds its value to those that are wrong already" (
+  sketch: Sketch,
+  name: Name,
+  value: Value,
+) {
+  var book = sketched(sketch)
+  preview = supposing_wrong(book, Setting { name: name.name, value: value.padded })
+  book.corrections.push(Correction { setting: name.name, wrong: value.usual, right: "9" })
+  expect_replayed(preview, book)
 }
