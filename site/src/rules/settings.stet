@@ -23,10 +23,23 @@ pub fn Setting.is_wrong(self, corrections: [Correction]) -> Bool {
     if correction.setting == @name and correction.wrong == @value { result }
   }
 
+  // The rest of a sweep survives: a value is wrong only if a correction names it, in some spelling.
+  claim result == any correction in corrections {
+    correction.setting == @name and is_same_value(correction.wrong, @value)
+  }
+
   corrections.any(correction => correction.applies_to(self))
 }
 
 pub fn Setting.corrected(self, corrections: [Correction]) -> Setting {
+  claim result.name == @name
+  claim if not @is_wrong(corrections) { result == self }
+  claim if @is_wrong(corrections) {
+    any correction in corrections {
+      correction.applies_to(self) and result.value == correction.right
+    }
+  }
+
   correction = corrections.first_where(it => it.applies_to(self)) else return self
   Setting { name: @name, value: correction.right }
 }
@@ -56,4 +69,49 @@ fn number_key(value: Str) -> Text? {
   last = try digits.bytes.find_last_where(digit => digit != '0')
   sign = if mantissa.starts_with("-") { "-" } else { "" }
   "{sign}0.{digits[first..=last]}e{Int(exponent) + whole.size - first}"
+}
+
+// The rest of this file shows that the values which a sweep usually has are never confused.
+
+// A count or a seed, with no leading zero.
+spec fn is_whole_number(value: [u8]) -> Bool {
+  value.size > 0 and value[0] != '0' and every byte in value { byte.is_digit() }
+}
+
+pub proof fn whole_numbers_differ(a: Str, b: Str) {
+  require is_whole_number(a) and is_whole_number(b)
+  claim is_same_value(a, b) == (a == b)
+
+  key_of_whole_number(a)
+  key_of_whole_number(b)
+}
+
+proof fn key_of_whole_number(value: Str) {
+  require is_whole_number(value)
+  claim value.bytes.find_last_where(digit => digit != '0') is some(last)
+    and value_key(value) == "0." + value.bytes[..=last] + "e" + signed_decimal(value.size)
+
+  prove value.trim() == value
+}
+
+// A number between 0 and 1 with no spare zeros, such as 0.025.
+spec fn is_fraction(value: [u8]) -> Bool {
+  value.size > 2
+    and value[0] == '0'
+    and value[1] == '.'
+    and value[value.size - 1] != '0'
+    and every at in 2..value.size { value[at].is_digit() }
+}
+
+pub proof fn fractions_differ(a: Str, b: Str) {
+  require is_fraction(a) and is_fraction(b)
+  claim is_same_value(a, b) == (a == b)
+
+  prove a.trim() == a and b.trim() == b
+}
+
+// A word, such as HM12 or v1.10, matches nothing but itself.
+pub proof fn words_differ(word: Str, other: Str) {
+  require word.size > 0 and word[0] is 'a'..='z' | 'A'..='Z'
+  claim is_same_value(word, other) == (word.trim() == other.trim())
 }

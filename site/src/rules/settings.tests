@@ -16,3 +16,41 @@ test "a correction changes one value of one setting" {
   expect Setting { name: "dt", value: "0.2" }.corrected(corrections).value == "0.2"
   expect Setting { name: "dx", value: "0.1" }.corrected(corrections).value == "0.1"
 }
+
+// Each spelling of up to two digits, with its value in thousandths.
+fn spellings() -> List<(Text, Int)> {
+  var found = List<(Text, Int)>()
+  for (sign, factor) in [("", 1), ("+", 1), ("-", -1)] {
+    for digits in [0, 1, 2, 10, 12, 21] {
+      (tens, ones) = (digits / 10, digits % 10)
+      mantissas: List<(Text, Int)> = [
+        (".{tens}{ones}", 1),
+        ("{tens}.{ones}0", 10),
+        ("{digits}", 100),
+        ("0{digits}.", 100),
+      ]
+      for (mantissa, hundredths) in mantissas {
+        for (power, tenths) in [("", 10), ("e0", 10), ("E-1", 1), ("d+01", 100)] {
+          found.push(("{sign}{mantissa}{power}", factor * digits * hundredths * tenths))
+        }
+      }
+    }
+  }
+
+  found
+}
+
+test "two spellings share a key exactly when they have one value" {
+  var values = Map<Text, Int>(), keys = Map<Int, Text>()
+  for (spelling, value) in spellings() {
+    expect values.get_or_insert(value_key(spelling), value) == value
+    expect keys.get_or_insert(value, value_key(spelling)) == value_key(" {spelling} ")
+  }
+}
+
+test "the rest of a sweep survives" {
+  corrections = [Correction { setting: "dt", wrong: "0.1", right: "0.01" }]
+  sweep = ["0.01", "0.1", "1e-1", "0.11", "-0.1", "1", "auto"]
+  expect sweep.filter(value => Setting { name: "dt", value }.is_wrong(corrections))
+    == ["0.1", "1e-1"]
+}
