@@ -27,34 +27,102 @@ pub spec fn names(runs: [Run], source: Source, point: Point) -> Bool {
   any state in run.states { state.name == name and state.hour == point.hour }
 }
 
+pub spec fn has_unique_names(runs: [Run]) -> Bool { runs.all_distinct(run => run.name) }
+
+pub spec fn provides(run: Run, source: Source) -> Bool {
+  run.name == source.run
+    and (source.state is none or any state in run.states { state.name == source.state })
+}
+
+pub spec fn is_recorded(runs: [Run], source: Source) -> Bool {
+  any run in runs { provides(run, source) }
+}
+
+// Walking back from the run, through at most `limit` recorded states, ends at a start from scratch.
+spec fn leads_back(runs: [Run], run: Run, limit: Int) -> Bool {
+  decreases limit
+
+  source = run.resumed_from else return true
+  limit > 0 and any parent in runs {
+    provides(parent, source) and leads_back(runs, parent, limit - 1)
+  }
+}
+
+// No run depends on something that's missing, or on itself.
+pub spec fn all_lead_back(runs: [Run]) -> Bool {
+  every run in runs { leads_back(runs, run, runs.size) }
+}
+
 // This run resumed from a state that isn't recorded, or that descends from the run itself.
 pub data Orphan { run: Text }
 
 // Keeps the runs in their order, except that each one waits for its parent.
 pub fn Lineage.new(runs: [Run]) -> Lineage {
   claim if succeeds { is_permutation(result.runs, runs) }
+  claim if has_unique_names(runs) { succeeds == all_lead_back(runs) }
+  claim never panics
+  claim terminates
 
   var lineage = Lineage { runs: [], origins: [] }
   var waiting: List<Run> = copy runs
   while waiting.first() is some(first) {
     invariant is_permutation(lineage.runs + waiting, runs)
+    decreases waiting.size
 
     var still_waiting = List<Run>()
     for at, run in waiting {
       invariant is_permutation(lineage.runs + still_waiting + waiting[at..], runs)
+      invariant still_waiting.size <= at
+      invariant if has_unique_names(runs) and still_waiting.size == at {
+        are_stuck(lineage.runs, still_waiting)
+      }
 
       if not lineage.add(run) { still_waiting.push(run) }
     }
 
-    if still_waiting.size == waiting.size { fail Orphan { run: first.name } }
+    if still_waiting.size == waiting.size {
+      prove if has_unique_names(runs) { not leads_back(runs, still_waiting[0], runs.size) } by {
+        stuck_runs_never_lead_back(runs, lineage.runs, still_waiting, runs.size)
+      }
+
+      fail Orphan { run: first.name }
+    }
+
     waiting = still_waiting
   }
 
+  proof linked_runs_lead_back(runs, lineage, runs.size)
   lineage
+}
+
+// None of the waiting runs could be linked next.
+spec fn are_stuck(linked: [Run], waiting: [Run]) -> Bool {
+  every run in waiting {
+    run.resumed_from is some(source) and not is_recorded(linked, source)
+  }
+}
+
+proof fn stuck_runs_never_lead_back(runs: [Run], linked: [Run], waiting: [Run], limit: Int) {
+  require is_permutation(linked + waiting, runs) and are_stuck(linked, waiting)
+  claim every run in waiting { not leads_back(runs, run, limit) }
+  decreases limit
+
+  if limit > 0 { stuck_runs_never_lead_back(runs, linked, waiting, limit - 1) }
+}
+
+proof fn linked_runs_lead_back(runs: [Run], lineage: Lineage, count: Int) {
+  require is_permutation(lineage.runs, runs) and 0 <= count <= runs.size
+  claim every at in 0..count { leads_back(runs, lineage.runs[at], count) }
+  decreases count
+
+  if count > 0 { linked_runs_lead_back(runs, lineage, count - 1) }
 }
 
 // Returns false if the run's parent hasn't been added yet.
 fn Lineage.add(edit self, run: Run) -> Bool {
+  claim @runs == if result { old @runs + [run] } else { old @runs }
+  claim if has_unique_names(old @runs) and not result { are_stuck(@runs, [run]) }
+
   var origin: Point? = none
   if run.resumed_from is some(source) { origin = some(@locate(source) else return false) }
   @runs.push(run)
@@ -68,6 +136,7 @@ pub fn Lineage.end_of(self, run: Size) -> Point { Point { run, hour: @runs[run].
 
 pub fn Lineage.locate(self, source: Source) -> Point? {
   claim if result is some(point) { names(@runs, source, point) }
+  claim if has_unique_names(@runs) { (result is not none) == is_recorded(@runs, source) }
 
   run = try @position_of(source.run)
   name = source.state else return @end_of(run)
