@@ -4,6 +4,9 @@ import json { Json }
 import ./hours { Hour }
 import ./settings { Correction, Setting }
 
+// A Set holds no more names than this. Only proofs use it, to show that no total overflows.
+pub const most_records = 0xffff_ffff
+
 pub data Notebook {
   runs: List<Run>,
   figures: List<Figure> = [],
@@ -53,6 +56,8 @@ pub fn Source.from_id(id: Str) -> Source? { json.try_decode<Source>(id) }
 
 // All that a figure or another run can take from this one.
 pub fn Run.outputs(self) -> List<Source> {
+  claim result == [Source { run: @name }] + @states.map(it => Source { run: @name, state: it.name })
+
   var outputs: List<Source> = [Source { run: @name }]
   for state in @states { outputs.push(Source { run: @name, state: state.name }) }
   outputs

@@ -1,7 +1,7 @@
 // What makes a notebook unusable. Every edit and every opened file is checked here.
 import ./hours { Hour }
-import ./lineage { Lineage }
-import ./notebook { Figure, Notebook, Run, Source }
+import ./lineage { Lineage, all_lead_back, has_unique_names, is_recorded }
+import ./notebook { Figure, Notebook, Run, Source, most_records }
 import ./settings { Correction, Setting, is_same_value }
 
 pub type Problem =
@@ -42,7 +42,58 @@ pub fn Problem.message(self) -> Text {
   }
 }
 
+pub spec fn is_name(name: Str) -> Bool { not name.is_blank() and name.trim() == name }
+
+pub spec fn is_well_formed_run(run: Run) -> Bool {
+  run.hours > 0
+    and run.readings.all_distinct(it => it.name)
+    and run.states.all_distinct(it => it.name)
+    and run.readings.all(
+      it => is_name(it.name) and not it.value.is_blank() and it.hour <= run.hours
+    )
+    and run.states.all(it => is_name(it.name) and it.hour <= run.hours)
+}
+
+pub spec fn is_well_formed_figure(figure: Figure, runs: [Run]) -> Bool {
+  not figure.sources.is_empty()
+    and figure.sources.all(source => is_recorded(runs, source))
+    and are_well_formed_settings(figure.settings)
+}
+
+spec fn are_well_formed_settings(read: [Setting]) -> Bool {
+  read.all_distinct(it => it.name) and read.all(it => is_name(it.name) and not it.value.is_blank())
+}
+
+// No value is corrected twice, and none is corrected to a value that's wrong itself.
+pub spec fn are_consistent(corrections: [Correction]) -> Bool {
+  every i, one in corrections {
+    is_name(one.setting)
+      and not one.wrong.is_blank()
+      and not one.right.is_blank()
+      and every j, other in corrections {
+        if other.setting == one.setting {
+          not is_same_value(other.wrong, one.right)
+            and (j >= i or not is_same_value(other.wrong, one.wrong))
+        }
+      }
+  }
+}
+
+pub spec fn is_well_formed(notebook: Notebook) -> Bool {
+  has_unique_names(notebook.runs)
+    and all_lead_back(notebook.runs)
+    and notebook.runs.all(it => is_name(it.name) and is_well_formed_run(it))
+    and notebook.figures.all_distinct(it => it.name)
+    and notebook.figures.all(it => is_name(it.name) and is_well_formed_figure(it, notebook.runs))
+    and are_consistent(notebook.corrections)
+}
+
 pub fn validate(notebook: Notebook) {
+  claim succeeds == is_well_formed(notebook)
+  claim if succeeds { notebook.runs.size <= most_records }
+  claim never panics
+  claim terminates
+
   check_names("run", notebook.runs.map(run => run.name))
   check_names("figure", notebook.figures.map(figure => figure.name))
   for run in notebook.runs { check_run(run, notebook.runs) }
@@ -52,8 +103,14 @@ pub fn validate(notebook: Notebook) {
 }
 
 fn check_names(kind: Str, names: [Text]) {
+  claim succeeds == (names.all_distinct(name => name) and names.all(name => is_name(name)))
+  claim if succeeds { names.size <= most_records }
+
   var seen = Set<Text>()
-  for name in names {
+  for at, name in names {
+    invariant seen.size == at
+    invariant every other: Text { seen.has(other) == names[..at].has(other) }
+
     if name.is_blank() { fail Problem.unnamed(kind) }
     if name.trim() != name { fail Problem.padded(name) }
     if seen.has(name) { fail Problem.repeated(kind, name) }
@@ -62,6 +119,8 @@ fn check_names(kind: Str, names: [Text]) {
 }
 
 fn check_settings(read: [Setting]) {
+  claim succeeds == are_well_formed_settings(read)
+
   check_names("setting", read.map(setting => setting.name))
   for setting in read {
     if setting.value.is_blank() { fail Problem.no_value(setting.name) }
@@ -69,6 +128,9 @@ fn check_settings(read: [Setting]) {
 }
 
 fn check_run(run: Run, runs: [Run]) {
+  spec has_origin = if run.resumed_from is some(source) { is_recorded(runs, source) } else { true }
+  claim succeeds == (is_well_formed_run(run) and has_origin)
+
   if run.hours == 0 { fail Problem.no_hours(run.name) }
   check_settings(run.readings.map(reading => reading.setting()))
   check_names("saved state", run.states.map(state => state.name))
@@ -81,18 +143,23 @@ fn check_run(run: Run, runs: [Run]) {
 }
 
 fn check_figure(figure: Figure, runs: [Run]) {
+  claim succeeds == is_well_formed_figure(figure, runs)
+
   if figure.sources.is_empty() { fail Problem.no_sources(figure.name) }
   for source in figure.sources { check_source(figure.name, source, runs) }
   check_settings(figure.settings)
 }
 
 fn check_source(user: Str, source: Source, runs: [Run]) {
-  is_recorded = runs.any(run => run.name == source.run and run.outputs().has(source))
-  if not is_recorded { fail Problem.missing_source(user, source) }
+  claim succeeds == is_recorded(runs, source)
+
+  is_found = runs.any(run => run.name == source.run and run.outputs().has(source))
+  if not is_found { fail Problem.missing_source(user, source) }
 }
 
-// No value is corrected twice, and none is corrected to a value that's wrong itself.
 fn check_corrections(corrections: [Correction]) {
+  claim succeeds == are_consistent(corrections)
+
   for position, correction in corrections {
     wrong = Setting { name: correction.setting, value: correction.wrong }
     right = Setting { name: correction.setting, value: correction.right }

@@ -43,3 +43,18 @@ test "corrections can't contradict each other" {
       == "supernova_energy = 1E50 is already marked as wrong. Withdraw that correction first."
   }
 }
+
+test "a repeated name says what kind of record has it" {
+  expect problem_after(it => it.runs[0].states[1].name = "z20")
+    == "There is already a saved state called “z20”."
+  expect problem_after(it => it.runs[0].readings[1].name = "box_size")
+    == "There is already a setting called “box_size”."
+  expect problem_after(it => it.figures[1].name = "Fig. 1 Halo growth")
+    == "There is already a figure called “Fig. 1 Halo growth”."
+}
+
+test "a figure's mistakes are named" {
+  expect problem_after(it => it.figures[0].sources.clear())
+    == "Choose at least one run or saved state that “Fig. 1 Halo growth” was made from."
+  expect problem_after(it => it.figures[2].settings[0].value = " ") == "“bin_width” needs a value."
+}
