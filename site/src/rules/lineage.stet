@@ -147,6 +147,7 @@ pub fn Lineage.locate(self, source: Source) -> Point? {
 pub fn Lineage.locate_all(self, sources: [Source]) -> List<Point> {
   claim result.size == sources.size
   claim every i in 0..sources.size { names(@runs, sources[i], result[i]) }
+  claim every i in 0..sources.size { @locate(sources[i]) == result[i] }
 
   sources.map(
     source => @locate(source) else panic("a notebook's sources are checked as it's saved")
@@ -175,6 +176,26 @@ pub proof fn builds_on_origin(lineage: Lineage, point: Point, run: Size, hour: H
 
   if point.run < lineage.runs.size and lineage.origins[point.run] is some(parent) {
     builds_on_origin(lineage, parent, run, hour)
+  }
+}
+
+// No state is saved after its run has ended, as `problems.validate` makes sure.
+pub spec fn saves_in_time(lineage: Lineage) -> Bool {
+  every run in lineage.runs { run.states.all(state => state.hour <= run.hours) }
+}
+
+pub proof fn builds_within_runs(lineage: Lineage, point: Point, run: Size, hour: Hour) {
+  about builds_on(lineage, point, run, hour), saves_in_time(lineage)
+  claim if saves_in_time(lineage)
+      and builds_on(lineage, point, run, hour)
+      and point.hour <= lineage.runs[point.run].hours {
+    hour <= lineage.runs[run].hours
+  }
+
+  decreases point.run
+
+  if point.run < lineage.runs.size and lineage.origins[point.run] is some(parent) {
+    builds_within_runs(lineage, parent, run, hour)
   }
 }
 

@@ -1,8 +1,10 @@
 // What has to be run again, from where, and for how long.
 import ./hours { Hour, Hours }
-import ./lineage { Point, builds_on, names }
-import ./notebook { SavedState, Source }
-import ./staleness { Audit, used_wrong_value }
+import ./lineage { Point, builds_on, names, saves_in_time }
+import ./notebook { Figure, SavedState, Source }
+import ./staleness { Audit, figure_used_wrong_value, used_wrong_value }
+
+part proofs/plan
 
 pub type Start =
   | scratch
@@ -100,6 +102,47 @@ pub fn Plan.new(audit: Audit, targets: [Point]) -> Plan {
   }
 
   Plan { steps, total: Hours.units(steps.sum(step => step.hours().units)) }
+}
+
+pub spec fn is_behind(audit: Audit, figures: [Figure], run: Size, hour: Hour) -> Bool {
+  any figure in figures {
+    any source in figure.sources {
+      audit.lineage.locate(source) is some(point) and builds_on(audit.lineage, point, run, hour)
+    }
+  }
+}
+
+// The step goes from its run's latest sound state to a stale moment that's behind the figures.
+pub spec fn is_step_for(step: Step, audit: Audit, figures: [Figure]) -> Bool {
+  starts_soundly(audit, step)
+    and starts_latest(audit, step)
+    and step.from <= step.until
+    and is_behind(audit, figures, step.run, step.until)
+    and is_stale(audit, step.run, step.until)
+}
+
+spec fn misses_nothing(plan: Plan, audit: Audit, figures: [Figure]) -> Bool {
+  every run in 0..audit.lineage.runs.size {
+    every hour: Hour {
+      if is_behind(audit, figures, run, hour) and is_stale(audit, run, hour) {
+        is_redone(plan.steps, run, hour)
+      }
+    }
+  }
+}
+
+pub spec fn is_plan_for(plan: Plan, audit: Audit, figures: [Figure]) -> Bool {
+  misses_nothing(plan, audit, figures)
+    and every step in plan.steps { is_step_for(step, audit, figures) }
+}
+
+pub fn Plan.for_figures(audit: Audit, figures: [Figure]) -> Plan {
+  claim is_plan_for(result, audit, figures)
+
+  targets = audit.lineage.locate_all(figures.flat_map(figure => figure.sources))
+  plan = Plan(audit, targets)
+  proof sources_stand_for_figures(plan, audit, targets, figures)
+  plan
 }
 
 fn step_for(audit: Audit, run: Size, until: Hour) -> Step {

@@ -46,6 +46,8 @@ pub fn Setting.corrected(self, corrections: [Correction]) -> Setting {
 
 // A correction for asking "what if?". What's stale doesn't depend on the right value.
 pub fn Setting.suspicion(self) -> Correction {
+  claim result.setting == @name and result.wrong == @value
+
   Correction { setting: @name, wrong: @value, right: "" }
 }
 

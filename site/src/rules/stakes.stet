@@ -2,15 +2,33 @@
 import ./hours { Hours }
 import ./lineage { Lineage }
 import ./notebook { Figure }
-import ./plan { Plan }
+import ./plan { Plan, is_plan_for, sound_figures_add_nothing }
 import ./settings { Setting }
 import ./staleness { Audit }
 
 pub data Stakes { figures: Int, hours: Hours }
 
+// Unticked figures count too, since they rest on the value all the same.
+spec fn are_lost(stakes: Stakes, audit: Audit, figures: [Figure]) -> Bool {
+  stakes.figures == figures.count(figure => audit.is_figure_stale(figure)) and any redo: Plan {
+    is_plan_for(redo, audit, figures) and stakes.hours == redo.total
+  }
+}
+
 pub fn Stakes.new(lineage: Lineage, figures: [Figure], suspect: Setting) -> Stakes {
+  claim any supposed: Audit {
+    supposed.lineage == lineage
+      and supposed.corrections == [suspect.suspicion()]
+      and are_lost(result, supposed, figures)
+  }
+
   audit = Audit(lineage, [suspect.suspicion()])
   stale = figures.filter(figure => audit.is_figure_stale(figure))
-  targets = lineage.locate_all(stale.flat_map(figure => figure.sources))
-  Stakes { figures: stale.size, hours: Plan(audit, targets).total }
+  redo = Plan.for_figures(audit, stale)
+  stakes = Stakes { figures: stale.size, hours: redo.total }
+  prove are_lost(stakes, audit, figures) by {
+    sound_figures_add_nothing(redo, audit, stale, figures)
+  }
+
+  stakes
 }

@@ -14,6 +14,35 @@ pub spec fn used_wrong_value(lineage: Lineage, corrections: [Correction], point:
   }
 }
 
+pub proof fn staleness_is_inherited(
+  lineage: Lineage,
+  corrections: [Correction],
+  point: Point,
+  run: Size,
+  hour: Hour,
+) {
+  about builds_on(lineage, point, run, hour), used_wrong_value(lineage, corrections, point)
+  claim if builds_on(lineage, point, run, hour)
+      and used_wrong_value(lineage, corrections, Point { run, hour }) {
+    used_wrong_value(lineage, corrections, point)
+  }
+
+  decreases point.run
+
+  if point.run < lineage.runs.size and lineage.origins[point.run] is some(origin) {
+    staleness_is_inherited(lineage, corrections, origin, run, hour)
+  }
+}
+
+// The same rule for a figure, whose plotting script may have read a wrong value too.
+pub spec fn figure_used_wrong_value(audit: Audit, figure: Figure) -> Bool {
+  figure.settings.any(setting => setting.is_wrong(audit.corrections))
+    or any source in figure.sources {
+      audit.lineage.locate(source) is some(point)
+        and used_wrong_value(audit.lineage, audit.corrections, point)
+    }
+}
+
 spec fn has_begun(start: Hour?, hour: Hour) -> Bool { start is some(first) and first <= hour }
 
 // Whether `start` is the hour that divides a run's sound part from its stale part.
@@ -75,6 +104,7 @@ pub fn Audit.is_figure_stale(self, figure: Figure) -> Bool {
   }
 
   claim result == (used_itself or ancestor_used)
+  claim result == figure_used_wrong_value(self, figure)
 
   // No figure is condemned while nothing has been corrected.
   claim if @corrections.is_empty() { not result }

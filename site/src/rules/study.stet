@@ -1,23 +1,54 @@
 // Everything that the page works out from a notebook.
 import ./ancestry { Mixture }
 import ./hours { Hours }
-import ./lineage { Lineage, Point }
+import ./lineage { Lineage }
 import ./notebook { Figure, Notebook }
-import ./plan { Plan }
+import ./plan { Plan, is_plan_for, sound_figures_add_nothing }
 import ./settings { Correction, Setting }
-import ./staleness { Audit }
+import ./staleness { Audit, figure_used_wrong_value }
 
 // `hours` is what it would take to redo this figure alone.
 pub data Verdict { figure: Figure, is_stale: Bool, hours: Hours, mixtures: List<Mixture> }
 
 pub data Study { audit: Audit, verdicts: List<Verdict>, plan: Plan }
 
+spec fn is_verdict_on(verdict: Verdict, audit: Audit, figure: Figure) -> Bool {
+  verdict.figure == figure
+    and verdict.is_stale == figure_used_wrong_value(audit, figure)
+    and any alone: Plan {
+      is_plan_for(alone, audit, [figure]) and verdict.hours == alone.total
+    }
+}
+
 // The notebook has to have passed `problems.validate`.
 pub fn Study.new(notebook: Notebook) -> Study {
+  // What's judged is the notebook's own runs, corrections and figures.
+  claim is_permutation(result.audit.lineage.runs, notebook.runs)
+  claim result.audit.corrections == notebook.corrections
+  claim result.verdicts.size == notebook.figures.size
+  claim every i, figure in notebook.figures {
+    is_verdict_on(result.verdicts[i], result.audit, figure)
+  }
+
+  claim every verdict in result.verdicts {
+    verdict.mixtures == ancestry.mixtures(result.audit.lineage, verdict.figure)
+  }
+
+  // The plan is for all of the ticked figures, and for no others.
+  claim is_plan_for(result.plan, result.audit, notebook.figures.filter(it => not it.is_skipped))
+
   family = Lineage(notebook.runs) catch _ { panic("a notebook is checked before it's used") }
   audit = Audit(family, notebook.corrections)
   verdicts = notebook.figures.map(figure => judge(audit, figure))
-  Study { plan: Plan(audit, targets(audit, verdicts)), audit, verdicts }
+  planned = planned_figures(verdicts)
+  together = Plan.for_figures(audit, planned)
+  proof sound_figures_add_nothing(
+    together,
+    audit,
+    planned,
+    notebook.figures.filter(it => not it.is_skipped),
+  )
+  Study { plan: together, audit, verdicts }
 }
 
 pub fn supposing_wrong(notebook: Notebook, wrong: Setting) -> Study {
@@ -25,17 +56,19 @@ pub fn supposing_wrong(notebook: Notebook, wrong: Setting) -> Study {
 }
 
 fn judge(audit: Audit, figure: Figure) -> Verdict {
+  claim is_verdict_on(result, audit, figure)
+  claim result.mixtures == ancestry.mixtures(audit.lineage, figure)
+
   Verdict {
     figure,
     is_stale: audit.is_figure_stale(figure),
-    hours: Plan(audit, audit.lineage.locate_all(figure.sources)).total,
+    hours: Plan.for_figures(audit, [figure]).total,
     mixtures: ancestry.mixtures(audit.lineage, figure),
   }
 }
 
-fn targets(audit: Audit, verdicts: [Verdict]) -> List<Point> {
-  planned = verdicts.filter(it => it.is_planned())
-  audit.lineage.locate_all(planned.flat_map(it => it.figure.sources))
+fn planned_figures(verdicts: [Verdict]) -> List<Figure> {
+  verdicts.filter(it => it.is_planned()).map(it => it.figure)
 }
 
 pub fn Verdict.is_planned(self) -> Bool { @is_stale and not @figure.is_skipped }
@@ -48,7 +81,8 @@ pub fn Study.planned_count(self) -> Int { @verdicts.count(it => it.is_planned())
 
 // What the planned figures would cost if no earlier work were kept.
 pub fn Study.hours_from_scratch(self) -> Hours {
-  reach = @audit.lineage.reach(targets(@audit, @verdicts))
+  sources = planned_figures(@verdicts).flat_map(figure => figure.sources)
+  reach = @audit.lineage.reach(@audit.lineage.locate_all(sources))
   Hours.units(reach.sum(last => last?.units else 0))
 }
 
