@@ -13,6 +13,8 @@ pub data Mixture { key name: Text, values: List<Usage>, is_intended: Bool }
 
 // Leaves out whatever a run read only after the state that was taken from it.
 fn uses_behind(lineage: Lineage, points: [Point]) -> List<Use> {
+  proved require points.all(point => point.run < lineage.runs.size)
+  claim never panics
   claim every use: Use {
     result.has(use) == any run in 0..lineage.runs.size {
       any reading in lineage.runs[run].readings {
@@ -61,6 +63,9 @@ fn is_mixed(used: [Use], name: Str) -> Bool {
 }
 
 pub fn mixtures(lineage: Lineage, figure: Figure) -> List<Mixture> {
+  proved require lineage.has_all(figure.sources)
+  claim never panics
+  claim terminates
   claim every name: Text {
     result.any(mixture => mixture.name == name) == has_two_values(uses_in(lineage, figure), name)
   }

@@ -1,13 +1,13 @@
 // The family tree of the runs, and what it means for one result to be built on another.
 import ./hours { Hour }
-import ./notebook { Run, Source }
+import ./notebook { Run, Source, most_records }
 
 // A moment in one run, which is given by its position in the lineage.
 pub data Point { run: Size, hour: Hour }
 
 // `origins` has the point that each run resumed from.
 pub type Lineage { pub readonly runs: List<Run>, pub readonly origins: List<Point?> }
-  claim @origins.size == @runs.size
+  claim @origins.size == @runs.size <= most_records
   // A run comes after the one that it resumed from, so no run is its own ancestor.
   claim every run in 0..@runs.size {
     if @origins[run] is some(origin) { origin.run < run }
@@ -58,6 +58,7 @@ pub data Orphan { run: Text }
 
 // Keeps the runs in their order, except that each one waits for its parent.
 pub fn Lineage.new(runs: [Run]) -> Lineage {
+  require runs.size <= most_records
   claim if succeeds { is_permutation(result.runs, runs) }
   claim if has_unique_names(runs) { succeeds == all_lead_back(runs) }
   claim never panics
@@ -120,6 +121,7 @@ proof fn linked_runs_lead_back(runs: [Run], lineage: Lineage, count: Int) {
 
 // Returns false if the run's parent hasn't been added yet.
 fn Lineage.add(edit self, run: Run) -> Bool {
+  proved require @runs.size < most_records
   claim @runs == if result { old @runs + [run] } else { old @runs }
   claim if has_unique_names(old @runs) and not result { are_stuck(@runs, [run]) }
 
@@ -135,6 +137,8 @@ pub fn Lineage.position_of(self, name: Str) -> Size? { @runs.find_where(run => r
 pub fn Lineage.end_of(self, run: Size) -> Point { Point { run, hour: @runs[run].hours } }
 
 pub fn Lineage.locate(self, source: Source) -> Point? {
+  claim never panics
+  claim terminates
   claim if result is some(point) { names(@runs, source, point) }
   claim if has_unique_names(@runs) { (result is not none) == is_recorded(@runs, source) }
 
@@ -142,6 +146,10 @@ pub fn Lineage.locate(self, source: Source) -> Point? {
   name = source.state else return @end_of(run)
   state = try @runs[run].states.first_where(it => it.name == name)
   Point { run, hour: state.hour }
+}
+
+pub fn Lineage.has_all(self, sources: [Source]) -> Bool {
+  sources.all(source => @locate(source) is not none)
 }
 
 pub fn Lineage.locate_all(self, sources: [Source]) -> List<Point> {
@@ -203,6 +211,8 @@ spec fn covers(reach: Hour?, hour: Hour) -> Bool { reach is some(last) and hour 
 
 // For each run, gives the last hour that any of the points builds on, or none if none of them does.
 pub fn Lineage.reach(self, points: [Point]) -> List<Hour?> {
+  require points.all(point => point.run < @runs.size)
+  claim never panics
   claim result.size == @runs.size
   claim every run in 0..@runs.size {
     every hour: Hour {
@@ -216,7 +226,8 @@ pub fn Lineage.reach(self, points: [Point]) -> List<Hour?> {
 }
 
 fn Lineage.extend_reach(self, edit reach: List<Hour?>, point: Point) {
-  require reach.size == @runs.size
+  require reach.size == @runs.size and point.run < @runs.size
+  claim never panics
   claim reach.size == @runs.size
   claim every run in 0..@runs.size {
     every hour: Hour {
@@ -225,6 +236,20 @@ fn Lineage.extend_reach(self, edit reach: List<Hour?>, point: Point) {
     }
   }
 
-  reach[point.run] = max(point.hour, reach[point.run] else 0)
-  if @origins[point.run] is some(origin) { @extend_reach(edit reach, origin) }
+  var next: Point? = point
+  while next is some(here) {
+    invariant reach.size == @runs.size
+    invariant every run in 0..@runs.size {
+      every hour: Hour {
+        (covers(reach[run], hour) or (next is some(rest) and builds_on(self, rest, run, hour)))
+          == (covers((old reach)[run], hour) or builds_on(self, point, run, hour))
+      }
+    }
+
+    invariant if next is some(rest) { rest.run <= point.run }
+    decreases if next is some(rest) { rest.run + 1 } else { 0 }
+
+    reach[here.run] = max(here.hour, reach[here.run] else 0)
+    next = @origins[here.run]
+  }
 }

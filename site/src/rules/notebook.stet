@@ -40,7 +40,11 @@ pub data Figure {
 pub data Source { run: Text, state: Text? = none }
 Source is Json
 
-pub fn Reading.setting(self) -> Setting { Setting { name: @name, value: @value } }
+pub fn Reading.setting(self) -> Setting {
+  claim result.name == @name and result.value == @value
+
+  Setting { name: @name, value: @value }
+}
 
 pub fn Source.label(self) -> Text {
   if @state is some(state) { "{@run} › {state}" } else { @run }

@@ -62,6 +62,8 @@ spec fn starts_latest(audit: Audit, step: Step) -> Bool {
 
 // Plans the work that makes all of the targets sound.
 pub fn Plan.new(audit: Audit, targets: [Point]) -> Plan {
+  proved require targets.all(target => target.run < audit.lineage.runs.size)
+  claim never panics
   claim every step in result.steps { starts_soundly(audit, step) and starts_latest(audit, step) }
 
   // Every stale moment that a target builds on is redone.
@@ -137,6 +139,8 @@ pub spec fn is_plan_for(plan: Plan, audit: Audit, figures: [Figure]) -> Bool {
 }
 
 pub fn Plan.for_figures(audit: Audit, figures: [Figure]) -> Plan {
+  proved require figures.all(figure => audit.lineage.has_all(figure.sources))
+  claim never panics
   claim is_plan_for(result, audit, figures)
 
   targets = audit.lineage.locate_all(figures.flat_map(figure => figure.sources))
@@ -146,6 +150,8 @@ pub fn Plan.for_figures(audit: Audit, figures: [Figure]) -> Plan {
 }
 
 fn step_for(audit: Audit, run: Size, until: Hour) -> Step {
+  proved require run < audit.lineage.runs.size
+  claim never panics
   claim result.run == run and result.until == until
   claim starts_soundly(audit, result) and starts_latest(audit, result)
   claim every hour: Hour {

@@ -14,6 +14,9 @@ pub fn Correction.applies_to(self, setting: Setting) -> Bool {
 }
 
 pub fn Setting.is_wrong(self, corrections: [Correction]) -> Bool {
+  claim never panics
+  claim terminates
+
   // Correcting one setting never makes another one wrong.
   claim if result {
     any correction in corrections { correction.setting == @name }
@@ -36,7 +39,9 @@ pub fn Setting.corrected(self, corrections: [Correction]) -> Setting {
   claim if not @is_wrong(corrections) { result == self }
   claim if @is_wrong(corrections) {
     any correction in corrections {
-      correction.applies_to(self) and result.value == correction.right
+      correction.setting == @name
+        and is_same_value(correction.wrong, @value)
+        and result.value == correction.right
     }
   }
 
@@ -58,6 +63,9 @@ pub fn is_same_value(a: Str, b: Str) -> Bool { a == b or value_key(a) == value_k
 pub fn value_key(value: Str) -> Text { number_key(value.trim()) else value.trim() }
 
 fn number_key(value: Str) -> Text? {
+  claim never panics
+  claim terminates
+
   // Fortran writes its exponents with a d.
   spelled = value.lower_ascii().replace("d", "e")
   (mantissa, power) = spelled.cut('e')

@@ -16,6 +16,9 @@ spec fn are_lost(stakes: Stakes, audit: Audit, figures: [Figure]) -> Bool {
 }
 
 pub fn Stakes.new(lineage: Lineage, figures: [Figure], suspect: Setting) -> Stakes {
+  require figures.all(figure => lineage.has_all(figure.sources))
+  claim never panics
+  claim terminates
   claim any supposed: Audit {
     supposed.lineage == lineage
       and supposed.corrections == [suspect.suspicion()]

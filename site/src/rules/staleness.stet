@@ -63,6 +63,7 @@ pub type Audit {
   claim every run in 0..@stale_from.size { divides(@lineage, @corrections, run, @stale_from[run]) }
 
 pub fn Audit.new(take lineage: Lineage, take corrections: List<Correction>) -> Audit {
+  claim never panics
   claim result.lineage == lineage and result.corrections == corrections
 
   var stale_from = List<Hour?>()
@@ -98,6 +99,8 @@ pub fn Audit.is_stale(self, point: Point) -> Bool {
 }
 
 pub fn Audit.is_figure_stale(self, figure: Figure) -> Bool {
+  proved require @lineage.has_all(figure.sources)
+  claim never panics
   spec used_itself = any setting in figure.settings { setting.is_wrong(@corrections) }
   spec ancestor_used = any point in @lineage.locate_all(figure.sources) {
     used_wrong_value(@lineage, @corrections, point)

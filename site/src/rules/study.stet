@@ -37,7 +37,8 @@ pub fn Study.new(notebook: Notebook) -> Study {
   // The plan is for all of the ticked figures, and for no others.
   claim is_plan_for(result.plan, result.audit, notebook.figures.filter(it => not it.is_skipped))
 
-  family = Lineage(notebook.runs) catch _ { panic("a notebook is checked before it's used") }
+  family = Lineage(notebook.runs) catch _ { was_not_checked() }
+  if not notebook.figures.all(figure => family.has_all(figure.sources)) { was_not_checked() }
   audit = Audit(family, notebook.corrections)
   verdicts = notebook.figures.map(figure => judge(audit, figure))
   planned = planned_figures(verdicts)
@@ -51,11 +52,15 @@ pub fn Study.new(notebook: Notebook) -> Study {
   Study { plan: together, audit, verdicts }
 }
 
+fn was_not_checked() -> never { panic("a notebook is checked before it's used") }
+
 pub fn supposing_wrong(notebook: Notebook, wrong: Setting) -> Study {
   Study(Notebook { ..notebook, corrections: notebook.corrections + [wrong.suspicion()] })
 }
 
 fn judge(audit: Audit, figure: Figure) -> Verdict {
+  proved require audit.lineage.has_all(figure.sources)
+  claim never panics
   claim is_verdict_on(result, audit, figure)
   claim result.mixtures == ancestry.mixtures(audit.lineage, figure)
 
