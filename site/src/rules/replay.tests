@@ -7,8 +7,8 @@ import ./samples { Value, meaning }
 pub data Replay {
   is_stale: Bool = false,
   worked: Set<(Int, Int)> = Set(),
-  lost: Set<(Int, Int)> = Set(),  // This is the work since the last place to restart from.
-  read: Set<(Text, Value)> = Set(),
+  lost: Set<(Int, Int)> = Set(),          // This is the work since the last place to restart from.
+  read: Map<(Text, Value), Int> = Map(),  // This is how much work came before each first reading.
 }
 
 pub fn figures(book: Notebook, chosen: [Figure]) -> Replay {
@@ -18,7 +18,7 @@ pub fn figures(book: Notebook, chosen: [Figure]) -> Replay {
     for source in figure.sources {
       one = up_to(book, source)
       for moment in one.worked { all.worked.add(moment) }
-      for value in one.read { all.read.add(value) }
+      for value, after in one.read { all.read[value] = after }
       for moment in one.lost { all.lost.add(moment) }
       if one.is_stale { all.is_stale = true }
     }
@@ -54,7 +54,7 @@ pub fn up_to(book: Notebook, source: Source) -> Replay {
 }
 
 fn Replay.note(edit self, book: Notebook, name: Str, value: Str) {
-  @read.add((name, meaning(value)))
+  _ = @read.get_or_insert((name, meaning(value)), @worked.size)
   if book.corrections.any(it => it.setting == name and meaning(it.wrong) == meaning(value)) {
     @is_stale = true
   }
@@ -63,7 +63,7 @@ fn Replay.note(edit self, book: Notebook, name: Str, value: Str) {
 // The settings of which two values were read.
 pub fn Replay.mixed(self) -> Set<Text> {
   var seen = Set<Text>(), again = Set<Text>()
-  for (name, _) in @read {
+  for (name, _) in @read.keys() {
     if seen.has(name) { again.add(name) }
     seen.add(name)
   }

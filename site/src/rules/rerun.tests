@@ -1,8 +1,9 @@
 import ./edits
 import ./example
+import ./notebook { Figure }
 import ./problems
 import ./replay
-import ./samples { Sketch, sketched }
+import ./samples { Sketch, Value, meaning, reading, run, saved, sketched, whole }
 import ./settings { Correction, Setting }
 
 test "a new run has the corrected value, and counts its hours from the restart" {
@@ -44,4 +45,69 @@ test "carrying out a plan takes its total, and leaves no figure stale" (sketch: 
       edits.correct(edit book, Correction { setting: "dx", wrong: next_mistake, right: "9" })
     }
   }
+}
+
+// Gives a notebook whose plan can be recorded, and the same once it has been.
+fn before_and_after(sketch: Sketch) -> (Notebook, Notebook) {
+  var before = sketched(sketch)
+  tick_stale_figures(edit before)
+  var after = before
+  record(edit after)
+  (before, after)
+}
+
+fn put_right(book: Notebook, name: Str, value: Value) -> Value {
+  correction = book.corrections.first_where(it => it.setting == name and meaning(it.wrong) == value)
+  correction.map(it => meaning(it.right)) else value
+}
+
+test "the old runs, the corrections and the sound figures stay as they were" (sketch: Sketch) {
+  (before, after) = before_and_after(sketch)
+  expect after.runs[..before.runs.size] == before.runs
+  expect after.corrections == before.corrections
+  expect after.figures.size == before.figures.size
+  for at, was in before.figures {
+    now = after.figures[at]
+    if not replay.figures(before, [was]).is_stale { expect now == was }
+    expect now == Figure { ..was, sources: now.sources, settings: now.settings }
+    expect now.settings.map(it => (it.name, meaning(it.value)))
+      == was.settings.map(it => (it.name, put_right(before, it.name, meaning(it.value))))
+  }
+}
+
+test "a moved figure takes the same moment, after the same readings put right" (sketch: Sketch) {
+  (before, after) = before_and_after(sketch)
+  for at, figure in before.figures {
+    expect after.figures[at].sources.size == figure.sources.size
+    for position, was in figure.sources {
+      now = after.figures[at].sources[position]
+      (old_history, new_history) = (replay.up_to(before, was), replay.up_to(after, now))
+      expect now
+        == if old_history.is_stale { Source { ..was, run: "{was.run} (redo)" } } else { was }
+      expect new_history.worked.size == old_history.worked.size
+
+      var expected = Map<(Text, Value), Int>()
+      for (name, value), hundredths in old_history.read {
+        _ = expected.get_or_insert((name, put_right(before, name, value)), hundredths)
+      }
+
+      expect new_history.read == expected
+    }
+  }
+}
+
+test "a new run takes a name that's free, even if it only remakes a state from hour 0" {
+  var book = Notebook {
+    runs: [
+      run("a", 9, saves: [0], reads: [reading("dt", "1")]),
+      run("a (redo)", 1),
+      run("a (redo 2)", 1),
+    ],
+    figures: [Figure { name: "f", sources: [saved("a", 0), whole("a (redo)")] }],
+    corrections: [Correction { setting: "dt", wrong: "1", right: "2" }],
+  }
+
+  record(edit book)
+  expect book.runs[3..] == [run("a (redo 3)", 0.01, saves: [0], reads: [reading("dt", "2")])]
+  expect book.figures[0].sources == [saved("a (redo 3)", 0), whole("a (redo)")]
 }
