@@ -41,8 +41,10 @@ spec fn starts_soundly(audit: Audit, step: Step) -> Bool {
   origin = audit.lineage.origins.get(step.run) else return false
   match step.start {
     :scratch => origin is none and step.from == 0
-    :remade(_, point) =>
-      origin == point and step.from == 0 and is_stale(audit, point.run, point.hour)
+    :remade(source, point) => names(audit.lineage.runs, source, point)
+      and origin == point
+      and step.from == 0
+      and is_stale(audit, point.run, point.hour)
     :saved(source, point) => {
       is_its_own = point == Point { run: step.run, hour: step.from }
       names(audit.lineage.runs, source, point)

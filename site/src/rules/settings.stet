@@ -35,6 +35,8 @@ pub fn Setting.is_wrong(self, corrections: [Correction]) -> Bool {
 }
 
 pub fn Setting.corrected(self, corrections: [Correction]) -> Setting {
+  claim never panics
+  claim terminates
   claim result.name == @name
   claim if not @is_wrong(corrections) { result == self }
   claim if @is_wrong(corrections) {

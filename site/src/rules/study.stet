@@ -25,6 +25,7 @@ pub fn Study.new(notebook: Notebook) -> Study {
   // What's judged is the notebook's own runs, corrections and figures.
   claim is_permutation(result.audit.lineage.runs, notebook.runs)
   claim result.audit.corrections == notebook.corrections
+  claim notebook.figures.all(figure => result.audit.lineage.has_all(figure.sources))
   claim result.verdicts.size == notebook.figures.size
   claim every i, figure in notebook.figures {
     is_verdict_on(result.verdicts[i], result.audit, figure)
