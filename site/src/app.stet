@@ -10,11 +10,18 @@ import ./editor
 import ./forms/correction_form { CorrectionForm }
 import ./forms/figure_form { FigureForm }
 import ./forms/run_form { RunForm }
+import ./rules/rerun
 import ./views/headline { Headline }
 import ./views/inspector { Inspector }
 import ./views/notices { Notice, Welcome }
 import ./views/records { Records }
 import ./views/toolbar { Toolbar }
+
+// A plan is only recorded as done once she has said that it is.
+claim before rerun.record(_) { dialog.confirm returned true }
+
+// No handler saves a notebook unchecked. Undo and Redo only bring back one that was open before.
+claim never uses Storage.set except [desk.try_change, desk.step_back, desk.step_forward]
 
 view Page() {
   var keys = shortcuts.Listener()

@@ -4,6 +4,7 @@ import storage
 import extra/undo
 import widgets/toasts
 import ./rules/ancestry
+import ./rules/edits
 import ./rules/example
 import ./rules/notebook { Notebook }
 import ./rules/problems
@@ -33,6 +34,8 @@ pub live can_undo = @history.can_undo()
 pub live can_redo = @history.can_redo()
 
 fn read_saved(text: Str) -> Notebook? {
+  claim if result is some(saved) { problems.is_well_formed(saved) }
+
   saved = try json.try_decode<Notebook>(text)
   problems.validate(saved) catch _ { return none }
   saved
@@ -40,13 +43,7 @@ fn read_saved(text: Str) -> Notebook? {
 
 // Fails with a Problem, and saves nothing, if the change would leave the notebook unusable.
 pub fn try_change(make_change: pure fn(edit Notebook)) {
-  before = @store.change(saved => {
-    var changed = copy saved
-    make_change(edit changed)
-    problems.validate(changed)
-    replace(edit saved, changed)
-  })
-
+  before = @store.change(saved => edits.apply(edit saved, make_change))
   if before != @book { @history.record(before) }
 }
 

@@ -39,6 +39,12 @@ fn uses_behind(lineage: Lineage, points: [Point]) -> List<Use> {
 }
 
 pub fn uses_in(lineage: Lineage, figure: Figure) -> List<Use> {
+  claim every use: Use {
+    result.has(use)
+      == ((use.reader == figure.name and figure.settings.has(use.setting))
+        or uses_behind(lineage, lineage.locate_all(figure.sources)).has(use))
+  }
+
   own = figure.settings.map(setting => Use { setting, reader: figure.name })
   uses_behind(lineage, lineage.locate_all(figure.sources)) + own
 }
@@ -69,6 +75,8 @@ pub fn mixtures(lineage: Lineage, figure: Figure) -> List<Mixture> {
   claim every name: Text {
     result.any(mixture => mixture.name == name) == has_two_values(uses_in(lineage, figure), name)
   }
+
+  claim every mixture in result { mixture.is_intended == figure.varies.has(mixture.name) }
 
   used = uses_in(lineage, figure)
   var found = List<Mixture>()

@@ -62,6 +62,11 @@ fn step_number(plan: Plan, run: Size) -> Int {
 
 // The sound states that work can restart from today.
 pub fn restarts(plan: Plan) -> List<Source> {
+  claim every source: Source {
+    result.has(source)
+      == any step in plan.steps { step.start is :saved(from, _) and from == source }
+  }
+
   var found = List<Source>()
   for step in plan.steps {
     if step.start is :saved(source, _) and not found.has(source) { found.push(source) }

@@ -1,6 +1,18 @@
-// Changes to a notebook. The caller validates the result before keeping it.
+// Changes to a notebook. Each is made through `apply`, which checks the result before keeping it.
 import ./notebook { Figure, Notebook, Run, Source }
+import ./problems { is_well_formed }
 import ./settings { Correction, Setting }
+
+// Gives back the earlier notebook, for Undo. If the change has a Problem, it fails with that.
+pub fn apply(edit notebook: Notebook, make_change: pure fn(edit Notebook)) -> Notebook {
+  claim if succeeds { is_well_formed(notebook) and result == old notebook }
+  claim if fails { notebook == old notebook }
+
+  var changed = copy notebook
+  make_change(edit changed)
+  problems.validate(changed)
+  replace(edit notebook, changed)
+}
 
 // If an earlier correction's right value turns out to be wrong too, it takes the new one.
 pub fn correct(edit notebook: Notebook, correction: Correction) {
@@ -57,6 +69,12 @@ pub fn delete_figure(edit notebook: Notebook, name: Str) {
 }
 
 pub fn set_skipped(edit notebook: Notebook, name: Str, is_skipped: Bool) {
+  claim notebook == Notebook { ..old notebook, figures: notebook.figures }
+  claim notebook.figures.size == (old notebook).figures.size
+  claim every i, was in (old notebook).figures {
+    notebook.figures[i] == if was.name == name { Figure { ..was, is_skipped } } else { was }
+  }
+
   for edit figure in notebook.figures {
     if figure.name == name { figure.is_skipped = is_skipped }
   }
