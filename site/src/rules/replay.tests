@@ -6,6 +6,7 @@ import ./samples { Value, meaning }
 // A hundredth of an hour is named by its run's position and its own number.
 pub data Replay {
   is_stale: Bool = false,
+  stale_runs: Set<Text> = Set(),
   worked: Set<(Int, Int)> = Set(),
   lost: Set<(Int, Int)> = Set(),          // This is the work since the last place to restart from.
   read: Map<(Text, Value), Int> = Map(),  // This is how much work came before each first reading.
@@ -20,6 +21,7 @@ pub fn figures(book: Notebook, chosen: [Figure]) -> Replay {
       for moment in one.worked { all.worked.add(moment) }
       for value, after in one.read { all.read[value] = after }
       for moment in one.lost { all.lost.add(moment) }
+      for name in one.stale_runs { all.stale_runs.add(name) }
       if one.is_stale { all.is_stale = true }
     }
   }
@@ -50,6 +52,7 @@ pub fn up_to(book: Notebook, source: Source) -> Replay {
     if is_on_disk and not so_far.is_stale { so_far.lost.clear() }
   }
 
+  if so_far.is_stale { so_far.stale_runs.add(run.name) }
   so_far
 }
 
