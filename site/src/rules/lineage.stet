@@ -238,7 +238,6 @@ fn Lineage.extend_reach(self, edit reach: List<Hour?>, point: Point) {
 
   var next: Point? = point
   while next is some(here) {
-    invariant reach.size == @runs.size
     invariant every run in 0..@runs.size {
       every hour: Hour {
         (covers(reach[run], hour) or (next is some(rest) and builds_on(self, rest, run, hour)))
@@ -246,7 +245,6 @@ fn Lineage.extend_reach(self, edit reach: List<Hour?>, point: Point) {
       }
     }
 
-    invariant if next is some(rest) { rest.run <= point.run }
     decreases if next is some(rest) { rest.run + 1 } else { 0 }
 
     reach[here.run] = max(here.hour, reach[here.run] else 0)

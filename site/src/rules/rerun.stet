@@ -68,8 +68,6 @@ fn add_runs(edit runs: List<Run>, audit: Audit, done: Plan) -> Map<Text, Text> {
 
   var new_names = Map<Text, Text>()
   for at, step in done.steps {
-    invariant (old runs).is_prefix_of(runs) and runs.size == count + at
-    invariant if has_unique_names(old runs) { has_unique_names(runs) }
     invariant if has_unique_names(audit.lineage.runs) {
       every later in at..done.steps.size {
         not new_names.has(audit.lineage.runs[done.steps[later].run].name)

@@ -8,7 +8,7 @@ proof fn sources_stand_for_figures(plan: Plan, audit: Audit, targets: [Point], f
   require every i, source in sources { audit.lineage.locate(source) == targets[i] }
   require every run in 0..audit.lineage.runs.size {
     every hour: Hour {
-      if is_needed(audit, targets, run, hour) and is_stale(audit, run, hour) {
+      if is_needed(audit, targets, run, hour) and audit.is_stale(Point { run, hour }) {
         is_redone(plan.steps, run, hour)
       }
     }
@@ -24,6 +24,7 @@ proof fn sources_stand_for_figures(plan: Plan, audit: Audit, targets: [Point], f
 
   claim is_plan_for(plan, audit, figures)
 
+  // The targets need just what's behind the figures.
   prove every run: Size {
     every hour: Hour {
       is_needed(audit, targets, run, hour) == is_behind(audit, figures, run, hour)
@@ -61,8 +62,6 @@ pub proof fn figures_decide_the_total(one: Plan, other: Plan, audit: Audit, figu
   }
 
   same_members_sorted(stretches(one), stretches(other), (a, b) => a.0 < b.0)
-  prove one.total.units == stretches(one).sum(it => it.2 - it.1)
-  prove other.total.units == stretches(other).sum(it => it.2 - it.1)
 }
 
 spec fn stretches(plan: Plan) -> List<(Int, Int, Int)> {
