@@ -55,22 +55,35 @@ A change is refused if it would leave a record depending on something that's mis
 
 ## What's proved
 
-These hold for every notebook, whenever the code returns an answer. The claims are in site/src/rules.
+The claims are in site/src/rules, and the longer proofs are in its proofs/ folder. They hold for every notebook, as long as memory and time don't run out. The first two items say that there's an answer, and the rest say that an answer is right.
 
-- **Staleness** (staleness.stet). A figure, or a moment in a run, is stale exactly when it or something that it builds on read a wrong value.
-- **Restarts** (plan.stet). A state that the plan restarts from is recorded and sound, and every later state of the run being redone is stale. A run that resumed from a stale state waits for an earlier step to make that again.
-- **Hours** (plan.stet). No run has two steps, and the total is the sum of the steps. The steps cover every stale moment that the plan's targets build on, and none goes on past the last of those.
+- **A well-formed notebook is accepted, and no other** (problems.stet). `is_well_formed` spells that out: names are unique, hours lie within their runs, nothing depends on itself or on what's missing, and no corrections contradict each other.
+- **It gets its answers** (proofs/answers.stet). Checking a notebook always ends without a panic. If it passes, so does working out its verdicts, mixtures and plan, a correction's preview, and what rests on a value.
+- **Wrong values** (settings.stet). A value is wrong exactly when a correction names its setting and that value, in some spelling. So the rest of a sweep survives. Two different whole numbers such as `250`, or two different fractions such as `0.025`, never match, and a word matches only itself.
+- **Staleness** (staleness.stet, study.stet). Each figure gets one verdict, from the notebook's own runs and corrections. A figure, or a moment in a run, is stale exactly when it or something that it builds on read a wrong value.
+- **Restarts** (plan.stet, briefing.stet). A state that the plan restarts from is recorded and sound, and every later state of the run being redone is stale. The headline is given just those states. A run that resumed from a stale state waits for an earlier step to make that again.
+- **Hours** (plan.stet, study.stet, stakes.stet). No run has two steps, and the total is the sum of the steps. The steps cover every stale moment behind the ticked figures, and none goes on past the last of those. Only one total fits that description. A figure's hours alone, and the hours that rest on a value, are totals of such plans too.
 - **Ancestry** (lineage.stet). No run is lost in linking, or is its own ancestor. The walk back reaches all that a result builds on, and nothing else.
-- **Mixtures** (ancestry.stet). The readings gathered from a figure's runs are exactly those that it builds on, and a setting is reported exactly when two of the gathered values differ.
+- **Mixtures** (ancestry.stet). A setting is reported exactly when it has two values among a figure's own settings and the readings that it builds on.
+- **Marking a plan as done** (rerun.stet), whenever that returns. The old runs, the corrections and the sound figures stay as they were, and nothing changes while a stale figure is unticked. Otherwise each step adds one run, under a new name. It resumes as planned, takes the step's hours (at least 0.01), and reads the corrected values. A stale figure gets its own settings corrected, keeps its sound sources, and takes the same moment from each new run as it took from the old.
+- **Edits** (edits.stet, and app.stet and desk.stet in site/src). A change that goes through `edits.apply` leaves a well-formed notebook, or else changes nothing. Ticking or unticking a figure changes nothing else. No handler saves except by `desk.try_change`, Undo or Redo, and a plan is recorded only after a yes in a dialog.
+
+## What's checked as it runs
+
+- Each edit, opened file and stored notebook is checked before it's used. No type carries that fact to the views, so a study checks again that the sources can be found, and panics if they can't.
+- The notebook that results from marking a plan as done is checked like any edit. That it always passes is only tested.
 
 ## What's only tested
 
-- Whether two spellings are the same value, and so whether a reading matches a correction. The claims above rely on that.
-- Choosing the plan's targets from the ticked figures. The verdicts and the totals are compared with an hour-by-hour replay of generated notebooks.
-- Adding a figure's own settings to those gathered, and listing who read each value.
-- The other numbers: the work that's kept, the time side by side, and what rests on each value.
-- Marking a plan as done, checking and editing a notebook, and reading files and pasted settings.
-- All that the page draws and says, which page tests read back and compare with answers worked out by hand.
+- Matching any other spellings, such as `1e-4` with `0.0001`, and keeping apart other numbers, such as `1.5` and `-1.5`. The claims above rely on that.
+- That marking a plan as done ends without a panic, and leaves no figure stale.
+- That a preview adds its value to the notebook's corrections.
+- The other numbers and lists: the headline's counts, the work that's kept or shared, the time side by side, the figures that each step is for, the runs left stale, and who read each value.
+- What the other edits do, which problem a refusal names, and reading files and pasted settings.
+- That the page passes the right values to the rules, including that `desk.try_change` goes through `edits.apply`.
+- All that the page draws and says, and that drawing it doesn't panic. Page tests read it back, and compare it with answers worked out by hand.
+
+The verdicts, the hours and a recorded plan are also compared with a slow replay (replay.tests), which shares none of the rules' code. Its generated notebooks have unticked figures, figures with their own settings, runs of many lengths, fractions of an hour, ties, and three spellings of each value.
 
 One trial by hand, with 200 runs and 60 figures, took under half a second for each action that was timed. The map is crowded at that size, and small on a phone, where the tables are easier to read.
 
