@@ -100,3 +100,14 @@ test "pasted settings become rows, and none is lost by saving too soon" {
   expect tab.texts(css(".walk code"))
     == ["box_size = 50", "softening = 0.5", "seed = 42", "periodic = yes"]
 }
+
+test "a comment in a pasted file doesn't hide a wrong value" {
+  line = each("supernova_energy = 1e50,! erg", "supernova_energy 1e50; // erg")
+  tab = open_tab("/")
+  tab.click("Inspect Core zoom")
+  tab.click("Edit")
+  tab.click("Paste a parameter file")
+  tab.type("Parameter file", line)
+  tab.click("Save run")
+  expect tab.texts(css(".panel-header .badge")) == ["Stale"]
+}
