@@ -19,3 +19,79 @@ expect parse("humidity = 50%").found[0].value == "50%"
 test "any text gives only named settings" (text: Text) {
   expect parse(text).found.all(setting => not setting.name.is_empty())
 }
+
+// The parts of a line, in the styles that simulations' parameter files use.
+table Name | written: Str  | meant: Str {
+  plain    | "dt"          | "dt"
+  member   | "grid%n(1,2)" | "grid%n(1,2)"
+  greek    | "Ω_m"         | "Ω_m"
+  quoted   | `"dt"`        | "dt"
+}
+
+table Value | written: Str     | meant: Str {
+  number    | "-1e-4"          | "-1e-4"
+  percent   | "50%"            | "50%"
+  address   | "s3://runs/a"    | "s3://runs/a"
+  marks     | `"run #1; a=b!"` | "run #1; a=b!"
+  owned     | `"Bo's"`         | "Bo's"
+  quoted    | "'0.5'"          | "0.5"
+}
+
+table Separator | written: Str {
+  equals        | "="
+  spaced        | " = "
+  colon         | ": "
+  tab           | "\t"
+}
+
+table Ending | written: Str {
+  bare       | ""
+  comma      | ","
+  semicolon  | ";"
+  slash      | " /"
+}
+
+table Mark  | written: Str {
+  hash      | "#"
+  bang      | "!"
+  percent   | "%"
+  semicolon | ";"
+  slashes   | "//"
+}
+
+data Line { name: Name, separator: Separator, value: Value, ending: Ending }
+
+fn Line.written(self) -> Text {
+  "{@name.written}{@separator.written}{@value.written}{@ending.written}"
+}
+
+fn Line.meant(self) -> Setting { Setting { name: @name.meant, value: @value.meant } }
+
+test "a setting is read as it was meant, with or without a comment" (line: Line, mark: Mark) {
+  comment = each("", " {mark.written} it's a step", "\t{mark.written}was dt = 2")
+  expect parse("{line.written()}{comment}") == Parsed { found: [line.meant()] }
+}
+
+test "a comment with no space before it never becomes part of a value" (line: Line, mark: Mark) {
+  parsed = parse("{line.written()}{mark.written}{each("step", " a step")}")
+  expect parsed == Parsed { found: [line.meant()] }
+    or (parsed.found.is_empty() and parsed.unread.size == 1)
+}
+
+test "two settings on a line are handed back" (first: Line, second: Line) {
+  // In `a = 1 b 2`, nothing marks b as a name.
+  if first.separator != :tab and second.separator == :tab { return }
+  text = "{first.written()} {second.written()}"
+  expect parse(text) == Parsed { unread: [text] }
+}
+
+test "a setting after a heading isn't dropped" (line: Line) {
+  text = "{each("[run]", "&run")} {line.written()}"
+  expect parse(text) == Parsed { unread: [text] }
+}
+
+test "a list is kept whole, and its second line isn't taken for a setting" {
+  (list, rest) = each(("1, 2", "3, 4"), ("1 2", "3 4"), ("'a', 'b'", "'c', 'd'"), ("a, b", "c, d"))
+  expect parse("levels = {list},\n  {rest}")
+    == Parsed { found: [Setting { name: "levels", value: list }], unread: [rest] }
+}
