@@ -111,3 +111,12 @@ test "a comment in a pasted file doesn't hide a wrong value" {
   tab.click("Save run")
   expect tab.texts(css(".panel-header .badge")) == ["Stale"]
 }
+
+test "a space that can't be seen doesn't hide a wrong value" {
+  tab = open_tab("/")
+  tab.click("Inspect No feedback")
+  tab.click("Edit")
+  tab.type("Value of setting 1", "1e50\u{a0}")
+  tab.click("Save run")
+  expect tab.texts(css(".panel-header .badge")) == ["Stale"]
+}
