@@ -1,5 +1,7 @@
+import json
 import test_tabs { css, open_tab, role }
-import ./pages { correct, summary }
+import ./pages { correct, open_text, summary }
+import ./rules/example
 
 with test_tabs
 
@@ -26,6 +28,46 @@ test "someone goes from an empty notebook to a plan" {
   tab.reload()
   expect summary(tab) == ["1 of 1 figure is stale", "22.5 h"]
   expect tab.is_visible("Restart from year 20 of Spin-up and run to the end.")
+}
+
+type Entrance = run_form | pasted | figure_form | file
+
+test "however a wrong value is entered, what can't be seen round it doesn't hide it" {
+  unseen = each("\u{a0}", "\u{200b}", "\u{feff}\u{2009}")
+  (name, value) = ("{unseen}supernova_energy{unseen}", "{unseen}1e50{unseen}")
+  tab = open_tab("/")
+  match each(Entrance.all) {
+    :run_form => {
+      tab.click("Inspect Core zoom")
+      tab.click("Edit")
+      tab.type("Name of setting 1", name)
+      tab.type("Value of setting 1", value)
+      tab.press("enter")
+    }
+    :pasted => {
+      tab.click("Inspect Core zoom")
+      tab.click("Edit")
+      tab.click("Paste a parameter file")
+      tab.type("Parameter file", "{name}={value}")
+      tab.click("Save run")
+    }
+    :figure_form => {
+      tab.click("Trace Fig. 6 Core density")
+      tab.click("Edit")
+      tab.click("Add a setting")
+      tab.type("Name of setting 1", name)
+      tab.type("Value of setting 1", value)
+      tab.press("enter")
+    }
+    :file => {
+      var book = example.thesis()
+      (book.runs[1].readings[0].name, book.runs[1].readings[0].value) = (name, value)
+      book.corrections[0].wrong.add(unseen)
+      open_text(tab, json.encode(book))
+    }
+  }
+
+  expect tab.texts(css(".headline h2")) == ["4 of 6 figures are stale"]
 }
 
 test "the palette finds a figure, and the keys go back and undo" {

@@ -28,3 +28,9 @@ pub fn correct(tab: BrowserTab, setting: Str, wrong: Str, right: Str) {
 
 // The headline, and the plan's total if it has one.
 pub fn summary(tab: BrowserTab) -> List<Text> { tab.texts(css(".headline h2, #total")) }
+
+pub fn open_text(tab: BrowserTab, text: Str) {
+  tab.add_file("notebook.json", "application/json", text.bytes)
+  tab.click(role(:button, "Notebook"))
+  tab.type(css("input[type=file]"), "notebook.json")
+}

@@ -1,13 +1,7 @@
-import test_tabs { BrowserTab, css, open_tab, role }
-import ../pages { correct, summary }
+import test_tabs { css, open_tab, role }
+import ../pages { correct, open_text, summary }
 
 with test_tabs
-
-fn open_text(tab: BrowserTab, text: Str) {
-  tab.add_file("notebook.json", "application/json", text.bytes)
-  tab.click(role(:button, "Notebook"))
-  tab.type(css("input[type=file]"), "notebook.json")
-}
 
 // README.md shows this file.
 const handwritten = `
