@@ -2,6 +2,7 @@
 import ./notebook { Figure, Notebook, Run, Source }
 import ./problems { is_well_formed }
 import ./settings { Correction, Setting }
+import ./visible { as_seen }
 
 // Gives back the earlier notebook, for Undo. If the change has a Problem, it fails with that.
 pub fn apply(edit notebook: Notebook, make_change: pure fn(edit Notebook)) -> Notebook {
@@ -10,8 +11,25 @@ pub fn apply(edit notebook: Notebook, make_change: pure fn(edit Notebook)) -> No
 
   var changed = copy notebook
   make_change(edit changed)
+  keep_settings_as_seen(edit changed)
   problems.validate(changed)
   replace(edit notebook, changed)
+}
+
+// A setting that looks like the wrong one has to match it, however it came into the notebook.
+fn keep_settings_as_seen(edit notebook: Notebook) {
+  for edit run in notebook.runs {
+    for edit it in run.readings { (it.name, it.value) = (as_seen(it.name), as_seen(it.value)) }
+  }
+
+  for edit figure in notebook.figures {
+    for edit it in figure.settings { (it.name, it.value) = (as_seen(it.name), as_seen(it.value)) }
+    for edit name in figure.varies { name = as_seen(name) }
+  }
+
+  for edit it in notebook.corrections {
+    (it.setting, it.wrong, it.right) = (as_seen(it.setting), as_seen(it.wrong), as_seen(it.right))
+  }
 }
 
 // If an earlier correction's right value turns out to be wrong too, it takes the new one.

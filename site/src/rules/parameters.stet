@@ -2,6 +2,7 @@
 // YAML, which has one on each line.
 import unicode
 import ./settings { Setting }
+import ./visible { as_seen }
 
 // A line that's in doubt is handed back, since a setting that's dropped or misread could hide a
 // stale figure.
@@ -14,7 +15,8 @@ const comment_marks: List<Text> = ["#", "!", "%", ";", "//", "/*"]
 pub fn parse(text: Str) -> Parsed {
   var parsed = Parsed {}
   for whole_line in text.lines() {
-    line = without_comment(whole_line).trim()
+    seen = as_seen(whole_line)
+    line = without_comment(seen).trim()
     if is_framing(line) { continue }
     if parse_line(line) is some(setting) {
       parsed.found.push(setting)

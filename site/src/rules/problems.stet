@@ -28,7 +28,8 @@ pub fn Problem.message(self) -> Text {
     :unreadable_hours(typed) if typed.is_blank() => "Say how many hours the run took."
     :unreadable_hours(typed) =>
       "“{typed}” isn't a number of hours. Write one such as 72 or 1.25, up to a million."
-    :unreadable_line(line) => "“{line}” isn't one name and one value. Mend or remove that line, or put its value in quotes."
+    :unreadable_line(line) =>
+      "“{line}” isn't one name and one value. Mend or remove that line, or put its value in quotes."
     :no_value(setting) => "“{setting}” needs a value."
     :past_the_end(name, run, length) =>
       "“{name}” comes after the end of “{run}”, which took {hours.long(length)}."
