@@ -56,3 +56,15 @@ test "a mixture can be marked as intended, which outlasts an edit" {
   expect tab.texts(css(".mixture strong"))
     == ["Mixes 2 values of box_size", "Compares 2 values of softening"]
 }
+
+test "a form that was left open doesn't put a figure back on the runs that were redone" {
+  (first, second) = (open_tab("/"), open_tab("/"))
+  first.click("Trace Fig. 3 Star formation")
+  first.click("Edit")
+  second.click("Mark as done")
+  second.click("Record it")
+  first.type("Figure name", "Stars")
+  first.click("Save figure")
+  expect summary(second) == ["No figure is stale"]
+  expect first.has_text(css("form .alert"), "Another tab has changed “Fig. 3 Star formation”")
+}

@@ -120,3 +120,20 @@ test "a space that can't be seen doesn't hide a wrong value" {
   tab.click("Save run")
   expect tab.texts(css(".panel-header .badge")) == ["Stale"]
 }
+
+test "a form that was left open doesn't erase what another tab recorded" {
+  (first, second) = (open_tab("/"), open_tab("/"))
+  for tab in [first, second] {
+    tab.click("Inspect Core zoom")
+    tab.click("Edit")
+  }
+
+  second.type("Name of setting 1", "supernova_energy")
+  second.type("Value of setting 1", "1e50")
+  second.click("Save run")
+  first.type("Hours it took", "79")
+  first.click("Save run")
+  expect summary(second) == ["4 of 6 figures are stale"]
+  expect first.has_text(css("form .alert"), "Another tab has changed “Core zoom”")
+  expect first.value("Hours it took") == "79"
+}
