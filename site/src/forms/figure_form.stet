@@ -21,8 +21,8 @@ pub view FigureForm(original: Figure?) {
 
   fn save() {
     figure = @draft.to_figure()
-    old_name = copy original?.name
-    desk.try_change(book => edits.save_figure(edit book, old_name, figure))
+    shown = copy original
+    desk.try_change(book => edits.save_figure(edit book, shown, figure))
     editor.close()
     selection.choose(:figure(figure.name))
   }

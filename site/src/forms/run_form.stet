@@ -21,8 +21,8 @@ pub view RunForm(original: Run?) {
   fn save() {
     @draft.take_pasted()
     (run, state_names) = (@draft.to_run(), @draft.state_names())
-    old_name = copy original?.name
-    desk.try_change(book => edits.save_run(edit book, old_name, run, state_names))
+    shown = copy original
+    desk.try_change(book => edits.save_run(edit book, shown, run, state_names))
     editor.close()
     selection.choose(:run(run.name))
   }

@@ -47,9 +47,18 @@ pub fn withdraw(edit notebook: Notebook, correction: Correction) {
   notebook.corrections.retain(other => other != correction)
 }
 
-// Replaces the run that's called `old_name`, or adds one if there's none. Whatever referred to the
-// run or its states follows them to their new names.
-pub fn save_run(edit notebook: Notebook, old_name: Str?, run: Run, state_names: Map<Text, Text>) {
+// Replaces `original`, which is the run as its form showed it, or adds one if there's none.
+// Whatever referred to the run or its states follows them to their new names.
+pub fn save_run(edit notebook: Notebook, original: Run?, run: Run, state_names: Map<Text, Text>) {
+  // Nothing that's recorded of a run is overwritten unless she saw it in the form.
+  claim if succeeds {
+    every i, was in (old notebook).runs {
+      was == original
+        or notebook.runs[i] == Run { ..was, resumed_from: notebook.runs[i].resumed_from }
+    }
+  }
+
+  old_name = original?.name
   position = notebook.runs.find_where(it => it.name == old_name) else return notebook.runs.push(run)
   notebook.runs[position] = run
   for edit other in notebook.runs {
@@ -75,7 +84,15 @@ pub fn delete_run(edit notebook: Notebook, name: Str) {
 }
 
 // A figure that's replaced keeps the choices that aren't on its form.
-pub fn save_figure(edit notebook: Notebook, old_name: Str?, figure: Figure) {
+pub fn save_figure(edit notebook: Notebook, original: Figure?, figure: Figure) {
+  // Nothing that's recorded of a figure is overwritten unless she saw it in the form.
+  claim every i, was in (old notebook).figures {
+    notebook.figures[i] == was
+      or (original is some(seen)
+        and was == Figure { ..seen, varies: was.varies, is_skipped: was.is_skipped })
+  }
+
+  old_name = original?.name
   position =
     notebook.figures.find_where(it => it.name == old_name) else return notebook.figures.push(figure)
   edit kept = notebook.figures[position]

@@ -18,7 +18,7 @@ test "renaming a run, and swapping its states' names, changes no verdict" (
     state_names[state.name] = renamed.states[at].name
   }
 
-  _ = apply(edit book, it => save_run(edit it, original.name, renamed, state_names))
+  _ = apply(edit book, it => save_run(edit it, original, renamed, state_names))
   expect answers(book) == answers(sketched(sketch))
 }
 
