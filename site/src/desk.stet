@@ -7,7 +7,7 @@ import ./rules/ancestry
 import ./rules/edits
 import ./rules/example
 import ./rules/notebook { Notebook }
-import ./rules/problems
+import ./rules/problems { Problem }
 import ./rules/study { Study }
 
 var history = undo.History<Notebook>.new(max_steps: 100)
@@ -42,13 +42,13 @@ fn read_saved(text: Str) -> Notebook? {
 }
 
 // Fails with a Problem, and saves nothing, if the change would leave the notebook unusable.
-pub fn try_change(make_change: pure fn(edit Notebook)) {
+pub fn try_change(make_change: pure fn(edit Notebook) fails Problem) {
   before = @store.change(saved => edits.apply(edit saved, make_change))
   if before != @book { @history.record(before) }
 }
 
 // The same for a change that has no form in which to show its problem.
-pub fn change(make_change: pure fn(edit Notebook)) -> ignorable Bool {
+pub fn change(make_change: pure fn(edit Notebook) fails Problem) -> ignorable Bool {
   try_change(make_change) catch problem {
     toasts.show(problem.message(), kind: :error)
     return false

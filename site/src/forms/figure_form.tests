@@ -68,3 +68,13 @@ test "a form that was left open doesn't put a figure back on the runs that were 
   expect summary(second) == ["No figure is stale"]
   expect first.has_text(css("form .alert"), "Another tab has changed “Fig. 3 Star formation”")
 }
+
+test "a figure that another tab only unticked can still be saved, and stays unticked" {
+  (first, second) = (open_tab("/"), open_tab("/"))
+  first.click("Trace Fig. 4 UV heating")
+  first.click("Edit")
+  second.click("Plan for Fig. 4 UV heating")
+  first.type("Figure name", "UV")
+  first.click("Save figure")
+  expect not second.is_checked("Plan for UV")
+}

@@ -1,11 +1,14 @@
 // Changes to a notebook. Each is made through `apply`, which checks the result before keeping it.
 import ./notebook { Figure, Notebook, Run, Source }
-import ./problems { is_well_formed }
+import ./problems { Problem, is_well_formed }
 import ./settings { Correction, Setting }
 import ./visible { as_seen }
 
 // Gives back the earlier notebook, for Undo. If the change has a Problem, it fails with that.
-pub fn apply(edit notebook: Notebook, make_change: pure fn(edit Notebook)) -> Notebook {
+pub fn apply(
+  edit notebook: Notebook,
+  make_change: pure fn(edit Notebook) fails Problem,
+) -> Notebook {
   claim if succeeds { is_well_formed(notebook) and result == old notebook }
   claim if fails { notebook == old notebook }
 
@@ -58,18 +61,22 @@ pub fn save_run(edit notebook: Notebook, original: Run?, run: Run, state_names: 
     }
   }
 
-  old_name = original?.name
-  position = notebook.runs.find_where(it => it.name == old_name) else return notebook.runs.push(run)
+  claim if succeeds {
+    any saved in notebook.runs { saved == Run { ..run, resumed_from: saved.resumed_from } }
+  }
+
+  shown = original else return notebook.runs.push(run)
+  position = notebook.runs.find(shown) else fail Problem.changed_elsewhere(shown.name)
   notebook.runs[position] = run
   for edit other in notebook.runs {
-    if edit other.resumed_from is some(source) and source.run == old_name {
+    if edit other.resumed_from is some(source) and source.run == shown.name {
       rename(edit source, run.name, state_names)
     }
   }
 
   for edit figure in notebook.figures {
     for edit source in figure.sources {
-      if source.run == old_name { rename(edit source, run.name, state_names) }
+      if source.run == shown.name { rename(edit source, run.name, state_names) }
     }
   }
 }
@@ -92,9 +99,16 @@ pub fn save_figure(edit notebook: Notebook, original: Figure?, figure: Figure) {
         and was == Figure { ..seen, varies: was.varies, is_skipped: was.is_skipped })
   }
 
-  old_name = original?.name
-  position =
-    notebook.figures.find_where(it => it.name == old_name) else return notebook.figures.push(figure)
+  claim if succeeds {
+    any saved in notebook.figures {
+      saved == Figure { ..figure, varies: saved.varies, is_skipped: saved.is_skipped }
+    }
+  }
+
+  shown = original else return notebook.figures.push(figure)
+  position = notebook.figures.find_where(
+    it => it.name == shown.name and it.sources == shown.sources and it.settings == shown.settings
+  ) else fail Problem.changed_elsewhere(shown.name)
   edit kept = notebook.figures[position]
   (kept.name, kept.sources, kept.settings) = (figure.name, figure.sources, figure.settings)
 }

@@ -18,6 +18,7 @@ pub type Problem =
   | circular(run: Text)
   | no_change(setting: Text)
   | already_wrong(setting: Text, value: Text)
+  | changed_elsewhere(name: Text)
 
 pub fn Problem.message(self) -> Text {
   match self {
@@ -40,6 +41,8 @@ pub fn Problem.message(self) -> Text {
     :no_change(setting) => "That is the same value of “{setting}”."
     :already_wrong(setting, value) =>
       "{setting} = {value} is already marked as wrong. Withdraw that correction first."
+    :changed_elsewhere(name) =>
+      "Another tab has changed “{name}” since you opened this form. Cancel, and edit it again."
   }
 }
 
