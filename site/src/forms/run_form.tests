@@ -137,3 +137,14 @@ test "a form that was left open doesn't erase what another tab recorded" {
   expect first.has_text(css("form .alert"), "Another tab has changed “Core zoom”")
   expect first.value("Hours it took") == "79"
 }
+
+test "what came from a removed state doesn't pass to another that takes its name" {
+  tab = open_tab("/")
+  tab.click("Inspect Gas and first stars")
+  tab.click("Edit")
+  tab.type("Name of state 1", "z4")
+  tab.click("Remove state 4")
+  tab.click("Save run")
+  expect summary(tab) == ["3 of 6 figures are stale"]
+  expect tab.has_text(css("form .alert"), "“Fiducial” depends on the “z4” that you removed")
+}
