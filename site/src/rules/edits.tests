@@ -1,5 +1,7 @@
+import ./drafts { Row, RunDraft }
 import ./example
-import ./samples { Sketch, sketched }
+import ./lineage { Lineage }
+import ./samples { Few, Sketch, sketched }
 import ./study { Study }
 
 fn answers(book: Notebook) -> List<(Bool, Int)> {
@@ -20,6 +22,42 @@ test "renaming a run, and swapping its states' names, changes no verdict" (
 
   _ = apply(edit book, it => save_run(edit it, original, renamed, state_names))
   expect answers(book) == answers(sketched(sketch))
+}
+
+type StateEdit = keep | remove | retype | rename(Few)
+
+// The hour of its run that each link in the notebook points to.
+fn linked_hours(book: Notebook) -> List<Int> {
+  links = book.runs.filter_map(it => it.resumed_from) + book.figures.flat_map(it => it.sources)
+  Lineage(book.runs).locate_all(links).map(point => point.hour.units)
+}
+
+test "no edit of a run's states moves what was made from them to another hour" (
+  sketch: Sketch,
+  choice: u8,
+  state_edits: List<StateEdit>,
+) {
+  var book = sketched(sketch)
+  original = copy book.runs[choice % book.runs.size]
+  var draft = RunDraft { ..RunDraft.of(original), states: [] }
+  var is_any_removed = false
+  for at, row in RunDraft.of(original).states {
+    match state_edits.get(at) else :keep {
+      :keep => draft.states.push(row)
+      :remove => is_any_removed = true
+      :retype => draft.states.push(Row { name: row.name, hour: row.hour })
+      :rename(other) =>
+        draft.states.push(Row { ..row, name: original.states[other % original.states.size].name })
+    }
+  }
+
+  (run, state_names) = (draft.to_run(), draft.state_names())
+  _ = apply(edit book, it => save_run(edit it, original, run, state_names)) catch _ {
+    expect is_any_removed or Set.of(run.states.map(it => it.name)).size < run.states.size
+    return
+  }
+
+  expect linked_hours(book) == linked_hours(sketched(sketch))
 }
 
 test "a right value that turns out wrong is replaced, in that setting alone" {
