@@ -145,6 +145,8 @@ test "what came from a removed state doesn't pass to another that takes its name
   tab.type("Name of state 1", "z4")
   tab.click("Remove state 4")
   tab.click("Save run")
-  expect summary(tab) == ["3 of 6 figures are stale"]
   expect tab.has_text(css("form .alert"), "“Fiducial” depends on the “z4” that you removed")
+  tab.click("Cancel")
+  tab.click("Back to the plan")
+  expect summary(tab) == ["3 of 6 figures are stale", "216 h"]
 }

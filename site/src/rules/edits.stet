@@ -70,20 +70,26 @@ pub fn save_run(edit notebook: Notebook, original: Run?, run: Run, state_names: 
   notebook.runs[position] = run
   for edit other in notebook.runs {
     if edit other.resumed_from is some(source) and source.run == shown.name {
-      rename(edit source, run.name, state_names)
+      follow(edit source, other.name, run.name, state_names)
     }
   }
 
   for edit figure in notebook.figures {
     for edit source in figure.sources {
-      if source.run == shown.name { rename(edit source, run.name, state_names) }
+      if source.run == shown.name { follow(edit source, figure.name, run.name, state_names) }
     }
   }
 }
 
-fn rename(edit source: Source, run_name: Str, state_names: Map<Text, Text>) {
+// A state that was removed may be typed in again, but another state can't stand in for it.
+fn follow(edit source: Source, user: Str, run_name: Str, state_names: Map<Text, Text>) {
   source.run = run_name
-  if source.state is some(state) and state_names.get(state) is some(name) { source.state = name }
+  state = source.state else return
+  if state_names.get(state) is some(name) {
+    source.state = name
+  } else if state_names.values().has(state) {
+    fail Problem.replaced_state(user, state)
+  }
 }
 
 pub fn delete_run(edit notebook: Notebook, name: Str) {

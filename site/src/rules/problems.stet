@@ -15,6 +15,7 @@ pub type Problem =
   | past_the_end(name: Text, run: Text, length: Hour)
   | no_sources(figure: Text)
   | missing_source(user: Text, source: Source)
+  | replaced_state(user: Text, state: Text)
   | circular(run: Text)
   | no_change(setting: Text)
   | already_wrong(setting: Text, value: Text)
@@ -37,6 +38,8 @@ pub fn Problem.message(self) -> Text {
     :no_sources(figure) => "Choose at least one run or saved state that “{figure}” was made from."
     :missing_source(user, source) =>
       "“{user}” depends on “{source.label()}”, so that has to be in the notebook."
+    :replaced_state(user, state) =>
+      "“{user}” depends on the “{state}” that you removed, so another state can't take that name."
     :circular(run) => "Walking back from “{run}” would go round in a circle."
     :no_change(setting) => "That is the same value of “{setting}”."
     :already_wrong(setting, value) =>
