@@ -51,6 +51,23 @@ test "when a right value proves wrong too, the earlier correction follows" {
   expect tab.texts(css(".corrections code")) == ["softening 0.1 → 0.3", "softening 0.5 → 0.3"]
 }
 
+test "a withdrawn correction's value leaves the plan" {
+  tab = open_tab("/")
+  tab.click(withdraw)
+  correct(tab, "softening", "0.1", "0.5")
+  correct(tab, "softening", "0.5", "0.3")
+  tab.click("Withdraw softening 0.5 → 0.3")
+  expect tab.texts(css(".change code")) == ["softening = 0.5"]
+}
+
+test "correcting a value back to one that's wrong says which correction is in the way" {
+  tab = open_tab("/")
+  correct(tab, "softening", "0.1", "0.5")
+  correct(tab, "softening", "0.5", "0.1")
+  expect tab.texts(css("form .alert"))
+    == ["softening = 0.1 is already marked as wrong. Withdraw that correction first."]
+}
+
 test "two tabs keep each other's changes, and Undo can't erase the other's" {
   (first, second) = (open_tab("/"), open_tab("/"))
   second.click(role(:button, "Correct a setting"))
