@@ -37,6 +37,10 @@ fn keep_settings_as_seen(edit notebook: Notebook) {
 
 // If an earlier correction's right value turns out to be wrong too, it takes the new one.
 pub fn correct(edit notebook: Notebook, correction: Correction) {
+  // The earlier corrections stay as she gave them, so withdrawing this one leaves no trace of it.
+  claim notebook
+    == Notebook { ..old notebook, corrections: (old notebook).corrections + [correction] }
+
   for edit earlier in notebook.corrections {
     if correction.applies_to(Setting { name: earlier.setting, value: earlier.right }) {
       earlier.right = correction.right
@@ -47,6 +51,9 @@ pub fn correct(edit notebook: Notebook, correction: Correction) {
 }
 
 pub fn withdraw(edit notebook: Notebook, correction: Correction) {
+  spec others = (old notebook).corrections.filter(it => it != correction)
+  claim notebook == Notebook { ..old notebook, corrections: others }
+
   notebook.corrections.retain(other => other != correction)
 }
 
