@@ -43,12 +43,13 @@ test "corrections add up, and can be undone and redone" {
   expect summary(tab) == ["4 of 6 figures are stale", "294 h"]
 }
 
-test "when a right value proves wrong too, the earlier correction follows" {
+test "when a right value proves wrong too, the plan uses the latest" {
   tab = open_tab("/")
   tab.click(withdraw)
   correct(tab, "softening", "0.1", "0.5")
   correct(tab, "softening", "0.5", "0.3")
-  expect tab.texts(css(".corrections code")) == ["softening 0.1 → 0.3", "softening 0.5 → 0.3"]
+  expect tab.texts(css(".corrections code")) == ["softening 0.1 → 0.5", "softening 0.5 → 0.3"]
+  expect tab.texts(css(".change code")) == ["softening = 0.3", "softening = 0.3", "softening = 0.3"]
 }
 
 test "a withdrawn correction's value leaves the plan" {

@@ -1,7 +1,7 @@
 // Changes to a notebook. Each is made through `apply`, which checks the result before keeping it.
 import ./notebook { Figure, Notebook, Run, Source }
 import ./problems { Problem, is_well_formed }
-import ./settings { Correction, Setting }
+import ./settings { Correction }
 import ./visible { as_seen }
 
 // Gives back the earlier notebook, for Undo. If the change has a Problem, it fails with that.
@@ -35,17 +35,10 @@ fn keep_settings_as_seen(edit notebook: Notebook) {
   }
 }
 
-// If an earlier correction's right value turns out to be wrong too, it takes the new one.
 pub fn correct(edit notebook: Notebook, correction: Correction) {
   // The earlier corrections stay as she gave them, so withdrawing this one leaves no trace of it.
   claim notebook
     == Notebook { ..old notebook, corrections: (old notebook).corrections + [correction] }
-
-  for edit earlier in notebook.corrections {
-    if correction.applies_to(Setting { name: earlier.setting, value: earlier.right }) {
-      earlier.right = correction.right
-    }
-  }
 
   notebook.corrections.push(correction)
 }

@@ -2,6 +2,7 @@ import ./drafts { Row, RunDraft }
 import ./example
 import ./lineage { Lineage }
 import ./samples { Few, Sketch, sketched }
+import ./settings { Setting }
 import ./study { Study }
 
 fn answers(book: Notebook) -> List<(Bool, Int)> {
@@ -66,6 +67,11 @@ test "a right value that turns out wrong is replaced, in that setting alone" {
   correct(edit book, Correction { setting: "supernova_energy", wrong: "0", right: "3" })
   correct(edit book, Correction { setting: "supernova_energy", wrong: "10e50", right: "2e51" })
   withdraw(edit book, Correction { setting: "supernova_energy", wrong: "0", right: "3" })
-  expect book.corrections.map(it => it.label())
-    == ["supernova_energy 1e50 → 2e51", "wind_energy 0 → 1e51", "supernova_energy 10e50 → 2e51"]
+  problems.validate(book)
+  wrong = book.corrections.map(it => Setting { name: it.setting, value: it.wrong })
+  expect wrong.map(it => "{it.label()} → {it.corrected(book.corrections).value}") == [
+    "supernova_energy = 1e50 → 2e51",
+    "wind_energy = 0 → 1e51",
+    "supernova_energy = 10e50 → 2e51",
+  ]
 }

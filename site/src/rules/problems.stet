@@ -2,7 +2,7 @@
 import ./hours { Hour }
 import ./lineage { Lineage, all_lead_back, has_unique_names, is_recorded }
 import ./notebook { Figure, Notebook, Run, Source, most_records }
-import ./settings { Correction, Setting, is_same_value }
+import ./settings { Correction, Setting, is_same_value, lead_forward }
 
 pub type Problem =
   | unnamed(kind: Text)
@@ -71,17 +71,14 @@ spec fn are_well_formed_settings(read: [Setting]) -> Bool {
   read.all_distinct(it => it.name) and read.all(it => is_name(it.name) and not it.value.is_blank())
 }
 
-// No value is corrected twice, and none is corrected to a value that's wrong itself.
+// No value is corrected twice, and none is corrected to a value that was already marked as wrong.
 pub spec fn are_consistent(corrections: [Correction]) -> Bool {
-  every i, one in corrections {
+  lead_forward(corrections) and every i, one in corrections {
     is_name(one.setting)
       and not one.wrong.is_blank()
       and not one.right.is_blank()
-      and every j, other in corrections {
-        if other.setting == one.setting {
-          not is_same_value(other.wrong, one.right)
-            and (j >= i or not is_same_value(other.wrong, one.wrong))
-        }
+      and every j in 0..i {
+        corrections[j].setting != one.setting or not is_same_value(corrections[j].wrong, one.wrong)
       }
   }
 }
@@ -169,14 +166,12 @@ fn check_corrections(corrections: [Correction]) {
 
   for position, correction in corrections {
     wrong = Setting { name: correction.setting, value: correction.wrong }
-    right = Setting { name: correction.setting, value: correction.right }
+    right = correction.outcome()
     check_settings([wrong])
     check_settings([right])
     if is_same_value(wrong.value, right.value) { fail Problem.no_change(wrong.name) }
-    if wrong.is_wrong(corrections[..position]) {
-      fail Problem.already_wrong(wrong.name, wrong.value)
-    }
-
-    if right.is_wrong(corrections) { fail Problem.already_wrong(right.name, right.value) }
+    earlier = corrections[..position]
+    if wrong.is_wrong(earlier) { fail Problem.already_wrong(wrong.name, wrong.value) }
+    if right.is_wrong(earlier) { fail Problem.already_wrong(right.name, right.value) }
   }
 }

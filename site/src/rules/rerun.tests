@@ -58,7 +58,7 @@ fn before_and_after(sketch: Sketch) -> (Notebook, Notebook) {
 
 fn put_right(book: Notebook, name: Str, value: Value) -> Value {
   correction = book.corrections.first_where(it => it.setting == name and meaning(it.wrong) == value)
-  correction.map(it => meaning(it.right)) else value
+  correction.map(it => put_right(book, name, meaning(it.right))) else value
 }
 
 test "the old runs, the corrections and the sound figures stay as they were" (sketch: Sketch) {

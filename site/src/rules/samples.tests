@@ -120,7 +120,7 @@ fn sketched_corrections(mistakes: [Mistake]) -> List<Correction> {
     (wrong, right) = (mistake.wrong.value, mistake.right.value)
     contradicts = kept.any(
       it => it.setting == mistake.name.name
-        and (meaning(it.wrong) == wrong or meaning(it.wrong) == right or meaning(it.right) == wrong)
+        and (meaning(it.wrong) == wrong or meaning(it.wrong) == right)
     )
     if wrong == right or contradicts { continue }
     kept.push(Correction {

@@ -9,6 +9,8 @@ pub fn Setting.label(self) -> Text { "{@name} = {@value}" }
 
 pub fn Correction.label(self) -> Text { "{@setting} {@wrong} → {@right}" }
 
+pub fn Correction.outcome(self) -> Setting { Setting { name: @setting, value: @right } }
+
 pub fn Correction.applies_to(self, setting: Setting) -> Bool {
   @setting == setting.name and is_same_value(@wrong, setting.value)
 }
@@ -34,21 +36,62 @@ pub fn Setting.is_wrong(self, corrections: [Correction]) -> Bool {
   corrections.any(correction => correction.applies_to(self))
 }
 
+// No value is corrected to one that was already known to be wrong, so none goes round in a circle.
+pub spec fn lead_forward(corrections: [Correction]) -> Bool {
+  every i, one in corrections {
+    every j in 0..=i {
+      corrections[j].setting != one.setting or not is_same_value(corrections[j].wrong, one.right)
+    }
+  }
+}
+
+spec fn is_first_for(setting: Setting, corrections: [Correction], at: Int) -> Bool {
+  corrections[at].applies_to(setting)
+    and every j in 0..at { not corrections[j].applies_to(setting) }
+}
+
+// Its right value has turned out to be wrong too.
+spec fn is_superseded(correction: Correction, corrections: [Correction]) -> Bool {
+  any other in corrections { other.applies_to(correction.outcome()) }
+}
+
+// Applies the corrections in turn, so a later one can put an earlier one's value right.
 pub fn Setting.corrected(self, corrections: [Correction]) -> Setting {
   claim never panics
   claim terminates
   claim result.name == @name
   claim if not @is_wrong(corrections) { result == self }
-  claim if @is_wrong(corrections) {
-    any correction in corrections {
-      correction.setting == @name
-        and is_same_value(correction.wrong, @value)
-        and result.value == correction.right
+
+  // The first correction that names the value decides, unless it has been superseded.
+  claim every i, correction in corrections {
+    if is_first_for(self, corrections, i) and not is_superseded(correction, corrections) {
+      result.value == correction.right
     }
   }
 
-  correction = corrections.first_where(it => it.applies_to(self)) else return self
-  Setting { name: @name, value: correction.right }
+  // She's never told to use a value that she didn't give, or one that she has marked as wrong.
+  claim result == self or any correction in corrections { result == correction.outcome() }
+  claim if lead_forward(corrections) { not result.is_wrong(corrections) }
+
+  var setting = copy self
+  for at, correction in corrections {
+    invariant setting.name == @name
+    invariant setting == self or any j in 0..at { corrections[j].applies_to(self) }
+    invariant every i in 0..at {
+      if is_first_for(self, corrections, i) and not is_superseded(corrections[i], corrections) {
+        setting.value == corrections[i].right
+      }
+    }
+
+    invariant setting == self or any earlier in corrections { setting == earlier.outcome() }
+    invariant if lead_forward(corrections) {
+      every j in 0..at { not corrections[j].applies_to(setting) }
+    }
+
+    if correction.applies_to(setting) { setting.value = correction.right }
+  }
+
+  setting
 }
 
 // A correction for asking "what if?". What's stale doesn't depend on the right value.
