@@ -1,4 +1,8 @@
 import test_tabs { css, open_tab }
+import ../pages { open_correcting, open_with }
+import ../rules/notebook { Figure, Notebook }
+import ../rules/samples { reading, run, saved }
+import ../rules/settings { Correction }
 
 with test_tabs
 
@@ -47,4 +51,24 @@ test "a run says where it goes stale, and leads on to what used it" {
   expect tab.is_visible("It resumed from a stale state.")
   tab.click("Back to the plan")
   expect tab.is_visible("Redo plan")
+}
+
+test "a figure of stale initial conditions needs more than plotting again" {
+  tab = open_with(Notebook {
+    runs: [run("box", 9, saves: [0], reads: [reading("seed", "1")])],
+    figures: [Figure { name: "Start", sources: [saved("box", 0)] }],
+    corrections: [Correction { setting: "seed", wrong: "1", right: "2" }],
+  })
+
+  tab.click("Trace Start")
+  expect tab.texts(css(".figure-card .note")) == ["Stale · 0 h"]
+  expect tab.texts(css("#reasons p"))[1]
+    == "It was made from a stale state at hour 0, which has to be saved again."
+}
+
+test "a figure whose own setting is wrong only has to be plotted again" {
+  tab = open_correcting([("bin_width", "50")])
+  tab.click("Trace Fig. 3 Star formation")
+  expect tab.texts(css(".figure-card.stale .note")) == ["Stale · replot only"]
+  expect tab.texts(css("#reasons p"))[1] == "It only has to be plotted again."
 }
