@@ -8,13 +8,22 @@ import ./settings { Correction, Setting }
 import ./staleness { Audit, figure_used_wrong_value }
 
 // `hours` is what it would take to redo this figure alone.
-pub data Verdict { figure: Figure, is_stale: Bool, hours: Hours, mixtures: List<Mixture> }
+pub data Verdict {
+  figure: Figure,
+  is_stale: Bool,
+  has_sound_sources: Bool,
+  hours: Hours,
+  mixtures: List<Mixture>,
+}
 
 pub data Study { audit: Audit, verdicts: List<Verdict>, plan: Plan }
 
 spec fn is_verdict_on(verdict: Verdict, audit: Audit, figure: Figure) -> Bool {
   verdict.figure == figure
     and verdict.is_stale == figure_used_wrong_value(audit, figure)
+    // Plotting again is enough exactly when nothing but the figure itself read a wrong value.
+    and verdict.has_sound_sources
+      == not figure_used_wrong_value(audit, Figure { ..figure, settings: [] })
     and any alone: Plan {
       is_plan_for(alone, audit, [figure]) and verdict.hours == alone.total
     }
@@ -65,10 +74,12 @@ fn judge(audit: Audit, figure: Figure) -> Verdict {
   claim is_verdict_on(result, audit, figure)
   claim result.mixtures == ancestry.mixtures(audit.lineage, figure)
 
+  alone = Plan.for_figures(audit, [figure])
   Verdict {
     figure,
     is_stale: audit.is_figure_stale(figure),
-    hours: Plan.for_figures(audit, [figure]).total,
+    has_sound_sources: alone.total == 0,
+    hours: alone.total,
     mixtures: ancestry.mixtures(audit.lineage, figure),
   }
 }

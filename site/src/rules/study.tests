@@ -18,6 +18,7 @@ fn expect_replayed(study: Study, book: Notebook) {
   for verdict in study.verdicts {
     alone = replay.figures(book, [verdict.figure])
     expect verdict.is_stale == alone.is_stale
+    expect verdict.has_sound_sources == alone.stale_runs.is_empty()
     expect verdict.hours.units == alone.lost.size
     expect Set.of(verdict.mixtures.map(it => it.name)) == alone.mixed()
   }

@@ -43,7 +43,7 @@ view Reasons(verdict: Verdict) {
     }
     if not verdict.is_stale {
       <p>"Nothing in its ancestry read a value that has been corrected."</p>
-    } else if verdict.hours == 0 {
+    } else if verdict.has_sound_sources {
       <p>"It only has to be plotted again."</p>
     } else {
       <p>"Redoing this figure alone takes " <strong>{hours.long(verdict.hours)}</strong> "."</p>
