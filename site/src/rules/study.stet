@@ -74,12 +74,11 @@ fn judge(audit: Audit, figure: Figure) -> Verdict {
   claim is_verdict_on(result, audit, figure)
   claim result.mixtures == ancestry.mixtures(audit.lineage, figure)
 
-  alone = Plan.for_figures(audit, [figure])
   Verdict {
     figure,
     is_stale: audit.is_figure_stale(figure),
-    has_sound_sources: alone.total == 0,
-    hours: alone.total,
+    has_sound_sources: not audit.is_figure_stale(Figure { ..figure, settings: [] }),
+    hours: Plan.for_figures(audit, [figure]).total,
     mixtures: ancestry.mixtures(audit.lineage, figure),
   }
 }

@@ -45,6 +45,8 @@ view Reasons(verdict: Verdict) {
       <p>"Nothing in its ancestry read a value that has been corrected."</p>
     } else if verdict.has_sound_sources {
       <p>"It only has to be plotted again."</p>
+    } else if verdict.hours == 0 {
+      <p>"It was made from a stale state at hour 0, which has to be saved again."</p>
     } else {
       <p>"Redoing this figure alone takes " <strong>{hours.long(verdict.hours)}</strong> "."</p>
     }
