@@ -21,6 +21,17 @@ test "the preview says what applying a correction then does" {
   expect summary(tab) == ["1 of 6 figures is stale", "72 h"]
 }
 
+test "the preview says when its hours leave a stale figure out" {
+  tab = open_tab("/")
+  tab.click("Plan for Fig. 4 UV heating")
+  tab.click(withdraw)
+  tab.click(role(:button, "Correct a setting"))
+  tab.type("Setting", "uv_background")
+  tab.type("Wrong value", "FG20")
+  expect tab.texts(css(".preview strong"))
+    == ["1 figure would be stale in all, with 0 hours to redo, leaving out 1 unticked figure."]
+}
+
 test "a correction that's blank or changes nothing is refused, and leaves nothing behind" {
   tab = open_tab("/")
   correct(tab, "softening", "0.5", "")
