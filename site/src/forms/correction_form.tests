@@ -1,5 +1,6 @@
 import test_tabs { css, open_tab, role }
-import ../pages { correct, summary }
+import ../pages { correct, open_with, summary }
+import ../rules/example
 
 with test_tabs
 
@@ -30,6 +31,26 @@ test "the preview says when its hours leave a stale figure out" {
   tab.type("Wrong value", "FG20")
   expect tab.texts(css(".preview strong"))
     == ["1 figure would be stale in all, with 0 hours to redo, leaving out 1 unticked figure."]
+}
+
+test "wherever hours stand beside a count of stale figures, they cover all or say that they don't" {
+  var book = example.thesis()
+  for at in [2, 3, 5] { book.figures[at].is_skipped = each(false, true) }
+  left_out_now = book.figures[2..=3].count(it => it.is_skipped)
+  left_out_then = book.figures.count(it => it.is_skipped)
+  tab = open_with(book)
+  tab.click(role(:button, "Correct a setting"))
+  tab.type("Setting", "softening")
+  tab.type("Wrong value", "0.1")
+  places = [
+    (".headline", left_out_now),
+    (".preview strong", left_out_then),
+    (".preview > :last-child", left_out_now),
+  ]
+  for (place, left_out) in places {
+    words = if left_out == 0 { "leaving out" } else { "leaving out {left_out} " }
+    expect tab.has_text(css(place), words) == (left_out > 0)
+  }
 }
 
 test "a correction that's blank or changes nothing is refused, and leaves nothing behind" {
