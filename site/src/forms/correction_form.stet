@@ -4,7 +4,7 @@ import ../editor
 import ../rules/edits
 import ../rules/hours
 import ../rules/settings { Correction, Setting }
-import ../rules/study
+import ../rules/study { Study }
 import ../selection
 import ./frame { FormDialog }
 
@@ -56,18 +56,25 @@ pub view CorrectionForm(initial: Setting?) {
   </FormDialog>
 }
 
+// A plan's hours are only for the ticked figures, and a figure stays unticked while it's sound.
+fn left_out(findings: Study) -> Text {
+  count = findings.left_out_count()
+  if count == 0 { return "" }
+  ", leaving out {count.with_noun("unticked figure", "unticked figures")}"
+}
+
 view Preview(wrong: Setting) {
   live supposed = study.supposing_wrong(desk.book, wrong)
   live stale = @supposed.verdicts.filter(it => it.is_stale).map(it => it.figure.name)
 
   <div class="preview" role="status">
     <strong>
-      "{@stale.size.with_noun("figure", "figures")} would be stale in all, with {hours.long(@supposed.plan.total)} to redo."
+      "{@stale.size.with_noun("figure", "figures")} would be stale in all, with {hours.long(@supposed.plan.total)} to redo{left_out(@supposed)}."
     </strong>
     <p class="aside">{@stale.join(" · ")}</p>
     if desk.findings.stale_count() > 0 {
       <p class="aside">
-        "Without this correction: {desk.findings.stale_count()} stale, and {hours.long(desk.findings.plan.total)}."
+        "Without this correction: {desk.findings.stale_count()} stale, and {hours.long(desk.findings.plan.total)}{left_out(desk.findings)}."
       </p>
     }
   </div>

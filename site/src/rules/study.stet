@@ -95,6 +95,8 @@ pub fn Study.stale_count(self) -> Int { @verdicts.count(it => it.is_stale) }
 
 pub fn Study.planned_count(self) -> Int { @verdicts.count(it => it.is_planned()) }
 
+pub fn Study.left_out_count(self) -> Int { @stale_count() - @planned_count() }
+
 // What the planned figures would cost if no earlier work were kept.
 pub fn Study.hours_from_scratch(self) -> Hours {
   sources = planned_figures(@verdicts).flat_map(figure => figure.sources)

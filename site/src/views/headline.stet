@@ -60,7 +60,7 @@ view Costs() {
   live total = desk.findings.plan.total
   live from_scratch = desk.findings.hours_from_scratch()
   live restarts = briefing.restarts(desk.findings.plan)
-  live skipped = desk.findings.stale_count() - desk.findings.planned_count()
+  live skipped = desk.findings.left_out_count()
 
   <dl class="costs">
     <div id="restart">
