@@ -150,3 +150,11 @@ test "what came from a removed state doesn't pass to another that takes its name
   tab.click("Back to the plan")
   expect summary(tab) == ["3 of 6 figures are stale", "216 h"]
 }
+
+test "a reload asks before it throws a half-filled form away" {
+  tab = open_tab("/")
+  tab.click("Record a run")
+  tab.type("Run name", "Dust")
+  tab.reload()
+  expect tab.browser_messages() == ["Leave site?"]
+}
