@@ -70,6 +70,35 @@ test "however a wrong value is entered, what can't be seen round it doesn't hide
   expect tab.texts(css(".headline h2")) == ["4 of 6 figures are stale"]
 }
 
+type Work = run | figure | correction | change_with_no_room
+
+test "the page asks before leaving exactly while there's work that isn't stored" {
+  (work, is_stored) = (each(Work.all), each(false, true))
+  tab = open_tab("/")
+  match work {
+    :run | :figure => {
+      tab.click(if work == :run { "Inspect Core zoom" } else { "Trace Fig. 6 Core density" })
+      tab.click("Edit")
+      tab.type(if work == :run { "Run name" } else { "Figure name" }, "Core")
+      if is_stored { tab.press("enter") }
+    }
+    :correction => {
+      tab.click(role(:button, "Correct a setting"))
+      tab.type("Right value", "7")
+      if is_stored { tab.press("enter") }
+    }
+    :change_with_no_room => {
+      tab.set_storage_full(true)
+      tab.click("Plan for Fig. 3 Star formation")
+      tab.set_storage_full(false)
+      if is_stored { tab.click("Plan for Fig. 4 UV heating") }
+    }
+  }
+
+  tab.reload()
+  expect tab.browser_messages().has("Leave site?") == not is_stored
+}
+
 test "the palette finds a figure, and the keys go back and undo" {
   tab = open_tab("/")
   tab.press("ctrl+k")
