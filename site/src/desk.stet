@@ -1,5 +1,6 @@
 // The notebook that's open, which is saved in the browser, and what has been worked out from it.
 import json
+import router
 import storage
 import extra/undo
 import widgets/toasts
@@ -32,6 +33,13 @@ pub live is_example = example.is_thesis(@book)
 pub live is_unreadable = @store.is_unreadable
 pub live can_undo = @history.can_undo()
 pub live can_redo = @history.can_redo()
+
+// After a save that failed, this tab has the only copy of the latest changes.
+task guard_unsaved {
+  run while @store.has_failed
+
+  await router.ask_before_leaving("Leave without your latest changes?")
+}
 
 fn read_saved(text: Str) -> Notebook? {
   claim if result is some(saved) { problems.is_well_formed(saved) }

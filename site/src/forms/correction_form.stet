@@ -33,6 +33,7 @@ pub view CorrectionForm(initial: Setting?) {
     title="Correct a setting"
     submit="Apply correction"
     problem={@problem}
+    has_changes={not @right.is_blank()}
     on.submit={apply()}
   >
     <label>

@@ -1,16 +1,23 @@
 // The dialog round each form.
+import router
 import widgets/dialog
 import ../editor
 
-// A stray Escape or click outside can't throw away a form that `has_changes`.
+// A stray Escape, click outside or reload can't throw away a form that `has_changes`.
 pub view FormDialog(
   title: Str,
   submit: Str,
   problem: Text?,
-  has_changes: Bool = false,
+  has_changes: Bool,
   on.submit,
   children: view(),
 ) {
+  task guard_changes {
+    run while has_changes
+
+    await router.ask_before_leaving("Discard what you've entered?")
+  }
+
   action dismiss() {
     skip if running
 
