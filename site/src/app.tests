@@ -2,6 +2,7 @@ import json
 import test_tabs { css, open_tab, role }
 import ./pages { correct, open_text, summary }
 import ./rules/example
+import ./rules/notebook { Notebook }
 
 with test_tabs
 
@@ -97,6 +98,14 @@ test "the page asks before leaving exactly while there's work that isn't stored"
 
   tab.reload()
   expect tab.browser_messages().has("Leave site?") == not is_stored
+}
+
+// A test can't kill its browser, so this only checks where the change is put.
+test "a change is stored where it outlasts a crash" {
+  tab = open_tab("/")
+  tab.click("Plan for Fig. 4 UV heating")
+  saved = json.decode<Notebook>(tab.stored(:unsent, "notebook") else `{"runs": []}`)
+  expect saved.figures.filter(it => it.is_skipped).map(it => it.name) == ["Fig. 4 UV heating"]
 }
 
 test "the palette finds a figure, and the keys go back and undo" {
