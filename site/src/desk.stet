@@ -13,11 +13,16 @@ import ./rules/study { Study }
 
 var history = undo.History<Notebook>.new(max_steps: 100)
 
-// Another tab's change ends the history, or Undo would erase that tab's work.
+// Earlier versions kept the notebook here. It's only read, and stands in until the next change.
+live older_store = storage.slot("notebook", example.thesis(), from_text: read_saved)
+
+// Only `:unsent` outlasts a browser that's killed. Another tab's change ends the history, or Undo
+// would erase that tab's work.
 live store = storage.slot(
   "notebook",
-  example.thesis(),
+  @older_store.value,
   from_text: read_saved,
+  area: :unsent,
   on.outside_change: @history.clear(),
 )
 
@@ -30,7 +35,10 @@ pub live uncorrected =
   @values.map(it => it.setting).filter(it => not it.is_wrong(@book.corrections))
 
 pub live is_example = example.is_thesis(@book)
-pub live is_unreadable = @store.is_unreadable
+
+pub live is_unreadable =
+  @store.is_unreadable or (@store.found is none and @older_store.is_unreadable)
+
 pub live can_undo = @history.can_undo()
 pub live can_redo = @history.can_redo()
 

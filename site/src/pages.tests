@@ -7,7 +7,7 @@ import ./rules/settings { Correction }
 
 pub fn open_with(book: Notebook) -> BrowserTab {
   tab = open_tab("/")
-  tab.store(:local, "notebook", json.encode(book))
+  tab.store(:unsent, "notebook", json.encode(book))
   tab.reload()
   tab
 }

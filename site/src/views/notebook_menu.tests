@@ -20,14 +20,14 @@ const handwritten = `
 test "a notebook that's saved to a file comes back as it was" {
   tab = open_tab("/")
   correct(tab, "softening", "0.1", "0.5")
-  stored = tab.stored(:local, "notebook")
+  stored = tab.stored(:unsent, "notebook")
   tab.click(role(:button, "Notebook"))
   tab.click("Save to a file")
   tab.click("Start your own notebook")
   expect summary(tab) == ["No figures yet"]
   open_text(tab, tab.downloads()[0].text())
   expect summary(tab) == ["4 of 6 figures are stale", "294 h"]
-  expect tab.stored(:local, "notebook") == stored
+  expect tab.stored(:unsent, "notebook") == stored
 }
 
 test "a handwritten file opens, and isn't then replaced without asking" {
@@ -59,9 +59,29 @@ test "a file with a mistake is refused, with the reason" {
 test "a damaged save is reported, and kept" {
   tab = open_tab("/")
   damaged = handwritten.replace(`"run": "control"`, `"run": "gone"`)
-  tab.store(:local, "notebook", damaged)
+  tab.store(:unsent, "notebook", damaged)
   tab.reload()
   expect tab.has_text(css(".notice"), "couldn't be read")
   correct(tab, "softening", "0.1", "0.5")
-  expect tab.stored(:local, "notebook.unread") == damaged
+  expect tab.stored(:unsent, "notebook.unread") == damaged
+}
+
+test "a notebook from where earlier versions kept it is carried on, and left as it was" {
+  tab = open_tab("/")
+  tab.store(:local, "notebook", handwritten)
+  tab.reload()
+  correct(tab, "albedo", "0.85", "0.58")
+  tab.reload()
+  expect summary(tab) == ["1 of 1 figure is stale", "124 h"]
+  expect tab.stored(:local, "notebook") == handwritten
+}
+
+test "a damaged save from there is reported too, until the next change" {
+  tab = open_tab("/")
+  tab.store(:local, "notebook", "damaged")
+  tab.reload()
+  expect tab.has_text(css(".notice"), "couldn't be read")
+  correct(tab, "softening", "0.1", "0.5")
+  expect not tab.has_text(css(".notice"), "couldn't be read")
+  expect tab.stored(:local, "notebook") == "damaged"
 }

@@ -7,7 +7,7 @@ import ./notebook_menu
 pub view Notice() {
   if desk.is_unreadable {
     <p class="alert danger notice" role="alert">
-      "The saved notebook couldn't be read, so this is the example. At your next change, the old text will be kept in this browser's storage as “notebook.unread”."
+      "The saved notebook couldn't be read, so another is shown in its place. Its text will be kept in this browser's storage."
     </p>
   } else if desk.is_example {
     <p class="notice muted">
