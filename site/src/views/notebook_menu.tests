@@ -85,3 +85,13 @@ test "a damaged save from there is reported too, until the next change" {
   expect not tab.has_text(css(".notice"), "couldn't be read")
   expect tab.stored(:local, "notebook") == "damaged"
 }
+
+test "the example isn't replaced without asking once one of its figures has been edited" {
+  tab = open_tab("/")
+  tab.click("Trace Fig. 3 Star formation")
+  tab.click("Edit")
+  tab.type("Value of setting 1", "25")
+  tab.click("Save figure")
+  open_text(tab, handwritten)
+  expect tab.is_visible("Replace this notebook?")
+}
