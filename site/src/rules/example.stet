@@ -12,10 +12,12 @@ pub fn thesis() -> Notebook {
   }
 }
 
-// It's still the example after someone has tried some corrections on it.
+// It's still the example after someone has tried some corrections and ticks on it.
 pub fn is_thesis(notebook: Notebook) -> Bool {
-  notebook.runs == runs() and notebook.figures.map(it => it.name) == figures().map(it => it.name)
+  notebook.runs == runs() and notebook.figures.map(without_ticks) == figures().map(without_ticks)
 }
+
+fn without_ticks(figure: Figure) -> Figure { Figure { ..figure, varies: [], is_skipped: false } }
 
 fn runs() -> List<Run> {
   [
