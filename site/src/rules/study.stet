@@ -65,6 +65,15 @@ pub fn Study.new(notebook: Notebook) -> Study {
 fn was_not_checked() -> never { panic("a notebook is checked before it's used") }
 
 pub fn supposing_wrong(notebook: Notebook, wrong: Setting) -> Study {
+  claim result.audit.corrections == notebook.corrections + [wrong.suspicion()]
+  claim is_permutation(result.audit.lineage.runs, notebook.runs)
+  claim result.verdicts.size == notebook.figures.size
+  claim every i, figure in notebook.figures {
+    is_verdict_on(result.verdicts[i], result.audit, figure)
+  }
+
+  claim is_plan_for(result.plan, result.audit, notebook.figures.filter(it => not it.is_skipped))
+
   Study(Notebook { ..notebook, corrections: notebook.corrections + [wrong.suspicion()] })
 }
 
