@@ -23,7 +23,7 @@ spec fn keeps_choices(now: Figure, was: Figure) -> Bool {
 }
 
 // The new run takes its step's hours. On the way it reads what the old one did, put right, and
-// saves each stale state again.
+// saves each stale state again. It records no other state, which a later plan could restart from.
 spec fn retraces(redo: Run, audit: Audit, step: Step) -> Bool {
   opaque
   run = audit.lineage.runs.get(step.run) else return false
@@ -33,6 +33,14 @@ spec fn retraces(redo: Run, audit: Audit, step: Step) -> Bool {
     and (every i, reading in read {
       redo.readings[i].setting() == reading.setting().corrected(audit.corrections)
         and is_same_hour(redo.readings[i].hour, reading.hour, step)
+    })
+    and (every again in redo.states {
+      any state in run.states {
+        again.name == state.name
+          and state.hour <= step.until
+          and audit.is_stale(Point { run: step.run, hour: state.hour })
+          and is_same_hour(again.hour, state.hour, step)
+      }
     })
     and every state in run.states {
       if state.hour <= step.until and audit.is_stale(Point { run: step.run, hour: state.hour }) {
