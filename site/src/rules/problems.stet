@@ -28,8 +28,7 @@ pub fn Problem.message(self) -> Text {
     :repeated(kind, name) => "There is already a {kind} called “{name}”."
     :no_hours(run) => "“{run}” has to take more than 0 hours."
     :unreadable_hours(typed) if typed.is_blank() => "Say how many hours the run took."
-    :unreadable_hours(typed) =>
-      "“{typed}” isn't a number of hours. Write one such as 72 or 1.25, up to a million."
+    :unreadable_hours(typed) => "“{typed}” isn't a number of hours. Write one such as 72 or 1.25, up to a million and with at most two decimals."
     :unreadable_line(line) =>
       "“{line}” isn't one name and one value. Mend or remove that line, or put its value in quotes."
     :no_value(setting) => "“{setting}” needs a value."
