@@ -9,19 +9,29 @@ It's written in Stet, whose pages are experimental. This one has been tried only
     stet test           # runs the tests
     stet release        # writes the site to site/dist
 
+## Questions for the owner
+
+The brief doesn't settle these, and each can mislead someone as the page stands.
+
+1. **Should a later plan reuse a redo?** A new run isn't linked to the one that it replaced. Mark the example's plan as done, and then record a figure from Tracer test: the plan asks for 70 hours, though 30 of them were just redone. Linking them would give 40, and would let a plan be marked as done with a figure unticked.
+2. **Should she be able to say which values are the same?** `1.10` matches `1.1`, so correcting one version condemns the other. `True` doesn't match `true`, nor `1.0_dp` `1.0`, nor the name `DT` `dt`, so a run with the other spelling stays sound. The page could warn of near matches.
+3. **Can a value be wrong in one run and right in another?** A correction condemns every run that read the value, including later ones. It could name the runs that it's for.
+4. **Does "on purpose" cover values that are added later?** It's kept by the setting's name, so a third value that slips into the figure isn't flagged. It could list the values that were meant.
+5. **Is the end of a run always on disk?** If a run resumed from another's end, the plan may restart from there, though no such state was recorded. The page could require one.
+
 ## Using it
 
 The first visit shows an example thesis. Play with that, or choose **Start your own notebook**.
 
-1. **Record each run:** its hours, the state that it resumed from, the states that it saved, and the settings that it read, which you can paste from a parameter file. If a setting only came into play partway through, give that hour, and the states saved before it will survive a correction.
+1. **Record each run:** its hours, the state that it resumed from, the states that it saved, and the settings that it read, which you can paste from a parameter file. A pasted line that's in doubt is handed back, and a value in quotes is read whole. Whatever follows a space and `#`, `!`, `%`, `;`, `//` or `/*` is a comment. If a setting only came into play partway through, give that hour, and the states saved before it will survive a correction.
 2. **Record each figure,** with the runs or saved states that it was made from.
 3. **Correct a setting.** The map turns red from where the wrong value was first read, and the plan lists what to redo. Untick a figure to see what you'd save by dropping it.
 4. **Choose a figure** to walk back through its ancestry, and to see any setting that has more than one value there. If that's the point of the figure, mark it as on purpose.
 5. **Mark the plan as done** once you've run it all. The new runs are recorded, and the figures move to them.
 
-The Settings tab ranks every value by the hours that rest on it. Ctrl+K finds a run or a figure, and lists the other keys. Any change can be undone until the page is reloaded, or another tab changes the notebook.
+The Settings tab ranks every value by the hours that rest on it. Ctrl+K finds a run or a figure, and lists the other keys. The last 100 changes can be undone, until the page is reloaded or another tab changes the notebook. The browser asks before you leave a half-filled form, or a change that it had no room to store. The example is replaced without asking unless you've edited its runs or figures.
 
-The Notebook menu saves and opens a JSON file, which is your only backup. A job script can write one too:
+The Notebook menu saves and opens a JSON file, which is your only backup. A job script can write one too, with each value in quotes, and at most two decimals in its hours:
 
 ```json
 {
@@ -46,12 +56,15 @@ The brief leaves these questions open, and the page answers them as follows.
 
 - **What if a state was saved in the very hour that the wrong value was first read?** It's stale, since it may have come second.
 - **Is every reader of a corrected setting stale?** No, only those that read the wrong value, so the rest of a parameter sweep survives.
-- **When are two values the same?** Numbers match however they're spelled, so `1e-4` is `0.0001`, and version `1.10` should be written `v1.10`. Other values, and all names, must match exactly.
+- **When are two values the same?** Numbers match however they're spelled, so `1e-4` is `0.0001`, and version `1.10` should be written `v1.10`. Other values, and all names, must match exactly, but characters that can't be seen are dropped from a setting as it's saved.
+- **What if a right value turns out to be wrong too?** Correct that as well. The plan applies both corrections in turn, and withdrawing one leaves the other as it was.
 - **Which settings are incompatible?** Two values of one setting in one figure's ancestry. The page knows no physics, so it can't tell that two different settings clash.
 - **How much of a run is redone?** From its latest sound state to the last point that a ticked figure needs, at the speed that it ran before. A stale run that none of them needs is listed, but adds no hours.
 - **What can a run resume from?** One saved state of another run, or that run's end, which is then taken to be on disk. A run has one value for each setting, so record a change of value as a resumed run.
 
-A change is refused if it would leave a record depending on something that's missing, or on itself. If two tabs edit the same record at once, the later save wins.
+A change is refused if it would leave a record depending on something that's missing, or on itself. So is a form whose record another tab has changed since it was opened.
+
+Earlier versions stored the notebook under another key. That copy is read until the next change, and is never erased, so it goes on using some of the browser's 5 MB.
 
 ## What's proved
 
@@ -59,14 +72,14 @@ The claims are in site/src/rules, and the longer proofs are in its proofs/ folde
 
 - **A well-formed notebook is accepted, and no other** (problems.stet). `is_well_formed` spells that out: names are unique, hours lie within their runs, nothing depends on itself or on what's missing, and no corrections contradict each other.
 - **It gets its answers** (proofs/answers.stet). Checking a notebook always ends without a panic. If it passes, so does working out its verdicts, mixtures and plan, a correction's preview, and what rests on a value.
-- **Wrong values** (settings.stet). A value is wrong exactly when a correction names its setting and that value, in some spelling. So the rest of a sweep survives. Two different whole numbers such as `250`, or two different fractions such as `0.025`, never match, and a word matches only itself.
-- **Staleness** (staleness.stet, study.stet). Each figure gets one verdict, from the notebook's own runs and corrections. A figure, or a moment in a run, is stale exactly when it or something that it builds on read a wrong value.
-- **Restarts** (plan.stet, briefing.stet). A state that the plan restarts from is recorded and sound, and every later state of the run being redone is stale. The headline is given just those states. A run that resumed from a stale state waits for an earlier step to make that again.
+- **Wrong values** (settings.stet). A value is wrong exactly when a correction names its setting and that value, in some spelling. So the rest of a sweep survives. Two different whole numbers such as `250`, or two different fractions such as `0.025`, never match, and a word matches only itself. The value to use in its place is one that a correction gave, and isn't marked as wrong. It's the right value of the correction that names it, unless that was corrected too.
+- **Staleness** (staleness.stet, study.stet). Each figure gets one verdict, from the notebook's own runs and corrections. A figure, or a moment in a run, is stale exactly when it or something that it builds on read a wrong value. A verdict says that plotting again is enough exactly when no source is stale. A preview is such a study, with its value added to the wrong ones.
+- **Restarts** (plan.stet, briefing.stet). A state that the plan restarts from is sound, and is a recorded state or a run's end, and every later state of the run being redone is stale. The headline is given just those states. A run that resumed from a stale state waits for an earlier step to make that again.
 - **Hours** (plan.stet, study.stet, stakes.stet). No run has two steps, and the total is the sum of the steps. The steps cover every stale moment behind the ticked figures, and none goes on past the last of those. Only one total fits that description. A figure's hours alone, and the hours that rest on a value, are totals of such plans too.
 - **Ancestry** (lineage.stet). No run is lost in linking, or is its own ancestor. The walk back reaches all that a result builds on, and nothing else.
 - **Mixtures** (ancestry.stet). A setting is reported exactly when it has two values among a figure's own settings and the readings that it builds on.
-- **Marking a plan as done** (rerun.stet), whenever that returns. The old runs, the corrections and the sound figures stay as they were, and nothing changes while a stale figure is unticked. Otherwise each step adds one run, under a new name. It resumes as planned, takes the step's hours (at least 0.01), and reads the corrected values. A stale figure gets its own settings corrected, keeps its sound sources, and takes the same moment from each new run as it took from the old.
-- **Edits** (edits.stet, and app.stet and desk.stet in site/src). A change that goes through `edits.apply` leaves a well-formed notebook, or else changes nothing. Ticking or unticking a figure changes nothing else. No handler saves except by `desk.try_change`, Undo or Redo, and a plan is recorded only after a yes in a dialog.
+- **Marking a plan as done** (rerun.stet), whenever that returns. The old runs, the corrections and the sound figures stay as they were, and nothing changes while a stale figure is unticked. Otherwise each step adds one run, under a new name. It resumes as planned, takes the step's hours (at least 0.01), reads the corrected values, and saves just the stale states that it passes. A stale figure gets its own settings corrected, keeps its sound sources, and takes the same moment from each new run as it took from the old.
+- **Edits** (edits.stet, and app.stet and desk.stet in site/src). A change that goes through `edits.apply` leaves a well-formed notebook, or else changes nothing. Ticking a figure, or adding or withdrawing a correction, changes nothing else, apart from `apply` dropping unseen characters. A form that's saved puts its record in the notebook, and overwrites none but the one that it showed. No handler saves except by `desk.try_change`, Undo or Redo, and a plan is recorded only after a yes in a dialog.
 
 ## What's checked as it runs
 
@@ -77,15 +90,17 @@ The claims are in site/src/rules, and the longer proofs are in its proofs/ folde
 
 - Matching any other spellings, such as `1e-4` with `0.0001`, and keeping apart other numbers, such as `1.5` and `-1.5`. The claims above rely on that.
 - That marking a plan as done ends without a panic, and leaves no figure stale.
-- That a preview adds its value to the notebook's corrections.
+- Which value a chain of corrections ends at.
+- That links follow a renamed run or state, and never pass to another state. That a form is accepted when no other tab is in the way.
+- Dropping unseen characters, and asking before work is lost. That a change outlasts a killed browser was tried by hand.
 - The other numbers and lists: the headline's counts, the work that's kept or shared, the time side by side, the figures that each step is for, the runs left stale, and who read each value.
 - What the other edits do, which problem a refusal names, and reading files and pasted settings.
 - That the page passes the right values to the rules, including that `desk.try_change` goes through `edits.apply`.
 - All that the page draws and says, and that drawing it doesn't panic. Page tests read it back, and compare it with answers worked out by hand.
 
-The verdicts, the hours and a recorded plan are also compared with a slow replay (replay.tests), which shares none of the rules' code. Its generated notebooks have unticked figures, figures with their own settings, runs of many lengths, fractions of an hour, ties, and three spellings of each value.
+The verdicts, the hours and a recorded plan are also compared with a slow replay (replay.tests), which shares none of the rules' code. Its generated notebooks have unticked figures, figures with their own settings, runs of many lengths, fractions of an hour, ties, chains of corrections, and three spellings of each value.
 
-One trial by hand, with 200 runs and 60 figures, took under half a second for each action that was timed. The map is crowded at that size, and small on a phone, where the tables are easier to read.
+One trial by hand, with 200 runs and 60 figures, took under half a second for each action that was timed. Another, with 100 runs of 200 settings each, took under a second. The map is crowded at that size, and small on a phone, where the tables are easier to read.
 
 ## The code
 
