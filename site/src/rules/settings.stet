@@ -75,7 +75,6 @@ pub fn Setting.corrected(self, corrections: [Correction]) -> Setting {
 
   var setting = copy self
   for at, correction in corrections {
-    invariant setting.name == @name
     invariant setting == self or any j in 0..at { corrections[j].applies_to(self) }
     invariant every i in 0..at {
       if is_first_for(self, corrections, i) and not is_superseded(corrections[i], corrections) {
@@ -83,7 +82,6 @@ pub fn Setting.corrected(self, corrections: [Correction]) -> Setting {
       }
     }
 
-    invariant setting == self or any earlier in corrections { setting == earlier.outcome() }
     invariant if lead_forward(corrections) {
       every j in 0..at { not corrections[j].applies_to(setting) }
     }
