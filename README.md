@@ -79,7 +79,7 @@ The claims are in site/src/rules, and the longer proofs are in its proofs/ folde
 - **Ancestry** (lineage.stet). No run is lost in linking, or is its own ancestor. The walk back reaches all that a result builds on, and nothing else.
 - **Mixtures** (ancestry.stet). A setting is reported exactly when it has two values among a figure's own settings and the readings that it builds on.
 - **Marking a plan as done** (rerun.stet), whenever that returns. The old runs, the corrections and the sound figures stay as they were, and nothing changes while a stale figure is unticked. Otherwise each step adds one run, under a new name. It resumes as planned, takes the step's hours (at least 0.01), reads the corrected values, and saves just the stale states that it passes. A stale figure gets its own settings corrected, keeps its sound sources, and takes the same moment from each new run as it took from the old.
-- **Edits** (edits.stet, and app.stet and desk.stet in site/src). A change that goes through `edits.apply` leaves a well-formed notebook, or else changes nothing. Ticking a figure, or adding or withdrawing a correction, changes nothing else, apart from `apply` dropping unseen characters. A form that's saved puts its record in the notebook, and overwrites none but the one that it showed. No handler saves except by `desk.try_change`, Undo or Redo, and a plan is recorded only after a yes in a dialog.
+- **Edits** (edits.stet, and app.stet and desk.stet in site/src). A change that goes through `edits.apply` leaves a well-formed notebook, or else changes nothing. Ticking a figure, or adding or withdrawing a correction, changes nothing else, apart from `apply` dropping unseen characters. Saving a run puts it in the notebook, and overwrites no run but the one that its form showed, apart from links to it. The same goes for saving a figure. No handler saves except by `desk.try_change`, Undo or Redo, and a plan is recorded only after a yes in a dialog.
 
 ## What's checked as it runs
 
