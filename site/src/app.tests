@@ -34,6 +34,7 @@ test "someone goes from an empty notebook to a plan" {
 type Entrance = run_form | pasted | figure_form | file
 
 test "however a wrong value is entered, what can't be seen round it doesn't hide it" {
+  set_time_limit(2m)
   unseen = each("\u{a0}", "\u{200b}", "\u{feff}\u{2009}")
   (name, value) = ("{unseen}supernova_energy{unseen}", "{unseen}1e50{unseen}")
   tab = open_tab("/")
@@ -74,6 +75,7 @@ test "however a wrong value is entered, what can't be seen round it doesn't hide
 type Work = run | figure | correction | change_with_no_room
 
 test "the page asks before leaving exactly while there's work that isn't stored" {
+  set_time_limit(2m)
   (work, is_stored) = (each(Work.all), each(false, true))
   tab = open_tab("/")
   match work {

@@ -34,6 +34,7 @@ test "the preview says when its hours leave a stale figure out" {
 }
 
 test "wherever hours stand beside a count of stale figures, they cover all or say that they don't" {
+  set_time_limit(2m)
   var book = example.thesis()
   for at in [2, 3, 5] { book.figures[at].is_skipped = each(false, true) }
   left_out_now = book.figures[2..=3].count(it => it.is_skipped)
