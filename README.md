@@ -72,7 +72,7 @@ The claims are in site/src/rules, and the longer proofs are in its proofs/ folde
 
 - **A well-formed notebook is accepted, and no other** (problems.stet). `is_well_formed` spells that out: names are unique, hours lie within their runs, nothing depends on itself or on what's missing, and no corrections contradict each other.
 - **It gets its answers** (proofs/answers.stet). Checking a notebook always ends without a panic. If it passes, so does working out its verdicts, mixtures and plan, a correction's preview, and what rests on a value.
-- **Wrong values** (settings.stet). A value is wrong exactly when a correction names its setting and that value, in some spelling. So the rest of a sweep survives. Two different whole numbers such as `250`, or two different fractions such as `0.025`, never match, and a word matches only itself. The value to use in its place is one that a correction gave, and isn't marked as wrong. It's the right value of the correction that names it, unless that was corrected too.
+- **Wrong values** (settings.stet). A value is wrong exactly when a correction names its setting and that value, in some spelling. So the rest of a sweep survives. Two different whole numbers such as `250`, or two different fractions such as `0.025`, never match, and a word matches only itself. The value to use in its place is one that a correction gave, and isn't marked as wrong. It's the right value of the correction that names it, or if that was corrected too, the right value of that correction, and so on to the end of the chain.
 - **Staleness** (staleness.stet, study.stet). Each figure gets one verdict, from the notebook's own runs and corrections. A figure, or a moment in a run, is stale exactly when it or something that it builds on read a wrong value. A verdict says that plotting again is enough exactly when no source is stale. A preview is such a study, with its value added to the wrong ones.
 - **Restarts** (plan.stet, briefing.stet). A state that the plan restarts from is sound, and is a recorded state or a run's end, and every later state of the run being redone is stale. The headline is given just those states. A run that resumed from a stale state waits for an earlier step to make that again.
 - **Hours** (plan.stet, study.stet, stakes.stet). No run has two steps, and the total is the sum of the steps. The steps cover every stale moment behind the ticked figures, and none goes on past the last of those. Only one total fits that description. A figure's hours alone, and the hours that rest on a value, are totals of such plans too.
@@ -90,7 +90,6 @@ The claims are in site/src/rules, and the longer proofs are in its proofs/ folde
 
 - Matching any other spellings, such as `1e-4` with `0.0001`, and keeping apart other numbers, such as `1.5` and `-1.5`. The claims above rely on that.
 - That marking a plan as done ends without a panic, and leaves no figure stale.
-- Which value a chain of corrections ends at.
 - That links follow a renamed run or state, and never pass to another state. That a form is accepted when no other tab is in the way.
 - Dropping unseen characters, and asking before work is lost. That a change outlasts a killed browser was tried by hand.
 - The other numbers and lists: the headline's counts, the work that's kept or shared, the time side by side, the figures that each step is for, the runs left stale, and who read each value.

@@ -1,6 +1,7 @@
 import test_tabs { css, open_tab, role }
 import ../pages { correct, open_with, summary }
 import ../rules/example
+import ../rules/samples { plotted, reading, run }
 
 with test_tabs
 
@@ -83,6 +84,19 @@ test "when a right value proves wrong too, the plan uses the latest" {
   correct(tab, "softening", "0.5", "0.3")
   expect tab.texts(css(".corrections code")) == ["softening 0.1 → 0.5", "softening 0.5 → 0.3"]
   expect tab.texts(css(".change code")) == ["softening = 0.3", "softening = 0.3", "softening = 0.3"]
+}
+
+test "a chain of corrections ends at its own right value, and not at the setting's last" {
+  tab = open_with(plotted([
+    run("P", 10, reads: [reading("dt", "0.1")]),
+    run("Q", 20, reads: [reading("dt", "0.5")]),
+    run("R", 30, reads: [reading("dt", "2")]),
+  ]))
+  correct(tab, "dt", "0.1", "0.5")
+  correct(tab, "dt", "0.5", "0.3")
+  correct(tab, "dt", "2", "7")
+  expect tab.texts(css(".jobs strong")) == ["P", "Q", "R"]
+  expect tab.texts(css(".change code")) == ["dt = 0.3", "dt = 0.3", "dt = 7"]
 }
 
 test "a withdrawn correction's value leaves the plan" {

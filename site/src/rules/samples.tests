@@ -21,6 +21,12 @@ pub fn whole(name: Str) -> Source { Source { run: name } }
 
 pub fn saved(name: Str, hour: Int) -> Source { Source { run: name, state: "h{hour}" } }
 
+// A notebook with one figure for each run.
+pub fn plotted(runs: List<Run>) -> Notebook {
+  figures = runs.map(it => Figure { name: "Plot of {it.name}", sources: [whole(it.name)] })
+  Notebook { runs, figures }
+}
+
 // The choices are few, so that ties, shared runs and shared values are common.
 pub type Few = Int where 0 <= it <= 5
 pub type Name = dt | dx

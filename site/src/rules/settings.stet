@@ -55,12 +55,26 @@ spec fn is_superseded(correction: Correction, corrections: [Correction]) -> Bool
   any other in corrections { other.applies_to(correction.outcome()) }
 }
 
+// The setting, then the right value of the correction that names it, then that of the later one
+// which names this in turn, and so on. A correction of any other value has no part in it.
+pub spec fn chain_from(setting: Setting, corrections: [Correction]) -> [Setting] {
+  claim result.first() == setting
+  decreases corrections.size
+
+  next = corrections.first() else return [setting]
+  if not next.applies_to(setting) { return chain_from(setting, corrections[1..]) }
+  [setting] + chain_from(next.outcome(), corrections[1..])
+}
+
 // Applies the corrections in turn, so a later one can put an earlier one's value right.
 pub fn Setting.corrected(self, corrections: [Correction]) -> Setting {
   claim never panics
   claim terminates
   claim result.name == @name
   claim if not @is_wrong(corrections) { result == self }
+
+  // The value to use is the one at the end of its own chain, however long that is.
+  claim result == chain_from(self, corrections).last()
 
   // The first correction that names the value decides, unless it has been superseded.
   claim every i, correction in corrections {
@@ -75,6 +89,7 @@ pub fn Setting.corrected(self, corrections: [Correction]) -> Setting {
 
   var setting = copy self
   for at, correction in corrections {
+    invariant chain_from(setting, corrections[at..]).last() == chain_from(self, corrections).last()
     invariant setting == self or any j in 0..at { corrections[j].applies_to(self) }
     invariant every i in 0..at {
       if is_first_for(self, corrections, i) and not is_superseded(corrections[i], corrections) {
