@@ -1,5 +1,8 @@
 import test_tabs { BrowserTab, css, open_tab }
-import ../pages { summary }
+import ../pages { open_with, summary }
+import ../rules/notebook { Figure }
+import ../rules/samples { plotted, reading, run, whole }
+import ../rules/settings { Correction, Setting }
 
 with test_tabs
 
@@ -22,4 +25,46 @@ test "Fortran's spelling of the wrong value is warned of, and changes no verdict
   expect warnings(tab) == [
     "SUPERNOVA_ENERGY = 1.0e50_dp, read by Core zoom, looks like the wrong supernova_energy = 1e50.",
   ]
+}
+
+// Each row has the ways in which someone might write one value. Those in an inner list match.
+const spellings: List<List<List<Text>>> = [
+  [["1e50", "1.0D+50"], ["1e50 erg"], ["1E50\tERG"], ["10d49_dp"], ["1e50_8 erg"], ["1e50 m_p"]],
+  [["-1e50"], ["-1e50_dp"]],
+  [["1e50erg"], ["1E50ERG"]],
+  [[".true."], [".TRUE."], ["true"], ["True"], ["T"], ["t"]],
+  [[".false."], ["FALSE"], ["F"]],
+  [["T_dp"]],
+  [["hm12"], ["HM12"]],
+  [["hm12_old"], ["HM12_old"]],
+  [["hm12 old"]],
+  [["é"]],
+  [["É"]],
+]
+
+test "whoever read the wrong value, in any spelling, is stale or warned of, and nobody else is" {
+  set_time_limit(2m)
+  row = each(spellings)
+  matching = each(row)
+  var book = plotted([run("other", 1, reads: [reading("flux_2", matching[0])])])
+  book.corrections = [Correction { setting: "flux", wrong: matching[0], right: "7" }]
+  var expected = List<Text>()
+  for value in spellings.flat_map(it => it.flat_map(same => same)) {
+    for name in ["flux", "Flux"] {
+      (in_run, in_figure) = ("run {book.runs.size}", "figure {book.runs.size}")
+      book.runs.push(run(in_run, 1, reads: [reading(name, value)]))
+      is_wrong = name == "flux" and matching.has(value)
+      if not row.any(it => it.has(value)) { continue }
+      own: List<Setting> = [Setting { name, value }]
+      book.figures.push(Figure { name: in_figure, sources: [whole("other")], settings: own })
+      if is_wrong { continue }
+      expected.push(
+        "{name} = {value.replace("\t", " ")}, read by {in_run}, {in_figure}, looks like the wrong flux = {matching[0].replace("\t", " ")}."
+      )
+    }
+  }
+
+  tab = open_with(book)
+  expect warnings(tab) == expected
+  expect tab.count(css(".figure-card.stale")) == matching.size
 }
