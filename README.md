@@ -9,16 +9,6 @@ It's written in Stet, whose pages are experimental. This one has been tried only
     stet test           # runs the tests
     stet release        # writes the site to site/dist
 
-## Questions for the owner
-
-The brief doesn't settle these, and each can mislead someone as the page stands.
-
-1. **Should a later plan reuse a redo?** A new run isn't linked to the one that it replaced. Mark the example's plan as done, and then record a figure from Tracer test: the plan asks for 70 hours, though 30 of them were just redone. Linking them would give 40, and would let a plan be marked as done with a figure unticked.
-2. **Should she be able to say which values are the same?** `1.10` matches `1.1`, so correcting one version condemns the other. `True` doesn't match `true`, nor `1.0_dp` `1.0`, nor the name `DT` `dt`, so a run with the other spelling stays sound. The page could warn of near matches.
-3. **Can a value be wrong in one run and right in another?** A correction condemns every run that read the value, including later ones. It could name the runs that it's for.
-4. **Does "on purpose" cover values that are added later?** It's kept by the setting's name, so a third value that slips into the figure isn't flagged. It could list the values that were meant.
-5. **Is the end of a run always on disk?** If a run resumed from another's end, the plan may restart from there, though no such state was recorded. The page could require one.
-
 ## Using it
 
 The first visit shows an example thesis. Play with that, or choose **Start your own notebook**.
@@ -51,20 +41,33 @@ The Notebook menu saves and opens a JSON file, which is your only backup. A job 
 1. A result becomes stale only if it or an ancestor used the changed setting.
 2. A restart is never proposed from a stale saved state.
 3. A run needed by several figures adds its hours exactly once.
+4. A warning never changes a verdict, a restart or an hour. Only a correction that you apply does.
 
 The brief leaves these questions open, and the page answers them as follows.
 
 - **What if a state was saved in the very hour that the wrong value was first read?** It's stale, since it may have come second.
 - **Is every reader of a corrected setting stale?** No, only those that read the wrong value, so the rest of a parameter sweep survives.
-- **When are two values the same?** Numbers match however they're spelled, so `1e-4` is `0.0001`, and version `1.10` should be written `v1.10`. Other values, and all names, must match exactly, but characters that can't be seen are dropped from a setting as it's saved.
+- **When are two values the same?** Numbers match however they're spelled, so `1e-4` is `0.0001`. Other values, and all names, must match exactly, but characters that can't be seen are dropped from a setting as it's saved.
 - **What if a right value turns out to be wrong too?** Correct that as well. The plan applies both corrections in turn, and withdrawing one leaves the other as it was.
 - **Which settings are incompatible?** Two values of one setting in one figure's ancestry. The page knows no physics, so it can't tell that two different settings clash.
 - **How much of a run is redone?** From its latest sound state to the last point that a ticked figure needs, at the speed that it ran before. A stale run that none of them needs is listed, but adds no hours.
-- **What can a run resume from?** One saved state of another run, or that run's end, which is then taken to be on disk. A run has one value for each setting, so record a change of value as a resumed run.
+- **What can a run resume from?** One saved state of another run, or that run's end. A run has one value for each setting, so record a change of value as a resumed run.
 
 A change is refused if it would leave a record depending on something that's missing, or on itself. So is a form whose record another tab has changed since it was opened.
 
 Earlier versions stored the notebook under another key. That copy is read until the next change, and is never erased, so it goes on using some of the browser's 5 MB.
+
+## Limits
+
+- **A later plan doesn't reuse a redo.** A new run isn't linked to the one that it replaced. Mark the example's plan as done, and then record a figure from Tracer test: the plan asks for 70 hours, though 30 of them were just redone.
+- **A correction holds for every run** that read the value, including later ones. A value can't be wrong in one run and right in another.
+- **A run's end is taken to be on disk.** If a run resumed from another's end, the plan may restart from there, though no such state was recorded.
+- **`1.10` matches `1.1`,** so correcting one version condemns the other. Write `v1.10`.
+- **A pasted `a = 1 b 2` is one value,** since nothing marks b as a name.
+- **A near match is only warned of,** and any other spelling gets no warning. A run's or a figure's setting is a near match of a correction if it isn't wrong, its value isn't that correction's right value, and it would be wrong under that correction once these are ignored on both sides:
+  - the case of the letters A to Z, in names and values;
+  - whatever follows a leading number from a space, a tab or `_` on, as in `1e50 erg` and `1e50_dp`;
+  - the difference between `.true.`, `true` and `T`, and between `.false.`, `false` and `F`.
 
 ## What's proved
 
@@ -73,6 +76,7 @@ The claims are in site/src/rules, and the longer proofs are in its proofs/ folde
 - **A well-formed notebook is accepted, and no other** (problems.stet). `is_well_formed` spells that out: names are unique, hours lie within their runs, nothing depends on itself or on what's missing, and no corrections contradict each other.
 - **It gets its answers** (proofs/answers.stet). Checking a notebook always ends without a panic. If it passes, so does working out its verdicts, mixtures and plan, a correction's preview, and what rests on a value.
 - **Wrong values** (settings.stet). A value is wrong exactly when a correction names its setting and that value, in some spelling. So the rest of a sweep survives. Two different whole numbers such as `250`, or two different fractions such as `0.025`, never match, and a word matches only itself. The value to use in its place is one that a correction gave, and isn't marked as wrong. It's the right value of the correction that names it, or if that was corrected too, the right value of that correction, and so on to the end of the chain.
+- **Near matches** (near_matches.stet, ancestry.stet). Each setting of a run or a figure that `is_near` a correction is listed once, as it's spelled, with all who read it. Nothing else is listed, and never a value that's wrong already. Which spellings are near is only tested. The claims below fix the verdicts, restarts and hours without regard to them.
 - **Staleness** (staleness.stet, study.stet). Each figure gets one verdict, from the notebook's own runs and corrections. A figure, or a moment in a run, is stale exactly when it or something that it builds on read a wrong value. A verdict says that plotting again is enough exactly when no source is stale. A preview is such a study, with its value added to the wrong ones.
 - **Restarts** (plan.stet, briefing.stet). A state that the plan restarts from is sound, and is a recorded state or a run's end, and every later state of the run being redone is stale. The headline is given just those states. A run that resumed from a stale state waits for an earlier step to make that again.
 - **Hours** (plan.stet, study.stet, stakes.stet). No run has two steps, and the total is the sum of the steps. The steps cover every stale moment behind the ticked figures, and none goes on past the last of those. Only one total fits that description. A figure's hours alone, and the hours that rest on a value, are totals of such plans too.
@@ -89,6 +93,7 @@ The claims are in site/src/rules, and the longer proofs are in its proofs/ folde
 ## What's only tested
 
 - Matching any other spellings, such as `1e-4` with `0.0001`, and keeping apart other numbers, such as `1.5` and `-1.5`. The claims above rely on that.
+- Which spellings are near a wrong value.
 - That marking a plan as done ends without a panic, and leaves no figure stale.
 - That links follow a renamed run or state, and never pass to another state. That a form is accepted when no other tab is in the way.
 - Dropping unseen characters, and asking before work is lost. That a change outlasts a killed browser was tried by hand.

@@ -29,7 +29,8 @@ live store = storage.slot(
 pub live book = @store.value
 pub live findings = Study(@book)
 pub live family = @findings.audit.lineage
-pub live values = ancestry.all_values(@book)
+pub live uses = ancestry.all_uses(@book)
+pub live values = ancestry.all_values(@uses)
 
 pub live uncorrected =
   @values.map(it => it.setting).filter(it => not it.is_wrong(@book.corrections))

@@ -101,18 +101,29 @@ pub fn by_value(used: [Use]) -> List<Usage> {
   groups.values()
 }
 
-// Every value that the notebook records, in order of its setting's name.
-pub fn all_values(notebook: Notebook) -> List<Usage> {
-  var used = List<Use>()
-  for run in notebook.runs {
-    for reading in run.readings {
-      used.push(Use { setting: reading.setting(), reader: run.name })
-    }
+pub fn all_uses(notebook: Notebook) -> List<Use> {
+  claim every use: Use {
+    result.has(use)
+      == (notebook.figures.any(it => it.name == use.reader and it.settings.has(use.setting))
+        or notebook.runs.any(
+          run => run.name == use.reader and run.readings.any(it => it.setting() == use.setting)
+        ))
   }
 
-  for figure in notebook.figures {
-    for setting in figure.settings { used.push(Use { setting, reader: figure.name }) }
-  }
+  by_runs = notebook.runs.flat_map(run => run.readings.map(reading => Use {
+    setting: reading.setting(),
+    reader: run.name,
+  }))
 
+  by_figures = notebook.figures.flat_map(figure => figure.settings.map(setting => Use {
+    setting,
+    reader: figure.name,
+  }))
+
+  by_runs + by_figures
+}
+
+// In order of their settings' names.
+pub fn all_values(used: [Use]) -> List<Usage> {
   by_value(used).sorted_by(usage => usage.setting.name)
 }

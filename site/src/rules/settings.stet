@@ -120,6 +120,8 @@ pub fn is_same_value(a: Str, b: Str) -> Bool { a == b or value_key(a) == value_k
 // digits, since floats would confuse two long random seeds.
 pub fn value_key(value: Str) -> Text { number_key(value.trim()) else value.trim() }
 
+pub fn is_number(value: Str) -> Bool { number_key(value) is not none }
+
 fn number_key(value: Str) -> Text? {
   claim never panics
   claim terminates

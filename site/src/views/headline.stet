@@ -4,7 +4,9 @@ import ../desk
 import ../rules/briefing
 import ../rules/edits
 import ../rules/hours
+import ../rules/near_matches
 import ../rules/settings { Correction }
+import ./warnings { NearMatches }
 
 pub view Headline() {
   live stale = desk.findings.stale_count()
@@ -35,6 +37,7 @@ pub view Headline() {
       }
     </div>
     if not desk.findings.plan.steps.is_empty() { <Costs/> }
+    <NearMatches found={near_matches.find(desk.uses, desk.book.corrections)}/>
   </section>
 }
 

@@ -68,3 +68,20 @@ test "whoever read the wrong value, in any spelling, is stale or warned of, and 
   expect warnings(tab) == expected
   expect tab.count(css(".figure-card.stale")) == matching.size
 }
+
+test "a unit doesn't hide the wrong value, but the right value and another name aren't warned of" {
+  (line, count) = each(
+    ("supernova_energy = 1e50 erg", 1),
+    ("supernova_energy = 1e51 erg", 0),
+    ("supernova_energy_2 = 1e50", 0),
+  )
+  tab = paste_into_core_zoom(line)
+  expect warnings(tab).size == count
+  expect summary(tab) == ["3 of 6 figures are stale", "216 h"]
+}
+
+test "a setting that's near two corrections is warned of once" {
+  var book = plotted([run("A", 1, reads: [reading("Dt", "1")])])
+  book.corrections = ["dt", "DT"].map(setting => Correction { setting, wrong: "1", right: "2" })
+  expect warnings(open_with(book)) == ["Dt = 1, read by A, looks like the wrong dt = 1."]
+}
