@@ -15,7 +15,7 @@ The first visit shows an example thesis. Play with that, or choose **Start your 
 
 1. **Record each run:** its hours, the state that it resumed from, the states that it saved, and the settings that it read, which you can paste from a parameter file. A pasted line that's in doubt is handed back, and a value in quotes is read whole. Whatever follows a space and `#`, `!`, `%`, `;`, `//` or `/*` is a comment. If a setting only came into play partway through, give that hour, and the states saved before it will survive a correction.
 2. **Record each figure,** with the runs or saved states that it was made from.
-3. **Correct a setting.** The map turns red from where the wrong value was first read, and the plan lists what to redo. Untick a figure to see what you'd save by dropping it.
+3. **Correct a setting.** The map turns red from where the wrong value was first read, and the plan lists what to redo. Untick a figure to see what you'd save by dropping it. If a setting may be the wrong value in another spelling, the preview and then the headline warn of it, and the headline offers to correct it too.
 4. **Choose a figure** to walk back through its ancestry, and to see any setting that has more than one value there. If that's the point of the figure, mark it as on purpose.
 5. **Mark the plan as done** once you've run it all. The new runs are recorded, and the figures move to them.
 
@@ -48,7 +48,7 @@ The brief leaves these questions open, and the page answers them as follows.
 - **What if a state was saved in the very hour that the wrong value was first read?** It's stale, since it may have come second.
 - **Is every reader of a corrected setting stale?** No, only those that read the wrong value, so the rest of a parameter sweep survives.
 - **When are two values the same?** Numbers match however they're spelled, so `1e-4` is `0.0001`. Other values, and all names, must match exactly, but characters that can't be seen are dropped from a setting as it's saved.
-- **What if a right value turns out to be wrong too?** Correct that as well. The plan applies both corrections in turn, and withdrawing one leaves the other as it was.
+- **What if a right value turns out to be wrong too?** Correct that as well. The plan applies both corrections in turn, and withdrawing one leaves the other as it was. The offer to correct a near match fills in the latest right value, which is the one that the plan uses.
 - **Which settings are incompatible?** Two values of one setting in one figure's ancestry. The page knows no physics, so it can't tell that two different settings clash.
 - **How much of a run is redone?** From its latest sound state to the last point that a ticked figure needs, at the speed that it ran before. A stale run that none of them needs is listed, but adds no hours.
 - **What can a run resume from?** One saved state of another run, or that run's end. A run has one value for each setting, so record a change of value as a resumed run.

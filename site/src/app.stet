@@ -60,7 +60,7 @@ view OpenForm() {
   form = editor.current else return
 
   match form {
-    :correction(wrong) => <CorrectionForm initial={wrong}/>
+    :correction(wrong, right) => <CorrectionForm initial={wrong} suggested={right}/>
     :run(run) => <RunForm original={run}/>
     :figure(figure) => <FigureForm original={figure}/>
   }

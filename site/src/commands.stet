@@ -12,7 +12,7 @@ pub live available: List<Command<Action>> = general() + records()
 
 fn general() -> List<Command<Action>> {
   all: List<Command<Action>> = [
-    Command { id: :open(:correction(none)), label: "Correct a setting", keys: "c" },
+    Command { id: :open(:correction(none, "")), label: "Correct a setting", keys: "c" },
     Command { id: :open(:run(none)), label: "Record a run", keys: "r" },
     Command { id: :open(:figure(none)), label: "Record a figure", keys: "f" },
     Command { id: :show_plan, label: "Back to the plan", keys: "escape" },
@@ -25,7 +25,7 @@ fn general() -> List<Command<Action>> {
 
 pub fn can_run(wanted: Action) -> Bool {
   match wanted {
-    :open(:correction(_)) => not desk.uncorrected.is_empty()
+    :open(:correction(_, _)) => not desk.uncorrected.is_empty()
     :open(:figure(_)) => not desk.book.runs.is_empty()
     :show_plan => selection.reach is not none
     :step_back => desk.can_undo

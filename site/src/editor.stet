@@ -2,7 +2,7 @@
 import ./rules/notebook { Figure, Run }
 import ./rules/settings { Setting }
 
-pub type Form = correction(Setting?) | run(Run?) | figure(Figure?)
+pub type Form = correction(wrong: Setting?, right: Text) | run(Run?) | figure(Figure?)
 
 pub var current: Form? = none
 

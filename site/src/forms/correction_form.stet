@@ -3,23 +3,30 @@ import ../desk
 import ../editor
 import ../rules/edits
 import ../rules/hours
-import ../rules/settings { Correction, Setting }
+import ../rules/near_matches
+import ../rules/settings { Correction, Setting, is_same_value }
 import ../rules/study { Study }
+import ../rules/visible { as_seen }
 import ../selection
+import ../views/warnings { NearMatches }
 import ./frame { FormDialog }
 
 fn values_of(name: Str) -> List<Text> {
   desk.uncorrected.filter(it => it.name == name).map(it => it.value)
 }
 
-pub view CorrectionForm(initial: Setting?) {
+pub view CorrectionForm(initial: Setting?, suggested: Str) {
   var name: Text = initial?.name else desk.uncorrected.first()?.name else ""
   var wrong: Text = initial?.value else desk.uncorrected.first()?.value else ""
-  var right = ""
+  var right: Text = suggested
   var problem: Text? = none
+  live entered = Correction { setting: @name, wrong: @wrong, right: as_seen(@right) }
+
+  // The chosen value keeps its spelling, which needn't be the first that the notebook has.
+  live choices = values_of(@name).map(it => if is_same_value(it, @wrong) { @wrong } else { it })
 
   fn apply() {
-    correction = Correction { setting: @name, wrong: @wrong, right: @right.trim() }
+    correction = copy @entered
     desk.try_change(book => edits.correct(edit book, correction)) catch refusal {
       @problem = refusal.message()
       return
@@ -33,7 +40,7 @@ pub view CorrectionForm(initial: Setting?) {
     title="Correct a setting"
     submit="Apply correction"
     problem={@problem}
-    has_changes={not @right.is_blank()}
+    has_changes={not @right.is_blank() and @right != suggested}
     on.submit={apply()}
   >
     <label>
@@ -48,12 +55,13 @@ pub view CorrectionForm(initial: Setting?) {
       <label>
         "Wrong value"
         <select value={edit @wrong}>
-          for option in values_of(@name) { <option value={option}>{option}</option> }
+          for option in @choices { <option value={option}>{option}</option> }
         </select>
       </label>
       <label>"Right value" <input autofocus={initial is not none} value={edit @right}/></label>
     </div>
     <Preview wrong={Setting { name: @name, value: @wrong }}/>
+    <NearMatches found={near_matches.find(desk.uses, desk.book.corrections + [@entered])}/>
   </FormDialog>
 }
 

@@ -37,7 +37,7 @@ pub view Headline() {
       }
     </div>
     if not desk.findings.plan.steps.is_empty() { <Costs/> }
-    <NearMatches found={near_matches.find(desk.uses, desk.book.corrections)}/>
+    <NearMatches found={near_matches.find(desk.uses, desk.book.corrections)} has_offers={true}/>
   </section>
 }
 

@@ -134,7 +134,7 @@ view CorrectButton(setting: Setting) {
     <button
       class="small"
       aria-label="Mark wrong: {setting.label()}"
-      on.click={editor.open(:correction(setting))}
+      on.click={editor.open(:correction(setting, ""))}
     >
       "Mark wrong…"
     </button>

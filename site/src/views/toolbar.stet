@@ -24,7 +24,7 @@ pub view Toolbar() {
       <Button does={:open(:figure(none))} aria-label="Record a figure">
         <Icon name={icons.plus}/>"Figure"
       </Button>
-      <Button does={:open(:correction(none))} class="primary">"Correct a setting"</Button>
+      <Button does={:open(:correction(none, ""))} class="primary">"Correct a setting"</Button>
     </div>
   </div>
 }

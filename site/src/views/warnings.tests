@@ -1,4 +1,4 @@
-import test_tabs { BrowserTab, css, open_tab }
+import test_tabs { BrowserTab, css, open_tab, role }
 import ../pages { open_with, summary }
 import ../rules/notebook { Figure }
 import ../rules/samples { plotted, reading, run, whole }
@@ -23,8 +23,59 @@ test "Fortran's spelling of the wrong value is warned of, and changes no verdict
   tab = paste_into_core_zoom("SUPERNOVA_ENERGY = 1.0e50_dp")
   expect summary(tab) == ["3 of 6 figures are stale", "216 h"]
   expect warnings(tab) == [
-    "SUPERNOVA_ENERGY = 1.0e50_dp, read by Core zoom, looks like the wrong supernova_energy = 1e50.",
+    "SUPERNOVA_ENERGY = 1.0e50_dp, read by Core zoom, looks like the wrong supernova_energy = 1e50",
   ]
+}
+
+test "taking the offer corrects a near match too, and Undo brings the warning back" {
+  tab = paste_into_core_zoom("SUPERNOVA_ENERGY = 1.0e50_dp")
+  tab.click("Correct it too: SUPERNOVA_ENERGY = 1.0e50_dp")
+  expect tab.value(role(:field, "Setting")) == "SUPERNOVA_ENERGY"
+  expect tab.value("Wrong value") == "1.0e50_dp" and tab.value("Right value") == "1e51"
+  tab.click("Apply correction")
+  expect summary(tab) == ["4 of 6 figures are stale", "294 h"] and warnings(tab).is_empty()
+  expect tab.is_visible("Restart from z12 of Dark matter collapse and run to the end.")
+  tab.click("Undo")
+  expect summary(tab) == ["3 of 6 figures are stale", "216 h"] and warnings(tab).size == 1
+}
+
+test "an offer keeps the spelling that it warned of, and skips a right value that proved wrong" {
+  var book = plotted([
+    run("A", 1, reads: [reading("DT", "0.1")]),
+    run("B", 2, reads: [reading("DT", "1d-1")]),
+  ])
+  book.corrections = [
+    Correction { setting: "dt", wrong: "0.1", right: "0.5" },
+    Correction { setting: "dt", wrong: "0.5", right: "0.3" },
+  ]
+  tab = open_with(book)
+
+  // Nothing has been typed, so Escape needn't ask.
+  tab.click("Correct it too: DT = 0.1")
+  tab.press("escape")
+  tab.click("Correct it too: DT = 1d-1")
+  expect tab.value("Wrong value") == "1d-1" and tab.value("Right value") == "0.3"
+  tab.click("Apply correction")
+  expect summary(tab) == ["2 of 2 figures are stale", "3 h"] and warnings(tab).is_empty()
+}
+
+test "the preview warns of what the page then does, which is never the right value" {
+  tab = open_with(plotted([
+    run("A", 10, reads: [reading("cooling", ".true."), reading("table", "hm12")]),
+    run("B", 20, reads: [reading("COOLING", "T")]),
+    run("C", 30, reads: [reading("cooling", "F"), reading("table", "HM12")]),
+  ]))
+  expected: List<Text> = ["COOLING = T, read by B, looks like the wrong cooling = .true."]
+  for (name, wrong, right) in [("cooling", ".true.", ".false."), ("table", "hm12", "HM12")] {
+    tab.click(role(:button, "Correct a setting"))
+    tab.type(role(:field, "Setting"), name)
+    tab.type("Wrong value", wrong)
+    tab.type("Right value", right)
+    expect tab.texts(css("form .near-matches p")) == expected
+    expect tab.count(css("form .near-matches button")) == 0
+    tab.click("Apply correction")
+    expect warnings(tab) == expected and summary(tab) == ["1 of 3 figures is stale", "10 h"]
+  }
 }
 
 // Each row has the ways in which someone might write one value. Those in an inner list match.
@@ -59,7 +110,7 @@ test "whoever read the wrong value, in any spelling, is stale or warned of, and 
       book.figures.push(Figure { name: in_figure, sources: [whole("other")], settings: own })
       if is_wrong { continue }
       expected.push(
-        "{name} = {value.replace("\t", " ")}, read by {in_run}, {in_figure}, looks like the wrong flux = {matching[0].replace("\t", " ")}."
+        "{name} = {value.replace("\t", " ")}, read by {in_run}, {in_figure}, looks like the wrong flux = {matching[0].replace("\t", " ")}"
       )
     }
   }
@@ -83,5 +134,5 @@ test "a unit doesn't hide the wrong value, but the right value and another name 
 test "a setting that's near two corrections is warned of once" {
   var book = plotted([run("A", 1, reads: [reading("Dt", "1")])])
   book.corrections = ["dt", "DT"].map(setting => Correction { setting, wrong: "1", right: "2" })
-  expect warnings(open_with(book)) == ["Dt = 1, read by A, looks like the wrong dt = 1."]
+  expect warnings(open_with(book)) == ["Dt = 1, read by A, looks like the wrong dt = 1"]
 }
