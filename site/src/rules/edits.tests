@@ -1,7 +1,8 @@
 import ./drafts { Row, RunDraft }
 import ./example
 import ./lineage { Lineage }
-import ./samples { Few, Sketch, sketched }
+import ./rerun
+import ./samples { Few, Sketch, reading, run, sketched, whole }
 import ./settings { Setting }
 import ./study { Study }
 
@@ -74,4 +75,56 @@ test "a right value that turns out wrong is replaced, in that setting alone" {
     "wind_energy = 0 → 1e51",
     "supernova_energy = 10e50 → 2e51",
   ]
+}
+
+type Step = read(source: Few, value: Few) | tick(Bool) | mend(Few, Few) | unmend(Few) | redo
+
+fn number(value: Str) -> Int {
+  value.cut('.').0.to_int() else panic("each value is a whole number")
+}
+
+// Adds the right value of each correction that names one of the values, until that adds nothing.
+fn with_right_values(values: Set<Int>, corrections: [Correction]) -> Set<Int> {
+  var more = copy values
+  for it in corrections {
+    if values.has(number(it.wrong)) { more.add(number(it.right)) }
+  }
+
+  if more.size == values.size { more } else { with_right_values(more, corrections) }
+}
+
+test "a mixture is on purpose exactly while each value is one that was ticked, or its correction" (
+  steps: List<Step>,
+) {
+  var book = Notebook {
+    runs: [0, 1, 2].map(at => run("run {at}", 1, reads: [reading("dt", "{at % 2}")])),
+    figures: [Figure { name: "f", sources: [0, 1, 2].map(at => whole("run {at}")) }],
+  }
+
+  var ticked = Set<Int>()
+  for step in [Step.tick(true)] + steps {
+    sources =
+      book.figures[0].sources.filter_map(it => book.runs.find_where(run => run.name == it.run))
+    match step {
+      :read(source, value) => book.runs[sources[source % 3]].readings[0].value = "{value}.0"
+      :tick(is_on) => for mixture in Study(book).verdicts[0].mixtures {
+        set_intended(edit book, "f", mixture.name, is_on)
+        ticked.clear()
+        if is_on {
+          ticked.extend(sources.map(at => number(book.runs[at].readings[0].value)))
+        }
+      }
+      :mend(wrong, right) => {
+        correction = Correction { setting: "dt", wrong: "{wrong}", right: "{right}.00" }
+        _ = apply(edit book, it => correct(edit it, correction)) catch _ { continue }
+      }
+      :unmend(at) => if at < book.corrections.size { book.corrections.remove(at) }
+      :redo => rerun.record(edit book)
+    }
+
+    read = book.runs.filter(it => book.figures[0].sources.has(whole(it.name)))
+    values = Set.of(read.map(it => number(it.readings[0].value)))
+    is_meant = with_right_values(ticked, book.corrections).has_all(values)
+    expect Study(book).verdicts[0].is_mixed() == (values.size > 1 and not is_meant)
+  }
 }
