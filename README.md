@@ -16,7 +16,7 @@ The first visit shows an example thesis. Play with that, or choose **Start your 
 1. **Record each run:** its hours, the state that it resumed from, the states that it saved, and the settings that it read, which you can paste from a parameter file. A pasted line that's in doubt is handed back, and a value in quotes is read whole. Whatever follows a space and `#`, `!`, `%`, `;`, `//` or `/*` is a comment. If a setting only came into play partway through, give that hour, and the states saved before it will survive a correction.
 2. **Record each figure,** with the runs or saved states that it was made from.
 3. **Correct a setting.** The map turns red from where the wrong value was first read, and the plan lists what to redo. Untick a figure to see what you'd save by dropping it. If a setting may be the wrong value in another spelling, the preview and then the headline warn of it, and the headline offers to correct it too.
-4. **Choose a figure** to walk back through its ancestry, and to see any setting that has more than one value there. If that's the point of the figure, mark it as on purpose.
+4. **Choose a figure** to walk back through its ancestry, and to see any setting that has more than one value there. If that's the point of the figure, mark it as on purpose. A value that comes in later is flagged as new, until you tick it again.
 5. **Mark the plan as done** once you've run it all. The new runs are recorded, and the figures move to them.
 
 The Settings tab ranks every value by the hours that rest on it. Ctrl+K finds a run or a figure, and lists the other keys. The last 100 changes can be undone, until the page is reloaded or another tab changes the notebook. The browser asks before you leave a half-filled form, or a change that it had no room to store. The example is replaced without asking unless you've edited its runs or figures.
@@ -36,12 +36,16 @@ The Notebook menu saves and opens a JSON file, which is your only backup. A job 
 }
 ```
 
+A figure's `"meant": [{ "name": "albedo", "value": "0.85" }, …]` lists the values that it mixes on purpose. `"varies": ["albedo"]`, which earlier versions wrote, means the values that the figure has when the notebook is opened, unless `meant` lists some for that setting.
+
 ## The rules
 
 1. A result becomes stale only if it or an ancestor used the changed setting.
 2. A restart is never proposed from a stale saved state.
 3. A run needed by several figures adds its hours exactly once.
 4. A warning never changes a verdict, a restart or an hour. Only a correction that you apply does.
+5. A mixture is shown as on purpose only if every value in it is one that you meant, or its correction.
+6. A notebook that an earlier version could open still opens, with the same verdicts, mixtures and hours.
 
 The brief leaves these questions open, and the page answers them as follows.
 
@@ -50,6 +54,7 @@ The brief leaves these questions open, and the page answers them as follows.
 - **When are two values the same?** Numbers match however they're spelled, so `1e-4` is `0.0001`. Other values, and all names, must match exactly, but characters that can't be seen are dropped from a setting as it's saved.
 - **What if a right value turns out to be wrong too?** Correct that as well. The plan applies both corrections in turn, and withdrawing one leaves the other as it was. The offer to correct a near match fills in the latest right value, which is the one that the plan uses.
 - **Which settings are incompatible?** Two values of one setting in one figure's ancestry. The page knows no physics, so it can't tell that two different settings clash.
+- **What does "on purpose" cover?** The values that the figure showed when you last ticked it, in any spelling that matches, and each right value that the corrections give for those, all along a chain. Withdraw a correction, and its right value is no longer covered.
 - **How much of a run is redone?** From its latest sound state to the last point that a ticked figure needs, at the speed that it ran before. A stale run that none of them needs is listed, but adds no hours.
 - **What can a run resume from?** One saved state of another run, or that run's end. A run has one value for each setting, so record a change of value as a resumed run.
 
@@ -74,16 +79,16 @@ Earlier versions stored the notebook under another key. That copy is read until 
 The claims are in site/src/rules, and the longer proofs are in its proofs/ folder. They hold for every notebook, as long as memory and time don't run out. The first two items say that there's an answer, and the rest say that an answer is right.
 
 - **A well-formed notebook is accepted, and no other** (problems.stet). `is_well_formed` spells that out: names are unique, hours lie within their runs, nothing depends on itself or on what's missing, and no corrections contradict each other.
-- **It gets its answers** (proofs/answers.stet). Checking a notebook always ends without a panic. If it passes, so does working out its verdicts, mixtures and plan, a correction's preview, and what rests on a value.
+- **It gets its answers** (proofs/answers.stet). Checking a notebook always ends without a panic. If it passes, so does opening it, and working out its verdicts, mixtures and plan, a correction's preview, and what rests on a value.
 - **Wrong values** (settings.stet). A value is wrong exactly when a correction names its setting and that value, in some spelling. So the rest of a sweep survives. Two different whole numbers such as `250`, or two different fractions such as `0.025`, never match, and a word matches only itself. The value to use in its place is one that a correction gave, and isn't marked as wrong. It's the right value of the correction that names it, or if that was corrected too, the right value of that correction, and so on to the end of the chain.
 - **Near matches** (near_matches.stet, ancestry.stet). Each setting of a run or a figure that `is_near` a correction is listed once, as it's spelled, with all who read it. Nothing else is listed, and never a value that's wrong already. Which spellings are near is only tested. The claims below fix the verdicts, restarts and hours without regard to them.
 - **Staleness** (staleness.stet, study.stet). Each figure gets one verdict, from the notebook's own runs and corrections. A figure, or a moment in a run, is stale exactly when it or something that it builds on read a wrong value. A verdict says that plotting again is enough exactly when no source is stale. A preview is such a study, with its value added to the wrong ones.
 - **Restarts** (plan.stet, briefing.stet). A state that the plan restarts from is sound, and is a recorded state or a run's end, and every later state of the run being redone is stale. The headline is given just those states. A run that resumed from a stale state waits for an earlier step to make that again.
 - **Hours** (plan.stet, study.stet, stakes.stet). No run has two steps, and the total is the sum of the steps. The steps cover every stale moment behind the ticked figures, and none goes on past the last of those. Only one total fits that description. A figure's hours alone, and the hours that rest on a value, are totals of such plans too.
 - **Ancestry** (lineage.stet). No run is lost in linking, or is its own ancestor. The walk back reaches all that a result builds on, and nothing else.
-- **Mixtures** (ancestry.stet). A setting is reported exactly when it has two values among a figure's own settings and the readings that it builds on.
+- **Mixtures** (ancestry.stet). A setting is reported exactly when it has two values among a figure's own settings and the readings that it builds on. It's on purpose exactly when each of those matches a ticked value, or one on that value's chain of corrections.
 - **Marking a plan as done** (rerun.stet), whenever that returns. The old runs, the corrections and the sound figures stay as they were, and nothing changes while a stale figure is unticked. Otherwise each step adds one run, under a new name. It resumes as planned, takes the step's hours (at least 0.01), reads the corrected values, and saves just the stale states that it passes. A stale figure gets its own settings corrected, keeps its sound sources, and takes the same moment from each new run as it took from the old.
-- **Edits** (edits.stet, and app.stet and desk.stet in site/src). A change that goes through `edits.apply` leaves a well-formed notebook, or else changes nothing. Ticking a figure, or adding or withdrawing a correction, changes nothing else, apart from `apply` dropping unseen characters. Saving a run puts it in the notebook, and overwrites no run but the one that its form showed, apart from links to it. The same goes for saving a figure. No handler saves except by `desk.try_change`, Undo or Redo, and a plan is recorded only after a yes in a dialog.
+- **Edits** (edits.stet, and app.stet and desk.stet in site/src). A change that goes through `edits.apply` leaves a well-formed notebook, or else changes nothing. Ticking a figure, or adding or withdrawing a correction, changes nothing else, apart from `apply` dropping unseen characters. Marking a mixture as on purpose adds no values but those that it showed. Opening a notebook replaces every `varies` by values in `meant`, and changes nothing else. Saving a run puts it in the notebook, and overwrites no run but the one that its form showed, apart from links to it. The same goes for saving a figure. No handler saves except by `desk.try_change`, Undo or Redo, and a plan is recorded only after a yes in a dialog.
 
 ## What's checked as it runs
 
@@ -94,6 +99,7 @@ The claims are in site/src/rules, and the longer proofs are in its proofs/ folde
 
 - Matching any other spellings, such as `1e-4` with `0.0001`, and keeping apart other numbers, such as `1.5` and `-1.5`. The claims above rely on that.
 - Which spellings are near a wrong value.
+- Which values a `varies` turns into, and which values a figure's panel calls new.
 - That marking a plan as done ends without a panic, and leaves no figure stale.
 - That links follow a renamed run or state, and never pass to another state. That a form is accepted when no other tab is in the way.
 - Dropping unseen characters, and asking before work is lost. That a change outlasts a killed browser was tried by hand.

@@ -53,8 +53,9 @@ task guard_unsaved {
 fn read_saved(text: Str) -> Notebook? {
   claim if result is some(saved) { problems.is_well_formed(saved) }
 
-  saved = try json.try_decode<Notebook>(text)
+  var saved = try json.try_decode<Notebook>(text)
   problems.validate(saved) catch _ { return none }
+  edits.spell_out_ticks(edit saved)
   saved
 }
 

@@ -1,7 +1,7 @@
 // The settings that went into a figure, and where they disagree.
 import ./lineage { Lineage, Point, builds_on }
 import ./notebook { Figure, Notebook }
-import ./settings { Setting, is_same_value, value_key }
+import ./settings { Correction, Setting, chain_from, is_same_value, value_key }
 
 // `reader` is the name of the run or the figure that read the setting.
 pub data Use { setting: Setting, reader: Text }
@@ -9,7 +9,8 @@ pub data Use { setting: Setting, reader: Text }
 // All the readers of one value.
 pub data Usage { setting: Setting, readers: List<Text> }
 
-pub data Mixture { key name: Text, values: List<Usage>, is_intended: Bool }
+// `new_values` are those that the figure's tick doesn't cover. There are none if it has no tick.
+pub data Mixture { key name: Text, values: List<Usage>, is_intended: Bool, new_values: List<Text> }
 
 // Leaves out whatever a run read only after the state that was taken from it.
 fn uses_behind(lineage: Lineage, points: [Point]) -> List<Use> {
@@ -68,7 +69,31 @@ fn is_mixed(used: [Use], name: Str) -> Bool {
   )
 }
 
-pub fn mixtures(lineage: Lineage, figure: Figure) -> List<Mixture> {
+// A tick covers the values that were ticked, in any spelling that matches, and their corrections.
+spec fn is_meant(setting: Setting, figure: Figure, corrections: [Correction]) -> Bool {
+  any ticked in figure.meant {
+    any covered in chain_from(ticked, corrections) {
+      covered.name == setting.name and is_same_value(covered.value, setting.value)
+    }
+  }
+}
+
+fn meant_keys(figure: Figure, corrections: [Correction]) -> Set<(Text, Text)> {
+  claim every setting: Setting {
+    if key_of(setting) returns value { result.has(value) == is_meant(setting, figure, corrections) }
+  }
+
+  Set.of(figure.meant.flat_map(it => it.with_right_values(corrections)).map(key_of))
+}
+
+fn key_of(setting: Setting) -> (Text, Text) {
+  claim never panics
+  claim terminates
+
+  (setting.name, value_key(setting.value))
+}
+
+pub fn mixtures(lineage: Lineage, figure: Figure, corrections: [Correction]) -> List<Mixture> {
   proved require lineage.has_all(figure.sources)
   claim never panics
   claim terminates
@@ -76,14 +101,28 @@ pub fn mixtures(lineage: Lineage, figure: Figure) -> List<Mixture> {
     result.any(mixture => mixture.name == name) == has_two_values(uses_in(lineage, figure), name)
   }
 
-  claim every mixture in result { mixture.is_intended == figure.varies.has(mixture.name) }
+  // One value that she didn't mean is enough to flag a mixture.
+  claim every mixture in result {
+    mixture.is_intended == every use in uses_in(lineage, figure) {
+      if use.setting.name == mixture.name { is_meant(use.setting, figure, corrections) }
+    }
+  }
 
   used = uses_in(lineage, figure)
+  meant = meant_keys(figure, corrections)
   var found = List<Mixture>()
   for name in Set.of(used.map(use => use.setting.name)) {
     if not is_mixed(used, name) { continue }
-    values = by_value(used.filter(use => use.setting.name == name))
-    found.push(Mixture { name, values, is_intended: figure.varies.has(name) })
+    own = used.filter(use => use.setting.name == name)
+    values = by_value(own)
+    is_ticked = figure.meant.any(it => it.name == name)
+    added = values.filter(it => is_ticked and not meant.has(key_of(it.setting)))
+    found.push(Mixture {
+      name,
+      values,
+      is_intended: own.all(use => meant.has(key_of(use.setting))),
+      new_values: added.map(it => it.setting.value),
+    })
   }
 
   found
@@ -93,8 +132,7 @@ pub fn mixtures(lineage: Lineage, figure: Figure) -> List<Mixture> {
 pub fn by_value(used: [Use]) -> List<Usage> {
   var groups = Map<(Text, Text), Usage>()
   for use in used {
-    group = (use.setting.name, value_key(use.setting.value))
-    groups.get_or_insert(group, Usage { setting: use.setting, readers: [] }).readers
+    groups.get_or_insert(key_of(use.setting), Usage { setting: use.setting, readers: [] }).readers
       .push(use.reader)
   }
 

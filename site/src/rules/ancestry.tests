@@ -7,7 +7,8 @@ fn mixed(sources: List<Source>, own: List<Setting> = []) -> List<Text> {
     run("early", 5, from: saved("trunk", 10), reads: [reading("dx", "5e-1"), reading("dt", "2")]),
     run("late", 7, from: saved("trunk", 20), reads: [reading("dt", "2.0")]),
   ])
-  values = mixtures(family, Figure { name: "f", sources, settings: own }).flat_map(it => it.values)
+  values =
+    mixtures(family, Figure { name: "f", sources, settings: own }, []).flat_map(it => it.values)
   values.map(it => "{it.setting.name}={it.setting.value} in {it.readers.join(", ")}")
 }
 

@@ -1,7 +1,9 @@
 // Changes to a notebook. Each is made through `apply`, which checks the result before keeping it.
+import ./ancestry { Mixture }
+import ./lineage { Lineage }
 import ./notebook { Figure, Notebook, Run, Source }
 import ./problems { Problem, is_well_formed }
-import ./settings { Correction }
+import ./settings { Correction, Setting }
 import ./visible { as_seen }
 
 // Gives back the earlier notebook, for Undo. If the change has a Problem, it fails with that.
@@ -10,12 +12,14 @@ pub fn apply(
   make_change: pure fn(edit Notebook) fails Problem,
 ) -> Notebook {
   claim if succeeds { is_well_formed(notebook) and result == old notebook }
+  claim if succeeds { notebook.figures.all(figure => figure.varies.is_empty()) }
   claim if fails { notebook == old notebook }
 
   var changed = copy notebook
   make_change(edit changed)
   keep_settings_as_seen(edit changed)
   problems.validate(changed)
+  spell_out_ticks(edit changed)
   replace(edit notebook, changed)
 }
 
@@ -27,12 +31,39 @@ fn keep_settings_as_seen(edit notebook: Notebook) {
 
   for edit figure in notebook.figures {
     for edit it in figure.settings { (it.name, it.value) = (as_seen(it.name), as_seen(it.value)) }
+    for edit it in figure.meant { (it.name, it.value) = (as_seen(it.name), as_seen(it.value)) }
     for edit name in figure.varies { name = as_seen(name) }
   }
 
   for edit it in notebook.corrections {
     (it.setting, it.wrong, it.right) = (as_seen(it.setting), as_seen(it.wrong), as_seen(it.right))
   }
+}
+
+// A tick that names only its setting means the values that the figure has as the notebook is
+// opened. Those take the name's place, so that it can't come to cover others.
+pub fn spell_out_ticks(edit notebook: Notebook) {
+  proved require is_well_formed(notebook)
+  claim is_well_formed(notebook)
+  claim notebook == Notebook { ..old notebook, figures: notebook.figures }
+  claim notebook.figures.size == (old notebook).figures.size
+  claim every i, was in (old notebook).figures {
+    notebook.figures[i] == Figure { ..was, meant: notebook.figures[i].meant, varies: [] }
+  }
+
+  if notebook.figures.all(figure => figure.varies.is_empty()) { return }
+  family = Lineage(notebook.runs) catch _ { panic("a well-formed notebook has a lineage") }
+  notebook.figures = notebook.figures.map(figure => Figure {
+    ..figure,
+    meant: figure.meant + named_values(family, figure),
+    varies: [],
+  })
+}
+
+fn named_values(family: Lineage, figure: Figure) -> List<Setting> {
+  names = figure.varies.filter(name => not figure.meant.any(it => it.name == name))
+  named = ancestry.uses_in(family, figure).filter(use => names.has(use.setting.name))
+  ancestry.by_value(named).map(usage => usage.setting)
 }
 
 pub fn correct(edit notebook: Notebook, correction: Correction) {
@@ -102,12 +133,18 @@ pub fn save_figure(edit notebook: Notebook, original: Figure?, figure: Figure) {
   claim every i, was in (old notebook).figures {
     notebook.figures[i] == was
       or (original is some(seen)
-        and was == Figure { ..seen, varies: was.varies, is_skipped: was.is_skipped })
+        and was
+          == Figure { ..seen, meant: was.meant, varies: was.varies, is_skipped: was.is_skipped })
   }
 
   claim if succeeds {
     any saved in notebook.figures {
-      saved == Figure { ..figure, varies: saved.varies, is_skipped: saved.is_skipped }
+      saved == Figure {
+        ..figure,
+        meant: saved.meant,
+        varies: saved.varies,
+        is_skipped: saved.is_skipped,
+      }
     }
   }
 
@@ -135,10 +172,28 @@ pub fn set_skipped(edit notebook: Notebook, name: Str, is_skipped: Bool) {
   }
 }
 
-pub fn set_intended(edit notebook: Notebook, name: Str, setting: Str, is_intended: Bool) {
+// The tick is for the values that she saw in `mixture`, whatever another tab has added since.
+pub fn set_intended(edit notebook: Notebook, name: Str, mixture: Mixture, is_intended: Bool) {
+  claim notebook == Notebook { ..old notebook, figures: notebook.figures }
+  claim notebook.figures.size == (old notebook).figures.size
+  claim every i, was in (old notebook).figures {
+    notebook.figures[i] == Figure { ..was, meant: notebook.figures[i].meant }
+      and (was.name == name or notebook.figures[i] == was)
+  }
+
+  // Nothing comes to be meant but the values that she ticked, which replace that setting's others.
+  claim every i, was in (old notebook).figures {
+    every value in notebook.figures[i].meant {
+      (was.meant.has(value) and (was.name != name or value.name != mixture.name))
+        or (is_intended and mixture.values.any(usage => usage.setting == value))
+    }
+  }
+
   for edit figure in notebook.figures {
     if figure.name != name { continue }
-    figure.varies.retain(other => other != setting)
-    if is_intended { figure.varies.push(setting) }
+    figure.meant.retain(other => other.name != mixture.name)
+    if is_intended {
+      figure.meant.append(mixture.values.map(usage => usage.setting))
+    }
   }
 }

@@ -1,9 +1,8 @@
 import ./drafts { Row, RunDraft }
 import ./example
-import ./lineage { Lineage }
+import ./replay
 import ./rerun
-import ./samples { Few, Sketch, reading, run, sketched, whole }
-import ./settings { Setting }
+import ./samples { Few, Name, Sketch, meaning, reading, run, sketched, whole }
 import ./study { Study }
 
 fn answers(book: Notebook) -> List<(Bool, Int)> {
@@ -108,7 +107,7 @@ test "a mixture is on purpose exactly while each value is one that was ticked, o
     match step {
       :read(source, value) => book.runs[sources[source % 3]].readings[0].value = "{value}.0"
       :tick(is_on) => for mixture in Study(book).verdicts[0].mixtures {
-        set_intended(edit book, "f", mixture.name, is_on)
+        set_intended(edit book, "f", mixture, is_on)
         ticked.clear()
         if is_on {
           ticked.extend(sources.map(at => number(book.runs[at].readings[0].value)))
@@ -126,5 +125,28 @@ test "a mixture is on purpose exactly while each value is one that was ticked, o
     values = Set.of(read.map(it => number(it.readings[0].value)))
     is_meant = with_right_values(ticked, book.corrections).has_all(values)
     expect Study(book).verdicts[0].is_mixed() == (values.size > 1 and not is_meant)
+  }
+}
+
+test "a notebook whose ticks name only their settings opens with the answers that it had" (
+  sketch: Sketch,
+  ticks: List<List<Name>>,
+) {
+  var book = sketched(sketch)
+  for at in 0..min(ticks.size, book.figures.size) {
+    book.figures[at].varies = ticks[at].map(it => Text(it.name))
+  }
+
+  var opened = copy book
+  spell_out_ticks(edit opened)
+  expect answers(opened) == answers(book)
+  for at, verdict in Study(opened).verdicts {
+    was = book.figures[at]
+    read = replay.figures(book, [was]).read.keys()
+    expect Set.of(verdict.figure.meant.map(it => (it.name, meaning(it.value))))
+      == Set.of(read.filter(it => was.varies.has(it.0)))
+    for mixture in verdict.mixtures {
+      expect mixture.is_intended == was.varies.has(mixture.name) and mixture.new_values.is_empty()
+    }
   }
 }

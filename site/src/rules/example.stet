@@ -17,7 +17,7 @@ pub fn is_thesis(notebook: Notebook) -> Bool {
   notebook.runs == runs() and notebook.figures.map(without_ticks) == figures().map(without_ticks)
 }
 
-fn without_ticks(figure: Figure) -> Figure { Figure { ..figure, varies: [], is_skipped: false } }
+fn without_ticks(figure: Figure) -> Figure { Figure { ..figure, meant: [], is_skipped: false } }
 
 fn runs() -> List<Run> {
   [
@@ -89,12 +89,12 @@ fn figures() -> List<Figure> {
     Figure {
       name: "Fig. 4 UV heating",
       sources: [Source { run: "Fiducial" }, Source { run: "Strong UV" }],
-      varies: ["uv_background"],
+      meant: values_of("uv_background", ["HM12", "FG20"]),
     },
     Figure {
       name: "Fig. 5 Feedback on/off",
       sources: [Source { run: "Fiducial", state: "z1" }, Source { run: "No feedback" }],
-      varies: ["supernova_energy"],
+      meant: values_of("supernova_energy", ["1e50", "0"]),
     },
     Figure { name: "Fig. 6 Core density", sources: [Source { run: "Core zoom" }] },
   ]
@@ -103,3 +103,7 @@ fn figures() -> List<Figure> {
 fn reading(name: Str, value: Str, hour: Hour = 0) -> Reading { Reading { name, value, hour } }
 
 fn state(name: Str, hour: Hour) -> SavedState { SavedState { name, hour } }
+
+fn values_of(name: Str, values: [Str]) -> List<Setting> {
+  values.map(value => Setting { name, value })
+}

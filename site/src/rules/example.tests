@@ -6,7 +6,7 @@ test "it's still the example only while every run and figure is recorded as it w
   is_skipped: Bool,
 ) {
   var book = Notebook { ..thesis(), corrections: [] }
-  (book.figures[at].is_skipped, book.figures[at].varies) = (is_skipped, [])
+  (book.figures[at].is_skipped, book.figures[at].meant) = (is_skipped, [])
   expect is_thesis(book)
 
   (tried, run, figure) = (copy book, copy book.runs[other], copy book.figures[other])

@@ -107,6 +107,22 @@ pub fn Setting.corrected(self, corrections: [Correction]) -> Setting {
   setting
 }
 
+// The setting, and each right value that it's given on the way to the one to use.
+pub fn Setting.with_right_values(self, corrections: [Correction]) -> List<Setting> {
+  claim never panics
+  claim terminates
+  claim result == chain_from(self, corrections)
+
+  var earlier = List<Setting>(), latest = copy self
+  for at, correction in corrections {
+    invariant earlier + chain_from(latest, corrections[at..]) == chain_from(self, corrections)
+
+    if correction.applies_to(latest) { earlier.push(replace(edit latest, correction.outcome())) }
+  }
+
+  earlier + [latest]
+}
+
 // A correction for asking "what if?". What's stale doesn't depend on the right value.
 pub fn Setting.suspicion(self) -> Correction {
   claim result.setting == @name and result.wrong == @value

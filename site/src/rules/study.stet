@@ -41,7 +41,8 @@ pub fn Study.new(notebook: Notebook) -> Study {
   }
 
   claim every verdict in result.verdicts {
-    verdict.mixtures == ancestry.mixtures(result.audit.lineage, verdict.figure)
+    verdict.mixtures
+      == ancestry.mixtures(result.audit.lineage, verdict.figure, notebook.corrections)
   }
 
   // The plan is for all of the ticked figures, and for no others.
@@ -81,14 +82,14 @@ fn judge(audit: Audit, figure: Figure) -> Verdict {
   proved require audit.lineage.has_all(figure.sources)
   claim never panics
   claim is_verdict_on(result, audit, figure)
-  claim result.mixtures == ancestry.mixtures(audit.lineage, figure)
+  claim result.mixtures == ancestry.mixtures(audit.lineage, figure, audit.corrections)
 
   Verdict {
     figure,
     is_stale: audit.is_figure_stale(figure),
     has_sound_sources: not audit.is_figure_stale(Figure { ..figure, settings: [] }),
     hours: Plan.for_figures(audit, [figure]).total,
-    mixtures: ancestry.mixtures(audit.lineage, figure),
+    mixtures: ancestry.mixtures(audit.lineage, figure, audit.corrections),
   }
 }
 

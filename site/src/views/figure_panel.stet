@@ -61,17 +61,20 @@ view MixtureNote(figure: Str, mixture: Mixture) {
     for usage in mixture.values key usage.setting.value {
       <p><code>{usage.setting.value}</code>" in {usage.readers.join(", ")}"</p>
     }
+    if not mixture.new_values.is_empty() {
+      <p>"New since you marked it as on purpose: {mixture.new_values.join(", ")}"</p>
+    }
     <label>
       <input
         type="checkbox"
         checked={mixture.is_intended}
-        on.change={set_intended(figure, mixture.name, checked)}
+        on.change={set_intended(figure, mixture, checked)}
       />
       "{mixture.name} differs on purpose"
     </label>
   </section>
 }
 
-fn set_intended(figure: Str, setting: Str, is_intended: Bool) {
-  desk.change(book => edits.set_intended(edit book, figure, setting, is_intended))
+fn set_intended(figure: Str, mixture: Mixture, is_intended: Bool) {
+  desk.change(book => edits.set_intended(edit book, figure, mixture, is_intended))
 }

@@ -1,11 +1,24 @@
 // The page checks a notebook in one place, and uses it in others. These functions make the same
 // calls in a row, to prove that a well-formed notebook gets its answers. Nothing calls them.
+import ../edits
 import ../lineage { Lineage }
 import ../notebook { Notebook }
 import ../problems { is_well_formed }
 import ../settings { Setting }
 import ../stakes { Stakes }
 import ../study { Study }
+
+pub fn check_and_open(take notebook: Notebook) -> Notebook {
+  claim succeeds == is_well_formed(notebook)
+  claim never panics
+  claim terminates
+
+  problems.validate(notebook)
+  proof sources_can_be_found(notebook)
+  var opened = notebook
+  edits.spell_out_ticks(edit opened)
+  opened
+}
 
 pub fn check_and_study(notebook: Notebook) -> Study {
   claim succeeds == is_well_formed(notebook)

@@ -19,7 +19,10 @@ spec fn is_carried_out(now: Notebook, was: Notebook, findings: Study) -> Bool {
 }
 
 spec fn keeps_choices(now: Figure, was: Figure) -> Bool {
-  now.name == was.name and now.varies == was.varies and now.is_skipped == was.is_skipped
+  now.name == was.name
+    and now.meant == was.meant
+    and now.varies == was.varies
+    and now.is_skipped == was.is_skipped
 }
 
 // The new run takes its step's hours. On the way it reads what the old one did, put right, and
