@@ -158,3 +158,14 @@ test "a reload asks before it throws a half-filled form away" {
   tab.reload()
   expect tab.browser_messages() == ["Leave site?"]
 }
+
+test "a setting after a semicolon doesn't vanish" {
+  line = "seed = 1 ; supernova_energy = 1e50"
+  tab = open_tab("/")
+  tab.click("Record a run")
+  tab.click("Paste a parameter file")
+  tab.type("Parameter file", line)
+  tab.click("Add these settings")
+  expect tab.value("Parameter file") == line and tab.value("Name of setting 1") == ""
+  expect tab.has_text(css("form .alert"), "“{line}” isn't one name and one value")
+}
