@@ -85,6 +85,28 @@ test "two settings on a line are handed back" (first: Line, second: Line) {
   expect parse(text) == Parsed { unread: [text] }
 }
 
+test "a line is handed back whole if a semicolon may join two settings" (
+  first: Line,
+  second: Line,
+) {
+  if second.separator is :colon | :tab { return }
+  text = "{first.written()}{each(" ; ", " ;", "\t;\t", ",; ", ";; ")}{second.written()}{each("", " # a note", " ; c = 3")}"
+  expect parse(text) == Parsed { unread: [text] }
+}
+
+test "any other comment stays a comment" (line: Line) {
+  comment =
+    each("; was seed = 2", "; random seed", "; seed", ";", "; = 2", "# seed = 2", "! a ; b = 2")
+  expect parse("{line.written()} {comment}") == Parsed { found: [line.meant()] }
+}
+
+test "a setting that's commented out is skipped" (line: Line) {
+  expect parse("{each("", "  ", "[run] ", "&run ")}; {line.written()}") == Parsed {}
+}
+
+expect parse(`note = "a ; b = 2"`)
+  == Parsed { found: [Setting { name: "note", value: "a ; b = 2" }] }
+
 test "a setting after a heading isn't dropped" (line: Line) {
   text = "{each("[run]", "&run")} {line.written()}"
   expect parse(text) == Parsed { unread: [text] }
