@@ -16,9 +16,12 @@ pub fn parse(text: Str) -> Parsed {
   var parsed = Parsed {}
   for whole_line in text.lines() {
     seen = as_seen(whole_line)
-    line = without_comment(seen).trim()
+    comment_start = without_comment(seen).size
+    line = seen[..comment_start].trim()
     if is_framing(line) { continue }
-    if parse_line(line) is some(setting) {
+    if may_be_setting(seen[comment_start..]) {
+      parsed.unread.push(seen)
+    } else if parse_line(line) is some(setting) {
       parsed.found.push(setting)
     } else {
       parsed.unread.push(line)
@@ -51,6 +54,13 @@ fn without_comment(line: Str) -> Str {
   }
 
   line
+}
+
+// A semicolon begins a comment in some files, and separates two settings in others.
+fn may_be_setting(comment: Str) -> Bool {
+  rest = comment.strip_prefix(";") else return false
+  (name, value) = rest.cut('=')
+  value is not none and name.words().list().size == 1
 }
 
 fn parse_line(line: Str) -> Setting? {

@@ -90,7 +90,11 @@ test "a line is handed back whole if a semicolon may join two settings" (
   second: Line,
 ) {
   if second.separator is :colon | :tab { return }
-  text = "{first.written()}{each(" ; ", " ;", "\t;\t", ",; ", ";; ")}{second.written()}{each("", " # a note", " ; c = 3")}"
+  joint = each(" ; ", " ;", "\t;\t", ",; ", ";; ")
+
+  // In `a = 1,;; b = 2`, the comment's semicolon is followed by another, and not by a word.
+  if joint == ";; " and first.ending is :comma | :semicolon { return }
+  text = "{first.written()}{joint}{second.written()}{each("", " # a note", " ; c = 3")}"
   expect parse(text) == Parsed { unread: [text] }
 }
 
