@@ -95,3 +95,23 @@ test "the example isn't replaced without asking once one of its figures has been
   open_text(tab, handwritten)
   expect tab.is_visible("Replace this notebook?")
 }
+
+const save_unreadable = "Save the unreadable notebook"
+
+test "an unreadable notebook can be saved from the notice, and later from the menu" {
+  damaged = `{"runs":[{"name":"A","hours":10,"resumed_from":{"run":"gone"}}]}`
+  tab = open_tab("/")
+  tab.click(role(:button, "Notebook"))
+  expect tab.is_visible("Save to a file") and not tab.is_visible(save_unreadable)
+  tab.store(:unsent, "notebook", damaged)
+  tab.reload()
+  tab.click("Save its text to a file")
+  tab.click("Record a run")
+  tab.type("Run name", "B")
+  tab.type("Hours it took", "1")
+  tab.click("Save run")
+  tab.reload()
+  tab.click(role(:button, "Notebook"))
+  tab.click(save_unreadable)
+  expect tab.downloads().map(file => file.text()) == [damaged, damaged]
+}
