@@ -1,4 +1,4 @@
-import test_tabs { css, open_tab, role }
+import test_tabs { BrowserTab, TabStorageArea, css, open_tab, role }
 import ../pages { correct, open_text, summary }
 
 with test_tabs
@@ -114,4 +114,58 @@ test "an unreadable notebook can be saved from the notice, and later from the me
   tab.click(role(:button, "Notebook"))
   tab.click(save_unreadable)
   expect tab.downloads().map(file => file.text()) == [damaged, damaged]
+}
+
+// Takes each offer of an unreadable notebook in the menu, and gives the files' bytes.
+fn offered(tab: BrowserTab) -> Set<List<u8>> {
+  before = tab.downloads().size
+  tab.click(role(:button, "Notebook"))
+  for label in tab.texts(css(".notebook-menu button"))
+      .filter(it => it.starts_with(save_unreadable)) {
+    tab.click(label)
+    tab.click(role(:button, "Notebook"))
+  }
+
+  tab.press("escape")
+  files = tab.downloads()[before..].map(file => file.body)
+  expect Set.of(files).size == files.size
+  Set.of(files)
+}
+
+test "every unreadable text that the browser keeps can be saved unchanged, at any time" {
+  set_time_limit(2m)
+
+  // Earlier versions kept their notebook, and any that they couldn't read, in `:local`.
+  (area, key) = each(
+    (TabStorageArea.unsent, "notebook"),
+    (TabStorageArea.local, "notebook"),
+    (TabStorageArea.local, "notebook.unread"),
+  )
+  is_full = each(false, true)
+  tab = open_tab("/")
+  var kept = Set<List<u8>>()
+  for number, text in ["\u{feff} \{\"runs\": [\r\n\tΩ\u{0}\n", "", `{"runs": 3}`] {
+    tab.set_storage_full(false)
+    if number == 0 { tab.store(area, key, text) } else { tab.store(:unsent, "notebook", text) }
+    kept.add(text.bytes)
+    if number > 0 or key == "notebook" {
+      tab.click("Save its text to a file")
+      expect tab.downloads().last()?.body == text.bytes
+    }
+
+    expect offered(tab) == kept
+    tab.set_storage_full(is_full and number == 2)
+    tab.click("Plan for Fig. 4 UV heating")
+    expect offered(tab) == kept
+  }
+
+  expect offered(open_tab("/")) == kept
+}
+
+test "a notebook that can be read isn't offered as unreadable" {
+  tab = open_tab("/")
+  tab.store(:local, "notebook", handwritten)
+  tab.store(:unsent, "notebook.replaced", handwritten)
+  correct(tab, "albedo", "0.85", "0.58")
+  expect offered(tab).is_empty()
 }
