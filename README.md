@@ -21,6 +21,8 @@ The first visit shows an example thesis. Play with that, or choose **Start your 
 
 The Settings tab ranks every value by the hours that rest on it. Ctrl+K finds a run or a figure, and lists the other keys. The last 100 changes can be undone, until the page is reloaded or another tab changes the notebook. The browser asks before you leave a half-filled form, or a change that it had no room to store. The example is replaced without asking unless you've edited its runs or figures.
 
+If the stored notebook can't be read, a notice offers its text as a file, unchanged. So does the Notebook menu, for each such text that the browser still keeps.
+
 The Notebook menu saves and opens a JSON file, which is your only backup. A job script can write one too, with each value in quotes, and at most two decimals in its hours:
 
 ```json
@@ -104,7 +106,7 @@ The claims are in site/src/rules, and the longer proofs are in its proofs/ folde
 - That links follow a renamed run or state, and never pass to another state. That a form is accepted when no other tab is in the way.
 - Dropping unseen characters, and asking before work is lost. That a change outlasts a killed browser was tried by hand.
 - The other numbers and lists: the headline's counts, the work that's kept or shared, the time side by side, the figures that each step is for, the runs left stale, and who read each value.
-- What the other edits do, which problem a refusal names, and reading files and pasted settings.
+- What the other edits do, which problem a refusal names, reading files and pasted settings, and getting an unreadable notebook out.
 - That the page passes the right values to the rules, including that `desk.try_change` goes through `edits.apply`.
 - All that the page draws and says, and that drawing it doesn't panic. Page tests read it back, and compare it with answers worked out by hand.
 

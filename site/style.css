@@ -35,7 +35,7 @@ p, h1, h2, h3 { margin: 0; }
 .toolbar { justify-content: space-between; }
 .masthead h1 svg { color: var(--sound); }
 
-.notebook-menu { --popover-width: 15rem; padding: 0.35rem; }
+.notebook-menu { --popover-width: 18rem; padding: 0.35rem; }
 .notebook-menu button { display: flex; justify-content: start; width: 100%; }
 
 .workspace { display: grid; grid-template-columns: minmax(0, 1fr) 23rem; gap: 1rem; align-items: start; }

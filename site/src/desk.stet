@@ -1,5 +1,6 @@
 // The notebook that's open, which is saved in the browser, and what has been worked out from it.
 import json
+import page { StorageArea }
 import router
 import storage
 import extra/undo
@@ -40,6 +41,17 @@ pub live is_example = example.is_thesis(@book)
 pub live is_unreadable =
   @store.is_unreadable or (@store.found is none and @older_store.is_unreadable)
 
+// Each notebook in storage that couldn't be read. If `is_unreadable`, the first is that one.
+pub var unreadable_texts = List<Text>()
+
+live other_tabs = storage.watch("notebook", on.outside_change: find_unreadable())
+
+task follow_unreadable {
+  restart on @store.is_unreadable, @older_store.is_unreadable
+
+  find_unreadable()
+}
+
 pub live can_undo = @history.can_undo()
 pub live can_redo = @history.can_redo()
 
@@ -48,6 +60,21 @@ task guard_unsaved {
   run while @store.has_failed
 
   await router.ask_before_leaving("Leave without your latest changes?")
+}
+
+fn find_unreadable() {
+  var found = List<Text?>()
+  if @store.is_unreadable { found.push(Storage.get(:unsent, "notebook")) }
+  if @older_store.is_unreadable { found.push(Storage.get(:local, "notebook")) }
+
+  // A slot that saves over such a text moves it to "notebook.unread", "notebook.unread.2" and so on.
+  for area in [StorageArea.unsent, :local] {
+    for key in Storage.keys(area) {
+      if key.starts_with("notebook.unread") { found.push(Storage.get(area, key)) }
+    }
+  }
+
+  @unreadable_texts = Set.of(found.filter_map(text => text)).keys()
 }
 
 fn read_saved(text: Str) -> Notebook? {

@@ -18,6 +18,12 @@ pub view NotebookMenu() {
     <button class="ghost" on.click={download()}>
       <Icon name={icons.download}/>"Save to a file"
     </button>
+    for i, text in desk.unreadable_texts key i {
+      <button class="ghost" on.click={download_unreadable(text)}>
+        <Icon name={icons.life_buoy}/>"Save the unreadable notebook"
+        if desk.unreadable_texts.size > 1 { " {i + 1}" }
+      </button>
+    }
     <uploads.FileButton
       class="ghost"
       accept=".json"
@@ -38,6 +44,11 @@ pub view NotebookMenu() {
 fn download() {
   menus.close_popover()
   Files.download(File([json.pretty(json.encode(desk.book))], "notebook.json"))
+}
+
+pub fn download_unreadable(text: Str) {
+  menus.close_popover()
+  Files.download(File([text], "unreadable-notebook.json"))
 }
 
 action open_file(file: File) {

@@ -1,4 +1,4 @@
-import test_tabs { BrowserTab, TabStorageArea, css, open_tab, role }
+import test_tabs { BrowserTab, TabStorageArea, css, open_tab, role, wait }
 import ../pages { correct, open_text, summary }
 
 with test_tabs
@@ -127,6 +127,7 @@ fn offered(tab: BrowserTab) -> Set<List<u8>> {
   }
 
   tab.press("escape")
+  wait(5s)  // A browser takes only so many downloads at once.
   files = tab.downloads()[before..].map(file => file.body)
   expect Set.of(files).size == files.size
   Set.of(files)

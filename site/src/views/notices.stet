@@ -7,7 +7,12 @@ import ./notebook_menu
 pub view Notice() {
   if desk.is_unreadable {
     <p class="alert danger notice" role="alert">
-      "The saved notebook couldn't be read, so another is shown in its place. Its text will be kept in this browser's storage."
+      "The saved notebook couldn't be read, so another is shown in its place. Its text will be kept in this browser's storage, and the Notebook menu will go on offering it. "
+      if desk.unreadable_texts.first() is some(text) {
+        <button class="link" on.click={notebook_menu.download_unreadable(text)}>
+          "Save its text to a file"
+        </button>
+      }
     </p>
   } else if desk.is_example {
     <p class="notice muted">
