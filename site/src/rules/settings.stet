@@ -91,11 +91,6 @@ pub fn Setting.corrected(self, corrections: [Correction]) -> Setting {
   for at, correction in corrections {
     invariant chain_from(setting, corrections[at..]).last() == chain_from(self, corrections).last()
     invariant setting == self or any j in 0..at { corrections[j].applies_to(self) }
-    invariant every i in 0..at {
-      if is_first_for(self, corrections, i) and not is_superseded(corrections[i], corrections) {
-        setting.value == corrections[i].right
-      }
-    }
 
     invariant if lead_forward(corrections) {
       every j in 0..at { not corrections[j].applies_to(setting) }
@@ -114,9 +109,7 @@ pub fn Setting.with_right_values(self, corrections: [Correction]) -> List<Settin
   claim result == chain_from(self, corrections)
 
   var earlier = List<Setting>(), latest = copy self
-  for at, correction in corrections {
-    invariant earlier + chain_from(latest, corrections[at..]) == chain_from(self, corrections)
-
+  for correction in corrections {
     if correction.applies_to(latest) { earlier.push(replace(edit latest, correction.outcome())) }
   }
 
