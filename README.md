@@ -62,7 +62,7 @@ The brief leaves these questions open, and the page answers them as follows.
 
 A change is refused if it would leave a record depending on something that's missing, or on itself. So is a form whose record another tab has changed since it was opened.
 
-Earlier versions stored the notebook under another key. That copy is read until the next change, and is never erased, so it goes on using some of the browser's 5 MB.
+Earlier versions stored the notebook under another key. That copy is read until the next change, and is never erased, so it goes on using some of the browser's 5 MB. So does a copy of a stored notebook that had `varies`, which the first change sets aside if there's room. An earlier version can't open a file from this one, and drops the "on purpose" ticks from its stored notebook.
 
 ## Limits
 
@@ -90,7 +90,7 @@ The claims are in site/src/rules, and the longer proofs are in its proofs/ folde
 - **Ancestry** (lineage.stet). No run is lost in linking, or is its own ancestor. The walk back reaches all that a result builds on, and nothing else.
 - **Mixtures** (ancestry.stet). A setting is reported exactly when it has two values among a figure's own settings and the readings that it builds on. It's on purpose exactly when each of those matches a ticked value, or one on that value's chain of corrections.
 - **Marking a plan as done** (rerun.stet), whenever that returns. The old runs, the corrections and the sound figures stay as they were, and nothing changes while a stale figure is unticked. Otherwise each step adds one run, under a new name. It resumes as planned, takes the step's hours (at least 0.01), reads the corrected values, and saves just the stale states that it passes. A stale figure gets its own settings corrected, keeps its sound sources, and takes the same moment from each new run as it took from the old.
-- **Edits** (edits.stet, and app.stet and desk.stet in site/src). A change that goes through `edits.apply` leaves a well-formed notebook, or else changes nothing. Ticking a figure, or adding or withdrawing a correction, changes nothing else, apart from `apply` dropping unseen characters. Marking a mixture as on purpose adds no values but those that it showed. Opening a notebook replaces every `varies` by values in `meant`, and changes nothing else. Saving a run puts it in the notebook, and overwrites no run but the one that its form showed, apart from links to it. The same goes for saving a figure. No handler saves except by `desk.try_change`, Undo or Redo, and a plan is recorded only after a yes in a dialog.
+- **Edits** (edits.stet, and app.stet and desk.stet in site/src). A change that goes through `edits.apply` leaves a well-formed notebook, or else changes nothing. Ticking a figure, or adding or withdrawing a correction, changes nothing else, apart from `apply` dropping unseen characters. Marking a mixture as on purpose adds no values but those that the mixture lists. Turning `varies` into `meant` changes nothing else, and no change leaves a `varies` behind. Saving a run puts it in the notebook, and overwrites no run but the one that its form showed, apart from links to it. The same goes for saving a figure. No handler saves except by `desk.try_change`, Undo or Redo, and a plan is recorded only after a yes in a dialog.
 
 ## What's checked as it runs
 
@@ -100,19 +100,19 @@ The claims are in site/src/rules, and the longer proofs are in its proofs/ folde
 ## What's only tested
 
 - Matching any other spellings, such as `1e-4` with `0.0001`, and keeping apart other numbers, such as `1.5` and `-1.5`. The claims above rely on that.
-- Which spellings are near a wrong value.
-- Which values a `varies` turns into, and which values a figure's panel calls new.
+- Which spellings are near a wrong value, and the right value that's offered for one.
+- Which values a `varies` turns into, and so that an old notebook keeps its ticks. Which values a mixture lists, and which of them it calls new.
 - That marking a plan as done ends without a panic, and leaves no figure stale.
 - That links follow a renamed run or state, and never pass to another state. That a form is accepted when no other tab is in the way.
 - Dropping unseen characters, and asking before work is lost. That a change outlasts a killed browser was tried by hand.
-- The other numbers and lists: the headline's counts, the work that's kept or shared, the time side by side, the figures that each step is for, the runs left stale, and who read each value.
+- The other numbers and lists: the headline's counts, the work that's kept or shared, the time side by side, the figures that each step is for, the runs left stale, and who read each value of a mixture or in the Settings tab.
 - What the other edits do, which problem a refusal names, reading files and pasted settings, and getting an unreadable notebook out.
 - That the page passes the right values to the rules, including that `desk.try_change` goes through `edits.apply`.
 - All that the page draws and says, and that drawing it doesn't panic. Page tests read it back, and compare it with answers worked out by hand.
 
 The verdicts, the hours and a recorded plan are also compared with a slow replay (replay.tests), which shares none of the rules' code. Its generated notebooks have unticked figures, figures with their own settings, runs of many lengths, fractions of an hour, ties, chains of corrections, and three spellings of each value.
 
-One trial by hand, with 200 runs and 60 figures, took under half a second for each action that was timed. Another, with 100 runs of 200 settings each, took under a second. The map is crowded at that size, and small on a phone, where the tables are easier to read.
+One trial by hand, with 200 runs and 60 figures, and another with 100 runs of 200 settings each, took about a second to load, and under half a second for each action that was timed. The map is crowded at that size, and small on a phone, where the tables are easier to read.
 
 ## The code
 

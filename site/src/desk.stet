@@ -67,7 +67,8 @@ fn find_unreadable() {
   if @store.is_unreadable { found.push(Storage.get(:unsent, "notebook")) }
   if @older_store.is_unreadable { found.push(Storage.get(:local, "notebook")) }
 
-  // A slot that saves over such a text moves it to "notebook.unread", "notebook.unread.2" and so on.
+  // A slot that saves over such a text moves it to "notebook.unread", "notebook.unread.2" and so
+  // on.
   for area in [StorageArea.unsent, :local] {
     for key in Storage.keys(area) {
       if key.starts_with("notebook.unread") { found.push(Storage.get(area, key)) }

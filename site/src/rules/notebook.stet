@@ -32,9 +32,9 @@ pub data Figure {
   name: Text,
   sources: List<Source>,
   settings: List<Setting> = [],  // These are read by the plotting script itself.
-  meant: List<Setting> = [],  // The figure mixes these values on purpose.
-  varies: List<Text> = [],  // A file may name just their settings. See `edits.spell_out_ticks`.
-  is_skipped: Bool = false,  // The plan leaves it out, even if it's stale.
+  meant: List<Setting> = [],     // The figure mixes these values on purpose.
+  varies: List<Text> = [],       // A file may name just the settings. See `edits.spell_out_ticks`.
+  is_skipped: Bool = false,      // The plan leaves it out, even if it's stale.
 }
 
 // One saved state of a run, or the whole run if `state` is none.
