@@ -17,7 +17,8 @@ The first visit shows an example thesis. Play with that, or choose **Start your 
 2. **Record each figure,** with the runs or saved states that it was made from.
 3. **Correct a setting.** The map turns red from where the wrong value was first read, and the plan lists what to redo. Untick a figure to see what you'd save by dropping it. If a setting may be the wrong value in another spelling, the preview and then the headline warn of it, and the headline offers to correct it too.
 4. **Choose a figure** to walk back through its ancestry, and to see any setting that has more than one value there. If that's the point of the figure, mark it as on purpose. A value that comes in later is flagged as new, until you tick it again.
-5. **Mark the plan as done** once you've run it all. The new runs are recorded, and the figures move to them.
+5. **Mark each step as done** as you run it, to its planned stop or to a state that it saved on the way. That records a redo, and the plan shrinks. A step that waits for another can't be marked yet.
+6. **Mark a figure as plotted** once it's ready to plot. Its stale sources move to their sound versions, and its own settings are corrected. Marking the whole plan as done marks each step, and then each ticked figure.
 
 The Settings tab ranks every value by the hours that rest on it. Ctrl+K finds a run or a figure, and lists the other keys. The last 100 changes can be undone, until the page is reloaded or another tab changes the notebook. The browser asks before you leave a half-filled form, or a change that it had no room to store. The example is replaced without asking unless you've edited its runs or figures.
 
@@ -48,6 +49,13 @@ A figure's `"meant": [{ "name": "albedo", "value": "0.85" }, …]` lists the val
 4. A warning never changes a verdict, a restart or an hour. Only a correction that you apply does.
 5. A mixture is shown as on purpose only if every value in it is one that you meant, or its correction.
 6. A notebook that an earlier version could open still opens, with the same verdicts, mixtures and hours.
+7. A copy stands in for a state only if it's sound and matches.
+8. No step ends at, or waits for, a state that has a sound version.
+9. Marking a step makes no figure sound or stale. Marking a figure as plotted makes it sound, and changes nothing else.
+
+Each state that a redo saves is a *copy* of the old one, and its end is a copy of the point where it stopped. A copy *matches* while the same values lie behind it as behind the old state, run for run, once today's corrections are applied to both. For this, a redo counts as the run that it redoes, and durations and state names play no part. A state and its matching copies, and theirs, are *versions* of one state.
+
+A stale state or end that has a sound version needs no work, and restarts and figures use the newest such version. Otherwise it's planned as its oldest version, so a run and its stale redo aren't both done again. A stale figure is *ready to plot* when each of its sources has a sound version. A preview uses the right value that you've typed. Without one, it and the Settings tab suppose a value that nothing read.
 
 The brief leaves these questions open, and the page answers them as follows.
 
@@ -57,16 +65,16 @@ The brief leaves these questions open, and the page answers them as follows.
 - **What if a right value turns out to be wrong too?** Correct that as well. The plan applies both corrections in turn, and withdrawing one leaves the other as it was. The offer to correct a near match fills in the latest right value, which is the one that the plan uses.
 - **Which settings are incompatible?** Two values of one setting in one figure's ancestry. The page knows no physics, so it can't tell that two different settings clash.
 - **What does "on purpose" cover?** The values that the figure showed when you last ticked it, in any spelling that matches, and each right value that the corrections give for those, all along a chain. Withdraw a correction, and its right value is no longer covered.
-- **How much of a run is redone?** From its latest sound state to the last point that a ticked figure needs, at the speed that it ran before. A stale run that none of them needs is listed, but adds no hours.
+- **How much of a run is redone?** From its latest state that has a sound version, no later than the first point that it must remake, to the last such point, at the speed that the old run had. A stale run that no ticked figure needs adds no hours, and is listed unless its end has a sound version.
 - **What can a run resume from?** One saved state of another run, or that run's end. A run has one value for each setting, so record a change of value as a resumed run.
 
-A change is refused if it would leave a record depending on something that's missing, or on itself. So is a form whose record another tab has changed since it was opened.
+A change is refused if it would leave a record depending on something that's missing, or on itself. So is a form whose record another tab has changed since it was opened. A redo's links follow a renamed run or state. They never prevent a deletion, which just ends them. A file is refused if it has a link to something that's missing, or a loop of links.
 
 Earlier versions stored the notebook under another key. That copy is read until the next change, and is never erased, so it goes on using some of the browser's 5 MB. So does a copy of a stored notebook that had `varies`, which the first change sets aside if there's room. An earlier version can't open a file from this one, and drops the "on purpose" ticks from its stored notebook.
 
 ## Limits
 
-- **A later plan doesn't reuse a redo.** A new run isn't linked to the one that it replaced. Mark the example's plan as done, and then record a figure from Tracer test: the plan asks for 70 hours, though 30 of them were just redone.
+- **A run that you record by hand has no links,** whatever its name, and nor has one that an earlier version of this page recorded. So a plan doesn't reuse it. To link it, save the notebook to a file, and add the links there.
 - **A correction holds for every run** that read the value, including later ones. A value can't be wrong in one run and right in another.
 - **A run's end is taken to be on disk.** If a run resumed from another's end, the plan may restart from there, though no such state was recorded.
 - **`1.10` matches `1.1`,** so correcting one version condemns the other. Write `v1.10`.
