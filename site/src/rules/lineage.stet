@@ -5,9 +5,20 @@ import ./notebook { Run, Source, most_records }
 // A moment in one run, which is given by its position in the lineage.
 pub data Point { run: Size, hour: Hour }
 
-// `origins` has the point that each run resumed from.
-pub type Lineage { pub readonly runs: List<Run>, pub readonly origins: List<Point?> }
-  claim @origins.size == @runs.size <= most_records
+// `origins` has the point that each run resumed from, and `redone` has the run that it redoes.
+pub type Lineage {
+  pub readonly runs: List<Run>,
+  pub readonly origins: List<Point?>,
+  pub readonly redone: List<Size?>,
+}
+  claim @origins.size == @runs.size <= most_records and @redone.size == @runs.size
+  // A redo comes after the run that its record names, so no links go round in a loop.
+  claim every run in 0..@runs.size {
+    match @redone[run] {
+      some(earlier) => earlier < run and @runs[run].redoes == @runs[earlier].name
+      none => @runs[run].redoes is none
+    }
+  }
   // A run comes after the one that it resumed from, so no run is its own ancestor.
   claim every run in 0..@runs.size {
     if @origins[run] is some(origin) { origin.run < run }
@@ -38,14 +49,21 @@ pub spec fn is_recorded(runs: [Run], source: Source) -> Bool {
   any run in runs { provides(run, source) }
 }
 
-// Walking back from the run, through at most `limit` recorded states, ends at a start from scratch.
+// Walking back from the run, through at most `limit` runs that were resumed from or redone, always
+// ends at a start from scratch.
 spec fn leads_back(runs: [Run], run: Run, limit: Int) -> Bool {
   decreases limit
 
-  source = run.resumed_from else return true
-  limit > 0 and any parent in runs {
-    provides(parent, source) and leads_back(runs, parent, limit - 1)
-  }
+  (if run.resumed_from is some(source) {
+    limit > 0 and any parent in runs {
+      provides(parent, source) and leads_back(runs, parent, limit - 1)
+    }
+  })
+    and if run.redoes is some(name) {
+      limit > 0 and any earlier in runs {
+        earlier.name == name and leads_back(runs, earlier, limit - 1)
+      }
+    }
 }
 
 // No run depends on something that's missing, or on itself.
@@ -53,10 +71,11 @@ pub spec fn all_lead_back(runs: [Run]) -> Bool {
   every run in runs { leads_back(runs, run, runs.size) }
 }
 
-// This run resumed from a state that isn't recorded, or that descends from the run itself.
+// This run resumed from or redoes something that isn't recorded, or that comes after the run
+// itself.
 pub data Orphan { run: Text }
 
-// Keeps the runs in their order, except that each one waits for its parent.
+// Keeps the runs in their order, except that each one waits for its parent and the run it redoes.
 pub fn Lineage.new(runs: [Run]) -> Lineage {
   require runs.size <= most_records
   claim if succeeds { is_permutation(result.runs, runs) }
@@ -64,7 +83,7 @@ pub fn Lineage.new(runs: [Run]) -> Lineage {
   claim never panics
   claim terminates
 
-  var lineage = Lineage { runs: [], origins: [] }
+  var lineage = Lineage { runs: [], origins: [], redone: [] }
   var waiting: List<Run> = copy runs
   while waiting.first() is some(first) {
     invariant is_permutation(lineage.runs + waiting, runs)
@@ -99,7 +118,8 @@ pub fn Lineage.new(runs: [Run]) -> Lineage {
 // None of the waiting runs could be linked next.
 spec fn are_stuck(linked: [Run], waiting: [Run]) -> Bool {
   every run in waiting {
-    run.resumed_from is some(source) and not is_recorded(linked, source)
+    (run.resumed_from is some(source) and not is_recorded(linked, source))
+      or (run.redoes is some(name) and linked.all(other => other.name != name))
   }
 }
 
@@ -119,7 +139,7 @@ proof fn linked_runs_lead_back(runs: [Run], lineage: Lineage, count: Int) {
   if count > 0 { linked_runs_lead_back(runs, lineage, count - 1) }
 }
 
-// Returns false if the run's parent hasn't been added yet.
+// Returns false if the run's parent, or the run that it redoes, hasn't been added yet.
 fn Lineage.add(edit self, run: Run) -> Bool {
   proved require @runs.size < most_records
   claim @runs == if result { old @runs + [run] } else { old @runs }
@@ -127,8 +147,11 @@ fn Lineage.add(edit self, run: Run) -> Bool {
 
   var origin: Point? = none
   if run.resumed_from is some(source) { origin = some(@locate(source) else return false) }
+  var earlier: Size? = none
+  if run.redoes is some(name) { earlier = some(@position_of(name) else return false) }
   @runs.push(run)
   @origins.push(origin)
+  @redone.push(earlier)
   true
 }
 

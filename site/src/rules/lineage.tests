@@ -6,6 +6,12 @@ test "a run may be recorded before its parent" {
   expect lineage.origins == [none, Point { run: 0, hour: 4 }]
 }
 
+test "a redo may be recorded before the run that it redoes" {
+  lineage = Lineage([Run { ..run("again", 9), redoes: "first" }, run("first", 9)])
+  expect lineage.runs.map(it => it.name) == ["first", "again"]
+  expect lineage.redone == [none, 0]
+}
+
 test "a missing state or a loop is refused" {
   expect Lineage([run("a", 9), run("b", 5, from: saved("a", 4))]) fails Orphan { run: "b" }
   expect Lineage([run("a", 9, from: saved("a", 4), saves: [4])]) fails Orphan { run: "a" }

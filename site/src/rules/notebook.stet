@@ -15,18 +15,21 @@ pub data Notebook {
 
 pub Notebook is Json
 
+// A redo has links: `redoes` names the old run, and each `copy_of` is a state or the end of that.
 pub data Run {
   name: Text,
   hours: Hour,
   resumed_from: Source? = none,
   readings: List<Reading> = [],
   states: List<SavedState> = [],
+  redoes: Text? = none,
+  end_copy_of: Source? = none,
 }
 
 // `hour` is when the run first read the setting. Nothing that it saved earlier depends on it.
 pub data Reading { name: Text, value: Text, hour: Hour = 0 }
 
-pub data SavedState { name: Text, hour: Hour }
+pub data SavedState { name: Text, hour: Hour, copy_of: Source? = none }
 
 pub data Figure {
   name: Text,
@@ -66,4 +69,15 @@ pub fn Run.outputs(self) -> List<Source> {
   var outputs: List<Source> = [Source { run: @name }]
   for state in @states { outputs.push(Source { run: @name, state: state.name }) }
   outputs
+}
+
+// What its end and its states are copies of.
+pub fn Run.originals(self) -> List<Source> {
+  claim every source: Source {
+    result.has(source) == (@end_copy_of == source or @states.any(it => it.copy_of == source))
+  }
+
+  var originals = @states.filter_map(state => state.copy_of)
+  if @end_copy_of is some(source) { originals.push(source) }
+  originals
 }

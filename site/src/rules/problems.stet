@@ -16,6 +16,8 @@ pub type Problem =
   | no_sources(figure: Text)
   | missing_source(user: Text, source: Source)
   | replaced_state(user: Text, state: Text)
+  | missing_original(redo: Text, source: Source)
+  | stray_copy(run: Text, source: Source)
   | circular(run: Text)
   | no_change(setting: Text)
   | already_wrong(setting: Text, value: Text)
@@ -39,6 +41,10 @@ pub fn Problem.message(self) -> Text {
       "“{user}” depends on “{source.label()}”, so that has to be in the notebook."
     :replaced_state(user, state) =>
       "“{user}” depends on the “{state}” that you removed, so another state can't take that name."
+    :missing_original(redo, source) =>
+      "“{redo}” is linked to “{source.label()}”, which isn't in the notebook."
+    :stray_copy(run, source) =>
+      "“{run}” has a copy of “{source.label()}”, but doesn't redo that run."
     :circular(run) => "Walking back from “{run}” would go round in a circle."
     :no_change(setting) => "That is the same value of “{setting}”."
     :already_wrong(setting, value) =>
@@ -58,6 +64,12 @@ pub spec fn is_well_formed_run(run: Run) -> Bool {
       it => is_name(it.name) and not it.value.is_blank() and it.hour <= run.hours
     )
     and run.states.all(it => is_name(it.name) and it.hour <= run.hours)
+}
+
+// A redo has copies only of what the run that it redoes has, and any other run has none.
+pub spec fn has_well_formed_links(run: Run, runs: [Run]) -> Bool {
+  (if run.redoes is some(name) { is_recorded(runs, Source { run: name }) })
+    and every source in run.originals() { run.redoes == source.run and is_recorded(runs, source) }
 }
 
 pub spec fn is_well_formed_figure(figure: Figure, runs: [Run]) -> Bool {
@@ -86,6 +98,7 @@ pub spec fn is_well_formed(notebook: Notebook) -> Bool {
   has_unique_names(notebook.runs)
     and all_lead_back(notebook.runs)
     and notebook.runs.all(it => is_name(it.name) and is_well_formed_run(it))
+    and notebook.runs.all(it => has_well_formed_links(it, notebook.runs))
     and notebook.figures.all_distinct(it => it.name)
     and notebook.figures.all(it => is_name(it.name) and is_well_formed_figure(it, notebook.runs))
     and are_consistent(notebook.corrections)
@@ -100,6 +113,7 @@ pub fn validate(notebook: Notebook) {
   check_names("run", notebook.runs.map(run => run.name))
   check_names("figure", notebook.figures.map(figure => figure.name))
   for run in notebook.runs { check_run(run, notebook.runs) }
+  for run in notebook.runs { check_links(run, notebook.runs) }
   for figure in notebook.figures { check_figure(figure, notebook.runs) }
   check_corrections(notebook.corrections)
   _ = Lineage(notebook.runs) catch orphan { fail Problem.circular(orphan.run) }
@@ -145,6 +159,19 @@ fn check_run(run: Run, runs: [Run]) {
   if run.resumed_from is some(source) { check_source(run.name, source, runs) }
 }
 
+fn check_links(run: Run, runs: [Run]) {
+  claim succeeds == has_well_formed_links(run, runs)
+
+  if run.redoes is some(name) and not is_found(Source { run: name }, runs) {
+    fail Problem.missing_original(run.name, Source { run: name })
+  }
+
+  for source in run.originals() {
+    if not is_found(source, runs) { fail Problem.missing_original(run.name, source) }
+    if run.redoes != source.run { fail Problem.stray_copy(run.name, source) }
+  }
+}
+
 fn check_figure(figure: Figure, runs: [Run]) {
   claim succeeds == is_well_formed_figure(figure, runs)
 
@@ -156,8 +183,13 @@ fn check_figure(figure: Figure, runs: [Run]) {
 fn check_source(user: Str, source: Source, runs: [Run]) {
   claim succeeds == is_recorded(runs, source)
 
-  is_found = runs.any(run => run.name == source.run and run.outputs().has(source))
-  if not is_found { fail Problem.missing_source(user, source) }
+  if not is_found(source, runs) { fail Problem.missing_source(user, source) }
+}
+
+fn is_found(source: Source, runs: [Run]) -> Bool {
+  claim result == is_recorded(runs, source)
+
+  runs.any(run => run.name == source.run and run.outputs().has(source))
 }
 
 fn check_corrections(corrections: [Correction]) {

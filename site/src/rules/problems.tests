@@ -33,6 +33,37 @@ test "nothing may dangle or loop" {
     == "Walking back from “Dark matter collapse” would go round in a circle."
 }
 
+test "a link has to lead to something, in the run that's redone" {
+  expect problem_after(it => it.runs[4].redoes = "Fiducial") == ""
+  expect problem_after(it => it.runs[4].redoes = "Lost")
+    == "“Strong UV” is linked to “Lost”, which isn't in the notebook."
+  expect problem_after(it => {
+    it.runs[4].redoes = "Fiducial"
+    it.runs[4].states[0].copy_of = Source { run: "Fiducial", state: "z0" }
+  }) == "“Strong UV” is linked to “Fiducial › z0”, which isn't in the notebook."
+
+  for redoes in [none, some(Text("Tracer test"))] {
+    expect problem_after(it => {
+      it.runs[4].redoes = redoes
+      it.runs[4].end_copy_of = whole("Fiducial")
+    }) == "“Strong UV” has a copy of “Fiducial”, but doesn't redo that run."
+  }
+}
+
+test "links can't loop, alone or through a state that was resumed from" {
+  circle = "Walking back from “Fiducial” would go round in a circle."
+  expect problem_after(it => it.runs[3].redoes = "Fiducial") == circle
+  expect problem_after(it => {
+    it.runs[3].redoes = "Strong UV"
+    it.runs[4].redoes = "Fiducial"
+  }) == circle
+
+  expect problem_after(it => {
+    it.runs[3].resumed_from = whole("Strong UV")
+    it.runs[4].redoes = "Fiducial"
+  }) == circle
+}
+
 test "corrections can't contradict each other" {
   expect problem_after(it => it.corrections[0].right = "10e49")
     == "That is the same value of “supernova_energy”."
