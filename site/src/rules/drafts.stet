@@ -12,8 +12,10 @@ pub data Row {
   name: Text = "",
   value: Text = "",
   hour: Text = "",
+  copy_of: Source? = none,
 }
 
+// The form doesn't show a redo's links, but carries them through.
 pub data RunDraft {
   name: Text = "",
   hours: Text = "",
@@ -21,6 +23,8 @@ pub data RunDraft {
   readings: List<Row> = [],
   states: List<Row> = [],
   pasted: Text = "",
+  redoes: Text? = none,
+  end_copy_of: Source? = none,
 }
 
 pub data FigureDraft { name: Text = "", sources: List<Source> = [], settings: List<Row> = [] }
@@ -40,6 +44,8 @@ pub fn RunDraft.of(run: Run) -> RunDraft {
     name: run.name,
     hours: hours.plain(run.hours),
     resumed_from: run.resumed_from,
+    redoes: run.redoes,
+    end_copy_of: run.end_copy_of,
   }
 
   for reading in run.readings {
@@ -55,6 +61,7 @@ pub fn RunDraft.of(run: Run) -> RunDraft {
       original: state.name,
       name: state.name,
       hour: hours.plain(state.hour),
+      copy_of: state.copy_of,
     })
   }
 
@@ -86,9 +93,21 @@ pub fn RunDraft.to_run(self) -> Run {
   length = hours.parse(@hours) else fail Problem.unreadable_hours(@hours)
   readings = filled(@readings)
     .map(row => Reading { name: row.name.trim(), value: row.value.trim(), hour: row.hour_or(0) })
-  states =
-    filled(@states).map(row => SavedState { name: row.name.trim(), hour: row.hour_or(length) })
-  Run { name: @name.trim(), hours: length, resumed_from: @resumed_from, readings, states }
+  states = filled(@states).map(row => SavedState {
+    name: row.name.trim(),
+    hour: row.hour_or(length),
+    copy_of: row.copy_of,
+  })
+
+  Run {
+    name: @name.trim(),
+    hours: length,
+    resumed_from: @resumed_from,
+    readings,
+    states,
+    redoes: @redoes,
+    end_copy_of: @end_copy_of,
+  }
 }
 
 fn Row.hour_or(self, default: Hour) -> Hour {

@@ -1,7 +1,7 @@
 // Changes to a notebook. Each is made through `apply`, which checks the result before keeping it.
 import ./ancestry { Mixture }
 import ./lineage { Lineage }
-import ./notebook { Figure, Notebook, Run, Source }
+import ./notebook { Figure, Notebook, Run, SavedState, Source }
 import ./problems { Problem, is_well_formed }
 import ./settings { Correction, Setting }
 import ./visible { as_seen }
@@ -81,6 +81,17 @@ pub fn withdraw(edit notebook: Notebook, correction: Correction) {
   notebook.corrections.retain(other => other != correction)
 }
 
+// The two differ at most in what they call other runs and their states.
+spec fn is_same_record(now: Run, was: Run) -> Bool {
+  now.name == was.name
+    and now.hours == was.hours
+    and now.readings == was.readings
+    and now.states.size == was.states.size
+    and every i, state in was.states {
+      now.states[i] == SavedState { ..state, copy_of: now.states[i].copy_of }
+    }
+}
+
 // Replaces `original`, which is the run as its form showed it, or adds one if there's none.
 // Whatever referred to the run or its states follows them to their new names.
 pub fn save_run(edit notebook: Notebook, original: Run?, run: Run, state_names: Map<Text, Text>) {
@@ -89,6 +100,7 @@ pub fn save_run(edit notebook: Notebook, original: Run?, run: Run, state_names: 
     every i, was in (old notebook).runs {
       was == original
         or notebook.runs[i] == Run { ..was, resumed_from: notebook.runs[i].resumed_from }
+        or (was.redoes == original?.name and is_same_record(notebook.runs[i], was))
     }
   }
 
@@ -98,6 +110,7 @@ pub fn save_run(edit notebook: Notebook, original: Run?, run: Run, state_names: 
 
   shown = original else return notebook.runs.push(run)
   position = notebook.runs.find(shown) else fail Problem.changed_elsewhere(shown.name)
+  notebook.runs = notebook.runs.map(it => relinked(it, shown.name, run.name, state_names))
   notebook.runs[position] = run
   for edit other in notebook.runs {
     if edit other.resumed_from is some(source) and source.run == shown.name {
@@ -123,8 +136,33 @@ fn follow(edit source: Source, user: Str, run_name: Str, state_names: Map<Text, 
   }
 }
 
+// If `redo` redoes the run that was called `old_name`, its links follow that run and its states to
+// their new names. A link to anything that has no new name ends.
+fn relinked(redo: Run, old_name: Str, new_name: Text?, state_names: Map<Text, Text>) -> Run {
+  claim is_same_record(result, redo) and result.resumed_from == redo.resumed_from
+  claim if redo.redoes != old_name { result == redo }
+
+  if redo.redoes != old_name { return redo }
+  Run {
+    ..redo,
+    redoes: new_name,
+    end_copy_of: renamed(redo.end_copy_of, new_name, state_names),
+    states: redo.states.map(state => SavedState {
+      ..state,
+      copy_of: renamed(state.copy_of, new_name, state_names),
+    }),
+  }
+}
+
+fn renamed(link: Source?, run_name: Text?, state_names: Map<Text, Text>) -> Source? {
+  (source, run) = (try link, try run_name)
+  state = source.state else return Source { run }
+  Source { run, state: try state_names.get(state) }
+}
+
 pub fn delete_run(edit notebook: Notebook, name: Str) {
-  notebook.runs.retain(run => run.name != name)
+  others = notebook.runs.filter(run => run.name != name)
+  notebook.runs = others.map(run => relinked(run, name, none, Map()))
 }
 
 // A figure that's replaced keeps the choices that aren't on its form.

@@ -2,7 +2,7 @@ import ./drafts { Row, RunDraft }
 import ./example
 import ./replay
 import ./rerun
-import ./samples { Few, Name, Sketch, meaning, reading, run, sketched, whole }
+import ./samples { Few, Name, Sketch, meaning, reading, redoing, run, sketched, whole }
 import ./study { Study }
 
 fn answers(book: Notebook) -> List<(Bool, Int)> {
@@ -59,6 +59,48 @@ test "no edit of a run's states moves what was made from them to another hour" (
   }
 
   expect linked_hours(book) == linked_hours(sketched(sketch))
+}
+
+// The redo was stopped at h6.
+fn redone() -> Notebook {
+  Notebook {
+    runs: [run("a", 9, saves: [3, 6]), redoing("a", run("b", 6, saves: [3, 6]), stop: "h6")],
+  }
+}
+
+// The run that the redo redoes, and then what its end and each of its states is a copy of.
+fn links_after(position: Int, change: fn(edit RunDraft)) -> List<Text> {
+  var book = redone()
+  original = copy book.runs[position]
+  var draft = RunDraft.of(original)
+  change(edit draft)
+  (changed, state_names) = (draft.to_run(), draft.state_names())
+  _ = apply(edit book, it => save_run(edit it, original, changed, state_names))
+  redo = book.runs[1]
+  copies = [redo.end_copy_of] + redo.states.map(it => it.copy_of)
+  [redo.redoes else "-"] + copies.map(it => it?.label() else "-")
+}
+
+test "links follow a renamed run or state, on either side" {
+  expect links_after(0, it => it.name = "c") == ["c", "c › h6", "c › h3", "c › h6"]
+  expect links_after(0, it => (it.states[0].name, it.states[1].name) = ("h6", "h3"))
+    == ["a", "a › h3", "a › h6", "a › h3"]
+  expect links_after(1, it => (it.name, it.hours, it.states[1].name) = ("c", "8", "last"))
+    == ["a", "a › h6", "a › h3", "a › h6"]
+}
+
+test "removing a state ends its links, and no other state takes them over" {
+  expect links_after(0, it => it.states.truncate(1)) == ["a", "-", "a › h3", "-"]
+  expect links_after(0, it => it.states = [Row { ..it.states[0], name: "h6" }])
+    == ["a", "-", "a › h6", "-"]
+  expect links_after(1, it => it.states[1] = Row { name: "h6", hour: "6" })
+    == ["a", "a › h6", "a › h3", "-"]
+}
+
+test "deleting a run ends the links to it" {
+  var book = redone()
+  _ = apply(edit book, it => delete_run(edit it, "a"))
+  expect book.runs == [run("b", 6, saves: [3, 6])]
 }
 
 test "a right value that turns out wrong is replaced, in that setting alone" {
