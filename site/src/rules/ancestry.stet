@@ -86,7 +86,7 @@ fn meant_keys(figure: Figure, corrections: [Correction]) -> Set<(Text, Text)> {
   Set.of(figure.meant.flat_map(it => it.with_right_values(corrections)).map(key_of))
 }
 
-fn key_of(setting: Setting) -> (Text, Text) {
+pub fn key_of(setting: Setting) -> (Text, Text) {
   claim never panics
   claim terminates
 

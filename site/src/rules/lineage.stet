@@ -1,9 +1,12 @@
 // The family tree of the runs, and what it means for one result to be built on another.
 import ./hours { Hour }
-import ./notebook { Run, Source, most_records }
+import ./notebook { Run, SavedState, Source, most_records }
 
 // A moment in one run, which is given by its position in the lineage.
 pub data Point { run: Size, hour: Hour }
+
+// A saved state, or a run's end. Its point alone wouldn't do, since several can share an hour.
+pub data Output { source: Source, point: Point }
 
 // `origins` has the point that each run resumed from, and `redone` has the run that it redoes.
 pub type Lineage {
@@ -36,6 +39,10 @@ pub spec fn names(runs: [Run], source: Source, point: Point) -> Bool {
   if run.name != source.run { return false }
   name = source.state else return point.hour == run.hours
   any state in run.states { state.name == name and state.hour == point.hour }
+}
+
+pub spec fn is_output(lineage: Lineage, output: Output) -> Bool {
+  names(lineage.runs, output.source, output.point)
 }
 
 pub spec fn has_unique_names(runs: [Run]) -> Bool { runs.all_distinct(run => run.name) }
@@ -158,6 +165,17 @@ fn Lineage.add(edit self, run: Run) -> Bool {
 pub fn Lineage.position_of(self, name: Str) -> Size? { @runs.find_where(run => run.name == name) }
 
 pub fn Lineage.end_of(self, run: Size) -> Point { Point { run, hour: @runs[run].hours } }
+
+pub fn Lineage.end_output(self, run: Size) -> Output {
+  Output { source: Source { run: @runs[run].name }, point: @end_of(run) }
+}
+
+pub fn Lineage.state_output(self, run: Size, state: SavedState) -> Output {
+  Output {
+    source: Source { run: @runs[run].name, state: state.name },
+    point: Point { run, hour: state.hour },
+  }
+}
 
 pub fn Lineage.locate(self, source: Source) -> Point? {
   claim never panics
