@@ -93,8 +93,46 @@ fn output_of(lineage: Lineage, run: Size, link: Source?) -> Output? {
   lineage.state_output(run, try lineage.runs[run].states.first_where(it => it.name == name))
 }
 
-// Gives the oldest version of each copy that matches.
+// Each of the copies is given a version in an earlier run, which isn't a matching copy itself.
+pub spec fn lead_to_older(lineage: Lineage, oldest: Map<Output, Output>) -> Bool {
+  every newer, first in oldest {
+    is_output(lineage, newer)
+      and is_output(lineage, first)
+      and first.point.run < newer.point.run
+      and not oldest.has(first)
+  }
+}
+
+// `oldest` has the copies that match, and no others. Each has the oldest version of what it's a copy
+// of, and matches that too.
+pub spec fn are_oldest_versions(
+  oldest: Map<Output, Output>,
+  lineage: Lineage,
+  corrections: [Correction],
+) -> Bool {
+  opaque
+  (every link: Link {
+    if is_link(lineage, link) and matches(lineage, corrections, link.newer.point, link.older.point) {
+      oldest.has(link.newer)
+    }
+  }) and every newer, first in oldest {
+    matches(lineage, corrections, newer.point, first.point) and any older: Output {
+      is_link(lineage, Link { newer, older })
+        and matches(lineage, corrections, newer.point, older.point)
+        and first == (oldest.get(older) else older)
+    }
+  }
+}
+
+spec fn is_link(lineage: Lineage, link: Link) -> Bool {
+  link.newer.point.run < lineage.runs.size and links_of(lineage, link.newer.point.run).has(link)
+}
+
 pub fn oldest_versions(lineage: Lineage, corrections: [Correction]) -> Map<Output, Output> {
+  claim never panics
+  claim terminates
+  claim lead_to_older(lineage, result) and are_oldest_versions(result, lineage, corrections)
+
   var oldest = Map<Output, Output>(), compared = Compared()
   for run in 0..lineage.runs.size {
     for link in links_of(lineage, run) {

@@ -177,6 +177,11 @@ pub fn Lineage.state_output(self, run: Size, state: SavedState) -> Output {
   }
 }
 
+// What the run resumed from.
+pub fn Lineage.origin_output(self, run: Size) -> Output? {
+  Output { source: try @runs[run].resumed_from, point: try @origins[run] }
+}
+
 pub fn Lineage.locate(self, source: Source) -> Point? {
   claim never panics
   claim terminates
@@ -201,6 +206,13 @@ pub fn Lineage.locate_all(self, sources: [Source]) -> List<Point> {
   sources.map(
     source => @locate(source) else panic("a notebook's sources are checked as it's saved")
   )
+}
+
+pub fn Lineage.output_of(self, source: Source) -> Output {
+  claim result.source == source and @locate(source) == result.point
+
+  point = @locate(source) else panic("a notebook's sources are checked as it's saved")
+  Output { source, point }
 }
 
 // This is the definition of ancestry that the claims use. A point builds on itself, on every

@@ -1,6 +1,7 @@
-// Which results the corrections invalidate.
+// Which results the corrections invalidate, and which of those have a sound version.
+import ./copies { are_oldest_versions, lead_to_older }
 import ./hours { Hour }
-import ./lineage { Lineage, Point, builds_on }
+import ./lineage { Lineage, Output, Point, builds_on, is_output }
 import ./notebook { Figure, Reading }
 import ./settings { Correction }
 
@@ -53,18 +54,38 @@ spec fn divides(lineage: Lineage, corrections: [Correction], run: Size, start: H
 }
 
 // A lineage that has been checked against some corrections. `stale_from` has the hour at which each
-// run goes stale, or none if it's sound to its end.
+// run goes stale, or none if it's sound to its end. `oldest` has the oldest version of each copy
+// that matches, and `newest_sound` leads from there to the newest of those copies that's sound.
 pub type Audit {
   pub readonly lineage: Lineage,
   pub readonly corrections: List<Correction>,
   pub readonly stale_from: List<Hour?>,
+  pub readonly oldest: Map<Output, Output>,
+  newest_sound: Map<Output, Output>,
 }
   claim @stale_from.size == @lineage.runs.size
   claim every run in 0..@stale_from.size { divides(@lineage, @corrections, run, @stale_from[run]) }
+  claim lead_to_older(@lineage, @oldest)
+  claim are_newest_sound(@newest_sound, @oldest, @stale_from)
 
 pub fn Audit.new(take lineage: Lineage, take corrections: List<Correction>) -> Audit {
   claim never panics
   claim result.lineage == lineage and result.corrections == corrections
+  claim are_oldest_versions(result.oldest, lineage, corrections)
+
+  oldest = copies.oldest_versions(lineage, corrections)
+  Audit.with_versions(lineage, corrections, oldest)
+}
+
+// The same, where other corrections have decided which copies match.
+pub fn Audit.with_versions(
+  take lineage: Lineage,
+  take corrections: List<Correction>,
+  take oldest: Map<Output, Output>,
+) -> Audit {
+  proved require lead_to_older(lineage, oldest)
+  claim never panics
+  claim result.lineage == lineage and result.corrections == corrections and result.oldest == oldest
 
   var stale_from = List<Hour?>()
   for run in 0..lineage.runs.size {
@@ -79,7 +100,43 @@ pub fn Audit.new(take lineage: Lineage, take corrections: List<Correction>) -> A
     )
   }
 
-  Audit { lineage, corrections, stale_from }
+  newest_sound = newest_sound_copies(oldest, stale_from)
+  Audit { lineage, corrections, stale_from, oldest, newest_sound }
+}
+
+spec fn is_sound_in(stale_from: [Hour?], point: Point) -> Bool {
+  point.run < stale_from.size and not has_begun(stale_from[point.run], point.hour)
+}
+
+spec fn are_newest_sound(
+  newest: Map<Output, Output>,
+  oldest: Map<Output, Output>,
+  stale_from: [Hour?],
+) -> Bool {
+  (every first, version in newest {
+    oldest.get(version) == first and is_sound_in(stale_from, version.point)
+  })
+    and every version, first in oldest {
+      if is_sound_in(stale_from, version.point) {
+        newest.get(first) is some(chosen) and version.point.run <= chosen.point.run
+      }
+    }
+}
+
+// A redo's end is listed before its states, so a saved state is preferred to the end beside it.
+fn newest_sound_copies(oldest: Map<Output, Output>, stale_from: [Hour?]) -> Map<Output, Output> {
+  proved require every version, _ in oldest { version.point.run < stale_from.size }
+  claim never panics
+  claim are_newest_sound(result, oldest, stale_from)
+
+  var newest = Map<Output, Output>()
+  for version, first in oldest {
+    if stale_from[version.point.run] is some(hour) and hour <= version.point.hour { continue }
+    if newest.get(first) is some(other) and other.point.run > version.point.run { continue }
+    newest[first] = version
+  }
+
+  newest
 }
 
 fn first_wrong_hour(readings: [Reading], corrections: [Correction]) -> Hour? {
@@ -114,4 +171,60 @@ pub fn Audit.is_figure_stale(self, figure: Figure) -> Bool {
 
   sources = @lineage.locate_all(figure.sources)
   figure.settings.any(it => it.is_wrong(@corrections)) or sources.any(point => @is_stale(point))
+}
+
+pub fn Audit.oldest_version(self, output: Output) -> Output { @oldest.get(output) else output }
+
+// The two are versions of one state. A state that was saved as its run ended is at the point where
+// a redo of the whole run stops, so any version of that end will do for it too.
+pub spec fn is_version_of(audit: Audit, version: Output, output: Output) -> Bool {
+  (one, other) = (audit.oldest_version(version), audit.oldest_version(output))
+  end = audit.lineage.end_output(other.point.run)
+  one == other or (other.point == end.point and one == audit.oldest_version(end))
+}
+
+// Gives what to use for the output, which is itself if it's sound.
+pub fn Audit.sound_version(self, output: Output) -> Output? {
+  proved require is_output(@lineage, output)
+  claim never panics
+  claim if not @is_stale(output.point) { result == output }
+  claim if result is some(version) {
+    is_output(@lineage, version)
+      and not used_wrong_value(@lineage, @corrections, version.point)
+      and is_version_of(self, version, output)
+  }
+
+  // No sound version is overlooked.
+  claim every other: Output {
+    if is_output(@lineage, other) and is_version_of(self, other, output) and result is none {
+      @is_stale(other.point)
+    }
+  }
+
+  // Of a stale output's own sound versions, none is newer than the one that's used.
+  claim every other: Output {
+    if is_output(@lineage, other)
+        and @oldest_version(other) == @oldest_version(output)
+        and @is_stale(output.point)
+        and not @is_stale(other.point) {
+      result is some(version) and other.point.run <= version.point.run
+    }
+  }
+
+  if not @is_stale(output.point) { return output }
+  first = @oldest_version(output)
+  if @newest_sound_version(first) is some(version) { return version }
+  if first.point != @lineage.end_of(first.point.run) { return none }
+  @newest_sound_version(@oldest_version(@lineage.end_output(first.point.run)))
+}
+
+fn Audit.newest_sound_version(self, first: Output) -> Output? {
+  if @newest_sound.get(first) is some(version) { return version }
+  if @is_stale(first.point) { none } else { first }
+}
+
+pub fn Audit.has_sound_version(self, output: Output) -> Bool {
+  proved require is_output(@lineage, output)
+
+  @sound_version(output) is not none
 }
