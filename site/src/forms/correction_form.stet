@@ -60,7 +60,7 @@ pub view CorrectionForm(initial: Setting?, suggested: Str) {
       </label>
       <label>"Right value" <input autofocus={initial is not none} value={edit @right}/></label>
     </div>
-    <Preview wrong={Setting { name: @name, value: @wrong }}/>
+    <Preview correction={@entered}/>
     <NearMatches found={near_matches.find(desk.uses, desk.book.corrections + [@entered])}/>
   </FormDialog>
 }
@@ -72,8 +72,11 @@ fn left_out(findings: Study) -> Text {
   ", leaving out {count.with_noun("unticked figure", "unticked figures")}"
 }
 
-view Preview(wrong: Setting) {
-  live supposed = study.supposing_wrong(desk.book, wrong)
+view Preview(correction: Correction) {
+  // The right value only decides which copies match, so with no redo, typing it changes nothing.
+  live has_redos = desk.book.runs.any(run => run.redoes is not none)
+  live tried = if @has_redos { correction } else { Correction { ..correction, right: "" } }
+  live supposed = study.supposing(desk.book, @tried)
   live stale = @supposed.verdicts.filter(it => it.is_stale).map(it => it.figure.name)
 
   <div class="preview" role="status">

@@ -1,6 +1,5 @@
 // A plan, put into the words and numbers that someone needs to carry it out.
 import ./hours { Hours }
-import ./lineage { Point }
 import ./notebook { Source }
 import ./plan { Plan, Step }
 import ./study { Study }
@@ -14,16 +13,12 @@ pub data Job {
 }
 
 pub fn jobs(study: Study) -> List<Job> {
-  family = study.audit.lineage
   var found = study.plan.steps.map(step => job_for(study, step))
   for verdict in study.verdicts {
     if not verdict.is_planned() { continue }
-    reach = family.reach(family.locate_all(verdict.figure.sources))
+    needed = Set.of(Plan.for_figures(study.audit, [verdict.figure]).steps.map(step => step.run))
     for position, step in study.plan.steps {
-      hour = reach[step.run] else continue
-      if study.audit.is_stale(Point { run: step.run, hour }) {
-        found[position].figures.push(verdict.figure.name)
-      }
+      if needed.has(step.run) { found[position].figures.push(verdict.figure.name) }
     }
   }
 
@@ -94,13 +89,12 @@ pub fn hours_side_by_side(plan: Plan) -> Hours {
   finish
 }
 
-// The runs that are stale, but that no planned figure needs.
+// The runs that are stale and haven't been redone to the end, but that no planned figure needs.
 pub fn left_stale(study: Study) -> List<Text> {
   var found = List<Text>()
   for position, run in study.audit.lineage.runs {
-    if study.audit.stale_from[position] is not none and study.plan.step_of(position) is none {
-      found.push(run.name)
-    }
+    is_settled = study.audit.has_sound_version(study.audit.lineage.end_output(position))
+    if not is_settled and study.plan.step_of(position) is none { found.push(run.name) }
   }
 
   found

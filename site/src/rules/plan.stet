@@ -1,7 +1,7 @@
 // What has to be run again, from where, and for how long.
 import ./hours { Hour, Hours }
-import ./lineage { Point, builds_on, names, saves_in_time }
-import ./notebook { Figure, SavedState, Source }
+import ./lineage { Output, Point, builds_on, is_output }
+import ./notebook { Figure, Source }
 import ./staleness { Audit, figure_used_wrong_value, used_wrong_value }
 
 part proofs/plan
@@ -9,7 +9,7 @@ part proofs/plan
 pub type Start =
   | scratch
   | saved(Source, Point)   // This state is on disk now.
-  | remade(Source, Point)  // The copy on disk is stale, and an earlier step writes a new one.
+  | remade(Source, Point)  // It has no sound version, and an earlier step writes one.
 
 // The stretch of one run that has to be redone.
 pub data Step { key run: Size, start: Start, from: Hour, until: Hour }
@@ -27,86 +27,161 @@ spec fn is_stale(audit: Audit, run: Size, hour: Hour) -> Bool {
   used_wrong_value(audit.lineage, audit.corrections, Point { run, hour })
 }
 
-spec fn is_needed(audit: Audit, targets: [Point], run: Size, hour: Hour) -> Bool {
-  any target in targets { builds_on(audit.lineage, target, run, hour) }
+// The figure was made from something with no sound version, whose oldest version is at that point.
+spec fn asks_for(figure: Figure, audit: Audit, point: Point) -> Bool {
+  any source in figure.sources {
+    audit.lineage.locate(source) is some(at)
+      and not audit.has_sound_version(Output { source, point: at })
+      and audit.oldest_version(Output { source, point: at }).point == point
+  }
+}
+
+// A point has to be remade if a figure asks for it, or a step waits for it.
+pub spec fn must_remake(steps: [Step], audit: Audit, figures: [Figure], point: Point) -> Bool {
+  (any figure in figures { asks_for(figure, audit, point) })
+    or any step in steps { step.start is :remade(_, awaited) and awaited == point }
 }
 
 spec fn is_redone(steps: [Step], run: Size, hour: Hour) -> Bool {
   any step in steps { step.run == run and step.from <= hour <= step.until }
 }
 
-// A step restarts from a recorded state that's sound, or from scratch if its run began that way, or
-// else waits for the stale state that its run resumed from to be made again.
+// A step restarts from the sound version of one of its run's states, or else from where the run
+// began. That's scratch, or the sound version of what it resumed from. If that has none, the step
+// waits for its oldest version to be made again.
 spec fn starts_soundly(audit: Audit, step: Step) -> Bool {
-  origin = audit.lineage.origins.get(step.run) else return false
+  run = audit.lineage.runs.get(step.run) else return false
+  origin = audit.lineage.origin_output(step.run)
   match step.start {
     :scratch => origin is none and step.from == 0
-    :remade(source, point) => names(audit.lineage.runs, source, point)
-      and origin == point
-      and step.from == 0
-      and is_stale(audit, point.run, point.hour)
+    :remade(source, point) => step.from == 0
+      and point.run < step.run
+      and origin is some(began)
+      and not audit.has_sound_version(began)
+      and audit.oldest_version(began) == Output { source, point }
     :saved(source, point) => {
-      is_its_own = point == Point { run: step.run, hour: step.from }
-      names(audit.lineage.runs, source, point)
-        and not is_stale(audit, point.run, point.hour)
-        and (is_its_own or (origin == point and step.from == 0))
-    }
-  }
-}
-
-// No sound work is thrown away: every state that the run saved after the restart is stale.
-spec fn starts_latest(audit: Audit, step: Step) -> Bool {
-  run = audit.lineage.runs.get(step.run) else return false
-  every state in run.states {
-    state.hour <= step.from or is_stale(audit, step.run, state.hour)
-  }
-}
-
-// Plans the work that makes all of the targets sound.
-pub fn Plan.new(audit: Audit, targets: [Point]) -> Plan {
-  proved require targets.all(target => target.run < audit.lineage.runs.size)
-  claim never panics
-  claim every step in result.steps { starts_soundly(audit, step) and starts_latest(audit, step) }
-
-  // Every stale moment that a target builds on is redone.
-  claim every run in 0..audit.lineage.runs.size {
-    every hour: Hour {
-      if is_needed(audit, targets, run, hour) and is_stale(audit, run, hour) {
-        is_redone(result.steps, run, hour)
+      version = Output { source, point }
+      is_its_own = any state in run.states {
+        state.hour == step.from
+          and audit.sound_version(audit.lineage.state_output(step.run, state)) == version
       }
+
+      is_output(audit.lineage, version)
+        and not is_stale(audit, point.run, point.hour)
+        and (is_its_own
+          or (step.from == 0 and origin is some(began) and audit.sound_version(began) == version))
     }
   }
+}
 
-  // No step goes on past the last such moment, or takes hours off the total.
-  claim every step in result.steps {
-    is_needed(audit, targets, step.run, step.until)
-      and is_stale(audit, step.run, step.until)
-      and step.from <= step.until
-  }
-
-  // No step waits in vain. Its origin is stale and needed, so by the claims above, an earlier step
-  // redoes that.
-  claim every step in result.steps {
-    if step.start is :remade(_, origin) {
-      origin.run < step.run and is_needed(audit, targets, origin.run, origin.hour)
+// No sound work is thrown away: the step passes no state that has a sound version, until it's past
+// `first`.
+spec fn starts_latest(audit: Audit, step: Step, first: Hour) -> Bool {
+  run = audit.lineage.runs.get(step.run) else return false
+  step.from <= first and every state in run.states {
+    if state.hour <= first
+        and audit.has_sound_version(audit.lineage.state_output(step.run, state)) {
+      state.hour <= step.from and step.start is :saved(_, _)
     }
   }
+}
 
+// The step goes from the latest place that it can, before a point that has to be remade, and ends
+// at such a point.
+pub spec fn is_step_for(step: Step, steps: [Step], audit: Audit, figures: [Figure]) -> Bool {
+  starts_soundly(audit, step)
+    and step.from <= step.until
+    and must_remake(steps, audit, figures, Point { run: step.run, hour: step.until })
+    and any first: Hour {
+      must_remake(steps, audit, figures, Point { run: step.run, hour: first })
+        and starts_latest(audit, step, first)
+    }
+}
+
+// Every point that has to be remade is within a step, so no step waits in vain either.
+spec fn misses_nothing(steps: [Step], audit: Audit, figures: [Figure]) -> Bool {
+  every point: Point {
+    if must_remake(steps, audit, figures, point) { is_redone(steps, point.run, point.hour) }
+  }
+}
+
+pub spec fn is_plan_for(plan: Plan, audit: Audit, figures: [Figure]) -> Bool {
+  misses_nothing(plan.steps, audit, figures)
+    and every step in plan.steps { is_step_for(step, plan.steps, audit, figures) }
+}
+
+// Plans the work that gives each of the figures' sources a sound version.
+pub fn Plan.for_figures(audit: Audit, figures: [Figure]) -> Plan {
+  proved require figures.all(figure => audit.lineage.has_all(figure.sources))
+  claim never panics
+  claim is_plan_for(result, audit, figures)
+
+  // A run comes after all that it can wait for, so by its turn, all that's wanted of it is known.
+  var wanted = hours_asked_for(audit, figures)
   var steps = List<Step>()
-  for run, last_needed in audit.lineage.reach(targets) {
-    until = last_needed else continue
-    if audit.is_stale(Point { run, hour: until }) { steps.push(step_for(audit, run, until)) }
-  }
-
-  // Whatever needs a run needs the state that it resumed from too.
-  prove every step in steps {
-    if audit.lineage.origins[step.run] is some(origin) {
-      is_needed(audit, targets, origin.run, origin.hour)
-    }
+  for run in reverse 0..audit.lineage.runs.size {
+    (some(first), some(last)) = (wanted[run].min(), wanted[run].max()) else continue
+    step = step_for(audit, run, first, last)
+    if step.start is :remade(_, point) { wanted[point.run].push(point.hour) }
+    steps.insert(0, step)
   }
 
   Plan { steps, total: Hours.units(steps.sum(step => step.hours().units)) }
 }
+
+// For each run, gives the hours of it that the figures ask for.
+fn hours_asked_for(audit: Audit, figures: [Figure]) -> List<List<Hour>> {
+  proved require figures.all(figure => audit.lineage.has_all(figure.sources))
+  claim never panics
+  claim result.size == audit.lineage.runs.size
+  claim every point: Point {
+    (point.run < result.size and result[point.run].has(point.hour))
+      == any figure in figures { asks_for(figure, audit, point) }
+  }
+
+  var asked = List.filled(audit.lineage.runs.size, List<Hour>())
+  for figure in figures {
+    for source in figure.sources {
+      output = audit.lineage.output_of(source)
+      if audit.has_sound_version(output) { continue }
+      point = audit.oldest_version(output).point
+      asked[point.run].push(point.hour)
+    }
+  }
+
+  asked
+}
+
+fn step_for(audit: Audit, run: Size, first: Hour, until: Hour) -> Step {
+  proved require run < audit.lineage.runs.size
+  claim never panics
+  claim result.run == run and result.until == until
+  claim starts_soundly(audit, result) and starts_latest(audit, result, first)
+
+  if latest_restart(audit, run, first) is some((from, version)) {
+    return Step { run, start: :saved(version.source, version.point), from, until }
+  }
+
+  origin = audit.lineage.origin_output(run)
+    else return Step { run, start: :scratch, from: 0, until }
+  if audit.sound_version(origin) is some(version) {
+    return Step { run, start: :saved(version.source, version.point), from: 0, until }
+  }
+
+  awaited = audit.oldest_version(origin)
+  Step { run, start: :remade(awaited.source, awaited.point), from: 0, until }
+}
+
+// Gives the hour of the run's latest state, up to `limit`, that has a sound version, and that
+// version.
+fn latest_restart(audit: Audit, run: Size, limit: Hour) -> (Hour, Output)? {
+  early = audit.lineage.runs[run].states.filter(state => state.hour <= limit)
+  usable = early.filter(state => audit.has_sound_version(audit.lineage.state_output(run, state)))
+  latest = try usable.max_by(state => state.hour)
+  (latest.hour, try audit.sound_version(audit.lineage.state_output(run, latest)))
+}
+
+pub fn Plan.step_of(self, run: Size) -> Step? { @steps.first_where(step => step.run == run) }
 
 pub spec fn is_behind(audit: Audit, figures: [Figure], run: Size, hour: Hour) -> Bool {
   any figure in figures {
@@ -115,75 +190,3 @@ pub spec fn is_behind(audit: Audit, figures: [Figure], run: Size, hour: Hour) ->
     }
   }
 }
-
-// The step goes from its run's latest sound state to a stale moment that's behind the figures.
-pub spec fn is_step_for(step: Step, audit: Audit, figures: [Figure]) -> Bool {
-  starts_soundly(audit, step)
-    and starts_latest(audit, step)
-    and step.from <= step.until
-    and is_behind(audit, figures, step.run, step.until)
-    and is_stale(audit, step.run, step.until)
-}
-
-spec fn misses_nothing(plan: Plan, audit: Audit, figures: [Figure]) -> Bool {
-  every run in 0..audit.lineage.runs.size {
-    every hour: Hour {
-      if is_behind(audit, figures, run, hour) and is_stale(audit, run, hour) {
-        is_redone(plan.steps, run, hour)
-      }
-    }
-  }
-}
-
-pub spec fn is_plan_for(plan: Plan, audit: Audit, figures: [Figure]) -> Bool {
-  misses_nothing(plan, audit, figures)
-    and every step in plan.steps { is_step_for(step, audit, figures) }
-}
-
-pub fn Plan.for_figures(audit: Audit, figures: [Figure]) -> Plan {
-  proved require figures.all(figure => audit.lineage.has_all(figure.sources))
-  claim never panics
-  claim is_plan_for(result, audit, figures)
-
-  targets = audit.lineage.locate_all(figures.flat_map(figure => figure.sources))
-  plan = Plan(audit, targets)
-  proof sources_stand_for_figures(plan, audit, targets, figures)
-  plan
-}
-
-fn step_for(audit: Audit, run: Size, until: Hour) -> Step {
-  proved require run < audit.lineage.runs.size
-  claim never panics
-  claim result.run == run and result.until == until
-  claim starts_soundly(audit, result) and starts_latest(audit, result)
-  claim every hour: Hour {
-    if is_stale(audit, run, hour) { result.from <= hour }
-  }
-
-  record = audit.lineage.runs[run]
-  if latest_sound_state(audit, run) is some(state) {
-    source = Source { run: record.name, state: state.name }
-    return Step {
-      run,
-      start: :saved(source, Point { run, hour: state.hour }),
-      from: state.hour,
-      until,
-    }
-  }
-
-  start: Start = match (record.resumed_from, audit.lineage.origins[run]) {
-    (some(source), some(origin)) if audit.is_stale(origin) => :remade(source, origin)
-    (some(source), some(origin)) => :saved(source, origin)
-    else => :scratch
-  }
-
-  Step { run, start, from: 0, until }
-}
-
-fn latest_sound_state(audit: Audit, run: Size) -> SavedState? {
-  states = audit.lineage.runs[run].states
-  sound = states.filter(state => not audit.is_stale(Point { run, hour: state.hour }))
-  sound.max_by(state => state.hour)
-}
-
-pub fn Plan.step_of(self, run: Size) -> Step? { @steps.first_where(step => step.run == run) }

@@ -116,7 +116,7 @@ pub fn Setting.with_right_values(self, corrections: [Correction]) -> List<Settin
   earlier + [latest]
 }
 
-// A correction for asking "what if?". What's stale doesn't depend on the right value.
+// A correction for asking "what if?". Its right value is one that nothing read, as none is blank.
 pub fn Setting.suspicion(self) -> Correction {
   claim result.setting == @name and result.wrong == @value
 

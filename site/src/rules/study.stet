@@ -1,17 +1,18 @@
 // Everything that the page works out from a notebook.
 import ./ancestry { Mixture }
-import ./hours { Hours }
-import ./lineage { Lineage }
+import ./copies { are_oldest_versions }
+import ./hours { Hour, Hours }
+import ./lineage { Lineage, Output }
 import ./notebook { Figure, Notebook }
 import ./plan { Plan, is_plan_for, sound_figures_add_nothing }
-import ./settings { Correction, Setting }
+import ./settings { Correction }
 import ./staleness { Audit, figure_used_wrong_value }
 
 // `hours` is what it would take to redo this figure alone.
 pub data Verdict {
   figure: Figure,
   is_stale: Bool,
-  has_sound_sources: Bool,
+  has_sound_versions: Bool,
   hours: Hours,
   mixtures: List<Mixture>,
 }
@@ -21,9 +22,11 @@ pub data Study { audit: Audit, verdicts: List<Verdict>, plan: Plan }
 spec fn is_verdict_on(verdict: Verdict, audit: Audit, figure: Figure) -> Bool {
   verdict.figure == figure
     and verdict.is_stale == figure_used_wrong_value(audit, figure)
-    // Plotting again is enough exactly when nothing but the figure itself read a wrong value.
-    and verdict.has_sound_sources
-      == not figure_used_wrong_value(audit, Figure { ..figure, settings: [] })
+    // Plotting again is enough exactly when each source has a sound version.
+    and verdict.has_sound_versions == every source in figure.sources {
+      audit.lineage.locate(source) is some(point)
+        and audit.has_sound_version(Output { source, point })
+    }
     and any alone: Plan {
       is_plan_for(alone, audit, [figure]) and verdict.hours == alone.total
     }
@@ -34,6 +37,7 @@ pub fn Study.new(notebook: Notebook) -> Study {
   // What's judged is the notebook's own runs, corrections and figures.
   claim is_permutation(result.audit.lineage.runs, notebook.runs)
   claim result.audit.corrections == notebook.corrections
+  claim are_oldest_versions(result.audit.oldest, result.audit.lineage, notebook.corrections)
   claim notebook.figures.all(figure => result.audit.lineage.has_all(figure.sources))
   claim result.verdicts.size == notebook.figures.size
   claim every i, figure in notebook.figures {
@@ -65,8 +69,9 @@ pub fn Study.new(notebook: Notebook) -> Study {
 
 fn was_not_checked() -> never { panic("a notebook is checked before it's used") }
 
-pub fn supposing_wrong(notebook: Notebook, wrong: Setting) -> Study {
-  claim result.audit.corrections == notebook.corrections + [wrong.suspicion()]
+pub fn supposing(notebook: Notebook, correction: Correction) -> Study {
+  claim result.audit.corrections == notebook.corrections + [correction]
+  claim are_oldest_versions(result.audit.oldest, result.audit.lineage, result.audit.corrections)
   claim is_permutation(result.audit.lineage.runs, notebook.runs)
   claim result.verdicts.size == notebook.figures.size
   claim every i, figure in notebook.figures {
@@ -75,7 +80,7 @@ pub fn supposing_wrong(notebook: Notebook, wrong: Setting) -> Study {
 
   claim is_plan_for(result.plan, result.audit, notebook.figures.filter(it => not it.is_skipped))
 
-  Study(Notebook { ..notebook, corrections: notebook.corrections + [wrong.suspicion()] })
+  Study(Notebook { ..notebook, corrections: notebook.corrections + [correction] })
 }
 
 fn judge(audit: Audit, figure: Figure) -> Verdict {
@@ -87,7 +92,9 @@ fn judge(audit: Audit, figure: Figure) -> Verdict {
   Verdict {
     figure,
     is_stale: audit.is_figure_stale(figure),
-    has_sound_sources: not audit.is_figure_stale(Figure { ..figure, settings: [] }),
+    has_sound_versions: figure.sources.all(
+      it => audit.has_sound_version(audit.lineage.output_of(it))
+    ),
     hours: Plan.for_figures(audit, [figure]).total,
     mixtures: ancestry.mixtures(audit.lineage, figure, audit.corrections),
   }
@@ -99,6 +106,8 @@ fn planned_figures(verdicts: [Verdict]) -> List<Figure> {
 
 pub fn Verdict.is_planned(self) -> Bool { @is_stale and not @figure.is_skipped }
 
+pub fn Verdict.is_ready(self) -> Bool { @is_stale and @has_sound_versions }
+
 pub fn Verdict.is_mixed(self) -> Bool { @mixtures.any(mixture => not mixture.is_intended) }
 
 pub fn Study.stale_count(self) -> Int { @verdicts.count(it => it.is_stale) }
@@ -107,11 +116,21 @@ pub fn Study.planned_count(self) -> Int { @verdicts.count(it => it.is_planned())
 
 pub fn Study.left_out_count(self) -> Int { @stale_count() - @planned_count() }
 
-// What the planned figures would cost if no earlier work were kept.
+// What the planned figures would cost if no earlier work were kept. As in a plan, whatever is
+// needed counts as its oldest version.
 pub fn Study.hours_from_scratch(self) -> Hours {
-  sources = planned_figures(@verdicts).flat_map(figure => figure.sources)
-  reach = @audit.lineage.reach(@audit.lineage.locate_all(sources))
-  Hours.units(reach.sum(last => last?.units else 0))
+  family = @audit.lineage
+  var reach = List<Hour>.filled(family.runs.size, 0), is_reached = Set<Size>()
+  for source in planned_figures(@verdicts).flat_map(figure => figure.sources) {
+    var next: Output? = family.output_of(source)
+    while next is some(output) {
+      point = @audit.oldest_version(output).point
+      reach[point.run] = max(reach[point.run], point.hour)
+      next = if is_reached.add(point.run) { family.origin_output(point.run) } else { none }
+    }
+  }
+
+  Hours.units(reach.sum(last => last.units))
 }
 
 // What they would cost if each figure were redone without regard to the others.

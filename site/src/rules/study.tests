@@ -2,6 +2,7 @@ import ./example
 import ./problems
 import ./replay
 import ./samples { Name, Sketch, Value, sketched }
+import ./settings { Setting }
 
 test "the example, worked out by hand" {
   study = Study(example.thesis())
@@ -18,7 +19,7 @@ fn expect_replayed(study: Study, book: Notebook) {
   for verdict in study.verdicts {
     alone = replay.figures(book, [verdict.figure])
     expect verdict.is_stale == alone.is_stale
-    expect verdict.has_sound_sources == alone.stale_runs.is_empty()
+    expect verdict.has_sound_versions == alone.stale_runs.is_empty()
     expect verdict.hours.units == alone.lost.size
     expect Set.of(verdict.mixtures.map(it => it.name)) == alone.mixed()
   }
@@ -44,7 +45,7 @@ test "a preview adds its value to those that are wrong already" (
   value: Value,
 ) {
   var book = sketched(sketch)
-  preview = supposing_wrong(book, Setting { name: name.name, value: value.padded })
+  preview = supposing(book, Setting { name: name.name, value: value.padded }.suspicion())
   book.corrections.push(Correction { setting: name.name, wrong: value.usual, right: "9" })
   expect_replayed(preview, book)
 }

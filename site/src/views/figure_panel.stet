@@ -43,7 +43,7 @@ view Reasons(verdict: Verdict) {
     }
     if not verdict.is_stale {
       <p>"Nothing in its ancestry read a value that has been corrected."</p>
-    } else if verdict.has_sound_sources {
+    } else if verdict.has_sound_versions {
       <p>"It only has to be plotted again."</p>
     } else if verdict.hours == 0 {
       <p>"It was made from a stale state at hour 0, which has to be saved again."</p>

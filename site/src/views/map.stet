@@ -72,7 +72,7 @@ view FigureCard(verdict: Verdict, middle: Int) {
     <text class="note" x="12" y="36">
       if not verdict.is_stale {
         "Sound"
-      } else if verdict.has_sound_sources {
+      } else if verdict.has_sound_versions {
         "Stale · replot only"
       } else {
         "Stale · {hours.short(verdict.hours)}"

@@ -4,7 +4,7 @@ import ../edits
 import ../lineage { Lineage }
 import ../notebook { Notebook }
 import ../problems { is_well_formed }
-import ../settings { Setting }
+import ../settings { Correction, Setting }
 import ../stakes { Stakes }
 import ../study { Study }
 
@@ -30,14 +30,14 @@ pub fn check_and_study(notebook: Notebook) -> Study {
   Study(notebook)
 }
 
-pub fn check_and_preview(notebook: Notebook, suspect: Setting) -> Study {
+pub fn check_and_preview(notebook: Notebook, correction: Correction) -> Study {
   claim succeeds == is_well_formed(notebook)
   claim never panics
   claim terminates
 
   problems.validate(notebook)
   proof sources_can_be_found(notebook)
-  study.supposing_wrong(notebook, suspect)
+  study.supposing(notebook, correction)
 }
 
 pub fn check_and_weigh(notebook: Notebook, suspect: Setting) -> Stakes {

@@ -185,7 +185,7 @@ proof fn origin_follows(
 
   claim resumes_as_planned(added[at], step, findings, added)
 
-  prove plan.is_step_for(step, audit, ticked)
+  prove plan.is_step_for(step, findings.plan.steps, audit, ticked)
   prove is_redone(added[at], audit, step, new_names)
   if step.start is :saved(source, point) { prove audit.lineage.locate(source) == point }
   if step.start is :remade(source, point) and added[at].resumed_from is some(now) {
@@ -222,7 +222,7 @@ proof fn source_follows(
 
     if steps.find_where(it => it.run == point.run and it.from <= point.hour <= it.until)
         is some(at) {
-      prove plan.is_step_for(steps[at], audit, ticked)
+      prove plan.is_step_for(steps[at], steps, audit, ticked)
       prove steps[at].until <= audit.lineage.runs[point.run].hours
       prove retraces(added[at], audit, steps[at])
       unfold retraces(added[at], audit, steps[at])
