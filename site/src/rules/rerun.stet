@@ -1,11 +1,14 @@
-// Writes a finished plan into the notebook. Each step becomes a new run, and the figures move to
-// those. The old runs stay, still stale, so that nobody resumes from them by mistake.
+// Writes finished work into the notebook. A step becomes a new run, a redo, and a figure that's
+// plotted again moves to sound versions. The old runs stay, still stale, so that nobody resumes
+// from them by mistake.
+import ./copies
 import ./hours { Hour }
-import ./lineage { Point, has_unique_names, names, saves_in_time }
+import ./lineage { Output, Point, has_unique_names, is_output }
 import ./notebook { Figure, Notebook, Reading, Run, SavedState, Source }
 import ./plan { Plan, Step, is_plan_for }
 import ./problems { is_well_formed, is_well_formed_run }
-import ./staleness { Audit }
+import ./settings { lead_forward }
+import ./staleness { Audit, figure_used_wrong_value }
 import ./study { Study }
 
 part proofs/rerun
@@ -13,85 +16,159 @@ part proofs/rerun
 // A run can't take no time, though a step that only remakes a state from hour 0 does.
 const shortest_run: Hour = 0.01
 
-// A figure that was left out would stay on the old runs, and a later plan for it would then count
-// hours that had already been redone.
-pub fn can_record(study: Study) -> Bool {
-  claim result
-    == every verdict in study.verdicts { not (verdict.is_stale and verdict.figure.is_skipped) }
-
-  study.planned_count() == study.stale_count()
+// The states that a step saves: those that it passes, unless they've been remade already.
+fn remade_states(audit: Audit, step: Step) -> List<SavedState> {
+  audit.lineage.runs[step.run].states.filter(
+    it => step.from <= it.hour <= step.until
+      and not audit.has_sound_version(audit.lineage.state_output(step.run, it))
+  )
 }
 
+fn planned_stop(audit: Audit, step: Step) -> Output {
+  end = audit.lineage.end_output(step.run)
+  if step.until == end.point.hour { return end }
+  state = remade_states(audit, step).first_where(it => it.hour == step.until)
+    else panic("a step stops at a state that it remakes, or at its run's end")
+  audit.lineage.state_output(step.run, state)
+}
+
+// How far a step may have got, in order, ending with its planned stop. One that waits hasn't begun.
+pub fn stops(audit: Audit, step: Step) -> List<Output> {
+  claim result.is_empty() == (step.start is :remade(_, _))
+  claim every stop in result { stop.point.run == step.run }
+
+  if step.start is :remade(_, _) { return [] }
+  early = remade_states(audit, step).filter(it => it.hour < step.until).sorted_by(it => it.hour)
+  early.map(it => audit.lineage.state_output(step.run, it)) + [planned_stop(audit, step)]
+}
+
+// Records a step as done up to `stop`. Nothing changes unless that's one of the plan's `stops`.
+pub fn record_step(edit notebook: Notebook, stop: Output) {
+  spec was = old notebook
+
+  // No figure moves, and nothing that was recorded is lost.
+  claim notebook == Notebook { ..was, runs: notebook.runs } and was.runs.is_prefix_of(notebook.runs)
+  claim if has_unique_names(was.runs) { has_unique_names(notebook.runs) }
+  claim if has_unique_names(was.runs) and Study(was) returns findings {
+    if findings.plan.step_of(stop.point.run) is some(step)
+        and stops(findings.audit, step).has(stop) {
+      are_redone(notebook.runs[was.runs.size..], findings.audit, [
+        Step { ..step, until: stop.point.hour },
+      ])
+    } else {
+      notebook == was
+    }
+  }
+
+  findings = Study(notebook)
+  step = findings.plan.step_of(stop.point.run) else return
+  if not stops(findings.audit, step).has(stop) { return }
+  add_runs(edit notebook.runs, findings.audit, [Step { ..step, until: stop.point.hour }])
+}
+
+// Records that a figure was plotted again. Nothing changes unless it's ready to plot.
+pub fn record_plot(edit notebook: Notebook, name: Str) {
+  spec was = old notebook
+
+  claim notebook == Notebook { ..was, figures: notebook.figures }
+  claim notebook.figures.size == was.figures.size
+  claim if Study(was) returns findings {
+    every i, figure in was.figures {
+      if figure.name == name and findings.verdicts[i].is_ready() {
+        is_made_again(notebook.figures[i], figure, findings.audit)
+      } else {
+        notebook.figures[i] == figure
+      }
+    }
+  }
+
+  findings = Study(notebook)
+  notebook.figures = findings.verdicts.map(it => if it.figure.name == name and it.is_ready() {
+    made_again(findings.audit, it.figure)
+  } else {
+    it.figure
+  })
+}
+
+// Records each step in turn, and then each stale figure that's ticked.
 pub fn record(edit notebook: Notebook) {
   spec was = old notebook
 
   // Nothing that was recorded is lost, and no new run takes a name that's in use.
   claim was.runs.is_prefix_of(notebook.runs) and notebook.corrections == was.corrections
   claim notebook.figures.size == was.figures.size
-  claim every i, figure in was.figures { keeps_choices(notebook.figures[i], figure) }
   claim if has_unique_names(was.runs) { has_unique_names(notebook.runs) }
 
-  // A sound figure isn't touched.
-  claim if Study(was) returns findings {
-    every i, figure in was.figures {
-      findings.verdicts[i].is_stale or notebook.figures[i] == figure
+  // A figure that's sound or unticked isn't touched, and the others are made from the new runs.
+  claim if Study(was) returns before
+      and Study(Notebook { ..was, runs: notebook.runs }) returns after {
+    after.plan.steps.is_empty() and every i, figure in was.figures {
+      if before.verdicts[i].is_planned() {
+        is_made_again(notebook.figures[i], figure, after.audit)
+      } else {
+        notebook.figures[i] == figure
+      }
     }
   }
 
-  claim if is_well_formed(was) and Study(was) returns findings {
-    if can_record(findings) { is_carried_out(notebook, was, findings) } else { notebook == was }
+  var findings = Study(notebook)
+  verdicts = copy findings.verdicts
+  while not findings.plan.steps.is_empty() {
+    count = findings.plan.steps.size
+    add_runs(edit notebook.runs, findings.audit, findings.plan.steps[..count_unaffected(findings)])
+    findings = Study(notebook)
+    if findings.plan.steps.size >= count { panic("a step that's recorded leaves the plan") }
   }
 
-  findings = Study(notebook)
-  if not can_record(findings) { return }
-  audit = findings.audit
-  new_names = add_runs(edit notebook.runs, audit, findings.plan)
-  notebook.figures = findings.verdicts.map(it => if it.is_stale {
-    made_again(audit, it.figure, new_names)
+  notebook.figures = verdicts.map(it => if it.is_planned() {
+    made_again(findings.audit, it.figure)
   } else {
     it.figure
   })
-
-  proof if is_well_formed(was) { renaming_carries_out(notebook, was, findings, new_names) }
 }
 
-// Gives the new name of each run that was redone.
-fn add_runs(edit runs: List<Run>, audit: Audit, done: Plan) -> Map<Text, Text> {
+// How many steps can be recorded before planning again. Recording one changes no other, except
+// that if a run and its redo both have a step, the first one's copies may shorten the second.
+fn count_unaffected(findings: Study) -> Size {
+  claim result <= findings.plan.steps.size
+
+  runs = findings.plan.steps.map(step => copies.first_attempt(findings.audit.lineage, step.run))
+  shared = runs.find_where(run => runs.count(other => other == run) > 1) else return runs.size
+  shared + 1
+}
+
+fn add_runs(edit runs: List<Run>, audit: Audit, done: [Step]) {
   spec count = (old runs).size
 
-  proved require done.steps.all(step => step.run < audit.lineage.runs.size)
+  proved require done.all(step => step.run < audit.lineage.runs.size)
   claim (old runs).is_prefix_of(runs)
   claim if has_unique_names(old runs) { has_unique_names(runs) }
-  claim if has_unique_names(audit.lineage.runs) {
-    are_redone(runs[count..], audit, done.steps, result)
-  }
+  claim are_redone(runs[count..], audit, done)
 
-  var new_names = Map<Text, Text>()
-  for at, step in done.steps {
-    invariant if has_unique_names(audit.lineage.runs) {
-      every later in at..done.steps.size {
-        not new_names.has(audit.lineage.runs[done.steps[later].run].name)
-      }
+  var new_names = Map<Size, Text>()
+  for step in done {
+    origin: Source? = match step.start {
+      :scratch => none
+      :saved(source, _) => source
+      :remade(source, point) => Source { ..source, run: new_names[point.run] }
     }
 
-    invariant if has_unique_names(audit.lineage.runs) {
-      are_redone(runs[count..], audit, done.steps[..at], new_names)
-    }
-
-    old_name = audit.lineage.runs[step.run].name
-    new_names[old_name] = free_name(runs, old_name)
-    runs.push(redone(audit, step, new_names))
+    name = free_name(runs, audit.lineage.runs[step.run].name)
+    runs.push(redone(audit, step, name, origin))
+    new_names[step.run] = name
   }
-
-  new_names
 }
 
-fn made_again(audit: Audit, figure: Figure, new_names: Map<Text, Text>) -> Figure {
-  claim keeps_choices(result, figure) and is_renamed(result, figure, audit, new_names)
+fn made_again(audit: Audit, figure: Figure) -> Figure {
+  claim is_made_again(result, figure, audit)
 
+  versions = figure.sources.map(
+    source => audit.sound_version(audit.lineage.output_of(source))
+      else panic("a figure is plotted only when it's ready")
+  )
   Figure {
     ..figure,
-    sources: figure.sources.map(source => moved(audit, source, new_names)),
+    sources: versions.map(version => version.source),
     settings: figure.settings.map(setting => setting.corrected(audit.corrections)),
   }
 }
@@ -108,36 +185,31 @@ fn free_name(runs: [Run], old_name: Str) -> Text {
   name
 }
 
-fn redone(audit: Audit, step: Step, new_names: Map<Text, Text>) -> Run {
-  claim is_redone(result, audit, step, new_names)
+fn redone(audit: Audit, step: Step, name: Str, resumed_from: Source?) -> Run {
+  claim result.name == name
+    and result.resumed_from == resumed_from
+    and retraces(result, audit, step)
 
   run = audit.lineage.runs[step.run]
   read = run.readings.filter(it => it.hour <= step.until)
-  remade = run.states.filter(
-    it => it.hour <= step.until and audit.is_stale(Point { run: step.run, hour: it.hour })
-  )
   Run {
-    name: new_names[run.name],
+    name,
     hours: max(shortest_run, since_restart(step, step.until)),
-    resumed_from: match step.start {
-      :scratch => none
-      :saved(source, _) | :remade(source, _) => moved(audit, source, new_names)
-    },
+    resumed_from,
     readings: read.map(it => Reading {
       name: it.name,
       value: it.setting().corrected(audit.corrections).value,
       hour: since_restart(step, it.hour),
     }),
-    states: remade.map(it => SavedState { name: it.name, hour: since_restart(step, it.hour) }),
+    states: remade_states(audit, step).map(it => SavedState {
+      name: it.name,
+      hour: since_restart(step, it.hour),
+      copy_of: Source { run: run.name, state: it.name },
+    }),
+    redoes: run.name,
+    end_copy_of: planned_stop(audit, step).source,
   }
 }
 
 // A setting that was first read before the restart is read again as the new run begins.
 fn since_restart(step: Step, hour: Hour) -> Hour { max(0, hour - step.from) }
-
-fn moved(audit: Audit, source: Source, new_names: Map<Text, Text>) -> Source {
-  claim is_moved(result, source, audit, new_names)
-
-  is_stale = audit.lineage.locate(source) is some(point) and audit.is_stale(point)
-  if is_stale { Source { ..source, run: new_names[source.run] } } else { source }
-}

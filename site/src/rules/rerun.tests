@@ -1,9 +1,10 @@
+import ./briefing
 import ./edits
 import ./example
 import ./notebook { Figure }
 import ./problems
 import ./replay
-import ./samples { Sketch, Value, meaning, reading, run, saved, sketched, whole }
+import ./samples { Sketch, Value, meaning, reading, redoing, run, saved, sketched, whole }
 import ./settings { Correction, Setting }
 
 test "a new run has the corrected value, and counts its hours from the restart" {
@@ -13,7 +14,12 @@ test "a new run has the corrected value, and counts its hours from the restart" 
   expect gas.hours == 60 and gas.resumed_from == Source { run: "Gas and first stars", state: "z6" }
   expect gas.readings.map(it => "{it.value} at {hours.plain(it.hour)}")
     == ["0.5 at 0", "CLOUDY-17 at 0", "1e51 at 12"]
-  expect gas.states == [SavedState { name: "z5", hour: 30 }, SavedState { name: "z4", hour: 60 }]
+  old_end = whole("Gas and first stars")
+  expect gas.redoes == old_end.run and gas.end_copy_of == old_end
+  expect gas.states == [
+    SavedState { name: "z5", hour: 30, copy_of: Source { ..old_end, state: "z5" } },
+    SavedState { name: "z4", hour: 60, copy_of: Source { ..old_end, state: "z4" } },
+  ]
 }
 
 fn tick_stale_figures(edit book: Notebook) {
@@ -22,12 +28,16 @@ fn tick_stale_figures(edit book: Notebook) {
   }
 }
 
-test "nothing is recorded while a stale figure is unticked" (sketch: Sketch) {
+test "an unticked figure stays as it is, and each ticked one becomes sound" (sketch: Sketch) {
   var book = sketched(sketch)
-  is_left_out = book.figures.any(it => it.is_skipped and replay.figures(book, [it]).is_stale)
-  expect can_record(Study(book)) == not is_left_out
   record(edit book)
-  if is_left_out { expect book == sketched(sketch) }
+  for at, was in sketched(sketch).figures {
+    if was.is_skipped {
+      expect book.figures[at] == was
+    } else {
+      expect not replay.figures(book, [book.figures[at]]).is_stale
+    }
+  }
 }
 
 test "carrying out a plan takes its total, and leaves no figure stale" (sketch: Sketch) {
@@ -108,6 +118,72 @@ test "a new run takes a name that's free, even if it only remakes a state from h
   }
 
   record(edit book)
-  expect book.runs[3..] == [run("a (redo 3)", 0.01, saves: [0], reads: [reading("dt", "2")])]
+  expect book.runs[3..]
+    == [redoing("a", run("a (redo 3)", 0.01, saves: [0], reads: [reading("dt", "2")]), stop: "h0")]
   expect book.figures[0].sources == [saved("a (redo 3)", 0), whole("a (redo)")]
+}
+
+fn offered(book: Notebook) -> List<List<Text>> {
+  findings = Study(book)
+  findings.plan.steps.map(step => stops(findings.audit, step).map(it => it.source.state else "end"))
+}
+
+fn mark(edit book: Notebook, source: Source) {
+  record_step(edit book, Study(book).audit.lineage.output_of(source))
+}
+
+test "a step can be marked up to a state on its way, unless it waits for another" {
+  var book = example.thesis()
+  expect offered(book) == [["z5", "end"], [], []]
+  mark(edit book, whole("Fiducial"))
+  mark(edit book, Source { run: "Gas and first stars", state: "z7" })
+  record_plot(edit book, "Fig. 3 Star formation")
+  expect book == example.thesis()
+  mark(edit book, Source { run: "Gas and first stars", state: "z5" })
+  expect offered(book) == [["end"], [], []] and Study(book).plan.total == 186
+  mark(edit book, whole("Gas and first stars"))
+  expect offered(book) == [["z2", "z1", "end"], ["z2", "end"]]
+  expect book.runs[7..].map(it => it.states.map(state => state.name)) == [["z5"], ["z4"]]
+  expect book.figures == example.thesis().figures
+}
+
+// Case 7 of the ticket "Record the redo as it goes".
+test "a second correction is planned on the old run, from the sound part of its redo" {
+  reads = [reading("a", "1", hour: 10), reading("b", "1", hour: 60)]
+  var book = Notebook {
+    runs: [run("A", 100, saves: [5, 50, 80], reads: reads)],
+    figures: ["X", "Y"].map(name => Figure { name, sources: [whole("A")] }),
+    corrections: [Correction { setting: "a", wrong: "1", right: "2" }],
+  }
+
+  expect Study(book).plan.total == 95
+  mark(edit book, whole("A"))
+  record_plot(edit book, "X")
+  expect Study(book).verdicts.map(it => (it.is_stale, it.is_ready()))
+    == [(false, false), (true, true)]
+  edits.correct(edit book, Correction { setting: "b", wrong: "1", right: "2" })
+  expect Study(book).verdicts.all(it => it.is_stale and not it.is_ready())
+  expect briefing.jobs(Study(book)) == [
+    briefing.Job {
+      run: "A",
+      hours: 50,
+      instruction: "Restart from h50 of A (redo) and run to the end.",
+      changes: ["a = 2", "b = 2"],
+      figures: ["X", "Y"],
+    },
+  ]
+  record(edit book)
+  expect Study(book).stale_count() == 0
+  expect book.figures.all(figure => figure.sources == [whole("A (redo 2)")])
+  expect book.runs[2..] == [
+    Run {
+      name: "A (redo 2)",
+      hours: 50,
+      resumed_from: saved("A (redo)", 50),
+      readings: [reading("a", "2"), reading("b", "2", hour: 10)],
+      states: [SavedState { name: "h80", hour: 30, copy_of: saved("A", 80) }],
+      redoes: "A",
+      end_copy_of: whole("A"),
+    },
+  ]
 }

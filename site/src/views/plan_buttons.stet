@@ -7,18 +7,13 @@ import ../rules/briefing
 import ../rules/rerun
 
 pub view PlanButtons() {
-  live can_record = rerun.can_record(desk.findings)
-
   <section>
     <div class="row">
       <button on.click={copy_plan()}><Icon name={icons.copy_icon}/>"Copy as a checklist"</button>
-      <button disabled={not @can_record} on.click={record_as_done()}>
+      <button disabled={desk.findings.planned_count() == 0} on.click={record_as_done()}>
         <Icon name={icons.check_check}/>"Mark as done"
       </button>
     </div>
-    if not @can_record {
-      <p class="aside">"To mark the plan as done, tick or delete each stale figure."</p>
-    }
   </section>
 }
 
@@ -37,7 +32,7 @@ action record_as_done() {
 
   seen = copy desk.book
   new_runs = desk.findings.plan.steps.size.with_noun("new run", "new runs")
-  detail = "This records {new_runs}, and that each stale figure was made again with the right values. The old runs stay in the notebook."
+  detail = "This records {new_runs}, and that each ticked figure was made again with the right values. The old runs stay in the notebook."
   if not await dialog.confirm("Have you redone all of this?", detail: detail, accept: "Record it") {
     return
   }

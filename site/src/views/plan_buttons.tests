@@ -6,7 +6,6 @@ with test_tabs
 test "the checklist has the steps, and says which figures they leave stale" {
   tab = open_tab("/")
   tab.click("Plan for Fig. 4 UV heating")
-  expect tab.is_disabled("Mark as done")
   tab.click("Copy as a checklist")
   expect tab.copied() == """
     # Redo plan: 144 hours
@@ -25,7 +24,7 @@ test "once the plan is done, the figures are sound and descend from the new runs
   tab.click("Mark as done")
   tab.click("Record it")
   expect summary(tab) == ["No figure is stale"]
-  expect tab.has_text(css("#left-stale"), "Gas and first stars, Fiducial, Strong UV, Tracer test")
+  expect tab.is_visible("Stale runs that no planned figure needs: Tracer test.")
   tab.click("Trace Fig. 3 Star formation")
   expect tab.texts(css(".walk button")) == [
     "Fiducial (redo)",
