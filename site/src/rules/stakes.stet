@@ -1,9 +1,9 @@
 // How much rests on each value: what it would cost if that value, and no other, were wrong.
+import ./copies { are_oldest_versions }
 import ./hours { Hours }
-import ./lineage { Lineage }
 import ./notebook { Figure }
 import ./plan { Plan, is_plan_for, sound_figures_add_nothing }
-import ./settings { Setting }
+import ./settings { Correction, Setting }
 import ./staleness { Audit }
 
 pub data Stakes { figures: Int, hours: Hours }
@@ -15,17 +15,36 @@ spec fn are_lost(stakes: Stakes, audit: Audit, figures: [Figure]) -> Bool {
   }
 }
 
-pub fn Stakes.new(lineage: Lineage, figures: [Figure], suspect: Setting) -> Stakes {
-  require figures.all(figure => lineage.has_all(figure.sources))
+// Only the suspect is taken to be wrong, but today's corrections still decide which copies match,
+// or a run and its redo would both be counted.
+pub fn Stakes.new(today: Audit, figures: [Figure], suspect: Setting) -> Stakes {
+  require figures.all(figure => today.lineage.has_all(figure.sources))
   claim never panics
   claim terminates
   claim any supposed: Audit {
-    supposed.lineage == lineage
+    supposed.lineage == today.lineage
       and supposed.corrections == [suspect.suspicion()]
       and are_lost(result, supposed, figures)
+      and if is_named(suspect, today.corrections) {
+        are_oldest_versions(
+          supposed.oldest,
+          today.lineage,
+          [suspect.suspicion()] + today.corrections,
+        )
+      } else {
+        supposed.oldest == today.oldest
+      }
   }
 
-  audit = Audit(lineage, [suspect.suspicion()])
+  // The suspicion goes first, so that no correction leads the suspect to a value that was read. If
+  // none names it, the same copies match as they do today.
+  oldest = if is_named(suspect, today.corrections) {
+    copies.oldest_versions(today.lineage, [suspect.suspicion()] + today.corrections)
+  } else {
+    today.oldest
+  }
+
+  audit = Audit.with_versions(today.lineage, [suspect.suspicion()], oldest)
   stale = figures.filter(figure => audit.is_figure_stale(figure))
   redo = Plan.for_figures(audit, stale)
   stakes = Stakes { figures: stale.size, hours: redo.total }
@@ -34,4 +53,8 @@ pub fn Stakes.new(lineage: Lineage, figures: [Figure], suspect: Setting) -> Stak
   }
 
   stakes
+}
+
+fn is_named(setting: Setting, corrections: [Correction]) -> Bool {
+  corrections.any(it => it.applies_to(setting) or setting.suspicion().applies_to(it.outcome()))
 }

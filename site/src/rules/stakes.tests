@@ -1,7 +1,9 @@
+import ./example
 import ./notebook { Notebook }
 import ./replay
+import ./rerun
 import ./samples { Name, Sketch, Value, sketched }
-import ./settings { Correction }
+import ./study { Study }
 
 test "the stakes are what a replay loses to that value alone, in ticked and unticked figures" (
   sketch: Sketch,
@@ -10,7 +12,24 @@ test "the stakes are what a replay loses to that value alone, in ticked and unti
 ) {
   only = Correction { setting: name.name, wrong: value.usual, right: "9" }
   book = Notebook { ..sketched(sketch), corrections: [only] }
-  found = Stakes(Lineage(book.runs), book.figures, Setting { name: name.name, value: value.padded })
+  today = Study(sketched(sketch)).audit
+  found = Stakes(today, book.figures, Setting { name: name.name, value: value.padded })
   expect found.figures == book.figures.count(it => replay.figures(book, [it]).is_stale)
   expect found.hours.units == replay.figures(book, book.figures).lost.size
+}
+
+test "a run and its redo count once, and the value that's supposed is one that nothing read" {
+  var book = example.thesis()
+  book.figures[3].is_skipped = true
+  book.figures[4].is_skipped = true
+  rerun.record(edit book)
+  suspects = [
+    ("cooling_table", "CLOUDY-17"), ("supernova_energy", "1e50"), ("supernova_energy", "1e51"),
+  ]
+  found = suspects.map(((name, value)) => Stakes(Study(book).audit, book.figures, Setting {
+    name,
+    value,
+  }))
+
+  expect found.map(it => (it.figures, it.hours)) == [(4, 386), (2, 216), (1, 144)]
 }

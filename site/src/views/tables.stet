@@ -85,7 +85,7 @@ pub view RunTable() {
 data ValueRow is Fields { name: Text, value: Text, readers: Text, figures: Int, hours: Hours }
 
 fn value_row(usage: Usage) -> ValueRow {
-  at_stake = Stakes(desk.family, desk.book.figures, usage.setting)
+  at_stake = Stakes(desk.findings.audit, desk.book.figures, usage.setting)
   others = usage.readers.size - 2
   ValueRow {
     name: usage.setting.name,

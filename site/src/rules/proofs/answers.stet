@@ -45,7 +45,7 @@ pub fn check_and_weigh(notebook: Notebook, suspect: Setting) -> Stakes {
   claim never panics
   claim terminates
 
-  Stakes(check_and_study(notebook).audit.lineage, notebook.figures, suspect)
+  Stakes(check_and_study(notebook).audit, notebook.figures, suspect)
 }
 
 proof fn sources_can_be_found(notebook: Notebook) {
