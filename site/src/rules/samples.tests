@@ -150,7 +150,7 @@ fn sketched_corrections(mistakes: [Mistake]) -> List<Correction> {
   kept
 }
 
-fn spelled(written: Written) -> Text {
+pub fn spelled(written: Written) -> Text {
   match written.spelling {
     :usual => written.value.usual
     :padded => written.value.padded
@@ -164,7 +164,7 @@ pub fn meaning(text: Str) -> Value {
     else panic("no sketch has this value")
 }
 
-fn pick(runs: [Run], choice: Pick) -> Source {
+pub fn pick(runs: [Run], choice: Pick) -> Source {
   outputs = runs[choice.run % runs.size].outputs()
   outputs[choice.output % outputs.size]
 }
