@@ -10,6 +10,7 @@ import ./editor
 import ./forms/correction_form { CorrectionForm }
 import ./forms/figure_form { FigureForm }
 import ./forms/run_form { RunForm }
+import ./forms/step_form { StepForm }
 import ./rules/rerun
 import ./views/headline { Headline }
 import ./views/inspector { Inspector }
@@ -63,5 +64,6 @@ view OpenForm() {
     :correction(wrong, right) => <CorrectionForm initial={wrong} suggested={right}/>
     :run(run) => <RunForm original={run}/>
     :figure(figure) => <FigureForm original={figure}/>
+    :step(step) => <StepForm key={step.run} step={step}/>
   }
 }

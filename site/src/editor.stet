@@ -1,8 +1,9 @@
 // Which form is open.
 import ./rules/notebook { Figure, Run }
+import ./rules/plan { Step }
 import ./rules/settings { Setting }
 
-pub type Form = correction(wrong: Setting?, right: Text) | run(Run?) | figure(Figure?)
+pub type Form = correction(wrong: Setting?, right: Text) | run(Run?) | figure(Figure?) | step(Step)
 
 pub var current: Form? = none
 

@@ -5,6 +5,9 @@ import ./rules/example
 import ./rules/notebook { Notebook }
 import ./rules/settings { Correction }
 
+pub const gas = "Gas and first stars"
+pub const gas_redo = "Gas and first stars (redo)"
+
 pub fn open_with(book: Notebook) -> BrowserTab {
   tab = open_tab("/")
   tab.store(:unsent, "notebook", json.encode(book))
@@ -28,6 +31,16 @@ pub fn correct(tab: BrowserTab, setting: Str, wrong: Str, right: Str) {
 
 // The headline, and the plan's total if it has one.
 pub fn summary(tab: BrowserTab) -> List<Text> { tab.texts(css(".headline h2, #total")) }
+
+// Each step's run, and then its hours.
+pub fn steps(tab: BrowserTab) -> List<Text> { tab.texts(css(".jobs strong, .jobs .hours")) }
+
+// Marks the step as done, to its planned stop unless another is chosen.
+pub fn mark_step(tab: BrowserTab, run: Str, stop: Str? = none) {
+  tab.click("Mark step as done: {run}")
+  if stop is some(option) { tab.type("How far did it get?", option) }
+  tab.click("Record the redo")
+}
 
 pub fn open_text(tab: BrowserTab, text: Str) {
   tab.add_file("notebook.json", "application/json", text.bytes)

@@ -1,8 +1,11 @@
 // The steps of the redo, in an order in which they can be run.
+import icons { Icon }
 import ../desk
+import ../editor
 import ../rules/briefing { Job }
 import ../rules/edits
 import ../rules/hours
+import ../rules/plan { Step }
 import ./parts { FigureLink }
 import ./plan_buttons { PlanButtons }
 
@@ -19,7 +22,7 @@ pub view PlanPanel() {
     <p class="muted">"No run has to be repeated for the figures that are ticked."</p>
   } else {
     <ol class="jobs">
-      for job in @jobs { <JobRow job={job}/> }
+      for i, job in @jobs { <JobRow job={job} step={desk.findings.plan.steps[i]}/> }
     </ol>
     <Total/>
   }
@@ -47,7 +50,7 @@ view MixedFigures() {
   </section>
 }
 
-view JobRow(job: Job) {
+view JobRow(job: Job, step: Step) {
   <li>
     <div class="line">
       <strong>{job.run}</strong><span class="hours">{hours.short(job.hours)}</span>
@@ -61,6 +64,15 @@ view JobRow(job: Job) {
         "For {job.figures.size} figures, counted once"
       }
     </p>
+    if step.start is not :remade(_, _) {
+      <button
+        class="small mark"
+        aria-label="Mark step as done: {job.run}"
+        on.click={editor.open(:step(step))}
+      >
+        <Icon name={icons.check}/>"Mark step as done…"
+      </button>
+    }
   </li>
 }
 
