@@ -1,6 +1,7 @@
 // Marks a value as wrong, and shows what that will cost before it's applied.
 import ../desk
 import ../editor
+import ../rules/briefing
 import ../rules/edits
 import ../rules/hours
 import ../rules/near_matches
@@ -77,7 +78,7 @@ view Preview(correction: Correction) {
   live has_redos = desk.book.runs.any(run => run.redoes is not none)
   live tried = if @has_redos { correction } else { Correction { ..correction, right: "" } }
   live supposed = study.supposing(desk.book, @tried)
-  live stale = @supposed.verdicts.filter(it => it.is_stale).map(it => it.figure.name)
+  live stale = @supposed.verdicts.filter(it => it.is_stale).map(it => "{it.figure.name}{briefing.readiness(it)}")
 
   <div class="preview" role="status">
     <strong>

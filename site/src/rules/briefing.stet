@@ -2,7 +2,7 @@
 import ./hours { Hours }
 import ./notebook { Source }
 import ./plan { Plan, Step }
-import ./study { Study }
+import ./study { Study, Verdict }
 
 pub data Job {
   key run: Text,
@@ -100,6 +100,8 @@ pub fn left_stale(study: Study) -> List<Text> {
   found
 }
 
+pub fn readiness(verdict: Verdict) -> Str { if verdict.is_ready() { " (ready to plot)" } else { "" } }
+
 // The plan in Markdown, for a lab book or a message to a supervisor.
 pub fn checklist(study: Study) -> Text {
   var lines: List<Text> = ["# Redo plan: {hours.long(study.plan.total)}"]
@@ -113,9 +115,9 @@ pub fn checklist(study: Study) -> Text {
   }
 
   for verdict in study.verdicts.filter(it => it.is_stale) {
-    name = verdict.figure.name
+    (name, ready) = (verdict.figure.name, readiness(verdict))
     lines.push(
-      if verdict.is_planned() { "- [ ] Plot {name} again." } else { "- {name} is left stale." }
+      if verdict.is_planned() { "- [ ] Plot {name} again{ready}." } else { "- {name} is left stale{ready}." }
     )
   }
 

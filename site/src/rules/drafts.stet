@@ -126,7 +126,8 @@ pub fn RunDraft.state_names(self) -> Map<Text, Text> {
 }
 
 pub fn FigureDraft.of(figure: Figure) -> FigureDraft {
-  var draft = FigureDraft { name: figure.name, sources: figure.sources }
+  // Plotting again may have moved two sources to one version, which the form can only list once.
+  var draft = FigureDraft { name: figure.name, sources: Set.of(figure.sources).keys() }
   for setting in figure.settings {
     add_row(edit draft.settings, Row { name: setting.name, value: setting.value })
   }

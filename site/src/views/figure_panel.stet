@@ -5,14 +5,16 @@ import ../editor
 import ../rules/ancestry { Mixture }
 import ../rules/edits
 import ../rules/hours
+import ../rules/notebook { Source }
 import ../rules/study { Verdict }
 import ./parts { PanelHeader, RecordButtons, SettingTag, SourceLink }
+import ./plan_buttons { PlottedButton }
 import ./walk { WalkBack }
 
 pub view FigurePanel(verdict: Verdict) {
   figure = verdict.figure
 
-  <PanelHeader title={figure.name} is_stale={verdict.is_stale}>
+  <PanelHeader title={figure.name} is_stale={verdict.is_stale} is_ready={verdict.is_ready()}>
     <RecordButtons on.revise={editor.open(:figure(figure))} on.delete={delete(figure.name)}/>
   </PanelHeader>
   <Reasons verdict={verdict}/>
@@ -43,14 +45,25 @@ view Reasons(verdict: Verdict) {
     }
     if not verdict.is_stale {
       <p>"Nothing in its ancestry read a value that has been corrected."</p>
-    } else if verdict.has_sound_versions {
+    } else if verdict.is_ready() {
       <p>"It only has to be plotted again."</p>
+      <Replacements sources={verdict.figure.sources}/>
+      <PlottedButton figure={verdict.figure.name}/>
     } else if verdict.hours == 0 {
       <p>"It was made from a stale state at hour 0, which has to be saved again."</p>
     } else {
       <p>"Redoing this figure alone takes " <strong>{hours.long(verdict.hours)}</strong> "."</p>
     }
   </section>
+}
+
+view Replacements(sources: [Source]) {
+  for i, source in sources key i {
+    version = desk.findings.audit.sound_version(desk.family.output_of(source)) else continue
+    if version.source != source {
+      <p>"Use {version.source.phrase()} in place of {source.phrase()}."</p>
+    }
+  }
 }
 
 view MixtureNote(figure: Str, mixture: Mixture) {

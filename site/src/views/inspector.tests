@@ -69,6 +69,6 @@ test "a figure of stale initial conditions needs more than plotting again" {
 test "a figure whose own setting is wrong only has to be plotted again" {
   tab = open_correcting([("bin_width", "50")])
   tab.click("Trace Fig. 3 Star formation")
-  expect tab.texts(css(".figure-card.stale .note")) == ["Stale · replot only"]
+  expect tab.texts(css(".figure-card.stale .note")) == ["Stale · ready to plot"]
   expect tab.texts(css("#reasons p"))[1] == "It only has to be plotted again."
 }

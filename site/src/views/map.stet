@@ -72,12 +72,12 @@ view FigureCard(verdict: Verdict, middle: Int) {
     <text class="note" x="12" y="36">
       if not verdict.is_stale {
         "Sound"
-      } else if verdict.has_sound_versions {
-        "Stale · replot only"
+      } else if verdict.is_ready() {
+        "Stale · ready to plot"
       } else {
         "Stale · {hours.short(verdict.hours)}"
       }
-      if verdict.is_mixed() { <tspan>" · mixed settings"</tspan> }
+      if verdict.is_mixed() { <tspan>" · {if verdict.is_ready() { "mixed" } else { "mixed settings" }}"</tspan> }
     </text>
   </g>
 }

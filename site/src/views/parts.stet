@@ -5,9 +5,10 @@ import ../rules/notebook { Source }
 import ../rules/settings { Setting }
 import ../selection
 
-pub view Status(is_stale: Bool) {
+pub view Status(is_stale: Bool, is_ready: Bool = false) {
   <span class="badge soundness" class.stale={is_stale}>
     if is_stale { "Stale" } else { "Sound" }
+    if is_ready { " · ready to plot" }
   </span>
 }
 
@@ -28,7 +29,7 @@ pub view FigureLink(name: Str) {
   <button class="link" on.click={selection.choose(:figure(name))}>{name}</button>
 }
 
-pub view PanelHeader(title: Str, is_stale: Bool, children: view()) {
+pub view PanelHeader(title: Str, is_stale: Bool, is_ready: Bool = false, children: view()) {
   <header class="panel-header">
     <div class="row">
       <button class="ghost small" on.click={selection.clear()}>
@@ -36,7 +37,7 @@ pub view PanelHeader(title: Str, is_stale: Bool, children: view()) {
       </button>
       children()
     </div>
-    <div class="line"><h2>{title}</h2><Status is_stale={is_stale}/></div>
+    <div class="line"><h2>{title}</h2><Status is_stale={is_stale} is_ready={is_ready}/></div>
   </header>
 }
 

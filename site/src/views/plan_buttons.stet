@@ -17,6 +17,15 @@ pub view PlanButtons() {
   </section>
 }
 
+// This is only drawn for a figure that's ready to plot.
+pub view PlottedButton(figure: Str) {
+  <button class="small mark" aria-label="Mark as plotted: {figure}" on.click={record_plot(figure)}>
+    <Icon name={icons.check}/>"Mark as plotted"
+  </button>
+}
+
+fn record_plot(figure: Str) { desk.change(book => rerun.record_plot(edit book, figure)) }
+
 action copy_plan() {
   skip if running
 

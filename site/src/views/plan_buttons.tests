@@ -1,5 +1,6 @@
-import test_tabs { css, open_tab }
-import ../pages { correct, open_correcting, summary }
+// The numbered cases are those of the ticket "Record the redo as it goes".
+import test_tabs { BrowserTab, css, open_tab, role }
+import ../pages { correct, gas, gas_redo, mark_step, open_correcting, open_text, steps, summary }
 
 with test_tabs
 
@@ -48,4 +49,145 @@ test "a figure that was only plotted again gets the right value" {
   tab.click("Record it")
   tab.click("Trace Fig. 3 Star formation")
   expect tab.texts(css("#made-from code")) == ["bin_width = 99"]
+}
+
+const figure_3 = "Fig. 3 Star formation"
+const figure_4 = "Fig. 4 UV heating"
+const figure_5 = "Fig. 5 Feedback on/off"
+
+fn ready(tab: BrowserTab) -> List<Text> { tab.texts(css(".wanted:has(.ready) .link")) }
+
+fn made_from(tab: BrowserTab, figure: Str) -> List<Text> {
+  tab.click("Trace {figure}")
+  sources = tab.texts(css("#made-from button"))
+  tab.click("Back to the plan")
+  sources
+}
+
+fn plot_tracers(tab: BrowserTab) {
+  tab.click("Record a figure")
+  tab.type(css("input[aria-label='Runs and saved states']"), "Tracer")
+  tab.click(role(:option, "Tracer test"))
+  tab.type("Figure name", "Tracers")
+  tab.click("Save figure")
+  tab.click("Back to the plan")
+}
+
+test "case 2: a figure stays stale until it's marked as plotted, which only a ready one can be" {
+  tab = open_tab("/")
+  mark_step(tab, gas)
+  expect ready(tab).is_empty()
+  mark_step(tab, "Fiducial", stop: "To z1, after 60 h")
+  expect ready(tab) == [figure_5] and summary(tab) == ["3 of 6 figures are stale", "96 h"]
+  expect made_from(tab, figure_5) == ["Fiducial › z1", "No feedback"]
+  tab.click("Mark as plotted: {figure_5}")
+  expect summary(tab) == ["2 of 6 figures are stale", "96 h"]
+  expect made_from(tab, figure_5) == ["Fiducial (redo) › z1", "No feedback"]
+  expect tab.texts(css("#mixed-figures button")) == ["Fig. 6 Core density"]
+  mark_step(tab, "Fiducial")
+  expect ready(tab) == [figure_3] and summary(tab) == ["2 of 6 figures are stale", "72 h"]
+  tab.click("Trace {figure_4}")
+  expect not tab.is_visible("Mark as plotted: {figure_4}")
+}
+
+test "a figure that's ready says so wherever its verdict shows, and can be plotted while unticked" {
+  set_time_limit(2m)
+  tab = open_tab("/")
+  mark_step(tab, gas)
+  mark_step(tab, "Fiducial")
+  tab.click("Plan for {figure_5}")
+  is_ready = "Stale · ready to plot"
+  expect tab.texts(css(".figure-card.stale .note")) == [is_ready, "Stale · 72 h", is_ready]
+  expect tab.texts(css(".wanted .hours")) == ["0 h alone", "72 h alone", "0 h alone"]
+  tab.click("Copy as a checklist")
+  expect (tab.copied() else "").lines()[4..] == [
+    "- [ ] Plot {figure_3} again (ready to plot).",
+    "- [ ] Plot {figure_4} again.",
+    "- {figure_5} is left stale (ready to plot).",
+  ]
+  tab.click(role(:button, "Correct a setting"))
+  tab.type(role(:field, "Setting"), "tracers_per_cell")
+  expect tab.is_visible("{figure_3} (ready to plot) · {figure_4} · {figure_5} (ready to plot)")
+  tab.click("Cancel")
+  tab.click(role(:tab, "Figures"))
+  expect tab.texts(css("tbody .stale")) == [is_ready, "Stale", is_ready]
+  tab.click(css("tbody button", text: figure_5))
+  expect tab.texts(css(".panel-header .badge")) == [is_ready]
+  expect tab.is_visible("Use z1 of Fiducial (redo) in place of z1 of Fiducial.")
+  tab.click("Mark as plotted: {figure_5}")
+  expect tab.texts(css(".panel-header .badge")) == ["Sound"]
+}
+
+test "a figure of a state and of its copy can still be edited once it's plotted" {
+  tab = open_tab("/")
+  mark_step(tab, gas)
+  tab.click("Record a figure")
+  for source in [gas, gas_redo] {
+    tab.type(css("input[aria-label='Runs and saved states']"), "Gas")
+    tab.click(role(:option, source))
+  }
+
+  tab.type("Figure name", "Both")
+  tab.click("Save figure")
+  tab.click("Mark as plotted: Both")
+  tab.click("Edit")
+  tab.click("Save figure")
+  expect tab.texts(css("#made-from button")) == [gas_redo]
+}
+
+test "case 3: unticked figures stay as they are, and their plan reuses what was redone" {
+  set_time_limit(2m)
+  tab = open_tab("/")
+  for figure in [figure_3, figure_4] { tab.click("Plan for {figure}") }
+  expect summary(tab) == ["3 of 6 figures are stale", "120 h"]
+  tab.click("Mark as done")
+  tab.click("Record it")
+  expect tab.texts(css(".wanted .link")) == [figure_3, figure_4]
+  expect tab.is_disabled("Mark as done")
+  expect made_from(tab, figure_3) == ["Fiducial"]
+  expect made_from(tab, figure_4) == ["Fiducial", "Strong UV"]
+  for figure in [figure_3, figure_4] { tab.click("Plan for {figure}") }
+  expect summary(tab) == ["2 of 6 figures are stale", "96 h"]
+  plot_tracers(tab)
+  expect summary(tab) == ["3 of 7 figures are stale", "136 h"]
+  expect steps(tab)[4..] == ["Tracer test", "40 h"]
+  expect tab.texts(css(".instruction"))[2] == "Restart from z5 of {gas_redo} and run to the end."
+}
+
+test "case 4: a later correction is planned on the old runs, and not on their redos too" {
+  set_time_limit(2m)
+  tab = open_tab("/")
+  mark_step(tab, gas)
+  mark_step(tab, "Fiducial")
+  tab.click("Mark as plotted: {figure_3}")
+  tab.click(role(:button, "Correct a setting"))
+  tab.type(role(:field, "Setting"), "cooling_table")
+  tab.type("Right value", "CLOUDY-23")
+  expect tab.is_visible("4 figures would be stale in all, with 386 hours to redo.")
+  tab.click("Apply correction")
+  expect summary(tab) == ["4 of 6 figures are stale", "386 h"]
+  expect steps(tab)
+    == [gas, "120 h", "Fiducial", "84 h", "Strong UV", "72 h", "No feedback", "110 h"]
+  expect tab.texts(css("#restart dd")) == ["z9", "of Dark matter collapse"]
+  expect tab.texts(css("#kept dd")) == ["96 h", "of 482 h from scratch"]
+  expect tab.texts(css(".wanted .hours"))[1] == "204 h alone"
+}
+
+// The example, as the page saved it after marking the plan as done, before runs had links.
+const done_without_links: Str = embed "../golden/done_without_links.json"
+
+test "case 8: a later plan reuses the redos, unless an earlier version recorded them" {
+  set_time_limit(2m)
+  is_linked = each(true, false)
+  tab = open_tab("/")
+  if is_linked {
+    tab.click("Mark as done")
+    tab.click("Record it")
+  } else {
+    open_text(tab, done_without_links)
+  }
+
+  expect summary(tab) == ["No figure is stale"]
+  plot_tracers(tab)
+  expect summary(tab) == ["1 of 7 figures is stale", if is_linked { "40 h" } else { "70 h" }]
 }

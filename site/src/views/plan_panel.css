@@ -26,6 +26,8 @@
 .wanted {
   display: grid;
   grid-template-columns: auto 1fr auto;
-  gap: 0.6rem;
+  gap: 0.15rem 0.6rem;
   place-items: center start;
 }
+
+.wanted .ready { grid-column: 2 / -1; align-items: center; justify-self: stretch; }

@@ -7,7 +7,7 @@ import ../rules/edits
 import ../rules/hours
 import ../rules/plan { Step }
 import ./parts { FigureLink }
-import ./plan_buttons { PlanButtons }
+import ./plan_buttons { PlanButtons, PlottedButton }
 
 pub view PlanPanel() {
   live jobs = briefing.jobs(desk.findings)
@@ -110,6 +110,11 @@ view StaleFigures() {
         />
         <FigureLink name={name}/>
         <span class="aside hours">"{hours.short(verdict.hours)} alone"</span>
+        if verdict.is_ready() {
+          <div class="line ready">
+            <span class="aside">"Ready to plot"</span><PlottedButton figure={name}/>
+          </div>
+        }
       </div>
     }
     if @shared > 0 {

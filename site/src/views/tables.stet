@@ -11,12 +11,20 @@ import ../rules/stakes { Stakes }
 import ../rules/study { Verdict }
 import ./parts { FigureLink, SourceLink, Status }
 
-data FigureRow is Fields { name: Text, is_stale: Bool, sources: Text, mixes: Text, hours: Hours }
+data FigureRow is Fields {
+  name: Text,
+  is_stale: Bool,
+  is_ready: Bool,
+  sources: Text,
+  mixes: Text,
+  hours: Hours,
+}
 
 fn figure_row(verdict: Verdict) -> FigureRow {
   FigureRow {
     name: verdict.figure.name,
     is_stale: verdict.is_stale,
+    is_ready: verdict.is_ready(),
     sources: verdict.figure.sources.map(source => source.label()).join(", "),
     mixes: verdict.mixtures.filter(it => not it.is_intended).map(it => it.name).join(", "),
     hours: verdict.hours,
@@ -37,7 +45,7 @@ pub view FigureTable() {
     view cell(row, field) {
       match field {
         "name" => <FigureLink name={row.name}/>
-        "is_stale" => <Status is_stale={row.is_stale}/>
+        "is_stale" => <Status is_stale={row.is_stale} is_ready={row.is_ready}/>
         "hours" => "{hours.plain(row.hours)}"
         else => "{@table.cell_text(row, field)}"
       }
