@@ -1,7 +1,10 @@
 // A plan, put into the words and numbers that someone needs to carry it out.
-import ./hours { Hours }
+import ./copies { Link }
+import ./hours { Hour, Hours }
+import ./lineage { Output }
 import ./notebook { Source }
 import ./plan { Plan, Step }
+import ./staleness { Audit }
 import ./study { Study, Verdict }
 
 pub data Job {
@@ -101,6 +104,22 @@ pub fn left_stale(study: Study) -> List<Text> {
 }
 
 pub fn readiness(verdict: Verdict) -> Str { if verdict.is_ready() { " (ready to plot)" } else { "" } }
+
+// The last stale hour of the run that has been redone, in that it has a sound version.
+pub fn redone_until(audit: Audit, run: Size) -> Hour? {
+  family = audit.lineage
+  outputs = family.runs[run].states.map(it => family.state_output(run, it)) + [family.end_output(run)]
+  outputs.filter(it => is_redone(audit, it)).map(it => it.point.hour).max()
+}
+
+pub fn is_redone(audit: Audit, output: Output) -> Bool {
+  audit.is_stale(output.point) and audit.has_sound_version(output)
+}
+
+// The run's states, and its end, that are copies but don't match.
+pub fn mismatches(audit: Audit, run: Size) -> List<Link> {
+  copies.links_of(audit.lineage, run).filter(link => not audit.oldest.has(link.newer))
+}
 
 // The plan in Markdown, for a lab book or a message to a supervisor.
 pub fn checklist(study: Study) -> Text {

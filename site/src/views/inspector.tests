@@ -1,5 +1,5 @@
 import test_tabs { css, open_tab }
-import ../pages { open_correcting, open_with }
+import ../pages { correct, gas, gas_redo, mark_step, open_correcting, open_with }
 import ../rules/notebook { Figure, Notebook }
 import ../rules/samples { reading, run, saved }
 import ../rules/settings { Correction }
@@ -71,4 +71,22 @@ test "a figure whose own setting is wrong only has to be plotted again" {
   tab.click("Trace Fig. 3 Star formation")
   expect tab.texts(css(".figure-card.stale .note")) == ["Stale · ready to plot"]
   expect tab.texts(css("#reasons p"))[1] == "It only has to be plotted again."
+}
+
+test "a redo and its old run name each other, and the redo says which copies don't match" {
+  tab = open_tab("/")
+  mark_step(tab, gas)
+  tab.click("Inspect {gas}")
+  expect tab.count(css("#redoes")) == 0
+  expect tab.texts(css("#states .aside"))
+    == ["at hour 30", "at hour 60", "at hour 90, redone", "at hour 120, redone"]
+  tab.click(css("#redos button", text: gas_redo))
+  expect tab.texts(css("#redoes button")) == [gas] and tab.count(css(".mismatch, #redos")) == 0
+  tab.click("Withdraw supernova_energy 1e50 → 1e51")
+  correct(tab, "supernova_energy", "1e50", "2e51")
+  tab.click("Inspect {gas_redo}")
+  expect tab.texts(css(".panel-header .badge")) == ["Sound"]
+  expect tab.texts(css(".mismatch")) == ["the end", "z5", "z4"].map(
+    it => "Its copy of {it} of {gas} doesn't match, as other values lie behind it."
+  )
 }

@@ -77,7 +77,9 @@ view FigureCard(verdict: Verdict, middle: Int) {
       } else {
         "Stale · {hours.short(verdict.hours)}"
       }
-      if verdict.is_mixed() { <tspan>" · {if verdict.is_ready() { "mixed" } else { "mixed settings" }}"</tspan> }
+      if verdict.is_mixed() {
+        <tspan>" · {if verdict.is_ready() { "mixed" } else { "mixed settings" }}"</tspan>
+      }
     </text>
   </g>
 }
@@ -86,6 +88,7 @@ view Legend() {
   <ul class="legend" aria-label="Legend">
     <li><i class="key-sound"></i>"Sound"</li>
     <li><i class="key-stale"></i>"Stale"</li>
+    <li><i class="key-settled"></i>"Redone"</li>
     <li><i class="key-redo"></i>"To redo"</li>
     <li><i class="key-state"></i>"Saved state"</li>
     <li><i class="key-wrong">"!"</i>"Wrong value read"</li>

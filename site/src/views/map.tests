@@ -1,4 +1,5 @@
 import test_tabs { BrowserTab, css, open_tab }
+import ../pages { correct, gas, mark_step }
 
 with test_tabs
 
@@ -43,4 +44,20 @@ test "choosing a figure lights its ancestry, only as far as the branch" {
   expect thread.starts_with("M297 408") and thread.ends_with("690 408")
   tab.press_in("Trace Fig. 6 Core density", "enter")
   expect tab.count(css(".name.faded")) == 0
+}
+
+test "a stale stretch looks settled as far as it has been redone, while its redo is sound" {
+  tab = open_tab("/")
+  expect tab.count(css(".map .settled")) == 0
+  mark_step(tab, gas, stop: "To z5, after 30 h")
+  (stale_from, _) = ends(tab, gas, ".lit .bar.stale")
+  (restart, _) = ends(tab, gas, ".redo")
+  expect ends(tab, gas, ".lit .bar.settled") == (stale_from, restart) and stale_from != restart
+  expect tab.count(css(".state.settled")) == 1 and tab.count(css(".wrong.settled")) == 1
+  mark_step(tab, gas)
+  mark_step(tab, "Fiducial")
+  expect ends(tab, gas, ".lit .bar.settled") == ends(tab, gas, ".lit .bar.stale")
+  expect tab.count(css(".lit .bar.settled")) == 2 and tab.count(css(".branch.settled")) == 1
+  correct(tab, "supernova_energy", "1e51", "2e51")
+  expect tab.count(css(".map .settled")) == 0
 }

@@ -1,7 +1,8 @@
-// One run: where it goes stale, the states that it saved, and what was made from it.
+// One run: where it goes stale, its links, the states that it saved, and what was made from it.
 import widgets/toasts
 import ../desk
 import ../editor
+import ../rules/briefing
 import ../rules/edits
 import ../rules/hours
 import ../rules/lineage { Point }
@@ -17,12 +18,17 @@ pub view RunPanel(run: Size) {
     <RecordButtons on.revise={editor.open(:run(record))} on.delete={delete(record.name)}/>
   </PanelHeader>
   <p id="reasons">{explain(run)}</p>
+  <Original run={run}/>
+  <Redos name={record.name}/>
   <section id="states">
     <h3>"Saved states"</h3>
     if record.states.is_empty() { <p class="aside">"None are recorded."</p> }
     for state in record.states.sorted_by(it => it.hour) key state.name {
       <div class="line">
-        <span>{state.name} <span class="aside">" at hour {hours.plain(state.hour)}"</span></span>
+        <span>{state.name} <span class="aside">
+          " at hour {hours.plain(state.hour)}"
+          if briefing.is_redone(audit, desk.family.state_output(run, state)) { ", redone" }
+        </span></span>
         <Status is_stale={audit.is_stale(Point { run, hour: state.hour })}/>
       </div>
     }
@@ -47,6 +53,32 @@ fn explain(run: Size) -> Text {
 
   if first == 0 { return "It read a wrong value from the start." }
   "It's sound until hour {hours.plain(first)}, when it first read a wrong value."
+}
+
+view Original(run: Size) {
+  name = desk.family.runs[run].redoes else return
+
+  <section id="redoes">
+    <h3>"Redo of"</h3>
+    <div class="tags"><SourceLink source={Source { run: name }}/></div>
+    for link in briefing.mismatches(desk.findings.audit, run) key link.newer.source {
+      <p class="mismatch">
+        "Its copy of {link.older.source.phrase()} doesn't match, as other values lie behind it."
+      </p>
+    }
+  </section>
+}
+
+view Redos(name: Str) {
+  redos = desk.book.runs.filter(run => run.redoes == name)
+
+  if redos.is_empty() { return }
+  <section id="redos">
+    <h3>"Redone by"</h3>
+    <div class="tags">
+      for run in redos key run.name { <SourceLink source={Source { run: run.name }}/> }
+    </div>
+  </section>
 }
 
 view Dependents(name: Str) {
