@@ -69,6 +69,8 @@ p, h1, h2, h3 { margin: 0; }
 .line { display: flex; gap: 0.75rem; align-items: baseline; justify-content: space-between; }
 .tags { display: flex; flex-wrap: wrap; gap: 0.25rem; align-items: center; }
 .tags > .link { margin-inline-end: 0.75rem; }
+.mark { justify-self: start; }
+.mismatch { color: var(--warning); font-size: 0.85rem; }
 .aside { color: var(--muted-foreground); font-size: 0.8rem; }
 
 /* Whichever panel is shorter stays in sight while the other scrolls. */

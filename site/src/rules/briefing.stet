@@ -1,5 +1,5 @@
 // A plan, put into the words and numbers that someone needs to carry it out.
-import ./copies { Link }
+import ./copies
 import ./hours { Hour, Hours }
 import ./lineage { Output }
 import ./notebook { Source }
@@ -117,8 +117,10 @@ pub fn is_redone(audit: Audit, output: Output) -> Bool {
 }
 
 // The run's states, and its end, that are copies but don't match.
-pub fn mismatches(audit: Audit, run: Size) -> List<Link> {
-  copies.links_of(audit.lineage, run).filter(link => not audit.oldest.has(link.newer))
+pub fn mismatches(audit: Audit, run: Size) -> List<Text> {
+  found = copies.links_of(audit.lineage, run).filter(link => not audit.oldest.has(link.newer))
+  in_order = found.map(link => link.newer.source.state).sorted_by(state => state is none)
+  in_order.map(state => state else "its end")
 }
 
 // The plan in Markdown, for a lab book or a message to a supervisor.

@@ -86,7 +86,7 @@ test "a redo and its old run name each other, and the redo says which copies don
   correct(tab, "supernova_energy", "1e50", "2e51")
   tab.click("Inspect {gas_redo}")
   expect tab.texts(css(".panel-header .badge")) == ["Sound"]
-  expect tab.texts(css(".mismatch")) == ["the end", "z5", "z4"].map(
-    it => "Its copy of {it} of {gas} doesn't match, as other values lie behind it."
-  )
+  expect tab.texts(css(".mismatch")) == [
+    "It doesn't match that run at z5, z4, its end. Other values lie behind it, so it can't stand in there.",
+  ]
 }

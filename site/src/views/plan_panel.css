@@ -19,7 +19,6 @@
 .hours { white-space: nowrap; font-variant-numeric: tabular-nums; }
 .instruction, .change { font-size: 0.85rem; }
 .change code { background: var(--sound-soft); color: var(--sound-ink); }
-.mark { justify-self: start; }
 .jobs .mark { margin-top: 0.25rem; }
 .total { padding-top: 0.6rem; border-top: 3px double var(--input); }
 

@@ -57,13 +57,14 @@ fn explain(run: Size) -> Text {
 
 view Original(run: Size) {
   name = desk.family.runs[run].redoes else return
+  mismatches = briefing.mismatches(desk.findings.audit, run)
 
   <section id="redoes">
     <h3>"Redo of"</h3>
     <div class="tags"><SourceLink source={Source { run: name }}/></div>
-    for link in briefing.mismatches(desk.findings.audit, run) key link.newer.source {
+    if not mismatches.is_empty() {
       <p class="mismatch">
-        "Its copy of {link.older.source.phrase()} doesn't match, as other values lie behind it."
+        "It doesn't match that run at {mismatches.join(", ")}. Other values lie behind it, so it can't stand in there."
       </p>
     }
   </section>
