@@ -78,7 +78,9 @@ view Preview(correction: Correction) {
   live has_redos = desk.book.runs.any(run => run.redoes is not none)
   live tried = if @has_redos { correction } else { Correction { ..correction, right: "" } }
   live supposed = study.supposing(desk.book, @tried)
-  live stale = @supposed.verdicts.filter(it => it.is_stale).map(it => "{it.figure.name}{briefing.readiness(it)}")
+  live stale = @supposed.verdicts
+    .filter(it => it.is_stale)
+    .map(it => "{it.figure.name}{briefing.readiness(it)}")
 
   <div class="preview" role="status">
     <strong>

@@ -16,6 +16,8 @@ pub data Job {
 }
 
 pub fn jobs(study: Study) -> List<Job> {
+  require study.verdicts.all(it => study.audit.lineage.has_all(it.figure.sources))
+
   var found = study.plan.steps.map(step => job_for(study, step))
   for verdict in study.verdicts {
     if not verdict.is_planned() { continue }
@@ -103,12 +105,15 @@ pub fn left_stale(study: Study) -> List<Text> {
   found
 }
 
-pub fn readiness(verdict: Verdict) -> Str { if verdict.is_ready() { " (ready to plot)" } else { "" } }
+pub fn readiness(verdict: Verdict) -> Str {
+  if verdict.is_ready() { " (ready to plot)" } else { "" }
+}
 
 // The last stale hour of the run that has been redone, in that it has a sound version.
 pub fn redone_until(audit: Audit, run: Size) -> Hour? {
   family = audit.lineage
-  outputs = family.runs[run].states.map(it => family.state_output(run, it)) + [family.end_output(run)]
+  outputs =
+    family.runs[run].states.map(it => family.state_output(run, it)) + [family.end_output(run)]
   outputs.filter(it => is_redone(audit, it)).map(it => it.point.hour).max()
 }
 
@@ -138,7 +143,11 @@ pub fn checklist(study: Study) -> Text {
   for verdict in study.verdicts.filter(it => it.is_stale) {
     (name, ready) = (verdict.figure.name, readiness(verdict))
     lines.push(
-      if verdict.is_planned() { "- [ ] Plot {name} again{ready}." } else { "- {name} is left stale{ready}." }
+      if verdict.is_planned() {
+        "- [ ] Plot {name} again{ready}."
+      } else {
+        "- {name} is left stale{ready}."
+      }
     )
   }
 

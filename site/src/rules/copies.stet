@@ -9,6 +9,7 @@ pub data Link { newer: Output, older: Output }
 
 // A redo counts as the run that it redoes, which may be a redo too.
 spec fn counts_as(lineage: Lineage, run: Int) -> Int {
+  claim if run >= 0 { 0 <= result <= run }
   decreases run
 
   some(some(earlier)) = lineage.redone.get(run) else return run
@@ -16,7 +17,7 @@ spec fn counts_as(lineage: Lineage, run: Int) -> Int {
 }
 
 pub fn first_attempt(lineage: Lineage, run: Size) -> Size {
-  proved require run < lineage.runs.size
+  require run < lineage.runs.size
   claim never panics
   claim terminates
   claim result == counts_as(lineage, run)
@@ -49,7 +50,7 @@ spec fn lies_behind(
   lineage: Lineage,
   corrections: [Correction],
   point: Point,
-  first: Size,
+  first: Int,
   value: (Text, Text),
 ) -> Bool {
   any earlier: Point {
@@ -61,7 +62,8 @@ spec fn lies_behind(
 
 // The rule: the same values lie behind both points, run for run, once the corrections are applied.
 pub spec fn matches(lineage: Lineage, corrections: [Correction], a: Point, b: Point) -> Bool {
-  every first: Size {
+  opaque
+  every first in 0..lineage.runs.size {
     every value: (Text, Text) {
       lies_behind(lineage, corrections, a, first, value)
         == lies_behind(lineage, corrections, b, first, value)
@@ -69,9 +71,46 @@ pub spec fn matches(lineage: Lineage, corrections: [Correction], a: Point, b: Po
   }
 }
 
+// What the link names in that run, if it has such a thing.
+fn output_of(lineage: Lineage, run: Size, link: Source?) -> Output? {
+  proved require run < lineage.runs.size
+  claim never panics
+  claim if result is some(output) {
+    is_output(lineage, output)
+      and output.point.run == run
+      and link is some(source)
+      and output.source.state == source.state
+  }
+
+  name = (try link).state else return lineage.end_output(run)
+  lineage.state_output(run, try lineage.runs[run].states.first_where(it => it.name == name))
+}
+
+spec fn is_link(lineage: Lineage, link: Link) -> Bool {
+  claim if result {
+    is_output(lineage, link.newer)
+      and is_output(lineage, link.older)
+      and link.older.point.run < link.newer.point.run
+  }
+
+  run = link.newer.point.run
+  some(some(earlier)) = lineage.redone.get(run) else return false
+  (link.newer == lineage.end_output(run)
+      and output_of(lineage, earlier, lineage.runs[run].end_copy_of) == link.older)
+    or any state in lineage.runs[run].states {
+      link.newer == lineage.state_output(run, state)
+        and output_of(lineage, earlier, state.copy_of) == link.older
+    }
+}
+
 // The end comes first, and then the states.
 pub fn links_of(lineage: Lineage, run: Size) -> List<Link> {
-  proved require run < lineage.runs.size
+  require run < lineage.runs.size
+  claim never panics
+  claim every link in result { link.newer.point.run == run and is_link(lineage, link) }
+  claim every link: Link {
+    if link.newer.point.run == run and is_link(lineage, link) { result.has(link) }
+  }
 
   record = lineage.runs[run]
   earlier = lineage.redone[run] else return []
@@ -80,17 +119,22 @@ pub fn links_of(lineage: Lineage, run: Size) -> List<Link> {
     links.push(Link { newer: lineage.end_output(run), older })
   }
 
-  for state in record.states {
+  for at, state in record.states {
+    invariant if output_of(lineage, earlier, record.end_copy_of) is some(older) {
+      links.has(Link { newer: lineage.end_output(run), older })
+    }
+
+    invariant every done in record.states[..at] {
+      if output_of(lineage, earlier, done.copy_of) is some(older) {
+        links.has(Link { newer: lineage.state_output(run, done), older })
+      }
+    }
+
     older = output_of(lineage, earlier, state.copy_of) else continue
     links.push(Link { newer: lineage.state_output(run, state), older })
   }
 
   links
-}
-
-fn output_of(lineage: Lineage, run: Size, link: Source?) -> Output? {
-  name = (try link).state else return lineage.end_output(run)
-  lineage.state_output(run, try lineage.runs[run].states.first_where(it => it.name == name))
 }
 
 // Each of the copies is given a version in an earlier run, which isn't a matching copy itself.
@@ -103,19 +147,14 @@ pub spec fn lead_to_older(lineage: Lineage, oldest: Map<Output, Output>) -> Bool
   }
 }
 
-// `oldest` has the copies that match, and no others. Each has the oldest version of what it's a copy
-// of, and matches that too.
-pub spec fn are_oldest_versions(
+// Each of the copies has a link that matches, and is given the oldest version of what that leads
+// to, which it matches too.
+spec fn follow_matching_links(
   oldest: Map<Output, Output>,
   lineage: Lineage,
   corrections: [Correction],
 ) -> Bool {
-  opaque
-  (every link: Link {
-    if is_link(lineage, link) and matches(lineage, corrections, link.newer.point, link.older.point) {
-      oldest.has(link.newer)
-    }
-  }) and every newer, first in oldest {
+  every newer, first in oldest {
     matches(lineage, corrections, newer.point, first.point) and any older: Output {
       is_link(lineage, Link { newer, older })
         and matches(lineage, corrections, newer.point, older.point)
@@ -124,8 +163,30 @@ pub spec fn are_oldest_versions(
   }
 }
 
-spec fn is_link(lineage: Lineage, link: Link) -> Bool {
-  link.newer.point.run < lineage.runs.size and links_of(lineage, link.newer.point.run).has(link)
+// No copy that matches is left out, in the first `count` runs.
+spec fn has_matching_links(
+  oldest: Map<Output, Output>,
+  lineage: Lineage,
+  corrections: [Correction],
+  count: Int,
+) -> Bool {
+  every link: Link {
+    if link.newer.point.run < count
+        and is_link(lineage, link)
+        and matches(lineage, corrections, link.newer.point, link.older.point) {
+      oldest.has(link.newer)
+    }
+  }
+}
+
+pub spec fn are_oldest_versions(
+  oldest: Map<Output, Output>,
+  lineage: Lineage,
+  corrections: [Correction],
+) -> Bool {
+  opaque
+  follow_matching_links(oldest, lineage, corrections)
+    and has_matching_links(oldest, lineage, corrections, lineage.runs.size)
 }
 
 pub fn oldest_versions(lineage: Lineage, corrections: [Correction]) -> Map<Output, Output> {
@@ -135,9 +196,30 @@ pub fn oldest_versions(lineage: Lineage, corrections: [Correction]) -> Map<Outpu
 
   var oldest = Map<Output, Output>(), compared = Compared()
   for run in 0..lineage.runs.size {
-    for link in links_of(lineage, run) {
+    invariant are_right(compared, lineage, corrections)
+    invariant lead_to_older(lineage, oldest) and follow_matching_links(oldest, lineage, corrections)
+    invariant every newer, _ in oldest { newer.point.run < run }
+    invariant has_matching_links(oldest, lineage, corrections, run)
+
+    links = links_of(lineage, run)
+    for at, link in links {
+      invariant are_right(compared, lineage, corrections)
+      invariant lead_to_older(lineage, oldest)
+      invariant follow_matching_links(oldest, lineage, corrections)
+      invariant every newer, _ in oldest { newer.point.run <= run }
+      invariant has_matching_links(oldest, lineage, corrections, run)
+      invariant every done in links[..at] {
+        if matches(lineage, corrections, done.newer.point, done.older.point) {
+          oldest.has(done.newer)
+        }
+      }
+
       if is_match(lineage, corrections, link.newer.point, link.older.point, edit compared) {
-        oldest[link.newer] = oldest.get(link.older) else link.older
+        first = oldest.get(link.older) else link.older
+        proof matching_carries_over(
+          lineage, corrections, link.newer.point, link.older.point, first.point,
+        )
+        oldest[link.newer] = first
       }
     }
   }
@@ -145,9 +227,50 @@ pub fn oldest_versions(lineage: Lineage, corrections: [Correction]) -> Map<Outpu
   oldest
 }
 
+pub proof fn matching_carries_over(
+  lineage: Lineage,
+  corrections: [Correction],
+  a: Point,
+  b: Point,
+  c: Point,
+) {
+  claim matches(lineage, corrections, a, a)
+  claim if matches(lineage, corrections, a, b) {
+    matches(lineage, corrections, b, a)
+      and matches(lineage, corrections, a, c) == matches(lineage, corrections, b, c)
+  }
+}
+
 // Whether two stretches read the same values. Copies share most of their ancestry, so this saves
 // going through all of its settings again for each.
 type Compared = Map<(List<Point>, List<Point>), Bool>
+
+spec fn is_read_in(
+  lineage: Lineage,
+  corrections: [Correction],
+  stretch: [Point],
+  value: (Text, Text),
+) -> Bool {
+  any point in stretch { has_read(lineage, corrections, point, value) }
+}
+
+spec fn read_the_same(
+  lineage: Lineage,
+  corrections: [Correction],
+  one: [Point],
+  other: [Point],
+) -> Bool {
+  opaque
+  every value: (Text, Text) {
+    is_read_in(lineage, corrections, one, value) == is_read_in(lineage, corrections, other, value)
+  }
+}
+
+spec fn are_right(compared: Compared, lineage: Lineage, corrections: [Correction]) -> Bool {
+  every pair, is_same in compared {
+    is_same == read_the_same(lineage, corrections, pair.0, pair.1)
+  }
+}
 
 fn is_match(
   lineage: Lineage,
@@ -156,34 +279,139 @@ fn is_match(
   b: Point,
   edit compared: Compared,
 ) -> Bool {
+  proved require a.run < lineage.runs.size and b.run < lineage.runs.size
+  proved require are_right(compared, lineage, corrections)
+  claim never panics
+  claim terminates
+  claim are_right(compared, lineage, corrections)
   claim result == matches(lineage, corrections, a, b)
 
   (behind_a, behind_b) = (stretches(lineage, a), stretches(lineage, b))
+  proof stretches_decide_a_match(lineage, corrections, a, b, behind_a, behind_b)
   for first in 0..lineage.runs.size {
-    one = behind_a[first]
-    other = behind_b[first]
-    if one == other { continue }
-    is_same = compared.get_or_insert_by(
-      (copy one, copy other),
-      () => values(lineage, corrections, one) == values(lineage, corrections, other),
-    )
-    if not is_same { return false }
+    invariant are_right(compared, lineage, corrections)
+    invariant every done in 0..first {
+      read_the_same(lineage, corrections, behind_a[done], behind_b[done])
+    }
+
+    if not have_same_values(lineage, corrections, behind_a[first], behind_b[first], edit compared) {
+      return false
+    }
   }
 
   true
 }
 
+fn have_same_values(
+  lineage: Lineage,
+  corrections: [Correction],
+  one: [Point],
+  other: [Point],
+  edit compared: Compared,
+) -> Bool {
+  proved require one.all(it => it.run < lineage.runs.size)
+    and other.all(it => it.run < lineage.runs.size)
+  proved require are_right(compared, lineage, corrections)
+  claim never panics
+  claim terminates
+  claim are_right(compared, lineage, corrections)
+  claim result == read_the_same(lineage, corrections, one, other)
+
+  if one == other { return true }
+  pair: (List<Point>, List<Point>) = (copy one, copy other)
+  if compared.get(pair) is some(known) { return known }
+  (ours, theirs) = (values(lineage, corrections, one), values(lineage, corrections, other))
+  is_same = ours.has_all(theirs) and theirs.has_all(ours)
+  prove is_same == read_the_same(lineage, corrections, one, other)
+  compared[pair] = is_same
+  is_same
+}
+
+spec fn are_stretches(found: [List<Point>], lineage: Lineage, point: Point) -> Bool {
+  found.size == lineage.runs.size
+    and (every first, stretch in found {
+      every end in stretch {
+        builds_on(lineage, point, end.run, end.hour) and counts_as(lineage, end.run) == first
+      }
+    })
+    and every earlier: Point {
+      if builds_on(lineage, point, earlier.run, earlier.hour) {
+        any end in found[counts_as(lineage, earlier.run)] {
+          end.run == earlier.run and earlier.hour <= end.hour
+        }
+      }
+    }
+}
+
 // For each run, gives how far the point's ancestry goes into the runs that count as that one.
 fn stretches(lineage: Lineage, point: Point) -> List<List<Point>> {
+  proved require point.run < lineage.runs.size
+  claim never panics
+  claim terminates
+  claim are_stretches(result, lineage, point)
+
   var found = List.filled(lineage.runs.size, List<Point>())
-  for run, last in lineage.reach([point]) {
+  reach = lineage.reach([point])
+  for run, last in reach {
+    invariant found.size == lineage.runs.size
+    invariant every first, stretch in found {
+      every end in stretch {
+        end.run < run and reach[end.run] == end.hour and counts_as(lineage, end.run) == first
+      }
+    }
+
+    invariant every done in 0..run {
+      if reach[done] is some(hour) {
+        found[counts_as(lineage, done)].has(Point { run: done, hour })
+      }
+    }
+
     if last is some(hour) { found[first_attempt(lineage, run)].push(Point { run, hour }) }
   }
 
   found
 }
 
+proof fn stretches_decide_a_match(
+  lineage: Lineage,
+  corrections: [Correction],
+  a: Point,
+  b: Point,
+  behind_a: [List<Point>],
+  behind_b: [List<Point>],
+) {
+  require are_stretches(behind_a, lineage, a) and are_stretches(behind_b, lineage, b)
+  claim matches(lineage, corrections, a, b) == every first in 0..lineage.runs.size {
+    read_the_same(lineage, corrections, behind_a[first], behind_b[first])
+  }
+
+  stretches_have_the_values(lineage, corrections, a, behind_a)
+  stretches_have_the_values(lineage, corrections, b, behind_b)
+}
+
+proof fn stretches_have_the_values(
+  lineage: Lineage,
+  corrections: [Correction],
+  point: Point,
+  found: [List<Point>],
+) {
+  require are_stretches(found, lineage, point)
+  claim every first in 0..lineage.runs.size {
+    every value: (Text, Text) {
+      lies_behind(lineage, corrections, point, first, value)
+        == is_read_in(lineage, corrections, found[first], value)
+    }
+  }
+}
+
 fn values(lineage: Lineage, corrections: [Correction], stretch: [Point]) -> Set<(Text, Text)> {
+  proved require stretch.all(it => it.run < lineage.runs.size)
+  claim never panics
+  claim terminates
+  claim every value: (Text, Text) {
+    result.has(value) == is_read_in(lineage, corrections, stretch, value)
+  }
+
   var found = Set<(Text, Text)>()
   for point in stretch {
     for reading in lineage.runs[point.run].readings {

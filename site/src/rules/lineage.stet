@@ -171,6 +171,8 @@ pub fn Lineage.end_output(self, run: Size) -> Output {
 }
 
 pub fn Lineage.state_output(self, run: Size, state: SavedState) -> Output {
+  claim if @runs[run].states.has(state) { is_output(self, result) }
+
   Output {
     source: Source { run: @runs[run].name, state: state.name },
     point: Point { run, hour: state.hour },
@@ -179,6 +181,8 @@ pub fn Lineage.state_output(self, run: Size, state: SavedState) -> Output {
 
 // What the run resumed from.
 pub fn Lineage.origin_output(self, run: Size) -> Output? {
+  claim if result is some(origin) { is_output(self, origin) and origin.point.run < run }
+
   Output { source: try @runs[run].resumed_from, point: try @origins[run] }
 }
 
@@ -209,7 +213,7 @@ pub fn Lineage.locate_all(self, sources: [Source]) -> List<Point> {
 }
 
 pub fn Lineage.output_of(self, source: Source) -> Output {
-  claim result.source == source and @locate(source) == result.point
+  claim result.source == source and @locate(source) == result.point and is_output(self, result)
 
   point = @locate(source) else panic("a notebook's sources are checked as it's saved")
   Output { source, point }

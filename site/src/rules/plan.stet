@@ -2,7 +2,9 @@
 import ./hours { Hour, Hours }
 import ./lineage { Output, Point, builds_on, is_output }
 import ./notebook { Figure, Source }
-import ./staleness { Audit, figure_used_wrong_value, used_wrong_value }
+import ./staleness {
+  Audit, figure_used_wrong_value, is_lost, is_sound_output, stands_in, used_wrong_value,
+}
 
 part proofs/plan
 
@@ -27,13 +29,16 @@ spec fn is_stale(audit: Audit, run: Size, hour: Hour) -> Bool {
   used_wrong_value(audit.lineage, audit.corrections, Point { run, hour })
 }
 
-// The figure was made from something with no sound version, whose oldest version is at that point.
+// The source has no sound version, and its oldest version is at that point.
+spec fn calls_for(source: Source, audit: Audit, point: Point) -> Bool {
+  opaque
+  audit.lineage.locate(source) is some(at)
+    and is_lost(audit, Output { source, point: at })
+    and audit.oldest_version(Output { source, point: at }).point == point
+}
+
 spec fn asks_for(figure: Figure, audit: Audit, point: Point) -> Bool {
-  any source in figure.sources {
-    audit.lineage.locate(source) is some(at)
-      and not audit.has_sound_version(Output { source, point: at })
-      and audit.oldest_version(Output { source, point: at }).point == point
-  }
+  any source in figure.sources { calls_for(source, audit, point) }
 }
 
 // A point has to be remade if a figure asks for it, or a step waits for it.
@@ -50,6 +55,7 @@ spec fn is_redone(steps: [Step], run: Size, hour: Hour) -> Bool {
 // began. That's scratch, or the sound version of what it resumed from. If that has none, the step
 // waits for its oldest version to be made again.
 spec fn starts_soundly(audit: Audit, step: Step) -> Bool {
+  opaque
   run = audit.lineage.runs.get(step.run) else return false
   origin = audit.lineage.origin_output(step.run)
   match step.start {
@@ -57,19 +63,18 @@ spec fn starts_soundly(audit: Audit, step: Step) -> Bool {
     :remade(source, point) => step.from == 0
       and point.run < step.run
       and origin is some(began)
-      and not audit.has_sound_version(began)
+      and is_lost(audit, began)
       and audit.oldest_version(began) == Output { source, point }
     :saved(source, point) => {
       version = Output { source, point }
       is_its_own = any state in run.states {
         state.hour == step.from
-          and audit.sound_version(audit.lineage.state_output(step.run, state)) == version
+          and stands_in(audit, version, audit.lineage.state_output(step.run, state))
       }
 
-      is_output(audit.lineage, version)
-        and not is_stale(audit, point.run, point.hour)
+      is_sound_output(audit, version)
         and (is_its_own
-          or (step.from == 0 and origin is some(began) and audit.sound_version(began) == version))
+          or (step.from == 0 and origin is some(began) and stands_in(audit, version, began)))
     }
   }
 }
@@ -77,10 +82,10 @@ spec fn starts_soundly(audit: Audit, step: Step) -> Bool {
 // No sound work is thrown away: the step passes no state that has a sound version, until it's past
 // `first`.
 spec fn starts_latest(audit: Audit, step: Step, first: Hour) -> Bool {
+  opaque
   run = audit.lineage.runs.get(step.run) else return false
   step.from <= first and every state in run.states {
-    if state.hour <= first
-        and audit.has_sound_version(audit.lineage.state_output(step.run, state)) {
+    if state.hour <= first and not is_lost(audit, audit.lineage.state_output(step.run, state)) {
       state.hour <= step.from and step.start is :saved(_, _)
     }
   }
@@ -120,10 +125,34 @@ pub fn Plan.for_figures(audit: Audit, figures: [Figure]) -> Plan {
   var wanted = hours_asked_for(audit, figures)
   var steps = List<Step>()
   for run in reverse 0..audit.lineage.runs.size {
+    invariant wanted.size == audit.lineage.runs.size and steps.size <= wanted.size - run
+    invariant every point: Point {
+      (point.run < wanted.size and wanted[point.run].has(point.hour))
+        == must_remake(steps, audit, figures, point)
+    }
+
+    invariant every step in steps { step.run >= run and is_step_for(step, steps, audit, figures) }
+    invariant every later in 0..steps.size {
+      every earlier in 0..later { steps[earlier].run < steps[later].run }
+    }
+
+    invariant every point: Point {
+      if point.run >= run and must_remake(steps, audit, figures, point) {
+        is_redone(steps, point.run, point.hour)
+      }
+    }
+
     (some(first), some(last)) = (wanted[run].min(), wanted[run].max()) else continue
     step = step_for(audit, run, first, last)
     if step.start is :remade(_, point) { wanted[point.run].push(point.hour) }
+    spec before = steps
     steps.insert(0, step)
+    proof a_step_adds_what_it_waits_for(steps[0], before, steps, audit, figures)
+    prove must_remake(steps, audit, figures, Point { run, hour: first })
+    prove must_remake(steps, audit, figures, Point { run, hour: last })
+    prove starts_soundly(audit, steps[0]) and starts_latest(audit, steps[0], first)
+    prove is_step_for(steps[0], steps, audit, figures)
+    prove every other in before { is_step_for(other, steps, audit, figures) }
   }
 
   Plan { steps, total: Hours.units(steps.sum(step => step.hours().units)) }
@@ -140,9 +169,27 @@ fn hours_asked_for(audit: Audit, figures: [Figure]) -> List<List<Hour>> {
   }
 
   var asked = List.filled(audit.lineage.runs.size, List<Hour>())
-  for figure in figures {
-    for source in figure.sources {
+  for done, figure in figures {
+    invariant asked.size == audit.lineage.runs.size
+    invariant every point: Point {
+      (point.run < asked.size and asked[point.run].has(point.hour))
+        == any other in figures[..done] { asks_for(other, audit, point) }
+    }
+
+    for at, source in figure.sources {
+      invariant asked.size == audit.lineage.runs.size
+      invariant every point: Point {
+        (point.run < asked.size and asked[point.run].has(point.hour))
+          == ((any other in figures[..done] { asks_for(other, audit, point) })
+            or any earlier in figure.sources[..at] { calls_for(earlier, audit, point) })
+      }
+
       output = audit.lineage.output_of(source)
+      prove every point: Point {
+        calls_for(source, audit, point)
+          == (is_lost(audit, output) and audit.oldest_version(output).point == point)
+      }
+
       if audit.has_sound_version(output) { continue }
       point = audit.oldest_version(output).point
       asked[point.run].push(point.hour)
@@ -155,7 +202,8 @@ fn hours_asked_for(audit: Audit, figures: [Figure]) -> List<List<Hour>> {
 fn step_for(audit: Audit, run: Size, first: Hour, until: Hour) -> Step {
   proved require run < audit.lineage.runs.size
   claim never panics
-  claim result.run == run and result.until == until
+  claim result.run == run and result.until == until and result.from <= first
+  claim if result.start is :remade(_, point) { point.run < run }
   claim starts_soundly(audit, result) and starts_latest(audit, result, first)
 
   if latest_restart(audit, run, first) is some((from, version)) {
@@ -175,6 +223,20 @@ fn step_for(audit: Audit, run: Size, first: Hour, until: Hour) -> Step {
 // Gives the hour of the run's latest state, up to `limit`, that has a sound version, and that
 // version.
 fn latest_restart(audit: Audit, run: Size, limit: Hour) -> (Hour, Output)? {
+  proved require run < audit.lineage.runs.size
+  claim never panics
+  claim if result is some((from, version)) {
+    from <= limit and any state in audit.lineage.runs[run].states {
+      state.hour == from and stands_in(audit, version, audit.lineage.state_output(run, state))
+    }
+  }
+
+  claim every state in audit.lineage.runs[run].states {
+    if state.hour <= limit and not is_lost(audit, audit.lineage.state_output(run, state)) {
+      result is some((from, _)) and state.hour <= from
+    }
+  }
+
   early = audit.lineage.runs[run].states.filter(state => state.hour <= limit)
   usable = early.filter(state => audit.has_sound_version(audit.lineage.state_output(run, state)))
   latest = try usable.max_by(state => state.hour)

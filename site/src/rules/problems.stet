@@ -68,6 +68,7 @@ pub spec fn is_well_formed_run(run: Run) -> Bool {
 
 // A redo has copies only of what the run that it redoes has, and any other run has none.
 pub spec fn has_well_formed_links(run: Run, runs: [Run]) -> Bool {
+  opaque
   (if run.redoes is some(name) { is_recorded(runs, Source { run: name }) })
     and every source in run.originals() { run.redoes == source.run and is_recorded(runs, source) }
 }
@@ -113,7 +114,7 @@ pub fn validate(notebook: Notebook) {
   check_names("run", notebook.runs.map(run => run.name))
   check_names("figure", notebook.figures.map(figure => figure.name))
   for run in notebook.runs { check_run(run, notebook.runs) }
-  for run in notebook.runs { check_links(run, notebook.runs) }
+  check_all_links(notebook.runs)
   for figure in notebook.figures { check_figure(figure, notebook.runs) }
   check_corrections(notebook.corrections)
   _ = Lineage(notebook.runs) catch orphan { fail Problem.circular(orphan.run) }
@@ -157,6 +158,12 @@ fn check_run(run: Run, runs: [Run]) {
   }
 
   if run.resumed_from is some(source) { check_source(run.name, source, runs) }
+}
+
+fn check_all_links(runs: [Run]) {
+  claim succeeds == runs.all(it => has_well_formed_links(it, runs))
+
+  for run in runs { check_links(run, runs) }
 }
 
 fn check_links(run: Run, runs: [Run]) {

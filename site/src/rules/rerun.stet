@@ -8,7 +8,7 @@ import ./notebook { Figure, Notebook, Reading, Run, SavedState, Source }
 import ./plan { Plan, Step, is_plan_for }
 import ./problems { is_well_formed, is_well_formed_run }
 import ./settings { lead_forward }
-import ./staleness { Audit, figure_used_wrong_value }
+import ./staleness { Audit, is_lost, is_sound_output, stands_in, used_wrong_value }
 import ./study { Study }
 
 part proofs/rerun
@@ -18,6 +18,12 @@ const shortest_run: Hour = 0.01
 
 // The states that a step saves: those that it passes, unless they've been remade already.
 fn remade_states(audit: Audit, step: Step) -> List<SavedState> {
+  claim step.run < audit.lineage.runs.size
+  claim every state: SavedState {
+    result.has(state)
+      == (audit.lineage.runs[step.run].states.has(state) and is_remade(state, audit, step))
+  }
+
   audit.lineage.runs[step.run].states.filter(
     it => step.from <= it.hour <= step.until
       and not audit.has_sound_version(audit.lineage.state_output(step.run, it))
@@ -99,6 +105,11 @@ pub fn record(edit notebook: Notebook) {
   claim notebook.figures.size == was.figures.size
   claim if has_unique_names(was.runs) { has_unique_names(notebook.runs) }
 
+  // The steps are recorded as planned. Any that may be shortened on the way are planned again.
+  claim if Study(was) returns before and count_unaffected(before) returns count {
+    begins_with_redos(notebook.runs[was.runs.size..], before, count)
+  }
+
   // A figure that's sound or unticked isn't touched, and the others are made from the new runs.
   claim if Study(was) returns before
       and Study(Notebook { ..was, runs: notebook.runs }) returns after {
@@ -112,8 +123,20 @@ pub fn record(edit notebook: Notebook) {
   }
 
   var findings = Study(notebook)
+  spec first = findings
   verdicts = copy findings.verdicts
   while not findings.plan.steps.is_empty() {
+    invariant notebook == Notebook { ..was, runs: notebook.runs }
+    invariant if Study(Notebook { ..was, runs: notebook.runs }) returns latest {
+      identical(findings, latest)
+    }
+
+    invariant was.runs.is_prefix_of(notebook.runs)
+    invariant if count_unaffected(first) returns recorded {
+      (notebook.runs == was.runs and identical(findings, first))
+        or begins_with_redos(notebook.runs[was.runs.size..], first, recorded)
+    }
+
     count = findings.plan.steps.size
     add_runs(edit notebook.runs, findings.audit, findings.plan.steps[..count_unaffected(findings)])
     findings = Study(notebook)
@@ -131,10 +154,16 @@ pub fn record(edit notebook: Notebook) {
 // that if a run and its redo both have a step, the first one's copies may shorten the second.
 fn count_unaffected(findings: Study) -> Size {
   claim result <= findings.plan.steps.size
+  claim if findings.plan.steps.all(step => findings.audit.lineage.redone[step.run] is none) {
+    result == findings.plan.steps.size
+  }
 
   runs = findings.plan.steps.map(step => copies.first_attempt(findings.audit.lineage, step.run))
-  shared = runs.find_where(run => runs.count(other => other == run) > 1) else return runs.size
-  shared + 1
+  for at, run in runs {
+    if runs[at + 1..].has(run) { return at + 1 }
+  }
+
+  runs.size
 }
 
 fn add_runs(edit runs: List<Run>, audit: Audit, done: [Step]) {
@@ -146,7 +175,14 @@ fn add_runs(edit runs: List<Run>, audit: Audit, done: [Step]) {
   claim are_redone(runs[count..], audit, done)
 
   var new_names = Map<Size, Text>()
-  for step in done {
+  for at, step in done {
+    invariant are_redone(runs[count..], audit, done[..at])
+    invariant every run, name in new_names {
+      any earlier in 0..at {
+        done[earlier].run == run and runs[count + earlier].name == name
+      }
+    }
+
     origin: Source? = match step.start {
       :scratch => none
       :saved(source, _) => source
@@ -166,6 +202,11 @@ fn made_again(audit: Audit, figure: Figure) -> Figure {
     source => audit.sound_version(audit.lineage.output_of(source))
       else panic("a figure is plotted only when it's ready")
   )
+  prove every i, source in figure.sources {
+    audit.lineage.locate(source) is some(point)
+      and stands_in(audit, versions[i], Output { source, point })
+  }
+
   Figure {
     ..figure,
     sources: versions.map(version => version.source),

@@ -21,14 +21,17 @@ pub fn whole(name: Str) -> Source { Source { run: name } }
 
 pub fn saved(name: Str, hour: Int) -> Source { Source { run: name, state: "h{hour}" } }
 
-// Links `redo` to the run called `name`. Its states are copies of those with the same names, and its
-// end is a copy of `stop`, or else of the end.
+// Links `redo` to the run called `name`. Its states are copies of those with the same names, and
+// its end is a copy of `stop`, or else of the end.
 pub fn redoing(name: Str, redo: Run, stop: Text? = none) -> Run {
   Run {
     ..redo,
     redoes: name,
     end_copy_of: Source { run: name, state: stop },
-    states: redo.states.map(it => SavedState { ..it, copy_of: Source { run: name, state: it.name } }),
+    states: redo.states.map(it => SavedState {
+      ..it,
+      copy_of: Source { run: name, state: it.name },
+    }),
   }
 }
 

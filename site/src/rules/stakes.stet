@@ -4,7 +4,7 @@ import ./hours { Hours }
 import ./notebook { Figure }
 import ./plan { Plan, is_plan_for, sound_figures_add_nothing }
 import ./settings { Correction, Setting }
-import ./staleness { Audit }
+import ./staleness { Audit, figure_used_wrong_value }
 
 pub data Stakes { figures: Int, hours: Hours }
 
@@ -32,7 +32,7 @@ pub fn Stakes.new(today: Audit, figures: [Figure], suspect: Setting) -> Stakes {
           [suspect.suspicion()] + today.corrections,
         )
       } else {
-        supposed.oldest == today.oldest
+        identical(supposed.oldest, today.oldest)
       }
   }
 
@@ -49,6 +49,10 @@ pub fn Stakes.new(today: Audit, figures: [Figure], suspect: Setting) -> Stakes {
   redo = Plan.for_figures(audit, stale)
   stakes = Stakes { figures: stale.size, hours: redo.total }
   prove are_lost(stakes, audit, figures) by {
+    prove every figure in figures {
+      audit.is_figure_stale(figure) == figure_used_wrong_value(audit, figure)
+    }
+
     sound_figures_add_nothing(redo, audit, stale, figures)
   }
 

@@ -1,9 +1,11 @@
 // Which results the corrections invalidate, and which of those have a sound version.
-import ./copies { are_oldest_versions, lead_to_older }
+import ./copies { are_oldest_versions, lead_to_older, matches }
 import ./hours { Hour }
-import ./lineage { Lineage, Output, Point, builds_on, is_output }
-import ./notebook { Figure, Reading }
+import ./lineage { Lineage, Output, Point, builds_on, has_unique_names, is_output, names }
+import ./notebook { Figure, Reading, Source }
 import ./settings { Correction }
+
+part proofs/staleness
 
 // The rule: a point is stale if, and only if, it builds on a moment when a wrong value was read.
 // A state that was saved in the very hour of that reading may have come after it, so it counts.
@@ -85,7 +87,9 @@ pub fn Audit.with_versions(
 ) -> Audit {
   proved require lead_to_older(lineage, oldest)
   claim never panics
-  claim result.lineage == lineage and result.corrections == corrections and result.oldest == oldest
+  claim result.lineage == lineage
+    and result.corrections == corrections
+    and identical(result.oldest, oldest)
 
   var stale_from = List<Hour?>()
   for run in 0..lineage.runs.size {
@@ -179,36 +183,53 @@ pub fn Audit.oldest_version(self, output: Output) -> Output { @oldest.get(output
 // a redo of the whole run stops, so any version of that end will do for it too.
 pub spec fn is_version_of(audit: Audit, version: Output, output: Output) -> Bool {
   (one, other) = (audit.oldest_version(version), audit.oldest_version(output))
-  end = audit.lineage.end_output(other.point.run)
-  one == other or (other.point == end.point and one == audit.oldest_version(end))
+  run = audit.lineage.runs.get(other.point.run) else return false
+  end = Output { source: Source { run: run.name }, point: other.point }
+  one == other or (other.point.hour == run.hours and one == audit.oldest_version(end))
 }
 
-// Gives what to use for the output, which is itself if it's sound.
+// By Audit's claim, `stale_from` tells exactly which points `used_wrong_value`.
+pub spec fn is_sound_output(audit: Audit, output: Output) -> Bool {
+  is_output(audit.lineage, output) and is_sound_in(audit.stale_from, output.point)
+}
+
+// No version of it is sound, itself included.
+pub spec fn is_lost(audit: Audit, output: Output) -> Bool {
+  opaque
+  every version: Output {
+    not (is_sound_output(audit, version) and is_version_of(audit, version, output))
+  }
+}
+
+// A sound output stands for itself, and a stale one's newest sound version stands in for it.
+pub spec fn stands_in(audit: Audit, version: Output, output: Output) -> Bool {
+  opaque
+
+  claim if result {
+    is_sound_output(audit, version) and not is_lost(audit, output)
+  }
+
+  is_sound_output(audit, version)
+    and is_version_of(audit, version, output)
+    and if is_sound_output(audit, output) {
+      version == output
+    } else {
+      every other: Output {
+        if is_sound_output(audit, other)
+            and audit.oldest_version(other) == audit.oldest_version(output) {
+          other.point.run <= version.point.run
+        }
+      }
+    }
+}
+
 pub fn Audit.sound_version(self, output: Output) -> Output? {
-  proved require is_output(@lineage, output)
+  require output.point.run < @lineage.runs.size
   claim never panics
-  claim if not @is_stale(output.point) { result == output }
-  claim if result is some(version) {
-    is_output(@lineage, version)
-      and not used_wrong_value(@lineage, @corrections, version.point)
-      and is_version_of(self, version, output)
-  }
-
-  // No sound version is overlooked.
-  claim every other: Output {
-    if is_output(@lineage, other) and is_version_of(self, other, output) and result is none {
-      @is_stale(other.point)
-    }
-  }
-
-  // Of a stale output's own sound versions, none is newer than the one that's used.
-  claim every other: Output {
-    if is_output(@lineage, other)
-        and @oldest_version(other) == @oldest_version(output)
-        and @is_stale(output.point)
-        and not @is_stale(other.point) {
-      result is some(version) and other.point.run <= version.point.run
-    }
+  claim terminates
+  claim if is_output(@lineage, output) { (result is none) == is_lost(self, output) }
+  claim if is_output(@lineage, output) and result is some(version) {
+    stands_in(self, version, output)
   }
 
   if not @is_stale(output.point) { return output }
@@ -219,12 +240,28 @@ pub fn Audit.sound_version(self, output: Output) -> Output? {
 }
 
 fn Audit.newest_sound_version(self, first: Output) -> Output? {
+  proved require first.point.run < @lineage.runs.size
+  claim never panics
+  claim if is_output(@lineage, first) and not @oldest.has(first) {
+    (if result is some(version) {
+      is_sound_output(self, version) and @oldest_version(version) == first
+    })
+      and every other: Output {
+        if is_sound_output(self, other) and @oldest_version(other) == first {
+          result is some(version) and other.point.run <= version.point.run
+        }
+      }
+  }
+
   if @newest_sound.get(first) is some(version) { return version }
   if @is_stale(first.point) { none } else { first }
 }
 
 pub fn Audit.has_sound_version(self, output: Output) -> Bool {
-  proved require is_output(@lineage, output)
+  require output.point.run < @lineage.runs.size
+  claim never panics
+  claim terminates
+  claim if is_output(@lineage, output) { result == not is_lost(self, output) }
 
   @sound_version(output) is not none
 }

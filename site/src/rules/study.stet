@@ -6,7 +6,7 @@ import ./lineage { Lineage, Output }
 import ./notebook { Figure, Notebook }
 import ./plan { Plan, is_plan_for, sound_figures_add_nothing }
 import ./settings { Correction }
-import ./staleness { Audit, figure_used_wrong_value }
+import ./staleness { Audit, figure_used_wrong_value, is_lost }
 
 // `hours` is what it would take to redo this figure alone.
 pub data Verdict {
@@ -24,8 +24,7 @@ spec fn is_verdict_on(verdict: Verdict, audit: Audit, figure: Figure) -> Bool {
     and verdict.is_stale == figure_used_wrong_value(audit, figure)
     // Plotting again is enough exactly when each source has a sound version.
     and verdict.has_sound_versions == every source in figure.sources {
-      audit.lineage.locate(source) is some(point)
-        and audit.has_sound_version(Output { source, point })
+      audit.lineage.locate(source) is some(point) and not is_lost(audit, Output { source, point })
     }
     and any alone: Plan {
       is_plan_for(alone, audit, [figure]) and verdict.hours == alone.total
@@ -88,6 +87,12 @@ fn judge(audit: Audit, figure: Figure) -> Verdict {
   claim never panics
   claim is_verdict_on(result, audit, figure)
   claim result.mixtures == ancestry.mixtures(audit.lineage, figure, audit.corrections)
+
+  prove every source in figure.sources {
+    audit.lineage.locate(source) is some(point)
+      and audit.has_sound_version(audit.lineage.output_of(source))
+        == not is_lost(audit, Output { source, point })
+  }
 
   Verdict {
     figure,

@@ -25,10 +25,12 @@ pub view RunPanel(run: Size) {
     if record.states.is_empty() { <p class="aside">"None are recorded."</p> }
     for state in record.states.sorted_by(it => it.hour) key state.name {
       <div class="line">
-        <span>{state.name} <span class="aside">
-          " at hour {hours.plain(state.hour)}"
-          if briefing.is_redone(audit, desk.family.state_output(run, state)) { ", redone" }
-        </span></span>
+        <span>
+          {state.name} <span class="aside">
+            " at hour {hours.plain(state.hour)}"
+            if briefing.is_redone(audit, desk.family.state_output(run, state)) { ", redone" }
+          </span>
+        </span>
         <Status is_stale={audit.is_stale(Point { run, hour: state.hour })}/>
       </div>
     }

@@ -99,7 +99,11 @@ view Bar(layout: Chart, run: Size, until: Hour) {
   if stale_from is some(first) and first <= until {
     <line class="bar stale" x1={x_of(layout, run, first)} x2={x_of(layout, run, until)}/>
     if briefing.redone_until(desk.findings.audit, run) is some(last) {
-      <line class="bar settled" x1={x_of(layout, run, first)} x2={x_of(layout, run, min(last, until))}/>
+      <line
+        class="bar settled"
+        x1={x_of(layout, run, first)}
+        x2={x_of(layout, run, min(last, until))}
+      />
     }
   }
 }

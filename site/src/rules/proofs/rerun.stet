@@ -1,6 +1,14 @@
 // What it means for a step or a figure to have been written into the notebook.
 part of rerun
 
+// The first of the new runs are those of the steps that can be recorded before planning again.
+spec fn begins_with_redos(added: [Run], findings: Study, count: Int) -> Bool {
+  opaque
+  0 <= count <= added.size
+    and count <= findings.plan.steps.size
+    and are_redone(added[..count], findings.audit, findings.plan.steps[..count])
+}
+
 // There's one new run for each step.
 spec fn are_redone(added: [Run], audit: Audit, steps: [Step]) -> Bool {
   added.size == steps.size and every at, step in steps {
@@ -41,7 +49,7 @@ spec fn retraces(redo: Run, audit: Audit, step: Step) -> Bool {
 
 spec fn is_remade(state: SavedState, audit: Audit, step: Step) -> Bool {
   step.from <= state.hour <= step.until
-    and not audit.has_sound_version(audit.lineage.state_output(step.run, state))
+    and is_lost(audit, audit.lineage.state_output(step.run, state))
 }
 
 spec fn is_copy(again: SavedState, state: SavedState, run: Run, step: Step) -> Bool {
@@ -76,7 +84,34 @@ spec fn is_made_again(now: Figure, was: Figure, audit: Audit) -> Bool {
     })
     and now.sources.size == was.sources.size
     and every i, source in was.sources {
-      audit.lineage.locate(source) is some(point)
-        and audit.sound_version(Output { source, point })?.source == now.sources[i]
+      audit.lineage.locate(source) is some(point) and any version: Output {
+        stands_in(audit, version, Output { source, point }) and now.sources[i] == version.source
+      }
     }
+}
+
+// Marking a figure as plotted makes it sound.
+pub proof fn what_is_made_again_is_sound(now: Figure, was: Figure, audit: Audit) {
+  require is_made_again(now, was, audit) and lead_forward(audit.corrections)
+  require has_unique_names(audit.lineage.runs)
+    and audit.lineage.runs.all(run => is_well_formed_run(run))
+  claim now.settings.size == was.settings.size and every i, setting in was.settings {
+    if setting.corrected(audit.corrections) returns right {
+      now.settings[i] == right and not right.is_wrong(audit.corrections)
+    }
+  }
+
+  claim every source in now.sources {
+    audit.lineage.locate(source) is some(point)
+      and not used_wrong_value(audit.lineage, audit.corrections, point)
+  }
+
+  unfold is_made_again(now, was, audit)
+  prove every version: Output {
+    every output: Output {
+      if stands_in(audit, version, output) {
+        is_sound_output(audit, version) and audit.lineage.locate(version.source) == version.point
+      }
+    }
+  }
 }
