@@ -15,36 +15,13 @@ spec fn are_lost(stakes: Stakes, audit: Audit, figures: [Figure]) -> Bool {
   }
 }
 
-// Only the suspect is taken to be wrong, but today's corrections still decide which copies match,
-// or a run and its redo would both be counted.
 pub fn Stakes.new(today: Audit, figures: [Figure], suspect: Setting) -> Stakes {
   require figures.all(figure => today.lineage.has_all(figure.sources))
   claim never panics
   claim terminates
-  claim any supposed: Audit {
-    supposed.lineage == today.lineage
-      and supposed.corrections == [suspect.suspicion()]
-      and are_lost(result, supposed, figures)
-      and if is_named(suspect, today.corrections) {
-        are_oldest_versions(
-          supposed.oldest,
-          today.lineage,
-          [suspect.suspicion()] + today.corrections,
-        )
-      } else {
-        identical(supposed.oldest, today.oldest)
-      }
-  }
+  claim if suspecting(today, suspect) returns supposed { are_lost(result, supposed, figures) }
 
-  // The suspicion goes first, so that no correction leads the suspect to a value that was read. If
-  // none names it, the same copies match as they do today.
-  oldest = if is_named(suspect, today.corrections) {
-    copies.oldest_versions(today.lineage, [suspect.suspicion()] + today.corrections)
-  } else {
-    today.oldest
-  }
-
-  audit = Audit.with_versions(today.lineage, [suspect.suspicion()], oldest)
+  audit = suspecting(today, suspect)
   stale = figures.filter(figure => audit.is_figure_stale(figure))
   redo = Plan.for_figures(audit, stale)
   stakes = Stakes { figures: stale.size, hours: redo.total }
@@ -57,6 +34,29 @@ pub fn Stakes.new(today: Audit, figures: [Figure], suspect: Setting) -> Stakes {
   }
 
   stakes
+}
+
+// Only the suspect is taken to be wrong, but today's corrections still decide which copies match,
+// or a run and its redo would both be counted.
+fn suspecting(today: Audit, suspect: Setting) -> Audit {
+  claim never panics
+  claim terminates
+  claim result.lineage == today.lineage and result.corrections == [suspect.suspicion()]
+  claim if is_named(suspect, today.corrections) {
+    are_oldest_versions(result.oldest, today.lineage, [suspect.suspicion()] + today.corrections)
+  } else {
+    identical(result.oldest, today.oldest)
+  }
+
+  // The suspicion goes first, so that no correction leads the suspect to a value that was read. If
+  // none names it, the same copies match as they do today.
+  oldest = if is_named(suspect, today.corrections) {
+    copies.oldest_versions(today.lineage, [suspect.suspicion()] + today.corrections)
+  } else {
+    today.oldest
+  }
+
+  Audit.with_versions(today.lineage, [suspect.suspicion()], oldest)
 }
 
 fn is_named(setting: Setting, corrections: [Correction]) -> Bool {
