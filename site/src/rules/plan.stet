@@ -119,6 +119,7 @@ pub spec fn is_plan_for(plan: Plan, audit: Audit, figures: [Figure]) -> Bool {
 pub fn Plan.for_figures(audit: Audit, figures: [Figure]) -> Plan {
   proved require figures.all(figure => audit.lineage.has_all(figure.sources))
   claim never panics
+  claim terminates
   claim is_plan_for(result, audit, figures)
 
   // A run comes after all that it can wait for, so by its turn, all that's wanted of it is known.

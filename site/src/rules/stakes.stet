@@ -21,7 +21,14 @@ pub fn Stakes.new(today: Audit, figures: [Figure], suspect: Setting) -> Stakes {
   claim terminates
   claim if suspecting(today, suspect) returns supposed { are_lost(result, supposed, figures) }
 
-  audit = suspecting(today, suspect)
+  lost(suspecting(today, suspect), figures)
+}
+
+fn lost(audit: Audit, figures: [Figure]) -> Stakes {
+  proved require figures.all(figure => audit.lineage.has_all(figure.sources))
+  claim never panics
+  claim are_lost(result, audit, figures)
+
   stale = figures.filter(figure => audit.is_figure_stale(figure))
   redo = Plan.for_figures(audit, stale)
   stakes = Stakes { figures: stale.size, hours: redo.total }

@@ -87,6 +87,7 @@ pub fn Audit.with_versions(
 ) -> Audit {
   proved require lead_to_older(lineage, oldest)
   claim never panics
+  claim terminates
   claim result.lineage == lineage
     and result.corrections == corrections
     and identical(result.oldest, oldest)
@@ -162,6 +163,7 @@ pub fn Audit.is_stale(self, point: Point) -> Bool {
 pub fn Audit.is_figure_stale(self, figure: Figure) -> Bool {
   proved require @lineage.has_all(figure.sources)
   claim never panics
+  claim terminates
   spec used_itself = any setting in figure.settings { setting.is_wrong(@corrections) }
   spec ancestor_used = any point in @lineage.locate_all(figure.sources) {
     used_wrong_value(@lineage, @corrections, point)
