@@ -26,7 +26,6 @@ pub fn first_attempt(lineage: Lineage, run: Size) -> Size {
 
   var first = run
   while lineage.redone[first] is some(earlier) {
-    invariant first <= run and counts_as(lineage, first) == counts_as(lineage, run)
     decreases first
 
     first = earlier
@@ -122,10 +121,6 @@ pub fn links_of(lineage: Lineage, run: Size) -> List<Link> {
   }
 
   for at, state in record.states {
-    invariant if output_of(lineage, earlier, record.end_copy_of) is some(older) {
-      links.has(Link { newer: lineage.end_output(run), older })
-    }
-
     invariant every done in record.states[..at] {
       if output_of(lineage, earlier, done.copy_of) is some(older) {
         links.has(Link { newer: lineage.state_output(run, done), older })
@@ -250,7 +245,6 @@ fn is_match(
   (behind_a, behind_b) = (stretches(lineage, a), stretches(lineage, b))
   proof stretches_decide_a_match(lineage, corrections, a, b, behind_a, behind_b)
   for first in 0..lineage.runs.size {
-    invariant are_right(compared, lineage, corrections)
     invariant every done in 0..first {
       read_the_same(lineage, corrections, behind_a[done], behind_b[done])
     }
@@ -298,7 +292,6 @@ fn stretches(lineage: Lineage, point: Point) -> List<List<Point>> {
   var found = List.filled(lineage.runs.size, List<Point>())
   reach = lineage.reach([point])
   for run, last in reach {
-    invariant found.size == lineage.runs.size
     invariant every first, stretch in found {
       every end in stretch {
         end.run < run and reach[end.run] == end.hour and counts_as(lineage, end.run) == first

@@ -126,7 +126,6 @@ pub fn record(edit notebook: Notebook) {
   spec first = findings
   verdicts = copy findings.verdicts
   while not findings.plan.steps.is_empty() {
-    invariant notebook == Notebook { ..was, runs: notebook.runs }
     invariant if Study(Notebook { ..was, runs: notebook.runs }) returns latest {
       identical(findings, latest)
     }
@@ -176,7 +175,6 @@ fn add_runs(edit runs: List<Run>, audit: Audit, done: [Step]) {
 
   var new_names = Map<Size, Text>()
   for at, step in done {
-    invariant are_redone(runs[count..], audit, done[..at])
     invariant every run, name in new_names {
       any earlier in 0..at {
         done[earlier].run == run and runs[count + earlier].name == name

@@ -33,10 +33,6 @@ fn lost(audit: Audit, figures: [Figure]) -> Stakes {
   redo = Plan.for_figures(audit, stale)
   stakes = Stakes { figures: stale.size, hours: redo.total }
   prove are_lost(stakes, audit, figures) by {
-    prove every figure in figures {
-      audit.is_figure_stale(figure) == figure_used_wrong_value(audit, figure)
-    }
-
     sound_figures_add_nothing(redo, audit, stale, figures)
   }
 

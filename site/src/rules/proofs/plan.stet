@@ -19,12 +19,6 @@ pub proof fn sound_figures_add_nothing(plan: Plan, audit: Audit, stale: [Figure]
     staleness.what_is_lost_is_stale(audit, output)
   }
 
-  prove every figure in all {
-    every point: Point {
-      if asks_for(figure, audit, point) { figure_used_wrong_value(audit, figure) }
-    }
-  }
-
   prove every point: Point {
     must_remake(plan.steps, audit, all, point) == must_remake(plan.steps, audit, stale, point)
   }
@@ -59,7 +53,6 @@ pub proof fn no_step_repeats_a_redo(step: Step, steps: [Step], audit: Audit, fig
 
   claim if step.start is :saved(_, point) { not is_stale(audit, point.run, point.hour) }
 
-  unfold starts_soundly(audit, step)
   what_is_remade_is_lost(steps, audit, figures, Point { run: step.run, hour: step.until })
   if step.start is :remade(_, _) { what_is_awaited_is_lost(step, audit) }
 }
@@ -71,9 +64,6 @@ proof fn what_is_awaited_is_lost(step: Step, audit: Audit) {
   }
 
   unfold starts_soundly(audit, step)
-  if step.start is :remade(_, _) and audit.lineage.origin_output(step.run) is some(began) {
-    staleness.what_is_lost_is_stale(audit, began)
-  }
 }
 
 proof fn what_is_remade_is_lost(steps: [Step], audit: Audit, figures: [Figure], point: Point) {
@@ -83,22 +73,11 @@ proof fn what_is_remade_is_lost(steps: [Step], audit: Audit, figures: [Figure], 
     is_output(audit.lineage, stop) and stop.point == point and is_lost(audit, stop)
   }
 
-  prove every step in steps {
-    if step.start is :remade(source, at) {
-      is_output(audit.lineage, Output { source, point: at })
-        and is_lost(audit, Output { source, point: at })
-    }
-  } by {
-    what_is_awaited_is_lost(step, audit)
-  }
-
   prove every output: Output {
     if is_output(audit.lineage, output) and is_lost(audit, output) {
       is_output(audit.lineage, audit.oldest_version(output))
         and is_lost(audit, audit.oldest_version(output))
     }
-  } by {
-    staleness.what_is_lost_is_stale(audit, output)
   }
 }
 
@@ -135,7 +114,6 @@ pub proof fn with_no_copies_the_stale_is_redone(plan: Plan, audit: Audit, figure
     } by {
       if audit.lineage.locate(source) is some(point) {
         staleness.with_no_copies_the_stale_is_lost(audit, Output { source, point })
-        prove asks_for(figure, audit, point)
         stale_ancestry_is_redone(plan, audit, figures, point, run, hour)
       }
     }
@@ -162,10 +140,7 @@ proof fn stale_ancestry_is_redone(
   claim is_redone(plan.steps, run, hour)
   decreases point.run
 
-  prove is_redone(plan.steps, point.run, point.hour)
-
   if plan.steps.first_where(it => it.run == point.run and point.hour <= it.until) is some(step) {
-    prove starts_soundly(audit, step)
     with_no_copies_a_start_is_its_own(step, audit)
     if step.start is :saved(_, from) { prove not builds_on(audit.lineage, from, run, hour) }
     if run != point.run and step.start is :remade(_, origin) {
@@ -185,15 +160,6 @@ proof fn with_no_copies_a_start_is_its_own(step: Step, audit: Audit) {
   }
 
   unfold starts_soundly(audit, step)
-  prove every output: Output {
-    if is_output(audit.lineage, output) {
-      every version: Output {
-        if stands_in(audit, version, output) { version == output }
-      }
-    }
-  } by {
-    staleness.with_no_copies_the_stale_is_lost(audit, output)
-  }
 }
 
 proof fn only_stale_ancestry_is_remade(plan: Plan, audit: Audit, figures: [Figure], point: Point) {
@@ -203,13 +169,6 @@ proof fn only_stale_ancestry_is_remade(plan: Plan, audit: Audit, figures: [Figur
   decreases audit.lineage.runs.size - point.run
 
   what_is_remade_is_lost(plan.steps, audit, figures, point)
-  prove every output: Output {
-    if is_output(audit.lineage, output) and is_lost(audit, output) {
-      is_stale(audit, output.point.run, output.point.hour)
-    }
-  } by {
-    staleness.what_is_lost_is_stale(audit, output)
-  }
 
   if plan.steps.first_where(it => it.start is :remade(_, awaited) and awaited == point)
       is some(step) {
@@ -224,13 +183,6 @@ pub proof fn figures_decide_the_total(one: Plan, other: Plan, audit: Audit, figu
   claim one.total == other.total
 
   plans_agree(one, other, audit, figures, 0)
-  prove every step in one.steps {
-    stretches(other).has((step.run, step.from.units, step.until.units))
-  }
-
-  prove every step in other.steps {
-    stretches(one).has((step.run, step.from.units, step.until.units))
-  }
 
   same_members_sorted(stretches(one), stretches(other), (a, b) => a.0 < b.0)
 }
@@ -267,6 +219,7 @@ proof fn plans_agree(one: Plan, other: Plan, audit: Audit, figures: [Figure], ru
       has_the_same_step(step, one, other, audit, figures)
     }
 
+    // The same holds the other way round.
     prove every step in other.steps {
       if step.run == run { has_twin(step, one.steps) }
     } by {

@@ -106,7 +106,6 @@ pub proof fn what_is_made_again_is_sound(now: Figure, was: Figure, audit: Audit)
       and not used_wrong_value(audit.lineage, audit.corrections, point)
   }
 
-  unfold is_made_again(now, was, audit)
   prove every version: Output {
     every output: Output {
       if stands_in(audit, version, output) {

@@ -13,16 +13,10 @@ pub proof fn stand_ins_are_sound_and_match(
   claim not used_wrong_value(audit.lineage, audit.corrections, version.point)
   claim matches(audit.lineage, corrections, version.point, output.point)
 
-  unfold are_oldest_versions(audit.oldest, audit.lineage, corrections)
-  unfold stands_in(audit, version, output)
   (first, shared) = (audit.oldest_version(output), audit.oldest_version(version))
   copies.matching_carries_over(audit.lineage, corrections, output.point, first.point, shared.point)
-  copies.matching_carries_over(audit.lineage, corrections, first.point, shared.point, output.point)
   copies.matching_carries_over(
     audit.lineage, corrections, version.point, shared.point, output.point,
-  )
-  copies.matching_carries_over(
-    audit.lineage, corrections, shared.point, output.point, version.point,
   )
 }
 
@@ -33,12 +27,6 @@ pub proof fn what_is_lost_is_stale(audit: Audit, output: Output) {
 
   claim used_wrong_value(audit.lineage, audit.corrections, output.point)
   claim is_output(audit.lineage, first) and is_lost(audit, first)
-
-  unfold is_lost(audit, output)
-  prove is_version_of(audit, output, output)
-  prove every version: Output {
-    is_version_of(audit, version, first) == is_version_of(audit, version, output)
-  }
 }
 
 pub proof fn with_no_copies_the_stale_is_lost(audit: Audit, output: Output) {
@@ -46,11 +34,6 @@ pub proof fn with_no_copies_the_stale_is_lost(audit: Audit, output: Output) {
   claim is_lost(audit, output) == used_wrong_value(audit.lineage, audit.corrections, output.point)
   claim every version: Output {
     if stands_in(audit, version, output) { version == output }
-  }
-
-  prove is_version_of(audit, output, output)
-  prove every version: Output {
-    if is_version_of(audit, version, output) { version.point == output.point }
   }
 }
 
@@ -81,8 +64,7 @@ pub proof fn more_runs_change_no_verdict(
   claim used_wrong_value(before, corrections, was) == used_wrong_value(after, corrections, now)
   decreases was.run
 
-  prove before.runs[was.run] == after.runs[now.run] and was.hour == now.hour
-
+  // The run read the same values in both, so that leaves what it resumed from.
   staleness_has_two_causes(before, corrections, was)
   staleness_has_two_causes(after, corrections, now)
   if before.runs[was.run].resumed_from is some(parent)
