@@ -39,6 +39,18 @@ The Notebook menu saves and opens a JSON file, which is your only backup. A job 
 }
 ```
 
+To record a redo, a script adds a run with links. `redoes` names the old run, each state's `copy_of` names the old state, and `end_copy_of` names the point where it stopped. That's the old run's end here, and a job that was killed gives a `"state"` too.
+
+```json
+{ "name": "spin-up again", "hours": 24,
+  "resumed_from": { "run": "spin-up", "state": "year 20" },
+  "readings": [{ "name": "albedo", "value": "0.58", "hour": 2 }],
+  "redoes": "spin-up",
+  "end_copy_of": { "run": "spin-up" },
+  "states": [{ "name": "year 30", "hour": 24,
+               "copy_of": { "run": "spin-up", "state": "year 30" } }] }
+```
+
 A figure's `"meant": [{ "name": "albedo", "value": "0.85" }, …]` lists the values that it mixes on purpose. `"varies": ["albedo"]`, which earlier versions wrote, means the values that the figure has when the notebook is opened, unless `meant` lists some for that setting.
 
 ## The rules
@@ -66,15 +78,19 @@ The brief leaves these questions open, and the page answers them as follows.
 - **Which settings are incompatible?** Two values of one setting in one figure's ancestry. The page knows no physics, so it can't tell that two different settings clash.
 - **What does "on purpose" cover?** The values that the figure showed when you last ticked it, in any spelling that matches, and each right value that the corrections give for those, all along a chain. Withdraw a correction, and its right value is no longer covered.
 - **How much of a run is redone?** From its latest state that has a sound version, no later than the first point that it must remake, to the last such point, at the speed that the old run had. A stale run that no ticked figure needs adds no hours, and is listed unless its end has a sound version.
+- **Which copies count in the Settings tab?** Only the row's value is taken to be wrong, but today's corrections still decide which copies match, so a run and its redo count once.
+- **Which version is the newest?** The one whose run comes last in the Runs tab. That's the order of recording, except that a run comes after those that it resumed from or redoes. Within a run, a saved state is preferred to the end. A state that's sound itself is never swapped for a copy.
+- **What if a state was saved as its run ended?** It's at the point where a redo of the whole run stops, so that redo's end stands in for it if it has no sound copy of its own.
 - **What can a run resume from?** One saved state of another run, or that run's end. A run has one value for each setting, so record a change of value as a resumed run.
 
-A change is refused if it would leave a record depending on something that's missing, or on itself. So is a form whose record another tab has changed since it was opened. A redo's links follow a renamed run or state. They never prevent a deletion, which just ends them. A file is refused if it has a link to something that's missing, or a loop of links.
+A change is refused if it would leave a record depending on something that's missing, or on itself. So is a form whose record another tab has changed since it was opened. A redo's links follow a renamed run or state. They never prevent a deletion, which just ends them. A file is refused if it has a link to something that's missing, or a loop of links, or a copy from a run that it doesn't redo. A run that resumes from its own redo counts as a loop.
 
-Earlier versions stored the notebook under another key. That copy is read until the next change, and is never erased, so it goes on using some of the browser's 5 MB. So does a copy of a stored notebook that had `varies`, which the first change sets aside if there's room. An earlier version can't open a file from this one, and drops the "on purpose" ticks from its stored notebook.
+Earlier versions stored the notebook under another key. That copy is read until the next change, and is never erased, so it goes on using some of the browser's 5 MB. So does a copy of a stored notebook that had `varies`, which the first change sets aside if there's room. An earlier version can't open a file that has links, and drops them from its stored notebook. One that wrote `varies` can't open any file from this one, and drops the "on purpose" ticks too.
 
 ## Limits
 
 - **A run that you record by hand has no links,** whatever its name, and nor has one that an earlier version of this page recorded. So a plan doesn't reuse it. To link it, save the notebook to a file, and add the links there.
+- **A match is judged by the recorded values alone.** A redo that's edited to resume from another state still matches, if the same values lie behind that.
 - **A correction holds for every run** that read the value, including later ones. A value can't be wrong in one run and right in another.
 - **A run's end is taken to be on disk.** If a run resumed from another's end, the plan may restart from there, though no such state was recorded.
 - **`1.10` matches `1.1`,** so correcting one version condemns the other. Write `v1.10`.
@@ -88,39 +104,43 @@ Earlier versions stored the notebook under another key. That copy is read until 
 
 The claims are in site/src/rules, and the longer proofs are in its proofs/ folder. They hold for every notebook, as long as memory and time don't run out. The first two items say that there's an answer, and the rest say that an answer is right.
 
-- **A well-formed notebook is accepted, and no other** (problems.stet). `is_well_formed` spells that out: names are unique, hours lie within their runs, nothing depends on itself or on what's missing, and no corrections contradict each other.
+- **A well-formed notebook is accepted, and no other** (problems.stet). `is_well_formed` spells that out: names are unique, hours lie within their runs, nothing depends on or is linked to itself or what's missing, and no corrections contradict each other.
 - **It gets its answers** (proofs/answers.stet). Checking a notebook always ends without a panic. If it passes, so does opening it, and working out its verdicts, mixtures and plan, a correction's preview, and what rests on a value.
 - **Wrong values** (settings.stet). A value is wrong exactly when a correction names its setting and that value, in some spelling. So the rest of a sweep survives. Two different whole numbers such as `250`, or two different fractions such as `0.025`, never match, and a word matches only itself. The value to use in its place is one that a correction gave, and isn't marked as wrong. It's the right value of the correction that names it, or if that was corrected too, the right value of that correction, and so on to the end of the chain.
 - **Near matches** (near_matches.stet, ancestry.stet). Each setting of a run or a figure that `is_near` a correction is listed once, as it's spelled, with all who read it. Nothing else is listed, and never a value that's wrong already. Which spellings are near is only tested. The claims below fix the verdicts, restarts and hours without regard to them.
-- **Staleness** (staleness.stet, study.stet). Each figure gets one verdict, from the notebook's own runs and corrections. A figure, or a moment in a run, is stale exactly when it or something that it builds on read a wrong value. A verdict says that plotting again is enough exactly when no source is stale. A preview is such a study, with its value added to the wrong ones.
-- **Restarts** (plan.stet, briefing.stet). A state that the plan restarts from is sound, and is a recorded state or a run's end, and every later state of the run being redone is stale. The headline is given just those states. A run that resumed from a stale state waits for an earlier step to make that again.
-- **Hours** (plan.stet, study.stet, stakes.stet). No run has two steps, and the total is the sum of the steps. The steps cover every stale moment behind the ticked figures, and none goes on past the last of those. Only one total fits that description. A figure's hours alone, and the hours that rest on a value, are totals of such plans too.
+- **Staleness** (staleness.stet, study.stet). Each figure gets one verdict, from the notebook's own runs and corrections. A figure, or a moment in a run, is stale exactly when it or something that it builds on read a wrong value. A verdict says that plotting again is enough exactly when each source has a sound version. A preview is such a study, with its correction added.
+- **Copies and versions** (copies.stet, staleness.stet). A linked copy is a version of its original exactly when the same corrected values lie behind both, run for run. What stands in for a stale state or end is sound, matches it, and is from the newest run that has such a version. If there's a sound version, it's found.
+- **Restarts** (plan.stet, briefing.stet). What the plan restarts from is sound, and is a recorded state or a run's end. It's a version of the run's latest state that has one, no later than the first point to remake, or else of what the run resumed from. If that has none, the step waits for an earlier one to remake its oldest version. The headline is given just those states.
+- **Hours** (plan.stet, study.stet, stakes.stet). No run has two steps, and the total is the sum of the steps. A point has to be remade if it's the oldest version of something with no sound version, which a ticked figure was made from or a step waits for. The steps cover every such point, and each ends at one, so none ends at or waits for a state that has a sound version. Only one total fits that description. With no copy that matches, the steps cover every stale moment behind the ticked figures, and none goes on past the last of those. A figure's hours alone, and the hours that rest on a value, are totals of such plans too.
 - **Ancestry** (lineage.stet). No run is lost in linking, or is its own ancestor. The walk back reaches all that a result builds on, and nothing else.
 - **Mixtures** (ancestry.stet). A setting is reported exactly when it has two values among a figure's own settings and the readings that it builds on. It's on purpose exactly when each of those matches a ticked value, or one on that value's chain of corrections.
-- **Marking a plan as done** (rerun.stet), whenever that returns. The old runs, the corrections and the sound figures stay as they were, and nothing changes while a stale figure is unticked. Otherwise each step adds one run, under a new name. It resumes as planned, takes the step's hours (at least 0.01), reads the corrected values, and saves just the stale states that it passes. A stale figure gets its own settings corrected, keeps its sound sources, and takes the same moment from each new run as it took from the old.
-- **Edits** (edits.stet, and app.stet and desk.stet in site/src). A change that goes through `edits.apply` leaves a well-formed notebook, or else changes nothing. Ticking a figure, or adding or withdrawing a correction, changes nothing else, apart from `apply` dropping unseen characters. Marking a mixture as on purpose adds no values but those that the mixture lists. Turning `varies` into `meant` changes nothing else, and no change leaves a `varies` behind. Saving a run puts it in the notebook, and overwrites no run but the one that its form showed, apart from links to it. The same goes for saving a figure. No handler saves except by `desk.try_change`, Undo or Redo, and a plan is recorded only after a yes in a dialog.
+- **Marking a step** (rerun.stet), whenever that returns. Nothing changes unless the step waits for no other and the stop is one that's offered. Otherwise one run is added, under a new name, and nothing else changes. It resumes as planned, takes the hours to that stop (at least 0.01), reads the corrected values, saves a linked copy of just the states on its way that have no sound version, and links its end to the stop. Adding a run makes no state or end sound or stale, and so no figure.
+- **Marking a figure as plotted** (rerun.stet), whenever that returns. Nothing changes unless it's ready. Otherwise each source moves to what stands in for it, its own settings are corrected, and nothing else changes. None of those sources is stale, and none of those settings is wrong.
+- **Marking a plan as done** (rerun.stet), whenever that returns. The old runs, the corrections, and the sound and unticked figures stay as they were. If no step is for a redo, each adds a run as above. Each ticked stale figure is then plotted as above.
+- **Edits** (edits.stet, and app.stet and desk.stet in site/src). A change that goes through `edits.apply` leaves a well-formed notebook, or else changes nothing. Ticking a figure, or adding or withdrawing a correction, changes nothing else, apart from `apply` dropping unseen characters. Marking a mixture as on purpose adds no values but those that the mixture lists. Turning `varies` into `meant` changes nothing else, and no change leaves a `varies` behind. Saving a run puts it in the notebook, and overwrites no run but the one that its form showed, apart from what other runs say of it, and its redos' links. The same goes for saving a figure. No handler saves except by `desk.try_change`, Undo or Redo, and a whole plan is recorded only after a yes in a dialog.
 
 ## What's checked as it runs
 
 - Each edit, opened file and stored notebook is checked before it's used. No type carries that fact to the views, so a study checks again that the sources can be found, and panics if they can't.
-- The notebook that results from marking a plan as done is checked like any edit. That it always passes is only tested.
+- The notebook that results from marking a step, a figure or a plan is checked like any edit. That it always passes is only tested.
+- Marking a whole plan checks that each round of steps leaves fewer, and that each ticked figure is then ready, and panics if not.
 
 ## What's only tested
 
 - Matching any other spellings, such as `1e-4` with `0.0001`, and keeping apart other numbers, such as `1.5` and `-1.5`. The claims above rely on that.
 - Which spellings are near a wrong value, and the right value that's offered for one.
 - Which values a `varies` turns into, and so that an old notebook keeps its ticks. Which values a mixture lists, and which of them it calls new.
-- That marking a plan as done ends without a panic, and leaves no figure stale.
-- That links follow a renamed run or state, and never pass to another state. That a form is accepted when no other tab is in the way.
+- That marking ends without a panic, which stops are offered, and that a new redo's copies are sound and match. That marking a whole plan equals marking each step and then each ticked figure, also when a run and its redo both have a step.
+- That sources and a redo's links follow a renamed run or state, and never pass to another state, and that a deletion ends a link. That a form is accepted when no other tab is in the way.
 - Dropping unseen characters, and asking before work is lost. That a change outlasts a killed browser was tried by hand.
-- The other numbers and lists: the headline's counts, the work that's kept or shared, the time side by side, the figures that each step is for, the runs left stale, and who read each value of a mixture or in the Settings tab.
+- The other numbers and lists: the headline's counts, the work that's kept or shared, the time side by side, the figures that each step is for, the runs left stale, the stretches that look settled, and who read each value of a mixture or in the Settings tab.
 - What the other edits do, which problem a refusal names, reading files and pasted settings, and getting an unreadable notebook out.
 - That the page passes the right values to the rules, including that `desk.try_change` goes through `edits.apply`.
 - All that the page draws and says, and that drawing it doesn't panic. Page tests read it back, and compare it with answers worked out by hand.
 
-The verdicts, the hours and a recorded plan are also compared with a slow replay (replay.tests), which shares none of the rules' code. Its generated notebooks have unticked figures, figures with their own settings, runs of many lengths, fractions of an hour, ties, chains of corrections, and three spellings of each value.
+The verdicts, the hours and a recorded plan are also compared with a slow replay (replay.tests), which shares none of the rules' code. Its generated notebooks have unticked figures, figures with their own settings, runs of many lengths, fractions of an hour, ties, chains of corrections, and three spellings of each value. A second model (redo_model.tests) does the same for versions and the plan, after generated histories of marks, corrections, edits and deletions.
 
-One trial by hand, with 200 runs and 60 figures, and another with 100 runs of 200 settings each, took about a second to load, and under half a second for each action that was timed. The map is crowded at that size, and small on a phone, where the tables are easier to read.
+One trial by hand, with 200 runs and 60 figures, and another with 100 runs of 200 settings each, took about a second to load, and about half a second at most for each action that was timed, apart from up to a second to mark the whole plan as done. The map is crowded at that size, and small on a phone, where the tables are easier to read.
 
 ## The code
 

@@ -56,6 +56,40 @@ test "a file with a mistake is refused, with the reason" {
   expect summary(tab) == ["3 of 6 figures are stale", "216 h"]
 }
 
+// README.md shows this run.
+const linked = `
+  { "name": "spin-up again", "hours": 24,
+    "resumed_from": { "run": "spin-up", "state": "year 20" },
+    "readings": [{ "name": "albedo", "value": "0.58", "hour": 2 }],
+    "redoes": "spin-up",
+    "end_copy_of": { "run": "spin-up" },
+    "states": [{ "name": "year 30", "hour": 24,
+                 "copy_of": { "run": "spin-up", "state": "year 30" } }] }
+  `
+
+fn with_redo(redo: Str) -> Text { handwritten.replace(`"runs": [`, "\"runs\": [{redo},") }
+
+test "a job script can write a link, anywhere in the list of runs" {
+  tab = open_tab("/")
+  open_text(tab, with_redo(linked))
+  correct(tab, "albedo", "0.85", "0.58")
+  expect summary(tab) == ["1 of 1 figure is stale", "100 h"]
+  expect tab.is_visible("Restart from year 30 of spin-up again and run to the end.")
+}
+
+test "a file with a link to what's missing, or a loop of links, is refused" {
+  set_time_limit(2m)
+  (right, wrong, reason) = each(
+    (`"redoes": "spin-up"`, `"redoes": "gone"`, "is linked to “gone”"),
+    (`"year 30" } }] }`, `"year 9" } }] }`, "is linked to “spin-up › year 9”"),
+    (`"hours": 72,`, `"hours": 72, "redoes": "spin-up again",`, "round in a circle"),
+  )
+  tab = open_tab("/")
+  open_text(tab, with_redo(linked).replace(right, wrong))
+  expect tab.has_text(css(".toast"), reason)
+  expect summary(tab) == ["3 of 6 figures are stale", "216 h"]
+}
+
 test "a damaged save is reported, and kept" {
   tab = open_tab("/")
   damaged = handwritten.replace(`"run": "control"`, `"run": "gone"`)
