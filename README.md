@@ -109,7 +109,7 @@ The claims are in site/src/rules, and the longer proofs are in its proofs/ folde
 - **Wrong values** (settings.stet). A value is wrong exactly when a correction names its setting and that value, in some spelling. So the rest of a sweep survives. Two different whole numbers such as `250`, or two different fractions such as `0.025`, never match, and a word matches only itself. The value to use in its place is one that a correction gave, and isn't marked as wrong. It's the right value of the correction that names it, or if that was corrected too, the right value of that correction, and so on to the end of the chain.
 - **Near matches** (near_matches.stet, ancestry.stet). Each setting of a run or a figure that `is_near` a correction is listed once, as it's spelled, with all who read it. Nothing else is listed, and never a value that's wrong already. Which spellings are near is only tested. The claims below fix the verdicts, restarts and hours without regard to them.
 - **Staleness** (staleness.stet, study.stet). Each figure gets one verdict, from the notebook's own runs and corrections. A figure, or a moment in a run, is stale exactly when it or something that it builds on read a wrong value. A verdict says that plotting again is enough exactly when each source has a sound version. A preview is such a study, with its correction added.
-- **Copies and versions** (copies.stet, staleness.stet). A linked copy is a version of its original exactly when the same corrected values lie behind both, run for run. What stands in for a stale state or end is sound, matches it, and is from the newest run that has such a version. If there's a sound version, it's found.
+- **Copies and versions** (copies.stet, staleness.stet). A linked copy is a version of its original exactly when the same corrected values lie behind both, run for run. What stands in for a stale state or end is sound and matches it, and none of its own sound versions is in a later run. If there's a sound version, it's found.
 - **Restarts** (plan.stet, briefing.stet). What the plan restarts from is sound, and is a recorded state or a run's end. It's a version of the run's latest state that has one, no later than the first point to remake, or else of what the run resumed from. If that has none, the step waits for an earlier one to remake its oldest version. The headline is given just those states.
 - **Hours** (plan.stet, study.stet, stakes.stet). No run has two steps, and the total is the sum of the steps. A point has to be remade if it's the oldest version of something with no sound version, which a ticked figure was made from or a step waits for. The steps cover every such point, and each ends at one, so none ends at or waits for a state that has a sound version. Only one total fits that description. With no copy that matches, the steps cover every stale moment behind the ticked figures, and none goes on past the last of those. A figure's hours alone, and the hours that rest on a value, are totals of such plans too.
 - **Ancestry** (lineage.stet). No run is lost in linking, or is its own ancestor. The walk back reaches all that a result builds on, and nothing else.
