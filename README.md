@@ -140,7 +140,7 @@ The claims are in site/src/rules, and the longer proofs are in its proofs/ folde
 
 The verdicts, the hours and a recorded plan are also compared with a slow replay (replay.tests), which shares none of the rules' code. Its generated notebooks have unticked figures, figures with their own settings, runs of many lengths, fractions of an hour, ties, chains of corrections, and three spellings of each value. A second model (redo_model.tests) does the same for versions and the plan, after generated histories of marks, corrections, edits and deletions.
 
-One trial by hand, with 200 runs and 60 figures, and another with 100 runs of 200 settings each, took about a second to load, and about half a second at most for each action that was timed, apart from up to a second to mark the whole plan as done. The map is crowded at that size, and small on a phone, where the tables are easier to read.
+One trial by hand, with 200 runs and 60 figures, and another with 100 runs of 200 settings each, took about a second to load, and about half a second at most for each action that was timed, apart from 0.5 to 1.3 seconds to mark the whole plan as done. The map is crowded at that size, and small on a phone, where the tables are easier to read.
 
 ## The code
 
