@@ -15,7 +15,7 @@ The first visit shows an example thesis. Play with that, or choose **Start your 
 
 1. **Record each run:** its hours, the state that it resumed from, the states that it saved, and the settings that it read, which you can paste from a parameter file. A pasted line that's in doubt is handed back, and a value in quotes is read whole. Whatever follows a space and `#`, `!`, `%`, `;`, `//` or `/*` is a comment, except that a line such as `a = 1 ; b = 2`, where that `;` is followed by one word and `=`, is handed back. If a setting only came into play partway through, give that hour, and the states saved before it will survive a correction.
 2. **Record each figure,** with the runs or saved states that it was made from.
-3. **Correct a setting.** The map turns red from where the wrong value was first read, and the plan lists what to redo. Untick a figure to see what you'd save by dropping it. If a setting may be the wrong value in another spelling, the preview and then the headline warn of it, and the headline offers to correct it too.
+3. **Correct a setting.** The map turns red from where the wrong value was first read, and the plan lists what to redo. Untick a figure to see what you'd save by dropping it. If a setting may be the wrong value in another spelling, the preview and then the headline warn of it, and the headline offers to correct it too. If a run read the wrong value on purpose, check **Right for this run** in its panel.
 4. **Choose a figure** to walk back through its ancestry, and to see any setting that has more than one value there. If that's the point of the figure, mark it as on purpose. A value that comes in later is flagged as new, until you tick it again.
 5. **Mark each step as done** as you run it, to its planned stop or to a state that it saved on the way. That records a redo, and the plan shrinks. A step that waits for another can't be marked yet.
 6. **Mark a figure as plotted** once it's ready to plot. Its stale sources move to their sound versions, and its own settings are corrected. Marking the whole plan as done marks each step, and then each ticked figure.
@@ -64,6 +64,11 @@ A figure's `"meant": [{ "name": "albedo", "value": "0.85" }, …]` lists the val
 7. A copy stands in for a state only if it's sound and matches.
 8. No step ends at, or waits for, a state that has a sound version.
 9. Marking a step makes no figure sound or stale. Marking a figure as plotted makes it sound, and changes nothing else.
+10. An exemption never changes the verdict on a result that doesn't build on that reading.
+11. Checking "Right for this run" and then unchecking it leaves every answer as it was.
+12. A notebook with no exemption has the verdicts, restarts and hours that it had before there were any.
+
+A reading whose box is checked is *exempt*. No correction applies to it, today's or a later one, so it makes nothing stale, the plan doesn't change it, and it gets no near-match warning. Other runs that read the value, and a figure's own settings, are judged as before. It still counts in a mixture. The Settings tab names its reader, but that tab's figures and hours, like a preview's, leave it exempt. The box stays when its correction is withdrawn. An exemption outlasts edits of the run, until that setting is saved under another name, or with a value that doesn't match.
 
 Each state that a redo saves is a *copy* of the old one, and its end is a copy of the point where it stopped. A copy *matches* while the same values lie behind it as behind the old state, run for run, once today's corrections are applied to both. For this, a redo counts as the run that it redoes, and durations and state names play no part. A state and its matching copies, and theirs, are *versions* of one state.
 
@@ -77,10 +82,12 @@ The brief leaves these questions open, and the page answers them as follows.
 - **What if a right value turns out to be wrong too?** Correct that as well. The plan applies both corrections in turn, and withdrawing one leaves the other as it was. The offer to correct a near match fills in the latest right value, which is the one that the plan uses.
 - **Which settings are incompatible?** Two values of one setting in one figure's ancestry. The page knows no physics, so it can't tell that two different settings clash.
 - **What does "on purpose" cover?** The values that the figure showed when you last ticked it, in any spelling that matches, and each right value that the corrections give for those, all along a chain. Withdraw a correction, and its right value is no longer covered.
-- **How much of a run is redone?** From its latest state that has a sound version, no later than the first point that it must remake, to the last such point, at the speed that the old run had. A stale run that no ticked figure needs adds no hours, and is listed unless its end has a sound version.
+- **How much of a run is redone?** From its latest state that has a sound version, no later than the first point that it must remake, to the last such point, at the speed that the old run had. A stale run that no ticked figure needs adds no hours, and is listed unless its end has a sound version, or the oldest version of its end is in a run that has a step.
 - **Which copies count in the Settings tab?** Only the row's value is taken to be wrong, but today's corrections still decide which copies match, so a run and its redo count once.
 - **Which version is the newest?** The one whose run comes last in the Runs tab. That's the order of recording, except that a run comes after those that it resumed from or redoes. Within a run, a saved state is preferred to the end. A state that's sound itself is never swapped for a copy.
 - **What if a state was saved as its run ended?** It's at the point where a redo of the whole run stops, so that redo's end stands in for it if it has no sound copy of its own.
+- **What if a run with an exempt reading is redone for another reason?** The redo reads the same value, and is exempt too. It has its own box from then on.
+- **Does an exemption affect which copies match?** Yes, since that value is compared uncorrected. A redo that put it right stops matching, so it no longer stands in for the old run. Rule 10 is about being sound or stale: a stale figure's hours, and whether it's ready to plot, follow the copies that match.
 - **What can a run resume from?** One saved state of another run, or that run's end. A run has one value for each setting, so record a change of value as a resumed run.
 
 A change is refused if it would leave a record depending on something that's missing, or on itself. So is a form whose record another tab has changed since it was opened. A redo's links follow a renamed run or state. They never prevent a deletion, which just ends them. A file is refused if it has a link to something that's missing, or a loop of links, or a copy from a run that it doesn't redo. A run that resumes from its own redo counts as a loop.
@@ -91,7 +98,6 @@ Earlier versions stored the notebook under another key. That copy is read until 
 
 - **A run that you record by hand has no links,** whatever its name, and nor has one that an earlier version of this page recorded. So a plan doesn't reuse it. To link it, save the notebook to a file, and add the links there.
 - **A match is judged by the recorded values alone.** A redo that's edited to resume from another state still matches, if the same values lie behind that.
-- **A correction holds for every run** that read the value, including later ones. A value can't be wrong in one run and right in another.
 - **A run's end is taken to be on disk.** If a run resumed from another's end, the plan may restart from there, though no such state was recorded.
 - **`1.10` matches `1.1`,** so correcting one version condemns the other. Write `v1.10`.
 - **A pasted `a = 1 b 2` is one value,** since nothing marks b as a name.
