@@ -95,11 +95,14 @@ pub fn hours_side_by_side(plan: Plan) -> Hours {
 }
 
 // The runs that are stale and haven't been redone to the end, but that no planned figure needs.
+// A redo's end is planned as its oldest version, so the step for it may be an earlier run's.
 pub fn left_stale(study: Study) -> List<Text> {
   var found = List<Text>()
   for position, run in study.audit.lineage.runs {
-    is_settled = study.audit.has_sound_version(study.audit.lineage.end_output(position))
-    if not is_settled and study.plan.step_of(position) is none { found.push(run.name) }
+    end = study.audit.lineage.end_output(position)
+    oldest = study.audit.oldest_version(end).point.run
+    has_step = study.plan.steps.any(step => step.run == position or step.run == oldest)
+    if not has_step and not study.audit.has_sound_version(end) { found.push(run.name) }
   }
 
   found

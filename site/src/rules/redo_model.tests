@@ -34,7 +34,7 @@ fn behind(book: Notebook, source: Source) -> Set<(Text, Text, Value)> {
   values
 }
 
-fn oldest(book: Notebook, source: Source) -> Source {
+pub fn oldest(book: Notebook, source: Source) -> Source {
   run = find(book, source.run)
   link = match source.state {
     some(name) => run.states.filter(it => it.name == name)[0].copy_of

@@ -140,8 +140,10 @@ test "verdicts, restarts and hours agree with the model" (sketch: Sketch, histor
   expect findings.hours_from_scratch().units == redo_model.from_scratch(book, planned)
   expect findings.plan.total <= findings.hours_from_scratch()
   expect briefing.hours_side_by_side(findings.plan) <= findings.plan.total
-  left = book.runs.filter(it => not versions.has(it.outputs()[0]) and not steps.has(it.name))
-  expect Set.of(briefing.left_stale(findings)) == Set.of(left.map(it => it.name))
+  lost_ends = book.runs.map(it => Source { run: it.name }).filter(it => not versions.has(it))
+  left =
+    lost_ends.filter(it => not steps.has(it.run) and not steps.has(redo_model.oldest(book, it).run))
+  expect Set.of(briefing.left_stale(findings)) == Set.of(left.map(it => it.run))
 }
 
 fn staleness(book: Notebook) -> List<Bool> {

@@ -1,5 +1,5 @@
 import test_tabs { css, open_tab }
-import ../pages { open_correcting }
+import ../pages { correct, open_correcting }
 
 with test_tabs
 
@@ -37,4 +37,19 @@ test "leaving figures out drops only the hours that no other figure needs" {
   tab.click("Plan for Fig. 5 Feedback on/off")
   expect tab.is_visible("No run has to be repeated for the figures that are ticked.")
   expect tab.texts(css(".headline h2")) == ["3 of 6 figures are stale"]
+}
+
+// Case 7 of the ticket "Right for this run".
+test "a stale redo isn't called unneeded while the run that it's planned as has a step" {
+  tab = open_tab("/")
+  tab.click("Mark as done")
+  tab.click("Record it")
+  correct(tab, "cooling_table", "CLOUDY-17", "CLOUDY-23")
+  expect tab.texts(css("#total, #left-stale"))
+    == ["386 h", "Stale runs that no planned figure needs: Tracer test."]
+  tab.click("Plan for Fig. 4 UV heating")
+  expect tab.texts(css("#total, #left-stale")) == [
+    "314 h",
+    "Stale runs that no planned figure needs: Strong UV, Tracer test, Strong UV (redo).",
+  ]
 }
