@@ -33,8 +33,8 @@ pub fn jobs(study: Study) -> List<Job> {
 fn job_for(study: Study, step: Step) -> Job {
   run = study.audit.lineage.runs[step.run]
   corrections = study.audit.corrections
-  wrong = run.readings.filter(it => it.hour <= step.until and it.setting().is_wrong(corrections))
-  changes = wrong.map(it => it.setting().corrected(corrections).label())
+  wrong = run.readings.filter(it => it.hour <= step.until and it.is_wrong(corrections))
+  changes = wrong.map(it => it.corrected(corrections).label())
   beginning = match step.start {
     :scratch => "Start from scratch"
     :saved(source, _) => "Restart from {source.phrase()}"

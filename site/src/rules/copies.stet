@@ -43,7 +43,7 @@ spec fn has_read(
 ) -> Bool {
   run = lineage.runs.get(point.run) else return false
   any reading in run.readings {
-    reading.hour <= point.hour and key_of(reading.setting().corrected(corrections)) == value
+    reading.hour <= point.hour and key_of(reading.corrected(corrections)) == value
   }
 }
 
@@ -321,7 +321,7 @@ fn values(lineage: Lineage, corrections: [Correction], stretch: [Point]) -> Set<
   var found = Set<(Text, Text)>()
   for point in stretch {
     for reading in lineage.runs[point.run].readings {
-      if reading.hour <= point.hour { found.add(key_of(reading.setting().corrected(corrections))) }
+      if reading.hour <= point.hour { found.add(key_of(reading.corrected(corrections))) }
     }
   }
 

@@ -1,5 +1,5 @@
 import ./notebook { Reading, Run }
-import ./samples { reading, redoing, run, saved }
+import ./samples { exempt, reading, redoing, run, saved }
 
 fn correction(wrong: Str, right: Str) -> Correction { Correction { setting: "dt", wrong, right } }
 
@@ -55,4 +55,12 @@ test "a copy of a copy is a version of the first, unless the one between doesn't
   again = redoing("c", run("d", 9, from: saved("a", 4), reads: reads), stop: "h6")
   expect matching([redo(reads), again]) == all + ["d = b › h6"]
   expect matching([redo(reads), again], corrections: []) == ["c › h3 = b › h3", "d = c › h6"]
+}
+
+test "an exempt value is compared as it was read" {
+  expect matching([redo([reading("dx", "7"), exempt("dt", "1", hour: 5)])]) == ["c › h3 = b › h3"]
+  kept = redo([reading("dx", "7"), exempt("dt", "2", hour: 5)])
+  expect matching([kept]) == all
+  expect matching([kept], corrections: [correction("1", "2"), correction("2", "3")])
+    == ["c › h3 = b › h3"]
 }

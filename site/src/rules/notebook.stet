@@ -27,7 +27,11 @@ pub data Run {
 }
 
 // `hour` is when the run first read the setting. Nothing that it saved earlier depends on it.
-pub data Reading { name: Text, value: Text, hour: Hour = 0 }
+// An exempt reading is right for its run, whatever the corrections say of that value.
+pub data Reading { name: Text, value: Text, hour: Hour = 0, is_exempt: Bool = false }
+
+// So a notebook with no exemption takes no more room, and an earlier version can open its file.
+Reading is Json { omits_defaults = true }
 
 pub data SavedState { name: Text, hour: Hour, copy_of: Source? = none }
 
@@ -48,6 +52,23 @@ pub fn Reading.setting(self) -> Setting {
   claim result.name == @name and result.value == @value
 
   Setting { name: @name, value: @value }
+}
+
+pub fn Reading.is_wrong(self, corrections: [Correction]) -> Bool {
+  claim never panics
+  claim terminates
+  claim result == (not @is_exempt and any it in corrections { it.applies_to(@setting()) })
+
+  not @is_exempt and @setting().is_wrong(corrections)
+}
+
+// What a redo should read in its place.
+pub fn Reading.corrected(self, corrections: [Correction]) -> Setting {
+  claim never panics
+  claim terminates
+  claim result == if @is_exempt { @setting() } else { @setting().corrected(corrections) }
+
+  if @is_exempt { @setting() } else { @setting().corrected(corrections) }
 }
 
 pub fn Source.label(self) -> Text {

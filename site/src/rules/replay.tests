@@ -45,7 +45,7 @@ pub fn up_to(book: Notebook, source: Source) -> Replay {
     }
 
     for reading in run.readings {
-      if reading.hour.units == now { so_far.note(book, reading.name, reading.value) }
+      if reading.hour.units == now { so_far.note(book, reading.name, reading.value, is_exempt: reading.is_exempt) }
     }
 
     is_on_disk = now == run.hours.units or run.states.any(it => it.hour.units == now)
@@ -56,8 +56,9 @@ pub fn up_to(book: Notebook, source: Source) -> Replay {
   so_far
 }
 
-fn Replay.note(edit self, book: Notebook, name: Str, value: Str) {
+fn Replay.note(edit self, book: Notebook, name: Str, value: Str, is_exempt: Bool = false) {
   _ = @read.get_or_insert((name, meaning(value)), @worked.size)
+  if is_exempt { return }
   if book.corrections.any(it => it.setting == name and meaning(it.wrong) == meaning(value)) {
     @is_stale = true
   }

@@ -237,8 +237,9 @@ fn redone(audit: Audit, step: Step, name: Str, resumed_from: Source?) -> Run {
     resumed_from,
     readings: read.map(it => Reading {
       name: it.name,
-      value: it.setting().corrected(audit.corrections).value,
+      value: it.corrected(audit.corrections).value,
       hour: since_restart(step, it.hour),
+      is_exempt: it.is_exempt,
     }),
     states: remade_states(audit, step).map(it => SavedState {
       name: it.name,

@@ -4,7 +4,7 @@ import ./example
 import ./notebook { Figure }
 import ./problems
 import ./replay
-import ./samples { Sketch, Value, meaning, reading, redoing, run, saved, sketched, whole }
+import ./samples { Sketch, Value, exempt, meaning, reading, redoing, run, saved, sketched, whole }
 import ./settings { Correction, Setting }
 
 test "a new run has the corrected value, and counts its hours from the restart" {
@@ -186,4 +186,19 @@ test "a second correction is planned on the old run, from the sound part of its 
       end_copy_of: whole("A"),
     },
   ]
+}
+
+test "a run that's redone for another reason keeps its exempt value, and the exemption" {
+  var book = Notebook {
+    runs: [
+      run("A", 100, saves: [50], reads: [exempt("a", "1", hour: 10), reading("b", "1", hour: 60)]),
+    ],
+    figures: [Figure { name: "X", sources: [whole("A")] }],
+    corrections: ["a", "b"].map(setting => Correction { setting, wrong: "1", right: "2" }),
+  }
+
+  expect briefing.jobs(Study(book)).map(it => (it.hours, it.changes)) == [(50, ["b = 2"])]
+  record(edit book)
+  expect book.runs[1].readings == [exempt("a", "1"), reading("b", "2", hour: 10)]
+  expect Study(book).stale_count() == 0
 }

@@ -17,6 +17,10 @@ pub fn run(
 
 pub fn reading(name: Str, value: Str, hour: Hour = 0) -> Reading { Reading { name, value, hour } }
 
+pub fn exempt(name: Str, value: Str, hour: Hour = 0) -> Reading {
+  Reading { name, value, hour, is_exempt: true }
+}
+
 pub fn whole(name: Str) -> Source { Source { run: name } }
 
 pub fn saved(name: Str, hour: Int) -> Source { Source { run: name, state: "h{hour}" } }
@@ -104,6 +108,26 @@ pub fn sketched(sketch: Sketch) -> Notebook {
   }
 
   Notebook { runs: listed, figures, corrections: sketched_corrections(sketch.mistakes) }
+}
+
+// Makes each of the chosen readings exempt.
+pub fn exempting(take book: Notebook, choices: [u8]) -> Notebook {
+  for choice in choices {
+    (at, read) = pick_reading(book.runs, choice)
+    book.runs[at].readings[read].is_exempt = true
+  }
+
+  book
+}
+
+// Gives the positions of a run and of one of its readings. The root always has one.
+pub fn pick_reading(runs: [Run], choice: Int) -> (Int, Int) {
+  var all = List<(Int, Int)>()
+  for at, record in runs {
+    for read in 0..record.readings.size { all.push((at, read)) }
+  }
+
+  all[choice % all.size]
 }
 
 fn sketched_run(sketch: RunSketch, earlier: [Run]) -> Run {

@@ -9,10 +9,11 @@ part proofs/staleness
 
 // The rule: a point is stale if, and only if, it builds on a moment when a wrong value was read.
 // A state that was saved in the very hour of that reading may have come after it, so it counts.
+// An exempt reading is never wrong.
 pub spec fn used_wrong_value(lineage: Lineage, corrections: [Correction], point: Point) -> Bool {
   any run in 0..lineage.runs.size {
     any reading in lineage.runs[run].readings {
-      reading.setting().is_wrong(corrections) and builds_on(lineage, point, run, reading.hour)
+      reading.is_wrong(corrections) and builds_on(lineage, point, run, reading.hour)
     }
   }
 }
@@ -147,11 +148,11 @@ fn newest_sound_copies(oldest: Map<Output, Output>, stale_from: [Hour?]) -> Map<
 fn first_wrong_hour(readings: [Reading], corrections: [Correction]) -> Hour? {
   claim every hour: Hour {
     has_begun(result, hour) == any reading in readings {
-      reading.setting().is_wrong(corrections) and reading.hour <= hour
+      reading.is_wrong(corrections) and reading.hour <= hour
     }
   }
 
-  readings.filter(it => it.setting().is_wrong(corrections)).map(it => it.hour).min()
+  readings.filter(it => it.is_wrong(corrections)).map(it => it.hour).min()
 }
 
 pub fn Audit.is_stale(self, point: Point) -> Bool {

@@ -1,7 +1,7 @@
 import ./example
 import ./problems
 import ./replay
-import ./samples { Name, Sketch, Value, sketched }
+import ./samples { Name, Sketch, Value, exempting, sketched }
 import ./settings { Setting }
 
 test "the example, worked out by hand" {
@@ -45,6 +45,19 @@ test "a preview adds its value to those that are wrong already" (
   value: Value,
 ) {
   var book = sketched(sketch)
+  preview = supposing(book, Setting { name: name.name, value: value.padded }.suspicion())
+  book.corrections.push(Correction { setting: name.name, wrong: value.usual, right: "9" })
+  expect_replayed(preview, book)
+}
+
+test "an exempt reading makes nothing stale, in a study or a preview, but counts in a mixture" (
+  sketch: Sketch,
+  exemptions: List<u8>,
+  name: Name,
+  value: Value,
+) {
+  var book = exempting(sketched(sketch), exemptions)
+  expect_replayed(Study(book), book)
   preview = supposing(book, Setting { name: name.name, value: value.padded }.suspicion())
   book.corrections.push(Correction { setting: name.name, wrong: value.usual, right: "9" })
   expect_replayed(preview, book)

@@ -147,7 +147,7 @@ view States(layout: Chart, run: Size) {
 
 view WrongReadings(layout: Chart, run: Size) {
   for reading in desk.family.runs[run].readings key reading.name {
-    if not reading.setting().is_wrong(desk.book.corrections) { continue }
+    if not reading.is_wrong(desk.book.corrections) { continue }
     <g
       class="wrong"
       class.settled={is_settled(run, reading.hour)}

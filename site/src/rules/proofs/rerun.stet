@@ -18,7 +18,8 @@ spec fn are_redone(added: [Run], audit: Audit, steps: [Step]) -> Bool {
 
 // The new run takes its step's hours. On the way it reads what the old one did, put right, and
 // saves a copy of each state that has no sound version. It records no other state, which a later
-// plan could restart from. Its end is a copy of the point where it stops.
+// plan could restart from. Its end is a copy of the point where it stops. An exempt reading stays
+// as it is, and exempt, or the redo would be stale at once.
 spec fn retraces(redo: Run, audit: Audit, step: Step) -> Bool {
   opaque
   run = audit.lineage.runs.get(step.run) else return false
@@ -32,7 +33,8 @@ spec fn retraces(redo: Run, audit: Audit, step: Step) -> Bool {
     and redo.hours.units == max(1, step.until.units - step.from.units)
     and redo.readings.size == read.size
     and (every i, reading in read {
-      redo.readings[i].setting() == reading.setting().corrected(audit.corrections)
+      redo.readings[i].setting() == reading.corrected(audit.corrections)
+        and redo.readings[i].is_exempt == reading.is_exempt
         and is_same_hour(redo.readings[i].hour, reading.hour, step)
     })
     and (every again in redo.states {

@@ -41,7 +41,7 @@ pub proof fn staleness_has_two_causes(lineage: Lineage, corrections: [Correction
   require point.run < lineage.runs.size
 
   spec read_it = any reading in lineage.runs[point.run].readings {
-    reading.setting().is_wrong(corrections) and reading.hour <= point.hour
+    reading.is_wrong(corrections) and reading.hour <= point.hour
   }
 
   spec inherited =
