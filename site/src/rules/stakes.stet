@@ -45,15 +45,14 @@ fn suspecting(today: Audit, suspect: Setting) -> Audit {
   claim never panics
   claim terminates
   claim result.lineage == today.lineage and result.corrections == [suspect.suspicion()]
-  claim if is_named(suspect, today.corrections) {
+  claim if may_change_matches(today, suspect) {
     are_oldest_versions(result.oldest, today.lineage, [suspect.suspicion()] + today.corrections)
   } else {
     identical(result.oldest, today.oldest)
   }
 
-  // The suspicion goes first, so that no correction leads the suspect to a value that was read. If
-  // none names it, the same copies match as they do today.
-  oldest = if is_named(suspect, today.corrections) {
+  // The suspicion goes first, so that no correction leads the suspect to a value that was read.
+  oldest = if may_change_matches(today, suspect) {
     copies.oldest_versions(today.lineage, [suspect.suspicion()] + today.corrections)
   } else {
     today.oldest
@@ -62,6 +61,12 @@ fn suspecting(today: Audit, suspect: Setting) -> Audit {
   Audit.with_versions(today.lineage, [suspect.suspicion()], oldest)
 }
 
-fn is_named(setting: Setting, corrections: [Correction]) -> Bool {
-  corrections.any(it => it.applies_to(setting) or setting.suspicion().applies_to(it.outcome()))
+// If no correction names the suspect and no reading of it is exempt, it changes alike wherever it
+// was read, so the same copies match as they do today.
+fn may_change_matches(today: Audit, suspect: Setting) -> Bool {
+  suspicion = suspect.suspicion()
+  today.corrections.any(it => it.applies_to(suspect) or suspicion.applies_to(it.outcome()))
+    or today.lineage.runs.any(
+      run => run.readings.any(it => it.is_exempt and suspicion.applies_to(it.setting()))
+    )
 }
