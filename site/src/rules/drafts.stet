@@ -3,7 +3,8 @@ import ./hours { Hour }
 import ./notebook { Figure, Reading, Run, SavedState, Source }
 import ./parameters
 import ./problems { Problem }
-import ./settings { Setting }
+import ./settings { Setting, is_same_value }
+import ./visible { as_seen }
 
 // One line of a form, for a setting or a saved state. `original` is its name before this edit.
 pub data Row {
@@ -15,7 +16,7 @@ pub data Row {
   copy_of: Source? = none,
 }
 
-// The form doesn't show a redo's links, but carries them through.
+// The form doesn't show a redo's links, or which settings are exempt, but carries them through.
 pub data RunDraft {
   name: Text = "",
   hours: Text = "",
@@ -25,6 +26,7 @@ pub data RunDraft {
   pasted: Text = "",
   redoes: Text? = none,
   end_copy_of: Source? = none,
+  exempt: List<Setting> = [],
 }
 
 pub data FigureDraft { name: Text = "", sources: List<Source> = [], settings: List<Row> = [] }
@@ -46,6 +48,7 @@ pub fn RunDraft.of(run: Run) -> RunDraft {
     resumed_from: run.resumed_from,
     redoes: run.redoes,
     end_copy_of: run.end_copy_of,
+    exempt: run.readings.filter(it => it.is_exempt).map(it => it.setting()),
   }
 
   for reading in run.readings {
@@ -91,8 +94,13 @@ pub fn RunDraft.take_pasted(edit self) {
 // at the end.
 pub fn RunDraft.to_run(self) -> Run {
   length = hours.parse(@hours) else fail Problem.unreadable_hours(@hours)
-  readings = filled(@readings)
-    .map(row => Reading { name: row.name.trim(), value: row.value.trim(), hour: row.hour_or(0) })
+  readings = filled(@readings).map(row => Reading {
+    name: row.name.trim(),
+    value: row.value.trim(),
+    hour: row.hour_or(0),
+    is_exempt: @exempt.any(setting => row.has(setting)),
+  })
+
   states = filled(@states).map(row => SavedState {
     name: row.name.trim(),
     hour: row.hour_or(length),
@@ -108,6 +116,11 @@ pub fn RunDraft.to_run(self) -> Run {
     redoes: @redoes,
     end_copy_of: @end_copy_of,
   }
+}
+
+// Saving drops the characters that can't be seen, so they make no difference here.
+fn Row.has(self, setting: Setting) -> Bool {
+  as_seen(@name) == as_seen(setting.name) and is_same_value(as_seen(@value), as_seen(setting.value))
 }
 
 fn Row.hour_or(self, default: Hour) -> Hour {

@@ -1,7 +1,7 @@
 // Changes to a notebook. Each is made through `apply`, which checks the result before keeping it.
 import ./ancestry { Mixture }
 import ./lineage { Lineage }
-import ./notebook { Figure, Notebook, Run, SavedState, Source }
+import ./notebook { Figure, Notebook, Reading, Run, SavedState, Source }
 import ./problems { Problem, is_well_formed }
 import ./settings { Correction, Setting }
 import ./visible { as_seen }
@@ -163,6 +163,40 @@ fn renamed(link: Source?, run_name: Text?, state_names: Map<Text, Text>) -> Sour
 pub fn delete_run(edit notebook: Notebook, name: Str) {
   others = notebook.runs.filter(run => run.name != name)
   notebook.runs = others.map(run => relinked(run, name, none, Map()))
+}
+
+// The two differ at most in whether their reading of `setting` is exempt.
+pub spec fn differ_in_exemption(now: Run, was: Run, setting: Setting) -> Bool {
+  now == Run { ..was, readings: now.readings }
+    and now.readings.size == was.readings.size
+    and every i, reading in was.readings {
+      now.readings[i] == reading
+        or (reading.setting() == setting
+          and now.readings[i] == Reading { ..reading, is_exempt: not reading.is_exempt })
+    }
+}
+
+// The box is for the value that she saw, and not for one that another tab has saved since.
+pub fn set_exempt(edit notebook: Notebook, name: Str, setting: Setting, is_exempt: Bool) {
+  claim notebook == Notebook { ..old notebook, runs: notebook.runs }
+  claim notebook.runs.size == (old notebook).runs.size
+  claim every i, was in (old notebook).runs {
+    if was.name == name {
+      differ_in_exemption(notebook.runs[i], was, setting)
+        and every it in notebook.runs[i].readings {
+          if it.setting() == setting { it.is_exempt == is_exempt }
+        }
+    } else {
+      notebook.runs[i] == was
+    }
+  }
+
+  for edit run in notebook.runs {
+    if run.name != name { continue }
+    for edit reading in run.readings {
+      if reading.setting() == setting { reading.is_exempt = is_exempt }
+    }
+  }
 }
 
 // A figure that's replaced keeps the choices that aren't on its form.

@@ -2,7 +2,7 @@ import ./drafts { Row, RunDraft }
 import ./example
 import ./replay
 import ./rerun
-import ./samples { Few, Name, Sketch, meaning, reading, redoing, run, sketched, whole }
+import ./samples { Few, Name, Sketch, exempt, meaning, reading, redoing, run, sketched, whole }
 import ./study { Study }
 
 fn answers(book: Notebook) -> List<(Bool, Int)> {
@@ -191,4 +191,38 @@ test "a notebook whose ticks name only their settings opens with the answers tha
       expect mixture.is_intended == was.varies.has(mixture.name) and mixture.new_values.is_empty()
     }
   }
+}
+
+// The settings that are exempt once the form has been saved. Only dt = 0.5 was before.
+fn exempt_after(change: fn(edit RunDraft) fails Problem) -> List<Text> {
+  original = run("a", 9, reads: [exempt("dt", "0.5"), reading("dx", "0.5")])
+  var book = Notebook { runs: [original] }, draft = RunDraft.of(original)
+  change(edit draft)
+  draft.take_pasted()
+  (changed, state_names) = (draft.to_run(), draft.state_names())
+  _ = apply(edit book, it => save_run(edit it, original, changed, state_names))
+  book.runs[0].readings.filter(it => it.is_exempt).map(it => it.setting().label())
+}
+
+test "an exemption lasts while its setting is saved with that name and a value that matches" {
+  expect exempt_after(it => (it.name, it.hours, it.readings[0].hour) = ("b", "8", "2"))
+    == ["dt = 0.5"]
+  expect exempt_after(it => it.readings[0].value = " 5e-1") == ["dt = 5e-1"]
+  expect exempt_after(it => it.readings[0].value = "0.5\u{200b}") == ["dt = 0.5"]
+  expect exempt_after(it => it.readings[0].name = "dt\u{200b} ") == ["dt = 0.5"]
+  expect exempt_after(it => it.pasted = "dx = 1\ndt = 0.50") == ["dt = 0.50"]
+  expect exempt_after(it => it.readings[0] = Row { name: "dt", value: "0.5" }) == ["dt = 0.5"]
+}
+
+test "an exemption ends with another name or value, and passes to no other setting" {
+  expect exempt_after(it => it.readings[0].name = "DT").is_empty()
+  expect exempt_after(it => it.readings[0].value = "0.5 s").is_empty()
+  expect exempt_after(it => it.pasted = "dt = 5").is_empty()
+  expect exempt_after(it => it.readings.remove(0)).is_empty()
+}
+
+test "checking a box doesn't exempt a value that another tab has saved since" {
+  var book = Notebook { runs: [run("a", 9, reads: [reading("dt", "5")])] }
+  set_exempt(edit book, "a", Setting { name: "dt", value: "0.5" }, true)
+  expect book.runs[0].readings == [reading("dt", "5")]
 }

@@ -14,7 +14,12 @@ pub fn thesis() -> Notebook {
 
 // It's still the example after someone has tried some corrections and ticks on it.
 pub fn is_thesis(notebook: Notebook) -> Bool {
-  notebook.runs == runs() and notebook.figures.map(without_ticks) == figures().map(without_ticks)
+  notebook.runs.map(without_exemptions) == runs()
+    and notebook.figures.map(without_ticks) == figures().map(without_ticks)
+}
+
+fn without_exemptions(run: Run) -> Run {
+  Run { ..run, readings: run.readings.map(it => Reading { ..it, is_exempt: false }) }
 }
 
 fn without_ticks(figure: Figure) -> Figure { Figure { ..figure, meant: [], is_skipped: false } }

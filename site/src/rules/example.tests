@@ -22,3 +22,9 @@ test "it's still the example only while every run and figure is recorded as it w
 
   expect is_thesis(book) == (book == tried)
 }
+
+test "it's still the example with a reading made exempt" {
+  var book = thesis()
+  book.runs[2].readings[2].is_exempt = true
+  expect is_thesis(book)
+}

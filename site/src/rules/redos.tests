@@ -7,7 +7,7 @@ import ./redo_model
 import ./replay
 import ./rerun
 import ./samples {
-  Few, Mistake, Pick, Sketch, Written, pick, plotted, reading, run, sketched, spelled,
+  Few, Mistake, Pick, Sketch, Written, pick, pick_reading, plotted, reading, run, sketched, spelled,
 }
 import ./settings { Correction }
 import ./study { Study }
@@ -30,6 +30,7 @@ type Event =
   | change(run: Few, Edit)
   | delete(run: Few)
   | add_figure(Pick)
+  | toggle_exempt(u8)
 
 // Each event follows the marking of a step, or most histories would have no redo.
 type History = List<(Few, Few, Event)> where it.size <= 6
@@ -65,6 +66,12 @@ fn fifths(length: hours.Hours, count: Int) -> Text {
   hours.plain(hours.Hours.units(length.units * count / 5))
 }
 
+fn toggle_exempt(edit book: Notebook, choice: Int) {
+  (at, read) = pick_reading(book.runs, choice) else return
+  (name, shown) = (copy book.runs[at].name, copy book.runs[at].readings[read])
+  edits.set_exempt(edit book, name, shown.setting(), not shown.is_exempt)
+}
+
 // Runs are counted from the last, which is where the redos are.
 fn undergo(edit book: Notebook, event: Event) {
   last = book.runs.size - 1
@@ -84,6 +91,7 @@ fn undergo(edit book: Notebook, event: Event) {
       name: "added {book.figures.size}",
       sources: [pick(book.runs.reversed(), choice)],
     })
+    :toggle_exempt(choice) => toggle_exempt(edit book, choice)
   }
 }
 
@@ -188,6 +196,37 @@ test "plotting makes a ready figure sound, and changes nothing else" (
       (before.figures[at].sources, before.figures[at].settings)
   }
 
+  expect after == before
+}
+
+fn builds_on(book: Notebook, source: Source, name: Str, hour: hours.Hour) -> Bool {
+  record = book.runs.filter(it => it.name == source.run)[0]
+  until = record.states.first_where(it => it.name == source.state)?.hour else record.hours
+  if record.name == name { return hour <= until }
+  record.resumed_from is some(parent) and builds_on(book, parent, name, hour)
+}
+
+test "a box changes only the verdicts that build on its reading, and going back leaves no trace" (
+  sketch: Sketch,
+  history: History,
+  choice: u8,
+) {
+  set_time_limit(2m)
+  before = lived(sketch, history)
+  (at, read) = pick_reading(before.runs, choice) else return
+  (name, hour) = (before.runs[at].name, before.runs[at].readings[read].hour)
+  var after = copy before
+  _ = edits.apply(edit after, it => toggle_exempt(edit it, choice))
+  expect after.runs[at].readings[read].is_exempt != before.runs[at].readings[read].is_exempt
+  (was, now) = (Study(before).verdicts, Study(after).verdicts)
+  for i, figure in before.figures {
+    expect now[i].mixtures == was[i].mixtures
+    if not figure.sources.any(it => builds_on(before, it, name, hour)) {
+      expect now[i].is_stale == was[i].is_stale
+    }
+  }
+
+  _ = edits.apply(edit after, it => toggle_exempt(edit it, choice))
   expect after == before
 }
 

@@ -113,21 +113,21 @@ pub fn sketched(sketch: Sketch) -> Notebook {
 // Makes each of the chosen readings exempt.
 pub fn exempting(take book: Notebook, choices: [u8]) -> Notebook {
   for choice in choices {
-    (at, read) = pick_reading(book.runs, choice)
+    (at, read) = pick_reading(book.runs, choice) else continue
     book.runs[at].readings[read].is_exempt = true
   }
 
   book
 }
 
-// Gives the positions of a run and of one of its readings. The root always has one.
-pub fn pick_reading(runs: [Run], choice: Int) -> (Int, Int) {
+// Gives the positions of a run and of one of its readings.
+pub fn pick_reading(runs: [Run], choice: Int) -> (Int, Int)? {
   var all = List<(Int, Int)>()
   for at, record in runs {
     for read in 0..record.readings.size { all.push((at, read)) }
   }
 
-  all[choice % all.size]
+  if all.is_empty() { none } else { all[choice % all.size] }
 }
 
 fn sketched_run(sketch: RunSketch, earlier: [Run]) -> Run {
