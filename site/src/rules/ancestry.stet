@@ -1,16 +1,20 @@
 // The settings that went into a figure, and where they disagree.
 import ./lineage { Lineage, Point, builds_on }
-import ./notebook { Figure, Notebook }
+import ./notebook { Figure, Notebook, Reading }
 import ./settings { Correction, Setting, chain_from, is_same_value, value_key }
 
 // `reader` is the name of the run or the figure that read the setting.
-pub data Use { setting: Setting, reader: Text }
+pub data Use { setting: Setting, reader: Text, is_exempt: Bool = false }
 
 // All the readers of one value.
 pub data Usage { setting: Setting, readers: List<Text> }
 
 // `new_values` are those that the figure's tick doesn't cover. There are none if it has no tick.
 pub data Mixture { key name: Text, values: List<Usage>, is_intended: Bool, new_values: List<Text> }
+
+fn use_of(reading: Reading, reader: Str) -> Use {
+  Use { setting: reading.setting(), reader, is_exempt: reading.is_exempt }
+}
 
 // Leaves out whatever a run read only after the state that was taken from it.
 fn uses_behind(lineage: Lineage, points: [Point]) -> List<Use> {
@@ -19,7 +23,7 @@ fn uses_behind(lineage: Lineage, points: [Point]) -> List<Use> {
   claim every use: Use {
     result.has(use) == any run in 0..lineage.runs.size {
       any reading in lineage.runs[run].readings {
-        use == Use { setting: reading.setting(), reader: lineage.runs[run].name }
+        use == use_of(reading, lineage.runs[run].name)
           and any point in points { builds_on(lineage, point, run, reading.hour) }
       }
     }
@@ -30,9 +34,7 @@ fn uses_behind(lineage: Lineage, points: [Point]) -> List<Use> {
     last = reach else continue
     run = lineage.runs[position]
     for reading in run.readings {
-      if reading.hour <= last {
-        found.push(Use { setting: reading.setting(), reader: run.name })
-      }
+      if reading.hour <= last { found.push(use_of(reading, run.name)) }
     }
   }
 
@@ -42,7 +44,7 @@ fn uses_behind(lineage: Lineage, points: [Point]) -> List<Use> {
 pub fn uses_in(lineage: Lineage, figure: Figure) -> List<Use> {
   claim every use: Use {
     result.has(use)
-      == ((use.reader == figure.name and figure.settings.has(use.setting))
+      == ((use.reader == figure.name and not use.is_exempt and figure.settings.has(use.setting))
         or uses_behind(lineage, lineage.locate_all(figure.sources)).has(use))
   }
 
@@ -142,17 +144,17 @@ pub fn by_value(used: [Use]) -> List<Usage> {
 pub fn all_uses(notebook: Notebook) -> List<Use> {
   claim every use: Use {
     result.has(use)
-      == (notebook.figures.any(it => it.name == use.reader and it.settings.has(use.setting))
+      == ((not use.is_exempt
+          and notebook.figures.any(it => it.name == use.reader and it.settings.has(use.setting)))
         or notebook.runs.any(
-          run => run.name == use.reader and run.readings.any(it => it.setting() == use.setting)
+          run => run.name == use.reader
+            and run.readings.any(
+              it => it.setting() == use.setting and it.is_exempt == use.is_exempt
+            )
         ))
   }
 
-  by_runs = notebook.runs.flat_map(run => run.readings.map(reading => Use {
-    setting: reading.setting(),
-    reader: run.name,
-  }))
-
+  by_runs = notebook.runs.flat_map(run => run.readings.map(reading => use_of(reading, run.name)))
   by_figures = notebook.figures.flat_map(figure => figure.settings.map(setting => Use {
     setting,
     reader: figure.name,

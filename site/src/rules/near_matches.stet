@@ -34,10 +34,10 @@ pub fn find(used: [Use], corrections: [Correction]) -> List<NearMatch> {
   claim never panics
   claim terminates
 
-  // Each near match is given once, with all who read it.
+  // Each near match is given once, with all who read it and aren't exempt.
   claim result.all_distinct(it => it.setting)
   claim every use in used {
-    if corrections.any(correction => is_near(use.setting, correction, corrections)) {
+    if not use.is_exempt and corrections.any(correction => is_near(use.setting, correction, corrections)) {
       any near in result { near.setting == use.setting and near.readers.has(use.reader) }
     }
   }
@@ -46,8 +46,8 @@ pub fn find(used: [Use], corrections: [Correction]) -> List<NearMatch> {
   claim every near in result {
     corrections.has(near.correction)
       and is_near(near.setting, near.correction, corrections)
-      and used.any(use => use.setting == near.setting)
-      and every reader in near.readers { used.has(Use { setting: near.setting, reader }) }
+      and used.any(use => use.setting == near.setting and not use.is_exempt)
+      and every reader in near.readers { used.has(Use { setting: near.setting, reader, is_exempt: false }) }
   }
 
   // She's never asked to correct what's marked as wrong already, or the value that she gave for it.
@@ -55,7 +55,7 @@ pub fn find(used: [Use], corrections: [Correction]) -> List<NearMatch> {
     not near.setting.is_wrong(corrections) and near.setting.value != near.correction.right
   }
 
-  suspects = used.filter(use => corrections.any(it => is_near(use.setting, it, corrections)))
+  suspects = used.filter(use => not use.is_exempt and corrections.any(it => is_near(use.setting, it, corrections)))
   spellings = Set.of(suspects.map(use => use.setting)).keys()
   found = spellings.map(setting => NearMatch {
     setting,
@@ -79,6 +79,7 @@ pub fn find(used: [Use], corrections: [Correction]) -> List<NearMatch> {
 }
 
 fn readers_of(setting: Setting, used: [Use]) -> List<Text> {
+  proved require used.all(use => not use.is_exempt)
   claim every use in used {
     if use.setting == setting { result.has(use.reader) }
   }

@@ -1,7 +1,7 @@
 import test_tabs { BrowserTab, css, open_tab, role }
 import ../pages { open_with, summary }
 import ../rules/notebook { Figure }
-import ../rules/samples { plotted, reading, run, whole }
+import ../rules/samples { exempt, plotted, reading, run, whole }
 import ../rules/settings { Correction, Setting }
 
 with test_tabs
@@ -135,4 +135,20 @@ test "a setting that's near two corrections is warned of once" {
   var book = plotted([run("A", 1, reads: [reading("Dt", "1")])])
   book.corrections = ["dt", "DT"].map(setting => Correction { setting, wrong: "1", right: "2" })
   expect warnings(open_with(book)) == ["Dt = 1, read by A, looks like the wrong dt = 1"]
+}
+
+test "an exempt reading isn't warned of, in the preview or afterward, but another reader is" {
+  tab = open_with(plotted([
+    run("A", 1, reads: [reading("DT", "1")]),
+    run("B", 2, reads: [exempt("dt", "1")]),
+    run("C", 4, reads: [reading("dt", "1")]),
+    run("D", 8, reads: [exempt("dt", "1 s")]),
+  ]))
+  expected: List<Text> = ["dt = 1, read by C, looks like the wrong DT = 1"]
+  tab.click(role(:button, "Correct a setting"))
+  tab.type(role(:field, "Setting"), "DT")
+  tab.type("Right value", "2")
+  expect tab.texts(css("form .near-matches p")) == expected
+  tab.click("Apply correction")
+  expect warnings(tab) == expected
 }
