@@ -70,6 +70,7 @@ p, h1, h2, h3 { margin: 0; }
 .tags { display: flex; flex-wrap: wrap; gap: 0.25rem; align-items: center; }
 .tags > .link { margin-inline-end: 0.75rem; }
 .mark { justify-self: start; }
+.exemption { display: grid; gap: 0.3rem; justify-items: start; }
 .mismatch { color: var(--warning); font-size: 0.85rem; }
 .aside { color: var(--muted-foreground); font-size: 0.8rem; }
 

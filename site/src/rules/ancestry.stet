@@ -17,8 +17,8 @@ fn use_of(reading: Reading, reader: Str) -> Use {
 }
 
 // Leaves out whatever a run read only after the state that was taken from it.
-fn uses_behind(lineage: Lineage, points: [Point]) -> List<Use> {
-  proved require points.all(point => point.run < lineage.runs.size)
+pub fn uses_behind(lineage: Lineage, points: [Point]) -> List<Use> {
+  require points.all(point => point.run < lineage.runs.size)
   claim never panics
   claim every use: Use {
     result.has(use) == any run in 0..lineage.runs.size {

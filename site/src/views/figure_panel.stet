@@ -2,12 +2,12 @@
 import widgets/toasts
 import ../desk
 import ../editor
-import ../rules/ancestry { Mixture }
+import ../rules/ancestry { Mixture, Use }
 import ../rules/edits
 import ../rules/hours
 import ../rules/notebook { Source }
 import ../rules/study { Verdict }
-import ./parts { PanelHeader, RecordButtons, SettingTag, SourceLink }
+import ./parts { PanelHeader, RecordButtons, SettingTag, SourceLink, why_sound }
 import ./plan_buttons { PlottedButton }
 import ./walk { WalkBack }
 
@@ -37,14 +37,13 @@ fn delete(name: Str) {
 
 view Reasons(verdict: Verdict) {
   used = ancestry.uses_in(desk.family, verdict.figure)
-  wrong = ancestry.by_value(used.filter(use => use.setting.is_wrong(desk.book.corrections)))
+  corrected = used.filter(use => use.setting.is_wrong(desk.book.corrections))
 
   <section id="reasons">
-    for usage in wrong key usage.setting.label() {
-      <p><SettingTag setting={usage.setting}/>" was read by {usage.readers.join(", ")}."</p>
-    }
+    <Readers used={corrected} is_exempt={false}/>
+    <Readers used={corrected} is_exempt={true}/>
     if not verdict.is_stale {
-      <p>"Nothing in its ancestry read a value that has been corrected."</p>
+      <p>{why_sound(used)}</p>
     } else if verdict.is_ready() {
       <p>"It only has to be plotted again."</p>
       <Replacements sources={verdict.figure.sources}/>
@@ -55,6 +54,12 @@ view Reasons(verdict: Verdict) {
       <p>"Redoing this figure alone takes " <strong>{hours.long(verdict.hours)}</strong> "."</p>
     }
   </section>
+}
+
+view Readers(used: [Use], is_exempt: Bool) {
+  for usage in ancestry.by_value(used.filter(use => use.is_exempt == is_exempt)) key usage.setting.label() {
+    <p><SettingTag setting={usage.setting} is_exempt={is_exempt}/>" was read by {usage.readers.join(", ")}."</p>
+  }
 }
 
 view Replacements(sources: [Source]) {

@@ -1,13 +1,16 @@
-// One run: where it goes stale, its links, the states that it saved, and what was made from it.
+// One run: where it goes stale, its wrong values, its links, the states that it saved, and what was
+// made from it.
 import widgets/toasts
 import ../desk
 import ../editor
+import ../rules/ancestry
 import ../rules/briefing
 import ../rules/edits
 import ../rules/hours
 import ../rules/lineage { Point }
 import ../rules/notebook { Source }
-import ./parts { FigureLink, PanelHeader, RecordButtons, SourceLink, Status }
+import ../rules/settings { Setting }
+import ./parts { FigureLink, PanelHeader, RecordButtons, SettingTag, SourceLink, Status, why_sound }
 import ./walk { WalkBack }
 
 pub view RunPanel(run: Size) {
@@ -18,6 +21,7 @@ pub view RunPanel(run: Size) {
     <RecordButtons on.revise={editor.open(:run(record))} on.delete={delete(record.name)}/>
   </PanelHeader>
   <p id="reasons">{explain(run)}</p>
+  <Exemptions run={run}/>
   <Original run={run}/>
   <Redos name={record.name}/>
   <section id="states">
@@ -48,13 +52,41 @@ fn delete(name: Str) {
 fn explain(run: Size) -> Text {
   audit = desk.findings.audit
   first = audit.stale_from[run]
-    else return "Nothing in its ancestry read a value that has been corrected."
+    else return why_sound(ancestry.uses_behind(desk.family, [desk.family.end_of(run)]))
   if desk.family.origins[run] is some(origin) and audit.is_stale(origin) {
     return "It resumed from a stale state."
   }
 
   if first == 0 { return "It read a wrong value from the start." }
   "It's sound until hour {hours.plain(first)}, when it first read a wrong value."
+}
+
+view Exemptions(run: Size) {
+  record = desk.family.runs[run]
+  offered = record.readings.filter(it => it.is_exempt or it.is_wrong(desk.book.corrections))
+
+  if offered.is_empty() { return }
+  <section id="exemptions">
+    <h3>"Read on purpose?"</h3>
+    for reading in offered key reading.name {
+      <div class="exemption">
+        <SettingTag setting={reading.setting()} is_exempt={reading.is_exempt}/>
+        <label>
+          <input
+            type="checkbox"
+            aria-label="Right for this run: {reading.setting().label()}"
+            checked={reading.is_exempt}
+            on.change={set_exempt(record.name, reading.setting(), checked)}
+          />
+          "Right for this run"
+        </label>
+      </div>
+    }
+  </section>
+}
+
+fn set_exempt(run: Str, setting: Setting, is_exempt: Bool) {
+  desk.change(book => edits.set_exempt(edit book, run, setting, is_exempt))
 }
 
 view Original(run: Size) {
