@@ -6,7 +6,7 @@ import ../editor
 import ../rules/ancestry { Usage }
 import ../rules/hours { Hours }
 import ../rules/notebook { Source }
-import ../rules/settings { Setting }
+import ../rules/settings { Setting, is_same_value }
 import ../rules/stakes { Stakes }
 import ../rules/study { Verdict }
 import ./parts { FigureLink, SourceLink, Status }
@@ -137,7 +137,7 @@ pub view SettingTable() {
 
 view CorrectButton(setting: Setting) {
   if setting.is_wrong(desk.book.corrections) {
-    <span class="badge danger">"Wrong"</span>
+    <WrongOrExempt setting={setting}/>
   } else {
     <button
       class="small"
@@ -146,5 +146,19 @@ view CorrectButton(setting: Setting) {
     >
       "Mark wrong…"
     </button>
+  }
+}
+
+view WrongOrExempt(setting: Setting) {
+  used = desk.uses.filter(
+    it => it.setting.name == setting.name and is_same_value(it.setting.value, setting.value)
+  )
+  exempt = used.count(it => it.is_exempt)
+
+  if exempt == used.size {
+    <span class="badge">"Exempt"</span>
+  } else {
+    <span class="badge danger">"Wrong"</span>
+    if exempt > 0 { <div class="aside">"{exempt} exempt"</div> }
   }
 }

@@ -34,3 +34,19 @@ test "the settings' table ranks the values by what rests on each" {
   tab.click("Mark wrong: softening = 0.1")
   expect tab.value("Wrong value") == "0.1" and tab.is_focused("Right value")
 }
+
+test "the settings' table names an exempt reader, and leaves it out of what rests on the value" {
+  tab = open_tab("/")
+  for (name, hours, marks) in [
+    ("Gas and first stars", "84", "Wrong, 1 exempt"),
+    ("Fiducial", "0", "Exempt"),
+  ] {
+    tab.click(role(:tab, "Map"))
+    tab.click("Inspect {name}")
+    tab.click("Right for this run: supernova_energy = 1e50")
+    tab.click(role(:tab, "Settings"))
+    row = cells(tab, 2).find("1e50") else panic("the value has no row")
+    expect (cells(tab, 3)[row], cells(tab, 5)[row]) == ("Gas and first stars, Fiducial", hours)
+    expect tab.texts(css("tbody :is(.badge, .aside)")).join(", ") == marks
+  }
+}
