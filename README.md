@@ -20,7 +20,7 @@ The first visit shows an example thesis. Play with that, or choose **Start your 
 5. **Mark each step as done** as you run it, to its planned stop or to a state that it saved on the way. That records a redo, and the plan shrinks. A step that waits for another can't be marked yet.
 6. **Mark a figure as plotted** once it's ready to plot. Its stale sources move to their sound versions, and its own settings are corrected. Marking the whole plan as done marks each step, and then each ticked figure.
 
-The Settings tab ranks every value by the hours that rest on it. Ctrl+K finds a run or a figure, and lists the other keys. The last 100 changes can be undone, until the page is reloaded or another tab changes the notebook. The browser asks before you leave a half-filled form, or a change that it had no room to store. The example is replaced without asking unless you've edited its runs or figures.
+The Settings tab ranks every value by the hours that rest on it. Ctrl+K finds a run or a figure, and lists the other keys. The last 100 changes can be undone, until the page is reloaded or another tab changes the notebook. The browser asks before you leave a half-filled form, or a change that it had no room to store. The example is replaced without asking unless you've edited its runs or figures, which checking a box doesn't count as.
 
 If the stored notebook can't be read, a notice offers its text as a file, unchanged. So does the Notebook menu, for each such text that the browser still keeps.
 
@@ -50,6 +50,16 @@ To record a redo, a script adds a run with links. `redoes` names the old run, ea
   "states": [{ "name": "year 30", "hour": 24,
                "copy_of": { "run": "spin-up", "state": "year 30" } }] }
 ```
+
+To exempt a reading, a script adds `"is_exempt": true` to it, whether or not that value has been corrected yet:
+
+```json
+{ "name": "bright ice", "hours": 30,
+  "resumed_from": { "run": "spin-up", "state": "year 20" },
+  "readings": [{ "name": "albedo", "value": "0.85", "is_exempt": true }] }
+```
+
+A saved file leaves out a reading's `is_exempt` if it's false, and its `hour` if that's 0.
 
 A figure's `"meant": [{ "name": "albedo", "value": "0.85" }, …]` lists the values that it mixes on purpose. `"varies": ["albedo"]`, which earlier versions wrote, means the values that the figure has when the notebook is opened, unless `meant` lists some for that setting.
 
@@ -92,7 +102,7 @@ The brief leaves these questions open, and the page answers them as follows.
 
 A change is refused if it would leave a record depending on something that's missing, or on itself. So is a form whose record another tab has changed since it was opened. A redo's links follow a renamed run or state. They never prevent a deletion, which just ends them. A file is refused if it has a link to something that's missing, or a loop of links, or a copy from a run that it doesn't redo. A run that resumes from its own redo counts as a loop.
 
-Earlier versions stored the notebook under another key. That copy is read until the next change, and is never erased, so it goes on using some of the browser's 5 MB. So does a copy of a stored notebook that had `varies`, which the first change sets aside if there's room. An earlier version can't open a file that has links, and drops them from its stored notebook. One that wrote `varies` can't open any file from this one, and drops the "on purpose" ticks too.
+Earlier versions stored the notebook under another key. That copy is read until the next change, and is never erased, so it goes on using some of the browser's 5 MB. So does a copy of a stored notebook that had `varies`, which the first change sets aside if there's room. An earlier version can't open a file that has links or exemptions, and drops them from its stored notebook. One that wrote `varies` can't open any file from this one, and drops the "on purpose" ticks too.
 
 ## Limits
 

@@ -67,11 +67,11 @@ const linked = `
                  "copy_of": { "run": "spin-up", "state": "year 30" } }] }
   `
 
-fn with_redo(redo: Str) -> Text { handwritten.replace(`"runs": [`, "\"runs\": [{redo},") }
+fn with_run(run: Str) -> Text { handwritten.replace(`"runs": [`, "\"runs\": [{run},") }
 
 test "a job script can write a link, anywhere in the list of runs" {
   tab = open_tab("/")
-  open_text(tab, with_redo(linked))
+  open_text(tab, with_run(linked))
   correct(tab, "albedo", "0.85", "0.58")
   expect summary(tab) == ["1 of 1 figure is stale", "100 h"]
   expect tab.is_visible("Restart from year 30 of spin-up again and run to the end.")
@@ -85,9 +85,29 @@ test "a file with a link to what's missing, or a loop of links, is refused" {
     (`"hours": 72,`, `"hours": 72, "redoes": "spin-up again",`, "round in a circle"),
   )
   tab = open_tab("/")
-  open_text(tab, with_redo(linked).replace(right, wrong))
+  open_text(tab, with_run(linked).replace(right, wrong))
   expect tab.has_text(css(".toast"), reason)
   expect summary(tab) == ["3 of 6 figures are stale", "216 h"]
+}
+
+// README.md shows this run.
+const exempted = `
+  { "name": "bright ice", "hours": 30,
+    "resumed_from": { "run": "spin-up", "state": "year 20" },
+    "readings": [{ "name": "albedo", "value": "0.85", "is_exempt": true }] }
+  `
+
+test "a job script can write an exemption, and a saved file mentions no other" {
+  tab = open_tab("/")
+  open_text(tab, with_run(exempted))
+  correct(tab, "albedo", "0.85", "0.58")
+  expect summary(tab) == ["1 of 1 figure is stale", "124 h"]
+  tab.click("Inspect bright ice")
+  expect tab.is_checked("Right for this run: albedo = 0.85")
+  expect tab.texts(css(".panel-header .badge")) == ["Sound"]
+  tab.click(role(:button, "Notebook"))
+  tab.click("Save to a file")
+  expect tab.downloads()[0].text().lines().count(it => it.contains("is_exempt")) == 1
 }
 
 test "a damaged save is reported, and kept" {
