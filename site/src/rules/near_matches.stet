@@ -37,7 +37,8 @@ pub fn find(used: [Use], corrections: [Correction]) -> List<NearMatch> {
   // Each near match is given once, with all who read it and aren't exempt.
   claim result.all_distinct(it => it.setting)
   claim every use in used {
-    if not use.is_exempt and corrections.any(correction => is_near(use.setting, correction, corrections)) {
+    if not use.is_exempt
+        and corrections.any(correction => is_near(use.setting, correction, corrections)) {
       any near in result { near.setting == use.setting and near.readers.has(use.reader) }
     }
   }
@@ -47,7 +48,9 @@ pub fn find(used: [Use], corrections: [Correction]) -> List<NearMatch> {
     corrections.has(near.correction)
       and is_near(near.setting, near.correction, corrections)
       and used.any(use => use.setting == near.setting and not use.is_exempt)
-      and every reader in near.readers { used.has(Use { setting: near.setting, reader, is_exempt: false }) }
+      and every reader in near.readers {
+        used.has(Use { setting: near.setting, reader, is_exempt: false })
+      }
   }
 
   // She's never asked to correct what's marked as wrong already, or the value that she gave for it.
@@ -55,7 +58,9 @@ pub fn find(used: [Use], corrections: [Correction]) -> List<NearMatch> {
     not near.setting.is_wrong(corrections) and near.setting.value != near.correction.right
   }
 
-  suspects = used.filter(use => not use.is_exempt and corrections.any(it => is_near(use.setting, it, corrections)))
+  suspects = used.filter(
+    use => not use.is_exempt and corrections.any(it => is_near(use.setting, it, corrections))
+  )
   spellings = Set.of(suspects.map(use => use.setting)).keys()
   found = spellings.map(setting => NearMatch {
     setting,

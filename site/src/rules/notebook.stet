@@ -2,7 +2,7 @@
 // easy to read, and a job script can write one.
 import json { Json }
 import ./hours { Hour }
-import ./settings { Correction, Setting }
+import ./settings { Correction, Setting, chain_from }
 
 // A Set holds no more names than this. Only proofs use it, to show that no total overflows.
 pub const most_records = 0xffff_ffff
@@ -66,7 +66,8 @@ pub fn Reading.is_wrong(self, corrections: [Correction]) -> Bool {
 pub fn Reading.corrected(self, corrections: [Correction]) -> Setting {
   claim never panics
   claim terminates
-  claim result == if @is_exempt { @setting() } else { @setting().corrected(corrections) }
+  claim if not @is_wrong(corrections) { result == @setting() }
+  claim if not @is_exempt { result == chain_from(@setting(), corrections).last() }
 
   if @is_exempt { @setting() } else { @setting().corrected(corrections) }
 }

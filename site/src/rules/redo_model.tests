@@ -28,7 +28,12 @@ fn behind(book: Notebook, source: Source) -> Set<(Text, Text, Value)> {
   run = find(book, source.run)
   var values = if run.resumed_from is some(parent) { behind(book, parent) } else { Set() }
   for it in run.readings.filter(it => it.hour.units <= time_of(book, source)) {
-    value = if it.is_exempt { meaning(it.value) } else { put_right(book, it.name, meaning(it.value)) }
+    value = if it.is_exempt {
+      meaning(it.value)
+    } else {
+      put_right(book, it.name, meaning(it.value))
+    }
+
     values.add((counts_as(book, run.name), it.name, value))
   }
 

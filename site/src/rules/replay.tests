@@ -45,7 +45,9 @@ pub fn up_to(book: Notebook, source: Source) -> Replay {
     }
 
     for reading in run.readings {
-      if reading.hour.units == now { so_far.note(book, reading.name, reading.value, is_exempt: reading.is_exempt) }
+      if reading.hour.units == now {
+        so_far.note(book, reading.name, reading.value, is_exempt: reading.is_exempt)
+      }
     }
 
     is_on_disk = now == run.hours.units or run.states.any(it => it.hour.units == now)

@@ -147,9 +147,8 @@ fn newest_sound_copies(oldest: Map<Output, Output>, stale_from: [Hour?]) -> Map<
 
 fn first_wrong_hour(readings: [Reading], corrections: [Correction]) -> Hour? {
   claim every hour: Hour {
-    has_begun(result, hour) == any reading in readings {
-      reading.is_wrong(corrections) and reading.hour <= hour
-    }
+    has_begun(result, hour)
+      == any reading in readings { reading.is_wrong(corrections) and reading.hour <= hour }
   }
 
   readings.filter(it => it.is_wrong(corrections)).map(it => it.hour).min()

@@ -57,8 +57,12 @@ view Reasons(verdict: Verdict) {
 }
 
 view Readers(used: [Use], is_exempt: Bool) {
-  for usage in ancestry.by_value(used.filter(use => use.is_exempt == is_exempt)) key usage.setting.label() {
-    <p><SettingTag setting={usage.setting} is_exempt={is_exempt}/>" was read by {usage.readers.join(", ")}."</p>
+  for usage in ancestry.by_value(used.filter(use => use.is_exempt == is_exempt))
+      key usage.setting.label() {
+    <p>
+      <SettingTag setting={usage.setting} is_exempt={is_exempt}/>
+      " was read by {usage.readers.join(", ")}."
+    </p>
   }
 }
 

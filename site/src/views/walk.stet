@@ -40,7 +40,11 @@ view Ancestor(run: Size, until: Hour, mixed: [Text]) {
     <div class="tags">
       for reading in record.readings key reading.name {
         if reading.hour <= until {
-          <SettingTag setting={reading.setting()} is_exempt={reading.is_exempt} is_mixed={mixed.has(reading.name)}/>
+          <SettingTag
+            setting={reading.setting()}
+            is_exempt={reading.is_exempt}
+            is_mixed={mixed.has(reading.name)}
+          />
         }
       }
     </div>
