@@ -18,7 +18,7 @@ fn use_of(reading: Reading, reader: Str) -> Use {
 
 // Leaves out whatever a run read only after the state that was taken from it.
 pub fn uses_behind(lineage: Lineage, points: [Point]) -> List<Use> {
-  require points.all(point => point.run < lineage.runs.size)
+  proved require points.all(point => point.run < lineage.runs.size)
   claim never panics
   claim every use: Use {
     result.has(use) == any run in 0..lineage.runs.size {
