@@ -1,4 +1,5 @@
 // Notebooks with a generated history of redos, corrections and edits, compared with the slow model.
+import ./ancestry
 import ./briefing
 import ./drafts { Row, RunDraft }
 import ./edits
@@ -10,6 +11,7 @@ import ./samples {
   Few, Mistake, Pick, Sketch, Written, pick, pick_reading, plotted, reading, run, sketched, spelled,
 }
 import ./settings { Correction }
+import ./stakes { Stakes }
 import ./study { Study }
 import ./hours
 
@@ -228,6 +230,28 @@ test "a box changes only the verdicts that build on its reading, and going back 
 
   _ = edits.apply(edit after, it => toggle_exempt(edit it, choice))
   expect after == before
+}
+
+test "with no correction, what rests on a value is what its preview says, whatever is exempt" (
+  sketch: Sketch,
+  history: History,
+  exemptions: List<u8>,
+) {
+  set_time_limit(2m)
+
+  // The corrections are written into the runs, so that the redos still match without them.
+  var before = lived(sketch, history)
+  for edit record in before.runs {
+    for edit it in record.readings { it.value = it.corrected(before.corrections).value }
+  }
+
+  book = samples.exempting(plotted(before.runs), exemptions)
+  today = Study(book).audit
+  for usage in ancestry.all_values(ancestry.all_uses(book)) {
+    preview = study.supposing(book, usage.setting.suspicion())
+    expect Stakes(today, book.figures, usage.setting)
+      == Stakes { figures: preview.stale_count(), hours: preview.plan.total }
+  }
 }
 
 fn expect_same_as_in_turn(book: Notebook) {

@@ -1,7 +1,7 @@
 // How much rests on each value: what it would cost if that value, and no other, were wrong.
 import ./copies { are_oldest_versions }
 import ./hours { Hours }
-import ./notebook { Figure }
+import ./notebook { Figure, Run }
 import ./plan { Plan, is_plan_for, sound_figures_add_nothing }
 import ./settings { Correction, Setting }
 import ./staleness { Audit, figure_used_wrong_value }
@@ -61,12 +61,28 @@ fn suspecting(today: Audit, suspect: Setting) -> Audit {
   Audit.with_versions(today.lineage, [suspect.suspicion()], oldest)
 }
 
-// If no correction names the suspect and no reading of it is exempt, it changes alike wherever it
-// was read, so the same copies match as they do today.
+// If no correction names the suspect, and it's exempt in a redo just when it is in the old run, it
+// changes alike on both sides of each link. Then the same copies match as they do today.
 fn may_change_matches(today: Audit, suspect: Setting) -> Bool {
+  claim never panics
+  claim terminates
+
   suspicion = suspect.suspicion()
-  today.corrections.any(it => it.applies_to(suspect) or suspicion.applies_to(it.outcome()))
-    or today.lineage.runs.any(
-      run => run.readings.any(it => it.is_exempt and suspicion.applies_to(it.setting()))
-    )
+  if today.corrections.any(it => it.applies_to(suspect) or suspicion.applies_to(it.outcome())) {
+    return true
+  }
+
+  runs = today.lineage.runs
+  for run, redone in today.lineage.redone {
+    earlier = redone else continue
+    if is_exempt_from(runs[run], suspicion) != is_exempt_from(runs[earlier], suspicion) {
+      return true
+    }
+  }
+
+  false
+}
+
+fn is_exempt_from(run: Run, correction: Correction) -> Bool {
+  run.readings.any(it => it.is_exempt and correction.applies_to(it.setting()))
 }
