@@ -80,7 +80,7 @@ A figure's `"meant": [{ "name": "albedo", "value": "0.85" }, …]` lists the val
 
 A reading whose box is checked is *exempt*. No correction applies to it, today's or a later one, so it makes nothing stale, the plan doesn't change it, and it gets no near-match warning. Other runs that read the value, and a figure's own settings, are judged as before. It still counts in a mixture. The Settings tab names its reader, but that tab's figures and hours, like a preview's, leave it exempt. The box stays when its correction is withdrawn. An exemption outlasts edits of the run, until that setting is saved under another name, or with a value that doesn't match.
 
-Each state that a redo saves is a *copy* of the old one, and its end is a copy of the point where it stopped. A copy *matches* while the same values lie behind it as behind the old state, run for run, once today's corrections are applied to both. For this, a redo counts as the run that it redoes, and durations and state names play no part. A state and its matching copies, and theirs, are *versions* of one state.
+Each state that a redo saves is a *copy* of the old one, and its end is a copy of the point where it stopped. A copy *matches* while the same values lie behind it as behind the old state, run for run, once today's corrections are applied to both, apart from exempt readings. For this, a redo counts as the run that it redoes, and durations and state names play no part. A state and its matching copies, and theirs, are *versions* of one state.
 
 A stale state or end that has a sound version needs no work, and restarts and figures use the newest such version. Otherwise it's planned as its oldest version, so a run and its stale redo aren't both done again. A stale figure is *ready to plot* when each of its sources has a sound version. A preview uses the right value that you've typed. Without one, it and the Settings tab suppose a value that nothing read.
 
@@ -111,7 +111,7 @@ Earlier versions stored the notebook under another key. That copy is read until 
 - **A run's end is taken to be on disk.** If a run resumed from another's end, the plan may restart from there, though no such state was recorded.
 - **`1.10` matches `1.1`,** so correcting one version condemns the other. Write `v1.10`.
 - **A pasted `a = 1 b 2` is one value,** since nothing marks b as a name.
-- **A near match is only warned of,** and any other spelling gets no warning. A run's or a figure's setting is a near match of a correction if it isn't wrong, its value isn't that correction's right value, and it would be wrong under that correction once these are ignored on both sides:
+- **A near match is only warned of,** and any other spelling gets no warning. A run's or a figure's setting is a near match of a correction if it isn't wrong or exempt, its value isn't that correction's right value, and it would be wrong under that correction once these are ignored on both sides:
   - the case of the letters A to Z, in names and values;
   - whatever follows a leading number from a space, a tab or `_` on, as in `1e50 erg` and `1e50_dp`;
   - the difference between `.true.`, `true` and `T`, and between `.false.`, `false` and `F`.
@@ -123,14 +123,15 @@ The claims are in site/src/rules, and the longer proofs are in its proofs/ folde
 - **A well-formed notebook is accepted, and no other** (problems.stet). `is_well_formed` spells that out: names are unique, hours lie within their runs, nothing depends on or is linked to itself or what's missing, and no corrections contradict each other.
 - **It gets its answers** (proofs/answers.stet). Checking a notebook always ends without a panic. If it passes, so does opening it, and working out its verdicts, mixtures and plan, a correction's preview, and what rests on a value.
 - **Wrong values** (settings.stet). A value is wrong exactly when a correction names its setting and that value, in some spelling. So the rest of a sweep survives. Two different whole numbers such as `250`, or two different fractions such as `0.025`, never match, and a word matches only itself. The value to use in its place is one that a correction gave, and isn't marked as wrong. It's the right value of the correction that names it, or if that was corrected too, the right value of that correction, and so on to the end of the chain.
-- **Near matches** (near_matches.stet, ancestry.stet). Each setting of a run or a figure that `is_near` a correction is listed once, as it's spelled, with all who read it. Nothing else is listed, and never a value that's wrong already. Which spellings are near is only tested. The claims below fix the verdicts, restarts and hours without regard to them.
-- **Staleness** (staleness.stet, study.stet). Each figure gets one verdict, from the notebook's own runs and corrections. A figure, or a moment in a run, is stale exactly when it or something that it builds on read a wrong value. A verdict says that plotting again is enough exactly when each source has a sound version. A preview is such a study, with its correction added.
+- **Near matches** (near_matches.stet, ancestry.stet). Each setting of a run or a figure that `is_near` a correction is listed once, as it's spelled, with all who read it, unless that reading is exempt. Nothing else is listed, and never a value that's wrong already. Which spellings are near is only tested. The claims below fix the verdicts, restarts and hours without regard to them.
+- **Staleness** (staleness.stet, study.stet). Each figure gets one verdict, from the notebook's own runs and corrections. A figure, or a moment in a run, is stale exactly when it or something that it builds on read a wrong value, in a reading that isn't exempt. A verdict says that plotting again is enough exactly when each source has a sound version. A preview is such a study, with its correction added.
+- **Exemptions** (notebook.stet, edits.stet, proofs/exemptions.stet). An exempt reading is never wrong, and correcting it leaves it as it is. Checking or unchecking a box changes that one reading's exemption, and nothing else. It makes no state, end or figure sound or stale unless that builds on the reading. Checking and then unchecking gives back the same notebook. With no exemption, the values alone decide what's stale, and what a match or a redo takes a reading to be.
 - **Copies and versions** (copies.stet, staleness.stet). A linked copy is a version of its original exactly when the same corrected values lie behind both, run for run. What stands in for a stale state or end is sound and matches it, and none of its own sound versions is in a later run. If there's a sound version, it's found.
 - **Restarts** (plan.stet, briefing.stet). What the plan restarts from is sound, and is a recorded state or a run's end. It's a version of the run's latest state that has one, no later than the first point to remake, or else of what the run resumed from. If that has none, the step waits for an earlier one to remake its oldest version. The headline is given just those states.
 - **Hours** (plan.stet, study.stet, stakes.stet). No run has two steps, and the total is the sum of the steps. A point has to be remade if it's the oldest version of something with no sound version, which a ticked figure was made from or a step waits for. The steps cover every such point, and each ends at one, so none ends at or waits for a state that has a sound version. Only one total fits that description. With no copy that matches, the steps cover every stale moment behind the ticked figures, and none goes on past the last of those. A figure's hours alone, and the hours that rest on a value, are totals of such plans too.
 - **Ancestry** (lineage.stet). No run is lost in linking, or is its own ancestor. The walk back reaches all that a result builds on, and nothing else.
 - **Mixtures** (ancestry.stet). A setting is reported exactly when it has two values among a figure's own settings and the readings that it builds on. It's on purpose exactly when each of those matches a ticked value, or one on that value's chain of corrections.
-- **Marking a step** (rerun.stet), whenever that returns. Nothing changes unless the step waits for no other and the stop is one that's offered. Otherwise one run is added, under a new name, and nothing else changes. It resumes as planned, takes the hours to that stop (at least 0.01), reads the corrected values, saves a linked copy of just the states on its way that have no sound version, and links its end to the stop. Adding a run makes no state or end sound or stale, and so no figure.
+- **Marking a step** (rerun.stet), whenever that returns. Nothing changes unless the step waits for no other and the stop is one that's offered. Otherwise one run is added, under a new name, and nothing else changes. It resumes as planned, takes the hours to that stop (at least 0.01), reads the corrected values, keeps each exempt one and its exemption, saves a linked copy of just the states on its way that have no sound version, and links its end to the stop. Adding a run makes no state or end sound or stale, and so no figure.
 - **Marking a figure as plotted** (rerun.stet), whenever that returns. Nothing changes unless it's ready. Otherwise each source moves to what stands in for it, its own settings are corrected, and nothing else changes. None of those sources is stale, and none of those settings is wrong.
 - **Marking a plan as done** (rerun.stet), whenever that returns. The old runs, the corrections, and the sound and unticked figures stay as they were. If no step is for a redo, each adds a run as above. Each ticked stale figure is then plotted as above.
 - **Edits** (edits.stet, and app.stet and desk.stet in site/src). A change that goes through `edits.apply` leaves a well-formed notebook, or else changes nothing. Ticking a figure, or adding or withdrawing a correction, changes nothing else, apart from `apply` dropping unseen characters. Marking a mixture as on purpose adds no values but those that the mixture lists. Turning `varies` into `meant` changes nothing else, and no change leaves a `varies` behind. Saving a run puts it in the notebook, and overwrites no run but the one that its form showed, apart from what other runs say of it, and its redos' links. The same goes for saving a figure. No handler saves except by `desk.try_change`, Undo or Redo, and a whole plan is recorded only after a yes in a dialog.
@@ -148,15 +149,16 @@ The claims are in site/src/rules, and the longer proofs are in its proofs/ folde
 - Which values a `varies` turns into, and so that an old notebook keeps its ticks. Which values a mixture lists, and which of them it calls new.
 - That marking ends without a panic, which stops are offered, and that a new redo's copies are sound and match. That marking a whole plan equals marking each step and then each ticked figure, also when a run and its redo both have a step.
 - That sources and a redo's links follow a renamed run or state, and never pass to another state, and that a deletion ends a link. That a form is accepted when no other tab is in the way.
+- That an exemption outlasts a reload, a file and an edit of its run, and when it ends. That the Settings tab may reuse today's matches for a value that no correction names.
 - Dropping unseen characters, and asking before work is lost. That a change outlasts a killed browser was tried by hand.
 - The other numbers and lists: the headline's counts, the work that's kept or shared, the time side by side, the figures that each step is for, the runs left stale, the stretches that look settled, and who read each value of a mixture or in the Settings tab.
 - What the other edits do, which problem a refusal names, reading files and pasted settings, and getting an unreadable notebook out.
 - That the page passes the right values to the rules, including that `desk.try_change` goes through `edits.apply`.
 - All that the page draws and says, and that drawing it doesn't panic. Page tests read it back, and compare it with answers worked out by hand.
 
-The verdicts, the hours and a recorded plan are also compared with a slow replay (replay.tests), which shares none of the rules' code. Its generated notebooks have unticked figures, figures with their own settings, runs of many lengths, fractions of an hour, ties, chains of corrections, and three spellings of each value. A second model (redo_model.tests) does the same for versions and the plan, after generated histories of marks, corrections, edits and deletions.
+The verdicts, the hours and a recorded plan are also compared with a slow replay (replay.tests), which shares none of the rules' code. Its generated notebooks have unticked figures, figures with their own settings, runs of many lengths, fractions of an hour, ties, chains of corrections, and three spellings of each value, and the verdicts and hours are tried with exemptions too. A second model (redo_model.tests) does the same for versions and the plan, after generated histories of marks, corrections, exemptions, edits and deletions.
 
-One trial by hand, with 200 runs and 60 figures, and another with 100 runs of 200 settings each, took about a second to load, and about half a second at most for each action that was timed, apart from 0.5 to 1.3 seconds to mark the whole plan as done. The map is crowded at that size, and small on a phone, where the tables are easier to read.
+One trial by hand, with 200 runs and 60 figures, and another with 100 runs of 200 settings each, took about a second to load, and about half a second at most for each action that was timed, apart from 0.5 to 1.7 seconds to mark the whole plan as done. The map is crowded at that size, and small on a phone, where the tables are easier to read.
 
 ## The code
 
