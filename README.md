@@ -118,23 +118,33 @@ Earlier versions stored the notebook under another key. That copy is read until 
 
 ## What's proved
 
-The claims are in site/src/rules, and the longer proofs are in its proofs/ folder. They hold for every notebook, as long as memory and time don't run out. The first two items say that there's an answer, and the rest say that an answer is right.
+The claims are in site/src/rules, and the longer proofs are in its proofs/ folder. They hold for every notebook, as long as memory and time don't run out. The first two items say that there's an answer. The rest say that if there's an answer, it's right.
+
+The items share three gaps, which are only tested:
+
+- **Getting your records in.** The proofs begin with the notebook as it's recorded. A form, a file or a pasted line that's misread can still make a stale figure look sound.
+- **Keeping a change.** Each edit, exemption and marking is proved by itself. The page then drops unseen characters, checks the result and stores it. It isn't proved that this keeps your change and alters nothing else, or that Undo and a second tab lose nothing.
+- **Showing the answers.** No claim covers what the page draws or says, including which settings a step tells you to change.
+
+REVIEWS.md has known bugs in pasting, in Undo with two tabs, and in the Settings tab's hours.
+
+These are proved:
 
 - **A well-formed notebook is accepted, and no other** (problems.stet). `is_well_formed` spells that out: names are unique, hours lie within their runs, nothing depends on or is linked to itself or what's missing, and no corrections contradict each other.
 - **It gets its answers** (proofs/answers.stet). Checking a notebook always ends without a panic. If it passes, so does opening it, and working out its verdicts, mixtures and plan, a correction's preview, and what rests on a value.
-- **Wrong values** (settings.stet). A value is wrong exactly when a correction names its setting and that value, in some spelling. So the rest of a sweep survives. Two different whole numbers such as `250`, or two different fractions such as `0.025`, never match, and a word matches only itself. The value to use in its place is one that a correction gave, and isn't marked as wrong. It's the right value of the correction that names it, or if that was corrected too, the right value of that correction, and so on to the end of the chain.
-- **Near matches** (near_matches.stet, ancestry.stet). Each setting of a run or a figure that `is_near` a correction is listed once, as it's spelled, with all who read it, unless that reading is exempt. Nothing else is listed, and never a value that's wrong already. Which spellings are near is only tested. The claims below fix the verdicts, restarts and hours without regard to them.
-- **Staleness** (staleness.stet, study.stet). Each figure gets one verdict, from the notebook's own runs and corrections. A figure, or a moment in a run, is stale exactly when it or something that it builds on read a wrong value, in a reading that isn't exempt. A verdict says that plotting again is enough exactly when each source has a sound version. A preview is such a study, with its correction added.
-- **Exemptions** (notebook.stet, edits.stet, proofs/exemptions.stet). An exempt reading is never wrong, and correcting it leaves it as it is. Checking or unchecking a box changes that one reading's exemption, and nothing else. It makes no state, end or figure sound or stale unless that builds on the reading. Checking and then unchecking gives back the same notebook. With no exemption, the values alone decide what's stale, and what a match or a redo takes a reading to be.
-- **Copies and versions** (copies.stet, staleness.stet). A linked copy is a version of its original exactly when the same corrected values lie behind both, run for run. What stands in for a stale state or end is sound and matches it, and none of its own sound versions is in a later run. If there's a sound version, it's found.
-- **Restarts** (plan.stet, briefing.stet). What the plan restarts from is sound, and is a recorded state or a run's end. It's a version of the run's latest state that has one, no later than the first point to remake, or else of what the run resumed from. If that has none, the step waits for an earlier one to remake its oldest version. The headline is given just those states.
-- **Hours** (plan.stet, study.stet, stakes.stet). No run has two steps, and the total is the sum of the steps. A point has to be remade if it's the oldest version of something with no sound version, which a ticked figure was made from or a step waits for. The steps cover every such point, and each ends at one, so none ends at or waits for a state that has a sound version. Only one total fits that description. With no copy that matches, the steps cover every stale moment behind the ticked figures, and none goes on past the last of those. A figure's hours alone, and the hours that rest on a value, are totals of such plans too.
+- **Wrong values** (settings.stet). A value is wrong exactly when a correction names its setting and that value, in some spelling. So the rest of a sweep survives. Two different whole numbers such as `250`, or two different fractions below 1 such as `0.025`, never match, and a word matches only itself. The value to use in place of a wrong one is the last in its chain of corrections, and isn't marked as wrong.
+- **Near matches** (near_matches.stet, ancestry.stet). Each setting of a run or a figure that's near a wrong value is listed once, as it's spelled, with all who read it and aren't exempt. Nothing else is listed, and never a value that's wrong already. Near matches play no part in the verdicts, restarts and hours. Which spellings are near is only tested.
+- **Staleness** (staleness.stet, study.stet). Each figure gets one verdict, from the notebook's own runs and corrections. A figure, or a moment in a run, is stale exactly when it or something that it builds on read a wrong value, in a reading that isn't exempt. A verdict says that plotting again is enough exactly when each source has a sound version. A preview follows the same rules, with its correction added.
+- **Exemptions** (notebook.stet, edits.stet, proofs/exemptions.stet). An exempt reading is never wrong, and correcting it leaves it as it is. Checking or unchecking a box changes that one reading's exemption, and nothing else. A state, an end or a figure that doesn't build on the reading stays sound or stale as it was. Checking and then unchecking gives back the same notebook. With no exemption, the values and the corrections alone decide what's stale, what matches, and what a redo reads.
+- **Copies and versions** (copies.stet, staleness.stet). A linked copy is a version of its original exactly when the same corrected values lie behind both, run for run. If a stale state or end has a sound version, one is found, and what stands in for it is sound and matches. A match compares only values, so the link is trusted to say that the redo got as far as its original. The newest sound copy is chosen, but that the runs are kept in their order of recording is only tested.
+- **Restarts** (plan.stet, briefing.stet). What the plan restarts from is sound, and is a recorded state or a run's end. A step takes its run's latest state that has a sound version, no later than the first point to remake, and restarts from that version. With no such state, it begins where the run began. If what the run resumed from has no sound version either, the step waits for an earlier one to remake it. The headline is given just the states that steps restart from.
+- **Hours** (plan.stet, study.stet, stakes.stet). No run has two steps, and the total is the sum of the steps. A run and a redo that doesn't match it may have a step each. Whatever a ticked figure or a step needs is remade, as its oldest version, unless it has a sound version. Each step ends at such a point, so none ends at or waits for a state that has a sound version. Only one total fits these rules. With no copy that matches, the steps cover every stale moment behind the ticked figures, and none goes on past the last of those. A figure's hours alone follow the same rules. So do the Settings tab's, but there it isn't proved that a run and its redos count once.
 - **Ancestry** (lineage.stet). No run is lost in linking, or is its own ancestor. The walk back reaches all that a result builds on, and nothing else.
 - **Mixtures** (ancestry.stet). A setting is reported exactly when it has two values among a figure's own settings and the readings that it builds on. It's on purpose exactly when each of those matches a ticked value, or one on that value's chain of corrections.
-- **Marking a step** (rerun.stet), whenever that returns. Nothing changes unless the step waits for no other and the stop is one that's offered. Otherwise one run is added, under a new name, and nothing else changes. It resumes as planned, takes the hours to that stop (at least 0.01), reads the corrected values, keeps each exempt one and its exemption, saves a linked copy of just the states on its way that have no sound version, and links its end to the stop. Adding a run makes no state or end sound or stale, and so no figure.
-- **Marking a figure as plotted** (rerun.stet), whenever that returns. Nothing changes unless it's ready. Otherwise each source moves to what stands in for it, its own settings are corrected, and nothing else changes. None of those sources is stale, and none of those settings is wrong.
-- **Marking a plan as done** (rerun.stet), whenever that returns. The old runs, the corrections, and the sound and unticked figures stay as they were. If no step is for a redo, each adds a run as above. Each ticked stale figure is then plotted as above.
-- **Edits** (edits.stet, and app.stet and desk.stet in site/src). A change that goes through `edits.apply` leaves a well-formed notebook, or else changes nothing. Ticking a figure, or adding or withdrawing a correction, changes nothing else, apart from `apply` dropping unseen characters. Marking a mixture as on purpose adds no values but those that the mixture lists. Turning `varies` into `meant` changes nothing else, and no change leaves a `varies` behind. Saving a run puts it in the notebook, and overwrites no run but the one that its form showed, apart from what other runs say of it, and its redos' links. The same goes for saving a figure. No handler saves except by `desk.try_change`, Undo or Redo, and a whole plan is recorded only after a yes in a dialog.
+- **Marking a step** (rerun.stet). Nothing changes unless the step waits for no other and the stop is one that's offered. Otherwise one run is added, under a new name, and nothing else changes. It resumes as planned, takes the hours to that stop (at least 0.01), reads the corrected values, keeps each exempt one and its exemption, saves a linked copy of just the states on its way that have no sound version, and links its end to the stop. Adding a run makes no state or end sound or stale, and so no figure.
+- **Marking a figure as plotted** (rerun.stet). Nothing changes unless it's ready. Otherwise each source moves to what stands in for it, its own settings are corrected, and nothing else changes. None of those sources is stale, and none of those settings is wrong.
+- **Marking a plan as done** (rerun.stet). The old runs, the corrections, and the sound and unticked figures stay as they were. If no step is for a redo, each adds a run as above. Each ticked stale figure is then plotted as above.
+- **Edits** (edits.stet, and app.stet and desk.stet in site/src). A change that goes through `edits.apply` leaves a well-formed notebook, or else changes nothing. Ticking a figure, or adding or withdrawing a correction, changes nothing else. Marking a mixture as on purpose adds no values but those that the mixture lists. Turning `varies` into `meant` changes nothing else, and no change leaves a `varies` behind. Saving a run records its name, hours, settings and states. In other runs, it can change only what they resumed from, and its redos' links. Saving a figure records it, and overwrites no figure but the one that its form showed. No handler saves except by `desk.try_change`, Undo or Redo, and a whole plan is recorded only after a yes in a dialog.
 
 ## What's checked as it runs
 
@@ -148,8 +158,11 @@ The claims are in site/src/rules, and the longer proofs are in its proofs/ folde
 - Which spellings are near a wrong value, and the right value that's offered for one.
 - Which values a `varies` turns into, and so that an old notebook keeps its ticks. Which values a mixture lists, and which of them it calls new.
 - That marking ends without a panic, which stops are offered, and that a new redo's copies are sound and match. That marking a whole plan equals marking each step and then each ticked figure, also when a run and its redo both have a step.
+- That saving a run keeps what it resumed from, and that saving a form leaves the rest of the notebook alone.
 - That sources and a redo's links follow a renamed run or state, and never pass to another state, and that a deletion ends a link. That a form is accepted when no other tab is in the way.
-- That an exemption outlasts a reload, a file and an edit of its run, and when it ends. That the Settings tab may reuse today's matches for a value that no correction names.
+- That an exemption outlasts a reload, a file and an edit of its run, and when it ends.
+- That a notebook from an earlier version gets the answers that it had (rules 6 and 12).
+- Which copies count as one run in the Settings tab.
 - Dropping unseen characters, and asking before work is lost. That a change outlasts a killed browser was tried by hand.
 - The other numbers and lists: the headline's counts, the work that's kept or shared, the time side by side, the figures that each step is for, the runs left stale, the stretches that look settled, and who read each value of a mixture or in the Settings tab.
 - What the other edits do, which problem a refusal names, reading files and pasted settings, and getting an unreadable notebook out.
