@@ -49,3 +49,59 @@ These follow README.md's rules or limits, but could hurt someone. I saw each of 
 - **Versions `1.1` and `1.10` are one value,** so a figure that mixes them isn't flagged, and correcting one redoes both.
 - **A redo that's recorded by hand saves no hours.** The plan still asks for all 216 h.
 - **Redos with many states slow the page.** With 40 runs of 100 states and 200 settings, once the plan is marked as done, loading or applying a correction takes 2.6 s, and each key typed in "Right value" takes 2 s.
+
+## 2027-01-08, a second review, of a3bf709
+
+The code is as it was for the review above, so its four bugs stand, and I looked elsewhere. I read the code, and drove the released page in Chromium. I tried mending a pasted line, going on working after a failed save, parameter sweeps in the Settings tab, an earlier version's stored notebook, and tidying up after a redo.
+
+These showed nothing wrong: a tab that was frozen or came back by the Back button, a killed browser, a 3 MB unreadable notebook, files in other encodings or with repeated or misspelled fields, odd hours, removing and adding a form's rows, and forms with 600 settings or 10,000 sources to choose from. After 14,400 random clicks and entries across two tabs, nothing had panicked, and the headline agreed between the tabs and with a reload after each 600. Those didn't check the answers against a model.
+
+Each case begins from the example unless it gives its own notebook.
+
+### Bugs, worst first
+
+**1. Mending a pasted line overwrites another line of the same paste, and a stale figure is called sound.**
+
+- *Input:* Record a run of 110 h from z6 of Gas, paste this as its parameter file, and save.
+
+      [stars]
+      supernova_energy = 1e50
+      [pop3]
+      supernova_energy = 1e52#guess
+
+  The last line is handed back. Delete `#guess`, as the message asks, and save again. Then record Fig. 7 from the run's end.
+- *Right answer:* The save is refused with "There is already a setting called “supernova_energy”", as it is when the file is pasted without `#guess`. The run read `1e50`, and she never took that out.
+- *What it did:* It saved the run with `1e52` alone, and closed the form with no warning. It says 3 of 7 and 216 h, and of Fig. 7, "Nothing in its ancestry read a value that has been corrected."
+
+**2. If another tab saves after one save has failed, the first tab stops saving, and doesn't say so.**
+
+- *Input:* Open two tabs. In the first, open a file that's too large to store. Mine had 400 runs of 400 settings (6.2 MB). Dismiss "Your changes couldn't be saved on this device". In the second tab, record a run. In the first, start an empty notebook, record a run called Mine, and reload.
+- *Right answer:* Mine is stored, as it is if the second tab does nothing, since there's now room. Or else the page says that it isn't saving, and that another tab has changed the notebook.
+- *What it did:* It showed Mine with no notice, but never stored it, and never showed the second tab's run. The only sign was the browser's question on leaving, and after that Mine was gone. The same happened with the example, when storage was full for one change and was then freed: neither of the next two runs was stored. Unlike bug 2 above, this needs no Undo.
+
+**3. The Settings tab freezes the page for minutes on a parameter sweep.**
+
+- *Input:* A file with one spin-up run that read a corrected value, and 500 runs resumed from it. Each has its own values of 6 settings, and 10 figures are each made from all 500. Choose the Settings tab, and then untick a figure.
+- *Right answer:* Some seconds. The file opens in 2 s, with all its verdicts and its plan, and a tick changes nothing in that tab.
+- *What it did:* The tab took 128 s to appear, and the tick took another 153 s. With 200 runs of 20 settings (187 KB), they took 22 s and 21 s. README.md gives half a second an action for another notebook of 200 runs.
+
+**4. In an early version's stored notebook, checking and unchecking a box changes another run's verdict.** This needs a notebook that was stored before 6c08e2e, and hasn't been changed since.
+
+- *Input:* Store this under the earlier key, `notebook`, in localStorage. B's value ends in a zero-width space. Load the page, check A's box, and uncheck it.
+
+      {"runs": [{"name": "A", "hours": 10, "readings": [{"name": "sn", "value": "1e50"}]},
+                {"name": "B", "hours": 20, "readings": [{"name": "sn", "value": "1e50\u200b"}]}],
+       "figures": [{"name": "FA", "sources": [{"run": "A"}]}, {"name": "FB", "sources": [{"run": "B"}]}],
+       "corrections": [{"setting": "sn", "wrong": "1e50", "right": "1e51"}]}
+
+- *Right answer:* FB's verdict is the same throughout, and the hours end as they began, by README.md's rules 10 and 11.
+- *What it did:* It began with FB sound, no warning, and 10 h. Checking A's box made FB stale, and unchecking it left 2 of 2 and 30 h.
+
+### For the owner to decide
+
+These follow README.md's rules or limits, but could hurt someone. I saw each of them.
+
+- **Deleting an old run can bring back work that's done.** Mark the plan as done, correct cooling_table to `CLOUDY-23`, untick Fig. 3, mark the plan as done, and tick Fig. 3, which is ready to plot. Delete Fiducial, which nothing uses. With no warning, the plan asks for 84 h to repeat what Fiducial (redo 2) has done.
+- **A step runs through a sound state if an earlier one is missing.** Record Fig. 7 from z2 of Fiducial. Mark Gas's step, and Fiducial's as far as z1. Remove z2 from Fiducial (redo), as if to free the disk, and untick Fig. 4. The plan asks for 84 h, though the figures take 36 h and 24 h alone.
+- **The copied checklist leaves out near matches.** With No feedback's value as `1e50 erg`, the headline warns of it, but the plan that goes to a supervisor doesn't.
+- **Some spellings of the wrong value are sound, with no warning:** `1.0000000000000001e+50`, as a script prints `1e50` to 17 digits, Fortran's `1.0+50`, and `1e50erg`. So are `"1e50"` and `1e50,` when a file's value keeps those quotes or that comma.
