@@ -29,6 +29,16 @@ pub fn correct(tab: BrowserTab, setting: Str, wrong: Str, right: Str) {
   tab.click("Apply correction")
 }
 
+// Records a figure from one source, and goes back to the plan.
+pub fn record_figure(tab: BrowserTab, name: Str, source: Str) {
+  tab.click("Record a figure")
+  tab.type(css("input[aria-label='Runs and saved states']"), source)
+  tab.click(role(:option, source))
+  tab.type("Figure name", name)
+  tab.click("Save figure")
+  tab.click("Back to the plan")
+}
+
 // The headline, and the plan's total if it has one.
 pub fn summary(tab: BrowserTab) -> List<Text> { tab.texts(css(".headline h2, #total")) }
 

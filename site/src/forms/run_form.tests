@@ -1,7 +1,24 @@
-import test_tabs { css, open_tab, role }
-import ../pages { summary }
+import test_tabs { BrowserTab, css, open_tab, role }
+import ../pages { gas, record_figure, summary }
 
 with test_tabs
+
+// Fills in the form for a new run, with this as its parameter file.
+fn begin_run(tab: BrowserTab, pasted: Str) {
+  tab.click("Record a run")
+  tab.type("Run name", "Dust")
+  tab.type("Hours it took", "110")
+  tab.type("Resumed from", "z6 of {gas}")
+  tab.click("Paste a parameter file")
+  tab.type("Parameter file", pasted)
+}
+
+fn setting_rows(tab: BrowserTab) -> List<Text> {
+  List.filled_by(
+    tab.count(css("input[aria-label^='Value of setting']")),
+    at => "{tab.value("Name of setting {at + 1}")} = {tab.value("Value of setting {at + 1}")}",
+  )
+}
 
 test "a new run is judged by where it resumed and when it read the wrong value" {
   tab = open_tab("/")
@@ -168,4 +185,24 @@ test "a setting after a semicolon doesn't vanish" {
   tab.click("Add these settings")
   expect tab.value("Parameter file") == line and tab.value("Name of setting 1") == ""
   expect tab.has_text(css("form .alert"), "“{line}” isn't one name and one value")
+}
+
+test "a namelist's closing slash doesn't hide a wrong value" {
+  tab = open_tab("/")
+  begin_run(tab, "&feedback\nsupernova_energy={each("1e50/", "1e50,/")}")
+  tab.click("Save run")
+  expect tab.texts(css(".walk code"))[0] == "supernova_energy = 1e50"
+  record_figure(tab, "Fig. 7", "Dust")
+  expect summary(tab) == ["4 of 7 figures are stale", "326 h"]
+}
+
+test "after a namelist's close, a path is kept whole, and a lone slash is handed back" {
+  tab = open_tab("/")
+  begin_run(tab, "&io\nout='runs/a'/\nlog = runs/b/\nsupernova_energy = 1e50/")
+  for _ in 0..2 {
+    tab.click("Save run")
+    expect setting_rows(tab) == ["out = runs/a", "log = runs/b/"]
+    expect tab.value("Parameter file") == "supernova_energy = 1e50/"
+    expect tab.has_text(css("form .alert"), "“supernova_energy = 1e50/” isn't one name and one")
+  }
 }
