@@ -121,3 +121,65 @@ test "a list is kept whole, and its second line isn't taken for a setting" {
   expect parse("levels = {list},\n  {rest}")
     == Parsed { found: [Setting { name: "levels", value: list }], unread: [rest] }
 }
+
+table Close | written: Str {
+  touching  | "/"
+  comma     | ",/"
+  spaced    | " , /"
+  tabbed    | "\t/"
+  own_line  | "\n/"
+  own_comma | "\n,/"
+  word      | "\n&END"
+}
+
+// A namelist if it has a close, and otherwise lines that stand outside any.
+data Group { lines: List<Line>, close: Close?, has_comments: Bool }
+
+// Each setting is written on its own line, and the close follows the last.
+fn Group.written(self) -> Text {
+  comment = if @has_comments { " ! in erg/" } else { "" }
+  close = @close else return @lines.map(it => "{it.written()}{comment}\n").join("")
+  body = @lines.map(it => Line { ..it, ending: :bare }.written()).join(",{comment}\n ")
+  "&group{comment}\n {body}{close.written}{comment}\n"
+}
+
+test "a file of namelists and other lines is read as it was meant, however each is closed" (
+  groups: List<Group>,
+) {
+  text = groups.map(it => it.written()).join("")
+  expect parse(text) == Parsed { found: groups.flat_map(it => it.lines).map(it => it.meant()) }
+}
+
+test "outside a namelist, a path is kept whole, and a slash that may be a close is handed back" (
+  groups: List<Group>,
+  line: Line,
+) {
+  before = groups.map(it => it.written()).join("")
+  found = parse(before).found
+  (path, doubtful) = each(("runs/a/", "1e50/"), ("/a/", "1e50,/"), ("s3://a/", "'runs/a'/"))
+  start = "{line.name.written}{line.separator.written}"
+  expect parse("{before}{start}{path}{line.ending.written}")
+    == Parsed { found: found + [Setting { name: line.name.meant, value: path }] }
+  expect parse("{before}{start}{doubtful}") == Parsed { found, unread: ["{start}{doubtful}"] }
+}
+
+test "a line that's handed back still opens or closes its namelist" {
+  (lines, value) = each(
+    ("&io a = 1", "runs/b"),
+    ("&io\nverbose", "runs/b"),
+    ("&io a = 1/", "runs/b/"),
+    ("&io\na = 1, b = 2/", "runs/b/"),
+    ("&io\na = 1 ; b = 2/", "runs/b/"),
+    ("&io\na = 1/!erg", "runs/b/"),
+    ("&io\na = 1/ the end", "runs/b/"),
+  )
+  parsed = parse("{lines}\nlog = runs/b/")
+  expect parsed.found == [Setting { name: "log", value }]
+  expect parsed.unread == [lines.strip_prefix("&io\n") else lines]
+}
+
+test "any other slash in a namelist is part of its value, and doesn't close it" {
+  (written, value) =
+    each(("'runs/'", "runs/"), (`"a/ b"`, "a/ b"), ("runs/a", "runs/a"), ("1 / 3", "1 / 3"))
+  expect parse("&io\na = {written}\nb = 2/").found.map(it => it.value) == [value, "2"]
+}
