@@ -191,7 +191,7 @@ test "a namelist's closing slash doesn't hide a wrong value" {
   tab = open_tab("/")
   begin_run(tab, "&feedback\nsupernova_energy={each("1e50/", "1e50,/")}")
   tab.click("Save run")
-  expect tab.texts(css(".walk code"))[0] == "supernova_energy = 1e50"
+  expect tab.texts(css(".walk code"))[0] == "supernova_energy = 1e50 (wrong)"
   record_figure(tab, "Fig. 7", "Dust")
   expect summary(tab) == ["4 of 7 figures are stale", "326 h"]
 }

@@ -13,15 +13,24 @@ const spaces = ascii_set(" \t")
 const comment_marks: List<Text> = ["#", "!", "%", ";", "//", "/*"]
 
 pub fn parse(text: Str) -> Parsed {
-  var parsed = Parsed {}
+  var parsed = Parsed {}, is_in_namelist = false
   for whole_line in text.lines() {
     seen = as_seen(whole_line)
-    comment_start = without_comment(seen).size
-    line = seen[..comment_start].trim()
-    if is_framing(line) { continue }
-    if may_be_setting(seen[comment_start..]) {
-      parsed.unread.push(seen)
-    } else if parse_line(line) is some(setting) {
+    comment_start = find_unquoted(seen, at => begins_comment(seen, at)) else seen.size
+    before_comment = seen[..comment_start].trim()
+    is_joined = not is_framing(before_comment) and may_be_setting(seen[comment_start..])
+    line = if is_joined { seen[..] } else { before_comment }
+
+    if line.starts_with("&") { is_in_namelist = true }
+    close = if is_in_namelist { find_unquoted(line, at => begins_close(line, at)) } else { none }
+    if close is not none { is_in_namelist = false }
+
+    entry = if close is some(at) { without_comma(line[..at]) } else { line }
+    if is_joined or (close is some(at) and not is_close(line[at..])) {
+      parsed.unread.push(line)
+    } else if is_framing(entry) {
+      continue
+    } else if parse_line(entry) is some(setting) {
       parsed.found.push(setting)
     } else {
       parsed.unread.push(line)
@@ -38,23 +47,43 @@ fn is_framing(line: Str) -> Bool {
     or (line.starts_with("&") and line.bytes.find_in(separators) is none)
 }
 
-// A comment's mark has to be outside quotes and follow a gap, so that 50% is kept whole.
-fn without_comment(line: Str) -> Str {
+fn find_unquoted(line: Str, is_wanted: fn(Size) -> Bool) -> Size? {
   var open_quote: u8? = none
   for at, byte in line.bytes {
-    previous = if at == 0 { ' ' } else { line[at - 1] }
-    follows_gap = previous.is_space() or previous is ',' | ';'
     if open_quote is not none {
       if open_quote == byte { open_quote = none }
-    } else if byte is '"' | '\'' and (follows_gap or separators.has(previous)) {
+    } else if byte is '"' | '\'' and (follows_gap(line, at) or separators.has(line[at - 1])) {
       open_quote = byte
-    } else if follows_gap and comment_marks.any(mark => line.bytes[at..].starts_with(mark)) {
-      return line[..at]
+    } else if is_wanted(at) {
+      return at
     }
   }
 
-  line
+  none
 }
+
+fn follows_gap(line: Str, at: Size) -> Bool {
+  at == 0 or line[at - 1].is_space() or line[at - 1] is ',' | ';'
+}
+
+fn starts_with_mark(text: [u8]) -> Bool { comment_marks.any(mark => text.starts_with(mark)) }
+
+// A comment's mark has to follow a gap, so that 50% is kept whole.
+fn begins_comment(line: Str, at: Size) -> Bool {
+  follows_gap(line, at) and starts_with_mark(line.bytes[at..])
+}
+
+fn is_close(text: [u8]) -> Bool { text == "/" or text.equals_no_case_ascii("&end") }
+
+// A close ends its line, unless a remark follows it, as in `a = 1/!erg` or `a = 1/ in erg`. The
+// slashes in `runs/a` and `1 / 3` are part of a value.
+fn begins_close(line: Str, at: Size) -> Bool {
+  if is_close(line.bytes[at..]) { return true }
+  rest = line.bytes[at..].strip_prefix("/") else return false
+  starts_with_mark(rest) or (rest[0].is_space() and at > 0 and not line[at - 1].is_space())
+}
+
+fn without_comma(text: Str) -> Str { (text.trim().strip_suffix(",") else text).trim() }
 
 // A semicolon begins a comment in some files, and separates two settings in others.
 fn may_be_setting(comment: Str) -> Bool {
@@ -78,6 +107,7 @@ fn parse_line(line: Str) -> Setting? {
   is_ambiguous =
     line[name_end..value_start].is_blank() and written.bytes.find_in(spaces) is not none
   if written.is_empty() or is_ambiguous or may_hold_more(written) { return none }
+  if may_end_in_close(written) { return none }
   Setting { name, value: written }
 }
 
@@ -99,6 +129,12 @@ fn without_terminator(value: Str) -> Str {
 fn may_hold_more(value: Str) -> Bool {
   rest = (value.strip_suffix("%") else value).replace("://", "")
   rest.has('=') or rest.contains(": ") or comment_marks.any(mark => rest.contains(mark))
+}
+
+// The last line of a namelist may be pasted without its first. A path has another slash.
+fn may_end_in_close(value: Str) -> Bool {
+  rest = value.strip_suffix("/") else return false
+  not rest.has('/') or inside_quotes(without_comma(rest)) is not none
 }
 
 fn inside_quotes(text: Str) -> Str? {

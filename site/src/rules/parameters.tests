@@ -130,6 +130,7 @@ table Close | written: Str {
   own_line  | "\n/"
   own_comma | "\n,/"
   word      | "\n&END"
+  last_word | " &end"
 }
 
 // A namelist if it has a close, and otherwise lines that stand outside any.
