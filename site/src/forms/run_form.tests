@@ -1,5 +1,5 @@
 import test_tabs { BrowserTab, css, open_tab, role }
-import ../pages { gas, record_figure, summary }
+import ../pages { gas, gas_redo, mark_step, record_figure, steps, summary }
 
 with test_tabs
 
@@ -205,4 +205,89 @@ test "after a namelist's close, a path is kept whole, and a lone slash is handed
     expect tab.value("Parameter file") == "supernova_energy = 1e50/"
     expect tab.has_text(css("form .alert"), "“supernova_energy = 1e50/” isn't one name and one")
   }
+}
+
+const same_point = "It stops at the same point"
+const elsewhere = "It stops somewhere else"
+
+fn set_hours(tab: BrowserTab, run: Str, hours: Str) {
+  tab.click("Inspect {run}")
+  tab.click("Edit")
+  tab.type("Hours it took", hours)
+}
+
+fn save_with(tab: BrowserTab, answer: Str) {
+  tab.click(answer)
+  tab.click("Save run")
+  tab.click("Back to the plan")
+}
+
+test "a redo's end doesn't stand in for hours that were added to the old run" {
+  tab = open_tab("/")
+  mark_step(tab, gas)
+  set_hours(tab, gas, "200")
+  tab.click("Add a saved state")
+  tab.type("Name of state 5", "z2")
+  tab.type("Hour of state 5", "200")
+  tab.click("Save run")
+  expect tab.is_visible("Edit this run") and tab.has_text(css("form .alert"), "same point")
+  expect not tab.is_checked(same_point) and not tab.is_checked(elsewhere)
+  save_with(tab, elsewhere)
+  record_figure(tab, "Fig. 7", "{gas} › z2")
+  expect summary(tab) == ["4 of 7 figures are stale", "236 h"]
+  expect steps(tab) == [gas, "80 h", "Fiducial", "84 h", "Strong UV", "72 h"]
+  restart = "Restart from z4 of {gas_redo} and run to the end."
+  expect tab.texts(css(".instruction")) == [restart, restart, restart]
+}
+
+test "the plan doesn't restart from the end of a redo that was killed" {
+  tab = open_tab("/")
+  mark_step(tab, gas)
+  set_hours(tab, gas_redo, "35")
+  tab.click("Remove state 2")
+  save_with(tab, elsewhere)
+  expect summary(tab) == ["3 of 6 figures are stale", "186 h"]
+  expect steps(tab) == [gas, "30 h", "Fiducial", "84 h", "Strong UV", "72 h"]
+  waits = "Wait for step 1 to remake z4 of {gas}, then resume from the new copy and run to the end."
+  expect tab.texts(css(".instruction"))
+    == ["Restart from z5 of {gas_redo} and run to the end.", waits, waits]
+  tab.click("Undo")
+  expect summary(tab) == ["3 of 6 figures are stale", "156 h"]
+}
+
+test "a redo that took longer stands in for the old run only if it stops at the same point" {
+  tab = open_tab("/")
+  mark_step(tab, gas)
+  mark_step(tab, "Fiducial")
+  set_hours(tab, "Fiducial (redo)", "90")
+  if each(false, true) {
+    save_with(tab, same_point)
+    expect summary(tab) == ["3 of 6 figures are stale", "72 h"]
+    expect tab.is_enabled("Mark as plotted: Fig. 3 Star formation")
+  } else {
+    save_with(tab, elsewhere)
+    expect summary(tab) == ["3 of 6 figures are stale", "96 h"]
+    expect steps(tab) == ["Fiducial", "24 h", "Strong UV", "72 h"]
+    expect tab.texts(css(".instruction"))[0]
+      == "Restart from z1 of Fiducial (redo) and run to the end."
+  }
+}
+
+test "no other edit asks where a run stops" {
+  set_time_limit(2m)
+  (run, field, text) = each(
+    ("Fiducial (redo)", "Run name", "Second try"),
+    ("Fiducial (redo)", "Hours it took", "84.0"),
+    ("Core zoom", "Hours it took", "90"),
+  )
+  tab = open_tab("/")
+  mark_step(tab, gas)
+  mark_step(tab, "Fiducial")
+  tab.click("Inspect {run}")
+  tab.click("Edit")
+  tab.type(field, text)
+  expect not tab.is_visible(same_point) and not tab.is_visible(elsewhere)
+  tab.click("Save run")
+  tab.click("Back to the plan")
+  expect summary(tab) == ["3 of 6 figures are stale", "72 h"]
 }
