@@ -92,9 +92,40 @@ spec fn is_same_record(now: Run, was: Run) -> Bool {
     }
 }
 
+// New hours may be the time that a job really took, or they may move its end. Only she knows which.
+pub table Stop | label: Str {
+  same_point   | "It stops at the same point"
+  elsewhere    | "It stops somewhere else"
+}
+
+fn is_end(link: Source?) -> Bool { link is some(source) and source.state is none }
+
+// What was a copy of the old run's end still is, unless that end has moved, and nothing else is.
+spec fn has_end_links(now: Run, was: Run, has_moved: Bool) -> Bool {
+  is_end(now.end_copy_of) == (is_end(was.end_copy_of) and not has_moved)
+    and now.states.size == was.states.size
+    and every i, state in was.states {
+      is_end(now.states[i].copy_of) == (is_end(state.copy_of) and not has_moved)
+    }
+}
+
 // Replaces `original`, which is the run as its form showed it, or adds one if there's none.
 // Whatever referred to the run or its states follows them to their new names.
-pub fn save_run(edit notebook: Notebook, original: Run?, run: Run, state_names: Map<Text, Text>) {
+pub fn save_run(
+  edit notebook: Notebook,
+  original: Run?,
+  run: Run,
+  state_names: Map<Text, Text>,
+  stop: Stop? = none,
+) {
+  // A link to or from the run's end outlasts new hours only if she has said that it may.
+  spec has_moved = original is some(seen) and run.hours != seen.hours and stop != :same_point
+  claim if succeeds and original is some(seen) {
+    every i, was in (old notebook).runs {
+      if was != seen and was.redoes == seen.name { has_end_links(notebook.runs[i], was, has_moved) }
+    }
+  }
+
   // Nothing that's recorded of a run is overwritten unless she saw it in the form.
   claim if succeeds {
     every i, was in (old notebook).runs {
@@ -104,10 +135,14 @@ pub fn save_run(edit notebook: Notebook, original: Run?, run: Run, state_names: 
     }
   }
 
+  spec end_link = if has_moved { none } else { run.end_copy_of }
   claim if succeeds {
-    any saved in notebook.runs { saved == Run { ..run, resumed_from: saved.resumed_from } }
+    any saved in notebook.runs {
+      saved == Run { ..run, resumed_from: saved.resumed_from, end_copy_of: end_link }
+    }
   }
 
+  _ = stop
   shown = original else return notebook.runs.push(run)
   position = notebook.runs.find(shown) else fail Problem.changed_elsewhere(shown.name)
   notebook.runs = notebook.runs.map(it => relinked(it, shown.name, run.name, state_names))

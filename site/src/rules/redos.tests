@@ -2,8 +2,8 @@
 import ./ancestry
 import ./briefing
 import ./drafts { Row, RunDraft }
-import ./edits
-import ./notebook { Figure, Notebook, Source }
+import ./edits { Stop }
+import ./notebook { Figure, Notebook, Run, Source }
 import ./redo_model
 import ./replay
 import ./rerun
@@ -199,6 +199,56 @@ test "plotting makes a ready figure sound, and changes nothing else" (
   }
 
   expect after == before
+}
+
+// Each copy, with what it's a copy of.
+fn links(book: Notebook) -> List<(Source, Source)> {
+  var found = List<(Source, Source)>()
+  for record in book.runs {
+    for at, link in [record.end_copy_of] + record.states.map(it => it.copy_of) {
+      if link is some(original) { found.push((record.outputs()[at], original)) }
+    }
+  }
+
+  found
+}
+
+test "a link to or from a run's end outlasts new hours only if she says that it may" (
+  sketch: Sketch,
+  history: History,
+  choice: Few,
+  is_longer: Bool,
+  answer: Stop?,
+) {
+  set_time_limit(2m)
+  before = lived(sketch, history)
+  shown = before.runs.reversed()[choice % before.runs.size]
+  end = Source { run: shown.name }
+  others = links(before).filter(it => it.0 != end and it.1 != end)
+  is_asked = is_longer and others != links(before)
+  changed = Run { ..shown, hours: if is_longer { shown.hours + 0.1 } else { shown.hours } }
+  var after = copy before
+  names = RunDraft.of(shown).state_names()
+  _ = edits.apply(
+    edit after,
+    it => edits.save_run(edit it, shown, changed, names, stop: answer),
+  ) catch _ {
+    expect is_asked and answer is none
+    return
+  }
+
+  expect not (is_asked and answer is none)
+  expect links(after) == if is_asked and answer == :elsewhere { others } else { links(before) }
+  expect after.runs.map(it => it.redoes) == before.runs.map(it => it.redoes)
+
+  // No other run's work is taken for that end, and the end isn't taken for another run's.
+  if is_longer and answer != :same_point {
+    audit = Study(after).audit
+    for source in after.runs.flat_map(it => it.outputs()) {
+      version = audit.sound_version(audit.lineage.output_of(source))?.source else continue
+      if source == end or version == end { expect version == source }
+    }
+  }
 }
 
 fn builds_on(book: Notebook, source: Source, name: Str, hour: hours.Hour) -> Bool {
