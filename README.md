@@ -82,6 +82,8 @@ A reading whose box is checked is *exempt*. No correction applies to it, today's
 
 Each state that a redo saves is a *copy* of the old one, and its end is a copy of the point where it stopped. A copy *matches* while the same values lie behind it as behind the old state, run for run, once today's corrections are applied to both, apart from exempt readings. For this, a redo counts as the run that it redoes, and durations and state names play no part. A state and its matching copies, and theirs, are *versions* of one state.
 
+When you change the hours of a run whose end is a copy or has one, the form asks where it stops, and won't save until you choose. **It stops at the same point** keeps every link. **It stops somewhere else** ends each link to or from that run's end, and keeps the rest. No other edit asks. The page trusts your answer, as it trusts a file's links: it can't tell how far a run really got.
+
 A stale state or end that has a sound version needs no work, and restarts and figures use the newest such version. Otherwise it's planned as its oldest version, so a run and its stale redo aren't both done again. A stale figure is *ready to plot* when each of its sources has a sound version. A preview uses the right value that you've typed. Without one, it and the Settings tab suppose a value that nothing read.
 
 The brief leaves these questions open, and the page answers them as follows.

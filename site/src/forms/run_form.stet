@@ -2,7 +2,8 @@
 import ../desk
 import ../editor
 import ../rules/drafts { RunDraft }
-import ../rules/edits
+import ../rules/edits { Stop }
+import ../rules/hours
 import ../rules/notebook { Run, Source }
 import ../selection
 import ./frame { FormDialog }
@@ -11,7 +12,12 @@ import ./rows { SettingRows, StateRows }
 pub view RunForm(original: Run?) {
   live untouched = original.map(run => RunDraft.of(run)) else RunDraft.blank()
   var draft = @untouched
+  var stop: Stop? = none
   var problem: Text? = none
+
+  live needs_stop = original is some(shown)
+    and hours.parse(@draft.hours) is some(length)
+    and edits.needs_stop(desk.book.runs, shown, length)
 
   fn take_pasted() {
     @problem = none
@@ -21,8 +27,8 @@ pub view RunForm(original: Run?) {
   fn save() {
     @draft.take_pasted()
     (run, state_names) = (@draft.to_run(), @draft.state_names())
-    shown = copy original
-    desk.try_change(book => edits.save_run(edit book, shown, run, state_names))
+    (shown, answer) = (copy original, copy @stop)
+    desk.try_change(book => edits.save_run(edit book, shown, run, state_names, stop: answer))
     editor.close()
     selection.choose(:run(run.name))
   }
@@ -38,6 +44,7 @@ pub view RunForm(original: Run?) {
       <label>"Run name" <input value={edit @draft.name}/></label>
       <label>"Hours it took" <input inputmode="decimal" value={edit @draft.hours}/></label>
     </div>
+    if @needs_stop { <StopQuestion stop={edit @stop}/> }
     <label>
       "Resumed from"
       <select
@@ -72,4 +79,19 @@ pub view RunForm(original: Run?) {
       <StateRows rows={edit @draft.states}/>
     </fieldset>
   </FormDialog>
+}
+
+view StopQuestion(edit stop: Stop?) {
+  <fieldset>
+    <legend>"With these hours, where does it stop?"</legend>
+    for choice in Stop.all {
+      <label>
+        <input type="radio" name="stop" checked={@stop == choice} on.change={@stop = choice}/>
+        {choice.label}
+      </label>
+    }
+    <p class="aside">
+      "A redo's end stands in for the point that it redoes. If this run now stops somewhere else, the links to and from its end are removed, and those between saved states stay."
+    </p>
+  </fieldset>
 }

@@ -273,6 +273,14 @@ test "a redo that took longer stands in for the old run only if it stops at the 
   }
 }
 
+test "the question comes too if another tab marks the step while the form is open" {
+  (first, second) = (open_tab("/"), open_tab("/"))
+  set_hours(first, gas, "200")
+  mark_step(second, gas)
+  first.click("Save run")
+  expect first.has_text(css("form .alert"), "same point") and first.is_visible(elsewhere)
+}
+
 test "no other edit asks where a run stops" {
   set_time_limit(2m)
   (run, field, text) = each(

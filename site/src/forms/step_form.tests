@@ -4,10 +4,11 @@ import ../pages { correct, gas, gas_redo, mark_step, open_text, steps, summary }
 
 with test_tabs
 
-fn edit_run(tab: BrowserTab, run: Str, changes: [(Str, Str)]) {
+fn edit_run(tab: BrowserTab, run: Str, changes: [(Str, Str)], answer: Text? = none) {
   tab.click("Inspect {run}")
   tab.click("Edit")
   for (field, text) in changes { tab.type(field, text) }
+  if answer is some(label) { tab.click(label) }
   tab.click("Save run")
   tab.click("Back to the plan")
 }
@@ -105,7 +106,8 @@ test "case 6: a redo's hours don't matter, but its values do, and it can be dele
   set_time_limit(2m)
   tab = open_tab("/")
   mark_step(tab, gas)
-  edit_run(tab, gas_redo, [("Hours it took", "66"), ("Hour of state 2", "66")])
+  slower = [("Hours it took", "66"), ("Hour of state 2", "66")]
+  edit_run(tab, gas_redo, slower, answer: "It stops at the same point")
   expect total(tab) == "156 h"
   edit_run(tab, gas_redo, [("Value of setting 2", "CLOUDY-23")])
   expect total(tab) == "216 h"

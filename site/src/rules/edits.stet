@@ -1,5 +1,6 @@
 // Changes to a notebook. Each is made through `apply`, which checks the result before keeping it.
 import ./ancestry { Mixture }
+import ./hours { Hour }
 import ./lineage { Lineage }
 import ./notebook { Figure, Notebook, Reading, Run, SavedState, Source }
 import ./problems { Problem, is_well_formed }
@@ -100,6 +101,16 @@ pub table Stop | label: Str {
 
 fn is_end(link: Source?) -> Bool { link is some(source) and source.state is none }
 
+// Whether saving `shown` with these hours needs a Stop: they're new, and its end is a copy or has
+// one.
+pub fn needs_stop(runs: [Run], shown: Run, new_hours: Hour) -> Bool {
+  has_copy = runs.any(
+    it => it.redoes == shown.name
+      and (is_end(it.end_copy_of) or it.states.any(state => is_end(state.copy_of)))
+  )
+  new_hours != shown.hours and (shown.end_copy_of is not none or has_copy)
+}
+
 // What was a copy of the old run's end still is, unless that end has moved, and nothing else is.
 spec fn has_end_links(now: Run, was: Run, has_moved: Bool) -> Bool {
   is_end(now.end_copy_of) == (is_end(was.end_copy_of) and not has_moved)
@@ -142,11 +153,16 @@ pub fn save_run(
     }
   }
 
-  _ = stop
   shown = original else return notebook.runs.push(run)
   position = notebook.runs.find(shown) else fail Problem.changed_elsewhere(shown.name)
-  notebook.runs = notebook.runs.map(it => relinked(it, shown.name, run.name, state_names))
-  notebook.runs[position] = run
+  if stop is none and needs_stop(notebook.runs, shown, run.hours) {
+    fail Problem.unknown_stop(shown.name)
+  }
+
+  keeps_end = run.hours == shown.hours or stop == :same_point
+  notebook.runs =
+    notebook.runs.map(it => relinked(it, shown.name, run.name, state_names, keeps_end))
+  notebook.runs[position] = if keeps_end { run } else { Run { ..run, end_copy_of: none } }
   for edit other in notebook.runs {
     if edit other.resumed_from is some(source) and source.run == shown.name {
       follow(edit source, other.name, run.name, state_names)
@@ -172,8 +188,14 @@ fn follow(edit source: Source, user: Str, run_name: Str, state_names: Map<Text, 
 }
 
 // If `redo` redoes the run that was called `old_name`, its links follow that run and its states to
-// their new names. A link to anything that has no new name ends.
-fn relinked(redo: Run, old_name: Str, new_name: Text?, state_names: Map<Text, Text>) -> Run {
+// their new names. A link to anything that has no new name ends, as does one to an end that's gone.
+fn relinked(
+  redo: Run,
+  old_name: Str,
+  new_name: Text?,
+  state_names: Map<Text, Text>,
+  keeps_end: Bool,
+) -> Run {
   claim is_same_record(result, redo) and result.resumed_from == redo.resumed_from
   claim if redo.redoes != old_name { result == redo }
 
@@ -181,23 +203,28 @@ fn relinked(redo: Run, old_name: Str, new_name: Text?, state_names: Map<Text, Te
   Run {
     ..redo,
     redoes: new_name,
-    end_copy_of: renamed(redo.end_copy_of, new_name, state_names),
+    end_copy_of: renamed(redo.end_copy_of, new_name, state_names, keeps_end),
     states: redo.states.map(state => SavedState {
       ..state,
-      copy_of: renamed(state.copy_of, new_name, state_names),
+      copy_of: renamed(state.copy_of, new_name, state_names, keeps_end),
     }),
   }
 }
 
-fn renamed(link: Source?, run_name: Text?, state_names: Map<Text, Text>) -> Source? {
+fn renamed(
+  link: Source?,
+  run_name: Text?,
+  state_names: Map<Text, Text>,
+  keeps_end: Bool,
+) -> Source? {
   (source, run) = (try link, try run_name)
-  state = source.state else return Source { run }
+  state = source.state else return if keeps_end { Source { run } } else { none }
   Source { run, state: try state_names.get(state) }
 }
 
 pub fn delete_run(edit notebook: Notebook, name: Str) {
   others = notebook.runs.filter(run => run.name != name)
-  notebook.runs = others.map(run => relinked(run, name, none, Map()))
+  notebook.runs = others.map(run => relinked(run, name, none, Map(), false))
 }
 
 // The two differ at most in whether their reading of `setting` is exempt.

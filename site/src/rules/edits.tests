@@ -69,13 +69,13 @@ fn redone() -> Notebook {
 }
 
 // The run that the redo redoes, and then what its end and each of its states is a copy of.
-fn links_after(position: Int, change: fn(edit RunDraft)) -> List<Text> {
+fn links_after(position: Int, change: fn(edit RunDraft), stop: Stop? = none) -> List<Text> {
   var book = redone()
   original = copy book.runs[position]
   var draft = RunDraft.of(original)
   change(edit draft)
   (changed, state_names) = (draft.to_run(), draft.state_names())
-  _ = apply(edit book, it => save_run(edit it, original, changed, state_names))
+  _ = apply(edit book, it => save_run(edit it, original, changed, state_names, stop: stop))
   redo = book.runs[1]
   copies = [redo.end_copy_of] + redo.states.map(it => it.copy_of)
   [redo.redoes else "-"] + copies.map(it => it?.label() else "-")
@@ -85,8 +85,11 @@ test "links follow a renamed run or state, on either side" {
   expect links_after(0, it => it.name = "c") == ["c", "c › h6", "c › h3", "c › h6"]
   expect links_after(0, it => (it.states[0].name, it.states[1].name) = ("h6", "h3"))
     == ["a", "a › h3", "a › h6", "a › h3"]
-  expect links_after(1, it => (it.name, it.hours, it.states[1].name) = ("c", "8", "last"))
-    == ["a", "a › h6", "a › h3", "a › h6"]
+  expect links_after(
+    1,
+    it => (it.name, it.hours, it.states[1].name) = ("c", "8", "last"),
+    stop: :same_point,
+  ) == ["a", "a › h6", "a › h3", "a › h6"]
 }
 
 test "removing a state ends its links, and no other state takes them over" {
@@ -95,6 +98,16 @@ test "removing a state ends its links, and no other state takes them over" {
     == ["a", "-", "a › h6", "-"]
   expect links_after(1, it => it.states[1] = Row { name: "h6", hour: "6" })
     == ["a", "a › h6", "a › h3", "-"]
+}
+
+test "a state that a file gives as a copy of the end is asked about, and ends with that" {
+  (shown, longer) = (run("a", 9), run("a", 12))
+  redo = Run { ..run("b", 9, saves: [9]), redoes: "a" }
+  var book = Notebook { runs: [shown, redo] }
+  book.runs[1].states[0].copy_of = whole("a")
+  expect save_run(edit book, shown, longer, Map()) fails Problem.unknown_stop("a")
+  save_run(edit book, shown, longer, Map(), stop: :elsewhere)
+  expect book.runs == [longer, redo]
 }
 
 test "deleting a run ends the links to it" {

@@ -22,6 +22,7 @@ pub type Problem =
   | no_change(setting: Text)
   | already_wrong(setting: Text, value: Text)
   | changed_elsewhere(name: Text)
+  | unknown_stop(run: Text)
 
 pub fn Problem.message(self) -> Text {
   match self {
@@ -51,6 +52,7 @@ pub fn Problem.message(self) -> Text {
       "{setting} = {value} is already marked as wrong. Withdraw that correction first."
     :changed_elsewhere(name) =>
       "Another tab has changed “{name}” since you opened this form. Cancel, and edit it again."
+    :unknown_stop(run) => "The hours of “{run}” have changed. Choose, just below them, whether it stops at the same point or somewhere else."
   }
 }
 

@@ -17,7 +17,7 @@ import ./hours
 
 type Edit =
   | set_value(Few, Written)
-  | lengthen
+  | lengthen(Stop)
   | move_state(Few, Few)
   | add_state(Few)
   | remove_state(Few)
@@ -47,12 +47,12 @@ fn mark(edit book: Notebook, step: Int, stop: Int) {
 
 fn change(edit book: Notebook, position: Int, how: Edit) {
   shown = copy book.runs[position]
-  var draft = RunDraft.of(shown)
+  var draft = RunDraft.of(shown), stop: Stop? = none
   match how {
     :set_value(at, value) => if at % 2 < draft.readings.size {
       draft.readings[at % 2].value = spelled(value)
     }
-    :lengthen => draft.hours = hours.plain(shown.hours + 0.1)
+    :lengthen(answer) => (draft.hours, stop) = (hours.plain(shown.hours + 0.1), answer)
     :move_state(at, to) => if at < draft.states.size {
       draft.states[at].hour = fifths(shown.hours, to)
     }
@@ -61,7 +61,7 @@ fn change(edit book: Notebook, position: Int, how: Edit) {
     :resume_from(choice) => draft.resumed_from = pick(book.runs, choice)
   }
 
-  edits.save_run(edit book, shown, draft.to_run(), draft.state_names())
+  edits.save_run(edit book, shown, draft.to_run(), draft.state_names(), stop: stop)
 }
 
 fn fifths(length: hours.Hours, count: Int) -> Text {
