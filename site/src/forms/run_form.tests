@@ -299,3 +299,25 @@ test "no other edit asks where a run stops" {
   tab.click("Back to the plan")
   expect summary(tab) == ["3 of 6 figures are stale", "72 h"]
 }
+
+test "mending a pasted line doesn't overwrite another line of that paste" {
+  tab = open_tab("/")
+  begin_run(tab, "[stars]\nsupernova_energy = 1e50\n[pop3]\nsupernova_energy = 1e52#guess")
+  tab.click("Save run")
+  expect tab.value("Parameter file") == "supernova_energy = 1e52#guess"
+  tab.type("Parameter file", "supernova_energy = 1e52")
+  tab.click("Save run")
+  expect tab.texts(css("form .alert")) == ["There is already a setting called “supernova_energy”."]
+  expect setting_rows(tab) == ["supernova_energy = 1e50", "supernova_energy = 1e52"]
+}
+
+test "a new paste updates the row that was there before it" {
+  tab = open_tab("/")
+  tab.click("Inspect Fiducial")
+  tab.click("Edit")
+  tab.click("Paste a parameter file")
+  tab.type("Parameter file", "supernova_energy = 1e51")
+  tab.click("Save run")
+  tab.click("Edit")
+  expect setting_rows(tab) == ["supernova_energy = 1e51", "uv_background = HM12"]
+}
