@@ -13,7 +13,7 @@ It's written in Stet, whose pages are experimental. This one has been tried only
 
 The first visit shows an example thesis. Play with that, or choose **Start your own notebook**.
 
-1. **Record each run:** its hours, the state that it resumed from, the states that it saved, and the settings that it read, which you can paste from a parameter file. A pasted line that's in doubt is handed back, and a value in quotes is read whole. Whatever follows a space and `#`, `!`, `%`, `;`, `//` or `/*` is a comment, except that a line such as `a = 1 ; b = 2`, where that `;` is followed by one word and `=`, is handed back. From a line such as `&feedback` to the namelist's close, a `/` or `&end` that ends a line outside quotes is that close, and is no part of the value, nor is a comma before it. Outside a namelist, `1e50/` is handed back, since its only slash is its last character, while `runs/a/` is kept whole, and `1e50 /` is read as `1e50`. If a setting only came into play partway through, give that hour, and the states saved before it will survive a correction.
+1. **Record each run:** its hours, the state that it resumed from, the states that it saved, and the settings that it read, which you can paste from a parameter file. A pasted line that's in doubt is handed back, and a value in quotes is read whole. Whatever follows a space and `#`, `!`, `%`, `;`, `//` or `/*` is a comment, except that a line such as `a = 1 ; b = 2`, where that `;` is followed by one word and `=`, is handed back. From a line such as `&feedback` to the namelist's close, a `/` or `&end` that ends a line outside quotes is that close, and is no part of the value, nor is a comma before it. Outside a namelist, `1e50/` is handed back, since its only slash is its last character, while `runs/a/` is kept whole, and `1e50 /` is read as `1e50`. A paste updates the rows that were there before it. A line that you mend belongs to the paste that it came from, so if that names a setting twice, both rows show, and the save is refused. While a line is handed back, whatever you type in the box counts as mending, and so does a pasted line that has its name. If a setting only came into play partway through, give that hour, and the states saved before it will survive a correction.
 2. **Record each figure,** with the runs or saved states that it was made from.
 3. **Correct a setting.** The map turns red from where the wrong value was first read, and the plan lists what to redo. Untick a figure to see what you'd save by dropping it. If a setting may be the wrong value in another spelling, the preview and then the headline warn of it, and the headline offers to correct it too. If a run read the wrong value on purpose, check **Right for this run** in its panel.
 4. **Choose a figure** to walk back through its ancestry, and to see any setting that has more than one value there. If that's the point of the figure, mark it as on purpose. A value that comes in later is flagged as new, until you tick it again.

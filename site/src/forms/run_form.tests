@@ -321,3 +321,17 @@ test "a new paste updates the row that was there before it" {
   tab.click("Edit")
   expect setting_rows(tab) == ["supernova_energy = 1e51", "uv_background = HM12"]
 }
+
+test "a new paste updates the rows even while a line is handed back, unless it names that line" {
+  (pasted, expected) = each(
+    ("seed = 2\ndt = 3", "seed = 2, dt = 3, sn_energy = 1e50"),
+    ("sn_energy = 1e52", "seed = 1, dt = 1, sn_energy = 1e50, sn_energy = 1e52"),
+  )
+  tab = open_tab("/")
+  begin_run(tab, "seed = 1\ndt = 1\nsn_energy = 1e50\nSN energy = 1e52")
+  tab.click("Add these settings")
+  tab.type("Parameter file", "")
+  tab.paste("Parameter file", pasted)
+  tab.click("Add these settings")
+  expect setting_rows(tab).join(", ") == expected
+}

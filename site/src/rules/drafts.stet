@@ -16,6 +16,22 @@ pub data Row {
   copy_of: Source? = none,
 }
 
+// A paste isn't finished while any of its lines is handed back.
+pub data Paste {
+  earlier: List<Setting>,  // The rows from before it that it hasn't updated yet.
+  unread: List<Text> = [],
+  closing: List<Text> = [],
+  newer: List<Setting> = [],  // What has been pasted into the box since.
+}
+
+// A mended line may change only a row from before its paste, but a newer paste may change any.
+// One that has the name of a line that was handed back may be that line, mended elsewhere.
+fn Paste.may_update(self, row: Row, setting: Setting) -> Bool {
+  if @earlier.has(row.setting()) { return true }
+  if @unread.any(line => parameters.mentions(line, setting.name)) { return false }
+  @newer.has(setting) or row.setting() == setting
+}
+
 // The form doesn't show a redo's links, or which settings are exempt, but carries them through.
 pub data RunDraft {
   name: Text = "",
@@ -24,6 +40,7 @@ pub data RunDraft {
   readings: List<Row> = [],
   states: List<Row> = [],
   pasted: Text = "",
+  unfinished: Paste? = none,
   redoes: Text? = none,
   end_copy_of: Source? = none,
   exempt: List<Setting> = [],
@@ -71,15 +88,23 @@ pub fn RunDraft.of(run: Run) -> RunDraft {
   draft
 }
 
+// Notes text that comes into the box all at once, since that's a new paste, and typing isn't.
+pub fn RunDraft.note_paste(edit self, text: Str) {
+  if edit @unfinished is some(paste) { paste.newer.append(parameters.parse(text).found) }
+}
+
 // Turns the pasted text into rows, and fails if any of it is left over. A setting that had a row
-// already takes the new value, and keeps its hour.
+// before the paste takes the new value, and keeps its hour.
 pub fn RunDraft.take_pasted(edit self) {
-  parsed = parameters.parse(@pasted)
+  paste = @unfinished.take() else Paste { earlier: @readings.map(row => row.setting()) }
+  parsed = parameters.parse(@pasted, closing: paste.closing)
   if not parsed.found.is_empty() { @readings = filled(@readings) }
   typed = @readings.map(row => Text(row.name.trim()))
   for setting in parsed.found {
     is_pasted_once = parsed.found.count(other => other.name == setting.name) == 1
-    if is_pasted_once and typed.find(setting.name) is some(position) {
+    if is_pasted_once
+        and typed.find(setting.name) is some(position)
+        and paste.may_update(@readings[position], setting) {
       @readings[position].value = setting.value
     } else {
       add_row(edit @readings, Row { name: setting.name, value: setting.value })
@@ -87,7 +112,14 @@ pub fn RunDraft.take_pasted(edit self) {
   }
 
   @pasted = parsed.unread.join("\n")
-  if parsed.unread.first() is some(line) { fail Problem.unreadable_line(line) }
+  line = parsed.unread.first() else return
+  @unfinished = Paste {
+    earlier: paste.earlier.filter(it => parsed.found.all(other => other.name != it.name)),
+    unread: parsed.unread,
+    closing: parsed.closing,
+  }
+
+  fail Problem.unreadable_line(line)
 }
 
 // A blank hour gets the cautious meaning: a setting was read at the start, and a state was saved
@@ -117,6 +149,8 @@ pub fn RunDraft.to_run(self) -> Run {
     end_copy_of: @end_copy_of,
   }
 }
+
+fn Row.setting(self) -> Setting { Setting { name: @name.trim(), value: @value.trim() } }
 
 // Saving drops the characters that can't be seen, so they make no difference here.
 fn Row.has(self, setting: Setting) -> Bool {
@@ -149,6 +183,6 @@ pub fn FigureDraft.of(figure: Figure) -> FigureDraft {
 }
 
 pub fn FigureDraft.to_figure(self) -> Figure {
-  read = filled(@settings).map(row => Setting { name: row.name.trim(), value: row.value.trim() })
+  read = filled(@settings).map(row => row.setting())
   Figure { name: @name.trim(), sources: @sources, settings: read }
 }

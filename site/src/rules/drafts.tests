@@ -85,3 +85,26 @@ test "a mended line is in a namelist if the line that was handed back was" (line
   expect take_all(edit draft, ["{line.meant().label()}/"])
   expect rows(draft) == [(line.name.plain, value)]
 }
+
+test "a file that's put right and given again doesn't repeat its other rows" {
+  var draft = RunDraft.blank()
+  expect not take_all(edit draft, ["a = 1", "b = 2#guess"])
+  expect take_all(edit draft, ["a = 1", "b = 2"])
+  expect rows(draft) == [("a", "1"), ("b", "2")]
+}
+
+test "a mended line doesn't overwrite a row that was typed since its paste" {
+  var draft = RunDraft.blank()
+  expect not take_all(edit draft, ["b = 2#guess"])
+  draft.readings[0] = Row { name: "b", value: "1" }
+  expect take_all(edit draft, ["b = 2"])
+  expect rows(draft) == [("b", "1"), ("b", "2")]
+}
+
+test "a value that's mended in twice doesn't overwrite another" {
+  var draft = RunDraft.blank()
+  expect not take_all(edit draft, ["b = 1", "b", "= 2"])
+  expect not take_all(edit draft, ["b = 2", "= 2"])
+  expect take_all(edit draft, ["b = 2"])
+  expect Set.of(rows(draft)) == Set.of([("b", "1"), ("b", "2")])
+}

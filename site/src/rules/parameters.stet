@@ -5,39 +5,49 @@ import ./settings { Setting }
 import ./visible { as_seen }
 
 // A line that's in doubt is handed back, since a setting that's dropped or misread could hide a
-// stale figure.
-pub data Parsed { found: List<Setting> = [], unread: List<Text> = [] }
+// stale figure. `closing` has those of them that closed a namelist which an earlier line opened.
+pub data Parsed { found: List<Setting> = [], unread: List<Text> = [], closing: List<Text> = [] }
 
 const separators = ascii_set("=: \t")
 const spaces = ascii_set(" \t")
 const comment_marks: List<Text> = ["#", "!", "%", ";", "//", "/*"]
 
-pub fn parse(text: Str) -> Parsed {
+// A line that's been mended from one in `closing` is still read as its namelist's last.
+pub fn parse(text: Str, closing: [Text] = []) -> Parsed {
   var parsed = Parsed {}, is_in_namelist = false
   for whole_line in text.lines() {
     seen = as_seen(whole_line)
-    comment_start = find_unquoted(seen, at => begins_comment(seen, at)) else seen.size
-    before_comment = seen[..comment_start].trim()
-    is_joined = not is_framing(before_comment) and may_be_setting(seen[comment_start..])
-    line = if is_joined { seen[..] } else { before_comment }
-
+    (line, is_joined) = without_comment(seen)
+    name = line[..(line.bytes.find_in(separators) else line.size)]
+    was_open = is_in_namelist or closing.any(it => mentions(it, name))
     if line.starts_with("&") { is_in_namelist = true }
-    close = if is_in_namelist { find_unquoted(line, at => begins_close(line, at)) } else { none }
+    close = if was_open or is_in_namelist { find_close(line) } else { none }
     if close is not none { is_in_namelist = false }
 
     entry = if close is some(at) { without_comma(line[..at]) } else { line }
-    if is_joined or (close is some(at) and not is_close(line[at..])) {
-      parsed.unread.push(line)
-    } else if is_framing(entry) {
-      continue
-    } else if parse_line(entry) is some(setting) {
+    is_in_doubt = is_joined or (close is some(at) and not is_close(line[at..]))
+    if not is_in_doubt and is_framing(entry) { continue }
+    if not is_in_doubt and parse_line(entry) is some(setting) {
       parsed.found.push(setting)
     } else {
       parsed.unread.push(line)
+      if was_open and close is not none { parsed.closing.push(line) }
     }
   }
 
   parsed
+}
+
+// Whether the line has that name in it, apart from case and punctuation, which mending may change.
+pub fn mentions(line: Str, name: Str) -> Bool { in_words(line).contains(in_words(name)) }
+
+fn in_words(text: Str) -> Text {
+  var spaced = ""
+  for letter in text.lower_ascii().chars {
+    spaced.push_char(if unicode.is_letter(letter) or letter.is_digit() { letter } else { ' ' })
+  }
+
+  " {spaced.words().list().join(" ")} "
 }
 
 // A blank line, a section's heading, or the start or the end of a namelist.
@@ -45,6 +55,14 @@ fn is_framing(line: Str) -> Bool {
   line is "" | "/"
     or (line.starts_with("[") and line.find(']') == line.size - 1 and not line.has('='))
     or (line.starts_with("&") and line.bytes.find_in(separators) is none)
+}
+
+// If the comment may be a second setting, this gives the whole line, and true.
+fn without_comment(line: Str) -> (Str, Bool) {
+  start = find_unquoted(line, at => begins_comment(line, at)) else line.size
+  before = line[..start].trim()
+  if not is_framing(before) and may_be_setting(line[start..]) { return (line, true) }
+  (before, false)
 }
 
 fn find_unquoted(line: Str, is_wanted: fn(Size) -> Bool) -> Size? {
@@ -77,10 +95,12 @@ fn is_close(text: [u8]) -> Bool { text == "/" or text.equals_no_case_ascii("&end
 
 // A close ends its line, unless a remark follows it, as in `a = 1/!erg` or `a = 1/ in erg`. The
 // slashes in `runs/a` and `1 / 3` are part of a value.
-fn begins_close(line: Str, at: Size) -> Bool {
-  if is_close(line.bytes[at..]) { return true }
-  rest = line.bytes[at..].strip_prefix("/") else return false
-  starts_with_mark(rest) or (rest[0].is_space() and at > 0 and not line[at - 1].is_space())
+fn find_close(line: Str) -> Size? {
+  find_unquoted(line, at => {
+    if is_close(line.bytes[at..]) { return true }
+    rest = line.bytes[at..].strip_prefix("/") else return false
+    starts_with_mark(rest) or (rest[0].is_space() and at > 0 and not line[at - 1].is_space())
+  })
 }
 
 fn without_comma(text: Str) -> Str { (text.trim().strip_suffix(",") else text).trim() }
