@@ -52,6 +52,11 @@ pub fn mark_step(tab: BrowserTab, run: Str, stop: Str? = none) {
   tab.click("Record the redo")
 }
 
+pub fn mark_plan(tab: BrowserTab) {
+  tab.click("Mark as done")
+  tab.click("Record it")
+}
+
 pub fn open_text(tab: BrowserTab, text: Str) {
   tab.add_file("notebook.json", "application/json", text.bytes)
   tab.click(role(:button, "Notebook"))

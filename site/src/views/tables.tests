@@ -1,4 +1,5 @@
 import test_tabs { BrowserTab, css, open_tab, role }
+import ../pages { correct, mark_plan, summary }
 
 with test_tabs
 
@@ -49,4 +50,19 @@ test "the settings' table names an exempt reader, and leaves it out of what rest
     expect (cells(tab, 3)[row], cells(tab, 5)[row]) == ("Gas and first stars, Fiducial", hours)
     expect tab.texts(css("tbody :is(.badge, .aside)")).join(", ") == marks
   }
+}
+
+test "the settings' table counts a run once, though figures come from two redos of it" {
+  set_time_limit(2m)
+  tab = open_tab("/")
+  mark_plan(tab)
+  correct(tab, "cooling_table", "CLOUDY-17", "CLOUDY-23")
+  tab.click("Plan for Fig. 3 Star formation")
+  mark_plan(tab)
+  tab.click(role(:tab, "Settings"))
+  row = cells(tab, 2).find("1e51") else panic("the value has no row")
+  expect (cells(tab, 4)[row], cells(tab, 5)[row]) == ("3", "216")
+  correct(tab, "supernova_energy", "1e51", "2e51")
+  tab.click("Plan for Fig. 3 Star formation")
+  expect summary(tab) == ["3 of 6 figures are stale", "216 h"]
 }
