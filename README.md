@@ -95,7 +95,7 @@ The brief leaves these questions open, and the page answers them as follows.
 - **Which settings are incompatible?** Two values of one setting in one figure's ancestry. The page knows no physics, so it can't tell that two different settings clash.
 - **What does "on purpose" cover?** The values that the figure showed when you last ticked it, in any spelling that matches, and each right value that the corrections give for those, all along a chain. Withdraw a correction, and its right value is no longer covered.
 - **How much of a run is redone?** From its latest state that has a sound version, no later than the first point that it must remake, to the last such point, at the speed that the old run had. A stale run that no ticked figure needs adds no hours, and is listed unless its end has a sound version, or the oldest version of its end is in a run that has a step.
-- **Which copies count in the Settings tab?** Only the row's value is taken to be wrong, but today's corrections still decide which copies match, so a run and its redo count once.
+- **Which copies count in the Settings tab?** A row counts the figures and the sources that rest on its value. Today's corrections still decide which copies match, and each of those sources is planned as its oldest version, so a run and all its matching redos count once, at the old run's speed. For the hours, what the old run read in that value's place is taken to be wrong too, and no version stands in for another.
 - **Which version is the newest?** The one whose run comes last in the Runs tab. That's the order of recording, except that a run comes after those that it resumed from or redoes. Within a run, a saved state is preferred to the end. A state that's sound itself is never swapped for a copy.
 - **What if a state was saved as its run ended?** It's at the point where a redo of the whole run stops, so that redo's end stands in for it if it has no sound copy of its own.
 - **What if a run with an exempt reading is redone for another reason?** The redo reads the same value, and is exempt too. It has its own box from then on.

@@ -1,3 +1,5 @@
+import ./drafts { RunDraft }
+import ./edits
 import ./example
 import ./notebook { Notebook }
 import ./replay
@@ -49,4 +51,50 @@ test "an exempt run doesn't stand in for a copy that would have to read another 
   suspect = Setting { name: "dt", value: "1" }
   expect study.supposing(book, suspect.suspicion()).plan.total == 7
   expect Stakes(Study(book).audit, book.figures, suspect) == Stakes { figures: 1, hours: 7 }
+}
+
+const gas_redo = "Gas and first stars (redo)"
+
+fn energy_stakes(book: Notebook, value: Str) -> (Int, Hours) {
+  found = Stakes(Study(book).audit, book.figures, Setting { name: "supernova_energy", value })
+  (found.figures, found.hours)
+}
+
+fn redone_thesis() -> Notebook {
+  var book = example.thesis()
+  rerun.record(edit book)
+  book
+}
+
+test "a slower redo counts at the old run's speed, as it does in a plan" {
+  var book = redone_thesis()
+  shown = book.runs.first_where(it => it.name == gas_redo) else panic("Gas has been redone")
+  var draft = RunDraft.of(shown)
+  (draft.hours, draft.states[1].hour) = ("90", "90")
+  edits.save_run(edit book, copy shown, draft.to_run(), draft.state_names(), stop: :same_point)
+  expect energy_stakes(book, "1e51") == (3, 216)
+}
+
+test "two redos count once, also when one stopped early, or their value has been corrected since" {
+  var book = example.thesis()
+  (book.figures[2].is_skipped, book.figures[3].is_skipped) = (true, true)
+  rerun.record(edit book)
+  edits.correct(edit book, Correction { setting: "cooling_table", wrong: "CLOUDY-17", right: "23" })
+  (book.figures[2].is_skipped, book.figures[4].is_skipped) = (false, true)
+  rerun.record(edit book)
+  expect energy_stakes(book, "1e51") == (2, 60 + 84)
+  edits.correct(edit book, Correction { setting: "supernova_energy", wrong: "1e51", right: "2e51" })
+  expect energy_stakes(book, "1e51") == (2, 60 + 84)
+}
+
+test "what rests only on the wrong value, or only on the right one, isn't in the other's row" {
+  var book = redone_thesis()
+  book.figures[3].sources[1] = whole("Strong UV")
+  expect energy_stakes(book, "1e51") == (3, 60 + 84)
+
+  book = redone_thesis()
+  origin = Source { run: gas_redo, state: "z4" }
+  book.runs.push(run("slip", 10, from: origin, reads: [reading("supernova_energy", "1e50")]))
+  book.figures.push(Figure { name: "slip", sources: [whole("slip")] })
+  expect energy_stakes(book, "1e50") == (1, 10)
 }
