@@ -20,7 +20,7 @@ The first visit shows an example thesis. Play with that, or choose **Start your 
 5. **Mark each step as done** as you run it, to its planned stop or to a state that it saved on the way. That records a redo, and the plan shrinks. A step that waits for another can't be marked yet.
 6. **Mark a figure as plotted** once it's ready to plot. Its stale sources move to their sound versions, and its own settings are corrected. Marking the whole plan as done marks each step, and then each ticked figure.
 
-The Settings tab ranks every value by the hours that rest on it. Ctrl+K finds a run or a figure, and lists the other keys. The last 100 changes can be undone, until the page is reloaded or another tab changes the notebook. The browser asks before you leave a half-filled form, or a change that it had no room to store. The example is replaced without asking unless you've edited its runs or figures, which checking a box doesn't count as.
+The Settings tab ranks every value by the hours that rest on it. Ctrl+K finds a run or a figure, and lists the other keys. The last 100 changes can be undone, until the page is reloaded or another tab changes the notebook, which holds after a failed save too. The browser asks before you leave a half-filled form, or a change that it had no room to store. The example is replaced without asking unless you've edited its runs or figures, which checking a box doesn't count as.
 
 If the stored notebook can't be read, a notice offers its text as a file, unchanged. So does the Notebook menu, for each such text that the browser still keeps.
 

@@ -14,18 +14,14 @@ import ./rules/study { Study }
 
 var history = undo.History<Notebook>.new(max_steps: 100)
 
+// What was stored when this tab last looked. The history is for that text alone.
+var last_stored = Storage.get(:unsent, "notebook")
+
 // Earlier versions kept the notebook here. It's only read, and stands in until the next change.
 live older_store = storage.slot("notebook", example.thesis(), from_text: read_saved)
 
-// Only `:unsent` outlasts a browser that's killed. Another tab's change ends the history, or Undo
-// would erase that tab's work.
-live store = storage.slot(
-  "notebook",
-  @older_store.value,
-  from_text: read_saved,
-  area: :unsent,
-  on.outside_change: @history.clear(),
-)
+// Only `:unsent` outlasts a browser that's killed.
+live store = storage.slot("notebook", @older_store.value, from_text: read_saved, area: :unsent)
 
 pub live book = @store.value
 pub live findings = Study(@book)
@@ -44,7 +40,10 @@ pub live is_unreadable =
 // Each notebook in storage that couldn't be read. If `is_unreadable`, the first is that one.
 pub var unreadable_texts = List<Text>()
 
-live other_tabs = storage.watch("notebook", on.outside_change: find_unreadable())
+live other_tabs = storage.watch("notebook", on.outside_change: {
+  notice_other_tabs()
+  find_unreadable()
+})
 
 task follow_unreadable {
   restart on @store.is_unreadable, @older_store.is_unreadable
@@ -78,6 +77,14 @@ fn find_unreadable() {
   @unreadable_texts = Set.of(found.filter_map(text => text)).keys()
 }
 
+// Another tab's change ends the history, or Undo would erase that tab's work. The slot doesn't tell
+// of one after a failed save, and a frozen tab hears of none, so this looks at the text itself.
+fn notice_other_tabs() {
+  stored = Storage.get(:unsent, "notebook")
+  if stored != @last_stored { @history.clear() }
+  @last_stored = stored
+}
+
 fn read_saved(text: Str) -> Notebook? {
   claim if result is some(saved) { problems.is_well_formed(saved) }
 
@@ -89,7 +96,9 @@ fn read_saved(text: Str) -> Notebook? {
 
 // Fails with a Problem, and saves nothing, if the change would leave the notebook unusable.
 pub fn try_change(make_change: pure fn(edit Notebook) fails Problem) {
+  notice_other_tabs()
   before = @store.change(saved => edits.apply(edit saved, make_change))
+  @last_stored = Storage.get(:unsent, "notebook")
   if before != @book { @history.record(before) }
 }
 
@@ -104,11 +113,21 @@ pub fn change(make_change: pure fn(edit Notebook) fails Problem) -> ignorable Bo
 }
 
 pub fn step_back() {
+  notice_other_tabs()
   var restored = copy @book
-  if @history.undo(edit restored) { @store.set(restored) }
+  if @history.undo(edit restored) { restore(restored) }
 }
 
 pub fn step_forward() {
+  notice_other_tabs()
   var restored = copy @book
-  if @history.redo(edit restored) { @store.set(restored) }
+  if @history.redo(edit restored) { restore(restored) }
+}
+
+// The slot's `set` would save over a notebook that this tab hasn't taken in, and `change` never
+// does.
+fn restore(restored: Notebook) {
+  shown = copy @book
+  @store.change(saved => if saved == shown { saved = copy restored })
+  @last_stored = Storage.get(:unsent, "notebook")
 }

@@ -29,33 +29,39 @@ test "after a failed save, Undo doesn't erase what another tab has stored" {
 
 // A tab that's frozen doesn't hear of a change, so an unheard one stands for that.
 type Deed = record | undo | redo | unheard_change
-data Turn { is_first: Bool, deed: Deed, is_full: Bool }
-type Turns = List<Turn> where it.size <= 6
+data Turn { deed: Deed, is_first: Bool = true, is_full: Bool = false }
+
+// The first tab has something to undo or redo, the notebook changes elsewhere, and the first goes
+// on.
+fn turns(is_full: Bool, has_undone: Bool, theirs: Deed, next: Turn) -> List<Turn> {
+  var all: List<Turn> = [Turn { deed: :record, is_full }]
+  if has_undone { all.push(Turn { deed: :undo, is_full }) }
+  all.extend([Turn { deed: theirs, is_first: false }, next])
+  all + [Deed.undo, :undo, :redo, :redo].map(deed => Turn { deed })
+}
 
 fn stored_book(tab: BrowserTab) -> Notebook {
   text = tab.stored(:unsent, "notebook") else panic("the notebook was stored at the start")
   json.decode<Notebook>(text)
 }
 
-test "no tab erases a run that another has stored, and that run ends its Undo and Redo" (
-  turns: Turns,
-) {
+test "no tab erases a run that another has stored, and that run ends its Undo and Redo" {
   set_time_limit(2m)
+  (is_full, has_undone) = (each(false, true), each(false, true))
+  theirs = each(Deed.record, Deed.unheard_change)
+  next = each(Turn { deed: :redo }, Turn { deed: :record }, Turn { deed: :record, is_full: true })
   (first, second) = (pages.open_with(Notebook { runs: [] }), open_tab("/"))
-
-  // The first tab has something to undo from the start.
-  opening = Turn { is_first: true, deed: :record, is_full: each(false, true) }
-  for number, turn in [opening] + turns {
+  for number, turn in turns(is_full, has_undone, theirs, next) {
     (tab, other, owner) = if turn.is_first { (first, second, "a") } else { (second, first, "b") }
     before = stored_book(tab)
-    tab.set_storage_full(turn.is_full and turn.deed != :unheard_change)
+    tab.set_storage_full(turn.is_full)
     match turn.deed {
       :record => record_run(tab, "{owner}{number}")
       :undo => if tab.is_enabled("Undo") { tab.click("Undo") }
       :redo => if tab.is_enabled("Redo") { tab.click("Redo") }
       :unheard_change => {
         changed = Notebook { runs: before.runs + [samples.run("c{number}", 1)] }
-        tab.store(:unsent, "notebook", json.encode(changed), is_heard: false)
+        other.store(:unsent, "notebook", json.encode(changed), is_heard: false)
         continue
       }
     }
@@ -82,4 +88,17 @@ test "a failed save can still be undone and redone while no other tab changes th
   tab.click("Redo")
   tab.reload()
   expect pages.summary(tab)[1] == "144 h"
+}
+
+test "nor does undoing a change that was made after the other tab's" {
+  (first, second) = (open_tab("/"), open_tab("/"))
+  first.set_storage_full(true)
+  first.click("Plan for Fig. 3 Star formation")
+  first.set_storage_full(false)
+  record_run(second, "Theirs")
+  first.click("Plan for Fig. 4 UV heating")
+  for button in ["Undo", "Redo"] {
+    first.click(button)
+    expect stored_book(first).runs.last()?.name == "Theirs"
+  }
 }
