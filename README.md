@@ -13,12 +13,20 @@ It's written in Stet, whose pages are experimental. This one has been tried only
 
 The first visit shows an example thesis. Play with that, or choose **Start your own notebook**.
 
-1. **Record each run:** its hours, the state that it resumed from, the states that it saved, and the settings that it read, which you can paste from a parameter file. A pasted line that's in doubt is handed back, and a value in quotes is read whole. Whatever follows a space and `#`, `!`, `%`, `;`, `//` or `/*` is a comment, except that a line such as `a = 1 ; b = 2`, where that `;` is followed by one word and `=`, is handed back. From a line such as `&feedback` to the namelist's close, a `/` or `&end` that ends a line outside quotes is that close, and is no part of the value, nor is a comma before it. Outside a namelist, `1e50/` is handed back, since its only slash is its last character, while `runs/a/` is kept whole, and `1e50 /` is read as `1e50`. A paste updates the rows that were there before it. A line that you mend belongs to the paste that it came from, so if that names a setting twice, both rows show, and the save is refused. While a line is handed back, whatever you type in the box counts as mending, and so does a pasted line that has its name. If a setting only came into play partway through, give that hour, and the states saved before it will survive a correction.
+1. **Record each run:** its hours, the state that it resumed from, the states that it saved, and the settings that it read, which you can paste from a parameter file. If a setting only came into play partway through, give that hour, and the states saved before it will survive a correction.
 2. **Record each figure,** with the runs or saved states that it was made from.
 3. **Correct a setting.** The map turns red from where the wrong value was first read, and the plan lists what to redo. Untick a figure to see what you'd save by dropping it. If a setting may be the wrong value in another spelling, the preview and then the headline warn of it, and the headline offers to correct it too. If a run read the wrong value on purpose, check **Right for this run** in its panel.
 4. **Choose a figure** to walk back through its ancestry, and to see any setting that has more than one value there. If that's the point of the figure, mark it as on purpose. A value that comes in later is flagged as new, until you tick it again.
 5. **Mark each step as done** as you run it, to its planned stop or to a state that it saved on the way. That records a redo, and the plan shrinks. A step that waits for another can't be marked yet.
 6. **Mark a figure as plotted** once it's ready to plot. Its stale sources move to their sound versions, and its own settings are corrected. Marking the whole plan as done marks each step, and then each ticked figure.
+
+In a paste:
+
+- A line that's in doubt is handed back, and a value in quotes is read whole.
+- Whatever follows a space and `#`, `!`, `%`, `;`, `//` or `/*` is a comment, except that a line such as `a = 1 ; b = 2`, where that `;` is followed by one word and `=`, is handed back.
+- From a line such as `&feedback` to the namelist's close, a `/` or `&end` that ends a line outside quotes is that close. It's no part of the value, nor is a comma before it. `1e50/ in erg` closes it too, but is handed back.
+- Outside a namelist, `1e50/` is handed back, since its only slash is its last character. `runs/a/` is kept whole, and `1e50 /` is read as `1e50`.
+- A new paste updates the rows that were there before it. A line that you mend belongs to the paste that it came from, so if that names a setting twice, both rows show, and the save is refused. While a line is handed back, whatever you type in the box counts as mending, and so does a pasted line that has its name.
 
 The Settings tab ranks every value by the hours that rest on it. Ctrl+K finds a run or a figure, and lists the other keys. The last 100 changes can be undone, until the page is reloaded or another tab changes the notebook, which holds after a failed save too. The browser asks before you leave a half-filled form, or a change that it had no room to store. The example is replaced without asking unless you've edited its runs or figures, which checking a box doesn't count as.
 
@@ -67,7 +75,7 @@ A figure's `"meant": [{ "name": "albedo", "value": "0.85" }, …]` lists the val
 
 1. A result becomes stale only if it or an ancestor used the changed setting.
 2. A restart is never proposed from a stale saved state.
-3. A run needed by several figures adds its hours exactly once.
+3. A run needed by several figures adds its hours exactly once, wherever hours are shown.
 4. A warning never changes a verdict, a restart or an hour. Only a correction that you apply does.
 5. A mixture is shown as on purpose only if every value in it is one that you meant, or its correction.
 6. A notebook that an earlier version could open still opens, with the same verdicts, mixtures and hours.
@@ -77,6 +85,8 @@ A figure's `"meant": [{ "name": "albedo", "value": "0.85" }, …]` lists the val
 10. An exemption never changes the verdict on a result that doesn't build on that reading.
 11. Checking "Right for this run" and then unchecking it leaves every answer as it was.
 12. A notebook with no exemption has the verdicts, restarts and hours that it had before there were any.
+13. Each setting in a paste is recorded as it was written, or is put in front of you. Mending one line never loses another. Limits, below, has the lines that are taken for comments.
+14. No tab erases work that another tab has stored, unless you ask for that.
 
 A reading whose box is checked is *exempt*. No correction applies to it, today's or a later one, so it makes nothing stale, the plan doesn't change it, and it gets no near-match warning. Other runs that read the value, and a figure's own settings, are judged as before. It still counts in a mixture. The Settings tab names its reader, but that tab's figures and hours, like a preview's, leave it exempt. The box stays when its correction is withdrawn. An exemption outlasts edits of the run, until that setting is saved under another name, or with a value that doesn't match.
 
@@ -111,12 +121,23 @@ Earlier versions stored the notebook under another key. That copy is read until 
 - **A run that you record by hand has no links,** whatever its name, and nor has one that an earlier version of this page recorded. So a plan doesn't reuse it. To link it, save the notebook to a file, and add the links there.
 - **A match is judged by the recorded values alone.** A redo that's edited to resume from another state still matches, if the same values lie behind that.
 - **A run's end is taken to be on disk.** If a run resumed from another's end, the plan may restart from there, though no such state was recorded.
-- **`1.10` matches `1.1`,** so correcting one version condemns the other. Write `v1.10`.
-- **A pasted `a = 1 b 2` is one value,** since nothing marks b as a name.
+- **`1.10` matches `1.1`,** so correcting one version condemns the other, and a figure that mixes them isn't flagged. Write `v1.10`.
+- **A pasted `a = 1 b 2` is one value,** since nothing marks b as a name. `#define a 1`, and the second half of `a = 1 ; b: 2`, are dropped as comments.
+- **Some spellings of a wrong `1e50` are sound, with no warning:** `1e50f`, `1e50erg`, `1.0+50`, `1.0000000000000001e+50`, and a file's value that keeps its quotes or a comma. So is a `1e50/` that an earlier version recorded.
 - **A near match is only warned of,** and any other spelling gets no warning. A run's or a figure's setting is a near match of a correction if it isn't wrong or exempt, its value isn't that correction's right value, and it would be wrong under that correction once these are ignored on both sides:
   - the case of the letters A to Z, in names and values;
   - whatever follows a leading number from a space, a tab or `_` on, as in `1e50 erg` and `1e50_dp`;
   - the difference between `.true.`, `true` and `T`, and between `.false.`, `false` and `F`.
+- **The copied checklist leaves out near matches.**
+- **Two redos are joined only through the run that they redo.** Delete that run, or withdraw the correction that made them match it, and they count as separate runs. The plan may then ask for work that one of them has done, and it and the Settings tab count both.
+- **A step runs through a sound state if an earlier one that's needed is missing,** so it can take longer than its figures would one by one.
+- **An exemption on a redo isn't passed on** if a later plan goes back to the old run.
+- **"On purpose" covers the correction of an exempt value,** so a figure that mixes the two isn't flagged.
+- **If another tab saves after one of this tab's saves has failed, this tab stops saving,** even once there's room, and doesn't show the other's work. It gives no new notice. Save its notebook to a file, and reload.
+- **A notebook from an early version may hold unseen characters,** which its next change drops. That can alter a verdict, even if the change is only to check a box, against rules 10 and 11.
+- **Some large notebooks freeze the page.** The Settings tab took over two minutes on a sweep of 500 runs of 6 settings, and as long again for each change. Marking a plan of 200 steps as done, on runs and their redos, took 82 s. With redos of 40 runs of 100 states and 200 settings, each key typed in "Right value" took 2 s.
+
+REVIEWS.md has the inputs for most of these. Its other findings have been fixed.
 
 ## What's proved
 
@@ -128,8 +149,6 @@ The items share three gaps, which are only tested:
 - **Keeping a change.** Each edit, exemption and marking is proved by itself. The page then drops unseen characters, checks the result and stores it. It isn't proved that this keeps your change and alters nothing else, or that Undo and a second tab lose nothing.
 - **Showing the answers.** No claim covers what the page draws or says, including which settings a step tells you to change.
 
-REVIEWS.md has known bugs in pasting, in Undo with two tabs, and in the Settings tab's hours.
-
 These are proved:
 
 - **A well-formed notebook is accepted, and no other** (problems.stet). `is_well_formed` spells that out: names are unique, hours lie within their runs, nothing depends on or is linked to itself or what's missing, and no corrections contradict each other.
@@ -140,13 +159,13 @@ These are proved:
 - **Exemptions** (notebook.stet, edits.stet, proofs/exemptions.stet). An exempt reading is never wrong, and correcting it leaves it as it is. Checking or unchecking a box changes that one reading's exemption, and nothing else. A state, an end or a figure that doesn't build on the reading stays sound or stale as it was. Checking and then unchecking gives back the same notebook. With no exemption, the values and the corrections alone decide what's stale, what matches, and what a redo reads.
 - **Copies and versions** (copies.stet, staleness.stet). A linked copy is a version of its original exactly when the same corrected values lie behind both, run for run. If a stale state or end has a sound version, one is found, and what stands in for it is sound and matches. A match compares only values, so the link is trusted to say that the redo got as far as its original. The newest sound copy is chosen, but that the runs are kept in their order of recording is only tested.
 - **Restarts** (plan.stet, briefing.stet). What the plan restarts from is sound, and is a recorded state or a run's end. A step takes its run's latest state that has a sound version, no later than the first point to remake, and restarts from that version. With no such state, it begins where the run began. If what the run resumed from has no sound version either, the step waits for an earlier one to remake it. The headline is given just the states that steps restart from.
-- **Hours** (plan.stet, study.stet, stakes.stet). No run has two steps, and the total is the sum of the steps. A run and a redo that doesn't match it may have a step each. Whatever a ticked figure or a step needs is remade, as its oldest version, unless it has a sound version. Each step ends at such a point, so none ends at or waits for a state that has a sound version. Only one total fits these rules. With no copy that matches, the steps cover every stale moment behind the ticked figures, and none goes on past the last of those. A figure's hours alone follow the same rules. So do the Settings tab's, but there it isn't proved that a run and its redos count once.
+- **Hours** (plan.stet, study.stet, stakes.stet). No run has two steps, and the total is the sum of the steps. A run and a redo that doesn't match it may have a step each. Whatever a ticked figure or a step needs is remade, as its oldest version, unless it has a sound version. Each step ends at such a point, so none ends at or waits for a state that has a sound version. Only one total fits these rules. With no copy that matches, the steps cover every stale moment behind the ticked figures, and none goes on past the last of those. A figure's hours alone follow the same rules. So do the Settings tab's, for the sources that rest on the row's value. Finding what an old run read in that value's place is only tested, and so is that a run and its redos count once there.
 - **Ancestry** (lineage.stet). No run is lost in linking, or is its own ancestor. The walk back reaches all that a result builds on, and nothing else.
 - **Mixtures** (ancestry.stet). A setting is reported exactly when it has two values among a figure's own settings and the readings that it builds on. It's on purpose exactly when each of those matches a ticked value, or one on that value's chain of corrections.
 - **Marking a step** (rerun.stet). Nothing changes unless the step waits for no other and the stop is one that's offered. Otherwise one run is added, under a new name, and nothing else changes. It resumes as planned, takes the hours to that stop (at least 0.01), reads the corrected values, keeps each exempt one and its exemption, saves a linked copy of just the states on its way that have no sound version, and links its end to the stop. Adding a run makes no state or end sound or stale, and so no figure.
 - **Marking a figure as plotted** (rerun.stet). Nothing changes unless it's ready. Otherwise each source moves to what stands in for it, its own settings are corrected, and nothing else changes. None of those sources is stale, and none of those settings is wrong.
 - **Marking a plan as done** (rerun.stet). The old runs, the corrections, and the sound and unticked figures stay as they were. If no step is for a redo, each adds a run as above. Each ticked stale figure is then plotted as above.
-- **Edits** (edits.stet, and app.stet and desk.stet in site/src). A change that goes through `edits.apply` leaves a well-formed notebook, or else changes nothing. Ticking a figure, or adding or withdrawing a correction, changes nothing else. Marking a mixture as on purpose adds no values but those that the mixture lists. Turning `varies` into `meant` changes nothing else, and no change leaves a `varies` behind. Saving a run records its name, hours, settings and states. In other runs, it can change only what they resumed from, and its redos' links. Saving a figure records it, and overwrites no figure but the one that its form showed. No handler saves except by `desk.try_change`, Undo or Redo, and a whole plan is recorded only after a yes in a dialog.
+- **Edits** (edits.stet, and app.stet and desk.stet in site/src). A change that goes through `edits.apply` leaves a well-formed notebook, or else changes nothing. Ticking a figure, or adding or withdrawing a correction, changes nothing else. Marking a mixture as on purpose adds no values but those that the mixture lists. Turning `varies` into `meant` changes nothing else, and no change leaves a `varies` behind. Saving a run records its name, hours, settings and states. In other runs, it can change only what they resumed from, and its redos' links. If its hours change, each link to or from its end is kept if you say that it stops at the same point, and otherwise none is. Saving a figure records it, and overwrites no figure but the one that its form showed. No handler saves except by `desk.try_change`, Undo or Redo, and a whole plan is recorded only after a yes in a dialog.
 
 ## What's checked as it runs
 
@@ -161,10 +180,12 @@ These are proved:
 - Which values a `varies` turns into, and so that an old notebook keeps its ticks. Which values a mixture lists, and which of them it calls new.
 - That marking ends without a panic, which stops are offered, and that a new redo's copies are sound and match. That marking a whole plan equals marking each step and then each ticked figure, also when a run and its redo both have a step.
 - That saving a run keeps what it resumed from, and that saving a form leaves the rest of the notebook alone.
-- That sources and a redo's links follow a renamed run or state, and never pass to another state, and that a deletion ends a link. That a form is accepted when no other tab is in the way.
+- That sources and a redo's links follow a renamed run or state, and never pass to another state, and that a deletion ends a link. When the form asks where a run stops, and that the answer leaves the other links alone. That a form is accepted when no other tab is in the way.
 - That an exemption outlasts a reload, a file and an edit of its run, and when it ends.
 - That a notebook from an earlier version gets the answers that it had (rules 6 and 12).
-- Which copies count as one run in the Settings tab.
+- Which copies count as one run in the Settings tab. After generated histories, each row is compared with the plan for a notebook whose runs read the right values from the start.
+- That a namelist's close stays out of its value, and that mending a pasted line loses no other, on generated files and pastes.
+- That no tab erases another's work, with full storage and with changes that a tab doesn't hear of. Two saves within a few milliseconds of each other aren't covered, since a browser has no lock on this storage.
 - Dropping unseen characters, and asking before work is lost. That a change outlasts a killed browser was tried by hand.
 - The other numbers and lists: the headline's counts, the work that's kept or shared, the time side by side, the figures that each step is for, the runs left stale, the stretches that look settled, and who read each value of a mixture or in the Settings tab.
 - What the other edits do, which problem a refusal names, reading files and pasted settings, and getting an unreadable notebook out.
