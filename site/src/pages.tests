@@ -1,12 +1,10 @@
-// Helpers for the page tests.
+// Helpers for the page tests. Each `begin_` leaves its form open, and each `record_` or `edit_`
+// saves it and goes back to the plan.
 import json
 import test_tabs { BrowserTab, css, open_tab, role }
 import ./rules/example
 import ./rules/notebook { Notebook }
 import ./rules/settings { Correction }
-
-pub const gas = "Gas and first stars"
-pub const gas_redo = "Gas and first stars (redo)"
 
 pub fn open_with(book: Notebook) -> BrowserTab {
   tab = open_tab("/")
@@ -29,12 +27,18 @@ pub fn correct(tab: BrowserTab, setting: Str, wrong: Str, right: Str) {
   tab.click("Apply correction")
 }
 
-// Records a figure from one source, and goes back to the plan.
-pub fn record_figure(tab: BrowserTab, name: Str, source: Str) {
+pub fn begin_figure(tab: BrowserTab, name: Str, sources: [Str]) {
   tab.click("Record a figure")
-  tab.type(css("input[aria-label='Runs and saved states']"), source)
-  tab.click(role(:option, source))
+  for source in sources {
+    tab.type(css("input[aria-label='Runs and saved states']"), source)
+    tab.click(role(:option, source))
+  }
+
   tab.type("Figure name", name)
+}
+
+pub fn record_figure(tab: BrowserTab, name: Str, source: Str) {
+  begin_figure(tab, name, [source])
   tab.click("Save figure")
   tab.click("Back to the plan")
 }

@@ -1,19 +1,11 @@
-import test_tabs { BrowserTab, css, open_tab, role }
-import ../pages { summary }
+import test_tabs { css, open_tab }
+import ../pages { begin_figure, mark_plan, summary }
 
 with test_tabs
 
-fn add_source(tab: BrowserTab, label: Str) {
-  tab.type(css("input[aria-label='Runs and saved states']"), label)
-  tab.click(role(:option, label))
-}
-
 test "a new figure adds only the runs that the plan didn't have" {
   tab = open_tab("/")
-  tab.click("Record a figure")
-  add_source(tab, "Fiducial")
-  add_source(tab, "Tracer test")
-  tab.type("Figure name", "Outflows")
+  begin_figure(tab, "Outflows", ["Fiducial", "Tracer test"])
   tab.click("Save figure")
   expect tab.is_visible("Redoing this figure alone takes 184 hours.")
   tab.click("Back to the plan")
@@ -61,8 +53,7 @@ test "a form that was left open doesn't put a figure back on the runs that were 
   (first, second) = (open_tab("/"), open_tab("/"))
   first.click("Trace Fig. 3 Star formation")
   first.click("Edit")
-  second.click("Mark as done")
-  second.click("Record it")
+  mark_plan(second)
   first.type("Figure name", "Stars")
   first.click("Save figure")
   expect summary(second) == ["No figure is stale"]

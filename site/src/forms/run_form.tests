@@ -1,5 +1,6 @@
 import test_tabs { BrowserTab, css, open_tab, role }
-import ../pages { gas, gas_redo, mark_step, record_figure, steps, summary }
+import ../pages { mark_step, record_figure, steps, summary }
+import ../rules/samples { gas, gas_redo }
 
 with test_tabs
 

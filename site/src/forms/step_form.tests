@@ -1,6 +1,7 @@
 // The numbered cases are those of the ticket "Record the redo as it goes".
 import test_tabs { BrowserTab, css, open_tab, role }
-import ../pages { correct, gas, gas_redo, mark_step, open_text, steps, summary }
+import ../pages { correct, mark_step, open_text, steps, summary }
+import ../rules/samples { gas, gas_redo }
 
 with test_tabs
 

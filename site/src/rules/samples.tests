@@ -3,6 +3,13 @@ import ./hours { Hour }
 import ./notebook { Figure, Notebook, Reading, Run, SavedState, Source }
 import ./settings { Correction, Setting }
 
+// Names from the example.
+pub const gas = "Gas and first stars"
+pub const gas_redo = "Gas and first stars (redo)"
+pub const figure_3 = "Fig. 3 Star formation"
+pub const figure_4 = "Fig. 4 UV heating"
+pub const figure_5 = "Fig. 5 Feedback on/off"
+
 // Each saved state is named for its hour, as in "h10".
 pub fn run(
   name: Str,

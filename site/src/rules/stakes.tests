@@ -4,7 +4,9 @@ import ./example
 import ./notebook { Notebook }
 import ./replay
 import ./rerun
-import ./samples { Name, Sketch, Value, exempt, exempting, reading, redoing, run, sketched, whole }
+import ./samples {
+  Name, Sketch, Value, exempt, exempting, gas_redo, reading, redoing, run, sketched, whole,
+}
 import ./study { Study }
 
 test "the stakes are what a replay loses to that value alone, in ticked and unticked figures" (
@@ -52,8 +54,6 @@ test "an exempt run doesn't stand in for a copy that would have to read another 
   expect study.supposing(book, suspect.suspicion()).plan.total == 7
   expect Stakes(Study(book).audit, book.figures, suspect) == Stakes { figures: 1, hours: 7 }
 }
-
-const gas_redo = "Gas and first stars (redo)"
 
 fn energy_stakes(book: Notebook, value: Str) -> (Int, Hours) {
   found = Stakes(Study(book).audit, book.figures, Setting { name: "supernova_energy", value })

@@ -1,10 +1,8 @@
 import test_tabs { BrowserTab, css, open_tab, role }
-import ../pages { correct, open_text, summary }
+import ../pages { correct, mark_plan, open_text, summary }
+import ../rules/samples { figure_4, figure_5 }
 
 with test_tabs
-
-const figure_4 = "Fig. 4 UV heating"
-const figure_5 = "Fig. 5 Feedback on/off"
 
 // The example, as the page saved it when a tick named only its setting.
 const by_names: Str = embed "../golden/example_by_names.json"
@@ -105,8 +103,7 @@ test "what can't be seen in a notebook doesn't undo a tick" {
 
 test "a tick covers the right values of those that were ticked, all along a chain" {
   tab = open_tab("/")
-  tab.click("Mark as done")
-  tab.click("Record it")
+  mark_plan(tab)
   expected: List<Text> = [
     "Compares 2 values of supernova_energy",
     "0 in No feedback",

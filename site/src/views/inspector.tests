@@ -1,7 +1,7 @@
 import test_tabs { css, open_tab }
-import ../pages { correct, gas, gas_redo, mark_step, open_correcting, open_with }
+import ../pages { correct, mark_step, open_correcting, open_with }
 import ../rules/notebook { Figure, Notebook }
-import ../rules/samples { reading, run, saved }
+import ../rules/samples { gas, gas_redo, reading, run, saved }
 import ../rules/settings { Correction }
 
 with test_tabs

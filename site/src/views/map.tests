@@ -1,5 +1,6 @@
 import test_tabs { BrowserTab, css, open_tab }
-import ../pages { correct, gas, mark_step }
+import ../pages { correct, mark_step }
+import ../rules/samples { gas }
 
 with test_tabs
 

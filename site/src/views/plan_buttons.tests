@@ -1,6 +1,10 @@
 // The numbered cases are those of the ticket "Record the redo as it goes".
 import test_tabs { BrowserTab, css, open_tab, role }
-import ../pages { correct, gas, gas_redo, mark_step, open_correcting, open_text, steps, summary }
+import ../pages {
+  begin_figure, correct, mark_plan, mark_step, open_correcting, open_text, record_figure, steps,
+  summary,
+}
+import ../rules/samples { figure_3, figure_4, figure_5, gas, gas_redo }
 
 with test_tabs
 
@@ -22,8 +26,7 @@ test "the checklist has the steps, and says which figures they leave stale" {
 
 test "once the plan is done, the figures are sound and descend from the new runs" {
   tab = open_tab("/")
-  tab.click("Mark as done")
-  tab.click("Record it")
+  mark_plan(tab)
   expect summary(tab) == ["No figure is stale"]
   expect tab.is_visible("Stale runs that no planned figure needs: Tracer test.")
   tab.click("Trace Fig. 3 Star formation")
@@ -45,15 +48,10 @@ test "work that another tab adds during the question isn't marked as done" {
 
 test "a figure that was only plotted again gets the right value" {
   tab = open_correcting([("bin_width", "50")])
-  tab.click("Mark as done")
-  tab.click("Record it")
+  mark_plan(tab)
   tab.click("Trace Fig. 3 Star formation")
   expect tab.texts(css("#made-from code")) == ["bin_width = 99"]
 }
-
-const figure_3 = "Fig. 3 Star formation"
-const figure_4 = "Fig. 4 UV heating"
-const figure_5 = "Fig. 5 Feedback on/off"
 
 fn ready(tab: BrowserTab) -> List<Text> { tab.texts(css(".wanted:has(.ready) .link")) }
 
@@ -62,15 +60,6 @@ fn made_from(tab: BrowserTab, figure: Str) -> List<Text> {
   sources = tab.texts(css("#made-from button"))
   tab.click("Back to the plan")
   sources
-}
-
-fn plot_tracers(tab: BrowserTab) {
-  tab.click("Record a figure")
-  tab.type(css("input[aria-label='Runs and saved states']"), "Tracer")
-  tab.click(role(:option, "Tracer test"))
-  tab.type("Figure name", "Tracers")
-  tab.click("Save figure")
-  tab.click("Back to the plan")
 }
 
 test "case 2: a figure stays stale until it's marked as plotted, which only a ready one can be" {
@@ -121,13 +110,7 @@ test "a figure that's ready says so wherever its verdict shows, and can be plott
 test "a figure of a state and of its copy can still be edited once it's plotted" {
   tab = open_tab("/")
   mark_step(tab, gas)
-  tab.click("Record a figure")
-  for source in [gas, gas_redo] {
-    tab.type(css("input[aria-label='Runs and saved states']"), "Gas")
-    tab.click(role(:option, source))
-  }
-
-  tab.type("Figure name", "Both")
+  begin_figure(tab, "Both", [gas, gas_redo])
   tab.click("Save figure")
   tab.click("Mark as plotted: Both")
   tab.click("Edit")
@@ -140,15 +123,14 @@ test "case 3: unticked figures stay as they are, and their plan reuses what was 
   tab = open_tab("/")
   for figure in [figure_3, figure_4] { tab.click("Plan for {figure}") }
   expect summary(tab) == ["3 of 6 figures are stale", "120 h"]
-  tab.click("Mark as done")
-  tab.click("Record it")
+  mark_plan(tab)
   expect tab.texts(css(".wanted .link")) == [figure_3, figure_4]
   expect tab.is_disabled("Mark as done")
   expect made_from(tab, figure_3) == ["Fiducial"]
   expect made_from(tab, figure_4) == ["Fiducial", "Strong UV"]
   for figure in [figure_3, figure_4] { tab.click("Plan for {figure}") }
   expect summary(tab) == ["2 of 6 figures are stale", "96 h"]
-  plot_tracers(tab)
+  record_figure(tab, "Tracers", "Tracer test")
   expect summary(tab) == ["3 of 7 figures are stale", "136 h"]
   expect steps(tab)[4..] == ["Tracer test", "40 h"]
   expect tab.texts(css(".instruction"))[2] == "Restart from z5 of {gas_redo} and run to the end."
@@ -180,14 +162,9 @@ test "case 8: a later plan reuses the redos, unless an earlier version recorded 
   set_time_limit(2m)
   is_linked = each(true, false)
   tab = open_tab("/")
-  if is_linked {
-    tab.click("Mark as done")
-    tab.click("Record it")
-  } else {
-    open_text(tab, done_without_links)
-  }
+  if is_linked { mark_plan(tab) } else { open_text(tab, done_without_links) }
 
   expect summary(tab) == ["No figure is stale"]
-  plot_tracers(tab)
+  record_figure(tab, "Tracers", "Tracer test")
   expect summary(tab) == ["1 of 7 figures is stale", if is_linked { "40 h" } else { "70 h" }]
 }

@@ -1,5 +1,5 @@
 import test_tabs { css, open_tab }
-import ../pages { correct, open_correcting }
+import ../pages { correct, mark_plan, open_correcting }
 
 with test_tabs
 
@@ -42,8 +42,7 @@ test "leaving figures out drops only the hours that no other figure needs" {
 // Case 7 of the ticket "Right for this run".
 test "a stale redo isn't called unneeded while the run that it's planned as has a step" {
   tab = open_tab("/")
-  tab.click("Mark as done")
-  tab.click("Record it")
+  mark_plan(tab)
   correct(tab, "cooling_table", "CLOUDY-17", "CLOUDY-23")
   expect tab.texts(css("#total, #left-stale"))
     == ["386 h", "Stale runs that no planned figure needs: Tracer test."]

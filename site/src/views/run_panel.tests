@@ -1,20 +1,15 @@
 // The numbered cases are those of the ticket "Right for this run".
 import test_tabs { BrowserTab, css, open_tab, role }
-import ../pages { correct, gas, open_text, open_with, steps, summary }
-import ../rules/samples { plotted, reading, run }
+import ../pages {
+  begin_figure, correct, mark_plan, open_text, open_with, record_figure, steps, summary,
+}
+import ../rules/samples { gas, plotted, reading, run }
 import ../rules/settings { Correction }
 
 with test_tabs
 
 const box = "Right for this run: supernova_energy = 1e50"
 const only_exempt = "Only exempt readings in its ancestry have a value that has been corrected."
-
-fn begin_figure(tab: BrowserTab, name: Str) {
-  tab.click("Record a figure")
-  tab.type("Figure name", name)
-  tab.type(css("input[aria-label='Runs and saved states']"), "Weak feedback")
-  tab.click(role(:option, "Weak feedback"))
-}
 
 fn with_weak_feedback() -> BrowserTab {
   tab = open_tab("/")
@@ -26,8 +21,7 @@ fn with_weak_feedback() -> BrowserTab {
   tab.type("Value of setting 1", "1e50")
   tab.type("Hour of setting 1", "12")
   tab.click("Save run")
-  begin_figure(tab, "Fig. 7")
-  tab.click("Save figure")
+  record_figure(tab, "Fig. 7", "Weak feedback")
   tab
 }
 
@@ -127,7 +121,7 @@ test "case 3: the box outlasts its correction, and no later one applies to the r
 test "case 4: a figure's own setting is wrong, though its run's is exempt" {
   tab = with_weak_feedback()
   click_box(tab, "Weak feedback")
-  begin_figure(tab, "Fig. 8")
+  begin_figure(tab, "Fig. 8", ["Weak feedback"])
   tab.click("Add a setting")
   tab.type("Name of setting 1", "supernova_energy")
   tab.type("Value of setting 1", "1e50")
@@ -154,8 +148,7 @@ test "case 5: what resumed from an exempt run is sound, unless it read the value
   tab.click(role(:tab, "Runs"))
   expect tab.texts(css("tbody .badge"))
     == ["Sound", "Sound", "Sound", "Stale", "Sound", "Sound", "Sound"]
-  tab.click("Mark as done")
-  tab.click("Record it")
+  mark_plan(tab)
   expect summary(tab) == ["No figure is stale"]
   tab.click(role(:tab, "Figures"))
   expect tab.texts(css("tbody tr > :nth-child(4)"))
