@@ -1,6 +1,6 @@
 import json
 import test_tabs { css, open_tab, role }
-import ./pages { correct, open_text, summary }
+import ./pages { begin_edit, correct, give_parameters, open_text, summary }
 import ./rules/example
 import ./rules/notebook { Notebook }
 
@@ -40,17 +40,14 @@ test "however a wrong value is entered, what can't be seen round it doesn't hide
   tab = open_tab("/")
   match each(Entrance.all) {
     :run_form => {
-      tab.click("Inspect Core zoom")
-      tab.click("Edit")
+      begin_edit(tab, "Core zoom")
       tab.type("Name of setting 1", name)
       tab.type("Value of setting 1", value)
       tab.press("enter")
     }
     :pasted => {
-      tab.click("Inspect Core zoom")
-      tab.click("Edit")
-      tab.click("Paste a parameter file")
-      tab.type("Parameter file", "{name}={value}")
+      begin_edit(tab, "Core zoom")
+      give_parameters(tab, "{name}={value}")
       tab.click("Save run")
     }
     :figure_form => {

@@ -1,15 +1,8 @@
 import test_tabs { BrowserTab, open_tab }
-import ./pages
+import ./pages { open_with, record_run, summary }
 import ./rules/samples
 
 with test_tabs
-
-fn record_run(tab: BrowserTab, name: Str) {
-  tab.click("Record a run")
-  tab.type("Run name", name)
-  tab.type("Hours it took", "1")
-  tab.click("Save run")
-}
 
 test "after a failed save, Undo doesn't erase what another tab has stored" {
   (first, second) = (open_tab("/"), open_tab("/"))
@@ -17,7 +10,7 @@ test "after a failed save, Undo doesn't erase what another tab has stored" {
   first.click("Plan for Fig. 3 Star formation")
   expect first.is_visible("Your changes couldn't be saved on this device.")
   first.set_storage_full(false)
-  record_run(second, "Theirs")
+  record_run(second, "Theirs", "1")
   expect first.is_disabled("Undo")
   first.press("ctrl+z")
   expect not first.is_checked("Plan for Fig. 3 Star formation")
@@ -50,13 +43,13 @@ test "no tab erases a run that another has stored, and that run ends its Undo an
   (is_full, has_undone) = (each(false, true), each(false, true))
   theirs = each(Deed.record, Deed.unheard_change)
   next = each(Turn { deed: :redo }, Turn { deed: :record }, Turn { deed: :record, is_full: true })
-  (first, second) = (pages.open_with(Notebook { runs: [] }), open_tab("/"))
+  (first, second) = (open_with(Notebook { runs: [] }), open_tab("/"))
   for number, turn in turns(is_full, has_undone, theirs, next) {
     (tab, other, owner) = if turn.is_first { (first, second, "a") } else { (second, first, "b") }
     before = stored_book(tab)
     tab.set_storage_full(turn.is_full)
     match turn.deed {
-      :record => record_run(tab, "{owner}{number}")
+      :record => record_run(tab, "{owner}{number}", "1")
       :undo => if tab.is_enabled("Undo") { tab.click("Undo") }
       :redo => if tab.is_enabled("Redo") { tab.click("Redo") }
       :unheard_change => {
@@ -83,11 +76,11 @@ test "a failed save can still be undone and redone while no other tab changes th
   open_tab("/").click("Trace Fig. 3 Star formation")
   tab.show()
   tab.click("Undo")
-  expect pages.summary(tab)[1] == "216 h"
+  expect summary(tab)[1] == "216 h"
   tab.set_storage_full(false)
   tab.click("Redo")
   tab.reload()
-  expect pages.summary(tab)[1] == "144 h"
+  expect summary(tab)[1] == "144 h"
 }
 
 test "nor does undoing a change that was made after the other tab's" {
@@ -95,7 +88,7 @@ test "nor does undoing a change that was made after the other tab's" {
   first.set_storage_full(true)
   first.click("Plan for Fig. 3 Star formation")
   first.set_storage_full(false)
-  record_run(second, "Theirs")
+  record_run(second, "Theirs", "1")
   first.click("Plan for Fig. 4 UV heating")
   for button in ["Undo", "Redo"] {
     first.click(button)

@@ -6,6 +6,10 @@ import ./rules/example
 import ./rules/notebook { Notebook }
 import ./rules/settings { Correction }
 
+// The answers to where a run stops.
+pub const same_point = "It stops at the same point"
+pub const elsewhere = "It stops somewhere else"
+
 pub fn open_with(book: Notebook) -> BrowserTab {
   tab = open_tab("/")
   tab.store(:unsent, "notebook", json.encode(book))
@@ -25,6 +29,59 @@ pub fn correct(tab: BrowserTab, setting: Str, wrong: Str, right: Str) {
   tab.type("Wrong value", wrong)
   tab.type("Right value", right)
   tab.click("Apply correction")
+}
+
+// Types each text into the field that has that label.
+fn fill_in(tab: BrowserTab, fields: [(Str, Str)]) {
+  for (label, text) in fields { tab.type(label, text) }
+}
+
+pub fn begin_run(tab: BrowserTab, name: Str, hours: Str, from: Str? = none) {
+  tab.click("Record a run")
+  fill_in(tab, [("Run name", name), ("Hours it took", hours)])
+  if from is some(origin) { tab.type("Resumed from", origin) }
+}
+
+pub fn begin_edit(tab: BrowserTab, run: Str, fields: [(Str, Str)] = []) {
+  tab.click("Inspect {run}")
+  tab.click("Edit")
+  fill_in(tab, fields)
+}
+
+// Opens the run form's box for a parameter file, and puts the text there.
+pub fn give_parameters(tab: BrowserTab, text: Str) {
+  tab.click("Paste a parameter file")
+  tab.type("Parameter file", text)
+}
+
+// Saves the run's form, with any answer to where it stops, and goes back to the plan.
+pub fn save_run(tab: BrowserTab, stop: Str? = none) {
+  if stop is some(answer) { tab.click(answer) }
+  tab.click("Save run")
+  tab.click("Back to the plan")
+}
+
+pub fn record_run(
+  tab: BrowserTab,
+  name: Str,
+  hours: Str,
+  from: Str? = none,
+  fields: [(Str, Str)] = [],
+) {
+  begin_run(tab, name, hours, from: from)
+  fill_in(tab, fields)
+  save_run(tab)
+}
+
+pub fn edit_run(tab: BrowserTab, run: Str, fields: [(Str, Str)], stop: Str? = none) {
+  begin_edit(tab, run, fields: fields)
+  save_run(tab, stop: stop)
+}
+
+pub fn edit_by_pasting(tab: BrowserTab, run: Str, text: Str) {
+  begin_edit(tab, run)
+  give_parameters(tab, text)
+  save_run(tab)
 }
 
 pub fn begin_figure(tab: BrowserTab, name: Str, sources: [Str]) {

@@ -1,18 +1,11 @@
 import test_tabs { BrowserTab, css, open_tab, role }
-import ../pages { mark_step, record_figure, steps, summary }
+import ../pages {
+  begin_edit, begin_run, elsewhere, give_parameters, mark_step, record_figure, same_point, save_run,
+  steps, summary,
+}
 import ../rules/samples { gas, gas_redo }
 
 with test_tabs
-
-// Fills in the form for a new run, with this as its parameter file.
-fn begin_run(tab: BrowserTab, pasted: Str) {
-  tab.click("Record a run")
-  tab.type("Run name", "Dust")
-  tab.type("Hours it took", "110")
-  tab.type("Resumed from", "z6 of {gas}")
-  tab.click("Paste a parameter file")
-  tab.type("Parameter file", pasted)
-}
 
 fn setting_rows(tab: BrowserTab) -> List<Text> {
   List.filled_by(
@@ -23,10 +16,7 @@ fn setting_rows(tab: BrowserTab) -> List<Text> {
 
 test "a new run is judged by where it resumed and when it read the wrong value" {
   tab = open_tab("/")
-  tab.click("Record a run")
-  tab.type("Run name", " Dust ")
-  tab.type("Hours it took", "30.5")
-  tab.type("Resumed from", "z7 of Gas and first stars")
+  begin_run(tab, " Dust ", "30.5", from: "z7 of {gas}")
   tab.type("Name of setting 1", "nova")
   tab.click(role(:option, "supernova_energy"))
   tab.type("Value of setting 1", "1.0E+50")
@@ -44,14 +34,12 @@ test "a new run is judged by where it resumed and when it read the wrong value" 
 
 test "moving the wrong reading moves the restart, and renamed records keep their links" {
   tab = open_tab("/")
-  tab.click("Inspect Gas and first stars")
-  tab.click("Edit")
+  begin_edit(tab, gas)
   tab.type("Run name", "Gas")
   tab.type("Hour of setting 3", "91")
   tab.type("Name of state 2", "z5")
   tab.type("Name of state 3", "z6")
-  tab.click("Save run")
-  tab.click("Back to the plan")
+  save_run(tab)
   expect summary(tab) == ["3 of 6 figures are stale", "186 h"]
   expect tab.texts(css("#restart dd")) == ["z6", "of Gas"]
   tab.click("Trace Fig. 2 Gas before stars")
@@ -62,8 +50,7 @@ test "moving the wrong reading moves the restart, and renamed records keep their
 
 test "a mistake is explained, and the form keeps what was typed" {
   tab = open_tab("/")
-  tab.click("Inspect Gas and first stars")
-  tab.click("Edit")
+  begin_edit(tab, gas)
   tab.type("Hours it took", "5 days")
   tab.click("Save run")
   expect tab.has_text(css("form .alert"), "“5 days” isn't a number of hours")
@@ -105,10 +92,8 @@ test "a run can be deleted only if nothing depends on it" {
 
 test "pasted settings become rows, and none is lost by saving too soon" {
   tab = open_tab("/")
-  tab.click("Inspect Dark matter collapse")
-  tab.click("Edit")
-  tab.click("Paste a parameter file")
-  tab.type("Parameter file", "box_size = 50\nseed 42\nperiodic")
+  begin_edit(tab, "Dark matter collapse")
+  give_parameters(tab, "box_size = 50\nseed 42\nperiodic")
   tab.click("Add these settings")
   expect tab.value("Value of setting 3") == "42" and tab.value("Parameter file") == "periodic"
   tab.click("Save run")
@@ -122,18 +107,15 @@ test "pasted settings become rows, and none is lost by saving too soon" {
 test "a comment in a pasted file doesn't hide a wrong value" {
   line = each("supernova_energy = 1e50,! erg", "supernova_energy 1e50; // erg")
   tab = open_tab("/")
-  tab.click("Inspect Core zoom")
-  tab.click("Edit")
-  tab.click("Paste a parameter file")
-  tab.type("Parameter file", line)
+  begin_edit(tab, "Core zoom")
+  give_parameters(tab, line)
   tab.click("Save run")
   expect tab.texts(css(".panel-header .badge")) == ["Stale"]
 }
 
 test "a space that can't be seen doesn't hide a wrong value" {
   tab = open_tab("/")
-  tab.click("Inspect No feedback")
-  tab.click("Edit")
+  begin_edit(tab, "No feedback")
   tab.type("Value of setting 1", "1e50\u{a0}")
   tab.click("Save run")
   expect tab.texts(css(".panel-header .badge")) == ["Stale"]
@@ -141,10 +123,7 @@ test "a space that can't be seen doesn't hide a wrong value" {
 
 test "a form that was left open doesn't erase what another tab recorded" {
   (first, second) = (open_tab("/"), open_tab("/"))
-  for tab in [first, second] {
-    tab.click("Inspect Core zoom")
-    tab.click("Edit")
-  }
+  for tab in [first, second] { begin_edit(tab, "Core zoom") }
 
   second.type("Name of setting 1", "supernova_energy")
   second.type("Value of setting 1", "1e50")
@@ -158,8 +137,7 @@ test "a form that was left open doesn't erase what another tab recorded" {
 
 test "what came from a removed state doesn't pass to another that takes its name" {
   tab = open_tab("/")
-  tab.click("Inspect Gas and first stars")
-  tab.click("Edit")
+  begin_edit(tab, gas)
   tab.type("Name of state 1", "z4")
   tab.click("Remove state 4")
   tab.click("Save run")
@@ -181,8 +159,7 @@ test "a setting after a semicolon doesn't vanish" {
   line = "seed = 1 ; supernova_energy = 1e50"
   tab = open_tab("/")
   tab.click("Record a run")
-  tab.click("Paste a parameter file")
-  tab.type("Parameter file", line)
+  give_parameters(tab, line)
   tab.click("Add these settings")
   expect tab.value("Parameter file") == line and tab.value("Name of setting 1") == ""
   expect tab.has_text(css("form .alert"), "“{line}” isn't one name and one value")
@@ -190,7 +167,8 @@ test "a setting after a semicolon doesn't vanish" {
 
 test "a namelist's closing slash doesn't hide a wrong value" {
   tab = open_tab("/")
-  begin_run(tab, "&feedback\nsupernova_energy={each("1e50/", "1e50,/")}")
+  begin_run(tab, "Dust", "110", from: "z6 of {gas}")
+  give_parameters(tab, "&feedback\nsupernova_energy={each("1e50/", "1e50,/")}")
   tab.click("Save run")
   expect tab.texts(css(".walk code"))[0] == "supernova_energy = 1e50 (wrong)"
   record_figure(tab, "Fig. 7", "Dust")
@@ -199,7 +177,8 @@ test "a namelist's closing slash doesn't hide a wrong value" {
 
 test "after a namelist's close, a path is kept whole, and a lone slash is handed back" {
   tab = open_tab("/")
-  begin_run(tab, "&io\nout='runs/a'/\nlog = runs/b/\nsupernova_energy = 1e50/")
+  begin_run(tab, "Dust", "110", from: "z6 of {gas}")
+  give_parameters(tab, "&io\nout='runs/a'/\nlog = runs/b/\nsupernova_energy = 1e50/")
   for _ in 0..2 {
     tab.click("Save run")
     expect setting_rows(tab) == ["out = runs/a", "log = runs/b/"]
@@ -208,32 +187,17 @@ test "after a namelist's close, a path is kept whole, and a lone slash is handed
   }
 }
 
-const same_point = "It stops at the same point"
-const elsewhere = "It stops somewhere else"
-
-fn set_hours(tab: BrowserTab, run: Str, hours: Str) {
-  tab.click("Inspect {run}")
-  tab.click("Edit")
-  tab.type("Hours it took", hours)
-}
-
-fn save_with(tab: BrowserTab, answer: Str) {
-  tab.click(answer)
-  tab.click("Save run")
-  tab.click("Back to the plan")
-}
-
 test "a redo's end doesn't stand in for hours that were added to the old run" {
   tab = open_tab("/")
   mark_step(tab, gas)
-  set_hours(tab, gas, "200")
+  begin_edit(tab, gas, fields: [("Hours it took", "200")])
   tab.click("Add a saved state")
   tab.type("Name of state 5", "z2")
   tab.type("Hour of state 5", "200")
   tab.click("Save run")
   expect tab.is_visible("Edit this run") and tab.has_text(css("form .alert"), "same point")
   expect not tab.is_checked(same_point) and not tab.is_checked(elsewhere)
-  save_with(tab, elsewhere)
+  save_run(tab, stop: elsewhere)
   record_figure(tab, "Fig. 7", "{gas} › z2")
   expect summary(tab) == ["4 of 7 figures are stale", "236 h"]
   expect steps(tab) == [gas, "80 h", "Fiducial", "84 h", "Strong UV", "72 h"]
@@ -244,9 +208,9 @@ test "a redo's end doesn't stand in for hours that were added to the old run" {
 test "the plan doesn't restart from the end of a redo that was killed" {
   tab = open_tab("/")
   mark_step(tab, gas)
-  set_hours(tab, gas_redo, "35")
+  begin_edit(tab, gas_redo, fields: [("Hours it took", "35")])
   tab.click("Remove state 2")
-  save_with(tab, elsewhere)
+  save_run(tab, stop: elsewhere)
   expect summary(tab) == ["3 of 6 figures are stale", "186 h"]
   expect steps(tab) == [gas, "30 h", "Fiducial", "84 h", "Strong UV", "72 h"]
   waits = "Wait for step 1 to remake z4 of {gas}, then resume from the new copy and run to the end."
@@ -260,13 +224,13 @@ test "a redo that took longer stands in for the old run only if it stops at the 
   tab = open_tab("/")
   mark_step(tab, gas)
   mark_step(tab, "Fiducial")
-  set_hours(tab, "Fiducial (redo)", "90")
+  begin_edit(tab, "Fiducial (redo)", fields: [("Hours it took", "90")])
   if each(false, true) {
-    save_with(tab, same_point)
+    save_run(tab, stop: same_point)
     expect summary(tab) == ["3 of 6 figures are stale", "72 h"]
     expect tab.is_enabled("Mark as plotted: Fig. 3 Star formation")
   } else {
-    save_with(tab, elsewhere)
+    save_run(tab, stop: elsewhere)
     expect summary(tab) == ["3 of 6 figures are stale", "96 h"]
     expect steps(tab) == ["Fiducial", "24 h", "Strong UV", "72 h"]
     expect tab.texts(css(".instruction"))[0]
@@ -276,7 +240,7 @@ test "a redo that took longer stands in for the old run only if it stops at the 
 
 test "the question comes too if another tab marks the step while the form is open" {
   (first, second) = (open_tab("/"), open_tab("/"))
-  set_hours(first, gas, "200")
+  begin_edit(first, gas, fields: [("Hours it took", "200")])
   mark_step(second, gas)
   first.click("Save run")
   expect first.has_text(css("form .alert"), "same point") and first.is_visible(elsewhere)
@@ -292,18 +256,16 @@ test "no other edit asks where a run stops" {
   tab = open_tab("/")
   mark_step(tab, gas)
   mark_step(tab, "Fiducial")
-  tab.click("Inspect {run}")
-  tab.click("Edit")
-  tab.type(field, text)
+  begin_edit(tab, run, fields: [(field, text)])
   expect not tab.is_visible(same_point) and not tab.is_visible(elsewhere)
-  tab.click("Save run")
-  tab.click("Back to the plan")
+  save_run(tab)
   expect summary(tab) == ["3 of 6 figures are stale", "72 h"]
 }
 
 test "mending a pasted line doesn't overwrite another line of that paste" {
   tab = open_tab("/")
-  begin_run(tab, "[stars]\nsupernova_energy = 1e50\n[pop3]\nsupernova_energy = 1e52#guess")
+  begin_run(tab, "Dust", "110", from: "z6 of {gas}")
+  give_parameters(tab, "[stars]\nsupernova_energy = 1e50\n[pop3]\nsupernova_energy = 1e52#guess")
   tab.click("Save run")
   expect tab.value("Parameter file") == "supernova_energy = 1e52#guess"
   tab.type("Parameter file", "supernova_energy = 1e52")
@@ -314,10 +276,8 @@ test "mending a pasted line doesn't overwrite another line of that paste" {
 
 test "a new paste updates the row that was there before it" {
   tab = open_tab("/")
-  tab.click("Inspect Fiducial")
-  tab.click("Edit")
-  tab.click("Paste a parameter file")
-  tab.type("Parameter file", "supernova_energy = 1e51")
+  begin_edit(tab, "Fiducial")
+  give_parameters(tab, "supernova_energy = 1e51")
   tab.click("Save run")
   tab.click("Edit")
   expect setting_rows(tab) == ["supernova_energy = 1e51", "uv_background = HM12"]
@@ -329,7 +289,8 @@ test "a new paste updates the rows even while a line is handed back, unless it n
     ("sn_energy = 1e52", "seed = 1, dt = 1, sn_energy = 1e50, sn_energy = 1e52"),
   )
   tab = open_tab("/")
-  begin_run(tab, "seed = 1\ndt = 1\nsn_energy = 1e50\nSN energy = 1e52")
+  begin_run(tab, "Dust", "110", from: "z6 of {gas}")
+  give_parameters(tab, "seed = 1\ndt = 1\nsn_energy = 1e50\nSN energy = 1e52")
   tab.click("Add these settings")
   tab.type("Parameter file", "")
   tab.paste("Parameter file", pasted)

@@ -1,18 +1,9 @@
 // The numbered cases are those of the ticket "Record the redo as it goes".
 import test_tabs { BrowserTab, css, open_tab, role }
-import ../pages { correct, mark_step, open_text, steps, summary }
+import ../pages { correct, edit_run, mark_step, open_text, same_point, steps, summary }
 import ../rules/samples { gas, gas_redo }
 
 with test_tabs
-
-fn edit_run(tab: BrowserTab, run: Str, changes: [(Str, Str)], answer: Text? = none) {
-  tab.click("Inspect {run}")
-  tab.click("Edit")
-  for (field, text) in changes { tab.type(field, text) }
-  if answer is some(label) { tab.click(label) }
-  tab.click("Save run")
-  tab.click("Back to the plan")
-}
 
 fn total(tab: BrowserTab) -> Text { tab.texts(css("#total")).join("") }
 
@@ -108,7 +99,7 @@ test "case 6: a redo's hours don't matter, but its values do, and it can be dele
   tab = open_tab("/")
   mark_step(tab, gas)
   slower = [("Hours it took", "66"), ("Hour of state 2", "66")]
-  edit_run(tab, gas_redo, slower, answer: "It stops at the same point")
+  edit_run(tab, gas_redo, slower, stop: same_point)
   expect total(tab) == "156 h"
   edit_run(tab, gas_redo, [("Value of setting 2", "CLOUDY-23")])
   expect total(tab) == "216 h"

@@ -1,19 +1,11 @@
 import test_tabs { BrowserTab, css, open_tab, role }
-import ../pages { correct, mark_plan, open_text, summary }
-import ../rules/samples { figure_4, figure_5 }
+import ../pages { correct, edit_by_pasting, mark_plan, open_text, summary }
+import ../rules/samples { figure_4, figure_5, gas }
 
 with test_tabs
 
 // The example, as the page saved it when a tick named only its setting.
 const by_names: Str = embed "../golden/example_by_names.json"
-
-fn add_uv_background(tab: BrowserTab, value: Str) {
-  tab.click("Inspect Gas and first stars")
-  tab.click("Edit")
-  tab.click("Paste a parameter file")
-  tab.type("Parameter file", "uv_background = {value}")
-  tab.click("Save run")
-}
 
 // What the figure's panel says of its mixtures.
 fn mixtures_of(tab: BrowserTab, figure: Str) -> List<Text> {
@@ -25,7 +17,7 @@ fn mixtures_of(tab: BrowserTab, figure: Str) -> List<Text> {
 
 test "a value that's added after the tick is flagged" {
   tab = open_tab("/")
-  add_uv_background(tab, "HM05")
+  edit_by_pasting(tab, gas, "uv_background = HM05")
   expect mixtures_of(tab, figure_4)[0] == "Mixes 3 values of uv_background"
   expect tab.texts(css("#mixed-figures button")).has(figure_4)
 }
@@ -55,7 +47,7 @@ test "a new value stays flagged until it's ticked, wherever the notebook came fr
   expect summary(tab) == ["3 of 6 figures are stale", "216 h"]
   expect tab.texts(css("#mixed-figures button")) == ["Fig. 6 Core density"]
   expect tab.is_visible("Start your own notebook")
-  add_uv_background(tab, "HM05")
+  edit_by_pasting(tab, gas, "uv_background = HM05")
   values: List<Text> = ["HM05 in Gas and first stars", "HM12 in Fiducial", "FG20 in Strong UV"]
   flagged =
     ["Mixes 3 values of uv_background"] + values + ["New since you marked it as on purpose: HM05"]
@@ -77,7 +69,7 @@ test "a name that had no values as it was opened covers none later" {
   set_time_limit(2m)
   text = by_names.replace(`"varies":[]`, `"varies":["uv_background"]`)
   tab = open_example(each(Origin.file, :stored), text: text)
-  add_uv_background(tab, "HM05")
+  edit_by_pasting(tab, gas, "uv_background = HM05")
   tab.click("Trace Fig. 2 Gas before stars")
   tab.click("Edit")
   tab.click("Add a setting")

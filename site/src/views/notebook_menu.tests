@@ -1,5 +1,5 @@
 import test_tabs { BrowserTab, TabStorageArea, css, open_tab, role, wait }
-import ../pages { correct, open_text, summary }
+import ../pages { correct, open_text, record_run, summary }
 
 with test_tabs
 
@@ -160,10 +160,7 @@ test "an unreadable notebook can be saved from the notice, and later from the me
   tab.store(:unsent, "notebook", damaged)
   tab.reload()
   tab.click("Save its text to a file")
-  tab.click("Record a run")
-  tab.type("Run name", "B")
-  tab.type("Hours it took", "1")
-  tab.click("Save run")
+  record_run(tab, "B", "1")
   tab.reload()
   tab.click(role(:button, "Notebook"))
   tab.click(save_unreadable)

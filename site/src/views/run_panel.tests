@@ -1,7 +1,8 @@
 // The numbered cases are those of the ticket "Right for this run".
 import test_tabs { BrowserTab, css, open_tab, role }
 import ../pages {
-  begin_figure, correct, mark_plan, open_text, open_with, record_figure, steps, summary,
+  begin_edit, begin_figure, edit_run, mark_plan, open_text, open_with, record_figure, record_run,
+  steps, summary,
 }
 import ../rules/samples { gas, plotted, reading, run }
 import ../rules/settings { Correction }
@@ -11,16 +12,14 @@ with test_tabs
 const box = "Right for this run: supernova_energy = 1e50"
 const only_exempt = "Only exempt readings in its ancestry have a value that has been corrected."
 
-fn with_weak_feedback() -> BrowserTab {
+// Opens the example with a run that read the wrong value, and a figure that's made from it.
+fn open_with_weak_feedback() -> BrowserTab {
   tab = open_tab("/")
-  tab.click("Record a run")
-  tab.type("Run name", "Weak feedback")
-  tab.type("Hours it took", "110")
-  tab.type("Resumed from", "z6 of {gas}")
-  tab.type("Name of setting 1", "supernova_energy")
-  tab.type("Value of setting 1", "1e50")
-  tab.type("Hour of setting 1", "12")
-  tab.click("Save run")
+  record_run(tab, "Weak feedback", "110", from: "z6 of {gas}", fields: [
+    ("Name of setting 1", "supernova_energy"),
+    ("Value of setting 1", "1e50"),
+    ("Hour of setting 1", "12"),
+  ])
   record_figure(tab, "Fig. 7", "Weak feedback")
   tab
 }
@@ -37,11 +36,18 @@ fn headline(tab: BrowserTab) -> List<Text> {
 
 fn boxes(tab: BrowserTab) -> List<Text> { tab.texts(css("#exemptions code")) }
 
+fn boxes_of(tab: BrowserTab, name: Str) -> List<Text> {
+  tab.click("Inspect {name}")
+  found = boxes(tab)
+  tab.click("Back to the plan")
+  found
+}
+
 const stale: List<Text> = ["4 of 7 figures are stale", "326 h"]
 const spared: List<Text> = ["3 of 7 figures are stale", "216 h"]
 
 test "case 1: the box exempts one reading, and Undo or unchecking takes that back" {
-  tab = with_weak_feedback()
+  tab = open_with_weak_feedback()
   expect headline(tab) == stale and tab.count(css(".map .wrong")) == 3
   click_box(tab, "Weak feedback")
   expect headline(tab) == spared and tab.count(css(".map .wrong")) == 2
@@ -67,14 +73,8 @@ test "case 1: the box exempts one reading, and Undo or unchecking takes that bac
   expect headline(tab) == stale
 }
 
-fn revise(tab: BrowserTab, field: Str, text: Str) {
-  tab.click("Edit")
-  tab.type(field, text)
-  tab.click("Save run")
-}
-
 test "case 2: an exemption outlasts a reload, a file and edits, but not another value" {
-  tab = with_weak_feedback()
+  tab = open_with_weak_feedback()
   click_box(tab, "Weak feedback")
   tab.reload()
   expect headline(tab) == spared
@@ -84,23 +84,25 @@ test "case 2: an exemption outlasts a reload, a file and edits, but not another 
   open_text(tab, tab.downloads()[0].text())
   tab.click("Replace")
   expect headline(tab) == spared
-  tab.click("Inspect Weak feedback")
-  for (field, text) in [
-    ("Run name", "Weak"), ("Hour of setting 1", "20"), ("Value of setting 1", "1.0e50"),
+  for (name, field, text) in [
+    ("Weak feedback", "Run name", "Weak"),
+    ("Weak", "Hour of setting 1", "20"),
+    ("Weak", "Value of setting 1", "1.0e50"),
   ] {
-    revise(tab, field, text)
+    edit_run(tab, name, [(field, text)])
     expect headline(tab) == spared
   }
 
-  expect boxes(tab) == ["supernova_energy = 1.0e50 (exempt)"]
-  revise(tab, "Value of setting 1", "1e49")
-  expect boxes(tab).is_empty()
-  revise(tab, "Value of setting 1", "1e50")
+  expect boxes_of(tab, "Weak") == ["supernova_energy = 1.0e50 (exempt)"]
+  edit_run(tab, "Weak", [("Value of setting 1", "1e49")])
+  expect boxes_of(tab, "Weak").is_empty()
+  edit_run(tab, "Weak", [("Value of setting 1", "1e50")])
+  tab.click("Inspect Weak")
   expect not tab.is_checked(box) and headline(tab) == stale
 }
 
 test "case 3: the box outlasts its correction, and no later one applies to the reading" {
-  tab = with_weak_feedback()
+  tab = open_with_weak_feedback()
   click_box(tab, "Weak feedback")
   tab.click("Withdraw supernova_energy 1e50 → 1e51")
   expect headline(tab) == ["No figure is stale"] and tab.is_checked(box)
@@ -119,7 +121,7 @@ test "case 3: the box outlasts its correction, and no later one applies to the r
 }
 
 test "case 4: a figure's own setting is wrong, though its run's is exempt" {
-  tab = with_weak_feedback()
+  tab = open_with_weak_feedback()
   click_box(tab, "Weak feedback")
   begin_figure(tab, "Fig. 8", ["Weak feedback"])
   tab.click("Add a setting")
@@ -180,8 +182,7 @@ test "each wrong value has its own box" {
 
 test "a form that was left open doesn't erase an exemption from another tab" {
   (first, second) = (open_tab("/"), open_tab("/"))
-  first.click("Inspect {gas}")
-  first.click("Edit")
+  begin_edit(first, gas)
   click_box(second, gas)
   first.click("Save run")
   expect first.has_text(css("form .alert"), "Another tab has changed “{gas}”")

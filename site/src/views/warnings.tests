@@ -1,26 +1,16 @@
 import test_tabs { BrowserTab, css, open_tab, role }
-import ../pages { open_with, summary }
+import ../pages { edit_by_pasting, open_with, summary }
 import ../rules/notebook { Figure }
 import ../rules/samples { exempt, plotted, reading, run, whole }
 import ../rules/settings { Correction, Setting }
 
 with test_tabs
 
-fn paste_into_core_zoom(line: Str) -> BrowserTab {
-  tab = open_tab("/")
-  tab.click("Inspect Core zoom")
-  tab.click("Edit")
-  tab.click("Paste a parameter file")
-  tab.type("Parameter file", line)
-  tab.click("Save run")
-  tab.click("Back to the plan")
-  tab
-}
-
 fn warnings(tab: BrowserTab) -> List<Text> { tab.texts(css("main .near-matches p")) }
 
 test "Fortran's spelling of the wrong value is warned of, and changes no verdict" {
-  tab = paste_into_core_zoom("SUPERNOVA_ENERGY = 1.0e50_dp")
+  tab = open_tab("/")
+  edit_by_pasting(tab, "Core zoom", "SUPERNOVA_ENERGY = 1.0e50_dp")
   expect summary(tab) == ["3 of 6 figures are stale", "216 h"]
   expect warnings(tab) == [
     "SUPERNOVA_ENERGY = 1.0e50_dp, read by Core zoom, looks like the wrong supernova_energy = 1e50",
@@ -28,7 +18,8 @@ test "Fortran's spelling of the wrong value is warned of, and changes no verdict
 }
 
 test "taking the offer corrects a near match too, and Undo brings the warning back" {
-  tab = paste_into_core_zoom("SUPERNOVA_ENERGY = 1.0e50_dp")
+  tab = open_tab("/")
+  edit_by_pasting(tab, "Core zoom", "SUPERNOVA_ENERGY = 1.0e50_dp")
   tab.click("Correct it too: SUPERNOVA_ENERGY = 1.0e50_dp")
   expect tab.value(role(:field, "Setting")) == "SUPERNOVA_ENERGY"
   expect tab.value("Wrong value") == "1.0e50_dp" and tab.value("Right value") == "1e51"
@@ -126,7 +117,8 @@ test "a unit doesn't hide the wrong value, but the right value and another name 
     ("supernova_energy = 1e51 erg", 0),
     ("supernova_energy_2 = 1e50", 0),
   )
-  tab = paste_into_core_zoom(line)
+  tab = open_tab("/")
+  edit_by_pasting(tab, "Core zoom", line)
   expect warnings(tab).size == count
   expect summary(tab) == ["3 of 6 figures are stale", "216 h"]
 }
