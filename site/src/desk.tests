@@ -4,6 +4,11 @@ import ./rules/samples
 
 with test_tabs
 
+fn stored_book(tab: BrowserTab) -> Notebook {
+  text = tab.stored(:unsent, "notebook") else panic("the notebook was stored at the start")
+  json.decode<Notebook>(text)
+}
+
 test "after a failed save, Undo doesn't erase what another tab has stored" {
   (first, second) = (open_tab("/"), open_tab("/"))
   first.set_storage_full(true)
@@ -20,6 +25,19 @@ test "after a failed save, Undo doesn't erase what another tab has stored" {
   }
 }
 
+test "after a failed save, undoing a later change doesn't erase another tab's work" {
+  (first, second) = (open_tab("/"), open_tab("/"))
+  first.set_storage_full(true)
+  first.click("Plan for Fig. 3 Star formation")
+  first.set_storage_full(false)
+  record_run(second, "Theirs", "1")
+  first.click("Plan for Fig. 4 UV heating")
+  for button in ["Undo", "Redo"] {
+    first.click(button)
+    expect stored_book(first).runs.last()?.name == "Theirs"
+  }
+}
+
 // A tab that's frozen doesn't hear of a change, so an unheard one stands for that.
 type Deed = record | undo | redo | unheard_change
 data Turn { deed: Deed, is_first: Bool = true, is_full: Bool = false }
@@ -31,11 +49,6 @@ fn turns(is_full: Bool, has_undone: Bool, theirs: Deed, next: Turn) -> List<Turn
   if has_undone { all.push(Turn { deed: :undo, is_full }) }
   all.extend([Turn { deed: theirs, is_first: false }, next])
   all + [Deed.undo, :undo, :redo, :redo].map(deed => Turn { deed })
-}
-
-fn stored_book(tab: BrowserTab) -> Notebook {
-  text = tab.stored(:unsent, "notebook") else panic("the notebook was stored at the start")
-  json.decode<Notebook>(text)
 }
 
 test "no tab erases a run that another has stored, and that run ends its Undo and Redo" {
@@ -81,17 +94,4 @@ test "a failed save can still be undone and redone while no other tab changes th
   tab.click("Redo")
   tab.reload()
   expect summary(tab)[1] == "144 h"
-}
-
-test "nor does undoing a change that was made after the other tab's" {
-  (first, second) = (open_tab("/"), open_tab("/"))
-  first.set_storage_full(true)
-  first.click("Plan for Fig. 3 Star formation")
-  first.set_storage_full(false)
-  record_run(second, "Theirs", "1")
-  first.click("Plan for Fig. 4 UV heating")
-  for button in ["Undo", "Redo"] {
-    first.click(button)
-    expect stored_book(first).runs.last()?.name == "Theirs"
-  }
 }

@@ -1,4 +1,3 @@
-// The numbered cases are those of the ticket "Record the redo as it goes".
 import test_tabs { BrowserTab, css, open_tab, role }
 import ../pages { correct, edit_run, mark_step, open_text, same_point, steps, summary }
 import ../rules/samples { gas, gas_redo }
@@ -7,7 +6,7 @@ with test_tabs
 
 fn total(tab: BrowserTab) -> Text { tab.texts(css("#total")).join("") }
 
-test "case 1: marking the first step leaves the rest, and Undo takes it back" {
+test "marking the first step leaves the rest, and Undo takes it back" {
   tab = open_tab("/")
   expect tab.count(css(".jobs button")) == 1
   mark_step(tab, gas)
@@ -28,7 +27,7 @@ test "case 1: marking the first step leaves the rest, and Undo takes it back" {
   expect total(tab) == "156 h"
 }
 
-test "case 1: the links outlast a reload, a file and renames" {
+test "a redo's links outlast a reload, a file and renames" {
   set_time_limit(2m)
   first = open_tab("/")
   mark_step(first, gas)
@@ -53,7 +52,7 @@ test "case 1: the links outlast a reload, a file and renames" {
   expect tab.texts(css("#restart dd")) == ["final", "of New"]
 }
 
-test "case 2: a step that was killed on the way goes on from where it got to" {
+test "a step that was killed on the way goes on from where it got to" {
   tab = open_tab("/")
   mark_step(tab, gas)
   tab.click("Mark step as done: Fiducial")
@@ -72,7 +71,7 @@ test "case 2: a step that was killed on the way goes on from where it got to" {
   expect tab.is_visible("None are recorded.")
 }
 
-test "case 5: a redo stands in only while it's sound and matches, in a preview too" {
+test "a redo stands in only while it's sound and matches, in a preview too" {
   set_time_limit(2m)
   tab = open_tab("/")
   mark_step(tab, gas)
@@ -94,7 +93,7 @@ test "case 5: a redo stands in only while it's sound and matches, in a preview t
   expect total(tab) == "216 h" and tab.texts(css("#restart dd")) == ["z6", "of {gas}"]
 }
 
-test "case 6: a redo's hours don't matter, but its values do, and it can be deleted" {
+test "a redo's hours don't matter, but its values do, and it can be deleted" {
   set_time_limit(2m)
   tab = open_tab("/")
   mark_step(tab, gas)

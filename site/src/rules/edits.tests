@@ -1,8 +1,11 @@
 import ./drafts { Row, RunDraft }
 import ./example
+import ./histories { History, lived, toggle_exempt }
 import ./replay
 import ./rerun
-import ./samples { Few, Name, Sketch, exempt, meaning, reading, redoing, run, sketched, whole }
+import ./samples {
+  Few, Name, Sketch, exempt, meaning, pick_reading, reading, redoing, run, sketched, whole,
+}
 import ./study { Study }
 
 fn answers(book: Notebook) -> List<(Bool, Int)> {
@@ -108,6 +111,53 @@ test "a state that a file gives as a copy of the end is asked about, and ends wi
   expect save_run(edit book, shown, longer, Map()) fails Problem.unknown_stop("a")
   save_run(edit book, shown, longer, Map(), stop: :elsewhere)
   expect book.runs == [longer, redo]
+}
+
+// Each copy, with what it's a copy of.
+fn links(book: Notebook) -> List<(Source, Source)> {
+  var found = List<(Source, Source)>()
+  for record in book.runs {
+    for at, link in [record.end_copy_of] + record.states.map(it => it.copy_of) {
+      if link is some(original) { found.push((record.outputs()[at], original)) }
+    }
+  }
+
+  found
+}
+
+test "a link to or from a run's end outlasts new hours only if she says that it may" (
+  sketch: Sketch,
+  history: History,
+  choice: Few,
+  is_longer: Bool,
+  answer: Stop?,
+) {
+  set_time_limit(2m)
+  before = lived(sketch, history)
+  shown = before.runs.reversed()[choice % before.runs.size]
+  end = Source { run: shown.name }
+  others = links(before).filter(it => it.0 != end and it.1 != end)
+  is_asked = is_longer and others != links(before)
+  changed = Run { ..shown, hours: if is_longer { shown.hours + 0.1 } else { shown.hours } }
+  var after = copy before
+  names = RunDraft.of(shown).state_names()
+  _ = apply(edit after, it => save_run(edit it, shown, changed, names, stop: answer)) catch _ {
+    expect is_asked and answer is none
+    return
+  }
+
+  expect not (is_asked and answer is none)
+  expect links(after) == if is_asked and answer == :elsewhere { others } else { links(before) }
+  expect after.runs.map(it => it.redoes) == before.runs.map(it => it.redoes)
+
+  // No other run's work is taken for that end, and the end isn't taken for another run's.
+  if is_longer and answer != :same_point {
+    audit = Study(after).audit
+    for source in after.runs.flat_map(it => it.outputs()) {
+      version = audit.sound_version(audit.lineage.output_of(source))?.source else continue
+      if source == end or version == end { expect version == source }
+    }
+  }
 }
 
 test "deleting a run ends the links to it" {
@@ -238,4 +288,35 @@ test "checking a box doesn't exempt a value that another tab has saved since" {
   var book = Notebook { runs: [run("a", 9, reads: [reading("dt", "5")])] }
   set_exempt(edit book, "a", Setting { name: "dt", value: "0.5" }, true)
   expect book.runs[0].readings == [reading("dt", "5")]
+}
+
+fn builds_on(book: Notebook, source: Source, name: Str, hour: Hour) -> Bool {
+  record = book.runs.filter(it => it.name == source.run)[0]
+  until = record.states.first_where(it => it.name == source.state)?.hour else record.hours
+  if record.name == name { return hour <= until }
+  record.resumed_from is some(parent) and builds_on(book, parent, name, hour)
+}
+
+test "a box changes only the verdicts that build on its reading, and going back leaves no trace" (
+  sketch: Sketch,
+  history: History,
+  choice: u8,
+) {
+  set_time_limit(2m)
+  before = lived(sketch, history)
+  (at, read) = pick_reading(before.runs, choice) else return
+  (name, hour) = (before.runs[at].name, before.runs[at].readings[read].hour)
+  var after = copy before
+  _ = apply(edit after, it => toggle_exempt(edit it, choice))
+  expect after.runs[at].readings[read].is_exempt != before.runs[at].readings[read].is_exempt
+  (was, now) = (Study(before).verdicts, Study(after).verdicts)
+  for i, figure in before.figures {
+    expect now[i].mixtures == was[i].mixtures
+    if not figure.sources.any(it => builds_on(before, it, name, hour)) {
+      expect now[i].is_stale == was[i].is_stale
+    }
+  }
+
+  _ = apply(edit after, it => toggle_exempt(edit it, choice))
+  expect after == before
 }

@@ -147,7 +147,6 @@ test "a step can be marked up to a state on its way, unless it waits for another
   expect book.figures == example.thesis().figures
 }
 
-// Case 7 of the ticket "Record the redo as it goes".
 test "a second correction is planned on the old run, from the sound part of its redo" {
   reads = [reading("a", "1", hour: 10), reading("b", "1", hour: 60)]
   var book = Notebook {

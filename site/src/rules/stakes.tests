@@ -1,11 +1,14 @@
+import ./ancestry
 import ./drafts { RunDraft }
 import ./edits
 import ./example
+import ./histories { History, lived }
 import ./notebook { Notebook }
 import ./replay
 import ./rerun
 import ./samples {
-  Name, Sketch, Value, exempt, exempting, gas_redo, reading, redoing, run, sketched, whole,
+  Name, Pick, Sketch, Value, exempt, exempting, gas_redo, pick, plotted, reading, redoing, run,
+  sketched, whole,
 }
 import ./study { Study }
 
@@ -97,4 +100,60 @@ test "what rests only on the wrong value, or only on the right one, isn't in the
   book.runs.push(run("slip", 10, from: origin, reads: [reading("supernova_energy", "1e50")]))
   book.figures.push(Figure { name: "slip", sources: [whole("slip")] })
   expect energy_stakes(book, "1e50") == (1, 10)
+}
+
+test "with no correction, what rests on a value is what its preview says, whatever is exempt" (
+  sketch: Sketch,
+  history: History,
+  exemptions: List<u8>,
+) {
+  set_time_limit(2m)
+
+  // The corrections are written into the runs, so that the redos still match without them.
+  before = put_right(lived(sketch, history))
+  book = exempting(plotted(before.runs), exemptions)
+  today = Study(book).audit
+  for usage in ancestry.all_values(ancestry.all_uses(book)) {
+    preview = study.supposing(book, usage.setting.suspicion())
+    expect Stakes(today, book.figures, usage.setting)
+      == Stakes { figures: preview.stale_count(), hours: preview.plan.total }
+  }
+}
+
+// The notebook as it would be if every run had read the right values from the start.
+fn put_right(take book: Notebook) -> Notebook {
+  for edit record in book.runs {
+    for edit it in record.readings { it.value = it.corrected(book.corrections).value }
+  }
+
+  Notebook { ..book, corrections: [] }
+}
+
+test "what rests on a value takes the hours of one plan, whichever redos it comes from" (
+  sketch: Sketch,
+  history: History,
+  picks: List<Pick>,
+) {
+  set_time_limit(2m)
+  var book = lived(sketch, history)
+  sources = book.runs.filter(it => it.redoes is not none).map(it => Source { run: it.name })
+    + picks.map(it => pick(book.runs.reversed(), it))
+  book.figures = List.filled_by(sources.size, at => Figure { name: "{at}", sources: [sources[at]] })
+  today = Study(book).audit
+  for usage in ancestry.all_values(ancestry.all_uses(book)) {
+    (suspect, right) = (usage.setting, usage.setting.corrected(book.corrections))
+    alone = Notebook { ..book, corrections: [suspect.suspicion()] }
+    resting = book.figures.filter(it => replay.figures(alone, [it]).is_stale)
+    once = study.supposing(put_right(Notebook { ..book, figures: resting }), right.suspicion())
+    found = Stakes(today, book.figures, suspect)
+    expect found.figures == resting.size and found.hours <= once.plan.total
+
+    // That plan also redoes what rests on another value which is put right to the same one.
+    read = replay.figures(book, resting).read.keys()
+    alike =
+      read.map(((name, value)) => Setting { name, value: value.usual }.corrected(book.corrections))
+    if alike.count(it => right.suspicion().applies_to(it)) <= 1 {
+      expect found.hours == once.plan.total
+    }
+  }
 }

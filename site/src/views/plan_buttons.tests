@@ -1,4 +1,3 @@
-// The numbered cases are those of the ticket "Record the redo as it goes".
 import test_tabs { BrowserTab, css, open_tab, role }
 import ../pages {
   begin_figure, correct, mark_plan, mark_step, open_correcting, open_text, record_figure, steps,
@@ -62,7 +61,7 @@ fn made_from(tab: BrowserTab, figure: Str) -> List<Text> {
   sources
 }
 
-test "case 2: a figure stays stale until it's marked as plotted, which only a ready one can be" {
+test "a figure stays stale until it's marked as plotted, which only a ready one can be" {
   tab = open_tab("/")
   mark_step(tab, gas)
   expect ready(tab).is_empty()
@@ -118,7 +117,7 @@ test "a figure of a state and of its copy can still be edited once it's plotted"
   expect tab.texts(css("#made-from button")) == [gas_redo]
 }
 
-test "case 3: unticked figures stay as they are, and their plan reuses what was redone" {
+test "unticked figures stay as they are, and their plan reuses what was redone" {
   set_time_limit(2m)
   tab = open_tab("/")
   for figure in [figure_3, figure_4] { tab.click("Plan for {figure}") }
@@ -136,7 +135,7 @@ test "case 3: unticked figures stay as they are, and their plan reuses what was 
   expect tab.texts(css(".instruction"))[2] == "Restart from z5 of {gas_redo} and run to the end."
 }
 
-test "case 4: a later correction is planned on the old runs, and not on their redos too" {
+test "a later correction is planned on the old runs, and not on their redos too" {
   set_time_limit(2m)
   tab = open_tab("/")
   mark_step(tab, gas)
@@ -158,7 +157,7 @@ test "case 4: a later correction is planned on the old runs, and not on their re
 // The example, as the page saved it after marking the plan as done, before runs had links.
 const done_without_links: Str = embed "../golden/done_without_links.json"
 
-test "case 8: a later plan reuses the redos, unless an earlier version recorded them" {
+test "a later plan reuses the redos, unless an earlier version recorded them" {
   set_time_limit(2m)
   is_linked = each(true, false)
   tab = open_tab("/")

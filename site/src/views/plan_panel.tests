@@ -39,7 +39,6 @@ test "leaving figures out drops only the hours that no other figure needs" {
   expect tab.texts(css(".headline h2")) == ["3 of 6 figures are stale"]
 }
 
-// Case 7 of the ticket "Right for this run".
 test "a stale redo isn't called unneeded while the run that it's planned as has a step" {
   tab = open_tab("/")
   mark_plan(tab)

@@ -1,4 +1,3 @@
-// The numbered cases are those of the ticket "Right for this run".
 import test_tabs { BrowserTab, css, open_tab, role }
 import ../pages {
   begin_edit, begin_figure, edit_run, mark_plan, open_text, open_with, record_figure, record_run,
@@ -46,7 +45,7 @@ fn boxes_of(tab: BrowserTab, name: Str) -> List<Text> {
 const stale: List<Text> = ["4 of 7 figures are stale", "326 h"]
 const spared: List<Text> = ["3 of 7 figures are stale", "216 h"]
 
-test "case 1: the box exempts one reading, and Undo or unchecking takes that back" {
+test "the box exempts one reading, and Undo or unchecking takes that back" {
   tab = open_with_weak_feedback()
   expect headline(tab) == stale and tab.count(css(".map .wrong")) == 3
   click_box(tab, "Weak feedback")
@@ -73,7 +72,7 @@ test "case 1: the box exempts one reading, and Undo or unchecking takes that bac
   expect headline(tab) == stale
 }
 
-test "case 2: an exemption outlasts a reload, a file and edits, but not another value" {
+test "an exemption outlasts a reload, a file and edits, but not another value" {
   tab = open_with_weak_feedback()
   click_box(tab, "Weak feedback")
   tab.reload()
@@ -101,7 +100,7 @@ test "case 2: an exemption outlasts a reload, a file and edits, but not another 
   expect not tab.is_checked(box) and headline(tab) == stale
 }
 
-test "case 3: the box outlasts its correction, and no later one applies to the reading" {
+test "the box outlasts its correction, and no later one applies to the reading" {
   tab = open_with_weak_feedback()
   click_box(tab, "Weak feedback")
   tab.click("Withdraw supernova_energy 1e50 → 1e51")
@@ -120,7 +119,7 @@ test "case 3: the box outlasts its correction, and no later one applies to the r
   expect headline(tab) == spared and tab.texts(css(".panel-header .badge")) == ["Sound"]
 }
 
-test "case 4: a figure's own setting is wrong, though its run's is exempt" {
+test "a figure's own setting is wrong, though its run's is exempt" {
   tab = open_with_weak_feedback()
   click_box(tab, "Weak feedback")
   begin_figure(tab, "Fig. 8", ["Weak feedback"])
@@ -137,7 +136,7 @@ test "case 4: a figure's own setting is wrong, though its run's is exempt" {
   ]
 }
 
-test "case 5: what resumed from an exempt run is sound, unless it read the value itself" {
+test "what resumed from an exempt run is sound, unless it read the value itself" {
   tab = open_tab("/")
   click_box(tab, gas)
   tab.click("Back to the plan")
@@ -157,7 +156,7 @@ test "case 5: what resumed from an exempt run is sound, unless it read the value
     == ["", "", "supernova_energy", "supernova_energy", "", "softening"]
 }
 
-test "case 6: with every reading of the value exempt, nothing is stale or marked" {
+test "with every reading of the value exempt, nothing is stale or marked" {
   tab = open_tab("/")
   click_box(tab, gas)
   click_box(tab, "Fiducial")
