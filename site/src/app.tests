@@ -120,6 +120,19 @@ test "the palette finds a figure, and the keys go back and undo" {
   expect tab.texts(css("#total")) == ["216 h"]
 }
 
+test "a key opens each form, but an empty notebook has only a run's" {
+  set_time_limit(2m)
+  (key, title) = each(("c", "Correct a setting"), ("r", "Record a run"), ("f", "Record a figure"))
+  tab = open_tab("/")
+  tab.press(key)
+  expect tab.texts(css("dialog h2")) == [title]
+  tab.click("Cancel")
+  tab.click("Start your own notebook")
+  tab.press(key)
+  expected: List<Text> = if key == "r" { [title] } else { [] }
+  expect tab.texts(css("dialog h2")) == expected
+}
+
 test "the page fits a phone, and a long form's problem is in sight" {
   tab = open_tab("/")
   tab.resize(390, 600)

@@ -95,3 +95,18 @@ test "a failed save can still be undone and redone while no other tab changes th
   tab.reload()
   expect summary(tab)[1] == "144 h"
 }
+
+test "the last 100 changes can be undone, and no more" {
+  set_time_limit(3m)
+  tab = open_tab("/")
+  for _ in 0..101 { tab.click("Plan for Fig. 4 UV heating") }
+  expect summary(tab)[1] == "144 h"
+  for _ in 0..100 {
+    expect tab.is_enabled("Undo")
+    tab.click("Undo")
+  }
+
+  expect tab.is_disabled("Undo") and summary(tab)[1] == "144 h"
+  tab.press("ctrl+shift+z")
+  expect summary(tab)[1] == "216 h"
+}

@@ -1,7 +1,7 @@
 import test_tabs { BrowserTab, css, open_tab, role }
 import ../pages {
-  begin_edit, begin_run, elsewhere, give_parameters, mark_step, record_figure, same_point, save_run,
-  steps, summary,
+  begin_edit, begin_run, edit_run, elsewhere, give_parameters, mark_step, record_figure, same_point,
+  save_run, steps, summary,
 }
 import ../rules/samples { gas, gas_redo }
 
@@ -238,6 +238,31 @@ test "a redo that took longer stands in for the old run only if it stops at the 
   }
 }
 
+test "the question goes away once the hours are as they were, and its answer no longer counts" {
+  tab = open_tab("/")
+  mark_step(tab, gas)
+  mark_step(tab, "Fiducial")
+  begin_edit(tab, "Fiducial (redo)", fields: [("Hours it took", "90")])
+  tab.click(elsewhere)
+  tab.type("Hours it took", "84")
+  expect not tab.is_visible(same_point) and not tab.is_visible(elsewhere)
+  save_run(tab)
+  expect summary(tab) == ["3 of 6 figures are stale", "72 h"]
+}
+
+test "a state's link follows its new name, in the same save that ends the links to the end" {
+  tab = open_tab("/")
+  mark_step(tab, gas)
+  fields = [("Run name", "Old gas"), ("Name of state 4", "last"), ("Hours it took", "200")]
+  edit_run(tab, gas, fields, stop: elsewhere)
+  expect summary(tab) == ["3 of 6 figures are stale", "156 h"]
+  record_figure(tab, "Fig. 7", "Old gas")
+  expect summary(tab) == ["4 of 7 figures are stale", "236 h"]
+  expect steps(tab) == ["Old gas", "80 h", "Fiducial", "84 h", "Strong UV", "72 h"]
+  restart = "Restart from z4 of {gas_redo} and run to the end."
+  expect tab.texts(css(".instruction")) == [restart, restart, restart]
+}
+
 test "the question comes too if another tab marks the step while the form is open" {
   (first, second) = (open_tab("/"), open_tab("/"))
   begin_edit(first, gas, fields: [("Hours it took", "200")])
@@ -296,4 +321,45 @@ test "a new paste updates the rows even while a line is handed back, unless it n
   tab.paste("Parameter file", pasted)
   tab.click("Add these settings")
   expect setting_rows(tab).join(", ") == expected
+}
+
+fn hand_back_a_guess(tab: BrowserTab) {
+  begin_run(tab, "Dust", "110")
+  give_parameters(tab, "dt = 1\nseed = 2#guess")
+  tab.click("Save run")
+  expect tab.value("Parameter file") == "seed = 2#guess"
+}
+
+test "a line that's typed while another is handed back doesn't overwrite a row of that paste" {
+  tab = open_tab("/")
+  hand_back_a_guess(tab)
+  tab.type("Parameter file", "seed = 2\ndt = 3")
+  tab.click("Save run")
+  expect tab.texts(css("form .alert")) == ["There is already a setting called “dt”."]
+  expect setting_rows(tab) == ["dt = 1", "seed = 2", "dt = 3"]
+}
+
+test "adding an empty box finishes the paste, so what's typed next updates its rows" {
+  tab = open_tab("/")
+  hand_back_a_guess(tab)
+  tab.type("Parameter file", "")
+  tab.click("Add these settings")
+  tab.type("Parameter file", "dt = 3")
+  tab.click("Save run")
+  tab.click("Edit")
+  expect setting_rows(tab) == ["dt = 3"]
+}
+
+test "a namelist's last line still closes it once it's mended" {
+  tab = open_tab("/")
+  begin_run(tab, "Dust", "110", from: "z6 of {gas}")
+  give_parameters(tab, "&io\nout = 'a'\n/\n&feedback\nsupernova_energy = 1e50/ in erg")
+  tab.click("Save run")
+  expect tab.value("Parameter file") == "supernova_energy = 1e50/ in erg"
+  tab.type("Parameter file", "supernova_energy = 1e50/")
+  save_run(tab)
+  record_figure(tab, "Fig. 7", "Dust")
+  expect summary(tab) == ["4 of 7 figures are stale", "326 h"]
+  begin_edit(tab, "Dust")
+  expect setting_rows(tab) == ["out = a", "supernova_energy = 1e50"]
 }

@@ -1,10 +1,17 @@
 import test_tabs { BrowserTab, css, open_tab, role }
-import ../pages { correct, mark_plan, summary }
+import ../pages { correct, mark_plan, mark_step, summary }
+import ../rules/samples { figure_5, gas, gas_redo }
 
 with test_tabs
 
 fn cells(tab: BrowserTab, number: Int) -> List<Text> {
   tab.texts(css("tbody tr > :nth-child({number})"))
+}
+
+// The readers, the figures and the hours in that value's row of the settings' table.
+fn row_of(tab: BrowserTab, value: Str) -> (Text, Text, Text) {
+  row = cells(tab, 2).find(value) else panic("the value has no row")
+  (cells(tab, 3)[row], cells(tab, 4)[row], cells(tab, 5)[row])
 }
 
 test "the figures' table gives each verdict, and leads to the ancestry" {
@@ -46,8 +53,8 @@ test "the settings' table names an exempt reader, and leaves it out of what rest
     tab.click("Inspect {name}")
     tab.click("Right for this run: supernova_energy = 1e50")
     tab.click(role(:tab, "Settings"))
-    row = cells(tab, 2).find("1e50") else panic("the value has no row")
-    expect (cells(tab, 3)[row], cells(tab, 5)[row]) == ("Gas and first stars, Fiducial", hours)
+    (readers, _, at_stake) = row_of(tab, "1e50")
+    expect (readers, at_stake) == ("Gas and first stars, Fiducial", hours)
     expect tab.texts(css("tbody :is(.badge, .aside)")).join(", ") == marks
   }
 }
@@ -60,9 +67,19 @@ test "the settings' table counts a run once, though figures come from two redos 
   tab.click("Plan for Fig. 3 Star formation")
   mark_plan(tab)
   tab.click(role(:tab, "Settings"))
-  row = cells(tab, 2).find("1e51") else panic("the value has no row")
-  expect (cells(tab, 4)[row], cells(tab, 5)[row]) == ("3", "216")
+  expect row_of(tab, "1e51") == ("{gas_redo}, Fiducial (redo) and 2 more", "3", "216")
   correct(tab, "supernova_energy", "1e51", "2e51")
   tab.click("Plan for Fig. 3 Star formation")
   expect summary(tab) == ["3 of 6 figures are stale", "216 h"]
+}
+
+test "partway through a plan, the wrong value and the right one each have their own figures" {
+  tab = open_tab("/")
+  mark_step(tab, gas)
+  mark_step(tab, "Fiducial", stop: "To z1, after 60 h")
+  tab.click("Mark as plotted: {figure_5}")
+  tab.click(role(:tab, "Settings"))
+  rows = ["1e50", "1e51", "HM12"].map(value => row_of(tab, value))
+  expect rows.map(((_, figures, hours)) => (figures, hours))
+    == [("2", "216"), ("1", "120"), ("3", "194")]
 }
