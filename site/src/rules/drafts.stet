@@ -1,7 +1,7 @@
 // Records as they're being typed, when any field may be blank or unreadable.
 import ./hours { Hour }
 import ./notebook { Figure, Reading, Run, SavedState, Source }
-import ./parameters
+import ./parameters { Unread }
 import ./problems { Problem }
 import ./settings { Setting, is_same_value }
 import ./visible { as_seen }
@@ -19,8 +19,7 @@ pub data Row {
 // A paste isn't finished while any of its lines is handed back.
 pub data Paste {
   earlier: List<Setting>,  // The rows from before it that it hasn't updated yet.
-  unread: List<Text> = [],
-  closing: List<Text> = [],
+  unread: List<Unread> = [],
   newer: List<Setting> = [],  // What has been pasted into the box since.
 }
 
@@ -28,7 +27,7 @@ pub data Paste {
 // One that has the name of a line that was handed back may be that line, mended elsewhere.
 fn Paste.may_update(self, row: Row, setting: Setting) -> Bool {
   if @earlier.has(row.setting()) { return true }
-  if @unread.any(line => parameters.mentions(line, setting.name)) { return false }
+  if @unread.any(line => line.mentions(setting.name)) { return false }
   @newer.has(setting) or row.setting() == setting
 }
 
@@ -97,7 +96,7 @@ pub fn RunDraft.note_paste(edit self, text: Str) {
 // before the paste takes the new value, and keeps its hour.
 pub fn RunDraft.take_pasted(edit self) {
   paste = @unfinished.take() else Paste { earlier: @readings.map(row => row.setting()) }
-  parsed = parameters.parse(@pasted, closing: paste.closing)
+  parsed = parameters.parse(@pasted, mending: paste.unread)
   if not parsed.found.is_empty() { @readings = filled(@readings) }
   typed = @readings.map(row => Text(row.name.trim()))
   for setting in parsed.found {
@@ -111,15 +110,14 @@ pub fn RunDraft.take_pasted(edit self) {
     }
   }
 
-  @pasted = parsed.unread.join("\n")
-  line = parsed.unread.first() else return
+  @pasted = parsed.unread.map(line => line.text).join("\n")
+  first = parsed.unread.first() else return
   @unfinished = Paste {
     earlier: paste.earlier.filter(it => parsed.found.all(other => other.name != it.name)),
     unread: parsed.unread,
-    closing: parsed.closing,
   }
 
-  fail Problem.unreadable_line(line)
+  fail Problem.unreadable_line(first.text)
 }
 
 // A blank hour gets the cautious meaning: a setting was read at the start, and a state was saved

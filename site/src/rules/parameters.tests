@@ -11,7 +11,7 @@ test "the usual ways to write a setting are all read" {
 
 test "a line that isn't one setting is handed back" {
   line = each("verbose", "= 3", "dt =", "nx = 4, ny = 8", "time step = 4", "&run dt=1 /")
-  expect parse(line) == Parsed { unread: [line] }
+  expect parse(line) == Parsed { unread: [Unread { text: line }] }
 }
 
 expect parse("humidity = 50%").found[0].value == "50%"
@@ -59,35 +59,35 @@ table Mark  | written: Str {
   slashes   | "//"
 }
 
-data Line { name: Name, separator: Separator, value: Value, ending: Ending }
+data Parts { name: Name, separator: Separator, value: Value, ending: Ending }
 
-fn Line.written(self) -> Text {
+fn Parts.written(self) -> Text {
   "{@name.written}{@separator.written}{@value.written}{@ending.written}"
 }
 
-fn Line.meant(self) -> Setting { Setting { name: @name.meant, value: @value.meant } }
+fn Parts.meant(self) -> Setting { Setting { name: @name.meant, value: @value.meant } }
 
-test "a setting is read as it was meant, with or without a comment" (line: Line, mark: Mark) {
+test "a setting is read as it was meant, with or without a comment" (line: Parts, mark: Mark) {
   comment = each("", " {mark.written} it's a step", "\t{mark.written}was dt = 2")
   expect parse("{line.written()}{comment}") == Parsed { found: [line.meant()] }
 }
 
-test "a comment with no space before it never becomes part of a value" (line: Line, mark: Mark) {
+test "a comment with no space before it never becomes part of a value" (line: Parts, mark: Mark) {
   parsed = parse("{line.written()}{mark.written}{each("step", " a step")}")
   expect parsed == Parsed { found: [line.meant()] }
     or (parsed.found.is_empty() and parsed.unread.size == 1)
 }
 
-test "two settings on a line are handed back" (first: Line, second: Line) {
+test "two settings on a line are handed back" (first: Parts, second: Parts) {
   // In `a = 1 b 2`, nothing marks b as a name.
   if first.separator != :tab and second.separator == :tab { return }
   text = "{first.written()} {second.written()}"
-  expect parse(text) == Parsed { unread: [text] }
+  expect parse(text) == Parsed { unread: [Unread { text }] }
 }
 
 test "a line is handed back whole if a semicolon may join two settings" (
-  first: Line,
-  second: Line,
+  first: Parts,
+  second: Parts,
 ) {
   if second.separator is :colon | :tab { return }
   joint = each(" ; ", " ;", "\t;\t", ",; ", ";; ")
@@ -95,52 +95,52 @@ test "a line is handed back whole if a semicolon may join two settings" (
   // In `a = 1,;; b = 2`, the comment's semicolon is followed by another, and not by a word.
   if joint == ";; " and first.ending is :comma | :semicolon { return }
   text = "{first.written()}{joint}{second.written()}{each("", " # a note", " ; c = 3")}"
-  expect parse(text) == Parsed { unread: [text] }
+  expect parse(text) == Parsed { unread: [Unread { text }] }
 }
 
-test "any other comment stays a comment" (line: Line) {
+test "any other comment stays a comment" (line: Parts) {
   comment =
     each("; was seed = 2", "; random seed", "; seed", ";", "; = 2", "# seed = 2", "! a ; b = 2")
   expect parse("{line.written()} {comment}") == Parsed { found: [line.meant()] }
 }
 
-test "a setting that's commented out is skipped" (line: Line) {
+test "a setting that's commented out is skipped" (line: Parts) {
   expect parse("{each("", "  ", "[run] ", "&run ")}; {line.written()}") == Parsed {}
 }
 
 expect parse(`note = "a ; b = 2"`)
   == Parsed { found: [Setting { name: "note", value: "a ; b = 2" }] }
 
-test "a setting after a heading isn't dropped" (line: Line) {
+test "a setting after a heading isn't dropped" (line: Parts) {
   text = "{each("[run]", "&run")} {line.written()}"
-  expect parse(text) == Parsed { unread: [text] }
+  expect parse(text) == Parsed { unread: [Unread { text }] }
 }
 
 test "a list is kept whole, and its second line isn't taken for a setting" {
   (list, rest) = each(("1, 2", "3, 4"), ("1 2", "3 4"), ("'a', 'b'", "'c', 'd'"), ("a, b", "c, d"))
   expect parse("levels = {list},\n  {rest}")
-    == Parsed { found: [Setting { name: "levels", value: list }], unread: [rest] }
+    == Parsed { found: [Setting { name: "levels", value: list }], unread: [Unread { text: rest }] }
 }
 
-table Close | written: Str {
-  touching  | "/"
-  comma     | ",/"
-  spaced    | " , /"
-  tabbed    | "\t/"
-  own_line  | "\n/"
-  own_comma | "\n,/"
-  word      | "\n&END"
-  last_word | " &end"
+table Closing | written: Str {
+  touching    | "/"
+  comma       | ",/"
+  spaced      | " , /"
+  tabbed      | "\t/"
+  own_line    | "\n/"
+  own_comma   | "\n,/"
+  word        | "\n&END"
+  last_word   | " &end"
 }
 
 // A namelist if it has a close, and otherwise lines that stand outside any.
-data Group { lines: List<Line>, close: Close?, has_comments: Bool }
+data Group { lines: List<Parts>, close: Closing?, has_comments: Bool }
 
 // Each setting is written on its own line, and the close follows the last.
 fn Group.written(self) -> Text {
   comment = if @has_comments { " ! in erg/" } else { "" }
   close = @close else return @lines.map(it => "{it.written()}{comment}\n").join("")
-  body = @lines.map(it => Line { ..it, ending: :bare }.written()).join(",{comment}\n ")
+  body = @lines.map(it => Parts { ..it, ending: :bare }.written()).join(",{comment}\n ")
   "&group{comment}\n {body}{close.written}{comment}\n"
 }
 
@@ -153,7 +153,7 @@ test "a file of namelists and other lines is read as it was meant, however each 
 
 test "outside a namelist, a path is kept whole, and a slash that may be a close is handed back" (
   groups: List<Group>,
-  line: Line,
+  line: Parts,
 ) {
   before = groups.map(it => it.written()).join("")
   found = parse(before).found
@@ -161,7 +161,8 @@ test "outside a namelist, a path is kept whole, and a slash that may be a close 
   start = "{line.name.written}{line.separator.written}"
   expect parse("{before}{start}{path}{line.ending.written}")
     == Parsed { found: found + [Setting { name: line.name.meant, value: path }] }
-  expect parse("{before}{start}{doubtful}") == Parsed { found, unread: ["{start}{doubtful}"] }
+  expect parse("{before}{start}{doubtful}")
+    == Parsed { found, unread: [Unread { text: "{start}{doubtful}" }] }
 }
 
 test "a line that's handed back still opens or closes its namelist" {
@@ -176,7 +177,7 @@ test "a line that's handed back still opens or closes its namelist" {
   )
   parsed = parse("{lines}\nlog = runs/b/")
   expect parsed.found == [Setting { name: "log", value }]
-  expect parsed.unread == [lines.strip_prefix("&io\n") else lines]
+  expect parsed.unread.map(it => it.text) == [lines.strip_prefix("&io\n") else lines]
 }
 
 test "any other slash in a namelist is part of its value, and doesn't close it" {
