@@ -3,7 +3,7 @@ import icons { Icon }
 import text_search
 import widgets/combobox
 import ../desk
-import ../rules/drafts { Row }
+import ../rules/form_rows { Row }
 
 live known_names = Set.of(desk.values.map(usage => usage.setting.name))
 
@@ -21,7 +21,7 @@ pub view SettingRows(edit rows: List<Row>, has_hours: Bool) {
   var added: Int? = none
 
   fn add() {
-    drafts.add_row(edit @rows, Row {})
+    form_rows.add_row(edit @rows, Row {})
     @added = @rows.last()?.id
   }
 
@@ -73,7 +73,7 @@ pub view StateRows(edit rows: List<Row>) {
   var added: Int? = none
 
   fn add() {
-    drafts.add_row(edit @rows, Row {})
+    form_rows.add_row(edit @rows, Row {})
     @added = @rows.last()?.id
   }
 

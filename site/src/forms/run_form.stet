@@ -19,12 +19,6 @@ pub view RunForm(original: Run?) {
     and hours.parse(@draft.hours) is some(length)
     and edits.needs_stop(desk.book.runs, shown, length)
 
-  // Text that's dropped into the empty box, or put there by a phone's keyboard, has no paste event.
-  fn set_pasted(text: Str) {
-    if @draft.pasted.is_blank() { @draft.note_paste(text) }
-    @draft.pasted = text
-  }
-
   fn take_pasted() {
     @problem = none
     @draft.take_pasted() catch refusal { @problem = refusal.message() }
@@ -75,9 +69,9 @@ pub view RunForm(original: Run?) {
           aria-label="Parameter file"
           placeholder="dt = 0.01"
           spellcheck="false"
-          value={@draft.pasted}
-          on.input={set_pasted(value)}
-          on.paste={@draft.note_paste(event.text)}
+          value={@draft.box.text}
+          on.input={@draft.box.set_text(value)}
+          on.paste={@draft.box.note_paste(event.text)}
         ></textarea>
         <button type="button" class="small" on.click={take_pasted()}>"Add these settings"</button>
       </details>

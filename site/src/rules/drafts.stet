@@ -1,35 +1,10 @@
 // Records as they're being typed, when any field may be blank or unreadable.
-import ./hours { Hour }
+import ./form_rows { Row, add_row, filled }
+import ./hours
 import ./notebook { Figure, Reading, Run, SavedState, Source }
-import ./parameters { Unread }
+import ./pastes { PasteBox }
 import ./problems { Problem }
-import ./settings { Setting, is_same_value }
-import ./visible { as_seen }
-
-// One line of a form, for a setting or a saved state. `original` is its name before this edit.
-pub data Row {
-  key id: Int = 0,
-  original: Text? = none,
-  name: Text = "",
-  value: Text = "",
-  hour: Text = "",
-  copy_of: Source? = none,
-}
-
-// A paste isn't finished while any of its lines is handed back.
-pub data Paste {
-  earlier: List<Setting>,  // The rows from before it that it hasn't updated yet.
-  unread: List<Unread> = [],
-  newer: List<Setting> = [],  // What has been pasted into the box since.
-}
-
-// A mended line may change only a row from before its paste, but a newer paste may change any.
-// One that has the name of a line that was handed back may be that line, mended elsewhere.
-fn Paste.may_update(self, row: Row, setting: Setting) -> Bool {
-  if @earlier.has(row.setting()) { return true }
-  if @unread.any(line => line.mentions(setting.name)) { return false }
-  @newer.has(setting) or row.setting() == setting
-}
+import ./settings { Setting }
 
 // The form doesn't show a redo's links, or which settings are exempt, but carries them through.
 pub data RunDraft {
@@ -38,22 +13,13 @@ pub data RunDraft {
   resumed_from: Source? = none,
   readings: List<Row> = [],
   states: List<Row> = [],
-  pasted: Text = "",
-  unfinished: Paste? = none,
+  box: PasteBox = PasteBox(),
   redoes: Text? = none,
   end_copy_of: Source? = none,
   exempt: List<Setting> = [],
 }
 
 pub data FigureDraft { name: Text = "", sources: List<Source> = [], settings: List<Row> = [] }
-
-pub fn add_row(edit rows: List<Row>, row: Row) {
-  rows.push(Row { ..row, id: 1 + (rows.last()?.id else 0) })
-}
-
-fn filled(rows: [Row]) -> List<Row> {
-  rows.filter(row => not "{row.name}{row.value}{row.hour}".is_blank())
-}
 
 pub fn RunDraft.blank() -> RunDraft { RunDraft { readings: [Row {}], states: [Row {}] } }
 
@@ -87,38 +53,7 @@ pub fn RunDraft.of(run: Run) -> RunDraft {
   draft
 }
 
-// Notes text that comes into the box all at once, since that's a new paste, and typing isn't.
-pub fn RunDraft.note_paste(edit self, text: Str) {
-  if edit @unfinished is some(paste) { paste.newer.append(parameters.parse(text).found) }
-}
-
-// Turns the pasted text into rows, and fails if any of it is left over. A setting that had a row
-// before the paste takes the new value, and keeps its hour.
-pub fn RunDraft.take_pasted(edit self) {
-  paste = @unfinished.take() else Paste { earlier: @readings.map(row => row.setting()) }
-  parsed = parameters.parse(@pasted, mending: paste.unread)
-  if not parsed.found.is_empty() { @readings = filled(@readings) }
-  typed = @readings.map(row => Text(row.name.trim()))
-  for setting in parsed.found {
-    is_pasted_once = parsed.found.count(other => other.name == setting.name) == 1
-    if is_pasted_once
-        and typed.find(setting.name) is some(position)
-        and paste.may_update(@readings[position], setting) {
-      @readings[position].value = setting.value
-    } else {
-      add_row(edit @readings, Row { name: setting.name, value: setting.value })
-    }
-  }
-
-  @pasted = parsed.unread.map(line => line.text).join("\n")
-  first = parsed.unread.first() else return
-  @unfinished = Paste {
-    earlier: paste.earlier.filter(it => parsed.found.all(other => other.name != it.name)),
-    unread: parsed.unread,
-  }
-
-  fail Problem.unreadable_line(first.text)
-}
+pub fn RunDraft.take_pasted(edit self) { @box.move_into(edit @readings) }
 
 // A blank hour gets the cautious meaning: a setting was read at the start, and a state was saved
 // at the end.
@@ -146,18 +81,6 @@ pub fn RunDraft.to_run(self) -> Run {
     redoes: @redoes,
     end_copy_of: @end_copy_of,
   }
-}
-
-fn Row.setting(self) -> Setting { Setting { name: @name.trim(), value: @value.trim() } }
-
-// Saving drops the characters that can't be seen, so they make no difference here.
-fn Row.has(self, setting: Setting) -> Bool {
-  as_seen(@name) == as_seen(setting.name) and is_same_value(as_seen(@value), as_seen(setting.value))
-}
-
-fn Row.hour_or(self, default: Hour) -> Hour {
-  if @hour.is_blank() { return default }
-  hours.parse(@hour) else fail Problem.unreadable_hours(@hour)
 }
 
 // Maps each saved state's old name to its new one.

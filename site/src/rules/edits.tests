@@ -1,5 +1,6 @@
-import ./drafts { Row, RunDraft }
+import ./drafts { RunDraft }
 import ./example
+import ./form_rows { Row }
 import ./histories { History, lived, toggle_exempt }
 import ./replay
 import ./rerun
@@ -273,14 +274,14 @@ test "an exemption lasts while its setting is saved with that name and a value t
   expect exempt_after(it => it.readings[0].value = " 5e-1") == ["dt = 5e-1"]
   expect exempt_after(it => it.readings[0].value = "0.5\u{200b}") == ["dt = 0.5"]
   expect exempt_after(it => it.readings[0].name = "dt\u{200b} ") == ["dt = 0.5"]
-  expect exempt_after(it => it.pasted = "dx = 1\ndt = 0.50") == ["dt = 0.50"]
+  expect exempt_after(it => it.box.set_text("dx = 1\ndt = 0.50")) == ["dt = 0.50"]
   expect exempt_after(it => it.readings[0] = Row { name: "dt", value: "0.5" }) == ["dt = 0.5"]
 }
 
 test "an exemption ends with another name or value, and passes to no other setting" {
   expect exempt_after(it => it.readings[0].name = "DT").is_empty()
   expect exempt_after(it => it.readings[0].value = "0.5 s").is_empty()
-  expect exempt_after(it => it.pasted = "dt = 5").is_empty()
+  expect exempt_after(it => it.box.set_text("dt = 5")).is_empty()
   expect exempt_after(it => it.readings.remove(0)).is_empty()
 }
 

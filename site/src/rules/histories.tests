@@ -1,6 +1,7 @@
 // Generates notebooks with a history of redos, corrections and edits, for the other tests.
-import ./drafts { Row, RunDraft }
+import ./drafts { RunDraft }
 import ./edits { Stop }
+import ./form_rows { Row }
 import ./hours
 import ./notebook { Figure, Notebook }
 import ./rerun

@@ -1,3 +1,4 @@
+import ./drafts { RunDraft }
 import ./samples { Few, reading, run }
 
 table Name | plain: Str  | spaced: Str {
@@ -38,7 +39,7 @@ fn with_energy() -> RunDraft {
 }
 
 fn take_all(edit draft: RunDraft, lines: [Text]) -> Bool {
-  draft.pasted = lines.join("\n")
+  draft.box.set_text(lines.join("\n"))
   draft.take_pasted() catch _ { return false }
   true
 }
@@ -81,7 +82,7 @@ test "a mended line is in a namelist if the line that was handed back was" (line
   (before, value) = each(("&io", line.meant().value), ("&io\n/", "{line.meant().value}/"))
   var draft = RunDraft.blank()
   expect not take_all(edit draft, [before, "{line.written()}/"])
-  expect not take_all(edit draft, [copy draft.pasted])
+  expect not take_all(edit draft, [copy draft.box.text])
   expect take_all(edit draft, ["{line.meant().label()}/"])
   expect rows(draft) == [(line.name.plain, value)]
 }
