@@ -10,7 +10,7 @@ part proofs/copies
 pub data Link { newer: Output, older: Output }
 
 // A redo counts as the run that it redoes, which may be a redo too.
-spec fn counts_as(lineage: Lineage, run: Int) -> Int {
+pub spec fn counts_as(lineage: Lineage, run: Int) -> Int {
   claim if run >= 0 { 0 <= result <= run }
   decreases run
 

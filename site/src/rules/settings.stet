@@ -15,6 +15,12 @@ pub fn Correction.applies_to(self, setting: Setting) -> Bool {
   @setting == setting.name and is_same_value(@wrong, setting.value)
 }
 
+pub fn Setting.is_same_as(self, other: Setting) -> Bool {
+  claim result == @suspicion().applies_to(other)
+
+  @name == other.name and is_same_value(@value, other.value)
+}
+
 pub fn Setting.is_wrong(self, corrections: [Correction]) -> Bool {
   claim never panics
   claim terminates
@@ -59,6 +65,7 @@ spec fn is_superseded(correction: Correction, corrections: [Correction]) -> Bool
 // which names this in turn, and so on. A correction of any other value has no part in it.
 pub spec fn chain_from(setting: Setting, corrections: [Correction]) -> [Setting] {
   claim result.first() == setting
+  claim result.last() == setting or any it in corrections { result.last() == it.outcome() }
   decreases corrections.size
 
   next = corrections.first() else return [setting]

@@ -157,3 +157,17 @@ test "what rests on a value takes the hours of one plan, whichever redos it come
     }
   }
 }
+
+test "the copies that match are a preview's, whether or not they're worked out again" (
+  sketch: Sketch,
+  history: History,
+  exemptions: List<u8>,
+) {
+  set_time_limit(2m)
+  book = exempting(lived(sketch, history), exemptions)
+  today = Study(book).audit
+  for usage in ancestry.all_values(ancestry.all_uses(book)) {
+    preview = study.supposing(book, usage.setting.corrected(book.corrections).suspicion())
+    expect matching_copies(today, usage.setting) == preview.audit.oldest
+  }
+}

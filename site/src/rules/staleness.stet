@@ -77,21 +77,66 @@ pub fn Audit.new(take lineage: Lineage, take corrections: List<Correction>) -> A
   claim are_oldest_versions(result.oldest, lineage, corrections)
 
   oldest = copies.oldest_versions(lineage, corrections)
-  Audit.with_versions(lineage, corrections, oldest)
+  stale_from = stale_hours(lineage, corrections)
+  newest_sound = newest_sound_copies(oldest, stale_from)
+  Audit { lineage, corrections, stale_from, oldest, newest_sound }
 }
 
-// The same, where other corrections have decided which copies match.
-pub fn Audit.with_versions(
-  take lineage: Lineage,
-  take corrections: List<Correction>,
-  take oldest: Map<Output, Output>,
-) -> Audit {
-  proved require lead_to_older(lineage, oldest)
+// An audit for asking "what if?", in which no copy is a version of anything yet.
+pub fn Audit.without_copies(take lineage: Lineage, take corrections: List<Correction>) -> Audit {
   claim never panics
   claim terminates
-  claim result.lineage == lineage
-    and result.corrections == corrections
-    and identical(result.oldest, oldest)
+  claim result.lineage == lineage and result.corrections == corrections and result.oldest.is_empty()
+
+  stale_from = stale_hours(lineage, corrections)
+  Audit { lineage, corrections, stale_from, oldest: Map(), newest_sound: Map() }
+}
+
+pub fn Audit.add_corrections(edit self, added: [Correction]) {
+  proved require @oldest.is_empty()
+  claim never panics
+  claim terminates
+  claim @lineage == old @lineage and @corrections == old @corrections + added and @oldest.is_empty()
+
+  if added.is_empty() { return }
+  @corrections.extend(added)
+  @stale_from = stale_hours(@lineage, @corrections)
+}
+
+// `joined` has just those of the matching copies that are stale, and whose oldest versions are too.
+pub spec fn are_stale_copies(
+  joined: Map<Output, Output>,
+  matching: Map<Output, Output>,
+  lineage: Lineage,
+  corrections: [Correction],
+) -> Bool {
+  every newer: Output {
+    joined.get(newer)
+      == if matching.get(newer) is some(first)
+          and used_wrong_value(lineage, corrections, newer.point)
+          and used_wrong_value(lineage, corrections, first.point) {
+            some(first)
+          } else {
+            none
+          }
+  }
+}
+
+pub fn Audit.join_stale_copies(edit self, matching: Map<Output, Output>) {
+  proved require @oldest.is_empty() and lead_to_older(@lineage, matching)
+  claim never panics
+  claim terminates
+  claim @lineage == old @lineage and @corrections == old @corrections
+  claim are_stale_copies(@oldest, matching, @lineage, @corrections)
+
+  @oldest = matching.filter((newer, first) => @is_stale(newer.point) and @is_stale(first.point))
+}
+
+fn stale_hours(lineage: Lineage, corrections: [Correction]) -> List<Hour?> {
+  claim never panics
+  claim terminates
+  claim result.size == lineage.runs.size
+  claim every run in 0..result.size { divides(lineage, corrections, run, result[run]) }
 
   var stale_from = List<Hour?>()
   for run in 0..lineage.runs.size {
@@ -106,8 +151,7 @@ pub fn Audit.with_versions(
     )
   }
 
-  newest_sound = newest_sound_copies(oldest, stale_from)
-  Audit { lineage, corrections, stale_from, oldest, newest_sound }
+  stale_from
 }
 
 spec fn is_sound_in(stale_from: [Hour?], point: Point) -> Bool {
