@@ -142,8 +142,15 @@ pub fn save_run(
     every i, was in (old notebook).runs {
       was == original
         or notebook.runs[i] == Run { ..was, resumed_from: notebook.runs[i].resumed_from }
-        or (was.redoes == original?.name and is_same_record(notebook.runs[i], was))
+        or (original is some(seen)
+          and was.redoes == seen.name
+          and is_same_record(notebook.runs[i], was))
     }
+  }
+
+  // A new run changes no other record.
+  claim if original is none {
+    notebook == Notebook { ..old notebook, runs: (old notebook).runs + [run] }
   }
 
   spec end_link = if has_moved { none } else { run.end_copy_of }
@@ -155,76 +162,85 @@ pub fn save_run(
 
   shown = original else return notebook.runs.push(run)
   position = notebook.runs.find(shown) else fail Problem.changed_elsewhere(shown.name)
-  if stop is none and needs_stop(notebook.runs, shown, run.hours) {
-    fail Problem.unknown_stop(shown.name)
+  revision = Revision {
+    old_name: shown.name,
+    new_name: run.name,
+    state_names,
+    has_moved: has_end_moved(notebook.runs, shown, run.hours, stop),
   }
 
-  keeps_end = run.hours == shown.hours or stop == :same_point
-  notebook.runs =
-    notebook.runs.map(it => relinked(it, shown.name, run.name, state_names, keeps_end))
-  notebook.runs[position] = if keeps_end { run } else { Run { ..run, end_copy_of: none } }
-  for edit other in notebook.runs {
-    if edit other.resumed_from is some(source) and source.run == shown.name {
-      follow(edit source, other.name, run.name, state_names)
-    }
+  notebook.runs = notebook.runs.map(it => revision.relinked(it))
+  notebook.runs[position] = if revision.has_moved { Run { ..run, end_copy_of: none } } else { run }
+  revision.move_sources(edit notebook)
+}
+
+// New hours move a run's end, unless she says that they don't. Where a link depends on it, she has
+// to say.
+fn has_end_moved(runs: [Run], shown: Run, new_hours: Hour, stop: Stop?) -> Bool {
+  if stop is none and needs_stop(runs, shown, new_hours) { fail Problem.unknown_stop(shown.name) }
+  new_hours != shown.hours and stop != :same_point
+}
+
+// What an edit of one run means for the records that refer to it. `state_names` leads from a
+// state's old name to its new one, and leaves out those that were removed. `has_moved` is about its
+// end.
+data Revision { old_name: Text, new_name: Text, state_names: Map<Text, Text>, has_moved: Bool }
+
+// If `redo` redoes the revised run, its links follow that run and its states to their new names.
+fn Revision.relinked(self, redo: Run) -> Run {
+  claim is_same_record(result, redo) and result.resumed_from == redo.resumed_from
+  claim if redo.redoes != @old_name { result == redo }
+
+  if redo.redoes != @old_name { return redo }
+  Run {
+    ..redo,
+    redoes: @new_name,
+    end_copy_of: @new_link(redo.end_copy_of),
+    states: redo.states.map(state => SavedState { ..state, copy_of: @new_link(state.copy_of) }),
+  }
+}
+
+// A link ends if its state was removed, or if it's to an end that has moved.
+fn Revision.new_link(self, link: Source?) -> Source? {
+  state = (try link).state else return if @has_moved { none } else { Source { run: @new_name } }
+  Source { run: @new_name, state: try @state_names.get(state) }
+}
+
+// What other runs resumed from, and what figures were made from, follow the new names too.
+fn Revision.move_sources(self, edit notebook: Notebook) {
+  for edit run in notebook.runs {
+    if edit run.resumed_from is some(source) { @move_source(edit source, run.name) }
   }
 
   for edit figure in notebook.figures {
-    for edit source in figure.sources {
-      if source.run == shown.name { follow(edit source, figure.name, run.name, state_names) }
-    }
+    for edit source in figure.sources { @move_source(edit source, figure.name) }
   }
 }
 
 // A state that was removed may be typed in again, but another state can't stand in for it.
-fn follow(edit source: Source, user: Str, run_name: Str, state_names: Map<Text, Text>) {
-  source.run = run_name
+fn Revision.move_source(self, edit source: Source, user: Str) {
+  if source.run != @old_name { return }
+  source.run = @new_name
   state = source.state else return
-  if state_names.get(state) is some(name) {
+  if @state_names.get(state) is some(name) {
     source.state = name
-  } else if state_names.values().has(state) {
+  } else if @state_names.values().has(state) {
     fail Problem.replaced_state(user, state)
   }
 }
 
-// If `redo` redoes the run that was called `old_name`, its links follow that run and its states to
-// their new names. A link to anything that has no new name ends, as does one to an end that's gone.
-fn relinked(
-  redo: Run,
-  old_name: Str,
-  new_name: Text?,
-  state_names: Map<Text, Text>,
-  keeps_end: Bool,
-) -> Run {
-  claim is_same_record(result, redo) and result.resumed_from == redo.resumed_from
-  claim if redo.redoes != old_name { result == redo }
-
-  if redo.redoes != old_name { return redo }
-  Run {
-    ..redo,
-    redoes: new_name,
-    end_copy_of: renamed(redo.end_copy_of, new_name, state_names, keeps_end),
-    states: redo.states.map(state => SavedState {
-      ..state,
-      copy_of: renamed(state.copy_of, new_name, state_names, keeps_end),
-    }),
-  }
-}
-
-fn renamed(
-  link: Source?,
-  run_name: Text?,
-  state_names: Map<Text, Text>,
-  keeps_end: Bool,
-) -> Source? {
-  (source, run) = (try link, try run_name)
-  state = source.state else return if keeps_end { Source { run } } else { none }
-  Source { run, state: try state_names.get(state) }
-}
-
+// Its redos stay, as runs with no links.
 pub fn delete_run(edit notebook: Notebook, name: Str) {
   others = notebook.runs.filter(run => run.name != name)
-  notebook.runs = others.map(run => relinked(run, name, none, Map(), false))
+  notebook.runs = others.map(run => if run.redoes == name { unlinked(run) } else { run })
+}
+
+fn unlinked(redo: Run) -> Run {
+  claim is_same_record(result, redo) and result.resumed_from == redo.resumed_from
+  claim result.redoes is none and result.originals().is_empty()
+
+  states = redo.states.map(state => SavedState { ..state, copy_of: none })
+  Run { ..redo, redoes: none, end_copy_of: none, states }
 }
 
 // The two differ at most in whether their reading of `setting` is exempt.
