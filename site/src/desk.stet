@@ -90,7 +90,7 @@ fn read_saved(text: Str) -> Notebook? {
 
   var saved = try json.try_decode<Notebook>(text)
   problems.validate(saved) catch _ { return none }
-  edits.spell_out_ticks(edit saved)
+  edits.spell_out_varies(edit saved)
   saved
 }
 

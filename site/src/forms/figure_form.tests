@@ -35,7 +35,7 @@ test "dropping a stale source makes a figure sound, and deleting one shrinks the
   expect summary(tab) == ["1 of 5 figures is stale", "144 h"]
 }
 
-test "a mixture can be marked as intended, which outlasts an edit" {
+test "a mixture can be marked as on purpose, which outlasts an edit" {
   tab = open_tab("/")
   tab.click("Trace Fig. 6 Core density")
   tab.click("softening differs on purpose")

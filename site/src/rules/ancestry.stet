@@ -9,8 +9,9 @@ pub data Use { setting: Setting, reader: Text, is_exempt: Bool = false }
 // All the readers of one value.
 pub data Usage { setting: Setting, readers: List<Text> }
 
-// `new_values` are those that the figure's tick doesn't cover. There are none if it has no tick.
-pub data Mixture { key name: Text, values: List<Usage>, is_intended: Bool, new_values: List<Text> }
+// A mixture is meant if it's on purpose. `new_values` are those that she didn't mean, if she meant
+// any value of that setting.
+pub data Mixture { key name: Text, values: List<Usage>, is_meant: Bool, new_values: List<Text> }
 
 fn use_of(reading: Reading, reader: Str) -> Use {
   Use { setting: reading.setting(), reader, is_exempt: reading.is_exempt }
@@ -71,10 +72,10 @@ fn is_mixed(used: [Use], name: Str) -> Bool {
   )
 }
 
-// A tick covers the values that were ticked, in any spelling that matches, and their corrections.
-spec fn is_meant(setting: Setting, figure: Figure, corrections: [Correction]) -> Bool {
-  any ticked in figure.meant {
-    any covered in chain_from(ticked, corrections) {
+// She means the values that she marked, in any spelling that matches, and their corrections.
+spec fn is_meant_value(setting: Setting, figure: Figure, corrections: [Correction]) -> Bool {
+  any marked in figure.meant {
+    any covered in chain_from(marked, corrections) {
       covered.name == setting.name and is_same_value(covered.value, setting.value)
     }
   }
@@ -82,7 +83,9 @@ spec fn is_meant(setting: Setting, figure: Figure, corrections: [Correction]) ->
 
 fn meant_keys(figure: Figure, corrections: [Correction]) -> Set<(Text, Text)> {
   claim every setting: Setting {
-    if key_of(setting) returns value { result.has(value) == is_meant(setting, figure, corrections) }
+    if key_of(setting) returns value {
+      result.has(value) == is_meant_value(setting, figure, corrections)
+    }
   }
 
   Set.of(figure.meant.flat_map(it => it.with_right_values(corrections)).map(key_of))
@@ -105,8 +108,8 @@ pub fn mixtures(lineage: Lineage, figure: Figure, corrections: [Correction]) -> 
 
   // One value that she didn't mean is enough to flag a mixture.
   claim every mixture in result {
-    mixture.is_intended == every use in uses_in(lineage, figure) {
-      if use.setting.name == mixture.name { is_meant(use.setting, figure, corrections) }
+    mixture.is_meant == every use in uses_in(lineage, figure) {
+      if use.setting.name == mixture.name { is_meant_value(use.setting, figure, corrections) }
     }
   }
 
@@ -117,12 +120,12 @@ pub fn mixtures(lineage: Lineage, figure: Figure, corrections: [Correction]) -> 
     if not is_mixed(used, name) { continue }
     own = used.filter(use => use.setting.name == name)
     values = by_value(own)
-    is_ticked = figure.meant.any(it => it.name == name)
-    added = values.filter(it => is_ticked and not meant.has(key_of(it.setting)))
+    is_any_meant = figure.meant.any(it => it.name == name)
+    added = values.filter(it => is_any_meant and not meant.has(key_of(it.setting)))
     found.push(Mixture {
       name,
       values,
-      is_intended: own.all(use => meant.has(key_of(use.setting))),
+      is_meant: own.all(use => meant.has(key_of(use.setting))),
       new_values: added.map(it => it.setting.value),
     })
   }

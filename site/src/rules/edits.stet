@@ -20,7 +20,7 @@ pub fn apply(
   make_change(edit changed)
   keep_settings_as_seen(edit changed)
   problems.validate(changed)
-  spell_out_ticks(edit changed)
+  spell_out_varies(edit changed)
   replace(edit notebook, changed)
 }
 
@@ -41,9 +41,9 @@ fn keep_settings_as_seen(edit notebook: Notebook) {
   }
 }
 
-// A tick that names only its setting means the values that the figure has as the notebook is
-// opened. Those take the name's place, so that it can't come to cover others.
-pub fn spell_out_ticks(edit notebook: Notebook) {
+// A name in `varies` means the values that the figure has as the notebook is opened. Those take
+// the name's place, so that it can't come to cover others.
+pub fn spell_out_varies(edit notebook: Notebook) {
   proved require is_well_formed(notebook)
   claim is_well_formed(notebook)
   claim notebook == Notebook { ..old notebook, figures: notebook.figures }
@@ -322,8 +322,8 @@ pub fn set_skipped(edit notebook: Notebook, name: Str, is_skipped: Bool) {
   }
 }
 
-// The tick is for the values that she saw in `mixture`, whatever another tab has added since.
-pub fn set_intended(edit notebook: Notebook, name: Str, mixture: Mixture, is_intended: Bool) {
+// She means just the values that she saw in `mixture`, whatever another tab has added since.
+pub fn set_meant(edit notebook: Notebook, name: Str, mixture: Mixture, is_meant: Bool) {
   claim notebook == Notebook { ..old notebook, figures: notebook.figures }
   claim notebook.figures.size == (old notebook).figures.size
   claim every i, was in (old notebook).figures {
@@ -331,18 +331,18 @@ pub fn set_intended(edit notebook: Notebook, name: Str, mixture: Mixture, is_int
       and (was.name == name or notebook.figures[i] == was)
   }
 
-  // Nothing comes to be meant but the values that she ticked, which replace that setting's others.
+  // Nothing comes to be meant but the values that she saw, which replace that setting's others.
   claim every i, was in (old notebook).figures {
     every value in notebook.figures[i].meant {
       (was.meant.has(value) and (was.name != name or value.name != mixture.name))
-        or (is_intended and mixture.values.any(usage => usage.setting == value))
+        or (is_meant and mixture.values.any(usage => usage.setting == value))
     }
   }
 
   for edit figure in notebook.figures {
     if figure.name != name { continue }
     figure.meant.retain(other => other.name != mixture.name)
-    if is_intended {
+    if is_meant {
       figure.meant.append(mixture.values.map(usage => usage.setting))
     }
   }

@@ -182,7 +182,7 @@ test "a right value that turns out wrong is replaced, in that setting alone" {
   ]
 }
 
-type Step = read(source: Few, value: Few) | tick(Bool) | mend(Few, Few) | unmend(Few) | redo
+type Step = read(source: Few, value: Few) | mean(Bool) | mend(Few, Few) | unmend(Few) | redo
 
 fn number(value: Str) -> Int {
   value.cut('.').0.to_int() else panic("each value is a whole number")
@@ -198,7 +198,7 @@ fn with_right_values(values: Set<Int>, corrections: [Correction]) -> Set<Int> {
   if more.size == values.size { more } else { with_right_values(more, corrections) }
 }
 
-test "a mixture is on purpose exactly while each value is one that was ticked, or its correction" (
+test "a mixture is on purpose exactly while each value is one that she meant, or its correction" (
   steps: List<Step>,
 ) {
   var book = Notebook {
@@ -206,17 +206,17 @@ test "a mixture is on purpose exactly while each value is one that was ticked, o
     figures: [Figure { name: "f", sources: [0, 1, 2].map(at => whole("run {at}")) }],
   }
 
-  var ticked = Set<Int>()
-  for step in [Step.tick(true)] + steps {
+  var meant = Set<Int>()
+  for step in [Step.mean(true)] + steps {
     sources =
       book.figures[0].sources.filter_map(it => book.runs.find_where(run => run.name == it.run))
     match step {
       :read(source, value) => book.runs[sources[source % 3]].readings[0].value = "{value}.0"
-      :tick(is_on) => for mixture in Study(book).verdicts[0].mixtures {
-        set_intended(edit book, "f", mixture, is_on)
-        ticked.clear()
+      :mean(is_on) => for mixture in Study(book).verdicts[0].mixtures {
+        set_meant(edit book, "f", mixture, is_on)
+        meant.clear()
         if is_on {
-          ticked.extend(sources.map(at => number(book.runs[at].readings[0].value)))
+          meant.extend(sources.map(at => number(book.runs[at].readings[0].value)))
         }
       }
       :mend(wrong, right) => {
@@ -229,22 +229,22 @@ test "a mixture is on purpose exactly while each value is one that was ticked, o
 
     read = book.runs.filter(it => book.figures[0].sources.has(whole(it.name)))
     values = Set.of(read.map(it => number(it.readings[0].value)))
-    is_meant = with_right_values(ticked, book.corrections).has_all(values)
+    is_meant = with_right_values(meant, book.corrections).has_all(values)
     expect Study(book).verdicts[0].is_mixed() == (values.size > 1 and not is_meant)
   }
 }
 
-test "a notebook whose ticks name only their settings opens with the answers that it had" (
+test "a notebook that names only the settings which vary opens with the answers that it had" (
   sketch: Sketch,
-  ticks: List<List<Name>>,
+  varying: List<List<Name>>,
 ) {
   var book = sketched(sketch)
-  for at in 0..min(ticks.size, book.figures.size) {
-    book.figures[at].varies = ticks[at].map(it => Text(it.name))
+  for at in 0..min(varying.size, book.figures.size) {
+    book.figures[at].varies = varying[at].map(it => Text(it.name))
   }
 
   var opened = copy book
-  spell_out_ticks(edit opened)
+  spell_out_varies(edit opened)
   expect answers(opened) == answers(book)
   for at, verdict in Study(opened).verdicts {
     was = book.figures[at]
@@ -252,7 +252,7 @@ test "a notebook whose ticks name only their settings opens with the answers tha
     expect Set.of(verdict.figure.meant.map(it => (it.name, meaning(it.value))))
       == Set.of(read.filter(it => was.varies.has(it.0)))
     for mixture in verdict.mixtures {
-      expect mixture.is_intended == was.varies.has(mixture.name) and mixture.new_values.is_empty()
+      expect mixture.is_meant == was.varies.has(mixture.name) and mixture.new_values.is_empty()
     }
   }
 }

@@ -12,17 +12,18 @@ pub fn thesis() -> Notebook {
   }
 }
 
-// It's still the example after someone has tried some corrections and ticks on it.
+// It's still the example after someone has tried some corrections and boxes on it.
 pub fn is_thesis(notebook: Notebook) -> Bool {
   notebook.runs.map(without_exemptions) == runs()
-    and notebook.figures.map(without_ticks) == figures().map(without_ticks)
+    and notebook.figures.map(without_choices) == figures().map(without_choices)
 }
 
 fn without_exemptions(run: Run) -> Run {
   Run { ..run, readings: run.readings.map(it => Reading { ..it, is_exempt: false }) }
 }
 
-fn without_ticks(figure: Figure) -> Figure { Figure { ..figure, meant: [], is_skipped: false } }
+// Forgets which values are meant, and whether the figure is in the plan.
+fn without_choices(figure: Figure) -> Figure { Figure { ..figure, meant: [], is_skipped: false } }
 
 fn runs() -> List<Run> {
   [

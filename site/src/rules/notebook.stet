@@ -40,7 +40,7 @@ pub data Figure {
   sources: List<Source>,
   settings: List<Setting> = [],  // These are read by the plotting script itself.
   meant: List<Setting> = [],     // The figure mixes these values on purpose.
-  varies: List<Text> = [],       // A file may name just the settings. See `edits.spell_out_ticks`.
+  varies: List<Text> = [],       // A file may name just the settings. See `edits.spell_out_varies`.
   is_skipped: Bool = false,      // The plan leaves it out, even if it's stale.
 }
 

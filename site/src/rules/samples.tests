@@ -63,8 +63,8 @@ pub table Value | usual: Str | padded: Str | scientific: Str {
   fifty         | "50"       | "+50."      | "5E+1"
 }
 
-// A run's hours are multiples of its tick.
-pub table Tick | hundredths: Int {
+// A run's hours are multiples of its unit.
+pub table Unit | hundredths: Int {
   quarter      | 25
   odd          | 7
   least        | 1
@@ -75,7 +75,7 @@ pub data Pick { run: u8, output: Few }
 
 pub data RunSketch {
   parent: Pick?,
-  tick: Tick,
+  unit: Unit,
   length: Few,
   saves: List<Few>,
   dt: (Written, Few)?,
@@ -159,9 +159,9 @@ fn sketched_run(sketch: RunSketch, earlier: [Run]) -> Run {
   }
 }
 
-// Counts ticks from the run's start, and goes round again if that passes its end.
-fn RunSketch.hour(self, ticks: Int) -> Hour {
-  hours.Hours.units(ticks % (@length + 2) * @tick.hundredths)
+// Counts units from the run's start, and goes round again if that passes its end.
+fn RunSketch.hour(self, count: Int) -> Hour {
+  hours.Hours.units(count % (@length + 2) * @unit.hundredths)
 }
 
 // The root's value is always wrong. A mistake that would contradict an earlier one is left out.

@@ -113,7 +113,7 @@ pub fn Verdict.is_planned(self) -> Bool { @is_stale and not @figure.is_skipped }
 
 pub fn Verdict.is_ready(self) -> Bool { @is_stale and @has_sound_versions }
 
-pub fn Verdict.is_mixed(self) -> Bool { @mixtures.any(mixture => not mixture.is_intended) }
+pub fn Verdict.is_mixed(self) -> Bool { @mixtures.any(mixture => not mixture.is_meant) }
 
 pub fn Study.stale_count(self) -> Int { @verdicts.count(it => it.is_stale) }
 

@@ -6,7 +6,7 @@ section.mixture {
   font-size: 0.85rem;
 }
 
-section.intended { background: var(--muted); }
-.mixture:not(.intended) strong { color: var(--warning); }
+section.meant { background: var(--muted); }
+.mixture:not(.meant) strong { color: var(--warning); }
 .mixture code { background: var(--card); }
 .mixture label { margin-top: 0.3rem; font-size: inherit; }

@@ -76,9 +76,9 @@ view Replacements(sources: [Source]) {
 }
 
 view MixtureNote(figure: Str, mixture: Mixture) {
-  <section class="mixture" class.intended={mixture.is_intended}>
+  <section class="mixture" class.meant={mixture.is_meant}>
     <strong>
-      "{if mixture.is_intended { "Compares" } else { "Mixes" }} {mixture.values.size} values of {mixture.name}"
+      "{if mixture.is_meant { "Compares" } else { "Mixes" }} {mixture.values.size} values of {mixture.name}"
     </strong>
     for usage in mixture.values key usage.setting.value {
       <p><code>{usage.setting.value}</code>" in {usage.readers.join(", ")}"</p>
@@ -89,14 +89,14 @@ view MixtureNote(figure: Str, mixture: Mixture) {
     <label>
       <input
         type="checkbox"
-        checked={mixture.is_intended}
-        on.change={set_intended(figure, mixture, checked)}
+        checked={mixture.is_meant}
+        on.change={set_meant(figure, mixture, checked)}
       />
       "{mixture.name} differs on purpose"
     </label>
   </section>
 }
 
-fn set_intended(figure: Str, mixture: Mixture, is_intended: Bool) {
-  desk.change(book => edits.set_intended(edit book, figure, mixture, is_intended))
+fn set_meant(figure: Str, mixture: Mixture, is_meant: Bool) {
+  desk.change(book => edits.set_meant(edit book, figure, mixture, is_meant))
 }

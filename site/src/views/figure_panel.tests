@@ -4,7 +4,7 @@ import ../rules/samples { figure_4, figure_5, gas }
 
 with test_tabs
 
-// The example, as the page saved it when a tick named only its setting.
+// The example, as the page saved it when a figure named only the settings that it varies.
 const by_names: Str = embed "../golden/example_by_names.json"
 
 // What the figure's panel says of its mixtures.
@@ -15,7 +15,7 @@ fn mixtures_of(tab: BrowserTab, figure: Str) -> List<Text> {
   lines
 }
 
-test "a value that's added after the tick is flagged" {
+test "a value that's added to a mixture that was meant is flagged" {
   tab = open_tab("/")
   edit_by_pasting(tab, gas, "uv_background = HM05")
   expect mixtures_of(tab, figure_4)[0] == "Mixes 3 values of uv_background"
@@ -41,7 +41,7 @@ fn open_example(origin: Origin, text: Str = by_names) -> BrowserTab {
   tab
 }
 
-test "a new value stays flagged until it's ticked, wherever the notebook came from" {
+test "a new value stays flagged until it's meant, wherever the notebook came from" {
   set_time_limit(3m)
   tab = open_example(each(Origin.all))
   expect summary(tab) == ["3 of 6 figures are stale", "216 h"]
@@ -80,7 +80,7 @@ test "a name that had no values as it was opened covers none later" {
   expect mixtures_of(tab, "Fig. 2 Gas before stars")[0] == "Mixes 2 values of uv_background"
 }
 
-test "what can't be seen in a notebook doesn't undo a tick" {
+test "what can't be seen in a notebook doesn't flag a mixture that was meant" {
   // A file loses those characters as it's opened, and a stored notebook at its next change.
   (origin, word) = each(
     (Origin.file, `["uv_`),
@@ -93,7 +93,7 @@ test "what can't be seen in a notebook doesn't undo a tick" {
   expect mixtures_of(tab, figure_4)[0] == "Compares 2 values of uv_background"
 }
 
-test "a tick covers the right values of those that were ticked, all along a chain" {
+test "the right values of those that were meant are meant too, all along a chain" {
   tab = open_tab("/")
   mark_plan(tab)
   expected: List<Text> = [

@@ -26,7 +26,7 @@ fn figure_row(verdict: Verdict) -> FigureRow {
     is_stale: verdict.is_stale,
     is_ready: verdict.is_ready(),
     sources: verdict.figure.sources.map(source => source.label()).join(", "),
-    mixes: verdict.mixtures.filter(it => not it.is_intended).map(it => it.name).join(", "),
+    mixes: verdict.mixtures.filter(it => not it.is_meant).map(it => it.name).join(", "),
     hours: verdict.hours,
   }
 }

@@ -16,7 +16,7 @@ pub fn check_and_open(take notebook: Notebook) -> Notebook {
   problems.validate(notebook)
   proof sources_can_be_found(notebook)
   var opened = notebook
-  edits.spell_out_ticks(edit opened)
+  edits.spell_out_varies(edit opened)
   opened
 }
 
