@@ -1,10 +1,10 @@
 /* The padding is a strip for the zoom buttons, which would otherwise cover the last figure. */
 .map-frame { padding-bottom: 2.6rem; }
 
-/* Every mark takes its color from --tone, which the classes "stale" and "settled" switch. */
+/* Every mark takes its color from --tone, which the classes "stale" and "redone" switch. */
 .map { display: block; width: 100%; --tone: var(--sound); --tone-ink: var(--sound-ink); }
 .map .stale { --tone: var(--stale); --tone-ink: var(--stale-ink); }
-.map .settled { --tone: var(--settled); }
+.map .redone { --tone: var(--redone); }
 .map .faded { opacity: 0.16; }
 .map :is(text, .figure-card).faded { opacity: 0.45; }
 .map [role="button"] { outline: none; cursor: pointer; }
@@ -27,7 +27,7 @@
 .track .caption { fill: var(--muted-foreground); font-size: 11px; text-anchor: end; }
 .track .caption.restart { fill: var(--sound-ink); font-weight: 700; }
 .track .wrong circle { fill: var(--stale-ink); stroke: var(--card); stroke-width: 2; }
-.track .wrong.settled circle { fill: var(--muted-foreground); }
+.track .wrong.redone circle { fill: var(--muted-foreground); }
 .track .wrong text { fill: var(--card); font-size: 11px; font-weight: 800; text-anchor: middle; }
 
 .figure-card rect { fill: var(--card); stroke: var(--tone); stroke-opacity: 0.55; }
@@ -50,9 +50,9 @@
 }
 
 .legend li { display: flex; gap: 0.45rem; align-items: center; margin: 0; }
-.key-sound, .key-stale, .key-settled { width: 22px; height: 6px; border-radius: 3px; background: var(--sound); }
+.key-sound, .key-stale, .key-redone { width: 22px; height: 6px; border-radius: 3px; background: var(--sound); }
 .key-stale { background: var(--stale); }
-.key-settled { background: var(--settled); }
+.key-redone { background: var(--redone); }
 .key-redo { width: 26px; height: 14px; border-radius: 7px; background: var(--stale); opacity: 0.25; }
 .key-state { width: 10px; height: 10px; border: 2px solid var(--sound); rotate: 45deg; }
 

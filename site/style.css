@@ -13,7 +13,7 @@
   --stale: light-dark(#dd4a2f, #f47a5e);
   --stale-ink: light-dark(#b8341b, #ff9a82);
   --stale-soft: light-dark(#fdece6, #3a1f18);
-  --settled: light-dark(#b3ada3, #6b665f);
+  --redone: light-dark(#b3ada3, #6b665f);
 }
 
 html, body { background: var(--paper); }

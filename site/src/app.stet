@@ -19,7 +19,7 @@ import ./views/records { Records }
 import ./views/toolbar { Toolbar }
 
 // A plan is only recorded as done once she has said that it is.
-claim before rerun.record(_) { dialog.confirm returned true }
+claim before rerun.record_plan(_) { dialog.confirm returned true }
 
 // No handler saves a notebook unchecked. Undo and Redo only bring back one that was open before.
 claim never uses Storage.set except [desk.try_change, desk.step_back, desk.step_forward]

@@ -5,7 +5,7 @@ import widgets/combobox
 import ../desk
 import ../rules/form_rows { Row }
 
-live known_names = Set.of(desk.values.map(usage => usage.setting.name))
+live known_names = Set.of(desk.values.map(readership => readership.setting.name))
 
 // Offering the names that are in use keeps one setting from being recorded under two spellings.
 fn suggestions(typed: Str) -> List<Text> {

@@ -7,11 +7,16 @@ import ./settings { Correction, Setting, chain_from, is_same_value, value_key }
 pub data Use { setting: Setting, reader: Text, is_exempt: Bool = false }
 
 // All the readers of one value.
-pub data Usage { setting: Setting, readers: List<Text> }
+pub data Readership { setting: Setting, readers: List<Text> }
 
 // A mixture is meant if it's on purpose. `new_values` are those that she didn't mean, if she meant
 // any value of that setting.
-pub data Mixture { key name: Text, values: List<Usage>, is_meant: Bool, new_values: List<Text> }
+pub data Mixture {
+  key name: Text,
+  values: List<Readership>,
+  is_meant: Bool,
+  new_values: List<Text>,
+}
 
 fn use_of(reading: Reading, reader: Str) -> Use {
   Use { setting: reading.setting(), reader, is_exempt: reading.is_exempt }
@@ -134,11 +139,13 @@ pub fn mixtures(lineage: Lineage, figure: Figure, corrections: [Correction]) -> 
 }
 
 // Each value keeps the first spelling that it was given.
-pub fn by_value(used: [Use]) -> List<Usage> {
-  var groups = Map<(Text, Text), Usage>()
+pub fn by_value(used: [Use]) -> List<Readership> {
+  var groups = Map<(Text, Text), Readership>()
   for use in used {
-    groups.get_or_insert(key_of(use.setting), Usage { setting: use.setting, readers: [] }).readers
-      .push(use.reader)
+    groups.get_or_insert(key_of(use.setting), Readership {
+      setting: use.setting,
+      readers: [],
+    }).readers.push(use.reader)
   }
 
   groups.values()
@@ -167,6 +174,6 @@ pub fn all_uses(notebook: Notebook) -> List<Use> {
 }
 
 // In order of their settings' names.
-pub fn all_values(used: [Use]) -> List<Usage> {
-  by_value(used).sorted_by(usage => usage.setting.name)
+pub fn all_values(used: [Use]) -> List<Readership> {
+  by_value(used).sorted_by(readership => readership.setting.name)
 }

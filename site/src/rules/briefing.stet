@@ -112,7 +112,7 @@ pub fn readiness(verdict: Verdict) -> Str {
   if verdict.is_ready() { " (ready to plot)" } else { "" }
 }
 
-// The last stale hour of the run that has been redone, in that it has a sound version.
+// The last hour of the run at which a state, or its end, has been redone.
 pub fn redone_until(audit: Audit, run: Size) -> Hour? {
   family = audit.lineage
   outputs =
@@ -120,6 +120,7 @@ pub fn redone_until(audit: Audit, run: Size) -> Hour? {
   outputs.filter(it => is_redone(audit, it)).map(it => it.point.hour).max()
 }
 
+// It's stale, but a sound version stands in for it.
 pub fn is_redone(audit: Audit, output: Output) -> Bool {
   audit.is_stale(output.point) and audit.has_sound_version(output)
 }

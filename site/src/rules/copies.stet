@@ -14,7 +14,7 @@ pub spec fn counts_as(lineage: Lineage, run: Int) -> Int {
   claim if run >= 0 { 0 <= result <= run }
   decreases run
 
-  some(some(earlier)) = lineage.redone.get(run) else return run
+  some(some(earlier)) = lineage.redoes.get(run) else return run
   counts_as(lineage, earlier)
 }
 
@@ -25,7 +25,7 @@ pub fn first_attempt(lineage: Lineage, run: Size) -> Size {
   claim result == counts_as(lineage, run)
 
   var first = run
-  while lineage.redone[first] is some(earlier) {
+  while lineage.redoes[first] is some(earlier) {
     decreases first
 
     first = earlier
@@ -73,7 +73,7 @@ pub spec fn matches(lineage: Lineage, corrections: [Correction], a: Point, b: Po
 }
 
 // What the link names in that run, if it has such a thing.
-fn output_of(lineage: Lineage, run: Size, link: Source?) -> Output? {
+fn target_of(lineage: Lineage, run: Size, link: Source?) -> Output? {
   proved require run < lineage.runs.size
   claim never panics
   claim if result is some(output) {
@@ -95,12 +95,12 @@ spec fn is_link(lineage: Lineage, link: Link) -> Bool {
   }
 
   run = link.newer.point.run
-  some(some(earlier)) = lineage.redone.get(run) else return false
+  some(some(earlier)) = lineage.redoes.get(run) else return false
   (link.newer == lineage.end_output(run)
-      and output_of(lineage, earlier, lineage.runs[run].end_copy_of) == link.older)
+      and target_of(lineage, earlier, lineage.runs[run].end_copy_of) == link.older)
     or any state in lineage.runs[run].states {
       link.newer == lineage.state_output(run, state)
-        and output_of(lineage, earlier, state.copy_of) == link.older
+        and target_of(lineage, earlier, state.copy_of) == link.older
     }
 }
 
@@ -114,20 +114,20 @@ pub fn links_of(lineage: Lineage, run: Size) -> List<Link> {
   }
 
   record = lineage.runs[run]
-  earlier = lineage.redone[run] else return []
+  earlier = lineage.redoes[run] else return []
   var links = List<Link>()
-  if output_of(lineage, earlier, record.end_copy_of) is some(older) {
+  if target_of(lineage, earlier, record.end_copy_of) is some(older) {
     links.push(Link { newer: lineage.end_output(run), older })
   }
 
   for at, state in record.states {
     invariant every done in record.states[..at] {
-      if output_of(lineage, earlier, done.copy_of) is some(older) {
+      if target_of(lineage, earlier, done.copy_of) is some(older) {
         links.has(Link { newer: lineage.state_output(run, done), older })
       }
     }
 
-    older = output_of(lineage, earlier, state.copy_of) else continue
+    older = target_of(lineage, earlier, state.copy_of) else continue
     links.push(Link { newer: lineage.state_output(run, state), older })
   }
 

@@ -64,7 +64,7 @@ pub fn spell_out_varies(edit notebook: Notebook) {
 fn named_values(family: Lineage, figure: Figure) -> List<Setting> {
   names = figure.varies.filter(name => not figure.meant.any(it => it.name == name))
   named = ancestry.uses_in(family, figure).filter(use => names.has(use.setting.name))
-  ancestry.by_value(named).map(usage => usage.setting)
+  ancestry.by_value(named).map(readership => readership.setting)
 }
 
 pub fn correct(edit notebook: Notebook, correction: Correction) {
@@ -335,7 +335,7 @@ pub fn set_meant(edit notebook: Notebook, name: Str, mixture: Mixture, is_meant:
   claim every i, was in (old notebook).figures {
     every value in notebook.figures[i].meant {
       (was.meant.has(value) and (was.name != name or value.name != mixture.name))
-        or (is_meant and mixture.values.any(usage => usage.setting == value))
+        or (is_meant and mixture.values.any(readership => readership.setting == value))
     }
   }
 
@@ -343,7 +343,7 @@ pub fn set_meant(edit notebook: Notebook, name: Str, mixture: Mixture, is_meant:
     if figure.name != name { continue }
     figure.meant.retain(other => other.name != mixture.name)
     if is_meant {
-      figure.meant.append(mixture.values.map(usage => usage.setting))
+      figure.meant.append(mixture.values.map(readership => readership.setting))
     }
   }
 }

@@ -66,7 +66,7 @@ test "no edit of a run's states moves what was made from them to another hour" (
 }
 
 // The redo was stopped at h6.
-fn redone() -> Notebook {
+fn with_redo() -> Notebook {
   Notebook {
     runs: [run("a", 9, saves: [3, 6]), redoing("a", run("b", 6, saves: [3, 6]), stop: "h6")],
   }
@@ -74,7 +74,7 @@ fn redone() -> Notebook {
 
 // The run that the redo redoes, and then what its end and each of its states is a copy of.
 fn links_after(position: Int, change: fn(edit RunDraft), stop: Stop? = none) -> List<Text> {
-  var book = redone()
+  var book = with_redo()
   original = copy book.runs[position]
   var draft = RunDraft.of(original)
   change(edit draft)
@@ -162,7 +162,7 @@ test "a link to or from a run's end outlasts new hours only if she says that it 
 }
 
 test "deleting a run ends the links to it" {
-  var book = redone()
+  var book = with_redo()
   _ = apply(edit book, it => delete_run(edit it, "a"))
   expect book.runs == [run("b", 6, saves: [3, 6])]
 }
@@ -224,7 +224,7 @@ test "a mixture is on purpose exactly while each value is one that she meant, or
         _ = apply(edit book, it => correct(edit it, correction)) catch _ { continue }
       }
       :unmend(at) => if at < book.corrections.size { book.corrections.remove(at) }
-      :redo => rerun.record(edit book)
+      :redo => rerun.record_plan(edit book)
     }
 
     read = book.runs.filter(it => book.figures[0].sources.has(whole(it.name)))

@@ -75,7 +75,7 @@ fn undergo(edit book: Notebook, event: Event) {
   last = book.runs.size - 1
   match event {
     :mark(step, stop) => mark(edit book, step, stop)
-    :mark_all => rerun.record(edit book)
+    :mark_all => rerun.record_plan(edit book)
     :plot(at) => rerun.record_plot(edit book, copy book.figures[at % book.figures.size].name)
     :correct(it) => edits.correct(edit book, Correction {
       setting: it.name.name,

@@ -8,16 +8,16 @@ pub data Point { run: Size, hour: Hour }
 // A saved state, or a run's end. Its point alone wouldn't do, since several can share an hour.
 pub data Output { source: Source, point: Point }
 
-// `origins` has the point that each run resumed from, and `redone` has the run that it redoes.
+// `origins` has the point that each run resumed from, and `redoes` has the old run of each redo.
 pub type Lineage {
   pub readonly runs: List<Run>,
   pub readonly origins: List<Point?>,
-  pub readonly redone: List<Size?>,
+  pub readonly redoes: List<Size?>,
 }
-  claim @origins.size == @runs.size <= most_records and @redone.size == @runs.size
+  claim @origins.size == @runs.size <= most_records and @redoes.size == @runs.size
   // A redo comes after the run that its record names, so no links go round in a loop.
   claim every run in 0..@runs.size {
-    match @redone[run] {
+    match @redoes[run] {
       some(earlier) => earlier < run and @runs[run].redoes == @runs[earlier].name
       none => @runs[run].redoes is none
     }
@@ -90,7 +90,7 @@ pub fn Lineage.new(runs: [Run]) -> Lineage {
   claim never panics
   claim terminates
 
-  var lineage = Lineage { runs: [], origins: [], redone: [] }
+  var lineage = Lineage { runs: [], origins: [], redoes: [] }
   var waiting: List<Run> = copy runs
   while waiting.first() is some(first) {
     invariant is_permutation(lineage.runs + waiting, runs)
@@ -158,7 +158,7 @@ fn Lineage.add(edit self, run: Run) -> Bool {
   if run.redoes is some(name) { earlier = some(@position_of(name) else return false) }
   @runs.push(run)
   @origins.push(origin)
-  @redone.push(earlier)
+  @redoes.push(earlier)
   true
 }
 

@@ -9,7 +9,7 @@ test "a run may be recorded before its parent" {
 test "a redo may be recorded before the run that it redoes" {
   lineage = Lineage([Run { ..run("again", 9), redoes: "first" }, run("first", 9)])
   expect lineage.runs.map(it => it.name) == ["first", "again"]
-  expect lineage.redone == [none, 0]
+  expect lineage.redoes == [none, 0]
 }
 
 test "a missing state or a loop is refused" {

@@ -47,7 +47,7 @@ pub spec fn must_remake(steps: [Step], audit: Audit, figures: [Figure], point: P
     or any step in steps { step.start is :remade(_, awaited) and awaited == point }
 }
 
-spec fn is_redone(steps: [Step], run: Size, hour: Hour) -> Bool {
+spec fn is_in_a_step(steps: [Step], run: Size, hour: Hour) -> Bool {
   any step in steps { step.run == run and step.from <= hour <= step.until }
 }
 
@@ -106,7 +106,7 @@ pub spec fn is_step_for(step: Step, steps: [Step], audit: Audit, figures: [Figur
 // Every point that has to be remade is within a step, so no step waits in vain either.
 spec fn misses_nothing(steps: [Step], audit: Audit, figures: [Figure]) -> Bool {
   every point: Point {
-    if must_remake(steps, audit, figures, point) { is_redone(steps, point.run, point.hour) }
+    if must_remake(steps, audit, figures, point) { is_in_a_step(steps, point.run, point.hour) }
   }
 }
 
@@ -139,7 +139,7 @@ pub fn Plan.for_figures(audit: Audit, figures: [Figure]) -> Plan {
 
     invariant every point: Point {
       if point.run >= run and must_remake(steps, audit, figures, point) {
-        is_redone(steps, point.run, point.hour)
+        is_in_a_step(steps, point.run, point.hour)
       }
     }
 

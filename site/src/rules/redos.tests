@@ -100,7 +100,7 @@ test "plotting makes a ready figure sound, and changes nothing else" (
 
 fn expect_same_as_in_turn(book: Notebook) {
   var at_once = copy book, in_turn = copy book
-  rerun.record(edit at_once)
+  rerun.record_plan(edit at_once)
   while Study(in_turn).plan.steps.size > 0 { mark(edit in_turn, 0, 0) }
   for figure in book.figures {
     if not figure.is_skipped { rerun.record_plot(edit in_turn, figure.name) }
@@ -131,6 +131,6 @@ test "that holds too when one step shortens another, as a run's does its stale r
   edits.correct(edit book, Correction { setting: "dt", wrong: "5", right: "50" })
   expect Study(book).plan.total == 10 + 6
   expect_same_as_in_turn(book)
-  rerun.record(edit book)
+  rerun.record_plan(edit book)
   expect book.runs[2..].map(it => it.hours) == [10, 2]
 }

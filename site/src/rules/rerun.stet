@@ -58,7 +58,7 @@ pub fn record_step(edit notebook: Notebook, stop: Output) {
   claim if has_unique_names(was.runs) and Study(was) returns findings {
     if findings.plan.step_of(stop.point.run) is some(step)
         and stops(findings.audit, step).has(stop) {
-      are_redone(notebook.runs[was.runs.size..], findings.audit, [
+      are_redos_of(notebook.runs[was.runs.size..], findings.audit, [
         Step { ..step, until: stop.point.hour },
       ])
     } else {
@@ -96,8 +96,8 @@ pub fn record_plot(edit notebook: Notebook, name: Str) {
   })
 }
 
-// Records each step in turn, and then each stale figure that's ticked.
-pub fn record(edit notebook: Notebook) {
+// Marks the whole plan as done: each step in turn, and then each stale figure that's ticked.
+pub fn record_plan(edit notebook: Notebook) {
   spec was = old notebook
 
   // Nothing that was recorded is lost, and no new run takes a name that's in use.
@@ -153,7 +153,7 @@ pub fn record(edit notebook: Notebook) {
 // that if a run and its redo both have a step, the first one's copies may shorten the second.
 fn count_unaffected(findings: Study) -> Size {
   claim result <= findings.plan.steps.size
-  claim if findings.plan.steps.all(step => findings.audit.lineage.redone[step.run] is none) {
+  claim if findings.plan.steps.all(step => findings.audit.lineage.redoes[step.run] is none) {
     result == findings.plan.steps.size
   }
 
@@ -171,7 +171,7 @@ fn add_runs(edit runs: List<Run>, audit: Audit, done: [Step]) {
   proved require done.all(step => step.run < audit.lineage.runs.size)
   claim (old runs).is_prefix_of(runs)
   claim if has_unique_names(old runs) { has_unique_names(runs) }
-  claim are_redone(runs[count..], audit, done)
+  claim are_redos_of(runs[count..], audit, done)
 
   var new_names = Map<Size, Text>()
   for at, step in done {
@@ -188,7 +188,7 @@ fn add_runs(edit runs: List<Run>, audit: Audit, done: [Step]) {
     }
 
     name = free_name(runs, audit.lineage.runs[step.run].name)
-    runs.push(redone(audit, step, name, origin))
+    runs.push(redo_for(audit, step, name, origin))
     new_names[step.run] = name
   }
 }
@@ -224,7 +224,7 @@ fn free_name(runs: [Run], old_name: Str) -> Text {
   name
 }
 
-fn redone(audit: Audit, step: Step, name: Str, resumed_from: Source?) -> Run {
+fn redo_for(audit: Audit, step: Step, name: Str, resumed_from: Source?) -> Run {
   claim result.name == name
     and result.resumed_from == resumed_from
     and retraces(result, audit, step)

@@ -9,7 +9,7 @@ import ./settings { Correction, Setting }
 
 test "a new run has the corrected value, and counts its hours from the restart" {
   var book = example.thesis()
-  record(edit book)
+  record_plan(edit book)
   gas = book.runs[7]
   expect gas.hours == 60 and gas.resumed_from == Source { run: "Gas and first stars", state: "z6" }
   expect gas.readings.map(it => "{it.value} at {hours.plain(it.hour)}")
@@ -30,7 +30,7 @@ fn tick_stale_figures(edit book: Notebook) {
 
 test "an unticked figure stays as it is, and each ticked one becomes sound" (sketch: Sketch) {
   var book = sketched(sketch)
-  record(edit book)
+  record_plan(edit book)
   for at, was in sketched(sketch).figures {
     if was.is_skipped {
       expect book.figures[at] == was
@@ -46,7 +46,7 @@ test "carrying out a plan takes its total, and leaves no figure stale" (sketch: 
     tick_stale_figures(edit book)
     planned = Study(book).plan
     hours_before = book.runs.sum(run => run.hours.units)
-    record(edit book)
+    record_plan(edit book)
     problems.validate(book)
     expect Study(book).stale_count() == 0
     rounded_up = planned.steps.count(step => step.hours() == 0)
@@ -62,7 +62,7 @@ fn before_and_after(sketch: Sketch) -> (Notebook, Notebook) {
   var before = sketched(sketch)
   tick_stale_figures(edit before)
   var after = before
-  record(edit after)
+  record_plan(edit after)
   (before, after)
 }
 
@@ -117,7 +117,7 @@ test "a new run takes a name that's free, even if it only remakes a state from h
     corrections: [Correction { setting: "dt", wrong: "1", right: "2" }],
   }
 
-  record(edit book)
+  record_plan(edit book)
   expect book.runs[3..]
     == [redoing("a", run("a (redo 3)", 0.01, saves: [0], reads: [reading("dt", "2")]), stop: "h0")]
   expect book.figures[0].sources == [saved("a (redo 3)", 0), whole("a (redo)")]
@@ -171,7 +171,7 @@ test "a second correction is planned on the old run, from the sound part of its 
       figures: ["X", "Y"],
     },
   ]
-  record(edit book)
+  record_plan(edit book)
   expect Study(book).stale_count() == 0
   expect book.figures.all(figure => figure.sources == [whole("A (redo 2)")])
   expect book.runs[2..] == [
@@ -197,7 +197,7 @@ test "a run that's redone for another reason keeps its exempt value, and the exe
   }
 
   expect briefing.jobs(Study(book)).map(it => (it.hours, it.changes)) == [(50, ["b = 2"])]
-  record(edit book)
+  record_plan(edit book)
   expect book.runs[1].readings == [exempt("a", "1"), reading("b", "2", hour: 10)]
   expect Study(book).stale_count() == 0
 }

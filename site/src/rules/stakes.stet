@@ -104,8 +104,8 @@ fn is_exempt_on_one_side(family: Lineage, suspicion: Correction) -> Bool {
   claim never panics
   claim terminates
 
-  for run, redone in family.redone {
-    earlier = redone else continue
+  for run, old_run in family.redoes {
+    earlier = old_run else continue
     if is_exempt_from(family.runs[run], suspicion)
         != is_exempt_from(family.runs[earlier], suspicion) {
       return true

@@ -32,7 +32,7 @@ test "a run and its redo count once, and the value that's supposed is one that n
   var book = example.thesis()
   book.figures[3].is_skipped = true
   book.figures[4].is_skipped = true
-  rerun.record(edit book)
+  rerun.record_plan(edit book)
   suspects = [
     ("cooling_table", "CLOUDY-17"), ("supernova_energy", "1e50"), ("supernova_energy", "1e51"),
   ]
@@ -65,7 +65,7 @@ fn energy_stakes(book: Notebook, value: Str) -> (Int, Hours) {
 
 fn redone_thesis() -> Notebook {
   var book = example.thesis()
-  rerun.record(edit book)
+  rerun.record_plan(edit book)
   book
 }
 
@@ -81,10 +81,10 @@ test "a slower redo counts at the old run's speed, as it does in a plan" {
 test "two redos count once, also when one stopped early, or their value has been corrected since" {
   var book = example.thesis()
   (book.figures[2].is_skipped, book.figures[3].is_skipped) = (true, true)
-  rerun.record(edit book)
+  rerun.record_plan(edit book)
   edits.correct(edit book, Correction { setting: "cooling_table", wrong: "CLOUDY-17", right: "23" })
   (book.figures[2].is_skipped, book.figures[4].is_skipped) = (false, true)
-  rerun.record(edit book)
+  rerun.record_plan(edit book)
   expect energy_stakes(book, "1e51") == (2, 60 + 84)
   edits.correct(edit book, Correction { setting: "supernova_energy", wrong: "1e51", right: "2e51" })
   expect energy_stakes(book, "1e51") == (2, 60 + 84)
@@ -113,9 +113,9 @@ test "with no correction, what rests on a value is what its preview says, whatev
   before = put_right(lived(sketch, history))
   book = exempting(plotted(before.runs), exemptions)
   today = Study(book).audit
-  for usage in ancestry.all_values(ancestry.all_uses(book)) {
-    preview = study.supposing(book, usage.setting.suspicion())
-    expect Stakes(today, book.figures, usage.setting)
+  for readership in ancestry.all_values(ancestry.all_uses(book)) {
+    preview = study.supposing(book, readership.setting.suspicion())
+    expect Stakes(today, book.figures, readership.setting)
       == Stakes { figures: preview.stale_count(), hours: preview.plan.total }
   }
 }
@@ -140,8 +140,8 @@ test "what rests on a value takes the hours of one plan, whichever redos it come
     + picks.map(it => pick(book.runs.reversed(), it))
   book.figures = List.filled_by(sources.size, at => Figure { name: "{at}", sources: [sources[at]] })
   today = Study(book).audit
-  for usage in ancestry.all_values(ancestry.all_uses(book)) {
-    (suspect, right) = (usage.setting, usage.setting.corrected(book.corrections))
+  for readership in ancestry.all_values(ancestry.all_uses(book)) {
+    (suspect, right) = (readership.setting, readership.setting.corrected(book.corrections))
     alone = Notebook { ..book, corrections: [suspect.suspicion()] }
     resting = book.figures.filter(it => replay.figures(alone, [it]).is_stale)
     once = study.supposing(put_right(Notebook { ..book, figures: resting }), right.suspicion())
@@ -166,8 +166,8 @@ test "the copies that match are a preview's, whether or not they're worked out a
   set_time_limit(2m)
   book = exempting(lived(sketch, history), exemptions)
   today = Study(book).audit
-  for usage in ancestry.all_values(ancestry.all_uses(book)) {
-    preview = study.supposing(book, usage.setting.corrected(book.corrections).suspicion())
-    expect matching_copies(today, usage.setting) == preview.audit.oldest
+  for readership in ancestry.all_values(ancestry.all_uses(book)) {
+    preview = study.supposing(book, readership.setting.corrected(book.corrections).suspicion())
+    expect matching_copies(today, readership.setting) == preview.audit.oldest
   }
 }

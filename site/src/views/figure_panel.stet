@@ -57,11 +57,11 @@ view Reasons(verdict: Verdict) {
 }
 
 view Readers(used: [Use], is_exempt: Bool) {
-  for usage in ancestry.by_value(used.filter(use => use.is_exempt == is_exempt))
-      key usage.setting.label() {
+  for readership in ancestry.by_value(used.filter(use => use.is_exempt == is_exempt))
+      key readership.setting.label() {
     <p>
-      <SettingTag setting={usage.setting} is_exempt={is_exempt}/>
-      " was read by {usage.readers.join(", ")}."
+      <SettingTag setting={readership.setting} is_exempt={is_exempt}/>
+      " was read by {readership.readers.join(", ")}."
     </p>
   }
 }
@@ -80,8 +80,8 @@ view MixtureNote(figure: Str, mixture: Mixture) {
     <strong>
       "{if mixture.is_meant { "Compares" } else { "Mixes" }} {mixture.values.size} values of {mixture.name}"
     </strong>
-    for usage in mixture.values key usage.setting.value {
-      <p><code>{usage.setting.value}</code>" in {usage.readers.join(", ")}"</p>
+    for readership in mixture.values key readership.setting.value {
+      <p><code>{readership.setting.value}</code>" in {readership.readers.join(", ")}"</p>
     }
     if not mixture.new_values.is_empty() {
       <p>"New since you marked it as on purpose: {mixture.new_values.join(", ")}"</p>

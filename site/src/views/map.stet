@@ -88,7 +88,7 @@ view Legend() {
   <ul class="legend" aria-label="Legend">
     <li><i class="key-sound"></i>"Sound"</li>
     <li><i class="key-stale"></i>"Stale"</li>
-    <li><i class="key-settled"></i>"Redone"</li>
+    <li><i class="key-redone"></i>"Redone"</li>
     <li><i class="key-redo"></i>"To redo"</li>
     <li><i class="key-state"></i>"Saved state"</li>
     <li><i class="key-wrong">"!"</i>"Wrong value read"</li>

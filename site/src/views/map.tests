@@ -47,18 +47,18 @@ test "choosing a figure lights its ancestry, only as far as the branch" {
   expect tab.count(css(".name.faded")) == 0
 }
 
-test "a stale stretch looks settled as far as it has been redone, while its redo is sound" {
+test "a stale stretch is drawn as redone as far as its redo got, while that is sound" {
   tab = open_tab("/")
-  expect tab.count(css(".map .settled")) == 0
+  expect tab.count(css(".map .redone")) == 0
   mark_step(tab, gas, stop: "To z5, after 30 h")
   (stale_from, _) = ends(tab, gas, ".lit .bar.stale")
   (restart, _) = ends(tab, gas, ".redo")
-  expect ends(tab, gas, ".lit .bar.settled") == (stale_from, restart) and stale_from != restart
-  expect tab.count(css(".state.settled")) == 1 and tab.count(css(".wrong.settled")) == 1
+  expect ends(tab, gas, ".lit .bar.redone") == (stale_from, restart) and stale_from != restart
+  expect tab.count(css(".state.redone")) == 1 and tab.count(css(".wrong.redone")) == 1
   mark_step(tab, gas)
   mark_step(tab, "Fiducial")
-  expect ends(tab, gas, ".lit .bar.settled") == ends(tab, gas, ".lit .bar.stale")
-  expect tab.count(css(".lit .bar.settled")) == 2 and tab.count(css(".branch.settled")) == 1
+  expect ends(tab, gas, ".lit .bar.redone") == ends(tab, gas, ".lit .bar.stale")
+  expect tab.count(css(".lit .bar.redone")) == 2 and tab.count(css(".branch.redone")) == 1
   correct(tab, "supernova_energy", "1e51", "2e51")
-  expect tab.count(css(".map .settled")) == 0
+  expect tab.count(css(".map .redone")) == 0
 }

@@ -47,7 +47,7 @@ action record_as_done() {
   }
 
   if desk.book == seen {
-    desk.change(book => rerun.record(edit book))
+    desk.change(book => rerun.record_plan(edit book))
   } else {
     toasts.show("Another tab changed the notebook, so check the plan again.", kind: :warning)
   }

@@ -3,7 +3,7 @@ import fields { Fields }
 import extra/data_table { DataTable, column }
 import ../desk
 import ../editor
-import ../rules/ancestry { Usage }
+import ../rules/ancestry { Readership }
 import ../rules/hours { Hours }
 import ../rules/notebook { Source }
 import ../rules/settings { Setting, is_same_value }
@@ -92,16 +92,16 @@ pub view RunTable() {
 
 data ValueRow is Fields { name: Text, value: Text, readers: Text, figures: Int, hours: Hours }
 
-fn value_row(usage: Usage) -> ValueRow {
-  at_stake = Stakes(desk.findings.audit, desk.book.figures, usage.setting)
-  others = usage.readers.size - 2
+fn value_row(readership: Readership) -> ValueRow {
+  at_stake = Stakes(desk.findings.audit, desk.book.figures, readership.setting)
+  others = readership.readers.size - 2
   ValueRow {
-    name: usage.setting.name,
-    value: usage.setting.value,
+    name: readership.setting.name,
+    value: readership.setting.value,
     readers: if others > 1 {
-      "{usage.readers[..2].join(", ")} and {others} more"
+      "{readership.readers[..2].join(", ")} and {others} more"
     } else {
-      usage.readers.join(", ")
+      readership.readers.join(", ")
     },
     figures: at_stake.figures,
     hours: at_stake.hours,
@@ -117,7 +117,7 @@ pub view SettingTable() {
     column("hours", "Hours", numeric: true),
     data_table.actions_column("Correction", width: 124),
   ]
-  live rows = desk.values.map(usage => value_row(usage))
+  live rows = desk.values.map(readership => value_row(readership))
   live table =
     data_table.table(@rows, row => "{row.name}\n{row.value}", @columns, default_sort: "-hours")
 

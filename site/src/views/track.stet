@@ -14,7 +14,7 @@ fn lit_until(run: Size) -> Hour? {
 
 fn is_lit(run: Size, hour: Hour) -> Bool { lit_until(run) is some(last) and hour <= last }
 
-fn is_settled(run: Size, hour: Hour) -> Bool {
+fn is_in_redone_stretch(run: Size, hour: Hour) -> Bool {
   briefing.redone_until(desk.findings.audit, run) is some(last) and hour <= last
 }
 
@@ -26,7 +26,7 @@ pub view Branch(layout: Chart, run: Size) {
   <path
     class="branch"
     class.stale={desk.findings.audit.is_stale(origin)}
-    class.settled={desk.findings.audit.is_stale(origin) and is_settled(run, 0)}
+    class.redone={desk.findings.audit.is_stale(origin) and is_in_redone_stretch(run, 0)}
     class.faded={not is_lit(run, 0)}
     d="M{from.x} {from.y} V{to.y - 12} Q{from.x} {to.y} {to.x} {to.y}"
   />
@@ -100,7 +100,7 @@ view Bar(layout: Chart, run: Size, until: Hour) {
     <line class="bar stale" x1={x_of(layout, run, first)} x2={x_of(layout, run, until)}/>
     if briefing.redone_until(desk.findings.audit, run) is some(last) {
       <line
-        class="bar settled"
+        class="bar redone"
         x1={x_of(layout, run, first)}
         x2={x_of(layout, run, min(last, until))}
       />
@@ -123,7 +123,7 @@ view States(layout: Chart, run: Size) {
     <g
       class="state"
       class.stale={desk.findings.audit.is_stale(Point { run, hour: state.hour })}
-      class.settled={briefing.is_redone(desk.findings.audit, desk.family.state_output(run, state))}
+      class.redone={briefing.is_redone(desk.findings.audit, desk.family.state_output(run, state))}
       class.faded={not is_lit(run, state.hour)}
       transform="translate({x_of(layout, run, state.hour)})"
       data-tip="{state.name}, saved at hour {hours.plain(state.hour)}"
@@ -150,7 +150,7 @@ view WrongReadings(layout: Chart, run: Size) {
     if not reading.is_wrong(desk.book.corrections) { continue }
     <g
       class="wrong"
-      class.settled={is_settled(run, reading.hour)}
+      class.redone={is_in_redone_stretch(run, reading.hour)}
       class.faded={not is_lit(run, reading.hour)}
       transform="translate({x_of(layout, run, reading.hour)})"
       data-tip="Read {reading.setting().label()} at hour {hours.plain(reading.hour)}"

@@ -82,13 +82,13 @@ proof fn what_is_remade_is_lost(steps: [Step], audit: Audit, figures: [Figure], 
 }
 
 // With no copy that matches, as in a notebook with no links, every stale moment that's behind the
-// figures is redone, and no step goes on past the last of those.
-pub proof fn with_no_copies_the_stale_is_redone(plan: Plan, audit: Audit, figures: [Figure]) {
+// figures is in a step, and no step goes on past the last of those.
+pub proof fn with_no_copies_the_stale_is_planned(plan: Plan, audit: Audit, figures: [Figure]) {
   require is_plan_for(plan, audit, figures) and audit.oldest.is_empty()
   claim every run in 0..audit.lineage.runs.size {
     every hour: Hour {
       if is_behind(audit, figures, run, hour) and is_stale(audit, run, hour) {
-        is_redone(plan.steps, run, hour)
+        is_in_a_step(plan.steps, run, hour)
       }
     }
   }
@@ -100,7 +100,7 @@ pub proof fn with_no_copies_the_stale_is_redone(plan: Plan, audit: Audit, figure
   prove every run in 0..audit.lineage.runs.size {
     every hour: Hour {
       if is_behind(audit, figures, run, hour) and is_stale(audit, run, hour) {
-        is_redone(plan.steps, run, hour)
+        is_in_a_step(plan.steps, run, hour)
       }
     }
   } by {
@@ -108,13 +108,13 @@ pub proof fn with_no_copies_the_stale_is_redone(plan: Plan, audit: Audit, figure
       every source in figure.sources {
         if audit.lineage.locate(source) is some(point)
             and builds_on(audit.lineage, point, run, hour) {
-          is_redone(plan.steps, run, hour)
+          is_in_a_step(plan.steps, run, hour)
         }
       }
     } by {
       if audit.lineage.locate(source) is some(point) {
         staleness.with_no_copies_the_stale_is_lost(audit, Output { source, point })
-        stale_ancestry_is_redone(plan, audit, figures, point, run, hour)
+        stale_ancestry_is_planned(plan, audit, figures, point, run, hour)
       }
     }
   }
@@ -126,7 +126,7 @@ pub proof fn with_no_copies_the_stale_is_redone(plan: Plan, audit: Audit, figure
   }
 }
 
-proof fn stale_ancestry_is_redone(
+proof fn stale_ancestry_is_planned(
   plan: Plan,
   audit: Audit,
   figures: [Figure],
@@ -137,14 +137,14 @@ proof fn stale_ancestry_is_redone(
   require is_plan_for(plan, audit, figures) and audit.oldest.is_empty()
   require must_remake(plan.steps, audit, figures, point)
   require builds_on(audit.lineage, point, run, hour) and is_stale(audit, run, hour)
-  claim is_redone(plan.steps, run, hour)
+  claim is_in_a_step(plan.steps, run, hour)
   decreases point.run
 
   if plan.steps.first_where(it => it.run == point.run and point.hour <= it.until) is some(step) {
     with_no_copies_a_start_is_its_own(step, audit)
     if step.start is :saved(_, from) { prove not builds_on(audit.lineage, from, run, hour) }
     if run != point.run and step.start is :remade(_, origin) {
-      stale_ancestry_is_redone(plan, audit, figures, origin, run, hour)
+      stale_ancestry_is_planned(plan, audit, figures, origin, run, hour)
     }
   }
 }
@@ -242,11 +242,11 @@ proof fn has_the_same_step(step: Step, one: Plan, other: Plan, audit: Audit, fig
   }
 
   prove is_step_for(step, one.steps, audit, figures)
-  prove is_redone(other.steps, step.run, step.until)
+  prove is_in_a_step(other.steps, step.run, step.until)
 
   if other.steps.first_where(it => it.run == step.run and step.until <= it.until) is some(twin) {
     prove is_step_for(twin, other.steps, audit, figures)
-    prove is_redone(one.steps, twin.run, twin.until)
+    prove is_in_a_step(one.steps, twin.run, twin.until)
     prove twin.until == step.until
     prove every hour: Hour {
       if must_remake(one.steps, audit, figures, Point { run: step.run, hour }) {

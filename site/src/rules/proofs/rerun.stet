@@ -6,11 +6,11 @@ spec fn begins_with_redos(added: [Run], findings: Study, count: Int) -> Bool {
   opaque
   0 <= count <= added.size
     and count <= findings.plan.steps.size
-    and are_redone(added[..count], findings.audit, findings.plan.steps[..count])
+    and are_redos_of(added[..count], findings.audit, findings.plan.steps[..count])
 }
 
 // There's one new run for each step.
-spec fn are_redone(added: [Run], audit: Audit, steps: [Step]) -> Bool {
+spec fn are_redos_of(added: [Run], audit: Audit, steps: [Step]) -> Bool {
   added.size == steps.size and every at, step in steps {
     retraces(added[at], audit, step) and resumes_as_planned(added[at], step, steps, added)
   }

@@ -56,7 +56,7 @@ spec fn is_supposition(supposed: Audit, today: Audit, parts: [Figure], suspect: 
 spec fn are_matching_copies(matching: Map<Output, Output>, today: Audit, suspect: Setting) -> Bool {
   right = suspect.corrected(today.corrections)
   exemptions_differ = any run in 0..today.lineage.runs.size {
-    today.lineage.redone[run] is some(earlier)
+    today.lineage.redoes[run] is some(earlier)
       and has_exempt(today.lineage.runs[run], right)
         != has_exempt(today.lineage.runs[earlier], right)
   }
