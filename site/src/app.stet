@@ -5,13 +5,14 @@ import widgets/shortcuts
 import widgets/toasts
 import widgets/tooltips
 import ./commands
-import ./desk
 import ./editor
 import ./forms/correction_form { CorrectionForm }
 import ./forms/figure_form { FigureForm }
 import ./forms/run_form { RunForm }
 import ./forms/step_form { StepForm }
+import ./history
 import ./rules/rerun
+import ./store
 import ./views/headline { Headline }
 import ./views/inspector { Inspector }
 import ./views/notices { Notice, Welcome }
@@ -22,7 +23,7 @@ import ./views/toolbar { Toolbar }
 claim before rerun.record_plan(_) { dialog.confirm returned true }
 
 // No handler saves a notebook unchecked. Undo and Redo only bring back one that was open before.
-claim never uses Storage.set except [desk.try_change, desk.step_back, desk.step_forward]
+claim never uses Storage.set except [history.try_change, history.step_back, history.step_forward]
 
 view Page() {
   var keys = shortcuts.Listener()
@@ -39,7 +40,7 @@ view Page() {
       <Notice/>
       <Headline/>
       <div class="workspace">
-        if desk.book.runs.is_empty() { <Welcome/> } else { <Records/> }
+        if store.book.runs.is_empty() { <Welcome/> } else { <Records/> }
         <Inspector/>
       </div>
     </main>

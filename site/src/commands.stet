@@ -2,7 +2,9 @@
 import widgets/shortcuts { Command }
 import ./desk
 import ./editor { Form }
+import ./history
 import ./selection { Choice }
+import ./store
 
 pub type Action = search | step_back | step_forward | show_plan | open(Form) | choose(Choice)
 
@@ -26,30 +28,30 @@ fn general() -> List<Command<Action>> {
 pub fn can_run(wanted: Action) -> Bool {
   match wanted {
     :open(:correction(_, _)) => not desk.uncorrected.is_empty()
-    :open(:figure(_)) => not desk.book.runs.is_empty()
+    :open(:figure(_)) => not store.book.runs.is_empty()
     :show_plan => selection.reach is not none
-    :step_back => desk.can_undo
-    :step_forward => desk.can_redo
+    :step_back => history.can_undo
+    :step_forward => history.can_redo
     else => true
   }
 }
 
 fn records() -> List<Command<Action>> {
-  figures = desk.book.figures.map(it => Command {
+  figures = store.book.figures.map(it => Command {
     id: Action.choose(:figure(it.name)),
     label: "Figure: {it.name}",
   })
 
   runs =
-    desk.book.runs.map(it => Command { id: Action.choose(:run(it.name)), label: "Run: {it.name}" })
+    store.book.runs.map(it => Command { id: Action.choose(:run(it.name)), label: "Run: {it.name}" })
   figures + runs
 }
 
 pub fn run(wanted: Action) {
   match wanted {
     :search => @is_searching = true
-    :step_back => desk.step_back()
-    :step_forward => desk.step_forward()
+    :step_back => history.step_back()
+    :step_forward => history.step_forward()
     :show_plan => selection.clear()
     :open(form) => editor.open(form)
     :choose(choice) => selection.choose(choice)

@@ -1,6 +1,7 @@
 // Marks a value as wrong, and shows what that will cost before it's applied.
 import ../desk
 import ../editor
+import ../history
 import ../rules/briefing
 import ../rules/edits
 import ../rules/hours
@@ -9,6 +10,7 @@ import ../rules/settings { Correction, Setting, is_same_value }
 import ../rules/study { Study }
 import ../rules/visible { as_seen }
 import ../selection
+import ../store
 import ../views/warnings { NearMatches }
 import ./frame { FormDialog }
 
@@ -28,7 +30,7 @@ pub view CorrectionForm(initial: Setting?, suggested: Str) {
 
   fn apply() {
     correction = copy @entered
-    desk.try_change(book => edits.correct(edit book, correction)) catch refusal {
+    history.try_change(book => edits.correct(edit book, correction)) catch refusal {
       @problem = refusal.message()
       return
     }
@@ -62,7 +64,7 @@ pub view CorrectionForm(initial: Setting?, suggested: Str) {
       <label>"Right value" <input autofocus={initial is not none} value={edit @right}/></label>
     </div>
     <Preview correction={@entered}/>
-    <NearMatches found={near_matches.find(desk.uses, desk.book.corrections + [@entered])}/>
+    <NearMatches found={near_matches.find(desk.uses, store.book.corrections + [@entered])}/>
   </FormDialog>
 }
 
@@ -75,9 +77,9 @@ fn left_out(findings: Study) -> Text {
 
 view Preview(correction: Correction) {
   // The right value only decides which copies match, so with no redo, typing it changes nothing.
-  live has_redos = desk.book.runs.any(run => run.redoes is not none)
+  live has_redos = store.book.runs.any(run => run.redoes is not none)
   live tried = if @has_redos { correction } else { Correction { ..correction, right: "" } }
-  live supposed = study.supposing(desk.book, @tried)
+  live supposed = study.supposing(store.book, @tried)
   live stale = @supposed.verdicts
     .filter(it => it.is_stale)
     .map(it => "{it.figure.name}{briefing.readiness(it)}")

@@ -1,12 +1,13 @@
 // Records a new figure, or edits one.
 import text_search
 import widgets/combobox { Option }
-import ../desk
 import ../editor
+import ../history
 import ../rules/drafts { FigureDraft }
 import ../rules/edits
 import ../rules/notebook { Figure, Source }
 import ../selection
+import ../store
 import ./frame { FormDialog }
 import ./rows { SettingRows }
 
@@ -17,12 +18,12 @@ pub view FigureForm(original: Figure?) {
   var draft = @untouched
   var search = ""
   var problem: Text? = none
-  live outputs = desk.book.runs.flat_map(run => run.outputs()).map(option_for)
+  live outputs = store.book.runs.flat_map(run => run.outputs()).map(option_for)
 
   fn save() {
     figure = @draft.to_figure()
     shown = copy original
-    desk.try_change(book => edits.save_figure(edit book, shown, figure))
+    history.try_change(book => edits.save_figure(edit book, shown, figure))
     editor.close()
     selection.choose(:figure(figure.name))
   }

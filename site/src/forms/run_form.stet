@@ -1,11 +1,12 @@
 // Records a new run, or edits one.
-import ../desk
 import ../editor
+import ../history
 import ../rules/drafts { RunDraft }
 import ../rules/edits { Stop }
 import ../rules/hours
 import ../rules/notebook { Run, Source }
 import ../selection
+import ../store
 import ./frame { FormDialog }
 import ./rows { SettingRows, StateRows }
 
@@ -17,7 +18,7 @@ pub view RunForm(original: Run?) {
 
   live needs_stop = original is some(shown)
     and hours.parse(@draft.hours) is some(length)
-    and edits.needs_stop(desk.book.runs, shown, length)
+    and edits.needs_stop(store.book.runs, shown, length)
 
   fn take_pasted() {
     @problem = none
@@ -28,7 +29,7 @@ pub view RunForm(original: Run?) {
     @draft.take_pasted()
     (run, state_names) = (@draft.to_run(), @draft.state_names())
     (shown, answer) = (copy original, copy @stop)
-    desk.try_change(book => edits.save_run(edit book, shown, run, state_names, stop: answer))
+    history.try_change(book => edits.save_run(edit book, shown, run, state_names, stop: answer))
     editor.close()
     selection.choose(:run(run.name))
   }
@@ -52,7 +53,7 @@ pub view RunForm(original: Run?) {
         on.change={@draft.resumed_from = Source.from_id(value)}
       >
         <option value="">"Nothing: it started from scratch"</option>
-        for run in desk.book.runs key run.name {
+        for run in store.book.runs key run.name {
           if run.name == original?.name { continue }
           for source in run.outputs() key source.id() {
             <option value={source.id()}>{source.phrase()}</option>

@@ -2,27 +2,29 @@
 import widgets/toasts
 import ../desk
 import ../editor
+import ../history
 import ../rules/hours
 import ../rules/lineage { Output }
 import ../rules/plan { Step }
 import ../rules/rerun
+import ../store
 import ./frame { FormDialog }
 
 pub view StepForm(step: Step) {
-  var seen = desk.book
+  var seen = store.book
   var stops = rerun.stops(desk.findings.audit, step)
   var chosen = @stops.size - 1
   var problem: Text? = none
 
   fn save() {
-    if desk.book != @seen {
+    if store.book != @seen {
       @problem =
         "The notebook has changed since you opened this form. Cancel, and check the plan again."
       return
     }
 
     stop = copy @stops[@chosen]
-    desk.try_change(book => rerun.record_step(edit book, stop))
+    history.try_change(book => rerun.record_step(edit book, stop))
     editor.close()
     toasts.show("Recorded a redo of “{stop.source.run}”. Undo takes it back.")
   }

@@ -2,11 +2,13 @@
 import widgets/toasts
 import ../desk
 import ../editor
+import ../history
 import ../rules/ancestry { Mixture, Use }
 import ../rules/edits
 import ../rules/hours
 import ../rules/notebook { Source }
 import ../rules/study { Verdict }
+import ../store
 import ./parts { PanelHeader, RecordButtons, SettingTag, SourceLink, why_sound }
 import ./plan_buttons { PlottedButton }
 import ./walk { WalkBack }
@@ -30,14 +32,14 @@ pub view FigurePanel(verdict: Verdict) {
 }
 
 fn delete(name: Str) {
-  if desk.change(book => edits.delete_figure(edit book, name)) {
+  if history.change(book => edits.delete_figure(edit book, name)) {
     toasts.show("Deleted “{name}”. Undo brings it back.")
   }
 }
 
 view Reasons(verdict: Verdict) {
   used = ancestry.uses_in(desk.family, verdict.figure)
-  corrected = used.filter(use => use.setting.is_wrong(desk.book.corrections))
+  corrected = used.filter(use => use.setting.is_wrong(store.book.corrections))
 
   <section id="reasons">
     <Readers used={corrected} is_exempt={false}/>
@@ -98,5 +100,5 @@ view MixtureNote(figure: Str, mixture: Mixture) {
 }
 
 fn set_meant(figure: Str, mixture: Mixture, is_meant: Bool) {
-  desk.change(book => edits.set_meant(edit book, figure, mixture, is_meant))
+  history.change(book => edits.set_meant(edit book, figure, mixture, is_meant))
 }

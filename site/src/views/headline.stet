@@ -1,16 +1,18 @@
 // The answer, at the top of the page: what's stale, where to restart, and what it will cost.
 import icons { Icon }
 import ../desk
+import ../history
 import ../rules/briefing
 import ../rules/edits
 import ../rules/hours
 import ../rules/near_matches
 import ../rules/settings { Correction }
+import ../store
 import ./warnings { NearMatches }
 
 pub view Headline() {
   live stale = desk.findings.stale_count()
-  live total = desk.book.figures.size
+  live total = store.book.figures.size
 
   <section class="headline" aria-label="Summary">
     <div>
@@ -24,20 +26,20 @@ pub view Headline() {
           if @stale == 1 { " is stale" } else { " are stale" }
         }
       </h2>
-      if desk.book.corrections.is_empty() {
+      if store.book.corrections.is_empty() {
         <p class="muted">
           "Found a wrong setting? Correct it, and see what it really invalidates."
         </p>
       } else {
         <ul class="corrections" aria-label="Corrections">
-          for correction in desk.book.corrections key correction.label() {
+          for correction in store.book.corrections key correction.label() {
             <Chip correction={correction}/>
           }
         </ul>
       }
     </div>
     if not desk.findings.plan.steps.is_empty() { <Costs/> }
-    <NearMatches found={near_matches.find(desk.uses, desk.book.corrections)} has_offers={true}/>
+    <NearMatches found={near_matches.find(desk.uses, store.book.corrections)} has_offers={true}/>
   </section>
 }
 
@@ -57,7 +59,9 @@ view Chip(correction: Correction) {
   </li>
 }
 
-fn withdraw(correction: Correction) { desk.change(book => edits.withdraw(edit book, correction)) }
+fn withdraw(correction: Correction) {
+  history.change(book => edits.withdraw(edit book, correction))
+}
 
 view Costs() {
   live total = desk.findings.plan.total

@@ -5,10 +5,11 @@ import ../rules/chart { Chart, Spot }
 import ../rules/hours
 import ../rules/study { Verdict }
 import ../selection
+import ../store
 import ./track { Branch, Track }
 
 pub view RunMap() {
-  live layout = Chart(desk.family, desk.book.figures)
+  live layout = Chart(desk.family, store.book.figures)
 
   <Zoomable label="Map of runs and figures" class="map-frame">
     <svg class="map" viewBox="0 0 {chart.width} {@layout.height()}">

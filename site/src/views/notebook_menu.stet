@@ -7,10 +7,13 @@ import widgets/dialog
 import widgets/menus
 import widgets/toasts
 import ../desk
+import ../history
 import ../rules/example
 import ../rules/notebook { Notebook }
 import ../rules/problems
 import ../selection
+import ../store
+import ../unreadable
 
 pub view NotebookMenu() {
   <menus.Popover class="ghost" popup_label="Notebook" popup_class="notebook-menu">
@@ -18,10 +21,10 @@ pub view NotebookMenu() {
     <button class="ghost" on.click={download()}>
       <Icon name={icons.download}/>"Save to a file"
     </button>
-    for i, text in desk.unreadable_texts key i {
+    for i, text in unreadable.texts key i {
       <button class="ghost" on.click={download_unreadable(text)}>
         <Icon name={icons.life_buoy}/>"Save the unreadable notebook"
-        if desk.unreadable_texts.size > 1 { " {i + 1}" }
+        if unreadable.texts.size > 1 { " {i + 1}" }
       </button>
     }
     <uploads.FileButton
@@ -43,7 +46,7 @@ pub view NotebookMenu() {
 
 fn download() {
   menus.close_popover()
-  Files.download(File([json.pretty(json.encode(desk.book))], "notebook.json"))
+  Files.download(File([json.pretty(json.encode(store.book))], "notebook.json"))
 }
 
 pub fn download_unreadable(text: Str) {
@@ -73,7 +76,7 @@ action switch_to(other: Notebook) {
   skip if running
 
   menus.close_popover()
-  has_own_work = not desk.book.runs.is_empty() and not desk.is_example
+  has_own_work = not store.book.runs.is_empty() and not desk.is_example
   detail = "Undo can bring it back until you leave this page. To keep it, save it to a file first."
   if has_own_work
       and not await dialog.confirm(
@@ -85,6 +88,6 @@ action switch_to(other: Notebook) {
     return
   }
 
-  desk.change(book => book = copy other)
+  history.change(book => book = copy other)
   selection.clear()
 }

@@ -2,13 +2,15 @@
 import icons { Icon }
 import ../desk
 import ../editor
+import ../store
+import ../unreadable
 import ./notebook_menu
 
 pub view Notice() {
-  if desk.is_unreadable {
+  if store.is_unreadable {
     <p class="alert danger notice" role="alert">
       "The saved notebook couldn't be read, so another is shown in its place. Its text will be kept in this browser's storage, and the Notebook menu will go on offering it. "
-      if desk.unreadable_texts.first() is some(text) {
+      if unreadable.texts.first() is some(text) {
         <button class="link" on.click={notebook_menu.download_unreadable(text)}>
           "Save its text to a file"
         </button>

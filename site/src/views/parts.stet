@@ -1,10 +1,10 @@
 // Small views that the panels and the tables share.
 import icons { Icon }
-import ../desk
 import ../rules/ancestry { Use }
 import ../rules/notebook { Source }
 import ../rules/settings { Setting }
 import ../selection
+import ../store
 
 pub view Status(is_stale: Bool, is_ready: Bool = false) {
   <span class="badge soundness" class.stale={is_stale}>
@@ -14,7 +14,7 @@ pub view Status(is_stale: Bool, is_ready: Bool = false) {
 }
 
 pub view SettingTag(setting: Setting, is_exempt: Bool = false, is_mixed: Bool = false) {
-  is_wrong = not is_exempt and setting.is_wrong(desk.book.corrections)
+  is_wrong = not is_exempt and setting.is_wrong(store.book.corrections)
 
   <code class="setting" class.stale={is_wrong} class.mixed={is_mixed}>
     {setting.label()}
@@ -25,7 +25,7 @@ pub view SettingTag(setting: Setting, is_exempt: Bool = false, is_mixed: Bool = 
 
 // Says why a result is sound, given what was read behind it.
 pub fn why_sound(used: [Use]) -> Str {
-  if used.any(use => use.is_exempt and use.setting.is_wrong(desk.book.corrections)) {
+  if used.any(use => use.is_exempt and use.setting.is_wrong(store.book.corrections)) {
     "Only exempt readings in its ancestry have a value that has been corrected."
   } else {
     "Nothing in its ancestry read a value that has been corrected."

@@ -3,8 +3,10 @@ import icons { Icon }
 import widgets/dialog
 import widgets/toasts
 import ../desk
+import ../history
 import ../rules/briefing
 import ../rules/rerun
+import ../store
 
 pub view PlanButtons() {
   <section>
@@ -24,7 +26,7 @@ pub view PlottedButton(figure: Str) {
   </button>
 }
 
-fn record_plot(figure: Str) { desk.change(book => rerun.record_plot(edit book, figure)) }
+fn record_plot(figure: Str) { history.change(book => rerun.record_plot(edit book, figure)) }
 
 action copy_plan() {
   skip if running
@@ -39,15 +41,15 @@ action copy_plan() {
 action record_as_done() {
   skip if running
 
-  seen = copy desk.book
+  seen = copy store.book
   new_runs = desk.findings.plan.steps.size.with_noun("new run", "new runs")
   detail = "This records {new_runs}, and that each ticked figure was made again with the right values. The old runs stay in the notebook."
   if not await dialog.confirm("Have you redone all of this?", detail: detail, accept: "Record it") {
     return
   }
 
-  if desk.book == seen {
-    desk.change(book => rerun.record_plan(edit book))
+  if store.book == seen {
+    history.change(book => rerun.record_plan(edit book))
   } else {
     toasts.show("Another tab changed the notebook, so check the plan again.", kind: :warning)
   }

@@ -2,6 +2,7 @@
 import icons { Icon }
 import ../desk
 import ../editor
+import ../history
 import ../rules/briefing { Job }
 import ../rules/edits
 import ../rules/hours
@@ -126,5 +127,5 @@ view StaleFigures() {
 }
 
 fn set_planned(figure: Str, is_planned: Bool) {
-  desk.change(book => edits.set_skipped(edit book, figure, not is_planned))
+  history.change(book => edits.set_skipped(edit book, figure, not is_planned))
 }

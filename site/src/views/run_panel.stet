@@ -3,6 +3,7 @@
 import widgets/toasts
 import ../desk
 import ../editor
+import ../history
 import ../rules/ancestry
 import ../rules/briefing
 import ../rules/edits
@@ -10,6 +11,7 @@ import ../rules/hours
 import ../rules/lineage { Point }
 import ../rules/notebook { Source }
 import ../rules/settings { Setting }
+import ../store
 import ./parts { FigureLink, PanelHeader, RecordButtons, SettingTag, SourceLink, Status, why_sound }
 import ./walk { WalkBack }
 
@@ -44,7 +46,7 @@ pub view RunPanel(run: Size) {
 }
 
 fn delete(name: Str) {
-  if desk.change(book => edits.delete_run(edit book, name)) {
+  if history.change(book => edits.delete_run(edit book, name)) {
     toasts.show("Deleted “{name}”. Undo brings it back.")
   }
 }
@@ -63,7 +65,7 @@ fn explain(run: Size) -> Text {
 
 view Exemptions(run: Size) {
   record = desk.family.runs[run]
-  offered = record.readings.filter(it => it.is_exempt or it.is_wrong(desk.book.corrections))
+  offered = record.readings.filter(it => it.is_exempt or it.is_wrong(store.book.corrections))
 
   if offered.is_empty() { return }
   <section id="exemptions">
@@ -86,7 +88,7 @@ view Exemptions(run: Size) {
 }
 
 fn set_exempt(run: Str, setting: Setting, is_exempt: Bool) {
-  desk.change(book => edits.set_exempt(edit book, run, setting, is_exempt))
+  history.change(book => edits.set_exempt(edit book, run, setting, is_exempt))
 }
 
 view Original(run: Size) {
@@ -105,7 +107,7 @@ view Original(run: Size) {
 }
 
 view Redos(name: Str) {
-  redos = desk.book.runs.filter(run => run.redoes == name)
+  redos = store.book.runs.filter(run => run.redoes == name)
 
   if redos.is_empty() { return }
   <section id="redos">
@@ -117,8 +119,8 @@ view Redos(name: Str) {
 }
 
 view Dependents(name: Str) {
-  runs = desk.book.runs.filter(run => run.resumed_from?.run == name)
-  figures = desk.book.figures.filter(figure => figure.sources.any(source => source.run == name))
+  runs = store.book.runs.filter(run => run.resumed_from?.run == name)
+  figures = store.book.figures.filter(figure => figure.sources.any(source => source.run == name))
 
   <section id="used-by">
     <h3>"Used by"</h3>

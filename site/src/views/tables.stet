@@ -9,6 +9,7 @@ import ../rules/notebook { Source }
 import ../rules/settings { Setting, is_same_value }
 import ../rules/stakes { Stakes }
 import ../rules/study { Verdict }
+import ../store
 import ./parts { FigureLink, SourceLink, Status }
 
 data FigureRow is Fields {
@@ -93,7 +94,7 @@ pub view RunTable() {
 data ValueRow is Fields { name: Text, value: Text, readers: Text, figures: Int, hours: Hours }
 
 fn value_row(readership: Readership) -> ValueRow {
-  at_stake = Stakes(desk.findings.audit, desk.book.figures, readership.setting)
+  at_stake = Stakes(desk.findings.audit, store.book.figures, readership.setting)
   others = readership.readers.size - 2
   ValueRow {
     name: readership.setting.name,
@@ -136,7 +137,7 @@ pub view SettingTable() {
 }
 
 view CorrectButton(setting: Setting) {
-  if setting.is_wrong(desk.book.corrections) {
+  if setting.is_wrong(store.book.corrections) {
     <WrongOrExempt setting={setting}/>
   } else {
     <button

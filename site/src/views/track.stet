@@ -6,6 +6,7 @@ import ../rules/hours { Hour }
 import ../rules/lineage { Point }
 import ../rules/notebook { SavedState, Source }
 import ../selection
+import ../store
 
 // The last hour of a run that's drawn at full strength.
 fn lit_until(run: Size) -> Hour? {
@@ -147,7 +148,7 @@ view States(layout: Chart, run: Size) {
 
 view WrongReadings(layout: Chart, run: Size) {
   for reading in desk.family.runs[run].readings key reading.name {
-    if not reading.is_wrong(desk.book.corrections) { continue }
+    if not reading.is_wrong(store.book.corrections) { continue }
     <g
       class="wrong"
       class.redone={is_in_redone_stretch(run, reading.hour)}

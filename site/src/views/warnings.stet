@@ -1,8 +1,8 @@
 // Warnings of settings that may be a wrong value in another spelling.
 import icons { Icon }
-import ../desk
 import ../editor
 import ../rules/near_matches { NearMatch }
+import ../store
 
 pub view NearMatches(found: [NearMatch], has_offers: Bool = false) {
   if found.is_empty() { return }
@@ -34,6 +34,6 @@ pub view NearMatches(found: [NearMatch], has_offers: Bool = false) {
 
 // The right value may have been corrected since, so this offers the one that the plan uses.
 fn correct_too(near: NearMatch) {
-  right = near.correction.outcome().corrected(desk.book.corrections)
+  right = near.correction.outcome().corrected(store.book.corrections)
   editor.open(:correction(near.setting, right.value))
 }

@@ -1,3 +1,4 @@
+import json
 import test_tabs { BrowserTab, open_tab }
 import ./pages { open_with, record_run, summary }
 import ./rules/samples
