@@ -5,8 +5,8 @@ import ./copies
 import ./hours { Hour }
 import ./lineage { Output, Point, has_unique_names, is_output }
 import ./notebook { Figure, Notebook, Reading, Run, SavedState, Source }
-import ./plan { Plan, Step, is_plan_for }
-import ./problems { is_well_formed, is_well_formed_run }
+import ./plan { Step }
+import ./problems { is_well_formed_run }
 import ./settings { lead_forward }
 import ./staleness { Audit, is_lost, is_sound_output, stands_in, used_wrong_value }
 import ./study { Study }
@@ -130,6 +130,7 @@ pub fn record_plan(edit notebook: Notebook) {
       identical(findings, latest)
     }
 
+    // Each round only adds runs.
     invariant was.runs.is_prefix_of(notebook.runs)
     invariant if count_unaffected(first) returns recorded {
       (notebook.runs == was.runs and identical(findings, first))

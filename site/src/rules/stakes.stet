@@ -41,7 +41,6 @@ pub fn Stakes.new(today: Audit, figures: [Figure], suspect: Setting) -> Stakes {
   others = values_in_its_place(supposed, today.corrections, matching, parts, suspect)
   supposed.add_corrections(others.map(it => it.suspicion()))
   supposed.join_stale_copies(matching)
-  prove are_stale_copies(supposed.oldest, matching, supposed.lineage, supposed.corrections)
   prove every it: Correction {
     supposed.corrections.has(it)
       == (it == suspect.suspicion() or any other: Setting {
@@ -91,23 +90,23 @@ fn matching_copies(today: Audit, suspect: Setting) -> Map<Output, Output> {
   claim terminates
   claim lead_to_older(today.lineage, result) and are_matching_copies(result, today, suspect)
 
-  suspicion = suspect.corrected(today.corrections).suspicion()
+  right = suspect.corrected(today.corrections)
 
   // This is only for speed. A value that's exempt in a redo just when it is in the old run changes
   // alike on both sides of each link, so the same copies match as today. stakes.tests checks that.
-  if not is_exempt_on_one_side(today.lineage, suspicion) { return today.oldest }
-  corrections: List<Correction> = today.corrections + [suspicion]
+  if not is_exempt_on_one_side(today.lineage, right) { return today.oldest }
+  corrections: List<Correction> = today.corrections + [right.suspicion()]
   copies.oldest_versions(today.lineage, corrections)
 }
 
-fn is_exempt_on_one_side(family: Lineage, suspicion: Correction) -> Bool {
+fn is_exempt_on_one_side(family: Lineage, setting: Setting) -> Bool {
   claim never panics
   claim terminates
+  claim result == exemptions_differ(family, setting)
 
   for run, old_run in family.redoes {
     earlier = old_run else continue
-    if is_exempt_from(family.runs[run], suspicion)
-        != is_exempt_from(family.runs[earlier], suspicion) {
+    if is_exempt_in(family.runs[run], setting) != is_exempt_in(family.runs[earlier], setting) {
       return true
     }
   }
@@ -115,6 +114,6 @@ fn is_exempt_on_one_side(family: Lineage, suspicion: Correction) -> Bool {
   false
 }
 
-fn is_exempt_from(run: Run, correction: Correction) -> Bool {
-  run.readings.any(it => it.is_exempt and correction.applies_to(it.setting()))
+fn is_exempt_in(run: Run, setting: Setting) -> Bool {
+  run.readings.any(it => it.is_exempt and setting.is_same_as(it.setting()))
 }

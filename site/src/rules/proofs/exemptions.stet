@@ -1,7 +1,7 @@
 // What checking "Right for this run" leaves alone. As in answers.stet, the functions here make the
 // page's calls in a row, and nothing calls them.
 import ../edits { differ_in_exemption }
-import ../lineage { Lineage, Point, builds_on, has_unique_names, names }
+import ../lineage { Lineage, Point, builds_on, names }
 import ../notebook { Figure, Notebook, Run, Source }
 import ../problems { is_well_formed }
 import ../settings { Correction, Setting }

@@ -63,6 +63,7 @@ proof fn what_is_awaited_is_lost(step: Step, audit: Audit) {
     is_output(audit.lineage, Output { source, point }) and is_lost(audit, Output { source, point })
   }
 
+  // A step waits only for the oldest version of an origin that's lost.
   unfold starts_soundly(audit, step)
 }
 
@@ -223,6 +224,7 @@ proof fn plans_agree(one: Plan, other: Plan, audit: Audit, figures: [Figure], ru
     prove every step in other.steps {
       if step.run == run { has_twin(step, one.steps) }
     } by {
+      // The two plans swap places.
       has_the_same_step(step, other, one, audit, figures)
     }
   }

@@ -55,19 +55,21 @@ spec fn is_supposition(supposed: Audit, today: Audit, parts: [Figure], suspect: 
 // suspect's right value is exempt, a correction of that value is added to them.
 spec fn are_matching_copies(matching: Map<Output, Output>, today: Audit, suspect: Setting) -> Bool {
   right = suspect.corrected(today.corrections)
-  exemptions_differ = any run in 0..today.lineage.runs.size {
-    today.lineage.redoes[run] is some(earlier)
-      and has_exempt(today.lineage.runs[run], right)
-        != has_exempt(today.lineage.runs[earlier], right)
-  }
-
-  if exemptions_differ {
+  if exemptions_differ(today.lineage, right) {
     any corrections: List<Correction> {
       corrections == today.corrections + [right.suspicion()]
         and are_oldest_versions(matching, today.lineage, corrections)
     }
   } else {
     identical(matching, today.oldest)
+  }
+}
+
+spec fn exemptions_differ(lineage: Lineage, setting: Setting) -> Bool {
+  opaque
+  any run in 0..lineage.runs.size {
+    lineage.redoes[run] is some(earlier)
+      and has_exempt(lineage.runs[run], setting) != has_exempt(lineage.runs[earlier], setting)
   }
 }
 
