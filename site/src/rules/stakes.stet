@@ -40,7 +40,6 @@ pub fn Stakes.new(today: Audit, figures: [Figure], suspect: Setting) -> Stakes {
   matching = matching_copies(today, suspect)
   others = values_in_its_place(supposed, today.corrections, matching, parts, suspect)
   supposed.add_corrections(others.map(it => it.suspicion()))
-  supposed.join_stale_copies(matching)
   prove every it: Correction {
     supposed.corrections.has(it)
       == (it == suspect.suspicion() or any other: Setting {
@@ -49,6 +48,7 @@ pub fn Stakes.new(today: Audit, figures: [Figure], suspect: Setting) -> Stakes {
       })
   }
 
+  supposed.join_stale_copies(matching)
   prove is_supposition(supposed, today, parts, suspect)
   redo = Plan.for_figures(supposed, parts)
   Stakes { figures: parts.size, hours: redo.total }

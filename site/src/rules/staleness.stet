@@ -122,14 +122,16 @@ pub spec fn are_stale_copies(
   }
 }
 
-pub fn Audit.join_stale_copies(edit self, matching: Map<Output, Output>) {
+pub fn Audit.join_stale_copies(edit self, take matching: Map<Output, Output>) {
   proved require @oldest.is_empty() and lead_to_older(@lineage, matching)
   claim never panics
   claim terminates
   claim @lineage == old @lineage and @corrections == old @corrections
   claim are_stale_copies(@oldest, matching, @lineage, @corrections)
 
-  @oldest = matching.filter((newer, first) => @is_stale(newer.point) and @is_stale(first.point))
+  var joined = matching
+  joined.retain((newer, first) => @is_stale(newer.point) and @is_stale(first.point))
+  @oldest = joined
 }
 
 fn stale_hours(lineage: Lineage, corrections: [Correction]) -> List<Hour?> {
