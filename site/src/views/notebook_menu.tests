@@ -1,5 +1,5 @@
 import test_tabs { BrowserTab, TabStorageArea, css, open_tab, role, wait }
-import ../pages { correct, open_text, record_run, summary }
+import ../pages { correct, open_text, record_run, steps, summary }
 
 with test_tabs
 
@@ -16,6 +16,19 @@ const handwritten = `
     "figures": [{ "name": "Sea ice", "sources": [{ "run": "control" }] }]
   }
   `
+
+test "the example in README.md gives its stale figure, its restart and its hours" {
+  tab = open_tab("/")
+  open_text(tab, handwritten)
+  tab.click(role(:button, "Correct a setting"))
+  expect tab.value(role(:field, "Setting")) == "albedo" and tab.value("Wrong value") == "0.85"
+  tab.type("Right value", "0.58")
+  tab.click("Apply correction")
+  expect summary(tab) == ["1 of 1 figure is stale", "124 h"]
+  expect tab.texts(css(".wanted .link")) == ["Sea ice"]
+  expect tab.texts(css("#restart dd")) == ["year 20", "of spin-up"]
+  expect steps(tab) == ["spin-up", "24 h", "control", "100 h"]
+}
 
 test "a notebook that's saved to a file comes back as it was" {
   tab = open_tab("/")
@@ -90,7 +103,6 @@ test "a file with a link to what's missing, or a loop of links, is refused" {
   expect summary(tab) == ["3 of 6 figures are stale", "216 h"]
 }
 
-// README.md shows this run.
 const exempted = `
   { "name": "bright ice", "hours": 30,
     "resumed_from": { "run": "spin-up", "state": "year 20" },
